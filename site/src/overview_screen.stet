@@ -1,0 +1,16 @@
+// The first screen.
+import ../../src/robots
+import ./layout { Layout }
+
+view OverviewScreen() at "/" in Layout {
+  live all_robots = await Server.robots.list()
+
+  <header>
+    <h1>"Overview"</h1>
+    <button on.click={Server.sign_out("/")}>"Sign out"</button>
+  </header>
+  if @all_robots.is_empty() { <p class="empty">"There are no prototypes yet."</p> }
+  <ul class="list">
+    for robot in @all_robots { <li id="robot-{robot.id}">{robot.name}</li> }
+  </ul>
+}
