@@ -1,4 +1,10 @@
-// What the screens share.
+// The frames that go around the screens.
+import avatar { Avatar }
+import icons { Icon }
+import router
+import widgets/dialog
+import widgets/toasts
+import ../../src/account
 import ./sign_in { SignInAgain }
 
 // Goes around every screen.
@@ -6,15 +12,47 @@ pub view Layout(children: view()) {
   <title>"Still the Same Robot"</title>
   if Server.session_ended { <SignInAgain/> }
 
-  // Put any header in here too. An invisible screen keeps its typing and its scroll position.
-  <div class.signed-out={Server.session_ended}>
-    <main class="flow narrow">children()</main>
-  </div>
+  // An invisible screen keeps its typing and its scroll position.
+  <div class.signed-out={Server.session_ended}>children()</div>
+  <dialog.ConfirmDialog/>
+  <toasts.ToastList/>
 
   // The last title wins, and the screen's may be private.
   if Server.session_ended { <title>"Sign in again"</title> }
 }
 
-// An input and its label. If what's typed is refused, Stet puts the reason after the label, inside
-// the div.
-pub view Field(label: Str, ...input) {<div><label>{label} <input .../></label></div>}
+// Goes around the screens that need no account.
+pub view Lobby(children: view()) in Layout { <main class="flow narrow">children()</main> }
+
+// Goes around the screens that need an account.
+pub view Shell(children: view()) in Layout {
+  live me = await Server.account.me()
+
+  // Keeps every screen up to date with what the rest of the lab does.
+  task live { await Server.follow_changes() }
+
+  <div class="shell side">
+    <header>
+      <a class="brand" href="/"><Icon name={icons.bot}/>"Still the Same Robot"</a>
+      <nav>
+        <NavLink section=""><Icon name={icons.layout_grid}/>"Overview"</NavLink>
+        if @me.is_lead {
+          <NavLink section="people"><Icon name={icons.users}/>"People"</NavLink>
+        }
+      </nav>
+      <a class="me" href="/account" aria-label="Your account">
+        <Avatar name={@me.name}/>
+        <span class="wide-only">{@me.name}<small>{@me.role.label}</small></span>
+      </a>
+    </header>
+    <main class="flow">children()</main>
+  </div>
+}
+
+view NavLink(section: Str, children: view()) {
+  live is_current = (router.segments().first() else "") == section
+
+  <a href="/{section}" aria-current={if @is_current { "page" }}>
+    children()
+  </a>
+}

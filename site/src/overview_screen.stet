@@ -1,13 +1,12 @@
 // The first screen.
 import ../../src/robots
-import ./layout { Layout }
+import ./layout { Shell }
 
-view OverviewScreen() at "/" in Layout {
+view OverviewScreen() at "/" in Shell {
   live all_robots = await Server.robots.list()
 
   <header>
     <h1>"Overview"</h1>
-    <button on.click={Server.sign_out("/")}>"Sign out"</button>
   </header>
   if @all_robots.is_empty() { <p class="empty">"There are no prototypes yet."</p> }
   <ul class="list">
