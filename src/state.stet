@@ -3,8 +3,10 @@
 import server/members
 import server/saved_state
 import server/store
-import ./records { Robot, RobotId }
+import ./access
+import ./records { History, Part, Place, Position, PositionId, Robot, RobotId, Swap, SwapId }
 import ./roles { Role }
+import ./rules
 
 // A form shows the message that follows each `where`.
 pub type UserName = Text
@@ -15,9 +17,31 @@ pub type State {
   // By user id. Show these to others, and not email addresses.
   pub names: store.Table<Text, UserName> = store.Table(),
   pub robots: store.Table<RobotId, Robot> = store.Table(),
+  pub positions: store.Table<PositionId, Position> = store.Table(),
+  pub parts: store.Table<Text, Part> = store.Table(),  // by serial number
+  pub places: store.Table<Place, History, store.InMemory, PlaceIndexes> = store.Table(),
+  pub swaps: store.Table<SwapId, Swap> = store.Table(),
 }
 
 pub State is store.Tables
+
+pub data PlaceIndexes { serial: store.Index<Text> }
+
+pub PlaceIndexes is store.Indexes<Place, History> {
+  // The store refuses any change that would leave a part in two places.
+  fn add_keys(edit self, _place: Place, history: History) {
+    if history.serial() is some(serial) { @serial.add_unique(serial) }
+  }
+}
+
+pub fn State.history(self, place: Place) -> History { @places.get(place) else History {} }
+
+pub fn State.serial_at(self, place: Place) -> Text? { @history(place).serial() }
+
+pub fn State.place_of(self, serial: Str) -> Place? { (try @places.find(it => it.serial, serial)).0 }
+
+// This is 0 until the first swap.
+pub fn State.last_swap(self) -> SwapId { SwapId(@swaps.size()) }
 
 pub const database = saved_state.Database<State>.new()
 
@@ -39,19 +63,33 @@ pub State is saved_state.Stored {
   // This runs after every change, whichever mutation, job or sign-up made it. If a rule is broken,
   // nothing is saved.
   fn rules(before: State, after: State, edit tx: saved_state.Tx) {
-    State { names, robots } = after
+    // A new table won't compile until it's listed here, as a reminder to give it rules.
+    State { names, robots: _, positions: _, parts: _, places: _, swaps: _ } = after
+    is_lead = access.is_lead(tx.role)
 
     only_own_name = names.all_changes(before.names, (member_id, _, _) => member_id == tx.user_id)
-    tx.guard_rule(
-      "only a lead can set someone else's name",
-      only_own_name or tx.role >= Role.lead.rank(),
-    )
+    tx.guard_rule("only a lead can set someone else's name", only_own_name or is_lead)
 
-    is_setup_unchanged = robots.all_changes(before.robots, (_, _, _) => false)
-    kept_setup = tx.keeps_rule(
-      "only a lead sets up the lab",
-      tx.role >= Role.lead.rank() or is_setup_unchanged,
-    )
+    may_set_up = is_lead or rules.leaves_setup_alone(before, after)
+    kept_setup = tx.keeps_rule("only a lead sets up the lab", may_set_up)
     proved require kept_setup
+
+    may_record = access.may_record(tx.role) or rules.leaves_record_alone(before, after)
+    kept_record = tx.keeps_rule("an observer changes nothing in the record", may_record)
+    proved require kept_record
+
+    is_log_honest = rules.only_adds_signed_swaps(before, after, tx)
+    kept_log = tx.keeps_rule("a swap is signed by its recorder, and never changes", is_log_honest)
+    proved require kept_log
+
+    is_history_kept = rules.only_extends_histories(before, after)
+    kept_history = tx.keeps_rule("a touch is never forgotten", is_history_kept)
+    proved require kept_history
+
+    tx.guard_rule("no part moves without a new swap", rules.logs_each_touch(before, after))
+  }
+
+  fn invariants(before: State, after: State, edit checks: saved_state.Checks) {
+    checks.guard_rule("a position holds its own kind", rules.keeps_kinds_matched(before, after))
   }
 }

@@ -1,23 +1,95 @@
-// These tests break each rule in `State.rules` on purpose. The mutations never do, so nothing else
-// would notice if a rule were weakened or removed. The same works for a rule that you add.
+// These tests break each rule on purpose. The mutations never do, so nothing else would notice if
+// one were weakened.
+import ./records { Change, Fitting, Signature }
 
-// Returns whether the rules let `user_id` make this edit.
-fn is_allowed(user_id: Str, role: Int = 0, make_edit: fn(edit State)) -> Bool {
-  before = State {}
-  var after = copy before, tx = saved_state.fake_tx(user_id, Moment.epoch(), role)
+const elbow = Place { robot: RobotId(1), position: PositionId(1) }
+
+fn signed(user_id: Str) -> Signature { Signature { user_id, at: Moment.epoch() } }
+
+// Ada has the motor M-1 in its elbow. The motor M-2 and the cable C-1 are on the shelf.
+fn sample_lab() -> State {
+  var lab = State {}
+  lab.robots.insert(elbow.robot, Robot { name: "Ada", description: "" })
+  lab.positions.insert(elbow.position, Position { name: "Elbow", kind: :motor })
+  for serial in ["M-1", "M-2"] { lab.parts.insert(serial, Part { kind: :motor }) }
+  lab.parts.insert("C-1", Part { kind: :cable })
+  force_swap(edit lab, "ann", "M-1")
+  lab
+}
+
+// Fits a part in the elbow and logs the swap, with none of a mutation's checks.
+fn force_swap(edit lab: State, user_id: Str, serial: Text) {
+  change = Change { place: elbow, removed: lab.serial_at(elbow), fitted: serial }
+  id = lab.last_swap() + 1
+  lab.swaps.insert(id, Swap { signature: signed(user_id), reason: "Worn", changes: [change] })
+  force_fitting(edit lab, id, serial)
+}
+
+fn force_fitting(edit lab: State, swap: SwapId, serial: Text) {
+  var history = lab.history(elbow)
+  history.fittings.push(Fitting { swap, serial })
+  lab.places.put(elbow, history)
+}
+
+fn is_allowed(user_id: Str, role: Role, make_edit: fn(edit State)) -> Bool {
+  is_allowed_in(sample_lab(), user_id, role, make_edit)
+}
+
+fn is_allowed_in(before: State, user_id: Str, role: Role, make_edit: fn(edit State)) -> Bool {
+  var after = copy before, tx = saved_state.fake_tx(user_id, Moment.epoch(), role.rank())
   make_edit(edit after)
   saved_state.run_rules(before, after, edit tx)
-  tx.broken_rule is none  // It's an Error, whose text() is the rule's message, or else its name.
+  tx.broken_rule is none
 }
 
 test "only a lead can set someone else's name" {
-  expect is_allowed("ann", current => current.names.put("ann", "Ann"))
-  expect not is_allowed("bo", current => current.names.put("ann", "Ann"))
-  expect is_allowed("bo", Role.lead.rank(), current => current.names.put("ann", "Ann"))
+  expect is_allowed("ann", :observer, lab => lab.names.put("ann", "Ann"))
+  expect not is_allowed("bo", :engineer, lab => lab.names.put("ann", "Ann"))
+  expect is_allowed("bo", :lead, lab => lab.names.put("ann", "Ann"))
 }
 
 test "only a lead sets up the lab" {
-  robot = Robot { name: "Ada", description: "" }
-  expect is_allowed("ann", Role.lead.rank(), lab => lab.robots.put(RobotId(1), robot))
-  expect not is_allowed("ann", lab => lab.robots.put(RobotId(1), robot))
+  role = each(Role.observer, Role.engineer, Role.lead)
+  (robot, position) =
+    (Robot { name: "Bea", description: "" }, Position { name: "Wrist", kind: :motor })
+  expect is_allowed("ann", role, lab => lab.robots.put(2, robot)) == (role is :lead)
+  expect is_allowed("ann", role, lab => lab.positions.put(2, position)) == (role is :lead)
+}
+
+test "an observer changes nothing in the record" {
+  role = each(Role.observer, Role.engineer, Role.lead)
+  may = role is not :observer
+  expect is_allowed("ann", role, lab => lab.parts.put("M-3", Part { kind: :motor })) == may
+  expect is_allowed("ann", role, lab => force_swap(edit lab, "ann", "M-2")) == may
+}
+
+test "a swap is signed by its recorder, and never changes" {
+  expect not is_allowed("bo", :lead, lab => force_swap(edit lab, "ann", "M-2"))
+  expect not is_allowed("ann", :lead, lab => lab.swaps.remove(1))
+  expect not is_allowed("ann", :lead, lab => {
+    _ = lab.swaps.update(1, swap => { swap.reason = "Bent" })
+  })
+}
+
+test "a touch is never forgotten" {
+  expect not is_allowed("ann", :lead, lab => lab.places.remove(elbow))
+  expect not is_allowed("ann", :lead, lab => {
+    force_swap(edit lab, "ann", "M-2")
+    _ = lab.places.update(elbow, history => { _ = history.fittings.remove(0) })
+  })
+}
+
+test "no part moves without a new swap" {
+  expect not is_allowed("ann", :lead, lab => force_fitting(edit lab, SwapId(each(1, 2)), "M-2"))
+  expect not is_allowed("ann", :lead, lab => {
+    force_swap(edit lab, "ann", "M-1")
+    force_fitting(edit lab, 2, "M-2")
+  })
+}
+
+test "a position holds its own kind" {
+  expect not is_allowed("ann", :lead, lab => force_swap(edit lab, "ann", each("C-1", "unknown")))
+  expect not is_allowed("ann", :lead, lab => lab.parts.put("M-1", Part { kind: :cable }))
+  for_cables = Position { name: "Elbow", kind: :cable }
+  expect not is_allowed("ann", :lead, lab => lab.positions.put(elbow.position, for_cables))
 }
