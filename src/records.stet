@@ -5,11 +5,15 @@
 pub type RobotId = distinct Int
 pub type PositionId = distinct Int
 pub type SwapId = distinct Int
+pub type TestId = distinct Int
+pub type RunId = distinct Int
 
 pub type Name = Text
   where not it.is_blank() and it.char_count() <= 60, "Enter a name of up to 60 characters."
 
 pub type Remark = Text where it.char_count() <= 200, "Keep this to 200 characters."
+
+pub type Prose = Text where it.char_count() <= 4_000, "Keep this to 4,000 characters."
 
 pub type Reason = Text
   where not it.is_blank() and it.char_count() <= 200, "Give a reason of up to 200 characters."
@@ -50,9 +54,55 @@ pub data History { fittings: List<Fitting> = [] }
 
 pub fn History.serial(self) -> Text? { (try @fittings.last()).serial }
 
+pub fn History.serial_as_of(self, swap: SwapId) -> Text? {
+  (try @fittings.last_where(fitting => fitting.swap <= swap)).serial
+}
+
+pub fn History.first_after(self, swap: SwapId) -> SwapId? {
+  @fittings.first_where(fitting => fitting.swap > swap)?.swap
+}
+
 // ## Swaps
 
 // If `removed` and `fitted` are the same, the part was taken out and put back.
 pub data Change { place: Place, removed: Text?, fitted: Text? }
 
 pub data Swap { signature: Signature, reason: Reason, changes: List<Change> }
+
+// ## Bench tests
+
+pub data Revision { number: Int, procedure: Prose, positions: List<PositionId> }
+
+// Editing a test adds a revision, so each run keeps the procedure that it followed.
+pub data BenchTest { name: Name, revisions: List<Revision>, is_retired: Bool = false }
+  where revisions.size > 0
+
+pub fn BenchTest.current(self) -> Revision { @revisions[@revisions.size - 1] }
+
+pub type Verdict = pass | fail
+
+// A test's result, as an engineer entered it.
+pub data Entry { signature: Signature, verdict: Verdict, notes: Prose }
+
+pub data Withdrawal { signature: Signature, reason: Reason }
+
+pub type Stage = open | abandoned(Signature) | finished(Entry) | withdrawn(Entry, Withdrawal)
+
+// One attempt at a test on one prototype.
+pub data Run {
+  robot: RobotId,
+  test: TestId,
+  opened: Signature,
+  revision: Int,      // the test's newest when the run was opened
+  last_swap: SwapId,  // the lab's newest when the run was opened
+  stage: Stage = :open,
+}
+
+pub fn Run.place(self, position: PositionId) -> Place { Place { robot: @robot, position } }
+
+pub fn Run.entry(self) -> Entry? {
+  match @stage {
+    :finished(entry) | :withdrawn(entry, _) => entry
+    :open | :abandoned(_) => none
+  }
+}

@@ -1,7 +1,9 @@
 // The conditions of the rules that state.stet puts on every change. Each compares the State before
 // a change with the State after it.
 import server/saved_state { Tx }
-import ./records { Change, History, Place, Signature }
+import ./access
+import ./records { Change, Place, Run, Signature }
+import ./standing
 import ./state { State }
 
 fn is_callers(signature: Signature, tx: Tx) -> Bool {
@@ -11,12 +13,14 @@ fn is_callers(signature: Signature, tx: Tx) -> Bool {
 pub fn leaves_setup_alone(before: State, after: State) -> Bool {
   after.robots.all_changes(before.robots, (_, _, _) => false)
     and after.positions.all_changes(before.positions, (_, _, _) => false)
+    and after.tests.all_changes(before.tests, (_, _, _) => false)
 }
 
 pub fn leaves_record_alone(before: State, after: State) -> Bool {
   after.parts.all_changes(before.parts, (_, _, _) => false)
     and after.places.all_changes(before.places, (_, _, _) => false)
     and after.swaps.all_changes(before.swaps, (_, _, _) => false)
+    and after.runs.all_changes(before.runs, (_, _, _) => false)
 }
 
 // ## Swaps
@@ -58,4 +62,48 @@ pub fn keeps_kinds_matched(before: State, after: State) -> Bool {
 fn holds_its_kind(db: State, place: Place) -> Bool {
   serial = db.serial_at(place) else return true
   db.parts.get(serial) is some(part) and db.positions.get(place.position)?.kind == part.kind
+}
+
+// ## Tests and their runs
+
+pub fn only_adds_revisions(before: State, after: State) -> Bool {
+  after.tests.all_changes(before.tests, (_, old_test, new_test) => {
+    was = old_test else return true
+    new_test is some(bench_test) and bench_test.revisions.starts_with(was.revisions)
+  })
+}
+
+pub fn only_finishes_undisturbed_runs(before: State, after: State) -> Bool {
+  after.runs.all_changes(before.runs, (_, _, new_run) => {
+    run = new_run else return true
+    run.stage is not :finished(_) or standing.is_undisturbed(after, run)
+  })
+}
+
+pub fn moves_runs_properly(before: State, after: State, tx: Tx) -> Bool {
+  after.runs.all_changes(before.runs, (_, old_run, new_run) => {
+    run = new_run else return false
+    was = old_run else return is_proper_opening(before, run, tx)
+    run == Run { ..was, stage: run.stage } and is_proper_step(was, run, tx)
+  })
+}
+
+fn is_proper_opening(before: State, run: Run, tx: Tx) -> Bool {
+  run.stage is :open
+    and is_callers(run.opened, tx)
+    and run.last_swap == before.last_swap()
+    and before.tests.get(run.test)?.current().number == run.revision
+}
+
+fn is_proper_step(was: Run, run: Run, tx: Tx) -> Bool {
+  is_opener = was.opened.user_id == tx.user_id
+  may_undo = is_opener or access.is_lead(tx.role)
+  match (was.stage, run.stage) {
+    (:open, :finished(entry)) => is_opener and is_callers(entry.signature, tx)
+    (:open, :abandoned(signature)) => may_undo and is_callers(signature, tx)
+    (:finished(entry), :withdrawn(kept, withdrawal)) => {
+      may_undo and kept == entry and is_callers(withdrawal.signature, tx)
+    }
+    else => false
+  }
 }

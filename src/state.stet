@@ -4,9 +4,13 @@ import server/members
 import server/saved_state
 import server/store
 import ./access
-import ./records { History, Part, Place, Position, PositionId, Robot, RobotId, Swap, SwapId }
+import ./records {
+  BenchTest, History, Part, Place, Position, PositionId, Robot, RobotId, Run, RunId, Swap, SwapId,
+  TestId,
+}
 import ./roles { Role }
 import ./rules
+import ./standing
 
 // A form shows the message that follows each `where`.
 pub type UserName = Text
@@ -21,6 +25,8 @@ pub type State {
   pub parts: store.Table<Text, Part> = store.Table(),  // by serial number
   pub places: store.Table<Place, History, store.InMemory, PlaceIndexes> = store.Table(),
   pub swaps: store.Table<SwapId, Swap> = store.Table(),
+  pub tests: store.Table<TestId, BenchTest> = store.Table(),
+  pub runs: store.Table<RunId, Run, store.InMemory, RunIndexes> = store.Table(),
 }
 
 pub State is store.Tables
@@ -31,6 +37,18 @@ pub PlaceIndexes is store.Indexes<Place, History> {
   // The store refuses any change that would leave a part in two places.
   fn add_keys(edit self, _place: Place, history: History) {
     if history.serial() is some(serial) { @serial.add_unique(serial) }
+  }
+}
+
+pub data RunIndexes {
+  open: store.Index<(RobotId, TestId)>,
+  results: store.Index<(RobotId, TestId)>,
+}
+
+pub RunIndexes is store.Indexes<RunId, Run> {
+  fn add_keys(edit self, _id: RunId, run: Run) {
+    if run.stage is :open { @open.add((run.robot, run.test)) }
+    if run.entry() is not none { @results.add((run.robot, run.test)) }
   }
 }
 
@@ -64,7 +82,8 @@ pub State is saved_state.Stored {
   // nothing is saved.
   fn rules(before: State, after: State, edit tx: saved_state.Tx) {
     // A new table won't compile until it's listed here, as a reminder to give it rules.
-    State { names, robots: _, positions: _, parts: _, places: _, swaps: _ } = after
+    State { names, robots: _, positions: _, parts: _, places: _, swaps: _, tests: _, runs: _ } =
+      after
     is_lead = access.is_lead(tx.role)
 
     only_own_name = names.all_changes(before.names, (member_id, _, _) => member_id == tx.user_id)
@@ -82,11 +101,28 @@ pub State is saved_state.Stored {
     kept_log = tx.keeps_rule("a swap is signed by its recorder, and never changes", is_log_honest)
     proved require kept_log
 
+    tx.guard_rule("no part moves without a new swap", rules.logs_each_touch(before, after))
+
     is_history_kept = rules.only_extends_histories(before, after)
     kept_history = tx.keeps_rule("a touch is never forgotten", is_history_kept)
     proved require kept_history
 
-    tx.guard_rule("no part moves without a new swap", rules.logs_each_touch(before, after))
+    are_revisions_kept = rules.only_adds_revisions(before, after)
+    kept_revisions = tx.keeps_rule("a test keeps its earlier revisions", are_revisions_kept)
+    proved require kept_revisions
+
+    // This is those two rules about the past, in the form that `nothing_revives_a_pass` needs.
+    if not tx.skips_proof {
+      proved require standing.remembers(after, before)
+    }
+
+    are_runs_honest = rules.moves_runs_properly(before, after, tx)
+    kept_runs = tx.keeps_rule("a run only moves forward, by the right person", are_runs_honest)
+    proved require kept_runs
+
+    are_results_fresh = rules.only_finishes_undisturbed_runs(before, after)
+    kept_results = tx.keeps_rule("no result is entered after a relevant swap", are_results_fresh)
+    proved require kept_results
   }
 
   fn invariants(before: State, after: State, edit checks: saved_state.Checks) {

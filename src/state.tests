@@ -1,12 +1,14 @@
 // These tests break each rule on purpose. The mutations never do, so nothing else would notice if
 // one were weakened.
-import ./records { Change, Fitting, Signature }
+import ./records { Change, Entry, Fitting, Revision, Signature, Stage, Withdrawal }
+import ./standing
 
 const elbow = Place { robot: RobotId(1), position: PositionId(1) }
 
 fn signed(user_id: Str) -> Signature { Signature { user_id, at: Moment.epoch() } }
 
-// Ada has the motor M-1 in its elbow. The motor M-2 and the cable C-1 are on the shelf.
+// Ada has the motor M-1 in its elbow. The motor M-2 and the cable C-1 are on the shelf. Ann has
+// opened a test that depends on the elbow.
 fn sample_lab() -> State {
   var lab = State {}
   lab.robots.insert(elbow.robot, Robot { name: "Ada", description: "" })
@@ -14,7 +16,29 @@ fn sample_lab() -> State {
   for serial in ["M-1", "M-2"] { lab.parts.insert(serial, Part { kind: :motor }) }
   lab.parts.insert("C-1", Part { kind: :cable })
   force_swap(edit lab, "ann", "M-1")
+  lab.tests.insert(1, BenchTest {
+    name: "Brake",
+    revisions: [Revision { number: 1, procedure: "", positions: [elbow.position] }],
+  })
+
+  lab.runs.insert(1, run_by("ann"))
   lab
+}
+
+fn run_by(user_id: Str) -> Run {
+  Run { robot: elbow.robot, test: 1, opened: signed(user_id), revision: 1, last_swap: 1 }
+}
+
+fn pass_by(user_id: Str) -> Entry {
+  Entry { signature: signed(user_id), verdict: :pass, notes: "" }
+}
+
+fn set_stage(edit lab: State, stage: Stage) { lab.runs.put(1, Run { ..run_by("ann"), stage }) }
+
+const without_the_elbow = Revision { number: 2, procedure: "", positions: [] }
+
+fn drop_the_elbow(edit lab: State) {
+  _ = lab.tests.update(1, bench_test => bench_test.revisions.push(without_the_elbow))
 }
 
 // Fits a part in the elbow and logs the swap, with none of a mutation's checks.
@@ -54,6 +78,7 @@ test "only a lead sets up the lab" {
     (Robot { name: "Bea", description: "" }, Position { name: "Wrist", kind: :motor })
   expect is_allowed("ann", role, lab => lab.robots.put(2, robot)) == (role is :lead)
   expect is_allowed("ann", role, lab => lab.positions.put(2, position)) == (role is :lead)
+  expect is_allowed("ann", role, lab => drop_the_elbow(edit lab)) == (role is :lead)
 }
 
 test "an observer changes nothing in the record" {
@@ -61,6 +86,8 @@ test "an observer changes nothing in the record" {
   may = role is not :observer
   expect is_allowed("ann", role, lab => lab.parts.put("M-3", Part { kind: :motor })) == may
   expect is_allowed("ann", role, lab => force_swap(edit lab, "ann", "M-2")) == may
+  expect is_allowed("ann", role, lab => lab.runs.put(2, run_by("ann"))) == may
+  expect is_allowed("ann", role, lab => set_stage(edit lab, :finished(pass_by("ann")))) == may
 }
 
 test "a swap is signed by its recorder, and never changes" {
@@ -92,4 +119,64 @@ test "a position holds its own kind" {
   expect not is_allowed("ann", :lead, lab => lab.parts.put("M-1", Part { kind: :cable }))
   for_cables = Position { name: "Elbow", kind: :cable }
   expect not is_allowed("ann", :lead, lab => lab.positions.put(elbow.position, for_cables))
+}
+
+test "a test keeps its earlier revisions" {
+  rewritten = BenchTest { name: "Brake", revisions: [without_the_elbow] }
+  expect not is_allowed("ann", :lead, lab => lab.tests.put(1, rewritten))
+  expect not is_allowed("ann", :lead, lab => lab.tests.remove(1))
+}
+
+test "a run is opened in the caller's name, on the lab as it is" {
+  forged = each(
+    run_by("bo"),
+    Run { ..run_by("ann"), last_swap: 9 },
+    Run { ..run_by("ann"), revision: 9 },
+    Run { ..run_by("ann"), stage: :finished(pass_by("ann")) },
+  )
+  expect not is_allowed("ann", :lead, lab => lab.runs.put(2, forged))
+}
+
+test "only its opener finishes a run, though a lead may abandon it" {
+  entry = pass_by(each("ann", "bo"))
+  expect not is_allowed("bo", :lead, lab => set_stage(edit lab, :finished(entry)))
+  expect not is_allowed("bo", :engineer, lab => set_stage(edit lab, :abandoned(signed("bo"))))
+  expect is_allowed("bo", :lead, lab => set_stage(edit lab, :abandoned(signed("bo"))))
+}
+
+test "a result can be withdrawn, but not edited, reopened or deleted" {
+  var before = sample_lab()
+  set_stage(edit before, :finished(pass_by("ann")))
+  withdrawal = Withdrawal { signature: signed("bo"), reason: "Wrong rig" }
+  withdrawn = Stage.withdrawn(pass_by("ann"), withdrawal)
+  expect is_allowed_in(before, "bo", :lead, lab => set_stage(edit lab, withdrawn))
+  expect not is_allowed_in(before, "bo", :engineer, lab => set_stage(edit lab, withdrawn))
+
+  edited = Entry { ..pass_by("ann"), verdict: :fail }
+  stage = each(Stage.open, Stage.finished(edited), Stage.withdrawn(edited, withdrawal))
+  expect not is_allowed_in(before, each("ann", "bo"), :lead, lab => set_stage(edit lab, stage))
+  expect not is_allowed_in(before, "ann", :lead, lab => lab.runs.remove(1))
+}
+
+test "no result is entered after a relevant swap, even if the run is redated" {
+  var before = sample_lab()
+  force_swap(edit before, "bo", each("M-1", "M-2"))
+  finished = Run {
+    ..run_by("ann"),
+    last_swap: SwapId(each(1, 2)),
+    stage: :finished(pass_by("ann")),
+  }
+
+  expect not is_allowed_in(before, "ann", :lead, lab => lab.runs.put(1, finished))
+}
+
+test "neither refitting the old part nor dropping its position revives a pass" {
+  var lab = sample_lab()
+  passed = Run { ..run_by("ann"), stage: :finished(pass_by("ann")) }
+  expect standing.judge(lab, passed) is :stands
+  force_swap(edit lab, "bo", "M-2")
+  force_swap(edit lab, "bo", "M-1")
+  expect standing.judge(lab, passed) is :out_of_date
+  drop_the_elbow(edit lab)
+  expect standing.judge(lab, passed) is :out_of_date
 }

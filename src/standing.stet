@@ -1,0 +1,101 @@
+// Whether a result still describes the parts that are fitted. That's never saved, but is worked
+// out from each place's history, so no mutation can forget to update it.
+import ./records { Place, PositionId, RobotId, Run, RunId, TestId }
+import ./state { State }
+
+// The positions that a run depends on: each that its test has listed since the run was opened. If
+// only the latest list counted, dropping a position from it would revive passes.
+pub fn depends_on(db: State, run: Run, position: PositionId) -> Bool {
+  claim result == is_relevant(db, run, position)
+
+  bench_test = db.tests.get(run.test) else return false
+  bench_test.revisions.any(it => it.number >= run.revision and it.positions.has(position))
+}
+
+spec fn is_relevant(db: State, run: Run, position: PositionId) -> Bool {
+  db.tests.row(run.test) is some(bench_test) and any revision in bench_test.revisions {
+    revision.number >= run.revision and revision.positions.has(position)
+  }
+}
+
+// The brief's rule. It doesn't mention serial numbers, which is why refitting a part can't help.
+pub spec fn was_disturbed(db: State, run: Run) -> Bool {
+  any position: PositionId {
+    is_relevant(db, run, position) and was_touched(db, run, position)
+  }
+}
+
+spec fn was_touched(db: State, run: Run, position: PositionId) -> Bool {
+  db.places.row(Place { robot: run.robot, position }) is some(history)
+    and any fitting in history.fittings { fitting.swap > run.last_swap }
+}
+
+// Whether no swap since the run was opened has touched a position that it depends on.
+pub fn is_undisturbed(db: State, run: Run) -> Bool {
+  claim result != was_disturbed(db, run)
+
+  bench_test = db.tests.get(run.test) else return true
+  bench_test.revisions.all(revision => {
+    revision.number < run.revision
+      or revision.positions.all(position => is_untouched(db, run, position))
+  })
+}
+
+fn is_untouched(db: State, run: Run, position: PositionId) -> Bool {
+  claim result != was_touched(db, run, position)
+
+  db.history(run.place(position)).first_after(run.last_swap) is none
+}
+
+pub table Standing | label: Str {
+  stands           | "Pass stands"
+  out_of_date      | "Out of date"
+  failed           | "Failed"
+  withdrawn        | "Withdrawn"
+  not_run          | "Not run"
+}
+
+// How a test stands on a prototype, given the run that has its latest result.
+pub fn judge(db: State, latest: Run) -> Standing {
+  spec has_passed = latest.stage is :finished(entry) and entry.verdict is :pass
+  claim (result is :stands) == (has_passed and not was_disturbed(db, latest))
+  claim (result is :out_of_date) == (has_passed and was_disturbed(db, latest))
+
+  match latest.stage {
+    :finished(entry) if entry.verdict is :fail => :failed
+    :finished(_) => if is_undisturbed(db, latest) { :stands } else { :out_of_date }
+    :withdrawn(_, _) => :withdrawn
+    :open | :abandoned(_) => :not_run
+  }
+}
+
+pub fn latest_result(db: State, robot: RobotId, test: TestId) -> (RunId, Run)? {
+  db.runs.all_with_key(it => it.results, (robot, test)).reversed().limit(1).to_list().first()
+}
+
+// The harm to rule out is a pass that's shown for parts that it wasn't run on.
+pub proof fn a_standing_pass_was_run_on_todays_parts(db: State, run: Run, position: PositionId) {
+  require judge(db, run) is :stands and depends_on(db, run, position)
+  claim db.serial_at(run.place(position))
+    == db.history(run.place(position)).serial_as_of(run.last_swap)
+}
+
+// Whether `later` still has each touch and each revision that `earlier` had.
+pub spec fn remembers(later: State, earlier: State) -> Bool {
+  (every place: Place {
+    if earlier.places.row(place) is some(was) {
+      later.places.row(place) is some(history) and history.fittings.starts_with(was.fittings)
+    }
+  })
+    and (every id: TestId {
+      if earlier.tests.row(id) is some(was) {
+        later.tests.row(id) is some(bench_test) and bench_test.revisions.starts_with(was.revisions)
+      }
+    })
+}
+
+// `State.rules` has every change prove what this requires, so no change revives a pass.
+pub proof fn nothing_revives_a_pass(before: State, after: State, run: Run) {
+  require remembers(after, before)
+  claim if was_disturbed(before, run) { was_disturbed(after, run) }
+}
