@@ -5,14 +5,11 @@ import ./account { signed_in }
 import ./main { play }
 import ./people { invited }
 
-// This fails if a user can see or change what's another's, or use what's only for leads. It finds
-// each export by itself.
-test "each route keeps users apart" with scenarios {
+// The lab shares one record, so this is about roles. It finds each export by itself, and fails if
+// one works for a visitor, for someone who has left, or for a role that may not use it.
+test "each route refuses those who may not use it" with scenarios {
   set_time_limit(5m)
-  access_test.run(play, set_up_users, [
-    :shared("/_calls/reset/*"),
-    :shared("/_calls/robots/list"),
-  ])
+  access_test.run(play, set_up_users, [:shared("/*")])
 }
 
 // The test above lets a `:shared` route send anything. This one plays a scene twice, changing only
@@ -30,6 +27,12 @@ test "only a lead can tell what a member's email address is" with scenarios {
   })
 }
 
+// Each list names what's allowed after `except`, so a route that's added later is refused too.
+const only_for_leads = """
+  /_calls/people/* /_calls/robots/* /_calls/positions/*
+  except /_calls/robots/list /_calls/positions/list
+  """
+
 // This is called for each of two users, on one server.
 fn set_up_users(name: Str) -> Customer {
   (engineer, signed_out, lead) = (invited(name).0, invited("old-{name}").0, signed_in("lead"))
@@ -38,7 +41,7 @@ fn set_up_users(name: Str) -> Customer {
   Customer {
     people: [engineer],
     staff: [copy lead],
-    staff_only: ["/_calls/people/*"],
+    staff_only: [only_for_leads],
     refused: [(signed_out, "/_calls/account/me")],
     leavers: [(leaver, lead.new_call(Server.people.set_disabled(leaver_id, true)))],
   }

@@ -1,10 +1,48 @@
-// The lab's prototypes.
-import server/backend { User }
-import ./records { RobotId }
+// The lab's list of prototypes, which a lead keeps.
+import calls { Edit }
+import server/backend { Staff, User }
+import ./lookup
+import ./records { Name, Remark, Robot, RobotId }
 import ./state { State }
 
-pub data ListedRobot { key id: RobotId, name: Text }
+pub data RobotDetails { name: Name, description: Remark = "", is_retired: Bool = false }
+pub data ListedRobot { key id: RobotId, robot: RobotDetails }
 
-export query list(_: User, db: State) -> List<ListedRobot> {
-  db.robots.all().map(row => ListedRobot { id: row.key(), name: row.value().name })
+fn RobotDetails.new(robot: Robot) -> RobotDetails {
+  RobotDetails { name: robot.name, description: robot.description, is_retired: robot.is_retired }
+}
+
+fn RobotDetails.to_row(self) -> Robot {
+  Robot { name: @name, description: @description, is_retired: @is_retired }
+}
+
+pub fn listed(db: State) -> List<ListedRobot> {
+  db.robots.all().map(row => ListedRobot { id: row.key(), robot: RobotDetails(row.value()) })
+}
+
+export query list(_: User, db: State) -> List<ListedRobot> { listed(db) }
+
+export mutation add(_: Staff, edit db: State, robot: RobotDetails) {
+  id = RobotId(db.robots.size() + 1)
+  check_name(db, id, robot.name)
+  db.robots.insert(id, robot.to_row())
+}
+
+export mutation update(
+  _: Staff,
+  edit db: State,
+  id: RobotId,
+  change: Edit<RobotDetails>,
+) -> RobotDetails {
+  robot = change.over(RobotDetails(lookup.robot(db, id)))
+  check_name(db, id, robot.name)
+  db.robots.put(id, robot.to_row())
+  robot
+}
+
+fn check_name(db: State, id: RobotId, name: Str) {
+  lookup.check_name_is_free(
+    name,
+    listed(db).filter(it => it.id != id).map(it => Text(it.robot.name)),
+  )
 }

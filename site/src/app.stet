@@ -2,11 +2,12 @@
 // import that file here.
 import calls { CallError }
 import site
-import ./layout { Lobby }
 import ./account_screen
+import ./layout { Lobby }
 import ./overview_screen
 import ./people_screen
 import ./reset_screens
+import ./setup_screen
 import ./sign_in { SignInForm }
 
 // The page's settings, which an ordinary app leaves as they are.

@@ -1,5 +1,8 @@
 // What the forms share.
+import editing { Draft }
+import icons { Icon }
 import widgets/dialog
+import ../../src/records { Kind }
 
 // An input and its label. If what's typed is refused, Stet puts the reason after the label, inside
 // the div.
@@ -20,4 +23,27 @@ pub view FormButtons(accept: Str, on.cancel) {
     <button type="button" on.click={on.cancel()}>"Cancel"</button>
     <button class="primary">{accept}</button>
   </footer>
+}
+
+pub view EditButton(name: Str, ...button) {
+  <button class="ghost icon small" aria-label="Edit {name}" ...><Icon name={icons.pencil}/></button>
+}
+
+pub view KindField(edit kind: Draft<Kind>) {
+  <div>
+    <label>
+      "Kind of part"
+      <select value={edit @kind} required>
+        <option value="">"Choose one"</option>
+        for choice in Kind.all key choice { <option value={choice.name}>{choice.label}</option> }
+      </select>
+    </label>
+  </div>
+}
+
+pub view RetiredField(edit is_retired: Draft<Bool>, hint: Str) {
+  <div>
+    <label><input type="checkbox" checked={edit @is_retired}/> "Retired"</label>
+    <small class="muted">{hint}</small>
+  </div>
 }

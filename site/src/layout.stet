@@ -37,6 +37,7 @@ pub view Shell(children: view()) in Layout {
       <nav>
         <NavLink section=""><Icon name={icons.layout_grid}/>"Overview"</NavLink>
         if @me.is_lead {
+          <NavLink section="setup"><Icon name={icons.settings}/>"Setup"</NavLink>
           <NavLink section="people"><Icon name={icons.users}/>"People"</NavLink>
         }
       </nav>

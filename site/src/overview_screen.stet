@@ -10,6 +10,6 @@ view OverviewScreen() at "/" in Shell {
   </header>
   if @all_robots.is_empty() { <p class="empty">"There are no prototypes yet."</p> }
   <ul class="list">
-    for robot in @all_robots { <li id="robot-{robot.id}">{robot.name}</li> }
+    for listed in @all_robots { <li>{listed.robot.name}</li> }
   </ul>
 }

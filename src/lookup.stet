@@ -1,0 +1,20 @@
+// Finds the rows that a call names, or tells the caller that there's none.
+import calls
+import unicode
+import ./records { Position, PositionId, Robot, RobotId }
+import ./state { State }
+
+pub fn robot(db: State, id: RobotId) -> Robot {
+  db.robots.get(id) else fail calls.not_found("There's no such prototype.")
+}
+
+pub fn position(db: State, id: PositionId) -> Position {
+  db.positions.get(id) else fail calls.not_found("There's no such position.")
+}
+
+// People go by names, so two that differ only in case or spacing would be mixed up.
+pub fn check_name_is_free(name: Str, others: [Text]) {
+  if others.any(other => unicode.name_key(other) == unicode.name_key(name)) {
+    fail calls.invalid("That name is already in use.", field: "name")
+  }
+}

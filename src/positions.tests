@@ -1,0 +1,29 @@
+import test_tabs { css }
+import server/scenarios
+import ./main { play }
+import ./people { invited }
+import ./sample_lab { list_robots }
+
+test "a lead adds a position and corrects its kind" with scenarios, test_tabs {
+  play(() => {
+    tab = list_robots().open_tab("/setup")
+    tab.click("Add a position")
+    tab.type("Name", "Controller")
+    tab.type("Kind of part", "sensor")
+    tab.click("Save")
+    tab.click("Edit Controller")
+    tab.type("Kind of part", "board")
+    tab.click("Save")
+    expect tab.texts(css(".positions li small")) == ["Motor", "Motor", "Cable", "Board"]
+  })
+}
+
+test "an engineer can read the positions, but not change them" with scenarios, test_tabs {
+  play(() => {
+    (_, (ann, _)) = (list_robots(), invited("ann"))
+    tab = ann.open_tab("/setup")
+    expect tab.count(css(".positions li")) == 3 and tab.count(css("main button")) == 0
+    adding = Server.positions.add(PositionDetails { name: "Jaw", kind: :motor })
+    expect ann.send(adding) fails e and e.kind is :forbidden
+  })
+}
