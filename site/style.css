@@ -13,3 +13,7 @@
 
 .me { display: flex; align-items: center; gap: .6rem; color: inherit; text-decoration: none; line-height: 1.25 }
 .me small { display: block; color: var(--muted-foreground) }
+
+.chips { display: flex; flex-wrap: wrap; gap: .3rem; margin: 0; padding: 0; list-style: none }
+.written { white-space: pre-wrap; overflow-wrap: anywhere; max-width: 70ch }
+.position-boxes { display: grid; grid-template-columns: repeat(auto-fill, minmax(11rem, 1fr)); gap: .4rem 1rem }

@@ -29,8 +29,8 @@ test "only a lead can tell what a member's email address is" with scenarios {
 
 // Each list names what's allowed after `except`, so a route that's added later is refused too.
 const only_for_leads = """
-  /_calls/people/* /_calls/robots/* /_calls/positions/*
-  except /_calls/robots/list /_calls/positions/list
+  /_calls/people/* /_calls/robots/* /_calls/positions/* /_calls/bench_tests/*
+  except /_calls/robots/list /_calls/positions/list /_calls/bench_tests/list /_calls/bench_tests/one
   """
 
 // This is called for each of two users, on one server.

@@ -1,7 +1,7 @@
 // Finds the rows that a call names, or tells the caller that there's none.
 import calls
 import unicode
-import ./records { Position, PositionId, Robot, RobotId }
+import ./records { BenchTest, Position, PositionId, Robot, RobotId, TestId }
 import ./state { State }
 
 pub fn robot(db: State, id: RobotId) -> Robot {
@@ -10,6 +10,10 @@ pub fn robot(db: State, id: RobotId) -> Robot {
 
 pub fn position(db: State, id: PositionId) -> Position {
   db.positions.get(id) else fail calls.not_found("There's no such position.")
+}
+
+pub fn bench_test(db: State, id: TestId) -> BenchTest {
+  db.tests.get(id) else fail calls.not_found("There's no such test.")
 }
 
 // People go by names, so two that differ only in case or spacing would be mixed up.

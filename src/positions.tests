@@ -2,7 +2,7 @@ import test_tabs { css }
 import server/scenarios
 import ./main { play }
 import ./people { invited }
-import ./sample_lab { list_robots }
+import ./sample_lab { list_robots, list_tests, tendon }
 
 test "a lead adds a position and corrects its kind" with scenarios, test_tabs {
   play(() => {
@@ -25,5 +25,15 @@ test "an engineer can read the positions, but not change them" with scenarios, t
     expect tab.count(css(".positions li")) == 3 and tab.count(css("main button")) == 0
     adding = Server.positions.add(PositionDetails { name: "Jaw", kind: :motor })
     expect ann.send(adding) fails e and e.kind is :forbidden
+  })
+}
+
+const saved_tendon = PositionDetails { name: "Tendon", kind: :cable }
+
+test "a position isn't retired while a test depends on it" with scenarios {
+  play(() => {
+    retiring = Edit.of(saved_tendon, PositionDetails { ..saved_tendon, is_retired: true })
+    expect list_tests().send(Server.positions.update(tendon, retiring)) fails e
+      and e.message == "The test “Grip” still depends on this position."
   })
 }

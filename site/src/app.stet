@@ -9,6 +9,7 @@ import ./people_screen
 import ./reset_screens
 import ./setup_screen
 import ./sign_in { SignInForm }
+import ./tests_screen
 
 // The page's settings, which an ordinary app leaves as they are.
 const config = site.Config {}

@@ -16,3 +16,17 @@ pub view RetiredBadge() {
   " "
   <span class="badge">"Retired"</span>
 }
+
+pub view Chips(names: [Text]) {
+  <ul class="chips">
+    for name in names { <li class="badge">{name}</li> }
+  </ul>
+}
+
+pub view Procedure(text: Str) {
+  if text.is_blank() {
+    <p class="muted">"The lead hasn't written a procedure."</p>
+  } else {
+    <p class="written">{text}</p>
+  }
+}

@@ -36,6 +36,7 @@ pub view Shell(children: view()) in Layout {
       <a class="brand" href="/"><Icon name={icons.bot}/>"Still the Same Robot"</a>
       <nav>
         <NavLink section=""><Icon name={icons.layout_grid}/>"Overview"</NavLink>
+        <NavLink section="tests"><Icon name={icons.flask_conical}/>"Tests"</NavLink>
         if @me.is_lead {
           <NavLink section="setup"><Icon name={icons.settings}/>"Setup"</NavLink>
           <NavLink section="people"><Icon name={icons.users}/>"People"</NavLink>

@@ -1,0 +1,69 @@
+// The form for a bench test, which adds one if `saved` is none.
+import editing { Draft }
+import ../../src/bench_tests { ListedTest }
+import ../../src/positions
+import ../../src/records { PositionId }
+import ./forms { Field, FormButtons, FormDialog, RetiredField }
+
+pub view TestDialog(saved: ListedTest?, on.close) {
+  var draft = Draft.of(saved?.details)
+
+  <FormDialog
+    title={if saved is none { "New bench test" } else { "Edit bench test" }}
+    on.close={on.close()}
+  >
+    <form
+      edits={edit @draft}
+      key={saved?.id else 0}
+      on.submit={
+        if saved is some(listed) {
+          await Server.bench_tests.update(listed.id, form)
+        } else {
+          await Server.bench_tests.add(form)
+        }
+        on.close()
+      }
+    >
+      <Field label="Name" value={edit @draft.name} required autofocus/>
+      <div>
+        <label>
+          "Procedure"
+          <textarea
+            rows="4"
+            placeholder="The steps, and what counts as a pass"
+            value={edit @draft.procedure}
+          ></textarea>
+        </label>
+      </div>
+      <PositionBoxes chosen={edit @draft.positions} saved={saved?.details.positions else []}/>
+      if saved is not none {
+        <small class="muted">
+          "Adding a position puts a pass out of date if that position has been touched since. Dropping one only affects later runs. A new procedure leaves passes standing, so to have them all repeated, retire this test and add another."
+        </small>
+        <RetiredField
+          is_retired={edit @draft.is_retired}
+          hint="It leaves the overview, and keeps its results."
+        />
+      }
+      <FormButtons accept="Save" on.cancel={on.close()}/>
+    </form>
+  </FormDialog>
+}
+
+// Every position is in view at once, since the costly mistake is to leave one out.
+view PositionBoxes(edit chosen: Draft<List<PositionId>>, saved: [PositionId]) {
+  live loaded = Server.positions.list()
+
+  <fieldset name="positions" class="position-boxes">
+    <legend>"Depends on"</legend>
+    if @loaded is some(all_positions) {
+      offered = all_positions.filter(it => not it.position.is_retired or saved.has(it.id))
+      if offered.is_empty() { <a href="/setup">"List the robot's positions first."</a> }
+      for listed in offered {
+        <label>
+          <input type="checkbox" value={listed.id} checked={edit @chosen}/> {listed.position.name}
+        </label>
+      }
+    }
+  </fieldset>
+}

@@ -1,0 +1,96 @@
+// The list of bench tests, and the screen for one of them.
+import fields
+import icons { Icon }
+import extra/data_table { column }
+import ../../src/account
+import ../../src/bench_tests { ListedTest }
+import ../../src/records { TestId }
+import ./labels { Chips, Procedure, RetiredBadge }
+import ./layout { Shell }
+import ./test_dialog { TestDialog }
+
+data TestRow { id: TestId, name: Text, positions: List<Text>, revision: Int, is_retired: Bool }
+
+TestRow is fields.Fields
+
+fn TestRow.new(listed: ListedTest) -> TestRow {
+  ListedTest { id, details, revision, position_names } = listed
+  TestRow {
+    id,
+    name: details.name,
+    positions: position_names,
+    revision,
+    is_retired: details.is_retired,
+  }
+}
+
+view TestsScreen() at "/tests" in Shell {
+  live me = await Server.account.me()
+  live all_tests = await Server.bench_tests.list()
+  live rows = @all_tests.map(listed => TestRow(listed))
+  live columns = [
+    column("name", "Test"),
+    column("positions", "Depends on", sortable: false, cell_class: "wrap"),
+    column("revision", "Revision", searchable: false),
+  ]
+  live table = data_table.table(@rows, row => "{row.id}", @columns)
+  var is_adding = false
+
+  <title>"Bench tests"</title>
+  <header>
+    <hgroup>
+      <h1>"Bench tests"</h1>
+      <p>"A pass stands until a swap touches a position that its test depends on."</p>
+    </hgroup>
+    if @me.is_lead {
+      <button class="primary" on.click={@is_adding = true}>
+        <Icon name={icons.plus}/>"Add a test"
+      </button>
+    }
+  </header>
+  <data_table.DataTable
+    table={@table}
+    label="Bench tests"
+    empty="The lead hasn't listed any tests yet."
+  >
+    view cell(row, field) {
+      match field {
+        "name" => {
+          <a class="row-link" href="/tests/{row.id}">{row.name}</a>
+          if row.is_retired { <RetiredBadge/> }
+        }
+        "positions" => <Chips names={row.positions}/>
+        else => "{@table.cell_text(row, field)}"
+      }
+    }
+  </data_table.DataTable>
+  if @is_adding { <TestDialog saved={none} on.close={@is_adding = false}/> }
+}
+
+view TestScreen(id: TestId) at "/tests/{id}" in Shell {
+  live me = await Server.account.me()
+  live listed = await Server.bench_tests.one(id)
+  live details = @listed.details
+  var is_editing = false
+
+  <title>{@details.name}</title>
+  <header>
+    <hgroup>
+      <h1>
+        {@details.name}
+        if @details.is_retired { <RetiredBadge/> }
+      </h1>
+      <p>"Bench test, revision {@listed.revision}"</p>
+    </hgroup>
+    if @me.is_lead {
+      <button on.click={@is_editing = true}><Icon name={icons.pencil}/>"Edit"</button>
+    }
+  </header>
+  <div class="columns">
+    <section class="wide"><h2>"Procedure"</h2><Procedure text={@details.procedure}/></section>
+    <section><h2>"Depends on"</h2><Chips names={@listed.position_names}/></section>
+  </div>
+  if @is_editing {
+    <TestDialog saved={@listed} on.close={@is_editing = false}/>
+  }
+}

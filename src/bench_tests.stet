@@ -1,0 +1,93 @@
+// The bench tests, and the positions that each depends on. A lead lists them.
+import calls { Edit }
+import server/backend { Staff, User }
+import ./lookup
+import ./records { BenchTest, Name, PositionId, Prose, Revision, TestId }
+import ./state { State }
+
+pub data TestDetails {
+  name: Name,
+  positions: List<PositionId>,
+  procedure: Prose = "",
+  is_retired: Bool = false,
+}
+
+pub data ListedTest {
+  key id: TestId,
+  details: TestDetails,
+  revision: Int,
+  position_names: List<Text>,
+}
+
+fn TestDetails.new(saved: BenchTest) -> TestDetails {
+  Revision { positions, procedure, .. } = saved.current()
+  TestDetails { name: saved.name, positions, procedure, is_retired: saved.is_retired }
+}
+
+fn describe(db: State, id: TestId, saved: BenchTest) -> ListedTest {
+  ListedTest {
+    id,
+    details: TestDetails(saved),
+    revision: saved.current().number,
+    position_names: saved.current().positions.map(it => Text(lookup.position(db, it).name)),
+  }
+}
+
+pub fn listed(db: State) -> List<ListedTest> {
+  db.tests.all().to_list().map(((id, saved)) => describe(db, id, saved))
+}
+
+export query list(_: User, db: State) -> List<ListedTest> { listed(db) }
+
+export query one(_: User, db: State, id: TestId) -> ListedTest {
+  describe(db, id, lookup.bench_test(db, id))
+}
+
+export mutation add(_: Staff, edit db: State, details: TestDetails) {
+  id = TestId(db.tests.size() + 1)
+  check_details(db, id, details)
+  TestDetails { name, positions, procedure, is_retired } = details
+  first = Revision { number: 1, procedure, positions }
+  db.tests.insert(id, BenchTest { name, revisions: [first], is_retired })
+}
+
+export mutation update(
+  _: Staff,
+  edit db: State,
+  id: TestId,
+  change: Edit<TestDetails>,
+) -> TestDetails {
+  saved = lookup.bench_test(db, id)
+  details = change.over(TestDetails(saved))
+  check_details(db, id, details)
+
+  TestDetails { name, positions, procedure, is_retired } = details
+  current = saved.current()
+  var revisions = saved.revisions
+  if procedure != current.procedure or positions != current.positions {
+    revisions.push(Revision { number: current.number + 1, procedure, positions })
+  }
+
+  db.tests.put(id, BenchTest { name, revisions, is_retired })
+  details
+}
+
+fn check_details(db: State, id: TestId, details: TestDetails) {
+  others = listed(db).filter(it => it.id != id)
+  lookup.check_name_is_free(details.name, others.map(it => Text(it.details.name)))
+
+  // No swap could ever put such a test's pass out of date.
+  if details.positions.is_empty() {
+    fail calls.invalid("Choose at least one position.", field: "positions")
+  }
+
+  if Set.of(details.positions).size != details.positions.size {
+    fail calls.invalid("Choose each position only once.", field: "positions")
+  }
+
+  for position in details.positions.map(it => lookup.position(db, it)) {
+    if position.is_retired and not details.is_retired {
+      fail calls.invalid("The position “{position.name}” has been retired.", field: "positions")
+    }
+  }
+}
