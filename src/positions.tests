@@ -2,7 +2,7 @@ import test_tabs { css }
 import server/scenarios
 import ./main { play }
 import ./people { invited }
-import ./sample_lab { list_robots, list_tests, tendon }
+import ./sample_lab { build_robots, list_robots, list_tests, tendon }
 
 test "a lead adds a position and corrects its kind" with scenarios, test_tabs {
   play(() => {
@@ -35,5 +35,18 @@ test "a position isn't retired while a test depends on it" with scenarios {
     retiring = Edit.of(saved_tendon, PositionDetails { ..saved_tendon, is_retired: true })
     expect list_tests().send(Server.positions.update(tendon, retiring)) fails e
       and e.message == "The test “Grip” still depends on this position."
+  })
+}
+
+test "a position that holds a part keeps its kind, and isn't retired" with scenarios {
+  play(() => {
+    lead = build_robots()
+    for edited in [
+      PositionDetails { ..saved_tendon, kind: :board },
+      PositionDetails { ..saved_tendon, is_retired: true },
+    ] {
+      expect lead.send(Server.positions.update(tendon, Edit.of(saved_tendon, edited))) fails e
+        and e.message == "Ada still has C-1 in this position. Take it out first."
+    }
   })
 }

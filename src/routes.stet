@@ -9,6 +9,7 @@ import ./positions
 import ./reset
 import ./robots
 import ./state { database }
+import ./swaps
 
 // To keep one user from filling the server, add `calls_per_tenant` (`stet doc OVERLOAD`).
 pub fn config() -> http.Config {
@@ -25,6 +26,7 @@ pub fn add(edit router: backend.Router) {
   positions.add_routes(edit router)
   reset.add_routes(edit router)
   robots.add_routes(edit router)
+  swaps.add_routes(edit router)
   backend.add_sign_out(edit router, database)
   router.background(() => account_mail.send_links(database))
 }

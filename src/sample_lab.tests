@@ -1,10 +1,13 @@
 // The small lab that most scenes start from, and the steps that they take in it.
+import calls { ExportCall, Seen }
 import server/scenarios { TestClient }
 import ./account { signed_in }
 import ./bench_tests { TestDetails }
+import ./plans { Step }
 import ./positions { PositionDetails }
-import ./records { PositionId, RobotId, TestId }
+import ./records { PositionId, RobotId, SwapId, TestId }
 import ./robots { RobotDetails }
+import ./swaps
 
 pub const ada = RobotId(1)
 pub const bea = RobotId(2)
@@ -40,3 +43,28 @@ pub fn list_tests() -> TestClient {
   lead.send(Server.bench_tests.add(TestDetails { name: "Reach", positions: [elbow, wrist] }))
   lead
 }
+
+// Fills every position as well, in swap 1, and returns the lead.
+pub fn build_robots() -> TestClient {
+  lead = list_tests()
+  swap(lead, [
+    fit(ada, elbow, "M-1"), fit(ada, wrist, "M-2"), fit(ada, tendon, "C-1"),
+    fit(bea, elbow, "M-3"), fit(bea, wrist, "M-4"), fit(bea, tendon, "C-2"),
+  ])
+  lead
+}
+
+pub fn fit(robot: RobotId, position: PositionId, serial: Text) -> Step {
+  Step { robot, position, serial }
+}
+
+pub fn take_out(robot: RobotId, position: PositionId) -> Step {
+  Step { robot, position, serial: none }
+}
+
+// Previews the swap now, and returns the call that would record it.
+pub fn swap_call(client: TestClient, steps: List<Step>) -> ExportCall<SwapId> {
+  Server.swaps.record(steps, Seen.of(client.send(Server.swaps.preview(steps))), "Worn")
+}
+
+pub fn swap(client: TestClient, steps: List<Step>) { _ = client.send(swap_call(client, steps)) }

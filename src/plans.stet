@@ -1,0 +1,104 @@
+// Works out what a planned swap would change, and carries it out.
+import calls
+import ./lookup
+import ./records { Change, Fitting, Part, Place, Position, PositionId, RobotId, Swap, SwapId }
+import ./serials
+import ./state { State }
+
+// Says what one place should hold after the swap, which is none to leave it empty.
+pub data Step { robot: RobotId, position: PositionId, serial: Text? }
+
+// Returns a change for each step, and then one for each other place that a part is taken from.
+pub fn changes_for(db: State, steps: [Step]) -> List<Change> {
+  if steps.is_empty() {
+    fail calls.invalid("Choose at least one part to fit or take out.")
+  }
+
+  var changes = List<Change>()
+  for step in steps {
+    change = change_for(db, step)
+    check_no_clash(changes, change)
+    changes.push(change)
+  }
+
+  for serial in changes.filter_map(change => change.fitted) {
+    place = db.place_of(serial) else continue
+    if changes.all(change => change.place != place) {
+      changes.push(Change { place, removed: serial, fitted: none })
+    }
+  }
+
+  changes
+}
+
+fn change_for(db: State, step: Step) -> Change {
+  (robot, position) = (lookup.robot(db, step.robot), lookup.position(db, step.position))
+  place = Place { robot: step.robot, position: step.position }
+  removed = db.serial_at(place)
+  typed = step.serial else {
+    if removed is none {
+      fail calls.invalid("“{position.name}” is already empty on {robot.name}.")
+    }
+
+    return Change { place, removed, fitted: none }
+  }
+
+  if robot.is_retired {
+    fail calls.invalid("{robot.name} is retired, so nothing can be fitted to it.")
+  }
+
+  serial = serials.read(typed)
+  check_fits(db, serial, position)
+  Change { place, removed, fitted: serial }
+}
+
+fn check_fits(db: State, serial: Str, position: Position) {
+  if position.is_retired {
+    fail calls.invalid("The position “{position.name}” has been retired.")
+  }
+
+  part = db.parts.get(serial) else return
+  if part.is_retired {
+    fail calls.invalid("{serial} has been retired, so it can't be fitted.")
+  }
+
+  if part.kind != position.kind {
+    fail calls.invalid(
+      "{serial} is a {part.kind.name}, but “{position.name}” takes a {position.kind.name}."
+    )
+  }
+}
+
+fn check_no_clash(earlier: [Change], change: Change) {
+  if earlier.any(other => other.place == change.place) {
+    fail calls.invalid("A swap can change each position only once.")
+  }
+
+  if change.fitted is some(serial) and earlier.any(other => other.fitted == serial) {
+    fail calls.invalid("{serial} can't be fitted in two places.")
+  }
+}
+
+// Logs a swap whose changes came from `changes_for`, and moves its parts.
+pub fn carry_out(edit db: State, swap: Swap) -> SwapId {
+  id = db.last_swap() + 1
+  for change in swap.changes {
+    add_part_if_new(edit db, change)
+    touch(edit db, change.place, Fitting { swap: id, serial: change.fitted })
+  }
+
+  db.swaps.insert(id, swap)
+  id
+}
+
+fn add_part_if_new(edit db: State, change: Change) {
+  serial = change.fitted else return
+  position = db.positions.get(change.place.position) else panic("changes_for has found it")
+  if not db.parts.has(serial) { db.parts.insert(serial, Part { kind: position.kind }) }
+}
+
+fn touch(edit db: State, place: Place, fitting: Fitting) {
+  var history = db.history(place)
+  history.fittings.push(fitting)
+  db.places.put(place, history)
+}
