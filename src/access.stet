@@ -1,8 +1,10 @@
 // Who may do what. Everyone who is signed in may read the lab's whole record.
 import calls
 import server/saved_state { Tx }
-import ./records { Signature }
+import ./lookup
+import ./records { Run, RunId, Signature }
 import ./roles { Role }
+import ./state { State }
 
 pub fn may_record(rank: Int) -> Bool { rank >= Role.engineer.rank() }
 
@@ -18,4 +20,27 @@ pub fn check_may_record(tx: Tx) {
 pub fn sign(tx: Tx) -> Signature {
   check_may_record(tx)
   Signature { user_id: tx.user_id, at: tx.now }
+}
+
+// ## Runs
+
+pub fn may_finish(user_id: Str, rank: Int, run: Run) -> Bool {
+  may_record(rank) and run.opened.user_id == user_id
+}
+
+// This covers abandoning a run, and withdrawing its result.
+pub fn may_undo(user_id: Str, rank: Int, run: Run) -> Bool {
+  may_finish(user_id, rank, run) or is_lead(rank)
+}
+
+pub fn run_to_finish(db: State, tx: Tx, id: RunId) -> Run {
+  run = lookup.run(db, id)
+  if may_finish(tx.user_id, tx.role, run) { return run }
+  fail calls.forbidden("Only the person who opened this run can enter its result.")
+}
+
+pub fn run_to_undo(db: State, tx: Tx, id: RunId) -> Run {
+  run = lookup.run(db, id)
+  if may_undo(tx.user_id, tx.role, run) { return run }
+  fail calls.forbidden("Only a lead, or the person who opened this run, can do that.")
 }

@@ -1,7 +1,9 @@
 // Finds the rows that a call names, or tells the caller that there's none.
 import calls
 import unicode
-import ./records { BenchTest, Position, PositionId, Robot, RobotId, TestId }
+import ./records {
+  BenchTest, Position, PositionId, Robot, RobotId, Run, RunId, Swap, SwapId, TestId,
+}
 import ./state { State }
 
 pub fn robot(db: State, id: RobotId) -> Robot {
@@ -14,6 +16,14 @@ pub fn position(db: State, id: PositionId) -> Position {
 
 pub fn bench_test(db: State, id: TestId) -> BenchTest {
   db.tests.get(id) else fail calls.not_found("There's no such test.")
+}
+
+pub fn swap(db: State, id: SwapId) -> Swap {
+  db.swaps.get(id) else fail calls.not_found("There's no such swap.")
+}
+
+pub fn run(db: State, id: RunId) -> Run {
+  db.runs.get(id) else fail calls.not_found("There's no such run.")
 }
 
 // People go by names, so two that differ only in case or spacing would be mixed up.

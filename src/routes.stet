@@ -8,6 +8,7 @@ import ./people
 import ./positions
 import ./reset
 import ./robots
+import ./runs
 import ./state { database }
 import ./swaps
 
@@ -26,6 +27,7 @@ pub fn add(edit router: backend.Router) {
   positions.add_routes(edit router)
   reset.add_routes(edit router)
   robots.add_routes(edit router)
+  runs.add_routes(edit router)
   swaps.add_routes(edit router)
   backend.add_sign_out(edit router, database)
   router.background(() => account_mail.send_links(database))

@@ -5,8 +5,9 @@ import ./account { signed_in }
 import ./bench_tests { TestDetails }
 import ./plans { Step }
 import ./positions { PositionDetails }
-import ./records { PositionId, RobotId, SwapId, TestId }
+import ./records { PositionId, RobotId, RunId, SwapId, TestId, Verdict }
 import ./robots { RobotDetails }
+import ./runs
 import ./swaps
 
 pub const ada = RobotId(1)
@@ -68,3 +69,14 @@ pub fn swap_call(client: TestClient, steps: List<Step>) -> ExportCall<SwapId> {
 }
 
 pub fn swap(client: TestClient, steps: List<Step>) { _ = client.send(swap_call(client, steps)) }
+
+pub fn run_test(
+  client: TestClient,
+  robot: RobotId,
+  test: TestId,
+  verdict: Verdict = :pass,
+) -> RunId {
+  id = client.send(Server.runs.open(robot, test))
+  client.send(Server.runs.finish(id, verdict, ""))
+  id
+}

@@ -73,6 +73,13 @@ pub fn latest_result(db: State, robot: RobotId, test: TestId) -> (RunId, Run)? {
   db.runs.all_with_key(it => it.results, (robot, test)).reversed().limit(1).to_list().first()
 }
 
+// A run that has been disturbed can never get a result, so it doesn't count. Only one other is
+// allowed at a time, so results come in the order of their runs' numbers.
+pub fn run_under_way(db: State, robot: RobotId, test: TestId) -> (RunId, Run)? {
+  open = db.runs.all_with_key(it => it.open, (robot, test)).to_list()
+  open.first_where(((_, run)) => is_undisturbed(db, run))
+}
+
 // The harm to rule out is a pass that's shown for parts that it wasn't run on.
 pub proof fn a_standing_pass_was_run_on_todays_parts(db: State, run: Run, position: PositionId) {
   require judge(db, run) is :stands and depends_on(db, run, position)

@@ -1,0 +1,80 @@
+// Opening a run of a test, and ending it.
+import calls
+import server/backend { Tx }
+import ./access
+import ./account
+import ./lookup
+import ./records { Entry, Place, Prose, Reason, RobotId, Run, RunId, TestId, Verdict, Withdrawal }
+import ./standing
+import ./state { State }
+import ./touches
+
+// The server notes the newest swap itself, so a caller can't claim to have opened the test later.
+export mutation open(edit db: State, edit tx: Tx, robot: RobotId, test: TestId) -> RunId {
+  opened = access.sign(tx)
+  if standing.run_under_way(db, robot, test) is some((id, run)) {
+    if run.opened.user_id == tx.user_id { return id }
+    fail calls.invalid(
+      "{account.name_of(db, run.opened.user_id)} is already running this test on this prototype."
+    )
+  }
+
+  check_can_run(db, robot, test)
+  revision = lookup.bench_test(db, test).current().number
+  id = RunId(db.runs.size() + 1)
+  db.runs.insert(id, Run { robot, test, opened, revision, last_swap: db.last_swap() })
+  id
+}
+
+fn check_can_run(db: State, robot_id: RobotId, test_id: TestId) {
+  (robot, bench_test) = (lookup.robot(db, robot_id), lookup.bench_test(db, test_id))
+  if robot.is_retired { fail calls.invalid("{robot.name} has been retired.") }
+  if bench_test.is_retired { fail calls.invalid("This test has been retired.") }
+
+  for position in bench_test.current().positions {
+    if db.serial_at(Place { robot: robot_id, position }) is none {
+      name = lookup.position(db, position).name
+      fail calls.invalid("This test depends on “{name}”, which is empty on {robot.name}.")
+    }
+  }
+}
+
+export mutation finish(edit db: State, edit tx: Tx, id: RunId, verdict: Verdict, notes: Prose) {
+  signature = access.sign(tx)
+  run = access.run_to_finish(db, tx, id)
+  check_takes_a_result(db, run)
+  db.runs.put(id, Run { ..run, stage: :finished(Entry { signature, verdict, notes }) })
+}
+
+// The rules would hold if every result were refused, so this claims exactly when one is taken.
+fn check_takes_a_result(db: State, run: Run) {
+  claim succeeds == (run.stage is :open and not standing.was_disturbed(db, run))
+
+  check_is_open(run)
+  if not standing.is_undisturbed(db, run) { fail calls.invalid(explain_refusal(db, run)) }
+}
+
+fn explain_refusal(db: State, run: Run) -> Text {
+  touch = touches.since(db, run).first() else panic("a disturbed run has been touched")
+  name = account.name_of(db, lookup.swap(db, touch.swap).signature.user_id)
+  "This result was refused, because {name} touched “{touch.position}” in swap {touch.swap} after you opened the test. Run it again."
+}
+
+fn check_is_open(run: Run) {
+  if run.stage is :abandoned(_) { fail calls.invalid("This run has been abandoned.") }
+  if run.stage is not :open { fail calls.invalid("This run already has a result.") }
+}
+
+export mutation abandon(edit db: State, edit tx: Tx, id: RunId) {
+  signature = access.sign(tx)
+  run = access.run_to_undo(db, tx, id)
+  check_is_open(run)
+  db.runs.put(id, Run { ..run, stage: :abandoned(signature) })
+}
+
+export mutation withdraw(edit db: State, edit tx: Tx, id: RunId, reason: Reason) {
+  signature = access.sign(tx)
+  run = access.run_to_undo(db, tx, id)
+  :finished(entry) = run.stage else fail calls.invalid("This run has no result left to withdraw.")
+  db.runs.put(id, Run { ..run, stage: :withdrawn(entry, Withdrawal { signature, reason }) })
+}
