@@ -37,6 +37,8 @@ pub fn listed(db: State) -> List<ListedTest> {
   db.tests.all().to_list().map(((id, saved)) => describe(db, id, saved))
 }
 
+pub fn in_use(db: State) -> List<ListedTest> { listed(db).filter(it => not it.details.is_retired) }
+
 export query list(_: User, db: State) -> List<ListedTest> { listed(db) }
 
 export query one(_: User, db: State, id: TestId) -> ListedTest {

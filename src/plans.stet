@@ -1,8 +1,10 @@
 // Works out what a planned swap would change, and carries it out.
 import calls
+import ./impact
 import ./lookup
-import ./records { Change, Fitting, Part, Place, Position, PositionId, RobotId, Swap, SwapId }
+import ./records { Change, Fitting, Part, Place, Position, PositionId, RobotId, Run, Swap, SwapId }
 import ./serials
+import ./standing
 import ./state { State }
 
 // Says what one place should hold after the swap, which is none to leave it empty.
@@ -81,6 +83,14 @@ fn check_no_clash(earlier: [Change], change: Change) {
 
 // Logs a swap whose changes came from `changes_for`, and moves its parts.
 pub fn carry_out(edit db: State, swap: Swap) -> SwapId {
+  // Of the runs opened so far, it disturbs just those that the preview goes by.
+  claim every run: Run {
+    if run.last_swap <= (old db).last_swap() {
+      standing.was_disturbed(db, run)
+        == (standing.was_disturbed(old db, run) or impact.would_disturb(old db, swap.changes, run))
+    }
+  }
+
   id = db.last_swap() + 1
   for change in swap.changes {
     add_part_if_new(edit db, change)

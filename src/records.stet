@@ -67,7 +67,15 @@ pub fn History.first_after(self, swap: SwapId) -> SwapId? {
 // If `removed` and `fitted` are the same, the part was taken out and put back.
 pub data Change { place: Place, removed: Text?, fitted: Text? }
 
-pub data Swap { signature: Signature, reason: Reason, changes: List<Change> }
+pub data Swap {
+  signature: Signature,
+  reason: Reason,
+  changes: List<Change>,
+
+  // What the swap cost when it was recorded. These are for the log, and decide nothing.
+  outdated: List<RunId> = [],
+  interrupted: List<RunId> = [],
+}
 
 // ## Bench tests
 

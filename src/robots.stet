@@ -20,6 +20,8 @@ pub fn listed(db: State) -> List<ListedRobot> {
   db.robots.all().map(row => ListedRobot { id: row.key(), robot: RobotDetails(row.value()) })
 }
 
+pub fn in_use(db: State) -> List<ListedRobot> { listed(db).filter(it => not it.robot.is_retired) }
+
 export query list(_: User, db: State) -> List<ListedRobot> { listed(db) }
 
 export mutation add(_: Staff, edit db: State, robot: RobotDetails) {

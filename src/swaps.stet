@@ -2,9 +2,11 @@
 import calls { Seen }
 import server/backend { Tx, User }
 import ./access
+import ./account
+import ./impact
 import ./lookup
 import ./plans { Step }
-import ./records { Change, PositionId, Reason, RobotId, Swap, SwapId }
+import ./records { Change, PositionId, Reason, RobotId, RunId, Swap, SwapId }
 import ./state { State }
 
 pub data ShownChange {
@@ -28,12 +30,34 @@ pub fn ShownChange.new(db: State, change: Change) -> ShownChange {
   }
 }
 
-pub data Preview { changes: List<ShownChange>, new_serials: List<Text> }
+// A pass that a swap puts out of date, or a run that it interrupts.
+pub data AffectedRun { key id: RunId, robot: Text, test: Text, engineer: Text, is_retired: Bool }
+
+pub fn AffectedRun.new(db: State, id: RunId) -> AffectedRun {
+  run = lookup.run(db, id)
+  (robot, bench_test) = (lookup.robot(db, run.robot), lookup.bench_test(db, run.test))
+  AffectedRun {
+    id,
+    robot: robot.name,
+    test: bench_test.name,
+    engineer: account.name_of(db, run.opened.user_id),
+    is_retired: robot.is_retired or bench_test.is_retired,
+  }
+}
+
+pub data Preview {
+  changes: List<ShownChange>,
+  new_serials: List<Text>,
+  outdated: List<AffectedRun>,
+  interrupted: List<AffectedRun>,
+}
 
 fn Preview.new(db: State, changes: [Change]) -> Preview {
   Preview {
     changes: changes.map(change => ShownChange(db, change)),
     new_serials: changes.filter_map(change => change.fitted).filter(it => not db.parts.has(it)),
+    outdated: impact.outdated_passes(db, changes).map(id => AffectedRun(db, id)),
+    interrupted: impact.interrupted_runs(db, changes).map(id => AffectedRun(db, id)),
   }
 }
 
@@ -51,9 +75,13 @@ export mutation record(
 ) -> SwapId {
   signature = access.sign(tx)
   changes = plans.changes_for(db, steps)
+  current = Preview(db, changes)
   seen.check_unchanged(
-    Preview(db, changes),
+    current,
     message: "The lab has changed since that preview, so nothing was recorded. Check the new preview, and try again.",
   )
-  plans.carry_out(edit db, Swap { signature, reason, changes })
+
+  outdated = current.outdated.map(run => run.id)
+  interrupted = current.interrupted.map(run => run.id)
+  plans.carry_out(edit db, Swap { signature, reason, changes, outdated, interrupted })
 }

@@ -2,7 +2,9 @@ import tasks
 import server/scenarios { TestClient, kill, start }
 import ./main { play }
 import ./people { invited }
-import ./sample_lab { ada, bea, build_robots, elbow, fit, swap, swap_call, take_out, tendon, wrist }
+import ./sample_lab {
+  ada, bea, brake, build_robots, elbow, fit, run_test, swap, swap_call, take_out, tendon, wrist,
+}
 
 fn changes_of(client: TestClient, steps: List<Step>) -> List<Text> {
   changes = client.send(Server.swaps.preview(steps)).changes
@@ -83,5 +85,14 @@ test "a swap is recorded once, even if the server crashes or its disk fails" wit
     kill()
     start([])
     expect lead.send(swap_call(lead, [take_out(ada, elbow)])) == 3
+  })
+}
+
+test "a swap isn't recorded if it would cost a pass that its preview didn't list" with scenarios {
+  play(() => {
+    (lead, (ann, _)) = (build_robots(), invited("ann"))
+    planned = swap_call(ann, [fit(ada, elbow, "M-9")])
+    _ = run_test(lead, ada, brake)
+    expect ann.send(planned) fails e and e.code == "changed_elsewhere"
   })
 }

@@ -6,7 +6,7 @@ import ../../src/records { PositionId }
 import ./forms { Field, FormButtons, FormDialog, RetiredField }
 
 pub view TestDialog(saved: ListedTest?, on.close) {
-  var draft = Draft.of(saved?.details)
+  var draft = Draft.of(copy saved?.details)
 
   <FormDialog
     title={if saved is none { "New bench test" } else { "Edit bench test" }}

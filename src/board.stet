@@ -1,0 +1,66 @@
+// How each test stands on each prototype.
+import server/backend { User }
+import ./account
+import ./bench_tests { ListedTest }
+import ./lookup
+import ./records { Place, RobotId, RunId, Signature, TestId }
+import ./robots { ListedRobot, RobotDetails }
+import ./standing { Standing }
+import ./state { State }
+import ./touches { Touch }
+
+pub data RunLink { id: RunId, engineer: Text, at: Moment }
+
+fn RunLink.new(db: State, id: RunId, signature: Signature) -> RunLink {
+  RunLink { id, engineer: account.name_of(db, signature.user_id), at: signature.at }
+}
+
+// One test on one prototype.
+pub data Cell {
+  robot_id: RobotId,
+  robot: Text,
+  test_id: TestId,
+  test: Text,
+  standing: Standing = :not_run,
+  latest: RunLink? = none,
+  touches: List<Touch> = [],  // since the latest result's run was opened
+  under_way: RunLink?,
+  empty_positions: List<Text>,
+}
+
+pub fn Cell.new(db: State, robot: ListedRobot, test: ListedTest) -> Cell {
+  under_way = standing.run_under_way(db, robot.id, test.id)
+  empty = test.details.positions.filter(
+    position => db.serial_at(Place { robot: robot.id, position }) is none
+  )
+  cell = Cell {
+    robot_id: robot.id,
+    robot: robot.robot.name,
+    test_id: test.id,
+    test: test.details.name,
+    under_way: under_way.map(((id, run)) => RunLink(db, id, run.opened)),
+    empty_positions: empty.map(position => Text(lookup.position(db, position).name)),
+  }
+
+  (id, latest) = standing.latest_result(db, robot.id, test.id) else return cell
+  Cell {
+    ..cell,
+    standing: standing.judge(db, latest),
+    latest: latest.entry().map(entry => RunLink(db, id, entry.signature)),
+    touches: touches.since(db, latest),
+  }
+}
+
+// A prototype, with a cell for each test that's in use.
+pub data Column { key id: RobotId, robot: RobotDetails, cells: List<Cell> }
+
+pub fn Column.new(db: State, robot: ListedRobot, tests: [ListedTest]) -> Column {
+  Column { id: robot.id, robot: robot.robot, cells: tests.map(test => Cell(db, robot, test)) }
+}
+
+pub data Board { tests: List<ListedTest>, columns: List<Column> }
+
+export query overview(_: User, db: State) -> Board {
+  tests = bench_tests.in_use(db)
+  Board { columns: robots.in_use(db).map(robot => Column(db, robot, tests)), tests }
+}
