@@ -17,3 +17,9 @@
 .chips { display: flex; flex-wrap: wrap; gap: .3rem; margin: 0; padding: 0; list-style: none }
 .written { white-space: pre-wrap; overflow-wrap: anywhere; max-width: 70ch }
 .position-boxes { display: grid; grid-template-columns: repeat(auto-fill, minmax(11rem, 1fr)); gap: .4rem 1rem }
+.serial { font-family: ui-monospace, monospace; font-size: .92em; overflow-wrap: anywhere }
+h1 .badge { vertical-align: middle; margin-inline-start: .4rem }
+
+.verdicts { display: grid; grid-template-columns: 1fr 1fr; gap: .6rem }
+.verdicts label { padding: .8rem 1rem; border: 1px solid var(--input); border-radius: var(--radius); font-weight: 600; cursor: pointer }
+.verdicts label:has(:checked) { border-color: var(--primary); background: color-mix(in srgb, var(--primary) 10%, transparent) }

@@ -2,12 +2,20 @@
 import calls { Edit }
 import server/backend { Password, Session, User }
 import ./access
+import ./records { Signature }
 import ./roles { Role }
 import ./state { database, State }
 
 pub type UserName = state.UserName
 
 pub fn name_of(db: State, user_id: Str) -> UserName { db.names.get(user_id) else "Someone" }
+
+// A signature, as the page shows it.
+pub data Signed { name: Text, at: Moment }
+
+pub fn Signed.new(db: State, signature: Signature) -> Signed {
+  Signed { name: name_of(db, signature.user_id), at: signature.at }
+}
 
 // The page offers only what these allow.
 pub data Me { name: UserName, role: Role, may_record: Bool, is_lead: Bool }

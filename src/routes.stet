@@ -9,6 +9,7 @@ import ./people
 import ./positions
 import ./reset
 import ./robots
+import ./run_reports
 import ./runs
 import ./state { database }
 import ./swaps
@@ -29,6 +30,7 @@ pub fn add(edit router: backend.Router) {
   positions.add_routes(edit router)
   reset.add_routes(edit router)
   robots.add_routes(edit router)
+  run_reports.add_routes(edit router)
   runs.add_routes(edit router)
   swaps.add_routes(edit router)
   backend.add_sign_out(edit router, database)

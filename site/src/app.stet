@@ -7,6 +7,7 @@ import ./layout { Lobby }
 import ./overview_screen
 import ./people_screen
 import ./reset_screens
+import ./run_screen
 import ./setup_screen
 import ./sign_in { SignInForm }
 import ./tests_screen

@@ -1,6 +1,9 @@
 // The small pieces that name a thing the same way on every screen.
 import icons { Icon }
-import ../../src/records { Kind }
+import locale
+import ../../src/account { Signed }
+import ../../src/records { Kind, SwapId }
+import ../../src/run_reports { RunStatus }
 
 pub view KindIcon(kind: Kind) {
   match kind {
@@ -28,5 +31,31 @@ pub view Procedure(text: Str) {
     <p class="muted">"The lead hasn't written a procedure."</p>
   } else {
     <p class="written">{text}</p>
+  }
+}
+
+pub view Serial(serial: Text?) {
+  if serial is some(text) {
+    <span class="serial">{text}</span>
+  } else {
+    <em class="muted">"empty"</em>
+  }
+}
+
+pub view SwapLink(id: SwapId) { <span>"swap {id}"</span> }
+
+pub view Byline(by: Signed) {
+  <small class="muted">"{by.name} · {locale.date_time(by.at)}"</small>
+}
+
+// Each status has a shape as well as a color, for those who can't tell the colors apart.
+pub view StatusBadge(status: RunStatus) {
+  match status {
+    :stands => <span class="badge success"><Icon name={icons.check}/>{status.label}</span>
+    :out_of_date => <span class="badge warning"><Icon name={icons.rotate_cw}/>{status.label}</span>
+    :failed => <span class="badge danger"><Icon name={icons.x}/>{status.label}</span>
+    :under_way => <span class="badge primary"><Icon name={icons.timer}/>{status.label}</span>
+    :interrupted => <span class="badge warning"><Icon name={icons.unplug}/>{status.label}</span>
+    :abandoned | :superseded | :withdrawn => <span class="badge">{status.label}</span>
   }
 }

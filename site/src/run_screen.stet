@@ -1,0 +1,97 @@
+// One run of a test: the parts that it's about, and its result or the form for one.
+import icons { Icon }
+import locale
+import ../../src/account
+import ../../src/records { RunId }
+import ../../src/run_reports { Event, RunReport, TestedPart }
+import ./labels { Byline, Procedure, Serial, StatusBadge, SwapLink }
+import ./layout { Shell }
+import ./run_forms { AbandonButton, RerunButton, ResultForm, WithdrawButton }
+
+view RunScreen(id: RunId) at "/runs/{id}" in Shell {
+  live me = await Server.account.me()
+  live report = await Server.run_reports.one(id)
+  live run = @report.run
+
+  <title>"{@run.test} on {@run.robot}"</title>
+  <header>
+    <hgroup>
+      <h1>"{@run.test} on {@run.robot} " <StatusBadge status={@run.status}/></h1>
+      <p>
+        "Run {id} · "
+        <a href="/tests/{@run.test_id}">"Revision {@report.revision} of the test"</a>
+      </p>
+    </hgroup>
+    if @report.may_abandon { <AbandonButton id={id}/> }
+    if @report.may_withdraw { <WithdrawButton id={id}/> }
+    if @me.may_record and @run.status is not :under_way { <RerunButton report={@report}/> }
+  </header>
+  if @run.status is :interrupted | :out_of_date { <TouchAlert report={@report}/> }
+  <div class="columns">
+    <section>
+      <h2>"Procedure"</h2>
+      <Procedure text={@report.procedure}/>
+      if @report.may_finish {
+        <ResultForm id={id} is_interrupted={@run.status is :interrupted}/>
+      }
+      <h2>"Record"</h2>
+      <ol class="list events">
+        for entry in @report.events { <EventRow entry={entry}/> }
+      </ol>
+    </section>
+    <section>
+      <h2>"Parts under test"</h2>
+      <ul class="list tested-parts">
+        for part in @report.parts { <PartRow part={part}/> }
+      </ul>
+    </section>
+  </div>
+}
+
+view TouchAlert(report: RunReport) {
+  live touched = report.parts.filter(part => part.touched_in is not none)
+  live names = locale.list(@touched.map(part => part.position))
+
+  <div class="alert warning" role="alert">
+    <Icon name={icons.triangle_alert}/>
+    <p>
+      "Since this run was opened, someone has touched {@names}. "
+      if report.run.status is :interrupted {
+        "It can't take a result, so run the test again from the start."
+      } else {
+        "The test has to be repeated, even if the same parts are put back."
+      }
+    </p>
+  </div>
+}
+
+view PartRow(part: TestedPart) {
+  <li>
+    <div>
+      {part.position}
+      <small>
+        <Serial serial={part.then}/>
+        if part.now != part.then {
+          ", now " <Serial serial={part.now}/>
+        } else if part.touched_in is not none and part.now is not none {
+          ", since refitted"
+        }
+      </small>
+    </div>
+    if part.touched_in is some(swap) {
+      <span class="status warning"><span>"Touched in " <SwapLink id={swap}/></span></span>
+    } else {
+      <span class="status success">"Untouched"</span>
+    }
+  </li>
+}
+
+view EventRow(entry: Event) {
+  <li>
+    <div>
+      <strong>{entry.deed}</strong>
+      <Byline by={entry.by}/>
+      if not entry.words.is_blank() { <p class="written">{entry.words}</p> }
+    </div>
+  </li>
+}

@@ -1,0 +1,123 @@
+// Runs, as the page shows them.
+import server/backend { User }
+import ./access
+import ./account { Signed }
+import ./lookup
+import ./positions
+import ./records { RobotId, Run, RunId, SwapId, TestId, Verdict }
+import ./standing
+import ./state { State }
+
+pub table RunStatus | label: Str {
+  under_way         | "Under way"
+  interrupted       | "Interrupted"
+  abandoned         | "Abandoned"
+  stands            | "Pass stands"
+  out_of_date       | "Out of date"
+  failed            | "Failed"
+  superseded        | "Superseded"
+  withdrawn         | "Withdrawn"
+}
+
+pub fn status_of(db: State, id: RunId, run: Run) -> RunStatus {
+  match run.stage {
+    :open => if standing.is_undisturbed(db, run) { :under_way } else { :interrupted }
+    :abandoned(_) => :abandoned
+    :withdrawn(_, _) => :withdrawn
+    :finished(_) if not is_latest(db, id, run) => :superseded
+    :finished(entry) if entry.verdict is :fail => :failed
+    :finished(_) => if standing.judge(db, run) is :stands { :stands } else { :out_of_date }
+  }
+}
+
+fn is_latest(db: State, id: RunId, run: Run) -> Bool {
+  standing.latest_result(db, run.robot, run.test) is some((latest, _)) and latest == id
+}
+
+// A position that a run depends on, with what it held then and what it holds now.
+pub data TestedPart { key position: Text, then: Text?, now: Text?, touched_in: SwapId? }
+
+fn tested_parts(db: State, run: Run) -> List<TestedPart> {
+  relevant = positions.listed(db).filter(it => standing.depends_on(db, run, it.id))
+  relevant.map(listed => {
+    history = db.history(run.place(listed.id))
+    TestedPart {
+      position: listed.position.name,
+      then: history.serial_as_of(run.last_swap),
+      now: history.serial(),
+      touched_in: history.first_after(run.last_swap),
+    }
+  })
+}
+
+// Something that a person did to a run, and what they wrote about it.
+pub data Event { key deed: Text, by: Signed, words: Text = "" }
+
+fn events(db: State, run: Run) -> List<Event> {
+  var found: List<Event> = [Event { deed: "Opened", by: Signed(db, run.opened) }]
+  if run.entry() is some(entry) {
+    deed = if entry.verdict is :pass { "Passed" } else { "Failed" }
+    found.push(Event { deed, by: Signed(db, entry.signature), words: entry.notes })
+  }
+
+  match run.stage {
+    :abandoned(signature) => found.push(Event { deed: "Abandoned", by: Signed(db, signature) })
+    :withdrawn(_, it) =>
+      found.push(Event { deed: "Withdrawn", by: Signed(db, it.signature), words: it.reason })
+    :open | :finished(_) => {}
+  }
+
+  found
+}
+
+pub data ListedRun {
+  key id: RunId,
+  robot_id: RobotId,
+  robot: Text,
+  test_id: TestId,
+  test: Text,
+  opened: Signed,
+  verdict: Verdict?,
+  status: RunStatus,
+}
+
+pub fn ListedRun.new(db: State, id: RunId, run: Run) -> ListedRun {
+  ListedRun {
+    id,
+    robot_id: run.robot,
+    robot: lookup.robot(db, run.robot).name,
+    test_id: run.test,
+    test: lookup.bench_test(db, run.test).name,
+    opened: Signed(db, run.opened),
+    verdict: run.entry()?.verdict,
+    status: status_of(db, id, run),
+  }
+}
+
+pub data RunReport {
+  run: ListedRun,
+  revision: Int,
+  procedure: Text,
+  parts: List<TestedPart>,
+  events: List<Event>,
+  may_finish: Bool,
+  may_abandon: Bool,
+  may_withdraw: Bool,
+}
+
+export query one(user: User, db: State, id: RunId) -> RunReport {
+  run = lookup.run(db, id)
+  revisions = lookup.bench_test(db, run.test).revisions
+  revision = revisions.first_where(it => it.number == run.revision) else panic("revisions are kept")
+  may_undo = access.may_undo(user.id, user.role, run)
+  RunReport {
+    run: ListedRun(db, id, run),
+    revision: run.revision,
+    procedure: revision.procedure,
+    parts: tested_parts(db, run),
+    events: events(db, run),
+    may_finish: run.stage is :open and access.may_finish(user.id, user.role, run),
+    may_abandon: run.stage is :open and may_undo,
+    may_withdraw: run.stage is :finished(_) and may_undo,
+  }
+}

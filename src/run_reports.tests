@@ -1,0 +1,81 @@
+import test_tabs { css }
+import server/scenarios { becomes_true }
+import ./main { play }
+import ./people { invited }
+import ./runs
+import ./sample_lab { ada, brake, build_robots, elbow, fit, grip, run_test, swap, wrist }
+
+fn status() -> Text { css("h1 .badge") }
+
+test "an engineer enters a pass, and then withdraws it" with scenarios, test_tabs {
+  play(() => {
+    (_, (ann, _)) = (build_robots(), invited("ann"))
+    tab = ann.open_tab("/runs/{ann.send(Server.runs.open(ada, brake))}")
+    expect tab.is_visible("Hang 5 kg.") and tab.texts(status()) == ["Under way"]
+    tab.click("Pass")
+    tab.type("Readings and notes", "No slip.")
+    tab.click("Enter the result")
+    expect tab.texts(status()) == ["Pass stands"]
+
+    tab.click("Withdraw")
+    tab.type("Reason", "Wrong weight.")
+    tab.click("Withdraw it")
+    expect tab.texts(status()) == ["Withdrawn"]
+    expect tab.texts(css(".events strong")) == ["Opened", "Passed", "Withdrawn"]
+    expect tab.texts(css(".events p")) == ["No slip.", "Wrong weight."]
+  })
+}
+
+test "a pass shows the parts that it was run on, and which have been touched"
+    with scenarios, test_tabs {
+  play(() => {
+    (lead, (olu, _)) = (build_robots(), invited("olu", :observer))
+    id = run_test(lead, ada, grip)
+    swap(lead, [fit(ada, wrist, "M-9")])
+    tab = olu.open_tab("/runs/{id}")
+    expect tab.texts(css(".tested-parts small")) == ["M-2, now M-9", "C-1"]
+
+    swap(lead, [fit(ada, wrist, "M-2")])
+    expect becomes_true(5s, () => tab.is_visible("M-2, since refitted"))
+    expect tab.texts(css(".tested-parts .status")) == ["Touched in swap 2", "Untouched"]
+    expect tab.texts(status()) == ["Out of date"] and tab.count(css("main button")) == 0
+
+    _ = run_test(lead, ada, grip)
+    expect becomes_true(5s, () => tab.texts(status()) == ["Superseded"])
+  })
+}
+
+test "a swap overtakes a result, which is refused, and the engineer starts again"
+    with scenarios, test_tabs {
+  play(() => {
+    (_, (ann, _), (bo, _)) = (build_robots(), invited("ann"), invited("bo"))
+    tab = ann.open_tab("/runs/{ann.send(Server.runs.open(ada, brake))}")
+    tab.click("Pass")
+    tab.type("Readings and notes", "No slip.")
+    tab.set_network(:late_request(2s))
+    tab.click("Enter the result")
+    swap(bo, [fit(ada, elbow, "M-9")])
+    expect becomes_true(10s, () => tab.has_text(css("main"), "refused, because bo touched “Elbow”"))
+    expect tab.texts(status()) == ["Interrupted"] and tab.is_disabled("Enter the result")
+    expect tab.value("Readings and notes") == "No slip."
+
+    tab.set_network(:ok)
+    tab.click("Run it again")
+    tab.click("Fail")
+    tab.click("Enter the result")
+    expect tab.texts(status()) == ["Failed"] and tab.texts(css(".tested-parts small")) == ["M-9"]
+    expect ann.send(Server.run_reports.one(1)).run.status is :abandoned
+  })
+}
+
+test "a result whose reply is lost is entered once" with scenarios, test_tabs {
+  play(() => {
+    lead = build_robots()
+    tab = lead.open_tab("/runs/{lead.send(Server.runs.open(ada, brake))}")
+    tab.click("Pass")
+    tab.set_network(:lost_reply(1))
+    tab.click("Enter the result")
+    scenarios.wait(45s)
+    expect tab.texts(status()) == ["Pass stands"] and not tab.screen().contains("already has")
+  })
+}
