@@ -18,8 +18,28 @@
 .written { white-space: pre-wrap; overflow-wrap: anywhere; max-width: 70ch }
 .position-boxes { display: grid; grid-template-columns: repeat(auto-fill, minmax(11rem, 1fr)); gap: .4rem 1rem }
 .serial { font-family: ui-monospace, monospace; font-size: .92em; overflow-wrap: anywhere }
-h1 .badge { vertical-align: middle; margin-inline-start: .4rem }
+h1 .badge { vertical-align: middle; letter-spacing: normal; margin-inline-start: .4rem }
 
 .verdicts { display: grid; grid-template-columns: 1fr 1fr; gap: .6rem }
 .verdicts label { padding: .8rem 1rem; border: 1px solid var(--input); border-radius: var(--radius); font-weight: 600; cursor: pointer }
 .verdicts label:has(:checked) { border-color: var(--primary); background: color-mix(in srgb, var(--primary) 10%, transparent) }
+
+.steps { display: grid; gap: .5rem; margin: 0 }
+.robot-cards { display: grid; grid-template-columns: repeat(auto-fit, minmax(min(16rem, 100%), 1fr)); gap: 1rem }
+.robot-cards > .card { justify-content: space-between; color: inherit; text-decoration: none }
+.robot-cards > .card:hover { border-color: var(--primary) }
+
+.tally { display: grid; gap: .45rem }
+.tally p { margin: 0; color: var(--muted-foreground) }
+.tally strong { font-size: 1.6em; color: var(--foreground); font-variant-numeric: tabular-nums }
+.segments { display: flex; gap: 2px; height: .6rem; border-radius: 1rem; overflow: hidden; print-color-adjust: exact }
+.segments span { flex: 1; background: var(--accent) }
+.segments .is-stands { background: var(--success-mark) }
+.segments .is-out_of_date { background: var(--warning-mark) }
+.segments .is-failed { background: var(--destructive) }
+
+.cell { display: flex; align-items: center; justify-content: space-between; gap: .75rem; min-width: 13rem; padding-block: .2rem }
+.cell .reason { display: block; margin-top: .15rem }
+.cell .missing { max-width: 6.5rem; text-align: end }
+.cell a:has(.badge) { text-decoration: none }
+@media (min-width: 48rem) { .matrix :is(td, th):nth-child(n + 3) { border-inline-start: 1px solid var(--border) } }

@@ -25,6 +25,7 @@ pub data Cell {
   latest: RunLink? = none,
   touches: List<Touch> = [],  // since the latest result's run was opened
   under_way: RunLink?,
+  interrupted: RunId?,
   empty_positions: List<Text>,
 }
 
@@ -39,6 +40,7 @@ pub fn Cell.new(db: State, robot: ListedRobot, test: ListedTest) -> Cell {
     test_id: test.id,
     test: test.details.name,
     under_way: under_way.map(((id, run)) => RunLink(db, id, run.opened)),
+    interrupted: interrupted_run(db, robot.id, test.id),
     empty_positions: empty.map(position => Text(lookup.position(db, position).name)),
   }
 
@@ -49,6 +51,13 @@ pub fn Cell.new(db: State, robot: ListedRobot, test: ListedTest) -> Cell {
     latest: latest.entry().map(entry => RunLink(db, id, entry.signature)),
     touches: touches.since(db, latest),
   }
+}
+
+// The newest open run, if a swap has interrupted it and no later run has a result.
+fn interrupted_run(db: State, robot: RobotId, test: TestId) -> RunId? {
+  (id, run) = try db.runs.all_with_key(it => it.open, (robot, test)).to_list().last()
+  is_overtaken = standing.latest_result(db, robot, test) is some((latest, _)) and latest > id
+  if is_overtaken or standing.is_undisturbed(db, run) { none } else { id }
 }
 
 // A prototype, with a cell for each test that's in use.

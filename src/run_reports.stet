@@ -121,3 +121,8 @@ export query one(user: User, db: State, id: RunId) -> RunReport {
     may_withdraw: run.stage is :finished(_) and may_undo,
   }
 }
+
+// The runs that have neither a result nor been abandoned, including those that were interrupted.
+export query still_open(_: User, db: State) -> List<ListedRun> {
+  db.runs.all_by(it => it.open).to_list().map(((id, run)) => ListedRun(db, id, run))
+}

@@ -80,3 +80,16 @@ pub fn run_test(
   client.send(Server.runs.finish(id, verdict, ""))
   id
 }
+
+// A lab with a test in each standing. Ada has taken Bea's elbow motor, in swap 2.
+pub fn busy_lab() -> TestClient {
+  lead = build_robots()
+  for (robot, test) in [(ada, brake), (ada, grip), (ada, reach), (bea, brake), (bea, grip)] {
+    _ = run_test(lead, robot, test)
+  }
+
+  _ = run_test(lead, ada, reach, :fail)
+  lead.send(Server.runs.withdraw(run_test(lead, bea, grip, :fail), "Wrong rig"))
+  swap(lead, [fit(ada, elbow, "M-3")])
+  lead
+}

@@ -35,11 +35,11 @@ pub view Shell(children: view()) in Layout {
     <header>
       <a class="brand" href="/"><Icon name={icons.bot}/>"Still the Same Robot"</a>
       <nav>
-        <NavLink section=""><Icon name={icons.layout_grid}/>"Overview"</NavLink>
-        <NavLink section="tests"><Icon name={icons.flask_conical}/>"Tests"</NavLink>
+        <NavLink href="/"><Icon name={icons.layout_grid}/>"Overview"</NavLink>
+        <NavLink href="/tests"><Icon name={icons.flask_conical}/>"Tests"</NavLink>
         if @me.is_lead {
-          <NavLink section="setup"><Icon name={icons.settings}/>"Setup"</NavLink>
-          <NavLink section="people"><Icon name={icons.users}/>"People"</NavLink>
+          <NavLink href="/setup"><Icon name={icons.settings}/>"Setup"</NavLink>
+          <NavLink href="/people"><Icon name={icons.users}/>"People"</NavLink>
         }
       </nav>
       <a class="me" href="/account" aria-label="Your account">
@@ -51,10 +51,10 @@ pub view Shell(children: view()) in Layout {
   </div>
 }
 
-view NavLink(section: Str, children: view()) {
-  live is_current = (router.segments().first() else "") == section
+view NavLink(href: Href, children: view()) {
+  live is_current = "/{router.segments().first() else ""}" == "{href}"
 
-  <a href="/{section}" aria-current={if @is_current { "page" }}>
+  <a href={href} aria-current={if @is_current { "page" }}>
     children()
   </a>
 }

@@ -1,15 +1,105 @@
-// The first screen.
-import ../../src/robots
+// The first screen: how every test stands on every prototype.
+import fields
+import extra/data_table
+import widgets/relative_time { RelativeTime }
+import ../../src/account
+import ../../src/board { Board, Column }
+import ../../src/run_reports { ListedRun }
+import ./cells { CellSummary, Tally }
+import ./labels { StatusBadge }
 import ./layout { Shell }
 
 view OverviewScreen() at "/" in Shell {
-  live all_robots = await Server.robots.list()
+  live me = await Server.account.me()
+  live overview = await Server.board.overview()
+  live open_runs = await Server.run_reports.still_open()
 
+  <title>"Overview"</title>
   <header>
-    <h1>"Overview"</h1>
+    <hgroup>
+      <h1>"Overview"</h1>
+      <p>"Which passes still describe the parts that are fitted now."</p>
+    </hgroup>
   </header>
-  if @all_robots.is_empty() { <p class="empty">"There are no prototypes yet."</p> }
-  <ul class="list">
-    for listed in @all_robots { <li>{listed.robot.name}</li> }
-  </ul>
+  if @overview.columns.is_empty() or @overview.tests.is_empty() {
+    <GettingStarted is_lead={@me.is_lead}/>
+  } else {
+    <div class="robot-cards">
+      for column in @overview.columns { <RobotCard column={column}/> }
+    </div>
+    if not @open_runs.is_empty() { <OpenRuns runs={@open_runs}/> }
+    <section>
+      <h2>"Every test on every prototype"</h2>
+      <Matrix overview={@overview} may_record={@me.may_record}/>
+    </section>
+  }
+}
+
+view GettingStarted(is_lead: Bool) {
+  if is_lead {
+    <div class="card stack">
+      <h2>"Set up the lab"</h2>
+      <ol class="steps">
+        <li><a href="/account">"Give your name"</a> ", which goes on all that you record."</li>
+        <li>
+          <a href="/setup">"List the prototypes"</a> ", and the positions that hold their parts."
+        </li>
+        <li>
+          <a href="/tests">"List the bench tests"</a> ", and the positions that each depends on."
+        </li>
+        <li><a href="/people">"Invite the engineers"</a> ", who record swaps and results."</li>
+      </ol>
+    </div>
+  } else {
+    <p class="empty">"The lead hasn't listed the prototypes and their tests yet."</p>
+  }
+}
+
+view RobotCard(column: Column) {
+  <div class="card stack">
+    <hgroup><h2>{column.robot.name}</h2><p>{column.robot.description}</p></hgroup>
+    <Tally cells={column.cells}/>
+  </div>
+}
+
+view OpenRuns(runs: [ListedRun]) {
+  <section>
+    <h2>"On the bench"</h2>
+    <ul class="list open-runs">
+      for run in runs {
+        <li>
+          <div>
+            <a href="/runs/{run.id}">"{run.test} on {run.robot}"</a>
+            <small>"{run.opened.name}, " <RelativeTime at={run.opened.at} is_past={true}/></small>
+          </div>
+          <StatusBadge status={run.status}/>
+        </li>
+      }
+    </ul>
+  </section>
+}
+
+data MatrixRow { id: Int, name: Text }
+
+MatrixRow is fields.Fields
+
+// Each prototype's column has its id in place of a field's name.
+view Matrix(overview: Board, may_record: Bool) {
+  live rows = overview.tests.map(it => MatrixRow { id: Int(it.id), name: it.details.name })
+  live columns = [data_table.column("name", "Test", cell_class: "wrap")] + overview.columns.map(
+    it => data_table.column("{it.id}", it.robot.name, cell_class: "wrap", has_data: false)
+  )
+  live table = data_table.table(@rows, row => "{row.id}", @columns, is_paged: false)
+
+  <data_table.Table table={@table} label="Tests by prototype" class="matrix pin-first">
+    view cell(row, field) {
+      if overview.columns.first_where(it => "{it.id}" == field) is some(column) {
+        if column.cells.first_where(it => Int(it.test_id) == row.id) is some(found) {
+          <CellSummary cell={found} may_record={may_record}/>
+        }
+      } else {
+        <a href="/tests/{row.id}">{row.name}</a>
+      }
+    }
+  </data_table.Table>
 }

@@ -1,0 +1,51 @@
+import test_tabs { css }
+import server/scenarios { TestClient, becomes_true }
+import ./account { signed_in }
+import ./main { play }
+import ./people { invited }
+import ./sample_lab { ada, bea, brake, build_robots, busy_lab, elbow, fit, swap }
+
+test "a new lab tells its lead where to begin" with scenarios, test_tabs {
+  play(() => {
+    expect signed_in("lead").open_tab("/").is_visible("Set up the lab")
+    expect invited("ann").0.open_tab("/").has_text(css("main"), "The lead hasn't listed")
+  })
+}
+
+test "the overview counts and explains how each test stands" with scenarios, test_tabs {
+  play(() => {
+    tab = busy_lab().open_tab("/")
+    expect tab.texts(css(".tally strong")) == ["1 of 3", "0 of 3"]
+    expect tab.texts(css(".tally small"))
+      == ["1 out of date · 1 failed", "1 out of date · 1 withdrawn · 1 not run"]
+    expect tab.count(css(".segments span")) == 6 and tab.count(css(".segments .is-stands")) == 1
+    expect tab.texts(css(".matrix .standing"))
+      == ["Out of date", "Out of date", "Pass stands", "Withdrawn", "Failed", "Not run"]
+    expect tab.texts(css(".matrix .reason")) == [
+      "Elbow, swap 2",
+      "Elbow, swap 2",
+      "Lab lead · Mar 1, 2027",
+      "Lab lead · Mar 1, 2027",
+      "Parts swapped since",
+    ]
+    expect tab.texts(css(".matrix .missing")) == ["No part in Elbow", "No part in Elbow"]
+    expect tab.count(css(".cell button")) == 3
+    expect invited("olu", :observer).0.open_tab("/").count(css(".cell button")) == 0
+  })
+}
+
+test "an engineer who comes back from the bench sees that their run was interrupted"
+    with scenarios, test_tabs {
+  play(() => {
+    (lead, (ann, _)) = (build_robots(), invited("ann"))
+    tab = ann.open_tab("/")
+    tab.click("Run Brake on Bea")
+    expect tab.title() == "Brake on Bea"
+    tab.click("Overview")
+    expect tab.texts(css(".open-runs .badge")) == ["Under way"]
+
+    swap(lead, [fit(bea, elbow, "M-9")])
+    expect becomes_true(5s, () => tab.texts(css(".open-runs .badge")) == ["Interrupted"])
+    expect tab.has_text(css(".matrix"), "Interrupted") and not tab.is_visible("Run Brake on Bea")
+  })
+}
