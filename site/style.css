@@ -43,3 +43,12 @@ h1 .badge { vertical-align: middle; letter-spacing: normal; margin-inline-start:
 .cell .missing { max-width: 6.5rem; text-align: end }
 .cell a:has(.badge) { text-decoration: none }
 @media (min-width: 48rem) { .matrix :is(td, th):nth-child(n + 3) { border-inline-start: 1px solid var(--border) } }
+
+.filters [aria-current] { background: var(--selected); color: var(--primary-text) }
+.swap :is(h2, h3) { margin: 0; overflow-wrap: anywhere }
+.effects h4 { margin: 0 0 .2rem; font-size: .75rem; letter-spacing: .04em; text-transform: uppercase; color: var(--muted-foreground) }
+.effects .lines + h4 { margin-top: 1rem }
+.effects p { margin: .3rem 0 }
+.lines { margin: 0; padding: 0; list-style: none }
+.lines li { display: flex; flex-wrap: wrap; align-items: baseline; justify-content: space-between; gap: 0 1rem; padding-block: .35rem }
+.lines li + li { border-top: 1px solid var(--border) }

@@ -56,8 +56,8 @@ pub fn Cell.new(db: State, robot: ListedRobot, test: ListedTest) -> Cell {
 // The newest open run, if a swap has interrupted it and no later run has a result.
 fn interrupted_run(db: State, robot: RobotId, test: TestId) -> RunId? {
   (id, run) = try db.runs.all_with_key(it => it.open, (robot, test)).to_list().last()
-  is_overtaken = standing.latest_result(db, robot, test) is some((latest, _)) and latest > id
-  if is_overtaken or standing.is_undisturbed(db, run) { none } else { id }
+  if standing.has_later_result(db, id, run) or standing.is_undisturbed(db, run) { return none }
+  id
 }
 
 // A prototype, with a cell for each test that's in use.

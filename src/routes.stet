@@ -12,6 +12,7 @@ import ./robots
 import ./run_reports
 import ./runs
 import ./state { database }
+import ./swap_log
 import ./swaps
 
 // To keep one user from filling the server, add `calls_per_tenant` (`stet doc OVERLOAD`).
@@ -32,6 +33,7 @@ pub fn add(edit router: backend.Router) {
   robots.add_routes(edit router)
   run_reports.add_routes(edit router)
   runs.add_routes(edit router)
+  swap_log.add_routes(edit router)
   swaps.add_routes(edit router)
   backend.add_sign_out(edit router, database)
   router.background(() => account_mail.send_links(database))

@@ -24,14 +24,10 @@ pub fn status_of(db: State, id: RunId, run: Run) -> RunStatus {
     :open => if standing.is_undisturbed(db, run) { :under_way } else { :interrupted }
     :abandoned(_) => :abandoned
     :withdrawn(_, _) => :withdrawn
-    :finished(_) if not is_latest(db, id, run) => :superseded
+    :finished(_) if standing.has_later_result(db, id, run) => :superseded
     :finished(entry) if entry.verdict is :fail => :failed
     :finished(_) => if standing.judge(db, run) is :stands { :stands } else { :out_of_date }
   }
-}
-
-fn is_latest(db: State, id: RunId, run: Run) -> Bool {
-  standing.latest_result(db, run.robot, run.test) is some((latest, _)) and latest == id
 }
 
 // A position that a run depends on, with what it held then and what it holds now.

@@ -73,6 +73,10 @@ pub fn latest_result(db: State, robot: RobotId, test: TestId) -> (RunId, Run)? {
   db.runs.all_with_key(it => it.results, (robot, test)).reversed().limit(1).to_list().first()
 }
 
+pub fn has_later_result(db: State, id: RunId, run: Run) -> Bool {
+  latest_result(db, run.robot, run.test) is some((latest, _)) and latest > id
+}
+
 // A run that has been disturbed can never get a result, so it doesn't count. Only one other is
 // allowed at a time, so results come in the order of their runs' numbers.
 pub fn run_under_way(db: State, robot: RobotId, test: TestId) -> (RunId, Run)? {

@@ -24,7 +24,7 @@ pub type State {
   pub positions: store.Table<PositionId, Position> = store.Table(),
   pub parts: store.Table<Text, Part> = store.Table(),  // by serial number
   pub places: store.Table<Place, History, store.InMemory, PlaceIndexes> = store.Table(),
-  pub swaps: store.Table<SwapId, Swap> = store.Table(),
+  pub swaps: store.Table<SwapId, Swap, store.InMemory, SwapIndexes> = store.Table(),
   pub tests: store.Table<TestId, BenchTest> = store.Table(),
   pub runs: store.Table<RunId, Run, store.InMemory, RunIndexes> = store.Table(),
 }
@@ -37,6 +37,14 @@ pub PlaceIndexes is store.Indexes<Place, History> {
   // The store refuses any change that would leave a part in two places.
   fn add_keys(edit self, _place: Place, history: History) {
     if history.serial() is some(serial) { @serial.add_unique(serial) }
+  }
+}
+
+pub data SwapIndexes { robot: store.Index<RobotId> }
+
+pub SwapIndexes is store.Indexes<SwapId, Swap> {
+  fn add_keys(edit self, _id: SwapId, swap: Swap) {
+    for change in swap.changes { @robot.add(change.place.robot) }
   }
 }
 

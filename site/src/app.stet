@@ -10,6 +10,7 @@ import ./reset_screens
 import ./run_screen
 import ./setup_screen
 import ./sign_in { SignInForm }
+import ./swaps_screen
 import ./tests_screen
 
 // The page's settings, which an ordinary app leaves as they are.

@@ -42,7 +42,7 @@ pub view Serial(serial: Text?) {
   }
 }
 
-pub view SwapLink(id: SwapId) { <span>"swap {id}"</span> }
+pub view SwapLink(id: SwapId) { <a href="/swaps/{id}">"swap {id}"</a> }
 
 pub view Byline(by: Signed) {
   <small class="muted">"{by.name} · {locale.date_time(by.at)}"</small>

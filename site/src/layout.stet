@@ -36,6 +36,7 @@ pub view Shell(children: view()) in Layout {
       <a class="brand" href="/"><Icon name={icons.bot}/>"Still the Same Robot"</a>
       <nav>
         <NavLink href="/"><Icon name={icons.layout_grid}/>"Overview"</NavLink>
+        <NavLink href="/swaps"><Icon name={icons.arrow_left_right}/>"Swaps"</NavLink>
         <NavLink href="/tests"><Icon name={icons.flask_conical}/>"Tests"</NavLink>
         if @me.is_lead {
           <NavLink href="/setup"><Icon name={icons.settings}/>"Setup"</NavLink>

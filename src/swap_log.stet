@@ -1,0 +1,58 @@
+// The swaps that have been recorded, with what each one cost.
+import server/backend { User }
+import ./account { Signed }
+import ./lookup
+import ./records { RobotId, RunId, Swap, SwapId }
+import ./standing
+import ./state { State }
+import ./swaps { AffectedRun, ShownChange }
+
+const page_size = 20
+
+pub data LostPass { run: AffectedRun, is_repeated: Bool }
+
+fn LostPass.new(db: State, id: RunId) -> LostPass {
+  is_repeated = standing.has_later_result(db, id, lookup.run(db, id))
+  LostPass { run: AffectedRun(db, id), is_repeated }
+}
+
+pub data LoggedSwap {
+  key id: SwapId,
+  by: Signed,
+  reason: Text,
+  changes: List<ShownChange>,
+  outdated: List<LostPass>,
+  interrupted: List<AffectedRun>,
+}
+
+fn LoggedSwap.new(db: State, id: SwapId) -> LoggedSwap {
+  swap = lookup.swap(db, id)
+  LoggedSwap {
+    id,
+    by: Signed(db, swap.signature),
+    reason: swap.reason,
+    changes: swap.changes.map(change => ShownChange(db, change)),
+    outdated: swap.outdated.map(run => LostPass(db, run)),
+    interrupted: swap.interrupted.map(run => AffectedRun(db, run)),
+  }
+}
+
+export query one(_: User, db: State, id: SwapId) -> LoggedSwap { LoggedSwap(db, id) }
+
+// `next` is what to pass as `before` for the following page, if there is one.
+pub data SwapPage { swaps: List<LoggedSwap>, next: SwapId? }
+
+fn SwapPage.new(db: State, oldest_first: [SwapId], before: SwapId?) -> SwapPage {
+  remaining = oldest_first.filter(id => before is not some(limit) or id < limit).reversed()
+  shown = remaining[..min(page_size, remaining.size)]
+  SwapPage {
+    swaps: shown.map(id => LoggedSwap(db, id)),
+    next: if remaining.size > shown.size { shown.last() } else { none },
+  }
+}
+
+// Gives the newest swaps first, of one prototype or of them all.
+export query list(_: User, db: State, robot: RobotId?, before: SwapId?) -> SwapPage {
+  id = robot else return SwapPage(db, db.swaps.all().keys(), before)
+  SwapPage(db, db.swaps.all_with_key(it => it.robot, id).keys(), before)
+}

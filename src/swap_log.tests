@@ -1,0 +1,45 @@
+import test_tabs { css }
+import server/scenarios
+import ./main { play }
+import ./runs
+import ./sample_lab {
+  ada, bea, brake, build_robots, busy_lab, fit, grip, list_robots, run_test, swap, tendon,
+}
+
+test "the log says what each swap moved and cost, and what's left to repeat"
+    with scenarios, test_tabs {
+  play(() => {
+    lead = busy_lab()
+    _ = run_test(lead, ada, brake)
+    _ = lead.send(Server.runs.open(bea, grip))
+    swap(lead, [fit(bea, tendon, "C-2")])
+
+    tab = lead.open_tab("/swaps")
+    expect tab.texts(css(".swap h3 a")) == ["Swap 3", "Swap 2", "Swap 1"]
+    expect tab.texts(css(".interrupted a")) == ["Grip on Bea"] and tab.is_visible("C-2, refitted")
+    tab.click("Ada")
+    expect tab.texts(css(".swap h3 a")) == ["Swap 2", "Swap 1"]
+
+    tab.click("Swap 2")
+    expect tab.texts(css(".changes li > span"))
+      == ["Elbow on Ada", "M-1 → M-3", "Elbow on Bea", "M-3 → empty"]
+    expect tab.texts(css(".outdated li > span"))
+      == ["Brake on Ada", "Run again since", "Brake on Bea", "To repeat"]
+  })
+}
+
+test "the log's second page starts where its first ends" with scenarios, test_tabs {
+  play(() => {
+    lead = list_robots()
+    expect lead.open_tab("/swaps").is_visible("No swaps have been recorded.")
+    for number in 1..=23 {
+      swap(lead, [fit(if number == 2 { bea } else { ada }, tendon, "C-{number}")])
+    }
+
+    tab = lead.open_tab("/swaps?robot=1")
+    expect tab.count(css(".swap")) == 20 and tab.texts(css(".swap h3 a")).last() == "Swap 4"
+    tab.click("Older swaps")
+    expect tab.texts(css(".swap h3 a")) == ["Swap 3", "Swap 1"]
+      and not tab.is_visible("Older swaps")
+  })
+}
