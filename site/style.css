@@ -18,6 +18,7 @@
 .written { white-space: pre-wrap; overflow-wrap: anywhere; max-width: 70ch }
 .position-boxes { display: grid; grid-template-columns: repeat(auto-fill, minmax(11rem, 1fr)); gap: .4rem 1rem }
 .serial { font-family: ui-monospace, monospace; font-size: .92em; overflow-wrap: anywhere }
+a.serial { color: inherit }
 h1 .badge { vertical-align: middle; letter-spacing: normal; margin-inline-start: .4rem }
 
 .verdicts { display: grid; grid-template-columns: 1fr 1fr; gap: .6rem }

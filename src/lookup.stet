@@ -2,7 +2,7 @@
 import calls
 import unicode
 import ./records {
-  BenchTest, Position, PositionId, Robot, RobotId, Run, RunId, Swap, SwapId, TestId,
+  BenchTest, Part, Position, PositionId, Robot, RobotId, Run, RunId, Swap, SwapId, TestId,
 }
 import ./state { State }
 
@@ -16,6 +16,10 @@ pub fn position(db: State, id: PositionId) -> Position {
 
 pub fn bench_test(db: State, id: TestId) -> BenchTest {
   db.tests.get(id) else fail calls.not_found("There's no such test.")
+}
+
+pub fn part(db: State, serial: Str) -> Part {
+  db.parts.get(serial) else fail calls.not_found("No part has that serial number.")
 }
 
 pub fn swap(db: State, id: SwapId) -> Swap {

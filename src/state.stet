@@ -40,11 +40,15 @@ pub PlaceIndexes is store.Indexes<Place, History> {
   }
 }
 
-pub data SwapIndexes { robot: store.Index<RobotId> }
+pub data SwapIndexes { robot: store.Index<RobotId>, serial: store.Index<Text> }
 
 pub SwapIndexes is store.Indexes<SwapId, Swap> {
   fn add_keys(edit self, _id: SwapId, swap: Swap) {
-    for change in swap.changes { @robot.add(change.place.robot) }
+    for change in swap.changes {
+      @robot.add(change.place.robot)
+      if change.removed is some(serial) { @serial.add(serial) }
+      if change.fitted is some(serial) { @serial.add(serial) }
+    }
   }
 }
 

@@ -56,3 +56,7 @@ export query list(_: User, db: State, robot: RobotId?, before: SwapId?) -> SwapP
   id = robot else return SwapPage(db, db.swaps.all().keys(), before)
   SwapPage(db, db.swaps.all_with_key(it => it.robot, id).keys(), before)
 }
+
+export query of_part(_: User, db: State, serial: Text, before: SwapId?) -> SwapPage {
+  SwapPage(db, db.swaps.all_with_key(it => it.serial, serial).keys(), before)
+}

@@ -5,6 +5,8 @@ import site
 import ./account_screen
 import ./layout { Lobby }
 import ./overview_screen
+import ./part_screen
+import ./parts_screen
 import ./people_screen
 import ./reset_screens
 import ./run_screen

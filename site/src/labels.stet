@@ -2,6 +2,7 @@
 import icons { Icon }
 import locale
 import ../../src/account { Signed }
+import ../../src/parts { ListedPart }
 import ../../src/records { Kind, SwapId }
 import ../../src/run_reports { RunStatus }
 
@@ -36,10 +37,15 @@ pub view Procedure(text: Str) {
 
 pub view Serial(serial: Text?) {
   if serial is some(text) {
-    <span class="serial">{text}</span>
+    <a class="serial" href="/parts/{text}">{text}</a>
   } else {
     <em class="muted">"empty"</em>
   }
+}
+
+pub fn whereabouts(part: ListedPart) -> Text {
+  if part.location is some(location) { return "{location.position} on {location.robot}" }
+  if part.details.is_retired { "Retired" } else { "On the shelf" }
 }
 
 pub view SwapLink(id: SwapId) { <a href="/swaps/{id}">"swap {id}"</a> }

@@ -38,6 +38,7 @@ pub view Shell(children: view()) in Layout {
         <NavLink href="/"><Icon name={icons.layout_grid}/>"Overview"</NavLink>
         <NavLink href="/swaps"><Icon name={icons.arrow_left_right}/>"Swaps"</NavLink>
         <NavLink href="/tests"><Icon name={icons.flask_conical}/>"Tests"</NavLink>
+        <NavLink href="/parts"><Icon name={icons.cpu}/>"Parts"</NavLink>
         if @me.is_lead {
           <NavLink href="/setup"><Icon name={icons.settings}/>"Setup"</NavLink>
           <NavLink href="/people"><Icon name={icons.users}/>"People"</NavLink>

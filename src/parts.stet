@@ -1,0 +1,67 @@
+// The lab's parts, and where each one is.
+import calls { Edit }
+import server/backend { Tx, User }
+import ./access
+import ./lookup
+import ./records { Kind, Part, Place, Remark }
+import ./serials
+import ./state { State }
+
+pub data PartDetails { kind: Kind, description: Remark = "", is_retired: Bool = false }
+
+fn PartDetails.new(part: Part) -> PartDetails {
+  PartDetails { kind: part.kind, description: part.description, is_retired: part.is_retired }
+}
+
+pub data Location { robot: Text, position: Text }
+
+fn Location.new(db: State, place: Place) -> Location {
+  Location {
+    robot: lookup.robot(db, place.robot).name,
+    position: lookup.position(db, place.position).name,
+  }
+}
+
+// `location` is none for a part that isn't fitted.
+pub data ListedPart { key serial: Text, details: PartDetails, location: Location? }
+
+fn ListedPart.new(db: State, serial: Str, part: Part) -> ListedPart {
+  location = db.place_of(serial).map(place => Location(db, place))
+  ListedPart { serial, details: PartDetails(part), location }
+}
+
+export query list(_: User, db: State) -> List<ListedPart> {
+  db.parts.all().to_list().map(((serial, part)) => ListedPart(db, serial, part))
+}
+
+export query one(_: User, db: State, serial: Text) -> ListedPart {
+  ListedPart(db, serial, lookup.part(db, serial))
+}
+
+export mutation add(edit db: State, edit tx: Tx, serial: Text, kind: Kind, description: Remark) {
+  access.check_may_record(tx)
+  new_serial = serials.read(serial)
+  if db.parts.has(new_serial) {
+    fail calls.invalid("{new_serial} is already listed.", field: "serial")
+  }
+
+  db.parts.insert(new_serial, Part { kind, description })
+}
+
+export mutation update(
+  edit db: State,
+  edit tx: Tx,
+  serial: Text,
+  change: Edit<PartDetails>,
+) -> PartDetails {
+  access.check_may_record(tx)
+  saved = lookup.part(db, serial)
+  details = change.over(PartDetails(saved))
+  PartDetails { kind, description, is_retired } = details
+  if (is_retired or kind != saved.kind) and db.place_of(serial) is some(place) {
+    fail calls.invalid("{serial} is fitted to {Location(db, place).robot}. Take it out first.")
+  }
+
+  db.parts.put(serial, Part { kind, description, is_retired })
+  details
+}

@@ -1,0 +1,57 @@
+import test_tabs { css }
+import server/scenarios
+import ./main { play }
+import ./people { invited }
+import ./sample_lab { ada, busy_lab, elbow, fit, list_robots, swap }
+
+test "the list says where each part is, and a part shows its own swaps" with scenarios, test_tabs {
+  play(() => {
+    tab = busy_lab().open_tab("/parts")
+    expect tab.texts(css("tbody .serial")) == ["C-1", "C-2", "M-1", "M-2", "M-3", "M-4"]
+    expect tab.texts(css("tbody tr > :nth-child(3)"))
+      == ["Ada", "Bea", "On the shelf", "Ada", "Ada", "Bea"]
+    tab.click("M-3")
+    expect tab.is_visible("Motor · Elbow on Ada")
+      and tab.texts(css(".swap h3 a")) == ["Swap 2", "Swap 1"]
+    tab.click("C-1")
+    expect tab.texts(css(".swap h3 a")) == ["Swap 1"]
+    tab.visit("/parts/M-1")
+    expect tab.texts(css(".swap h3 a")) == ["Swap 2", "Swap 1"]
+  })
+}
+
+test "a spare is added and then retired, after which it can't be fitted" with scenarios, test_tabs {
+  play(() => {
+    lead = list_robots()
+    tab = lead.open_tab("/parts")
+    tab.click("Add a spare")
+    tab.type("Its serial number", "m-7/b.2")
+    tab.click("Add")
+    tab.click("M-7/B.2")
+    tab.reload()
+    tab.click("Edit")
+    tab.click("Retired")
+    tab.click("Save")
+    expect tab.is_visible("Motor · Retired")
+    expect swap(lead, [fit(ada, elbow, "M-7/B.2")]) fails e
+      and e.message.contains("has been retired")
+  })
+}
+
+test "a part isn't listed twice, changed while it's fitted, or edited by an observer"
+    with scenarios {
+  play(() => {
+    (lead, (olu, _)) = (busy_lab(), invited("olu", :observer))
+    expect lead.send(Server.parts.add("m-1", :cable, "")) fails e
+      and e.message == "M-1 is already listed."
+    expect olu.send(Server.parts.add("M-9", :motor, "")) fails e and e.kind is :forbidden
+
+    motor = PartDetails { kind: :motor }
+    for edited in [PartDetails { kind: :board }, PartDetails { ..motor, is_retired: true }] {
+      expect olu.send(Server.parts.update("M-1", Edit.of(motor, edited))) fails e
+        and e.kind is :forbidden
+      expect lead.send(Server.parts.update("M-3", Edit.of(motor, edited))) fails e
+        and e.message == "M-3 is fitted to Ada. Take it out first."
+    }
+  })
+}
