@@ -42,6 +42,10 @@ h1 .badge { vertical-align: middle; letter-spacing: normal; margin-inline-start:
 .cell { display: flex; align-items: center; justify-content: space-between; gap: .75rem; min-width: 13rem; padding-block: .2rem }
 .cell .reason { display: block; margin-top: .15rem }
 .cell .missing { max-width: 6.5rem; text-align: end }
+.cell-rows > li { flex-wrap: wrap; align-items: center }
+.cell-rows > li > :first-child { flex: 99 1 14rem }
+.cell-rows > li > .cell { flex: 1 0 17rem }
+.cell-rows .chips { margin-top: .35rem }
 .cell a:has(.badge) { text-decoration: none }
 @media (min-width: 48rem) { .matrix :is(td, th):nth-child(n + 3) { border-inline-start: 1px solid var(--border) } }
 

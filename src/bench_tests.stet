@@ -39,11 +39,11 @@ pub fn listed(db: State) -> List<ListedTest> {
 
 pub fn in_use(db: State) -> List<ListedTest> { listed(db).filter(it => not it.details.is_retired) }
 
+pub fn with_id(db: State, id: TestId) -> ListedTest { describe(db, id, lookup.bench_test(db, id)) }
+
 export query list(_: User, db: State) -> List<ListedTest> { listed(db) }
 
-export query one(_: User, db: State, id: TestId) -> ListedTest {
-  describe(db, id, lookup.bench_test(db, id))
-}
+export query one(_: User, db: State, id: TestId) -> ListedTest { with_id(db, id) }
 
 export mutation add(_: Staff, edit db: State, details: TestDetails) {
   id = TestId(db.tests.size() + 1)

@@ -21,6 +21,7 @@ pub data Cell {
   robot: Text,
   test_id: TestId,
   test: Text,
+  positions: List<Text>,
   standing: Standing = :not_run,
   latest: RunLink? = none,
   touches: List<Touch> = [],  // since the latest result's run was opened
@@ -29,7 +30,7 @@ pub data Cell {
   empty_positions: List<Text>,
 }
 
-pub fn Cell.new(db: State, robot: ListedRobot, test: ListedTest) -> Cell {
+fn Cell.new(db: State, robot: ListedRobot, test: ListedTest) -> Cell {
   under_way = standing.run_under_way(db, robot.id, test.id)
   empty = test.details.positions.filter(
     position => db.serial_at(Place { robot: robot.id, position }) is none
@@ -39,6 +40,7 @@ pub fn Cell.new(db: State, robot: ListedRobot, test: ListedTest) -> Cell {
     robot: robot.robot.name,
     test_id: test.id,
     test: test.details.name,
+    positions: test.position_names,
     under_way: under_way.map(((id, run)) => RunLink(db, id, run.opened)),
     interrupted: interrupted_run(db, robot.id, test.id),
     empty_positions: empty.map(position => Text(lookup.position(db, position).name)),
@@ -63,7 +65,7 @@ fn interrupted_run(db: State, robot: RobotId, test: TestId) -> RunId? {
 // A prototype, with a cell for each test that's in use.
 pub data Column { key id: RobotId, robot: RobotDetails, cells: List<Cell> }
 
-pub fn Column.new(db: State, robot: ListedRobot, tests: [ListedTest]) -> Column {
+fn Column.new(db: State, robot: ListedRobot, tests: [ListedTest]) -> Column {
   Column { id: robot.id, robot: robot.robot, cells: tests.map(test => Cell(db, robot, test)) }
 }
 
@@ -72,4 +74,13 @@ pub data Board { tests: List<ListedTest>, columns: List<Column> }
 export query overview(_: User, db: State) -> Board {
   tests = bench_tests.in_use(db)
   Board { columns: robots.in_use(db).map(robot => Column(db, robot, tests)), tests }
+}
+
+export query of_robot(_: User, db: State, id: RobotId) -> List<Cell> {
+  Column(db, robots.with_id(db, id), bench_tests.in_use(db)).cells
+}
+
+export query of_test(_: User, db: State, id: TestId) -> List<Cell> {
+  listed = bench_tests.with_id(db, id)
+  robots.in_use(db).map(robot => Cell(db, robot, listed))
 }

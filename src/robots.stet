@@ -22,6 +22,10 @@ pub fn listed(db: State) -> List<ListedRobot> {
 
 pub fn in_use(db: State) -> List<ListedRobot> { listed(db).filter(it => not it.robot.is_retired) }
 
+pub fn with_id(db: State, id: RobotId) -> ListedRobot {
+  ListedRobot { id, robot: RobotDetails(lookup.robot(db, id)) }
+}
+
 export query list(_: User, db: State) -> List<ListedRobot> { listed(db) }
 
 export mutation add(_: Staff, edit db: State, robot: RobotDetails) {

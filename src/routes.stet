@@ -5,6 +5,7 @@ import ./account
 import ./account_mail
 import ./bench_tests
 import ./board
+import ./builds
 import ./parts
 import ./people
 import ./positions
@@ -28,6 +29,7 @@ pub fn add(edit router: backend.Router) {
   account.add_routes(edit router)
   bench_tests.add_routes(edit router)
   board.add_routes(edit router)
+  builds.add_routes(edit router)
   parts.add_routes(edit router)
   people.add_routes(edit router)
   positions.add_routes(edit router)

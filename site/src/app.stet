@@ -9,6 +9,7 @@ import ./part_screen
 import ./parts_screen
 import ./people_screen
 import ./reset_screens
+import ./robot_screen
 import ./run_screen
 import ./setup_screen
 import ./sign_in { SignInForm }

@@ -56,10 +56,10 @@ view GettingStarted(is_lead: Bool) {
 }
 
 view RobotCard(column: Column) {
-  <div class="card stack">
+  <a class="card stack" href="/robots/{column.id}">
     <hgroup><h2>{column.robot.name}</h2><p>{column.robot.description}</p></hgroup>
     <Tally cells={column.cells}/>
-  </div>
+  </a>
 }
 
 view OpenRuns(runs: [ListedRun]) {

@@ -4,7 +4,9 @@ import icons { Icon }
 import extra/data_table { column }
 import ../../src/account
 import ../../src/bench_tests { ListedTest }
+import ../../src/board
 import ../../src/records { TestId }
+import ./cells { CellSummary }
 import ./labels { Chips, Procedure, RetiredBadge }
 import ./layout { Shell }
 import ./test_dialog { TestDialog }
@@ -70,6 +72,7 @@ view TestsScreen() at "/tests" in Shell {
 view TestScreen(id: TestId) at "/tests/{id}" in Shell {
   live me = await Server.account.me()
   live listed = await Server.bench_tests.one(id)
+  live standings = await Server.board.of_test(id)
   live details = @listed.details
   var is_editing = false
 
@@ -90,6 +93,20 @@ view TestScreen(id: TestId) at "/tests/{id}" in Shell {
     <section class="wide"><h2>"Procedure"</h2><Procedure text={@details.procedure}/></section>
     <section><h2>"Depends on"</h2><Chips names={@listed.position_names}/></section>
   </div>
+  <section>
+    <h2>"On each prototype"</h2>
+    if @standings.is_empty() {
+      <p class="empty">"The lead hasn't listed any prototypes yet."</p>
+    }
+    <ul class="list cell-rows">
+      for cell in @standings key cell.robot_id {
+        <li>
+          <div><a href="/robots/{cell.robot_id}">{cell.robot}</a></div>
+          <CellSummary cell={cell} may_record={@me.may_record and not @details.is_retired}/>
+        </li>
+      }
+    </ul>
+  </section>
   if @is_editing {
     <TestDialog saved={@listed} on.close={@is_editing = false}/>
   }

@@ -1,0 +1,49 @@
+import calls { Edit }
+import test_tabs { css }
+import server/scenarios { TestClient }
+import ./bench_tests { TestDetails }
+import ./main { play }
+import ./sample_lab { busy_lab, elbow, grip, tendon, wrist }
+
+test "a prototype shows its own parts, and what has been touched under each test"
+    with scenarios, test_tabs {
+  play(() => {
+    tab = busy_lab().open_tab("/robots/1")
+    expect tab.texts(css(".slots li > :last-child")) == ["M-3", "M-2", "C-1"]
+    expect tab.texts(css(".slots small")) == ["Since swap 2", "Since swap 1", "Since swap 1"]
+    expect tab.texts(css(".standing")) == ["Out of date", "Pass stands", "Failed"]
+    expect tab.texts(css(".chips li"))
+      == ["Elbow, touched", "Wrist", "Tendon", "Elbow, touched", "Wrist"]
+
+    tab.visit("/robots/2")
+    expect tab.texts(css(".slots li > :last-child")) == ["empty", "M-4", "C-2"]
+    expect tab.texts(css(".standing")) == ["Out of date", "Withdrawn", "Not run"]
+    tab.visit("/robots/3")
+    expect tab.is_visible("There's no such prototype.")
+  })
+}
+
+fn revise_grip(lead: TestClient, needed: List<PositionId>) {
+  saved = lead.send(Server.bench_tests.one(grip)).details
+  _ = lead.send(Server.bench_tests.update(grip, Edit.of(saved, TestDetails {
+    ..saved,
+    positions: needed,
+  })))
+}
+
+test "adding a touched position to a test puts its pass out of date for good"
+    with scenarios, test_tabs {
+  play(() => {
+    lead = busy_lab()
+    revise_grip(lead, [wrist])
+    revise_grip(lead, [wrist, tendon])
+    tab = lead.open_tab("/tests/{grip}")
+    expect tab.texts(css(".standing")) == ["Pass stands", "Withdrawn"]
+
+    revise_grip(lead, [wrist, tendon, elbow])
+    revise_grip(lead, [wrist, tendon])
+    tab.reload()
+    expect tab.texts(css(".standing")) == ["Out of date", "Withdrawn"]
+    expect tab.is_visible("Elbow, swap 2")
+  })
+}
