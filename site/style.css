@@ -57,3 +57,11 @@ h1 .badge { vertical-align: middle; letter-spacing: normal; margin-inline-start:
 .lines { margin: 0; padding: 0; list-style: none }
 .lines li { display: flex; flex-wrap: wrap; align-items: baseline; justify-content: space-between; gap: 0 1rem; padding-block: .35rem }
 .lines li + li { border-top: 1px solid var(--border) }
+
+.planner { display: grid; grid-template-columns: minmax(0, 1fr); gap: 2rem; align-items: start }
+@media (min-width: 70rem) { .planner { grid-template-columns: minmax(0, 5fr) minmax(0, 4fr) } }
+.preview { position: sticky; top: 1rem }
+.plan-rows > li { flex-wrap: wrap; align-items: center; padding-inline: .6rem }
+.plan-rows > li > div { flex: 1 1 9rem }
+.plan-rows input { width: 12rem }
+.plan-rows .is-planned { background: var(--selected) }

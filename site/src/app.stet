@@ -8,6 +8,7 @@ import ./overview_screen
 import ./part_screen
 import ./parts_screen
 import ./people_screen
+import ./planner_screen
 import ./reset_screens
 import ./robot_screen
 import ./run_screen

@@ -3,7 +3,7 @@ import icons { Icon }
 import locale
 import ../../src/account { Signed }
 import ../../src/parts { ListedPart }
-import ../../src/records { Kind, SwapId }
+import ../../src/records { Kind, RobotId, SwapId }
 import ../../src/run_reports { RunStatus }
 
 pub view KindIcon(kind: Kind) {
@@ -64,4 +64,10 @@ pub view StatusBadge(status: RunStatus) {
     :interrupted => <span class="badge warning"><Icon name={icons.unplug}/>{status.label}</span>
     :abandoned | :superseded | :withdrawn => <span class="badge">{status.label}</span>
   }
+}
+
+pub view PlanLink(robot: RobotId? = none) {
+  live href: Href = if robot is some(id) { "/plan?robot={id}" } else { "/plan" }
+
+  <a class="button primary" href={@href}><Icon name={icons.arrow_left_right}/>"Plan a swap"</a>
 }

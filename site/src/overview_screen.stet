@@ -6,7 +6,7 @@ import ../../src/account
 import ../../src/board { Board, Column }
 import ../../src/run_reports { ListedRun }
 import ./cells { CellSummary, Tally }
-import ./labels { StatusBadge }
+import ./labels { PlanLink, StatusBadge }
 import ./layout { Shell }
 
 view OverviewScreen() at "/" in Shell {
@@ -20,6 +20,7 @@ view OverviewScreen() at "/" in Shell {
       <h1>"Overview"</h1>
       <p>"Which passes still describe the parts that are fitted now."</p>
     </hgroup>
+    <PlanLink/>
   </header>
   if @overview.columns.is_empty() or @overview.tests.is_empty() {
     <GettingStarted is_lead={@me.is_lead}/>

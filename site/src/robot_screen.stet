@@ -5,7 +5,7 @@ import ../../src/board { Cell }
 import ../../src/builds { Slot }
 import ../../src/records { RobotId }
 import ./cells { CellSummary, Tally }
-import ./labels { KindIcon, RetiredBadge, Serial, SwapLink }
+import ./labels { KindIcon, PlanLink, RetiredBadge, Serial, SwapLink }
 import ./layout { Shell }
 
 view RobotScreen(id: RobotId) at "/robots/{id}" in Shell {
@@ -23,6 +23,7 @@ view RobotScreen(id: RobotId) at "/robots/{id}" in Shell {
       <p>{@build.robot.description}</p>
     </hgroup>
     <a class="button ghost" href="/swaps?robot={id}"><Icon name={icons.history}/>"Its swaps"</a>
+    <PlanLink robot={id}/>
   </header>
   if not @tests.is_empty() { <Tally cells={@tests}/> }
   <div class="columns">

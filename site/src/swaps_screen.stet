@@ -2,7 +2,7 @@
 import ../../src/records { RobotId, SwapId }
 import ../../src/robots
 import ../../src/swap_log
-import ./labels { Byline }
+import ./labels { Byline, PlanLink }
 import ./layout { Shell }
 import ./swap_entry { SwapEffects, SwapEntry }
 
@@ -15,6 +15,7 @@ view SwapsScreen(robot: RobotId? = none, before: SwapId? = none) at "/swaps" in 
     <hgroup>
       <h1>"Swaps"</h1><p>"Every part that went in or came out, and the tests that it cost."</p>
     </hgroup>
+    <PlanLink robot={robot}/>
   </header>
   <nav class="row filters" aria-label="Prototype">
     <a class="button small" href="/swaps" aria-current={if robot is none { "page" }}>

@@ -1,0 +1,33 @@
+// A swap that someone is planning, and hasn't recorded.
+import ../../src/plans { Step }
+import ../../src/records { PositionId, RobotId }
+import ../../src/swaps { ShownChange }
+
+pub data Plan { steps: List<Step> = [] }
+
+pub fn Plan.step_at(self, robot: RobotId, position: PositionId) -> Step? {
+  @steps.first_where(step => step.robot == robot and step.position == position)
+}
+
+pub fn Plan.leave_alone(edit self, robot: RobotId, position: PositionId) {
+  @steps.retain(step => step.robot != robot or step.position != position)
+}
+
+// A `serial` of none takes the part out.
+pub fn Plan.set(edit self, robot: RobotId, position: PositionId, serial: Text?) {
+  @leave_alone(robot, position)
+  @steps.push(Step { robot, position, serial })
+}
+
+// A displaced part, and the place that its replacement was taken from.
+pub data Trade { key serial: Text, gap: ShownChange }
+
+// Returns the trades that would fill the gaps which this plan leaves by taking fitted parts.
+pub fn Plan.trades(self, changes: [ShownChange]) -> List<Trade> {
+  gaps = changes.filter(change => @step_at(change.robot_id, change.position_id) is none)
+  gaps.filter_map(gap => {
+    taker = try changes.first_where(change => change.fitted == gap.removed)
+    serial = try taker.removed
+    if changes.any(change => change.fitted == serial) { none } else { Trade { serial, gap } }
+  })
+}

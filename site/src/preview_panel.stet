@@ -1,0 +1,93 @@
+// What a planned swap would do, and the form that records it.
+import calls
+import icons { Icon }
+import locale
+import router
+import ../../src/plans { Step }
+import ../../src/swaps { Preview }
+import ./forms { Field }
+import ./plan { Plan }
+import ./swap_entry { ChangeList, RunList }
+
+pub view PreviewPanel(edit planned: Plan, may_record: Bool) {
+  <aside class="card stack preview" aria-label="Preview">
+    if @planned.steps.is_empty() {
+      <h2>"Nothing is planned yet"</h2>
+      <p class="muted">
+        "Enter the serial number of a spare, a new part or one from another prototype. Nothing changes until the swap is recorded."
+      </p>
+    } else {
+      <LivePreview planned={edit @planned} may_record={may_record}/>
+    }
+  </aside>
+}
+
+view LivePreview(edit planned: Plan, may_record: Bool) {
+  live latest = Server.swaps.preview(@planned.steps)
+  live shown = calls.keep_previous(@latest)
+  var reason = ""
+
+  if @latest.failure is some(refusal) {
+    <p class="alert danger" role="alert">{refusal.message}</p>
+  } else if @shown.value is some(preview) {
+    <div class="stack effects" aria-busy={@shown.is_stale}>
+      <Cost preview={preview}/>
+      <div><h4>"Parts"</h4><ChangeList changes={preview.changes}/></div>
+      for trade in @planned.trades(preview.changes) {
+        <button
+          disabled={@shown.is_stale}
+          on.click={@planned.set(trade.gap.robot_id, trade.gap.position_id, trade.serial)}
+        >
+          <Icon name={icons.arrow_left_right}/>"Give {trade.serial} to {trade.gap.robot} in return"
+        </button>
+      }
+      if not preview.new_serials.is_empty() {
+        <p class="alert">
+          "New to the lab: {locale.list(preview.new_serials)}. Check the spelling."
+        </p>
+      }
+    </div>
+    if may_record {
+      <RecordForm
+        steps={@planned.steps}
+        preview={preview}
+        is_stale={@shown.is_stale}
+        reason={edit @reason}
+      />
+    }
+  } else {
+    <p class="muted">"Working it out…"</p>
+  }
+}
+
+view Cost(preview: Preview) {
+  <h2 aria-live="polite" class.warning={not preview.outdated.is_empty()}>
+    if preview.outdated.is_empty() {
+      "No pass would go out of date"
+    } else {
+      "{preview.outdated.size.with_noun("test", "tests")} would have to be repeated"
+    }
+  </h2>
+  if not preview.outdated.is_empty() { <RunList runs={preview.outdated} class="outdated"/> }
+  if not preview.interrupted.is_empty() {
+    <div>
+      <h4>"Runs that it would interrupt"</h4>
+      <RunList runs={preview.interrupted} class="interrupted"/>
+    </div>
+  }
+}
+
+view RecordForm(steps: List<Step>, preview: Preview, is_stale: Bool, edit reason: Text) {
+  live decision = calls.deciding_on(preview)
+
+  <form
+    on.submit={
+      id = await Server.swaps.record(steps, @decision.seen, form)
+      router.push("/swaps/{id}")
+    }
+  >
+    <Field label="Reason" name="reason" value={edit @reason} required autocomplete="off"/>
+    <button class="primary" disabled={is_stale}>"Record the swap"</button>
+    <small class="muted">"This can't be undone. Putting a part back doesn't revive a pass."</small>
+  </form>
+}

@@ -1,0 +1,92 @@
+import test_tabs { css }
+import server/scenarios { TestClient, becomes_true, wait }
+import ./main { play }
+import ./people { invited }
+import ./runs
+import ./sample_lab { ada, bea, brake, build_robots, grip, reach, run_test }
+import ./swap_log
+
+fn swap_count(client: TestClient) -> Int {
+  client.send(Server.swap_log.list(none, none)).swaps.size
+}
+
+test "an engineer previews taking another prototype's motor, and records a trade"
+    with scenarios, test_tabs {
+  play(() => {
+    (lead, (ann, _)) = (build_robots(), invited("ann"))
+    for (robot, test) in [(ada, brake), (ada, grip), (bea, reach)] {
+      _ = run_test(lead, robot, test)
+    }
+
+    _ = lead.send(Server.runs.open(bea, brake))
+
+    tab = ann.open_tab("/robots/1")
+    tab.click("Plan a swap")
+    tab.type("Serial number for Wrist", "M-2")
+    expect tab.texts(css(".outdated a")) == ["Grip on Ada"]
+    tab.type("Serial number for Elbow", "m-3")
+    tab.click(css("[role=option]", showing: "Elbow on Bea"))
+    tab.type("Serial number for Wrist", "")
+    expect tab.is_visible("2 tests would have to be repeated")
+    expect tab.texts(css(".outdated a")) == ["Brake on Ada", "Reach on Bea"]
+    expect tab.texts(css(".interrupted a")) == ["Brake on Bea"]
+    expect tab.texts(css(".move")) == ["M-1 → M-3", "M-3 → empty"]
+
+    tab.click("Give M-1 to Bea in return")
+    expect swap_count(ann) == 1
+    tab.type("Reason", "Chasing a noise")
+    tab.click("Record the swap")
+    expect tab.address() == "/swaps/2" and tab.texts(css(".move")) == ["M-1 → M-3", "M-3 → M-1"]
+    expect tab.texts(css(".outdated a")) == ["Brake on Ada", "Reach on Bea"]
+  })
+}
+
+test "a preview points out a wrong or unknown part, and an observer can't record it"
+    with scenarios, test_tabs {
+  play(() => {
+    (_, (olu, _)) = (build_robots(), invited("olu", :observer))
+    tab = olu.open_tab("/plan")
+    tab.click("Bea")
+    tab.type("Serial number for Tendon", "M-1")
+    expect tab.is_visible("M-1 is a motor, but “Tendon” takes a cable.")
+    tab.type("Serial number for Tendon", "c-9")
+    tab.click("Take out Wrist")
+    expect tab.texts(css(".move")) == ["C-2 → C-9", "M-4 → empty"]
+    expect tab.is_visible("New to the lab: C-9. Check the spelling.")
+    expect tab.is_visible("No pass would go out of date") and tab.count(css(".preview button")) == 0
+  })
+}
+
+test "a pass that's entered while a swap is being planned stops it once" with scenarios, test_tabs {
+  play(() => {
+    (lead, (ann, _)) = (build_robots(), invited("ann"))
+    tab = ann.open_tab("/plan")
+    tab.click("Take out Elbow")
+    tab.type("Reason", "Worn")
+    _ = run_test(lead, ada, brake)
+    expect becomes_true(5s, () => tab.is_visible("1 test would have to be repeated"))
+    wait(1s)
+    tab.click("Record the swap")
+    expect swap_count(ann) == 1 and tab.has_text(css("body"), "has changed since")
+    tab.click("Record the swap")
+    expect swap_count(ann) == 2
+  })
+}
+
+test "a swap is recorded once, whatever the network does" with scenarios, test_tabs {
+  play(() => {
+    lead = build_robots()
+    tab = lead.open_tab("/plan")
+    if each(true, false) {
+      tab.click("Take out Elbow")
+    } else {
+      tab.type("Serial number for Elbow", "M-1")
+    }
+
+    tab.type("Reason", "Loose")
+    tab.set_network(each(:ok, :lost_request(1), :lost_reply(1), :repeat(5s)))
+    tab.click("Record the swap")
+    wait(45s)
+    expect swap_count(lead) == 2 and tab.address() == "/swaps/2"
+  })
+}
