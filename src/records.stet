@@ -87,7 +87,10 @@ pub data BenchTest { name: Name, revisions: List<Revision>, is_retired: Bool = f
 
 pub fn BenchTest.current(self) -> Revision { @revisions[@revisions.size - 1] }
 
-pub type Verdict = pass | fail
+pub table Verdict | label: Str {
+  pass            | "Pass"
+  fail            | "Fail"
+}
 
 // A test's result, as an engineer entered it.
 pub data Entry { signature: Signature, verdict: Verdict, notes: Prose }

@@ -11,6 +11,7 @@ import ./people
 import ./positions
 import ./reset
 import ./robots
+import ./run_log
 import ./run_reports
 import ./runs
 import ./state { database }
@@ -35,6 +36,7 @@ pub fn add(edit router: backend.Router) {
   positions.add_routes(edit router)
   reset.add_routes(edit router)
   robots.add_routes(edit router)
+  run_log.add_routes(edit router)
   run_reports.add_routes(edit router)
   runs.add_routes(edit router)
   swap_log.add_routes(edit router)

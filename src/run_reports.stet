@@ -1,4 +1,5 @@
 // Runs, as the page shows them.
+import fields
 import server/backend { User }
 import ./access
 import ./account { Signed }
@@ -19,7 +20,7 @@ pub table RunStatus | label: Str {
   withdrawn         | "Withdrawn"
 }
 
-pub fn status_of(db: State, id: RunId, run: Run) -> RunStatus {
+fn status_of(db: State, id: RunId, run: Run) -> RunStatus {
   match run.stage {
     :open => if standing.is_undisturbed(db, run) { :under_way } else { :interrupted }
     :abandoned(_) => :abandoned
@@ -76,6 +77,8 @@ pub data ListedRun {
   verdict: Verdict?,
   status: RunStatus,
 }
+
+pub ListedRun is fields.Fields
 
 pub fn ListedRun.new(db: State, id: RunId, run: Run) -> ListedRun {
   ListedRun {

@@ -12,6 +12,7 @@ import ./planner_screen
 import ./reset_screens
 import ./robot_screen
 import ./run_screen
+import ./runs_screen
 import ./setup_screen
 import ./sign_in { SignInForm }
 import ./swaps_screen

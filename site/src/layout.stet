@@ -37,6 +37,7 @@ pub view Shell(children: view()) in Layout {
       <nav>
         <NavLink href="/"><Icon name={icons.layout_grid}/>"Overview"</NavLink>
         <NavLink href="/swaps"><Icon name={icons.arrow_left_right}/>"Swaps"</NavLink>
+        <NavLink href="/runs"><Icon name={icons.clipboard_check}/>"Results"</NavLink>
         <NavLink href="/tests"><Icon name={icons.flask_conical}/>"Tests"</NavLink>
         <NavLink href="/parts"><Icon name={icons.cpu}/>"Parts"</NavLink>
         if @me.is_lead {
