@@ -90,3 +90,21 @@ test "a swap is recorded once, whatever the network does" with scenarios, test_t
     expect swap_count(lead) == 2 and tab.address() == "/swaps/2"
   })
 }
+
+test "a plan lasts through a visit to a pass, and can be sent to a colleague"
+    with scenarios, test_tabs {
+  play(() => {
+    (lead, (olu, _)) = (build_robots(), invited("olu", :observer))
+    _ = run_test(lead, ada, brake)
+    tab = lead.open_tab("/plan")
+    tab.type("Serial number for Tendon", "C-9/A")
+    tab.click("Take out Elbow")
+    tab.click("Brake on Ada")
+    tab.back()
+    moves: List<Text> = ["C-1 → C-9/A", "M-1 → empty"]
+    expect tab.texts(css(".move")) == moves
+    expect olu.open_tab(tab.address()).texts(css(".move")) == moves
+    tab.click("Start over")
+    expect tab.is_visible("Nothing is planned yet") and tab.address() == "/plan"
+  })
+}

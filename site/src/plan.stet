@@ -5,6 +5,25 @@ import ../../src/swaps { ShownChange }
 
 pub data Plan { steps: List<Step> = [] }
 
+// Writes each step for the address, as "ROBOT:POSITION:SERIAL", or with no serial to take a part
+// out.
+pub fn Plan.write(self) -> List<Text> {
+  @steps.map(step => "{step.robot}:{step.position}:{step.serial else ""}")
+}
+
+// Anyone can edit an address, so this leaves out what it can't read.
+pub fn Plan.read(written: [Text]) -> Plan { Plan { steps: written.filter_map(read_step) } }
+
+fn read_step(text: Text) -> Step? {
+  (robot, some(rest)) = text.cut(':') else return none
+  (position, some(serial)) = rest.cut(':') else return none
+  Step {
+    robot: RobotId(try robot.to_int()),
+    position: PositionId(try position.to_int()),
+    serial: if serial.is_empty() { none } else { Text(serial) },
+  }
+}
+
 pub fn Plan.step_at(self, robot: RobotId, position: PositionId) -> Step? {
   @steps.first_where(step => step.robot == robot and step.position == position)
 }

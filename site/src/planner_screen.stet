@@ -11,13 +11,20 @@ import ./layout { Shell }
 import ./plan { Plan }
 import ./preview_panel { PreviewPanel }
 
-view PlannerScreen(edit robot: RobotId? = none) at "/plan" in Shell {
+// The plan is kept in the address, so it lasts through a reload and can be sent to a colleague.
+view PlannerScreen(edit robot: RobotId? = none, edit steps: List<Text> = []) at "/plan" in Shell {
   live me = await Server.account.me()
   live all_builds = await Server.builds.list()
   live all_parts = await Server.parts.list()
   live ordered = @all_builds.sorted_by(build => build.robot.is_retired)
   live chosen = @ordered.first_where(build => build.id == @robot) else @ordered.first()
-  var planned = Plan {}
+  var planned = Plan.read(@steps)
+
+  task keep_in_address {
+    restart on @planned
+
+    @steps = @planned.write()
+  }
 
   <title>"Plan a swap"</title>
   <header>
@@ -25,6 +32,9 @@ view PlannerScreen(edit robot: RobotId? = none) at "/plan" in Shell {
       <h1>"Plan a swap"</h1>
       <p>"Say what would go in or come out, and see which tests you'd have to repeat."</p>
     </hgroup>
+    if not @planned.steps.is_empty() {
+      <button class="ghost" on.click={@planned = Plan {}}>"Start over"</button>
+    }
   </header>
   if @chosen is some(build) and not build.slots.is_empty() {
     <div class="planner">

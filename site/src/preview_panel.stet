@@ -83,7 +83,9 @@ view RecordForm(steps: List<Step>, preview: Preview, is_stale: Bool, edit reason
   <form
     on.submit={
       id = await Server.swaps.record(steps, @decision.seen, form)
-      router.push("/swaps/{id}")
+
+      // Otherwise Back would offer the same swap again.
+      router.replace("/swaps/{id}")
     }
   >
     <Field label="Reason" name="reason" value={edit @reason} required autocomplete="off"/>
