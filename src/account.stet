@@ -2,6 +2,7 @@
 import calls { Edit }
 import server/backend { Password, Session, User }
 import ./access
+import ./lookup
 import ./records { Signature }
 import ./roles { Role }
 import ./state { database, State }
@@ -9,6 +10,13 @@ import ./state { database, State }
 pub type UserName = state.UserName
 
 pub fn name_of(db: State, user_id: Str) -> UserName { db.names.get(user_id) else "Someone" }
+
+// The record shows names, so someone who took a colleague's could seem to sign as them.
+pub fn set_name(edit db: State, user_id: Str, name: UserName) {
+  others = db.names.all().keys().filter(id => id != user_id)
+  lookup.check_name_is_free(name, others.map(id => Text(name_of(db, id))))
+  db.names.put(user_id, name)
+}
 
 // A signature, as the page shows it.
 pub data Signed { name: Text, at: Moment }
@@ -31,7 +39,7 @@ export query me(user: User, db: State) -> Me {
 
 export mutation rename(user: User, edit db: State, name: Edit<UserName>) -> UserName {
   new_name = name.over(name_of(db, user.id))
-  db.names.put(user.id, new_name)
+  set_name(edit db, user.id, new_name)
   new_name
 }
 

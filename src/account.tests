@@ -48,3 +48,13 @@ test "the first lead gives their name, and signs out" with scenarios, test_tabs 
     expect tab.is_visible("Sign in")
   })
 }
+
+test "nobody can take a colleague's name" with scenarios {
+  play(() => {
+    ((ann, _), _) = (invited("ann"), invited("bo"))
+    refusal = "That name is already in use."
+    expect ann.send(Server.account.rename(Edit.of("ann", "Bo "))) fails e and e.message == refusal
+    inviting = Server.people.invite("Ann", "other@example.com", :engineer)
+    expect signed_in("lead").send(inviting) fails e and e.message == refusal
+  })
+}
