@@ -1,8 +1,9 @@
 @import "stet/look";
 
-/* The build works out the page's colors from this one. `stet doc PAGE-PARTS.look` has the other settings, and the classes. */
+/* The app is blue, which leaves green, amber and red to say how a test stands. */
 @palette { color: #1f5fbf; gray: cool }
 
+/* Accounts */
 .sign-in { width: 100%; max-width: 24rem; margin-inline: auto }
 .signed-out { visibility: hidden }
 .sign-in-again { width: 26rem; border: 0; background: none; box-shadow: none }
@@ -14,6 +15,7 @@
 .me { display: flex; align-items: center; gap: .6rem; color: inherit; text-decoration: none; line-height: 1.25 }
 .me small { display: block; color: var(--muted-foreground) }
 
+/* Labels and forms */
 .chips { display: flex; flex-wrap: wrap; gap: .3rem; margin: 0; padding: 0; list-style: none }
 .written { white-space: pre-wrap; overflow-wrap: anywhere; max-width: 70ch }
 .position-boxes { display: grid; grid-template-columns: repeat(auto-fill, minmax(11rem, 1fr)); gap: .4rem 1rem }
@@ -25,11 +27,13 @@ h1 .badge { vertical-align: middle; letter-spacing: normal; margin-inline-start:
 .verdicts label { padding: .8rem 1rem; border: 1px solid var(--input); border-radius: var(--radius); font-weight: 600; cursor: pointer }
 .verdicts label:has(:checked) { border-color: var(--primary); background: color-mix(in srgb, var(--primary) 10%, transparent) }
 
+/* The overview */
 .steps { display: grid; gap: .5rem; margin: 0 }
 .robot-cards { display: grid; grid-template-columns: repeat(auto-fit, minmax(min(16rem, 100%), 1fr)); gap: 1rem }
 .robot-cards > .card { justify-content: space-between; color: inherit; text-decoration: none }
 .robot-cards > .card:hover { border-color: var(--primary) }
 
+/* How tests stand */
 .tally { display: grid; gap: .45rem }
 .tally p { margin: 0; color: var(--muted-foreground) }
 .tally strong { font-size: 1.6em; color: var(--foreground); font-variant-numeric: tabular-nums }
@@ -41,7 +45,7 @@ h1 .badge { vertical-align: middle; letter-spacing: normal; margin-inline-start:
 
 .cell { display: flex; align-items: center; justify-content: space-between; gap: .75rem; min-width: 13rem; padding-block: .2rem }
 .cell .reason { display: block; margin-top: .15rem }
-.cell .missing { max-width: 6.5rem; text-align: end }
+.cell .missing { max-width: 6.5rem; text-align: end; font-size: .9em; color: var(--muted-foreground) }
 .cell-rows > li { flex-wrap: wrap; align-items: center }
 .cell-rows > li > :first-child { flex: 99 1 14rem }
 .cell-rows > li > .cell { flex: 1 0 17rem }
@@ -49,8 +53,10 @@ h1 .badge { vertical-align: middle; letter-spacing: normal; margin-inline-start:
 .cell a:has(.badge) { text-decoration: none }
 @media (min-width: 48rem) { .matrix :is(td, th):nth-child(n + 3) { border-inline-start: 1px solid var(--border) } }
 
+/* Swaps */
 .filters [aria-current] { background: var(--selected); color: var(--primary-text) }
 .swap :is(h2, h3) { margin: 0; overflow-wrap: anywhere }
+.columns.effects { column-gap: 3rem }
 .effects h4 { margin: 0 0 .2rem; font-size: .75rem; letter-spacing: .04em; text-transform: uppercase; color: var(--muted-foreground) }
 .effects .lines + h4 { margin-top: 1rem }
 .effects p { margin: .3rem 0 }
@@ -58,10 +64,13 @@ h1 .badge { vertical-align: middle; letter-spacing: normal; margin-inline-start:
 .lines li { display: flex; flex-wrap: wrap; align-items: baseline; justify-content: space-between; gap: 0 1rem; padding-block: .35rem }
 .lines li + li { border-top: 1px solid var(--border) }
 
+/* The planner */
 .planner { display: grid; grid-template-columns: minmax(0, 1fr); gap: 2rem; align-items: start }
 @media (min-width: 70rem) { .planner { grid-template-columns: minmax(0, 5fr) minmax(0, 4fr) } }
 .preview { position: sticky; top: 1rem }
 .plan-rows > li { flex-wrap: wrap; align-items: center; padding-inline: .6rem }
-.plan-rows > li > div { flex: 1 1 9rem }
-.plan-rows input { width: 12rem }
+.plan-rows > li > div { flex: 9 1 9rem }
+.plan-rows input { flex: 1 1 12rem; width: 12rem }
+.plan-rows [aria-pressed=true] { background: var(--primary); color: var(--primary-foreground) }
 .plan-rows .is-planned { background: var(--selected) }
+.preview [aria-busy=true] { opacity: .6; transition: opacity .2s .2s }

@@ -45,5 +45,7 @@ test "adding a touched position to a test puts its pass out of date for good"
     tab.reload()
     expect tab.texts(css(".standing")) == ["Out of date", "Withdrawn"]
     expect tab.is_visible("Elbow, swap 2")
+    tab.click("Its results")
+    expect tab.texts(css("tbody .badge")) == ["Withdrawn", "Superseded", "Out of date"]
   })
 }

@@ -53,7 +53,13 @@ view CellAction(cell: Cell, may_record: Bool) {
     // With a button here, an engineer could open a new run and enter what they measured in the old.
     <a href="/runs/{id}"><StatusBadge status={:interrupted}/></a>
   } else if not cell.empty_positions.is_empty() {
-    <small class="muted missing">"No part in {locale.list(cell.empty_positions)}"</small>
+    <a class="missing" href="/plan?robot={cell.robot_id}">
+      if cell.empty_positions is [only] {
+        "No part in {only}"
+      } else {
+        "{cell.empty_positions.size} parts missing"
+      }
+    </a>
   } else if may_record and cell.standing is not :stands {
     <button
       class="small"

@@ -35,13 +35,13 @@ pub view Shell(children: view()) in Layout {
     <header>
       <a class="brand" href="/"><Icon name={icons.bot}/>"Still the Same Robot"</a>
       <nav>
-        <NavLink href="/"><Icon name={icons.layout_grid}/>"Overview"</NavLink>
-        <NavLink href="/swaps"><Icon name={icons.arrow_left_right}/>"Swaps"</NavLink>
+        <NavLink href="/" also="/robots"><Icon name={icons.layout_grid}/>"Overview"</NavLink>
+        <NavLink href="/swaps" also="/plan"><Icon name={icons.arrow_left_right}/>"Swaps"</NavLink>
         <NavLink href="/runs"><Icon name={icons.clipboard_check}/>"Results"</NavLink>
         <NavLink href="/tests"><Icon name={icons.flask_conical}/>"Tests"</NavLink>
         <NavLink href="/parts"><Icon name={icons.cpu}/>"Parts"</NavLink>
+        <NavLink href="/setup"><Icon name={icons.settings}/>"Setup"</NavLink>
         if @me.is_lead {
-          <NavLink href="/setup"><Icon name={icons.settings}/>"Setup"</NavLink>
           <NavLink href="/people"><Icon name={icons.users}/>"People"</NavLink>
         }
       </nav>
@@ -54,10 +54,11 @@ pub view Shell(children: view()) in Layout {
   </div>
 }
 
-view NavLink(href: Href, children: view()) {
-  live is_current = "/{router.segments().first() else ""}" == "{href}"
+// `also` begins the addresses of other screens that belong under this link.
+view NavLink(href: Href, also: Str? = none, children: view()) {
+  live section = "/{router.segments().first() else ""}"
 
-  <a href={href} aria-current={if @is_current { "page" }}>
+  <a href={href} aria-current={if @section == "{href}" or also == @section { "page" }}>
     children()
   </a>
 }

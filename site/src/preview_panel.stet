@@ -32,7 +32,9 @@ view LivePreview(edit planned: Plan, may_record: Bool) {
   } else if @shown.value is some(preview) {
     <div class="stack effects" aria-busy={@shown.is_stale}>
       <Cost preview={preview}/>
-      <div><h4>"Parts"</h4><ChangeList changes={preview.changes}/></div>
+      <div>
+        <h4>"Parts"</h4><ChangeList changes={preview.changes} new_serials={preview.new_serials}/>
+      </div>
       for trade in @planned.trades(preview.changes) {
         <button
           disabled={@shown.is_stale}

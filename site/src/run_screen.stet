@@ -19,7 +19,9 @@ view RunScreen(id: RunId) at "/runs/{id}" in Shell {
       <h1>"{@run.test} on {@run.robot} " <StatusBadge status={@run.status}/></h1>
       <p>
         "Run {id} · "
-        <a href="/tests/{@run.test_id}">"Revision {@report.revision} of the test"</a>
+        <a href="/robots/{@run.robot_id}">{@run.robot}</a>
+        " · Revision {@report.revision} of "
+        <a href="/tests/{@run.test_id}">"the test"</a>
       </p>
     </hgroup>
     if @report.may_abandon { <AbandonButton id={id}/> }

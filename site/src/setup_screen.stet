@@ -53,7 +53,7 @@ view RobotRow(listed: ListedRobot, may_edit: Bool) {
   <li>
     <Icon name={icons.bot} class="muted"/>
     <div>
-      {@robot.name}
+      <a href="/robots/{listed.id}">{@robot.name}</a>
       if @robot.is_retired { <RetiredBadge/> }
       <small>{@robot.description}</small>
     </div>

@@ -39,7 +39,8 @@ pub view SwapEffects(swap: LoggedSwap) {
   </div>
 }
 
-pub view ChangeList(changes: [ShownChange]) {
+// A part in `new_serials` has no screen to link to yet.
+pub view ChangeList(changes: [ShownChange], new_serials: [Text] = []) {
   <ul class="lines changes">
     for change in changes key "{change.robot_id} {change.position_id}" {
       <li>
@@ -48,6 +49,8 @@ pub view ChangeList(changes: [ShownChange]) {
           <Serial serial={change.removed}/>
           if change.fitted == change.removed {
             ", refitted"
+          } else if change.fitted is some(serial) and new_serials.has(serial) {
+            " → " <span class="serial">{serial}</span>
           } else {
             " → " <Serial serial={change.fitted}/>
           }

@@ -85,6 +85,9 @@ view TestScreen(id: TestId) at "/tests/{id}" in Shell {
       </h1>
       <p>"Bench test, revision {@listed.revision}"</p>
     </hgroup>
+    <a class="button ghost" href="/runs?filter=test:{id}">
+      <Icon name={icons.history}/>"Its results"
+    </a>
     if @me.is_lead {
       <button on.click={@is_editing = true}><Icon name={icons.pencil}/>"Edit"</button>
     }
