@@ -10,6 +10,11 @@ pub fn may_record(rank: Int) -> Bool { rank >= Role.engineer.rank() }
 
 pub fn is_lead(rank: Int) -> Bool { rank >= Role.lead.rank() }
 
+// The rules and the mutations share those two, so only this would notice a mistake in one.
+claim every role: Role {
+  may_record(role.rank()) == (role is not :observer) and is_lead(role.rank()) == (role is :lead)
+}
+
 pub fn check_may_record(tx: Tx) {
   if not may_record(tx.role) {
     fail calls.forbidden("An observer can't change the record. Ask a lead to make you an engineer.")

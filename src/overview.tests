@@ -1,9 +1,12 @@
+import calls { Edit }
 import test_tabs { css }
 import server/scenarios { TestClient, becomes_true }
 import ./account { signed_in }
+import ./bench_tests { TestDetails }
 import ./main { play }
 import ./people { invited }
-import ./sample_lab { ada, bea, brake, build_robots, busy_lab, elbow, fit, swap }
+import ./robots { RobotDetails }
+import ./sample_lab { ada, bea, brake, build_robots, busy_lab, elbow, fit, grip, swap }
 
 test "a new lab tells its lead where to begin" with scenarios, test_tabs {
   play(() => {
@@ -47,5 +50,26 @@ test "an engineer who comes back from the bench sees that their run was interrup
     swap(lead, [fit(bea, elbow, "M-9")])
     expect becomes_true(5s, () => tab.texts(css(".open-runs .badge")) == ["Interrupted"])
     expect tab.has_text(css(".matrix"), "Interrupted") and not tab.is_visible("Run Brake on Bea")
+  })
+}
+
+test "what's retired leaves the overview, though its passes can still be lost"
+    with scenarios, test_tabs {
+  play(() => {
+    lead = busy_lab()
+    saved = lead.send(Server.bench_tests.one(grip)).details
+    _ = lead.send(Server.bench_tests.update(grip, Edit.of(saved, TestDetails {
+      ..saved,
+      is_retired: true,
+    })))
+
+    retiring = Edit.of(RobotDetails { name: "Bea" }, RobotDetails { name: "Bea", is_retired: true })
+    _ = lead.send(Server.robots.update(bea, retiring))
+
+    tab = lead.open_tab("/")
+    expect tab.texts(css(".tally strong")) == ["0 of 2"]
+    tab.click("Plan a swap")
+    tab.click("Take out Tendon")
+    expect tab.texts(css(".outdated li > span")) == ["Grip on Ada Retired"]
   })
 }

@@ -1,8 +1,10 @@
 import test_tabs { css }
 import server/scenarios
+import ./bench_tests { TestDetails }
 import ./main { play }
 import ./people { invited }
-import ./sample_lab { build_robots, list_robots, list_tests, tendon }
+import ./sample_lab { ada, build_robots, fit, list_robots, list_tests, swap, tendon }
+import ./builds
 
 test "a lead adds a position and corrects its kind" with scenarios, test_tabs {
   play(() => {
@@ -48,5 +50,18 @@ test "a position that holds a part keeps its kind, and isn't retired" with scena
       expect lead.send(Server.positions.update(tendon, Edit.of(saved_tendon, edited))) fails e
         and e.message == "Ada still has C-1 in this position. Take it out first."
     }
+  })
+}
+
+test "a retired position takes no part, and no test can depend on it" with scenarios {
+  play(() => {
+    lead = list_robots()
+    retiring = Edit.of(saved_tendon, PositionDetails { ..saved_tendon, is_retired: true })
+    _ = lead.send(Server.positions.update(tendon, retiring))
+    refusal = "The position “Tendon” has been retired."
+    expect swap(lead, [fit(ada, tendon, "C-1")]) fails e and e.message == refusal
+    adding = Server.bench_tests.add(TestDetails { name: "Grip", positions: [tendon] })
+    expect lead.send(adding) fails e and e.message == refusal
+    expect lead.send(Server.builds.one(ada)).slots.map(slot => slot.name) == ["Elbow", "Wrist"]
   })
 }

@@ -1,12 +1,14 @@
 import calls { Edit }
+import tasks
 import server/scenarios { kill, move_clock, start }
 import ./bench_tests { TestDetails }
 import ./main { play }
 import ./people { invited }
 import ./robots { RobotDetails }
 import ./sample_lab {
-  ada, bea, brake, build_robots, elbow, fit, grip, run_test, swap, take_out, wrist,
+  ada, bea, brake, build_robots, elbow, fit, grip, run_test, swap, swap_call, take_out, wrist,
 }
+import ./run_reports
 
 test "a result is refused after a relevant swap, even if the part was put back" with scenarios {
   play(() => {
@@ -100,5 +102,34 @@ test "a test isn't opened with a part missing, or once it or its prototype is re
     expect lead.send(opening) fails e and e.message == "Ada has been retired."
     expect swap(lead, [fit(ada, elbow, "M-1")]) fails e and e.message.starts_with("Ada is retired")
     swap(lead, [fit(bea, wrist, "M-2")])
+  })
+}
+
+test "a result that races a swap is either refused or listed in its preview" with scenarios {
+  play(() => {
+    (lead, (ann, _)) = (build_robots(), invited("ann"))
+    id = ann.send(Server.runs.open(ada, brake))
+    racers = [
+      ann.new_call(Server.runs.finish(id, :pass, "")),
+      lead.new_call(swap_call(lead, [fit(ada, elbow, "M-9")])),
+    ]
+    first = each(0, 1)
+    simulate(only: [], () => {
+      replies = tasks.map_index(2, i => racers[(first + i) % 2].send())
+      expect replies.count(reply => reply.status() == 200) == 1
+      status = ann.send(Server.run_reports.one(id)).run.status
+      expect status == if replies[first].status() == 200 { :stands } else { :interrupted }
+    })
+  })
+}
+
+test "of three engineers who open the same test at once, one gets it" with scenarios {
+  play(() => {
+    _ = build_robots()
+    engineers = ["ann", "bo", "cy"].map(name => invited(name).0)
+    simulate(only: [], () => {
+      replies = tasks.map_index(3, i => engineers[i].post_call(Server.runs.open(ada, brake)))
+      expect replies.count(reply => reply.status() == 200) == 1
+    })
   })
 }
