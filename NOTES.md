@@ -37,12 +37,14 @@ The record:
 - A mistaken swap is corrected by another swap. The passes that it put out of date still have to be repeated.
 - A serial number has up to 40 letters, digits and `- . _ /`, and begins with a letter or a digit. Its case and any spaces around it don't matter.
 - A swap adds an unknown serial number to the parts, and its preview says so.
-- A test can't be opened while a position that it depends on is empty.
-- A prototype has one run of a test under way at a time. A run that a swap has interrupted doesn't hold up the next.
+- A test can't be opened while a position that it depends on is empty. If the lead adds an empty position to a test, its passes stand until that position is touched.
+- A prototype has one run of a test under way at a time. A run that a swap has interrupted doesn't hold up the next, and stays on the overview until it's abandoned.
 - The latest result counts, so a fail ends an earlier pass. A fail stays a fail after a swap, until the test is run again.
 - A mistaken result is withdrawn, with a reason, and stays in the record. That doesn't bring back the result before it.
+- A swap's entry in the log lists the passes that it cost when it was recorded. One that was already out of date isn't listed again, and nor is one that's lost to a later edit of its test.
 - Prototypes, positions, tests and parts are retired and never deleted, and can be restored.
 - No run is opened on a retired prototype or of a retired test, though one that's under way may finish. A retired prototype can give up its parts, but gets no others.
 - A position can't change its kind while it holds a part. It can't be retired while it holds one, or while a test that's in use depends on it.
 - A part can't be retired while it's fitted, or fitted while it's retired.
-- No two prototypes share a name, whatever its case. The same goes for positions and for tests.
+- No two prototypes share a name, whatever its case. The same goes for positions, tests and people.
+- Renaming anything, or anyone, changes how the whole record shows it.
