@@ -6,7 +6,10 @@ import ./bench_tests { TestDetails }
 import ./main { play }
 import ./people { invited }
 import ./robots { RobotDetails }
-import ./sample_lab { ada, bea, brake, build_robots, busy_lab, elbow, fit, grip, swap }
+import ./sample_lab {
+  ada, bea, brake, build_robots, busy_lab, elbow, fit, grip, run_test, swap, take_out, tendon,
+  wrist,
+}
 
 test "a new lab tells its lead where to begin" with scenarios, test_tabs {
   play(() => {
@@ -71,5 +74,16 @@ test "what's retired leaves the overview, though its passes can still be lost"
     tab.click("Plan a swap")
     tab.click("Take out Tendon")
     expect tab.texts(css(".outdated li > span")) == ["Grip on Ada Retired"]
+  })
+}
+
+test "a pass that several swaps have touched is put down to the first" with scenarios, test_tabs {
+  play(() => {
+    lead = build_robots()
+    _ = run_test(lead, ada, grip)
+    for position in [tendon, wrist] { swap(lead, [take_out(ada, position)]) }
+    tab = lead.open_tab("/")
+    expect tab.texts(css(".matrix .reason")) == ["Tendon, swap 2, and 1 more"]
+    expect tab.texts(css(".matrix .missing")) == ["2 parts missing", "No part in Wrist"]
   })
 }

@@ -5,6 +5,7 @@ import ./people { invited }
 import ./runs
 import ./sample_lab { ada, bea, brake, build_robots, grip, reach, run_test }
 import ./swap_log
+import ./parts
 
 fn swap_count(client: TestClient) -> Int {
   client.send(Server.swap_log.list(none, none)).swaps.size
@@ -106,5 +107,17 @@ test "a plan lasts through a visit to a pass, and can be sent to a colleague"
     expect olu.open_tab(tab.address()).texts(css(".move")) == moves
     tab.click("Start over")
     expect tab.is_visible("Nothing is planned yet") and tab.address() == "/plan"
+  })
+}
+
+test "the planner suggests parts of the right kind, spares first" with scenarios, test_tabs {
+  play(() => {
+    lead = build_robots()
+    lead.send(Server.parts.add("C-3", :cable, ""))
+    tab = lead.open_tab("/plan")
+    tab.type("Serial number for Tendon", "-")
+    expect tab.texts(css("[role=option] .serial")) == ["C-3", "C-1", "C-2"]
+    expect tab.texts(css("[role=option] small"))
+      == ["On the shelf", "Take it out and refit it", "Tendon on Bea"]
   })
 }

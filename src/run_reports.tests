@@ -1,5 +1,7 @@
+import calls { Edit }
 import test_tabs { css }
 import server/scenarios { becomes_true }
+import ./bench_tests { TestDetails }
 import ./main { play }
 import ./people { invited }
 import ./runs
@@ -77,5 +79,17 @@ test "a result whose reply is lost is entered once" with scenarios, test_tabs {
     tab.click("Enter the result")
     scenarios.wait(45s)
     expect tab.texts(status()) == ["Pass stands"] and not tab.screen().contains("already has")
+  })
+}
+
+test "each run keeps the procedure that it was opened with" with scenarios, test_tabs {
+  play(() => {
+    lead = build_robots()
+    earlier = run_test(lead, ada, brake)
+    saved = lead.send(Server.bench_tests.one(brake)).details
+    heavier = TestDetails { ..saved, procedure: "Hang 8 kg." }
+    _ = lead.send(Server.bench_tests.update(brake, Edit.of(saved, heavier)))
+    expect lead.open_tab("/runs/{run_test(lead, ada, brake)}").is_visible("Hang 8 kg.")
+    expect lead.open_tab("/runs/{earlier}").is_visible("Hang 5 kg.")
   })
 }
