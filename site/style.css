@@ -4,7 +4,8 @@
 @palette { color: #1f5fbf; gray: cool }
 
 /* Accounts */
-.sign-in { width: 100%; max-width: 24rem; margin-inline: auto }
+.sign-in { width: min(24rem, 100% - 2rem); margin: 14vh auto 2rem }
+.sign-in-again .sign-in { width: 100%; margin: 0 }
 .signed-out { visibility: hidden }
 .sign-in-again { width: 26rem; border: 0; background: none; box-shadow: none }
 .sign-in-again[open] { display: grid; gap: 1rem }
