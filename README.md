@@ -18,7 +18,7 @@ Open http://127.0.0.1:8081, and sign in with those details as the first lead. Th
 
 For every mutation, including any that's added later:
 
-- No result is saved if a position that its test depends on was touched after the run was opened.
+- No result is saved if a position that its test depends on was touched after the run was opened. “After” goes by swap numbers, and that each touch has a new swap's number is checked on every change.
 - A pass that a swap has put out of date never stands again, whatever is refitted and however the test is edited.
 - An observer can't change parts, swaps or runs, and only a lead changes prototypes, positions and tests.
 - Only a run's opener enters its result, and only they or a lead abandon it or withdraw the result.
