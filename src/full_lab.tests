@@ -1,0 +1,61 @@
+// A lab of ordinary size, whose names are as long as real ones.
+import calls { Edit }
+import server/scenarios { TestClient }
+import ./account { signed_in }
+import ./bench_tests { TestDetails }
+import ./builds
+import ./positions { PositionDetails }
+import ./records { Kind, PositionId, RobotId, TestId }
+import ./robots { RobotDetails }
+import ./sample_lab { fit, run_test, swap }
+
+pub const shoulder = PositionId(1)
+pub const elbow = PositionId(2)
+pub const tendon = PositionId(3)
+pub const supervisor = PositionId(4)
+
+pub const brake = TestId(1)
+pub const tip = TestId(2)
+pub const grip = TestId(3)
+pub const watchdog = TestId(4)
+
+const design: List<(Text, Kind)> = [
+  ("Shoulder pitch motor", :motor),
+  ("Elbow motor", :motor),
+  ("Grip tendon", :cable),
+  ("Safety supervisor", :board),
+]
+
+const test_plan: List<TestDetails> = [
+  TestDetails { name: "Brake holding torque", positions: [shoulder, elbow] },
+  TestDetails { name: "Tip positioning accuracy", positions: [elbow, tendon] },
+  TestDetails { name: "Grip force limit", positions: [tendon] },
+  TestDetails { name: "Watchdog trip time", positions: [supervisor] },
+]
+
+// The serial number of the part that a prototype was built with.
+pub fn first_part(robot: RobotId, position: PositionId) -> Text { "SN-{robot}-{position}" }
+
+// Builds the prototypes P1, P2 and so on in swap 1, and returns the lead. Each has passed every
+// test but the watchdog's, which has never been run.
+pub fn full_lab(prototypes: Int = 5) -> TestClient {
+  lead = signed_in("lead")
+  all_robots = List.filled_by(prototypes, index => RobotId(index + 1))
+  for robot in all_robots { lead.send(Server.robots.add(RobotDetails { name: "P{robot}" })) }
+  for (name, kind) in design { lead.send(Server.positions.add(PositionDetails { name, kind })) }
+  for details in test_plan { lead.send(Server.bench_tests.add(details)) }
+  swap(lead, all_robots.flat_map(robot => {
+    [shoulder, elbow, tendon, supervisor].map(it => fit(robot, it, first_part(robot, it)))
+  }))
+
+  for robot in all_robots {
+    for test in [brake, tip, grip] { _ = run_test(lead, robot, test) }
+  }
+
+  lead
+}
+
+pub fn rename_robot(lead: TestClient, id: RobotId, name: Text) {
+  saved = lead.send(Server.builds.one(id)).robot
+  _ = lead.send(Server.robots.update(id, Edit.of(saved, RobotDetails { ..saved, name })))
+}
