@@ -37,13 +37,24 @@ const test_plan: List<TestDetails> = [
 pub fn first_part(robot: RobotId, position: PositionId) -> Text { "SN-{robot}-{position}" }
 
 // Builds the prototypes P1, P2 and so on in swap 1, and returns the lead. Each has passed every
-// test but the watchdog's, which has never been run.
-pub fn full_lab(prototypes: Int = 5) -> TestClient {
+// test but the watchdog's, which has never been run. Names are padded to `name_size` with wide
+// letters, which have no space to break a line at.
+pub fn full_lab(prototypes: Int = 5, name_size: Size = 0) -> TestClient {
   lead = signed_in("lead")
   all_robots = List.filled_by(prototypes, index => RobotId(index + 1))
-  for robot in all_robots { lead.send(Server.robots.add(RobotDetails { name: "P{robot}" })) }
-  for (name, kind) in design { lead.send(Server.positions.add(PositionDetails { name, kind })) }
-  for details in test_plan { lead.send(Server.bench_tests.add(details)) }
+  for robot in all_robots {
+    lead.send(Server.robots.add(RobotDetails { name: "P{robot}".pad_end(name_size, 'W') }))
+  }
+
+  for (name, kind) in design {
+    lead.send(Server.positions.add(PositionDetails { name: name.pad_end(name_size, 'W'), kind }))
+  }
+
+  for details in test_plan {
+    name = details.name.pad_end(name_size, 'W')
+    lead.send(Server.bench_tests.add(TestDetails { ..details, name }))
+  }
+
   swap(lead, all_robots.flat_map(robot => {
     [shoulder, elbow, tendon, supervisor].map(it => fit(robot, it, first_part(robot, it)))
   }))
