@@ -3,6 +3,9 @@
 /* The app is blue, which leaves green, amber and red to say how a test stands. */
 @palette { color: #1f5fbf; gray: cool }
 
+/* A name may be one long word. */
+h1, .robot-cards, .open-runs, .matrix :is(td, th), .cell-rows, .columns .chips, .planner { overflow-wrap: anywhere }
+
 /* Accounts */
 .sign-in { width: min(24rem, 100% - 2rem); margin: 14vh auto 2rem }
 .sign-in-again .sign-in { width: 100%; margin: 0 }
@@ -44,15 +47,33 @@ h1 .badge { vertical-align: middle; letter-spacing: normal; margin-inline-start:
 .segments .is-out_of_date { background: var(--warning-mark) }
 .segments .is-failed { background: var(--destructive) }
 
-.cell { display: flex; align-items: center; justify-content: space-between; gap: .75rem; min-width: 13rem; padding-block: .2rem }
-.cell .reason { display: block; margin-top: .15rem }
-.cell .missing { max-width: 6.5rem; text-align: end; font-size: .9em; color: var(--muted-foreground) }
+/* A table's cell hides what doesn't fit in it, so a cell's pieces wrap. */
+.cell { display: flex; flex-wrap: wrap; align-items: center; justify-content: space-between; gap: .35rem .75rem; padding-block: .2rem }
+.cell > :first-child { flex: 1 1 7rem }
+.cell .reason { display: block; margin-top: .15rem; white-space: normal }
+.cell .reason a { white-space: nowrap }
+.cell .missing { max-width: 6.5rem; font-size: .9em; color: var(--muted-foreground) }
+.cell .badge, .columns .chips .badge { max-width: 100%; white-space: normal }
 .cell-rows > li { flex-wrap: wrap; align-items: center }
 .cell-rows > li > :first-child { flex: 99 1 14rem }
 .cell-rows > li > .cell { flex: 1 0 17rem }
 .cell-rows .chips { margin-top: .35rem }
 .cell a:has(.badge) { text-decoration: none }
-@media (min-width: 48rem) { .matrix :is(td, th):nth-child(n + 3) { border-inline-start: 1px solid var(--border) } }
+
+/* The overview's table, whose rows are cards below 48rem. */
+.matrix th, .matrix th *, .matrix td::before { white-space: normal }
+.scroll-hint { display: flex; align-items: center; gap: .4rem; margin-block: .5rem; font-weight: 500 }
+@media (min-width: 48rem) {
+  /* Nothing shows to the left of the pinned names, and the focus isn't left under them. */
+  .matrix { margin-inline: 0; padding-inline: 0; scroll-padding-inline-start: 8rem }
+  .matrix :is(td, th) { padding-inline-end: .4rem }
+  .matrix :is(td, th):nth-child(n + 2) { padding-inline-start: .4rem }
+  .matrix :is(td, th):nth-child(n + 3) { border-inline-start: 1px solid var(--border) }
+}
+
+/* However many tests there are, this keeps the scrollbar and the prototypes' names in the window. */
+@media screen { .scroll-hint + .matrix { max-height: calc(100dvh - 9rem) } }
+@media print { .scroll-hint { display: none } }
 
 /* Swaps */
 .filters [aria-current] { background: var(--selected); color: var(--primary-text) }
@@ -68,6 +89,8 @@ h1 .badge { vertical-align: middle; letter-spacing: normal; margin-inline-start:
 /* The planner */
 .planner { display: grid; grid-template-columns: minmax(0, 1fr); gap: 2rem; align-items: start }
 @media (min-width: 70rem) { .planner { grid-template-columns: minmax(0, 5fr) minmax(0, 4fr) } }
+.planner [role=tablist] { flex-wrap: wrap; row-gap: 0 }
+.planner [role=tab] { max-width: 100%; white-space: normal; text-align: start }
 .preview { position: sticky; top: 1rem }
 .plan-rows > li { flex-wrap: wrap; align-items: center; padding-inline: .6rem }
 .plan-rows > li > div { flex: 9 1 9rem }

@@ -1,5 +1,7 @@
 // The first screen: how every test stands on every prototype.
+import browser
 import fields
+import icons { Icon }
 import extra/data_table
 import widgets/relative_time { RelativeTime }
 import ../../src/account
@@ -91,8 +93,27 @@ view Matrix(overview: Board, may_record: Bool) {
     it => data_table.column("{it.id}", it.robot.name, cell_class: "wrap", has_data: false)
   )
   live table = data_table.table(@rows, row => "{row.id}", @columns, is_paged: false)
+  var is_too_wide = false
 
-  <data_table.Table table={@table} label="Tests by prototype" class="matrix pin-first">
+  // The frame changes with the window, and the table inside it with the list of prototypes.
+  fn watch_width(frame: HTMLElement) {
+    observer = ResizeObserver(_ => @is_too_wide = frame.scroll_width > frame.client_width)
+    observer.observe(frame)
+    if frame.query_selector("table") is some(inside) { observer.observe(inside) }
+  }
+
+  // A tablet shows no scrollbar until it's scrolled.
+  if @is_too_wide {
+    <p class="scroll-hint">
+      <Icon name={icons.move_horizontal}/>"Scroll sideways to see every prototype."
+    </p>
+  }
+  <data_table.Table
+    table={@table}
+    label="Tests by prototype"
+    class="matrix pin-first"
+    on.mount={watch_width(element)}
+  >
     view cell(row, field) {
       if overview.columns.first_where(it => "{it.id}" == field) is some(column) {
         if column.cells.first_where(it => Int(it.test_id) == row.id) is some(found) {
