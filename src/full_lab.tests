@@ -70,3 +70,13 @@ pub fn rename_robot(lead: TestClient, id: RobotId, name: Text) {
   saved = lead.send(Server.builds.one(id)).robot
   _ = lead.send(Server.robots.update(id, Edit.of(saved, RobotDetails { ..saved, name })))
 }
+
+pub fn retire_robot(lead: TestClient, id: RobotId, is_retired: Bool = true) {
+  saved = lead.send(Server.builds.one(id)).robot
+  _ = lead.send(Server.robots.update(id, Edit.of(saved, RobotDetails { ..saved, is_retired })))
+}
+
+pub fn retire_test(lead: TestClient, id: TestId, is_retired: Bool = true) {
+  saved = lead.send(Server.bench_tests.one(id)).details
+  _ = lead.send(Server.bench_tests.update(id, Edit.of(saved, TestDetails { ..saved, is_retired })))
+}
