@@ -1,8 +1,11 @@
 // Which tests the app says are left to repeat.
 import test_tabs { BrowserTab, css }
-import server/scenarios
-import ./full_lab { elbow, first_part, full_lab, grip, retire_robot, retire_test }
+import server/scenarios { TestClient }
+import ./full_lab { brake, elbow, first_part, full_lab, grip, retire_robot, retire_test, tip }
 import ./main { play }
+import ./records { RobotId }
+import ./runs
+import ./sample_lab { fit, swap }
 
 // The preview's headings and passes, from the top.
 fn cost(tab: BrowserTab) -> List<Text> {
@@ -89,5 +92,76 @@ test "a retired test isn't one to repeat until it's restored" with scenarios, te
     tab.click("Overview")
     expect tab.texts(css(".matrix td:nth-child(4) .standing"))
       == ["Pass stands", "Out of date", "Out of date", "Not run"]
+  })
+}
+
+test "a preview lists every pass, and counts those in use, whatever is retired"
+    with scenarios, test_tabs {
+  play(() => {
+    lead = full_lab(prototypes: 3)
+    robots_in_use = [1, 2].filter(_ => each(true, false))
+    tests_in_use = [brake, tip].filter(_ => each(true, false))
+    for robot in [1, 2] {
+      retire_robot(lead, RobotId(robot), is_retired: not robots_in_use.has(robot))
+    }
+
+    for test in [brake, tip] {
+      retire_test(lead, test, is_retired: not tests_in_use.has(test))
+    }
+
+    // P1's elbow motor goes on the shelf, and P2's goes to P3, so each loses two passes.
+    tab = lead.open_tab("/plan?steps=1:{elbow}:&steps=3:{elbow}:{first_part(2, elbow)}")
+    count = (robots_in_use.size + 1) * tests_in_use.size
+    heading = if count == 0 { "No test" } else { count.with_noun("test", "tests") }
+    expect cost(tab).first() == "{heading} would have to be repeated"
+    expect lost_passes(tab).map(pass => pass.ends_with("Retired"))
+      == List.filled_by(6, i => i >= count)
+    expect Set.of(tab.texts(css(".outdated a"))).size == 6
+    expect offers(tab).size == robots_in_use.count(robot => robot == 2)
+  })
+}
+
+// This goes by words that any request would use, so that it also finds one that's added later.
+fn asks_for_a_repeat(words: Str) -> Bool {
+  ["repeat", "again"].any(word => words.lower_ascii().contains(word))
+}
+
+fn screens_that_ask(lead: TestClient, addresses: [Text]) -> List<Text> {
+  tab = lead.open_tab("/")
+  addresses.filter(address => {
+    tab.visit(address)
+    asks_for_a_repeat(tab.screen()) or tab.is_visible("Run Brake holding torque on P1")
+  })
+}
+
+test "no screen or refusal asks for a repeat until its test and prototype are both in use"
+    with scenarios, test_tabs {
+  set_time_limit(2m)
+  play(() => {
+    lead = full_lab(prototypes: 1)
+    interrupted = lead.send(Server.runs.open(1, tip))
+    swap(lead, [fit(1, elbow, "NEW")])
+    addresses: List<Text> = [
+      "/",
+      "/robots/1",
+      "/tests/{brake}",
+      "/swaps",
+      "/swaps/2",
+      "/parts/NEW",
+      "/runs/1",
+      "/runs/{interrupted}",
+    ]
+
+    for (is_robot_retired, are_tests_retired) in [
+      (true, false), (true, true), (false, true), (false, false),
+    ] {
+      retire_robot(lead, 1, is_retired: is_robot_retired)
+      for test in [brake, tip] { retire_test(lead, test, is_retired: are_tests_retired) }
+      is_in_use = not is_robot_retired and not are_tests_retired
+      expect screens_that_ask(lead, addresses) == addresses.filter(_ => is_in_use)
+      expect lead.send(Server.runs.finish(interrupted, :pass, "")) fails e
+        and e.message.contains("was refused")
+        and asks_for_a_repeat(e.message) == is_in_use
+    }
   })
 }
