@@ -99,6 +99,7 @@ pub data RunReport {
   procedure: Text,
   parts: List<TestedPart>,
   events: List<Event>,
+  is_retired: Bool,  // its test or its prototype
   may_finish: Bool,
   may_abandon: Bool,
   may_withdraw: Bool,
@@ -115,6 +116,7 @@ export query one(user: User, db: State, id: RunId) -> RunReport {
     procedure: revision.procedure,
     parts: tested_parts(db, run),
     events: events(db, run),
+    is_retired: standing.is_retired(db, run),
     may_finish: run.stage is :open and access.may_finish(user.id, user.role, run),
     may_abandon: run.stage is :open and may_undo,
     may_withdraw: run.stage is :finished(_) and may_undo,

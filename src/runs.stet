@@ -57,7 +57,8 @@ fn check_takes_a_result(db: State, run: Run) {
 fn explain_refusal(db: State, run: Run) -> Text {
   touch = touches.since(db, run).first() else panic("a disturbed run has been touched")
   name = account.name_of(db, lookup.swap(db, touch.swap).signature.user_id)
-  "This result was refused, because {name} touched “{touch.position}” in swap {touch.swap} after you opened the test. Run it again."
+  advice = if standing.is_retired(db, run) { "" } else { " Run it again." }
+  "This result was refused, because {name} touched “{touch.position}” in swap {touch.swap} after you opened the test.{advice}"
 }
 
 fn check_is_open(run: Run) {

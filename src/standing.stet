@@ -77,6 +77,12 @@ pub fn has_later_result(db: State, id: RunId, run: Run) -> Bool {
   latest_result(db, run.robot, run.test) is some((latest, _)) and latest > id
 }
 
+// Whether the run's test or its prototype is retired. Nobody can repeat it then, so nothing may ask
+// them to.
+pub fn is_retired(db: State, run: Run) -> Bool {
+  db.robots.get(run.robot)?.is_retired == true or db.tests.get(run.test)?.is_retired == true
+}
+
 // A run that has been disturbed can never get a result, so it doesn't count. Only one other is
 // allowed at a time, so results come in the order of their runs' numbers.
 pub fn run_under_way(db: State, robot: RobotId, test: TestId) -> (RunId, Run)? {

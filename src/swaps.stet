@@ -7,11 +7,13 @@ import ./impact
 import ./lookup
 import ./plans { Step }
 import ./records { Change, PositionId, Reason, RobotId, RunId, Swap, SwapId }
+import ./standing
 import ./state { State }
 
 pub data ShownChange {
   robot_id: RobotId,
   robot: Text,
+  is_robot_retired: Bool,
   position_id: PositionId,
   position: Text,
   removed: Text?,
@@ -20,9 +22,11 @@ pub data ShownChange {
 
 pub fn ShownChange.new(db: State, change: Change) -> ShownChange {
   Change { place, removed, fitted } = change
+  robot = lookup.robot(db, place.robot)
   ShownChange {
     robot_id: place.robot,
-    robot: lookup.robot(db, place.robot).name,
+    robot: robot.name,
+    is_robot_retired: robot.is_retired,
     position_id: place.position,
     position: lookup.position(db, place.position).name,
     removed,
@@ -41,7 +45,7 @@ pub fn AffectedRun.new(db: State, id: RunId) -> AffectedRun {
     robot: robot.name,
     test: bench_test.name,
     engineer: account.name_of(db, run.opened.user_id),
-    is_retired: robot.is_retired or bench_test.is_retired,
+    is_retired: standing.is_retired(db, run),
   }
 }
 

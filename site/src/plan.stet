@@ -41,9 +41,12 @@ pub fn Plan.set(edit self, robot: RobotId, position: PositionId, serial: Text?) 
 // A displaced part, and the place that its replacement was taken from.
 pub data Trade { key serial: Text, gap: ShownChange }
 
-// Returns the trades that would fill the gaps which this plan leaves by taking fitted parts.
+// Returns the trades that would fill the gaps which this plan leaves by taking fitted parts. A
+// retired prototype can't be given one.
 pub fn Plan.trades(self, changes: [ShownChange]) -> List<Trade> {
-  gaps = changes.filter(change => @step_at(change.robot_id, change.position_id) is none)
+  gaps = changes.filter(
+    change => not change.is_robot_retired and @step_at(change.robot_id, change.position_id) is none
+  )
   gaps.filter_map(gap => {
     taker = try changes.first_where(change => change.fitted == gap.removed)
     serial = try taker.removed

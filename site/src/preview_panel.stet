@@ -63,14 +63,25 @@ view LivePreview(edit planned: Plan, may_record: Bool) {
 }
 
 view Cost(preview: Preview) {
-  <h2 aria-live="polite" class.warning={not preview.outdated.is_empty()}>
+  live to_repeat = preview.outdated.filter(run => not run.is_retired)
+  live retired = preview.outdated.filter(run => run.is_retired)
+
+  <h2 aria-live="polite" class.warning={not @to_repeat.is_empty()}>
     if preview.outdated.is_empty() {
       "No pass would go out of date"
+    } else if @to_repeat.is_empty() {
+      "No test would have to be repeated"
     } else {
-      "{preview.outdated.size.with_noun("test", "tests")} would have to be repeated"
+      "{@to_repeat.size.with_noun("test", "tests")} would have to be repeated"
     }
   </h2>
-  if not preview.outdated.is_empty() { <RunList runs={preview.outdated} class="outdated"/> }
+  if not @to_repeat.is_empty() { <RunList runs={@to_repeat} class="outdated"/> }
+  if not @retired.is_empty() {
+    <div>
+      <h4>"Retired, but would still go out of date"</h4>
+      <RunList runs={@retired} class="outdated"/>
+    </div>
+  }
   if not preview.interrupted.is_empty() {
     <div>
       <h4>"Runs that it would interrupt"</h4>

@@ -26,7 +26,9 @@ view RunScreen(id: RunId) at "/runs/{id}" in Shell {
     </hgroup>
     if @report.may_abandon { <AbandonButton id={id}/> }
     if @report.may_withdraw { <WithdrawButton id={id}/> }
-    if @me.may_record and @run.status is not :under_way { <RerunButton report={@report}/> }
+    if @me.may_record and @run.status is not :under_way and not @report.is_retired {
+      <RerunButton report={@report}/>
+    }
   </header>
   if @run.status is :interrupted | :out_of_date { <TouchAlert report={@report}/> }
   <div class="columns">
@@ -58,7 +60,10 @@ view TouchAlert(report: RunReport) {
     <Icon name={icons.triangle_alert}/>
     <p>
       "Since this run was opened, someone has touched {@names}. "
-      if report.run.status is :interrupted {
+      if report.is_retired {
+        if report.run.status is :interrupted { "It can't take a result. " }
+        "Its test or its prototype is retired, so no new run can be opened."
+      } else if report.run.status is :interrupted {
         "It can't take a result, so run the test again from the start."
       } else {
         "The test has to be repeated, even if the same parts are put back."

@@ -25,7 +25,7 @@ pub view SwapEffects(swap: LoggedSwap) {
             <RunName run={lost.run}/>
             if lost.is_repeated {
               <span class="status">"Run again since"</span>
-            } else {
+            } else if not lost.run.is_retired {
               <span class="status warning">"To repeat"</span>
             }
           </li>
