@@ -1,11 +1,14 @@
 // Which tests the app says are left to repeat.
 import test_tabs { BrowserTab, css }
 import server/scenarios { TestClient }
-import ./full_lab { brake, elbow, first_part, full_lab, grip, retire_robot, retire_test, tip }
+import ./full_lab {
+  brake, elbow, first_part, full_lab, grip, retire_robot, retire_test, tendon, tip,
+}
 import ./main { play }
+import ./people { invited }
 import ./records { RobotId }
 import ./runs
-import ./sample_lab { fit, swap }
+import ./sample_lab { fit, run_test, swap }
 
 // The preview's headings and passes, from the top.
 fn cost(tab: BrowserTab) -> List<Text> {
@@ -163,5 +166,35 @@ test "no screen or refusal asks for a repeat until its test and prototype are bo
         and e.message.contains("was refused")
         and asks_for_a_repeat(e.message) == is_in_use
     }
+  })
+}
+
+fn beside_tip_and_grip(client: TestClient) -> List<Text> {
+  client.open_tab("/swaps/2").texts(css(".outdated .status"))
+}
+
+test "a repeat that's withdrawn is still to do, and one that fails is done"
+    with scenarios, test_tabs {
+  play(() => {
+    (lead, (ann, _)) = (full_lab(), invited("ann"))
+    swap(lead, [fit(3, tendon, "NEW")])
+    mistaken = run_test(ann, 3, tip)
+    expect beside_tip_and_grip(ann) == ["Run again since", "To repeat"]
+    ann.send(Server.runs.withdraw(mistaken, "Wrong prototype"))
+    expect beside_tip_and_grip(ann) == ["To repeat", "To repeat"]
+    _ = run_test(ann, 3, tip, :fail)
+    expect beside_tip_and_grip(ann) == ["Run again since", "To repeat"]
+  })
+}
+
+test "a repeat still counts when a later one is withdrawn" with scenarios, test_tabs {
+  play(() => {
+    (lead, (ann, _)) = (full_lab(), invited("ann"))
+    swap(lead, [fit(3, tendon, "NEW")])
+    _ = run_test(ann, 3, tip)
+    ann.send(Server.runs.withdraw(run_test(ann, 3, tip), "Wrong prototype"))
+    expect beside_tip_and_grip(ann) == ["Run again since", "To repeat"]
+    expect ann.open_tab("/").texts(css(".matrix td:nth-child(4) .standing"))
+      == ["Pass stands", "Withdrawn", "Out of date", "Not run"]
   })
 }
