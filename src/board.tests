@@ -4,19 +4,24 @@ import server/scenarios { TestClient }
 import ./main { play }
 import ./plans { Step }
 import ./records { PositionId, Verdict }
-import ./sample_lab { ada, bea, build_robots, elbow, fit, swap, take_out, tendon, wrist }
+import ./sample_lab {
+  ada, bea, brake, build_robots, elbow, fit, reach, swap, take_out, tendon, wrist,
+}
+import ./swap_log
 import ./swaps
 import ./runs
 
 type WhichRobot = Int where 1 <= it <= 2
 type WhichTest = Int where 1 <= it <= 3
 type WhichMotor = Int where 1 <= it <= 5
+type HowFarBack = Int where 1 <= it <= 3
 
 type Move =
   | fit_motor(robot: WhichRobot, is_elbow: Bool, motor: WhichMotor)
   | toggle_cable(robot: WhichRobot)
   | open(robot: WhichRobot, test: WhichTest)
   | finish(robot: WhichRobot, test: WhichTest, verdict: Verdict)
+  | withdraw(back: HowFarBack)
 
 const needs: List<List<PositionId>> = [[elbow], [wrist, tendon], [elbow, wrist]]
 
@@ -25,11 +30,15 @@ data Square {
   latest: RunId = 0,
   open: RunId? = none,
   is_interrupted: Bool = false,
+
+  // Each pass that a swap has crossed out, with a tick for each result since.
+  ticks: Map<RunId, List<RunId>> = Map(),
 }
 
 data Whiteboard {
   fitted: Map<(RobotId, PositionId), Text> = Map(),
   squares: Map<(RobotId, TestId), Square> = Map(),
+  results: List<RunId> = [],  // that haven't been withdrawn
 }
 
 fn Whiteboard.new() -> Whiteboard {
@@ -61,6 +70,7 @@ fn Whiteboard.swap(edit self, lead: TestClient, step: Step) {
     if square.standing is :stands {
       outdated.push(square.latest)
       square.standing = :out_of_date
+      square.ticks[square.latest] = []
     }
 
     if square.open is some(id) and not square.is_interrupted {
@@ -96,7 +106,26 @@ fn Whiteboard.finish(edit self, lead: TestClient, robot: RobotId, test: TestId, 
     lead.send(Server.runs.finish(id, verdict, ""))
     square.latest = id
     square.standing = if verdict is :pass { :stands } else { :failed }
+    for _, edit ticks in square.ticks { ticks.push(id) }
+    @results.push(id)
   }
+}
+
+fn Whiteboard.withdraw(edit self, lead: TestClient, back: HowFarBack) {
+  if back > @results.size { return }
+  id = @results.remove(@results.size - back)
+  lead.send(Server.runs.withdraw(id, "Wrong rig"))
+  for _, edit square in @squares {
+    if square.latest == id { square.standing = :withdrawn }
+    for _, edit ticks in square.ticks { ticks.retain(tick => tick != id) }
+  }
+}
+
+// Each pass that has been crossed out, and whether it has a tick.
+fn Whiteboard.lost_passes(self) -> List<(RunId, Bool)> {
+  @squares.values()
+    .flat_map(square => square.ticks.map((id, ticks) => (id, not ticks.is_empty())))
+    .sorted()
 }
 
 fn Whiteboard.make(edit self, lead: TestClient, move: Move) {
@@ -108,21 +137,29 @@ fn Whiteboard.make(edit self, lead: TestClient, move: Move) {
     :toggle_cable(robot) => @swap(lead, fit(RobotId(robot), tendon, "C-{robot}"))
     :open(robot, test) => @open(lead, RobotId(robot), TestId(test))
     :finish(robot, test, verdict) => @finish(lead, RobotId(robot), TestId(test), verdict)
+    :withdraw(back) => @withdraw(lead, back)
   }
 }
 
-test "the overview, the previews and the refusals match a whiteboard" (moves: [Move; 16])
+test "the overview, the previews, the refusals and the log match a whiteboard" (moves: [Move; 16])
     with scenarios {
   set_time_limit(5m)
   play(() => {
     lead = build_robots()
     var model = Whiteboard()
     for (robot, test) in model.squares.keys() { model.finish(lead, robot, test, :pass) }
+
+    // The day begins with two repeats done, so that there's soon one to withdraw.
+    model.swap(lead, fit(bea, elbow, "M-3"))
+    for test in [brake, reach] { model.finish(lead, bea, test, :pass) }
     for move in moves {
       model.make(lead, move)
       cells = lead.send(Server.board.overview()).columns.flat_map(column => column.cells)
       expect cells.map(cell => cell.standing)
         == model.squares.values().map(square => square.standing)
+
+      logged = lead.send(Server.swap_log.list(none, none)).swaps.flat_map(entry => entry.outdated)
+      expect logged.map(lost => (lost.run.id, lost.is_repeated)).sorted() == model.lost_passes()
     }
   })
 }

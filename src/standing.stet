@@ -77,6 +77,16 @@ pub fn has_later_result(db: State, id: RunId, run: Run) -> Bool {
   latest_result(db, run.robot, run.test) is some((latest, _)) and latest > id
 }
 
+// A repeat is a later result of the same test on the same prototype, which hasn't been withdrawn.
+pub spec fn has_a_repeat(db: State, id: RunId, run: Run) -> Bool {
+  any later: RunId {
+    later > id
+      and db.runs.row(later) is some(other)
+      and (other.robot, other.test) == (run.robot, run.test)
+      and other.stage is :finished(_)
+  }
+}
+
 // Whether the run's test or its prototype is retired. Nobody can repeat it then, so nothing may ask
 // them to.
 pub fn is_retired(db: State, run: Run) -> Bool {

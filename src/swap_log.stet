@@ -12,6 +12,10 @@ const page_size = 20
 pub data LostPass { run: AffectedRun, is_repeated: Bool }
 
 fn LostPass.new(db: State, id: RunId) -> LostPass {
+  claim if succeeds {
+    db.runs.row(id) is some(lost) and result.is_repeated == standing.has_a_repeat(db, id, lost)
+  }
+
   is_repeated = standing.has_later_result(db, id, lookup.run(db, id))
   LostPass { run: AffectedRun(db, id), is_repeated }
 }
