@@ -73,6 +73,7 @@ pub fn latest_result(db: State, robot: RobotId, test: TestId) -> (RunId, Run)? {
   db.runs.all_with_key(it => it.results, (robot, test)).reversed().limit(1).to_list().first()
 }
 
+// A withdrawn result counts here, since it doesn't bring back the one before it.
 pub fn has_later_result(db: State, id: RunId, run: Run) -> Bool {
   latest_result(db, run.robot, run.test) is some((latest, _)) and latest > id
 }
@@ -85,6 +86,13 @@ pub spec fn has_a_repeat(db: State, id: RunId, run: Run) -> Bool {
       and (other.robot, other.test) == (run.robot, run.test)
       and other.stage is :finished(_)
   }
+}
+
+pub fn is_repeated(db: State, id: RunId, run: Run) -> Bool {
+  claim result == has_a_repeat(db, id, run)
+
+  results = db.runs.all_with_key(it => it.results, (run.robot, run.test)).keys()
+  results.any(other => other > id and db.runs.get(other)?.stage is some(:finished(_)))
 }
 
 // Whether the run's test or its prototype is retired. Nobody can repeat it then, so nothing may ask

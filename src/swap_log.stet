@@ -16,7 +16,7 @@ fn LostPass.new(db: State, id: RunId) -> LostPass {
     db.runs.row(id) is some(lost) and result.is_repeated == standing.has_a_repeat(db, id, lost)
   }
 
-  is_repeated = standing.has_later_result(db, id, lookup.run(db, id))
+  is_repeated = standing.is_repeated(db, id, lookup.run(db, id))
   LostPass { run: AffectedRun(db, id), is_repeated }
 }
 
