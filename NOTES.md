@@ -2,9 +2,7 @@
 
 ## Open questions about the spec
 
-- **Can a swap be dated earlier than it's recorded?** Here it can't: it counts from when it's recorded. Recording one late can put a good pass out of date, and until it's recorded the app shows passes that it shouldn't.
-- **What happens to a pass when the lead edits its test?** Here it depends on every position that the test has listed since its run was opened. So adding a position can put it out of date, and dropping one never revives it. A new procedure leaves passes standing. To have them all repeated, the lead retires the test and adds another.
-- **Do all prototypes have the same positions and tests?** Here they do.
+There are none.
 
 ## Rules that always hold
 
@@ -22,13 +20,22 @@ Passes:
 7. A pass stands only while every position that it depends on is untouched.
 8. A pass that's out of date stays so. Refitting the old part doesn't revive it, and nor does editing the test.
 9. A result is refused if someone swapped a relevant part after the engineer opened the test.
-10. A swap's preview lists exactly the passes that it would put out of date, on every prototype that it touches. If the preview has changed by the time that the swap is sent, nothing is recorded.
+10. A pass depends on every position that its test has listed since its run was opened.
+11. A swap's preview lists exactly the passes that it would put out of date, retired or not, on every prototype that it touches. If the preview has changed by the time that the swap is sent, nothing is recorded.
+12. The app never tells anyone to repeat a test that's retired or on a retired prototype.
+13. A withdrawn result never counts as a repeat.
 
 The record:
 
-11. A part is in one place at a time, and only in a position for its kind.
-12. No part goes in or comes out without a swap in the log, which says who recorded it and when.
-13. No swap or result is ever edited or deleted, or put in someone else's name.
+14. All prototypes have the same positions and tests.
+15. A part is in one place at a time, and only in a position for its kind.
+16. No part goes in or comes out without a swap in the log, which says who recorded it and when.
+17. A swap counts from when it's recorded, and can't be dated earlier.
+18. No swap or result is ever edited or deleted, or put in someone else's name.
+
+The overview:
+
+19. Nothing in its table is cut off or out of reach, with one to eight prototypes in a window from 390 to 1920 pixels wide.
 
 ## Other rules that a user would notice
 
@@ -37,14 +44,18 @@ The record:
 - A mistaken swap is corrected by another swap. The passes that it put out of date still have to be repeated.
 - A serial number has up to 40 letters, digits and `- . _ /`, and begins with a letter or a digit. Its case and any spaces around it don't matter.
 - A swap adds an unknown serial number to the parts, and its preview says so.
+- A preview's heading counts only the passes of tests in use on prototypes in use. Retired ones follow under a heading of their own. If there are only those, it says “No test would have to be repeated”, and if there are none at all, “No pass would go out of date”.
+- Adding a position to a test can put its passes out of date, and dropping one never revives them. A new procedure leaves passes standing. To have them all repeated, the lead retires the test and adds another.
 - A test can't be opened while a position that it depends on is empty. If the lead adds an empty position to a test, its passes stand until that position is touched.
 - A prototype has one run of a test under way at a time. A run that a swap has interrupted doesn't hold up the next, and stays on the overview until it's abandoned.
 - The latest result counts, so a fail ends an earlier pass. A fail stays a fail after a swap, until the test is run again.
-- A mistaken result is withdrawn, with a reason, and stays in the record. That doesn't bring back the result before it.
+- A mistaken result is withdrawn, with a reason, and stays in the record. That doesn't bring back the result before it, which stays superseded.
 - A swap's entry in the log lists the passes that it cost when it was recorded. One that was already out of date isn't listed again, and nor is one that's lost to a later edit of its test.
+- Beside each of those passes, the entry says “Run again since” if the test has a later result on that prototype, pass or fail, that hasn't been withdrawn. Otherwise it says “To repeat”, except while the test or the prototype is retired.
 - Prototypes, positions, tests and parts are retired and never deleted, and can be restored.
-- No run is opened on a retired prototype or of a retired test, though one that's under way may finish. A retired prototype can give up its parts, but gets no others.
+- No run is opened on a retired prototype or of a retired test, though one that's under way may finish. A retired prototype can give up its parts, but gets no others, and a preview offers it none in return.
 - A position can't change its kind while it holds a part. It can't be retired while it holds one, or while a test that's in use depends on it.
 - A part can't be retired while it's fitted, or fitted while it's retired.
+- Where the prototypes don't all fit in the overview's table, it scrolls sideways and says so, and the tests' names stay in view. It's then no taller than the window. On a phone, each test is a card.
 - No two prototypes share a name, whatever its case. The same goes for positions, tests and people.
 - Renaming anything, or anyone, changes how the whole record shows it.

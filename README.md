@@ -29,12 +29,13 @@ For the functions that decide:
 - A run is judged to be a standing pass exactly when it passed, hasn't been withdrawn, and has had none of its positions touched. Those positions then hold the parts that they held when it was opened. Finding a test's latest result, which is the one to judge, is only tested.
 - The check on a result accepts every run that's still open and has had none of its positions touched. That the result is then saved as it was typed is only tested.
 - Recording a swap disturbs exactly the runs that the preview's rule picks out. Gathering the passes and runs to put to that rule is only tested.
+- The log marks a lost pass as run again exactly when its test has a later result on that prototype that hasn't been withdrawn. “Later” goes by run numbers. The words that the page puts beside it are only tested.
 
 ## What's checked or tested
 
 The server checks these on every change, and saves nothing if one fails: a part is in one place at a time, a position holds its own kind, no part moves without a new swap in the log, and only a lead sets someone else's name.
 
-The rest is only tested. That includes turning a plan into changes, refusing a swap whose preview is out of date, signing in, hiding email addresses and all that the page shows. One test plays generated days of work against a plain model of the lab. Others cover races, lost replies, crashes and a clock that's set back.
+The rest is only tested. That includes turning a plan into changes, refusing a swap whose preview is out of date, leaving what's retired out of the tests to repeat, signing in, hiding email addresses and all that the page shows. One test plays generated days of work against a plain model of the lab. Others cover races, lost replies, crashes and a clock that's set back. src/widths.tests measures the overview in Chromium, with one to eight prototypes and twelve widths of window.
 
 The app only knows what it's told. It can't see a swap that nobody records, or a reading that was taken before its run was opened.
 
