@@ -34,10 +34,27 @@ fn describe(db: State, id: TestId, saved: BenchTest) -> ListedTest {
 }
 
 pub fn listed(db: State) -> List<ListedTest> {
+  claim if succeeds {
+    (every it in result { db.tests.row(it.id)?.is_retired == it.details.is_retired })
+      and every id: TestId {
+        if db.tests.row(id) is not none {
+          any it in result { it.id == id }
+        }
+      }
+  }
+
   db.tests.all().to_list().map(((id, saved)) => describe(db, id, saved))
 }
 
-pub fn in_use(db: State) -> List<ListedTest> { listed(db).filter(it => not it.details.is_retired) }
+pub fn in_use(db: State) -> List<ListedTest> {
+  claim if succeeds {
+    every id: TestId {
+      (any it in result { it.id == id }) == (db.tests.row(id)?.is_retired == false)
+    }
+  }
+
+  listed(db).filter(it => not it.details.is_retired)
+}
 
 pub fn with_id(db: State, id: TestId) -> ListedTest { describe(db, id, lookup.bench_test(db, id)) }
 

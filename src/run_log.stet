@@ -7,6 +7,10 @@ import ./state { State }
 
 // Gives the newest first. The filters hold the ids of prototypes and of tests.
 export query list(_: User, db: State, query: Query) -> ServerPage<ListedRun> {
+  claim if succeeds {
+    every run in result.rows { run.status.is_right(db, run.id) }
+  }
+
   (robots, tests) = (query.filter_values("robot"), query.filter_values("test"))
   matching = db.runs.all().reversed().keys().filter(id => {
     db.runs.read(id, run => passes(robots, "{run.robot}") and passes(tests, "{run.test}")) == true

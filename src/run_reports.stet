@@ -20,7 +20,15 @@ pub table RunStatus | label: Str {
   withdrawn         | "Withdrawn"
 }
 
+pub spec fn RunStatus.is_right(self, db: State, id: RunId) -> Bool {
+  (self is :stands) == standing.pass_stands(db, id)
+    and (self is :out_of_date) == standing.pass_is_out_of_date(db, id)
+    and (self is :under_way) == standing.is_under_way(db, id)
+}
+
 fn status_of(db: State, id: RunId, run: Run) -> RunStatus {
+  claim if db.runs.row(id) == run { result.is_right(db, id) }
+
   match run.stage {
     :open => if standing.is_undisturbed(db, run) { :under_way } else { :interrupted }
     :abandoned(_) => :abandoned
@@ -81,6 +89,10 @@ pub data ListedRun {
 pub ListedRun is fields.Fields
 
 pub fn ListedRun.new(db: State, id: RunId, run: Run) -> ListedRun {
+  claim if succeeds and db.runs.row(id) == run {
+    result.id == id and result.status.is_right(db, id)
+  }
+
   ListedRun {
     id,
     robot_id: run.robot,
@@ -106,6 +118,8 @@ pub data RunReport {
 }
 
 export query one(user: User, db: State, id: RunId) -> RunReport {
+  claim if succeeds { result.run.id == id and result.run.status.is_right(db, id) }
+
   run = lookup.run(db, id)
   revisions = lookup.bench_test(db, run.test).revisions
   revision = revisions.first_where(it => it.number == run.revision) else panic("revisions are kept")
@@ -125,5 +139,9 @@ export query one(user: User, db: State, id: RunId) -> RunReport {
 
 // The runs that have neither a result nor been abandoned, including those that were interrupted.
 export query still_open(_: User, db: State) -> List<ListedRun> {
+  claim if succeeds {
+    every run in result { run.status.is_right(db, run.id) }
+  }
+
   db.runs.all_by(it => it.open).to_list().map(((id, run)) => ListedRun(db, id, run))
 }

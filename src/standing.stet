@@ -57,9 +57,8 @@ pub table Standing | label: Str {
 
 // How a test stands on a prototype, given the run that has its latest result.
 pub fn judge(db: State, latest: Run) -> Standing {
-  spec has_passed = latest.stage is :finished(entry) and entry.verdict is :pass
-  claim (result is :stands) == (has_passed and not was_disturbed(db, latest))
-  claim (result is :out_of_date) == (has_passed and was_disturbed(db, latest))
+  claim (result is :stands) == (has_passed(latest) and not was_disturbed(db, latest))
+  claim (result is :out_of_date) == (has_passed(latest) and was_disturbed(db, latest))
 
   match latest.stage {
     :finished(entry) if entry.verdict is :fail => :failed
@@ -69,12 +68,49 @@ pub fn judge(db: State, latest: Run) -> Standing {
   }
 }
 
+spec fn has_passed(run: Run) -> Bool { run.stage is :finished(entry) and entry.verdict is :pass }
+
+// Whether that run is of this test on this prototype, and has been given a result.
+pub spec fn is_result(db: State, id: RunId, robot: RobotId, test: TestId) -> Bool {
+  db.runs.row(id) is some(run)
+    and (run.robot, run.test) == (robot, test)
+    and run.stage is :finished(_) | :withdrawn(_, _)
+}
+
+pub spec fn is_latest_result(db: State, id: RunId, robot: RobotId, test: TestId) -> Bool {
+  is_result(db, id, robot, test) and every other: RunId {
+    if is_result(db, other, robot, test) { other <= id }
+  }
+}
+
+spec fn is_latest_pass(db: State, id: RunId) -> Bool {
+  db.runs.row(id) is some(run) and has_passed(run) and is_latest_result(db, id, run.robot, run.test)
+}
+
+// What "Pass stands" means, wherever it's shown.
+pub spec fn pass_stands(db: State, id: RunId) -> Bool {
+  is_latest_pass(db, id) and db.runs.row(id) is some(run) and not was_disturbed(db, run)
+}
+
+// What "Out of date" means, wherever it's shown.
+pub spec fn pass_is_out_of_date(db: State, id: RunId) -> Bool {
+  is_latest_pass(db, id) and db.runs.row(id) is some(run) and was_disturbed(db, run)
+}
+
 pub fn latest_result(db: State, robot: RobotId, test: TestId) -> (RunId, Run)? {
+  claim if result is some((id, run)) {
+    db.runs.row(id) == run and is_latest_result(db, id, robot, test)
+  } else {
+    every id: RunId { not is_result(db, id, robot, test) }
+  }
+
   db.runs.all_with_key(it => it.results, (robot, test)).reversed().limit(1).to_list().first()
 }
 
 // A withdrawn result counts here, since it doesn't bring back the one before it.
 pub fn has_later_result(db: State, id: RunId, run: Run) -> Bool {
+  claim result == (any later: RunId { later > id and is_result(db, later, run.robot, run.test) })
+
   latest_result(db, run.robot, run.test) is some((latest, _)) and latest > id
 }
 
@@ -99,6 +135,11 @@ pub fn is_repeated(db: State, id: RunId, run: Run) -> Bool {
 // them to.
 pub fn is_retired(db: State, run: Run) -> Bool {
   db.robots.get(run.robot)?.is_retired == true or db.tests.get(run.test)?.is_retired == true
+}
+
+// Whether the run can still be given a result.
+pub spec fn is_under_way(db: State, id: RunId) -> Bool {
+  db.runs.row(id) is some(run) and run.stage is :open and not was_disturbed(db, run)
 }
 
 // A run that has been disturbed can never get a result, so it doesn't count. Only one other is
