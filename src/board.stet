@@ -71,7 +71,7 @@ fn Cell.new(db: State, robot: ListedRobot, test: ListedTest) -> Cell {
 
 // The newest open run, if a swap has interrupted it and no later run has a result.
 fn interrupted_run(db: State, robot: RobotId, test: TestId) -> RunId? {
-  (id, run) = try db.runs.all_with_key(it => it.open, (robot, test)).to_list().last()
+  (id, run) = try standing.open_runs(db, robot, test).last()
   if standing.has_later_result(db, id, run) or standing.is_undisturbed(db, run) { return none }
   id
 }

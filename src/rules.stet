@@ -2,7 +2,7 @@
 // a change with the State after it.
 import server/saved_state { Tx }
 import ./access
-import ./records { Change, Place, Run, Signature }
+import ./records { Change, Place, Run, RunId, Signature }
 import ./standing
 import ./state { State }
 
@@ -77,6 +77,33 @@ pub fn only_finishes_undisturbed_runs(before: State, after: State) -> Bool {
   after.runs.all_changes(before.runs, (_, _, new_run) => {
     run = new_run else return true
     run.stage is not :finished(_) or standing.is_undisturbed(after, run)
+  })
+}
+
+pub fn opens_one_run_at_a_time(before: State, after: State) -> Bool {
+  after.runs.all_changes(before.runs, (id, _, new_run) => {
+    run = new_run else return true
+    run.stage is not :open or is_alone(after, id, run)
+  })
+}
+
+fn is_alone(db: State, id: RunId, run: Run) -> Bool {
+  claim result == every other: RunId {
+    if other != id and standing.is_run_of(db, other, run.robot, run.test) {
+      not standing.is_under_way(db, other)
+    }
+  }
+
+  open = standing.open_runs(db, run.robot, run.test)
+  open.all(((other_id, other)) => other_id == id or not standing.is_undisturbed(db, other))
+}
+
+// "The latest result" and "run again since" go by run numbers, so those have to give the order in
+// which the results were entered.
+pub fn enters_results_in_order(before: State, after: State) -> Bool {
+  after.runs.all_changes(before.runs, (id, _, new_run) => {
+    run = new_run else return true
+    run.stage is not :finished(_) or not standing.has_later_result(after, id, run)
   })
 }
 

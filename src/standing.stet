@@ -70,11 +70,12 @@ pub fn judge(db: State, latest: Run) -> Standing {
 
 spec fn has_passed(run: Run) -> Bool { run.stage is :finished(entry) and entry.verdict is :pass }
 
-// Whether that run is of this test on this prototype, and has been given a result.
+pub spec fn is_run_of(db: State, id: RunId, robot: RobotId, test: TestId) -> Bool {
+  db.runs.row(id) is some(run) and run.robot == robot and run.test == test
+}
+
 pub spec fn is_result(db: State, id: RunId, robot: RobotId, test: TestId) -> Bool {
-  db.runs.row(id) is some(run)
-    and (run.robot, run.test) == (robot, test)
-    and run.stage is :finished(_) | :withdrawn(_, _)
+  is_run_of(db, id, robot, test) and db.runs.row(id)?.stage is some(:finished(_) | :withdrawn(_, _))
 }
 
 pub spec fn is_latest_result(db: State, id: RunId, robot: RobotId, test: TestId) -> Bool {
@@ -142,11 +143,22 @@ pub spec fn is_under_way(db: State, id: RunId) -> Bool {
   db.runs.row(id) is some(run) and run.stage is :open and not was_disturbed(db, run)
 }
 
-// A run that has been disturbed can never get a result, so it doesn't count. Only one other is
-// allowed at a time, so results come in the order of their runs' numbers.
+// A run that has been disturbed can never get a result, so it doesn't count.
 pub fn run_under_way(db: State, robot: RobotId, test: TestId) -> (RunId, Run)? {
-  open = db.runs.all_with_key(it => it.open, (robot, test)).to_list()
-  open.first_where(((_, run)) => is_undisturbed(db, run))
+  claim if result is some((id, run)) {
+    db.runs.row(id) == run and is_run_of(db, id, robot, test) and is_under_way(db, id)
+  } else {
+    every id: RunId {
+      if is_run_of(db, id, robot, test) { not is_under_way(db, id) }
+    }
+  }
+
+  open_runs(db, robot, test).first_where(((_, run)) => is_undisturbed(db, run))
+}
+
+// The runs that have neither a result nor been abandoned, oldest first.
+pub fn open_runs(db: State, robot: RobotId, test: TestId) -> List<(RunId, Run)> {
+  db.runs.all_with_key(it => it.open, (robot, test)).to_list()
 }
 
 // The harm to rule out is a pass that's shown for parts that it wasn't run on.
@@ -174,4 +186,14 @@ pub spec fn remembers(later: State, earlier: State) -> Bool {
 pub proof fn nothing_revives_a_pass(before: State, after: State, run: Run) {
   require remembers(after, before)
   claim if was_disturbed(before, run) { was_disturbed(after, run) }
+}
+
+pub proof fn nothing_drops_a_dependency(
+  before: State,
+  after: State,
+  run: Run,
+  position: PositionId,
+) {
+  require remembers(after, before)
+  claim if depends_on(before, run, position) { depends_on(after, run, position) }
 }

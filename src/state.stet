@@ -4,6 +4,7 @@ import server/members
 import server/saved_state
 import server/store
 import ./access
+import ./invariants
 import ./records {
   BenchTest, History, Part, Place, Position, PositionId, Robot, RobotId, Run, RunId, Swap, SwapId,
   TestId,
@@ -135,9 +136,33 @@ pub State is saved_state.Stored {
     are_results_fresh = rules.only_finishes_undisturbed_runs(before, after)
     kept_results = tx.keeps_rule("no result is entered after a relevant swap", are_results_fresh)
     proved require kept_results
+
+    opens_one = rules.opens_one_run_at_a_time(before, after)
+    kept_one_run = tx.keeps_rule("a prototype has one run of a test under way at a time", opens_one)
+    proved require kept_one_run
+
+    are_results_in_order = rules.enters_results_in_order(before, after)
+    tx.guard_rule("a new result is the latest", are_results_in_order)
+    if not tx.skips_proof {
+      proved require if invariants.is_valid(before) { are_results_in_order }
+    }
   }
 
   fn invariants(before: State, after: State, edit checks: saved_state.Checks) {
     checks.guard_rule("a position holds its own kind", rules.keeps_kinds_matched(before, after))
+
+    // These read every row, so they're skipped once the lab has a prototype, except at a start,
+    // when `before` is empty. In their place, the last line proves that each change keeps them.
+    is_running = before.robots.size() > 0
+    is_numbered = is_running or invariants.check_numbers(after)
+    checks.guard_rule("the next number is the highest", is_numbered)
+    are_grounded = is_running or invariants.check_runs_are_grounded(after)
+    checks.guard_rule("a run refers to what exists", are_grounded)
+    are_in_order = is_running or invariants.check_runs_are_in_order(after)
+    checks.guard_rule("only the newest run is under way", are_in_order)
+
+    // The prover doesn't learn these from `have_passed`, so each guard above is named here too.
+    is_accepted = checks.have_passed() and is_numbered and are_grounded and are_in_order
+    proved require if invariants.is_valid(before) and is_accepted { invariants.is_valid(after) }
   }
 }

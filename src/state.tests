@@ -8,7 +8,7 @@ const elbow = Place { robot: RobotId(1), position: PositionId(1) }
 fn signed(user_id: Str) -> Signature { Signature { user_id, at: Moment.epoch() } }
 
 // Ada has the motor M-1 in its elbow. The motor M-2 and the cable C-1 are on the shelf. Ann has
-// opened a test that depends on the elbow.
+// opened the first of two tests that depend on the elbow.
 fn sample_lab() -> State {
   var lab = State {}
   lab.robots.insert(elbow.robot, Robot { name: "Ada", description: "" })
@@ -16,11 +16,9 @@ fn sample_lab() -> State {
   for serial in ["M-1", "M-2"] { lab.parts.insert(serial, Part { kind: :motor }) }
   lab.parts.insert("C-1", Part { kind: :cable })
   force_swap(edit lab, "ann", "M-1")
-  lab.tests.insert(1, BenchTest {
-    name: "Brake",
-    revisions: [Revision { number: 1, procedure: "", positions: [elbow.position] }],
-  })
-
+  first = Revision { number: 1, procedure: "", positions: [elbow.position] }
+  lab.tests.insert(1, BenchTest { name: "Brake", revisions: [first] })
+  lab.tests.insert(2, BenchTest { name: "Reach", revisions: [first] })
   lab.runs.insert(1, run_by("ann"))
   lab
 }
@@ -28,6 +26,8 @@ fn sample_lab() -> State {
 fn run_by(user_id: Str) -> Run {
   Run { robot: elbow.robot, test: 1, opened: signed(user_id), revision: 1, last_swap: 1 }
 }
+
+fn other_run_by(user_id: Str) -> Run { Run { ..run_by(user_id), test: 2 } }
 
 fn pass_by(user_id: Str) -> Entry {
   Entry { signature: signed(user_id), verdict: :pass, notes: "" }
@@ -60,10 +60,14 @@ fn is_allowed(user_id: Str, role: Role, make_edit: fn(edit State)) -> Bool {
 }
 
 fn is_allowed_in(before: State, user_id: Str, role: Role, make_edit: fn(edit State)) -> Bool {
+  rule_broken_in(before, user_id, role, make_edit) is none
+}
+
+fn rule_broken_in(before: State, user_id: Str, role: Role, make_edit: fn(edit State)) -> Text? {
   var after = copy before, tx = saved_state.fake_tx(user_id, Moment.epoch(), role.rank())
   make_edit(edit after)
   saved_state.run_rules(before, after, edit tx)
-  tx.broken_rule is none
+  tx.broken_rule.map(it => Text(it.text()))
 }
 
 test "only a lead can set someone else's name" {
@@ -86,7 +90,7 @@ test "an observer changes nothing in the record" {
   may = role is not :observer
   expect is_allowed("ann", role, lab => lab.parts.put("M-3", Part { kind: :motor })) == may
   expect is_allowed("ann", role, lab => force_swap(edit lab, "ann", "M-2")) == may
-  expect is_allowed("ann", role, lab => lab.runs.put(2, run_by("ann"))) == may
+  expect is_allowed("ann", role, lab => lab.runs.put(2, other_run_by("ann"))) == may
   expect is_allowed("ann", role, lab => set_stage(edit lab, :finished(pass_by("ann")))) == may
 }
 
@@ -129,12 +133,34 @@ test "a test keeps its earlier revisions" {
 
 test "a run is opened in the caller's name, on the lab as it is" {
   forged = each(
-    run_by("bo"),
-    Run { ..run_by("ann"), last_swap: 9 },
-    Run { ..run_by("ann"), revision: 9 },
-    Run { ..run_by("ann"), stage: :finished(pass_by("ann")) },
+    other_run_by("bo"),
+    Run { ..other_run_by("ann"), last_swap: 9 },
+    Run { ..other_run_by("ann"), revision: 9 },
+    Run { ..other_run_by("ann"), stage: :finished(pass_by("ann")) },
   )
   expect not is_allowed("ann", :lead, lab => lab.runs.put(2, forged))
+}
+
+test "a second run is opened only once the first has ended or been interrupted" {
+  var before = sample_lab()
+  expect rule_broken_in(before, "bo", :lead, lab => lab.runs.put(2, run_by("bo")))
+    == "a prototype has one run of a test under way at a time"
+
+  match each("abandoned", "finished", "interrupted") {
+    "abandoned" => set_stage(edit before, :abandoned(signed("ann")))
+    "finished" => set_stage(edit before, :finished(pass_by("ann")))
+    else => force_swap(edit before, "ann", "M-2")
+  }
+
+  second = Run { ..run_by("bo"), last_swap: before.last_swap() }
+  expect is_allowed_in(before, "bo", :lead, lab => lab.runs.put(2, second))
+}
+
+test "a result can't be entered behind a later one" {
+  var before = sample_lab()
+  before.runs.insert(2, Run { ..run_by("bo"), stage: :finished(pass_by("bo")) })
+  expect rule_broken_in(before, "ann", :lead, lab => set_stage(edit lab, :finished(pass_by("ann"))))
+    == "a new result is the latest"
 }
 
 test "only its opener finishes a run, though a lead may abandon it" {
@@ -179,4 +205,47 @@ test "neither refitting the old part nor dropping its position revives a pass" {
   expect standing.judge(lab, passed) is :out_of_date
   drop_the_elbow(edit lab)
   expect standing.judge(lab, passed) is :out_of_date
+}
+
+// Tests every row of an edited lab, as a start does. So does the change that adds a first
+// prototype.
+fn reason_not_to_start(make_edit: fn(edit State)) -> Text? {
+  var saved = sample_lab()
+  make_edit(edit saved)
+  ada = saved.robots.get(elbow.robot) else panic("the sample has it")
+  saved.robots.remove(elbow.robot)
+  rule_broken_in(saved, "ann", :lead, lab => lab.robots.insert(elbow.robot, ada))
+}
+
+test "a release doesn't start if the next swap, run or revision wouldn't be the last" {
+  broken = "the next number is the highest"
+  expect reason_not_to_start(lab => lab.runs.put(2, other_run_by("ann"))) is none
+  expect reason_not_to_start(lab => lab.runs.put(3, other_run_by("ann"))) == broken
+  empty_swap = Swap { signature: signed("ann"), reason: "Worn", changes: [] }
+  expect reason_not_to_start(lab => lab.swaps.put(3, empty_swap)) == broken
+  backward = [without_the_elbow, Revision { ..without_the_elbow, number: 1 }]
+  expect reason_not_to_start(lab => lab.tests.put(2, BenchTest {
+    name: "Reach",
+    revisions: backward,
+  })) == broken
+}
+
+test "a release doesn't start with a run that refers to what doesn't exist" {
+  run = run_by("ann")
+  stray = each(
+    Run { ..run, robot: 2 },
+    Run { ..run, test: 3 },
+    Run { ..run, last_swap: 2 },
+    Run { ..run, revision: 2 },
+  )
+  expect reason_not_to_start(lab => lab.runs.put(1, stray)) == "a run refers to what exists"
+}
+
+test "a release doesn't start with a run under way behind a newer one" {
+  newer = Run { ..run_by("bo"), stage: each(Stage.open, Stage.finished(pass_by("bo"))) }
+  expect reason_not_to_start(lab => lab.runs.put(2, newer)) == "only the newest run is under way"
+  expect reason_not_to_start(lab => {
+    force_swap(edit lab, "bo", "M-2")
+    lab.runs.put(2, Run { ..newer, last_swap: 2 })
+  }) is none
 }
