@@ -3,6 +3,7 @@ import calls
 import ./impact
 import ./lookup
 import ./records { Change, Fitting, Part, Place, Position, PositionId, RobotId, Run, Swap, SwapId }
+import ./rules
 import ./serials
 import ./standing
 import ./state { State }
@@ -10,20 +11,32 @@ import ./state { State }
 // Says what one place should hold after the swap, which is none to leave it empty.
 pub data Step { robot: RobotId, position: PositionId, serial: Text? }
 
+// Whether the changes are to different places, and each takes out what its place holds now.
+spec fn are_possible(db: State, changes: [Change]) -> Bool {
+  changes.all_distinct(change => change.place)
+    and every change in changes { change.removed == db.serial_at(change.place) }
+}
+
 // Returns a change for each step, and then one for each other place that a part is taken from.
 pub fn changes_for(db: State, steps: [Step]) -> List<Change> {
+  claim if succeeds { are_possible(db, result) }
+
   if steps.is_empty() {
     fail calls.invalid("Choose at least one part to fit or take out.")
   }
 
   var changes = List<Change>()
   for step in steps {
+    invariant are_possible(db, changes)
+
     change = change_for(db, step)
     check_no_clash(changes, change)
     changes.push(change)
   }
 
   for serial in changes.filter_map(change => change.fitted) {
+    invariant are_possible(db, changes)
+
     place = db.place_of(serial) else continue
     if changes.all(change => change.place != place) {
       changes.push(Change { place, removed: serial, fitted: none })
@@ -81,8 +94,18 @@ fn check_no_clash(earlier: [Change], change: Change) {
   }
 }
 
-// Logs a swap whose changes came from `changes_for`, and moves its parts.
+// Logs a swap, and moves its parts.
 pub fn carry_out(edit db: State, swap: Swap) -> SwapId {
+  proved require are_possible(db, swap.changes)
+  claim result == (old db).last_swap() + 1 and result == db.last_swap()
+  claim db.swaps.row(result) == swap and db.swaps.differs_only_at(old db.swaps, result)
+  claim every change in swap.changes { rules.is_made(old db, db, result, change) }
+  claim every place: Place {
+    if swap.changes.all(change => change.place != place) {
+      identical(db.places.row(place), (old db).places.row(place))
+    }
+  }
+
   // Of the runs opened so far, it disturbs just those that the preview goes by.
   claim every run: Run {
     if run.last_swap <= (old db).last_swap() {
@@ -92,7 +115,14 @@ pub fn carry_out(edit db: State, swap: Swap) -> SwapId {
   }
 
   id = db.last_swap() + 1
-  for change in swap.changes {
+  for done, change in swap.changes {
+    invariant every i in 0..done { rules.is_made(old db, db, id, swap.changes[i]) }
+    invariant every place: Place {
+      if swap.changes[..done].all(it => it.place != place) {
+        identical(db.places.row(place), (old db).places.row(place))
+      }
+    }
+
     add_part_if_new(edit db, change)
     touch(edit db, change.place, Fitting { swap: id, serial: change.fitted })
   }

@@ -2,7 +2,7 @@
 // a change with the State after it.
 import server/saved_state { Tx }
 import ./access
-import ./records { Change, Place, Run, RunId, Signature }
+import ./records { Change, Fitting, Place, Run, RunId, Signature, SwapId }
 import ./standing
 import ./state { State }
 
@@ -44,8 +44,26 @@ pub fn logs_each_touch(before: State, after: State) -> Bool {
     fitting = history.fittings.last() else return false
     swap = after.swaps.get(fitting.swap) else return false
     change = Change { place, removed: before.serial_at(place), fitted: fitting.serial }
-    before.last_swap() < fitting.swap <= after.last_swap() and swap.changes.has(change)
+    before.last_swap() < fitting.swap <= after.last_swap()
+      and swap.changes.has(change)
+      and is_made(before, after, fitting.swap, change)
   })
+}
+
+// Otherwise the log could show a swap that had left every pass standing.
+pub fn makes_each_logged_change(before: State, after: State) -> Bool {
+  after.swaps.all_changes(before.swaps, (id, _, new_swap) => {
+    new_swap is some(swap) and swap.changes.all(change => is_made(before, after, id, change))
+  })
+}
+
+// Whether the change's place has been touched once, by that swap, and just as the change says.
+pub fn is_made(before: State, after: State, swap: SwapId, change: Change) -> Bool {
+  (was, now) = (before.history(change.place), after.history(change.place))
+  was.serial() == change.removed
+    and now.fittings.size == was.fittings.size + 1
+    and now.fittings.starts_with(was.fittings)
+    and now.fittings.last() == Fitting { swap, serial: change.fitted }
 }
 
 // A mismatch could come from fitting a part, or from editing a part or a position that's in use.

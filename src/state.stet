@@ -114,7 +114,13 @@ pub State is saved_state.Stored {
     kept_log = tx.keeps_rule("a swap is signed by its recorder, and never changes", is_log_honest)
     proved require kept_log
 
-    tx.guard_rule("no part moves without a new swap", rules.logs_each_touch(before, after))
+    are_touches_logged = rules.logs_each_touch(before, after)
+    kept_touches = tx.keeps_rule("no part moves without a new swap", are_touches_logged)
+    proved require kept_touches
+
+    are_changes_made = rules.makes_each_logged_change(before, after)
+    kept_changes = tx.keeps_rule("a swap touches each place that it lists", are_changes_made)
+    proved require kept_changes
 
     is_history_kept = rules.only_extends_histories(before, after)
     kept_history = tx.keeps_rule("a touch is never forgotten", is_history_kept)

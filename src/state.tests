@@ -118,6 +118,42 @@ test "no part moves without a new swap" {
   })
 }
 
+test "a fitting can't be slipped in ahead of one that's logged" {
+  broken = rule_broken_in(sample_lab(), "ann", :lead, lab => {
+    force_fitting(edit lab, SwapId(each(1, 2)), "M-1")
+    force_swap(edit lab, "ann", "M-2")
+  })
+
+  expect broken == "no part moves without a new swap"
+}
+
+const empty_elbow = Change { place: elbow, removed: "M-1", fitted: none }
+
+test "a swap touches each place that it lists" {
+  broken = "a swap touches each place that it lists"
+  on_paper = Swap { signature: signed("ann"), reason: "Worn", changes: [empty_elbow] }
+  expect rule_broken_in(sample_lab(), "ann", :lead, lab => lab.swaps.insert(2, on_paper)) == broken
+
+  // The swap's first change is made, and its second isn't.
+  other_elbow = Place { ..elbow, robot: 2 }
+  unmade = each(Change { place: other_elbow, removed: none, fitted: "M-1" }, empty_elbow, Change {
+    place: elbow,
+    removed: none,
+    fitted: "M-2",
+  })
+
+  expect rule_broken_in(sample_lab(), "ann", :lead, lab => {
+    force_swap(edit lab, "ann", "M-2")
+    _ = lab.swaps.update(2, swap => swap.changes.push(unmade))
+  }) == broken
+}
+
+test "a part is in one place at a time" {
+  holding = History { fittings: [Fitting { swap: 1, serial: each("M-1", "M-2") }] }
+  is_fitted = holding.serial() == "M-1"
+  expect sample_lab().places.has_conflict(Place { ..elbow, robot: 2 }, holding) == is_fitted
+}
+
 test "a position holds its own kind" {
   expect not is_allowed("ann", :lead, lab => force_swap(edit lab, "ann", each("C-1", "unknown")))
   expect not is_allowed("ann", :lead, lab => lab.parts.put("M-1", Part { kind: :cable }))
