@@ -1,11 +1,12 @@
 // What's true of the saved rows as a whole. Each spec function says one thing, which every change
 // is proved to keep. The function below it tests that on the rows that a new release starts with.
-import ./records { BenchTest, PositionId, Run, RunId, SwapId, TestId }
+import ./impact
+import ./records { BenchTest, Change, Fitting, Place, PositionId, Run, RunId, SwapId, TestId }
 import ./standing
 import ./state { State }
 
 pub spec fn is_valid(db: State) -> Bool {
-  is_numbered(db) and has_grounded_runs(db) and has_runs_in_order(db)
+  is_numbered(db) and has_a_true_log(db) and has_grounded_runs(db) and has_runs_in_order(db)
 }
 
 pub proof fn a_new_lab_is_valid() { claim is_valid(State {}) }
@@ -33,6 +34,50 @@ pub fn check_numbers(db: State) -> Bool {
 
 fn ends_highest(bench_test: BenchTest) -> Bool {
   bench_test.revisions.all(it => it.number <= bench_test.current().number)
+}
+
+// People read the log, and passes go by the places' histories, so the two have to tell one story.
+spec fn has_a_true_log(db: State) -> Bool {
+  (every place: Place {
+    if db.places.row(place) is some(history) {
+      every fitting in history.fittings { is_logged(db, place, fitting) }
+    }
+  })
+    and every id: SwapId {
+      if db.swaps.row(id) is some(swap) {
+        every change in swap.changes { is_in_history(db, id, change) }
+      }
+    }
+}
+
+pub fn check_log(db: State) -> Bool {
+  claim if result { has_a_true_log(db) }
+
+  db.places.all()
+      .to_list()
+      .all(((place, history)) => history.fittings.all(it => is_logged(db, place, it)))
+    and db.swaps.all()
+      .to_list()
+      .all(((id, swap)) => swap.changes.all(it => is_in_history(db, id, it)))
+}
+
+fn is_logged(db: State, place: Place, fitting: Fitting) -> Bool {
+  db.swaps.get(fitting.swap) is some(swap)
+    and swap.changes.any(it => it.place == place and it.fitted == fitting.serial)
+}
+
+fn is_in_history(db: State, id: SwapId, change: Change) -> Bool {
+  db.history(change.place).fittings.has(Fitting { swap: id, serial: change.fitted })
+}
+
+// A run is disturbed exactly when the log has a later swap of a position that it depends on.
+pub proof fn the_log_explains_each_run(db: State, run: Run) {
+  require is_valid(db)
+  claim standing.was_disturbed(db, run) == any id: SwapId {
+    id > run.last_swap
+      and db.swaps.row(id) is some(swap)
+      and impact.would_disturb(db, swap.changes, run)
+  }
 }
 
 // A run that was dated in the future would miss the next swap, or the next edit of its test.

@@ -2,7 +2,7 @@
 // a change with the State after it.
 import server/saved_state { Tx }
 import ./access
-import ./records { Change, Fitting, Place, Run, RunId, Signature, SwapId }
+import ./records { Change, Fitting, Place, PositionId, Run, RunId, Signature, SwapId }
 import ./standing
 import ./state { State }
 
@@ -96,6 +96,27 @@ pub fn only_finishes_undisturbed_runs(before: State, after: State) -> Bool {
     run = new_run else return true
     run.stage is not :finished(_) or standing.is_undisturbed(after, run)
   })
+}
+
+// Whatever happens to a place disturbs each run, opened earlier, that depends on it.
+pub spec fn no_run_misses_a_touch(before: State, after: State) -> Bool {
+  every id: RunId {
+    every position: PositionId {
+      if before.runs.row(id) is some(run) and standing.depends_on(before, run, position) {
+        after.history(run.place(position)) == before.history(run.place(position))
+          or standing.was_disturbed(after, run)
+      }
+    }
+  }
+}
+
+// No swap from before a run was opened counts against it.
+pub spec fn new_runs_are_under_way(before: State, after: State) -> Bool {
+  every id: RunId {
+    if before.runs.row(id) is none and after.runs.row(id) is not none {
+      standing.is_under_way(after, id)
+    }
+  }
 }
 
 pub fn opens_one_run_at_a_time(before: State, after: State) -> Bool {

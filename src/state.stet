@@ -151,6 +151,10 @@ pub State is saved_state.Stored {
     tx.guard_rule("a new result is the latest", are_results_in_order)
     if not tx.skips_proof {
       proved require if invariants.is_valid(before) { are_results_in_order }
+
+      // These say what the rules above are for, without going by any swap's number.
+      proved require if invariants.is_valid(before) { rules.no_run_misses_a_touch(before, after) }
+      proved require if invariants.is_valid(before) { rules.new_runs_are_under_way(before, after) }
     }
   }
 
@@ -162,13 +166,16 @@ pub State is saved_state.Stored {
     is_running = before.robots.size() > 0
     is_numbered = is_running or invariants.check_numbers(after)
     checks.guard_rule("the next number is the highest", is_numbered)
+    is_log_true = is_running or invariants.check_log(after)
+    checks.guard_rule("the log agrees with the places' histories", is_log_true)
     are_grounded = is_running or invariants.check_runs_are_grounded(after)
     checks.guard_rule("a run refers to what exists", are_grounded)
     are_in_order = is_running or invariants.check_runs_are_in_order(after)
     checks.guard_rule("only the newest run is under way", are_in_order)
 
     // The prover doesn't learn these from `have_passed`, so each guard above is named here too.
-    is_accepted = checks.have_passed() and is_numbered and are_grounded and are_in_order
+    is_accepted =
+      checks.have_passed() and is_numbered and is_log_true and are_grounded and are_in_order
     proved require if invariants.is_valid(before) and is_accepted { invariants.is_valid(after) }
   }
 }

@@ -266,6 +266,14 @@ test "a release doesn't start if the next swap, run or revision wouldn't be the 
   })) == broken
 }
 
+test "a release doesn't start if the log and a place's history disagree" {
+  broken = "the log agrees with the places' histories"
+  expect reason_not_to_start(lab => force_swap(edit lab, "ann", "M-2")) is none
+  expect reason_not_to_start(lab => force_fitting(edit lab, SwapId(each(1, 2)), "M-2")) == broken
+  on_paper = Swap { signature: signed("ann"), reason: "Worn", changes: [empty_elbow] }
+  expect reason_not_to_start(lab => lab.swaps.insert(2, on_paper)) == broken
+}
+
 test "a release doesn't start with a run that refers to what doesn't exist" {
   run = run_by("ann")
   stray = each(
