@@ -1,4 +1,5 @@
 // What a planned swap would cost in testing.
+import ./invariants
 import ./records { Change, RobotId, Run, RunId, TestId }
 import ./standing
 import ./state { State }
@@ -8,10 +9,32 @@ pub fn would_disturb(db: State, changes: [Change], run: Run) -> Bool {
   changes.any(it => it.place.robot == run.robot and standing.depends_on(db, run, it.place.position))
 }
 
+pub spec fn is_hit(db: State, changes: [Change], id: RunId) -> Bool {
+  db.runs.row(id) is some(run) and would_disturb(db, changes, run)
+}
+
+spec fn is_among(db: State, id: RunId, pairings: [(RobotId, TestId)]) -> Bool {
+  db.runs.row(id) is some(run) and pairings.has((run.robot, run.test))
+}
+
 // The passes that stand now, and wouldn't after these changes.
 pub fn outdated_passes(db: State, changes: [Change]) -> List<RunId> {
+  claim if invariants.is_valid(db) {
+    every id: RunId {
+      result.has(id) == (standing.pass_stands(db, id) and is_hit(db, changes, id))
+    }
+  }
+
   var found = List<RunId>()
-  for (robot, test) in every_pairing(db) {
+  pairings = every_pairing(db)
+  for done, (robot, test) in pairings {
+    invariant every id: RunId {
+      found.has(id)
+        == (standing.pass_stands(db, id)
+          and is_hit(db, changes, id)
+          and is_among(db, id, pairings[..done]))
+    }
+
     (id, run) = standing.latest_result(db, robot, test) else continue
     if would_disturb(db, changes, run) and standing.judge(db, run) is :stands { found.push(id) }
   }
@@ -21,8 +44,24 @@ pub fn outdated_passes(db: State, changes: [Change]) -> List<RunId> {
 
 // The runs that could get a result now, and couldn't after these changes.
 pub fn interrupted_runs(db: State, changes: [Change]) -> List<RunId> {
+  claim if invariants.is_valid(db) {
+    every id: RunId {
+      result.has(id) == (standing.is_under_way(db, id) and is_hit(db, changes, id))
+    }
+  }
+
   var found = List<RunId>()
-  for (robot, test) in every_pairing(db) {
+  pairings = every_pairing(db)
+  for done, (robot, test) in pairings {
+    invariant if invariants.is_valid(db) {
+      every id: RunId {
+        found.has(id)
+          == (standing.is_under_way(db, id)
+            and is_hit(db, changes, id)
+            and is_among(db, id, pairings[..done]))
+      }
+    }
+
     (id, run) = standing.run_under_way(db, robot, test) else continue
     if would_disturb(db, changes, run) { found.push(id) }
   }
@@ -32,6 +71,12 @@ pub fn interrupted_runs(db: State, changes: [Change]) -> List<RunId> {
 
 // Those that are retired count too, since they may be restored.
 fn every_pairing(db: State) -> List<(RobotId, TestId)> {
+  claim every robot: RobotId {
+    every test: TestId {
+      if db.robots.has(robot) and db.tests.has(test) { result.has((robot, test)) }
+    }
+  }
+
   tests = db.tests.all().keys()
   db.robots.all().keys().flat_map(robot => tests.map(test => (robot, test)))
 }

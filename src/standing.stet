@@ -135,6 +135,10 @@ pub fn is_repeated(db: State, id: RunId, run: Run) -> Bool {
 // Whether the run's test or its prototype is retired. Nobody can repeat it then, so nothing may ask
 // them to.
 pub fn is_retired(db: State, run: Run) -> Bool {
+  claim if db.robots.row(run.robot) is some(robot) and db.tests.row(run.test) is some(bench_test) {
+    result == (robot.is_retired or bench_test.is_retired)
+  }
+
   db.robots.get(run.robot)?.is_retired == true or db.tests.get(run.test)?.is_retired == true
 }
 

@@ -4,6 +4,7 @@ import server/backend { Tx, User }
 import ./access
 import ./account
 import ./impact
+import ./invariants
 import ./lookup
 import ./plans { Step }
 import ./records { Change, PositionId, Reason, RobotId, RunId, Swap, SwapId }
@@ -38,6 +39,12 @@ pub fn ShownChange.new(db: State, change: Change) -> ShownChange {
 pub data AffectedRun { key id: RunId, robot: Text, test: Text, engineer: Text, is_retired: Bool }
 
 pub fn AffectedRun.new(db: State, id: RunId) -> AffectedRun {
+  claim if succeeds {
+    result.id == id
+      and db.runs.row(id) is some(it)
+      and result.is_retired == standing.is_retired(db, it)
+  }
+
   run = lookup.run(db, id)
   (robot, bench_test) = (lookup.robot(db, run.robot), lookup.bench_test(db, run.test))
   AffectedRun {
@@ -56,7 +63,21 @@ pub data Preview {
   interrupted: List<AffectedRun>,
 }
 
+spec fn lists(runs: [AffectedRun], id: RunId) -> Bool {
+  any run in runs { run.id == id }
+}
+
+spec fn Preview.foretells(self, db: State, changes: [Change]) -> Bool {
+  every id: RunId {
+    lists(@outdated, id) == (standing.pass_stands(db, id) and impact.is_hit(db, changes, id))
+      and lists(@interrupted, id)
+        == (standing.is_under_way(db, id) and impact.is_hit(db, changes, id))
+  }
+}
+
 fn Preview.new(db: State, changes: [Change]) -> Preview {
+  claim if succeeds and invariants.is_valid(db) { result.foretells(db, changes) }
+
   Preview {
     changes: changes.map(change => ShownChange(db, change)),
     new_serials: changes.filter_map(change => change.fitted).filter(it => not db.parts.has(it)),
@@ -66,6 +87,10 @@ fn Preview.new(db: State, changes: [Change]) -> Preview {
 }
 
 export query preview(_: User, db: State, steps: List<Step>) -> Preview {
+  claim if succeeds and invariants.is_valid(db) {
+    plans.changes_for(db, steps) returns changes and result.foretells(db, changes)
+  }
+
   Preview(db, plans.changes_for(db, steps))
 }
 
@@ -77,6 +102,27 @@ export mutation record(
   seen: Seen<Preview>,
   reason: Reason,
 ) -> SwapId {
+  // The preview that was seen, and the entry in the log, list just what the swap has cost.
+  claim if succeeds and invariants.is_valid(old db) {
+    every id: RunId {
+      lists(seen.value.outdated, id)
+        == (standing.pass_stands(old db, id) and not standing.pass_stands(db, id))
+    }
+  }
+
+  claim if succeeds and invariants.is_valid(old db) {
+    every id: RunId {
+      lists(seen.value.interrupted, id)
+        == (standing.is_under_way(old db, id) and not standing.is_under_way(db, id))
+    }
+  }
+
+  claim if succeeds {
+    db.swaps.row(result) is some(swap)
+      and swap.outdated == seen.value.outdated.map(run => run.id)
+      and swap.interrupted == seen.value.interrupted.map(run => run.id)
+  }
+
   signature = access.sign(tx)
   changes = plans.changes_for(db, steps)
   current = Preview(db, changes)
