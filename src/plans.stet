@@ -17,25 +17,56 @@ spec fn are_possible(db: State, changes: [Change]) -> Bool {
     and every change in changes { change.removed == db.serial_at(change.place) }
 }
 
-// Returns a change for each step, and then one for each other place that a part is taken from.
+spec fn Step.asks_for(self, change: Change) -> Bool {
+  change.place == Place { robot: @robot, position: @position }
+    and if @serial is some(typed) {
+      serials.read(typed) returns serial and change.fitted == serial
+    } else {
+      change.fitted is none
+    }
+}
+
+// Whether the change empties a place because its part is wanted in another.
+spec fn gives_up_a_part(change: Change, changes: [Change]) -> Bool {
+  change.fitted is none
+    and change.removed is not none
+    and any other in changes { other.fitted == change.removed }
+}
+
+// Whether there's a change for each step, followed only by those that give up a part.
+pub spec fn follow(changes: [Change], steps: [Step]) -> Bool {
+  changes.size >= steps.size and every i in 0..changes.size {
+    if i < steps.size {
+      steps[i].asks_for(changes[i])
+    } else {
+      gives_up_a_part(changes[i], changes[..steps.size])
+    }
+  }
+}
+
 pub fn changes_for(db: State, steps: [Step]) -> List<Change> {
   claim if succeeds { are_possible(db, result) }
+  claim if succeeds { follow(result, steps) }
 
   if steps.is_empty() {
     fail calls.invalid("Choose at least one part to fit or take out.")
   }
 
   var changes = List<Change>()
-  for step in steps {
+  for done, step in steps {
     invariant are_possible(db, changes)
+    invariant changes.size == done and every i in 0..done { steps[i].asks_for(changes[i]) }
 
     change = change_for(db, step)
     check_no_clash(changes, change)
     changes.push(change)
   }
 
+  spec asked = changes
   for serial in changes.filter_map(change => change.fitted) {
     invariant are_possible(db, changes)
+      and follow(changes, steps)
+      and changes[..steps.size] == asked
 
     place = db.place_of(serial) else continue
     if changes.all(change => change.place != place) {

@@ -110,6 +110,15 @@ pub spec fn no_run_misses_a_touch(before: State, after: State) -> Bool {
   }
 }
 
+// The only way to a pass that stands is to finish a run, so nothing brings back an earlier one.
+pub spec fn revives_no_pass(before: State, after: State) -> Bool {
+  every id: RunId {
+    if standing.pass_stands(after, id) {
+      standing.pass_stands(before, id) or standing.is_under_way(before, id)
+    }
+  }
+}
+
 // No swap from before a run was opened counts against it.
 pub spec fn new_runs_are_under_way(before: State, after: State) -> Bool {
   every id: RunId {

@@ -3,6 +3,7 @@ import calls
 import server/backend { Tx }
 import ./access
 import ./account
+import ./invariants
 import ./lookup
 import ./records { Entry, Place, Prose, Reason, RobotId, Run, RunId, TestId, Verdict, Withdrawal }
 import ./standing
@@ -11,6 +12,11 @@ import ./touches
 
 // The server notes the newest swap itself, so a caller can't claim to have opened the test later.
 export mutation open(edit db: State, edit tx: Tx, robot: RobotId, test: TestId) -> RunId {
+  claim if succeeds {
+    standing.is_run_of(db, result, robot, test)
+      and db.runs.row(result)?.opened.user_id == tx.user_id
+  }
+
   opened = access.sign(tx)
   if standing.run_under_way(db, robot, test) is some((id, run)) {
     if run.opened.user_id == tx.user_id { return id }
@@ -40,6 +46,22 @@ fn check_can_run(db: State, robot_id: RobotId, test_id: TestId) {
 }
 
 export mutation finish(edit db: State, edit tx: Tx, id: RunId, verdict: Verdict, notes: Prose) {
+  spec is_callers =
+    old (db.runs.row(id)?.opened.user_id == tx.user_id and access.may_record(tx.role))
+  claim succeeds == (is_callers and standing.is_under_way(old db, id))
+  claim if succeeds {
+    db.runs.row(id)?.stage is some(:finished(entry))
+      and entry.verdict == verdict
+      and entry.notes == notes
+  }
+
+  // Otherwise the overview could go on showing an earlier pass after a fail.
+  claim if succeeds and invariants.is_valid(old db) {
+    db.runs.row(id) is some(it)
+      and standing.is_latest_result(db, id, it.robot, it.test)
+      and standing.pass_stands(db, id) == (verdict is :pass)
+  }
+
   signature = access.sign(tx)
   run = access.run_to_finish(db, tx, id)
   check_takes_a_result(db, run)
@@ -74,6 +96,8 @@ export mutation abandon(edit db: State, edit tx: Tx, id: RunId) {
 }
 
 export mutation withdraw(edit db: State, edit tx: Tx, id: RunId, reason: Reason) {
+  claim if succeeds { db.runs.row(id)?.stage is some(:withdrawn(_, _)) }
+
   signature = access.sign(tx)
   run = access.run_to_undo(db, tx, id)
   :finished(entry) = run.stage else fail calls.invalid("This run has no result left to withdraw.")

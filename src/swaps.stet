@@ -102,6 +102,12 @@ export mutation record(
   seen: Seen<Preview>,
   reason: Reason,
 ) -> SwapId {
+  claim if succeeds {
+    db.swaps.row(result) is some(swap)
+      and swap.reason == reason
+      and plans.follow(swap.changes, steps)
+  }
+
   // The preview that was seen, and the entry in the log, list just what the swap has cost.
   claim if succeeds and invariants.is_valid(old db) {
     every id: RunId {
