@@ -1,165 +1,230 @@
-// Compares the server with a plain model of the lab, over generated days of work. The model has no
-// histories or swap numbers. It crosses a pass out at the swap, as one would on a whiteboard.
+// Plays days of work on both the server and the plain model in whiteboard.tests. After each move,
+// the two have to agree on whether it was refused, and on all that the screens are sent.
+import calls { ExportCall, Seen }
+import extra/data_table { Query }
 import server/scenarios { TestClient }
+import ./builds
 import ./main { play }
+import ./people { invited }
 import ./plans { Step }
 import ./records { PositionId, Verdict }
-import ./sample_lab {
-  ada, bea, brake, build_robots, elbow, fit, reach, swap, take_out, tendon, wrist,
-}
-import ./swap_log
-import ./swaps
+import ./run_log
+import ./run_reports
 import ./runs
+import ./sample_lab { ada, bea, brake, build_robots, elbow, fit, grip, reach, tendon, wrist }
+import ./swap_log
+import ./swaps { AffectedRun, ShownChange }
+import ./whiteboard { Cost, Fate, Person, Square, Whiteboard }
+
+data Day { model: Whiteboard, clients: List<TestClient> }
+
+fn Day.client(self, person: Person) -> read TestClient { @clients[Int(person)] }
+
+// Sends a call that the model has just made, or has refused with those words.
+fn Day.send<T: Owned>(self, person: Person, call: ExportCall<T>, refusal: Text?) {
+  reply = @client(person).post_call(call)
+  if refusal is some(words) {
+    expect 400 <= reply.status() < 500 and reply.contains(words)
+  } else {
+    expect reply.status() == 200
+  }
+}
+
+// ## What people do
+
+fn Day.swap(edit self, person: Person, steps: List<Step>) {
+  if @model.objection_to(steps) is some(words) {
+    return @send(person, Server.swaps.preview(steps), words)
+  }
+
+  preview = @client(person).send(Server.swaps.preview(steps))
+  expect cost(preview.changes, preview.outdated, preview.interrupted) == @model.cost_of(steps)
+  @model.swap(person, steps)
+  @send(person, Server.swaps.record(steps, Seen.of(preview), "Worn"), none)
+}
+
+fn Day.open(edit self, person: Person, robot: RobotId, test: TestId) {
+  refusal = @model.open(person, robot, test)
+  @send(person, Server.runs.open(robot, test), refusal)
+}
+
+fn Day.finish(edit self, person: Person, id: RunId, verdict: Verdict) {
+  refusal = @model.finish(person, id, verdict)
+  @send(person, Server.runs.finish(id, verdict, ""), refusal)
+}
+
+fn Day.run_test(edit self, person: Person, robot: RobotId, test: TestId, verdict: Verdict) {
+  @open(person, robot, test)
+  id = (@model.under_way(robot, test) else return).id
+  @finish(person, id, verdict)
+}
+
+fn Day.abandon(edit self, person: Person, id: RunId) {
+  refusal = @model.abandon(person, id)
+  @send(person, Server.runs.abandon(id), refusal)
+}
+
+fn Day.withdraw(edit self, person: Person, id: RunId) {
+  refusal = @model.withdraw(person, id)
+  @send(person, Server.runs.withdraw(id, "Wrong rig"), refusal)
+}
+
+// ## What they see
+
+fn cost(changes: [ShownChange], outdated: [AffectedRun], interrupted: [AffectedRun]) -> Cost {
+  Cost {
+    moves: changes.map(it => ((it.robot_id, it.position_id), it.removed, it.fitted)),
+    outdated: outdated.map(run => run.id),
+    interrupted: interrupted.map(run => run.id),
+  }
+}
+
+fn name_of(person: Person) -> Text {
+  if person is :lead { "Lab lead" } else { person.name }
+}
+
+fn Day.compare(self) {
+  reader = @client(:bo)
+  cells = reader.send(Server.board.overview()).columns.flat_map(column => column.cells)
+  expect cells.map(cell => Square {
+    robot: cell.robot_id,
+    test: cell.test_id,
+    standing: cell.standing,
+    latest: cell.latest?.id,
+    under_way: cell.under_way?.id,
+    interrupted: cell.interrupted,
+  }) == @model.squares()
+
+  listed = reader.send(Server.run_log.list(Query { page_size: 100 })).rows.reversed()
+  expect listed.map(run => (run.id, run.opened.name, run.status))
+    == @model.cards.map(card => (card.id, name_of(card.opener), card.status()))
+  expect reader.send(Server.run_reports.still_open()).map(run => run.id).sorted()
+    == @model.cards.filter(card => card.fate is :open).map(card => card.id)
+
+  for build in reader.send(Server.builds.list()) {
+    for slot in build.slots {
+      expect slot.serial == @model.part_in((build.id, slot.position))
+    }
+  }
+
+  @compare_log()
+}
+
+fn Day.compare_log(self) {
+  var newest_first = List<swap_log.LoggedSwap>(), before: records.SwapId? = none
+  loop {
+    page = @client(:bo).send(Server.swap_log.list(none, before))
+    newest_first.extend(page.swaps)
+    before = page.next else break
+  }
+
+  // The model starts after the swap that built the prototypes.
+  logged = newest_first.reversed()[1..]
+  expect logged.map(
+    it => (it.by.name, cost(it.changes, it.outdated.map(lost => lost.run), it.interrupted))
+  ) == @model.log.map(((person, paid)) => (name_of(person), paid))
+  for lost in logged.flat_map(entry => entry.outdated) {
+    expect lost.is_repeated == @model.is_repeated(lost.run.id)
+  }
+}
+
+// ## Generated days
 
 type WhichRobot = Int where 1 <= it <= 2
+type WhichPosition = Int where 1 <= it <= 3
 type WhichTest = Int where 1 <= it <= 3
-type WhichMotor = Int where 1 <= it <= 5
+type WhichPart = Int where 0 <= it <= 5  // 0 is none
 type HowFarBack = Int where 1 <= it <= 3
 
+data Pick { robot: WhichRobot, position: WhichPosition, part: WhichPart }
+
+type Picks = List<Pick> where 1 <= it.size <= 3
+
+fn Pick.step(self) -> Step {
+  position = PositionId(@position)
+  serial: Text = if position == tendon { "C-{1 + @part % 3}" } else { "M-{@part}" }
+  Step { robot: RobotId(@robot), position, serial: if @part == 0 { none } else { serial } }
+}
+
+// A move that's by nobody is made by the run's opener.
 type Move =
-  | fit_motor(robot: WhichRobot, is_elbow: Bool, motor: WhichMotor)
-  | toggle_cable(robot: WhichRobot)
-  | open(robot: WhichRobot, test: WhichTest)
-  | finish(robot: WhichRobot, test: WhichTest, verdict: Verdict)
-  | withdraw(back: HowFarBack)
+  | swap(by: Person, picks: Picks)
+  | trade(by: Person, position: WhichPosition)
+  | fill_gaps(by: Person)
+  | open(by: Person, robot: WhichRobot, test: WhichTest)
+  | run_test(by: Person, robot: WhichRobot, test: WhichTest, verdict: Verdict)
+  | finish(by: Person?, back: HowFarBack, verdict: Verdict)
+  | abandon(by: Person?, back: HowFarBack)
+  | withdraw(by: Person?, back: HowFarBack)
 
-const needs: List<List<PositionId>> = [[elbow], [wrist, tendon], [elbow, wrist]]
-
-data Square {
-  standing: Standing = :not_run,
-  latest: RunId = 0,
-  open: RunId? = none,
-  is_interrupted: Bool = false,
-
-  // Each pass that a swap has crossed out, with a tick for each result since.
-  ticks: Map<RunId, List<RunId>> = Map(),
+// Picks a recent run that has met one of those fates, and someone to act on it. If there are too
+// few, it picks any, so that the move is refused.
+fn Day.pick(self, by: Person?, back: HowFarBack, fates: [Fate]) -> (Person, RunId) {
+  suitable = @model.cards.filter(card => fates.has(card.fate))
+  cards = if suitable.size >= back { suitable } else { copy @model.cards }
+  card = cards[cards.size - back]
+  (by else card.opener, card.id)
 }
 
-data Whiteboard {
-  fitted: Map<(RobotId, PositionId), Text> = Map(),
-  squares: Map<(RobotId, TestId), Square> = Map(),
-  results: List<RunId> = [],  // that haven't been withdrawn
-}
-
-fn Whiteboard.new() -> Whiteboard {
-  var model = Whiteboard {}
-  for (robot, serials) in [(ada, ["M-1", "M-2", "C-1"]), (bea, ["M-3", "M-4", "C-2"])] {
-    for i, position in [elbow, wrist, tendon] { model.fitted[(robot, position)] = serials[i] }
-    for test in 1..=3 { model.squares[(robot, TestId(test))] = Square {} }
-  }
-
-  model
-}
-
-// Moves the part, and returns the places that were touched.
-fn Whiteboard.move_part(edit self, step: Step) -> List<(RobotId, PositionId)> {
-  place = (step.robot, step.position)
-  var touched = @fitted.keys().filter(other => @fitted.get(other) == step.serial)
-  touched.push(place)
-  @fitted.retain((other, _) => not touched.has(other))
-  if step.serial is some(serial) { @fitted[place] = serial }
-  touched
-}
-
-fn Whiteboard.swap(edit self, lead: TestClient, step: Step) {
-  touched = @move_part(step)
-  var outdated = List<RunId>(), interrupted = List<RunId>()
-  for (robot, test) in @squares.keys() {
-    if not needs[Int(test) - 1].any(position => touched.has((robot, position))) { continue }
-    edit square = @squares.get_or_insert((robot, test), Square {})
-    if square.standing is :stands {
-      outdated.push(square.latest)
-      square.standing = :out_of_date
-      square.ticks[square.latest] = []
-    }
-
-    if square.open is some(id) and not square.is_interrupted {
-      interrupted.push(id)
-      square.is_interrupted = true
-    }
-  }
-
-  preview = lead.send(Server.swaps.preview([step]))
-  expect preview.outdated.map(run => run.id) == outdated
-  expect preview.interrupted.map(run => run.id) == interrupted
-  swap(lead, [step])
-}
-
-fn Whiteboard.open(edit self, lead: TestClient, robot: RobotId, test: TestId) {
-  is_complete = needs[Int(test) - 1].all(position => @fitted.has((robot, position)))
-  edit square = @squares.get_or_insert((robot, test), Square {})
-  if not is_complete {
-    expect lead.send(Server.runs.open(robot, test)) fails e and e.message.contains("is empty")
-  } else if square.open is none {
-    square.open = lead.send(Server.runs.open(robot, test))
-  }
-}
-
-fn Whiteboard.finish(edit self, lead: TestClient, robot: RobotId, test: TestId, verdict: Verdict) {
-  @open(lead, robot, test)
-  edit square = @squares.get_or_insert((robot, test), Square {})
-  id = square.open.take() else return
-  if replace(edit square.is_interrupted, false) {
-    expect lead.send(Server.runs.finish(id, verdict, "")) fails e
-      and e.message.contains("was refused")
-  } else {
-    lead.send(Server.runs.finish(id, verdict, ""))
-    square.latest = id
-    square.standing = if verdict is :pass { :stands } else { :failed }
-    for _, edit ticks in square.ticks { ticks.push(id) }
-    @results.push(id)
-  }
-}
-
-fn Whiteboard.withdraw(edit self, lead: TestClient, back: HowFarBack) {
-  if back > @results.size { return }
-  id = @results.remove(@results.size - back)
-  lead.send(Server.runs.withdraw(id, "Wrong rig"))
-  for _, edit square in @squares {
-    if square.latest == id { square.standing = :withdrawn }
-    for _, edit ticks in square.ticks { ticks.retain(tick => tick != id) }
-  }
-}
-
-// Each pass that has been crossed out, and whether it has a tick.
-fn Whiteboard.lost_passes(self) -> List<(RunId, Bool)> {
-  @squares.values()
-    .flat_map(square => square.ticks.map((id, ticks) => (id, not ticks.is_empty())))
-    .sorted()
-}
-
-fn Whiteboard.make(edit self, lead: TestClient, move: Move) {
+fn Day.make(edit self, move: Move) {
   match move {
-    :fit_motor(robot, is_elbow, motor) =>
-      @swap(lead, fit(RobotId(robot), if is_elbow { elbow } else { wrist }, "M-{motor}"))
-    :toggle_cable(robot) if @fitted.has((RobotId(robot), tendon)) =>
-      @swap(lead, take_out(RobotId(robot), tendon))
-    :toggle_cable(robot) => @swap(lead, fit(RobotId(robot), tendon, "C-{robot}"))
-    :open(robot, test) => @open(lead, RobotId(robot), TestId(test))
-    :finish(robot, test, verdict) => @finish(lead, RobotId(robot), TestId(test), verdict)
-    :withdraw(back) => @withdraw(lead, back)
+    :swap(by, picks) => @swap(by, picks.map(pick => pick.step()))
+    :trade(by, which) => {
+      position = PositionId(which)
+      @swap(by, [(ada, bea), (bea, ada)].map(((robot, donor)) => {
+        Step { robot, position, serial: @model.part_in((donor, position)) }
+      }))
+    }
+    :fill_gaps(by) => {
+      spots = [ada, bea].flat_map(robot => [elbow, wrist, tendon].map(it => (robot, it)))
+      gaps = spots.filter(spot => @model.part_in(spot) is none)
+      @swap(by, gaps.map(((robot, at)) => fit(robot, at, "N-{@model.log.size}-{robot}-{at}")))
+    }
+    :open(by, robot, test) => @open(by, RobotId(robot), TestId(test))
+    :run_test(by, robot, test, verdict) => @run_test(by, RobotId(robot), TestId(test), verdict)
+    :finish(by, back, verdict) => {
+      (person, id) = @pick(by, back, [:open])
+      @finish(person, id, verdict)
+    }
+    :abandon(by, back) => {
+      (person, id) = @pick(by, back, [:open])
+      @abandon(person, id)
+    }
+    :withdraw(by, back) => {
+      (person, id) = @pick(by, back, [:passed, :failed])
+      @withdraw(person, id)
+    }
   }
+
+  @compare()
 }
 
-test "the overview, the previews, the refusals and the log match a whiteboard" (moves: [Move; 16])
+// Every test has a pass on each prototype, in runs 1 to 6.
+fn Day.new() -> Day {
+  var day = Day {
+    model: Whiteboard(),
+    clients: [build_robots(), invited("ann").0, invited("bo").0],
+  }
+
+  for robot in [ada, bea] {
+    for test in [brake, grip, reach] { day.run_test(:ann, robot, test, :pass) }
+  }
+
+  day
+}
+
+test "the overview, the previews, the refusals and the log match a whiteboard" (moves: [Move; 32])
     with scenarios {
   set_time_limit(5m)
   play(() => {
-    lead = build_robots()
-    var model = Whiteboard()
-    for (robot, test) in model.squares.keys() { model.finish(lead, robot, test, :pass) }
+    var day = Day()
 
-    // The day begins with two repeats done, so that there's soon one to withdraw.
-    model.swap(lead, fit(bea, elbow, "M-3"))
-    for test in [brake, reach] { model.finish(lead, bea, test, :pass) }
-    for move in moves {
-      model.make(lead, move)
-      cells = lead.send(Server.board.overview()).columns.flat_map(column => column.cells)
-      expect cells.map(cell => cell.standing)
-        == model.squares.values().map(square => square.standing)
-
-      logged = lead.send(Server.swap_log.list(none, none)).swaps.flat_map(entry => entry.outdated)
-      expect logged.map(lost => (lost.run.id, lost.is_repeated)).sorted() == model.lost_passes()
-    }
+    // The day begins with two repeats done, so that there's soon one to withdraw, and with two runs
+    // under way for a swap to interrupt.
+    day.swap(:lead, [fit(bea, elbow, "M-3")])
+    for test in [brake, reach] { day.run_test(:bo, bea, test, :pass) }
+    day.open(:ann, ada, reach)
+    day.open(:bo, bea, grip)
+    for move in moves { day.make(move) }
   })
 }
