@@ -1,9 +1,12 @@
 // Plays days of work on both the server and the plain model in whiteboard.tests. After each move,
 // the two have to agree on whether it was refused, and on all that the screens are sent.
-import calls { ExportCall, Seen }
+import calls { Edit, ExportCall, Seen }
 import extra/data_table { Query }
 import server/scenarios { TestClient }
+import ./bench_tests { TestDetails }
 import ./builds
+import ./parts { PartDetails }
+import ./positions { PositionDetails }
 import ./main { play }
 import ./people { invited }
 import ./plans { Step }
@@ -11,12 +14,17 @@ import ./records { PositionId, Verdict }
 import ./run_log
 import ./run_reports
 import ./runs
-import ./sample_lab { ada, bea, brake, build_robots, elbow, fit, grip, reach, tendon, wrist }
+import ./sample_lab {
+  ada, bea, brake, build_robots, elbow, fit, grip, reach, take_out, tendon, wrist,
+}
 import ./swap_log
-import ./swaps { AffectedRun, ShownChange }
-import ./whiteboard { Cost, Fate, Person, Square, Whiteboard }
+import ./swaps { AffectedRun, Preview, ShownChange }
+import ./whiteboard { Cost, Fate, Forecast, Person, Square, Thing, Whiteboard }
 
-data Day { model: Whiteboard, clients: List<TestClient> }
+// A swap that's been previewed, and not yet sent.
+data Planned { steps: List<Step>, preview: Preview }
+
+data Day { model: Whiteboard, clients: List<TestClient>, planned: Planned? = none }
 
 fn Day.client(self, person: Person) -> read TestClient { @clients[Int(person)] }
 
@@ -32,15 +40,30 @@ fn Day.send<T: Owned>(self, person: Person, call: ExportCall<T>, refusal: Text?)
 
 // ## What people do
 
-fn Day.swap(edit self, person: Person, steps: List<Step>) {
+fn Day.plan(self, person: Person, steps: List<Step>) -> Planned? {
   if @model.objection_to(steps) is some(words) {
-    return @send(person, Server.swaps.preview(steps), words)
+    @send(person, Server.swaps.preview(steps), words)
+    return none
   }
 
   preview = @client(person).send(Server.swaps.preview(steps))
-  expect cost(preview.changes, preview.outdated, preview.interrupted) == @model.cost_of(steps)
-  @model.swap(person, steps)
-  @send(person, Server.swaps.record(steps, Seen.of(preview), "Worn"), none)
+  expect forecast_in(preview) == @model.forecast(steps)
+  Planned { steps, preview }
+}
+
+fn Day.record(edit self, person: Person, planned: Planned) {
+  Planned { steps, preview } = planned
+  var refusal = @model.objection_to(steps)
+  if refusal is none and forecast_in(preview) != @model.forecast(steps) {
+    refusal = "has changed since that preview"
+  }
+
+  if refusal is none { @model.swap(person, steps) }
+  @send(person, Server.swaps.record(steps, Seen.of(preview), "Worn"), refusal)
+}
+
+fn Day.swap(edit self, person: Person, steps: List<Step>) {
+  if @plan(person, steps) is some(planned) { @record(person, planned) }
 }
 
 fn Day.open(edit self, person: Person, robot: RobotId, test: TestId) {
@@ -69,6 +92,53 @@ fn Day.withdraw(edit self, person: Person, id: RunId) {
   @send(person, Server.runs.withdraw(id, "Wrong rig"), refusal)
 }
 
+fn Day.revise(edit self, test: TestId, positions: List<PositionId>, procedure: Text = "") {
+  refusal = @model.revise(test, positions)
+  saved = @client(:lead).send(Server.bench_tests.one(test)).details
+  change = Edit.of(saved, TestDetails { ..saved, positions, procedure })
+  @send(:lead, Server.bench_tests.update(test, change), refusal)
+}
+
+fn Day.retire_or_restore(edit self, thing: Thing) {
+  is_retired = not @model.is_retired(thing)
+  refusal = @model.retire_or_restore(thing)
+  lead = @client(:lead)
+  match thing {
+    :robot(id) => {
+      saved = lead.send(Server.builds.one(id)).robot
+      @send(
+        :lead,
+        Server.robots.update(id, Edit.of(saved, RobotDetails { ..saved, is_retired })),
+        refusal,
+      )
+    }
+    :test(id) => {
+      saved = lead.send(Server.bench_tests.one(id)).details
+      @send(
+        :lead,
+        Server.bench_tests.update(id, Edit.of(saved, TestDetails { ..saved, is_retired })),
+        refusal,
+      )
+    }
+    :position(id) => {
+      saved = lead.send(Server.positions.list())[Int(id) - 1].position
+      @send(
+        :lead,
+        Server.positions.update(id, Edit.of(saved, PositionDetails { ..saved, is_retired })),
+        refusal,
+      )
+    }
+    :part(serial) => {
+      saved = lead.send(Server.parts.one(serial)).details
+      @send(
+        :ann,
+        Server.parts.update(serial, Edit.of(saved, PartDetails { ..saved, is_retired })),
+        refusal,
+      )
+    }
+  }
+}
+
 // ## What they see
 
 fn cost(changes: [ShownChange], outdated: [AffectedRun], interrupted: [AffectedRun]) -> Cost {
@@ -76,6 +146,16 @@ fn cost(changes: [ShownChange], outdated: [AffectedRun], interrupted: [AffectedR
     moves: changes.map(it => ((it.robot_id, it.position_id), it.removed, it.fitted)),
     outdated: outdated.map(run => run.id),
     interrupted: interrupted.map(run => run.id),
+  }
+}
+
+fn forecast_in(preview: Preview) -> Forecast {
+  Preview { changes, new_serials, outdated, interrupted } = preview
+  Forecast {
+    cost: cost(changes, outdated, interrupted),
+    new_serials,
+    retired_robots: changes.filter(it => it.is_robot_retired).map(it => it.robot_id),
+    retired_runs: (outdated + interrupted).filter(run => run.is_retired).map(run => run.id),
   }
 }
 
@@ -125,6 +205,7 @@ fn Day.compare_log(self) {
   ) == @model.log.map(((person, paid)) => (name_of(person), paid))
   for lost in logged.flat_map(entry => entry.outdated) {
     expect lost.is_repeated == @model.is_repeated(lost.run.id)
+    expect lost.run.is_retired != @model.can_be_repeated(lost.run.id)
   }
 }
 
@@ -149,6 +230,8 @@ fn Pick.step(self) -> Step {
 // A move that's by nobody is made by the run's opener.
 type Move =
   | swap(by: Person, picks: Picks)
+  | plan(by: Person, picks: Picks)
+  | record_the_plan(by: Person)
   | trade(by: Person, position: WhichPosition)
   | fill_gaps(by: Person)
   | open(by: Person, robot: WhichRobot, test: WhichTest)
@@ -156,6 +239,20 @@ type Move =
   | finish(by: Person?, back: HowFarBack, verdict: Verdict)
   | abandon(by: Person?, back: HowFarBack)
   | withdraw(by: Person?, back: HowFarBack)
+  | revise(test: WhichTest, is_listed: [Bool; 3], is_reworded: Bool)
+  | retire_or_restore(thing: WhichThing)
+
+const things: List<Thing> = [
+  :robot(ada),
+  :robot(bea),
+  :test(brake),
+  :test(grip),
+  :position(tendon),
+  :part("M-1"),
+  :part("C-1"),
+]
+
+type WhichThing = Int where 0 <= it < things.size
 
 // Picks a recent run that has met one of those fates, and someone to act on it. If there are too
 // few, it picks any, so that the move is refused.
@@ -169,6 +266,8 @@ fn Day.pick(self, by: Person?, back: HowFarBack, fates: [Fate]) -> (Person, RunI
 fn Day.make(edit self, move: Move) {
   match move {
     :swap(by, picks) => @swap(by, picks.map(pick => pick.step()))
+    :plan(by, picks) => @planned = @plan(by, picks.map(pick => pick.step()))
+    :record_the_plan(by) => if @planned.take() is some(planned) { @record(by, planned) }
     :trade(by, which) => {
       position = PositionId(which)
       @swap(by, [(ada, bea), (bea, ada)].map(((robot, donor)) => {
@@ -194,6 +293,11 @@ fn Day.make(edit self, move: Move) {
       (person, id) = @pick(by, back, [:passed, :failed])
       @withdraw(person, id)
     }
+    :revise(test, is_listed, is_reworded) => {
+      listed = [elbow, wrist, tendon].filter(position => is_listed[Int(position) - 1])
+      @revise(TestId(test), listed, procedure: if is_reworded { "Twice." } else { "" })
+    }
+    :retire_or_restore(which) => @retire_or_restore(things[which])
   }
 
   @compare()
@@ -213,7 +317,7 @@ fn Day.new() -> Day {
   day
 }
 
-test "the overview, the previews, the refusals and the log match a whiteboard" (moves: [Move; 32])
+test "the overview, the previews, the refusals and the log match a whiteboard" (moves: [Move; 40])
     with scenarios {
   set_time_limit(5m)
   play(() => {
@@ -226,5 +330,65 @@ test "the overview, the previews, the refusals and the log match a whiteboard" (
     day.open(:ann, ada, reach)
     day.open(:bo, bea, grip)
     for move in moves { day.make(move) }
+  })
+}
+
+// Generated days seldom get to these. Each also says how it ends, in case the model is wrong too.
+
+fn Day.statuses(self, ids: [RunId]) -> List<run_reports.RunStatus> {
+  @compare()
+  ids.map(id => @model.card(id).status())
+}
+
+test "a position that a test lists for a while counts for each run that's older" with scenarios {
+  play(() => {
+    var day = Day()
+    day.revise(brake, [elbow, tendon])
+    day.revise(brake, [elbow])
+    day.run_test(:bo, bea, brake, :pass)
+    expect day.statuses([1, 7]) == [:stands, :stands]
+    day.make(:trade(:bo, 3))
+    expect day.statuses([1, 7]) == [:out_of_date, :stands]
+
+    // Adding a position that's already been touched ends a pass, and interrupts a run.
+    day.open(:ann, ada, reach)
+    day.swap(:bo, [fit(ada, tendon, "C-2")])
+    day.revise(reach, [tendon])
+    day.revise(reach, [elbow, wrist])
+    day.finish(:ann, 8, :pass)
+    expect day.statuses([3, 8]) == [:out_of_date, :interrupted]
+  })
+}
+
+test "a run that's opened beside an interrupted one is the one that counts" with scenarios {
+  play(() => {
+    var day = Day()
+    day.open(:ann, ada, brake)
+    day.make(:trade(:bo, 1))
+    day.open(:bo, ada, brake)
+    day.make(:trade(:bo, 1))
+    day.open(:lead, ada, brake)
+    expect day.statuses([1, 7, 8, 9]) == [:out_of_date, :interrupted, :interrupted, :under_way]
+    day.finish(:lead, 9, :fail)
+    day.finish(:ann, 7, :pass)
+    day.abandon(:lead, 8)
+    expect day.statuses([1, 7, 8, 9]) == [:superseded, :interrupted, :abandoned, :failed]
+  })
+}
+
+test "what's lost while a test and its position are retired stays lost" with scenarios {
+  play(() => {
+    var day = Day()
+    day.retire_or_restore(:test(grip))
+    day.swap(:ann, [take_out(ada, tendon), take_out(bea, tendon)])
+    day.retire_or_restore(:position(tendon))
+    day.swap(:ann, [fit(ada, tendon, "C-1")])
+    day.retire_or_restore(:test(grip))
+    expect day.model.is_retired(:test(grip)) and day.model.part_in((ada, tendon)) is none
+
+    day.retire_or_restore(:position(tendon))
+    day.retire_or_restore(:test(grip))
+    day.swap(:ann, [fit(ada, tendon, "C-1"), fit(bea, tendon, "C-2")])
+    expect day.statuses([1, 2, 5]) == [:stands, :out_of_date, :out_of_date]
   })
 }

@@ -38,6 +38,8 @@ pub fn Card.status(self) -> RunStatus {
   }
 }
 
+pub type Thing = robot(RobotId) | test(TestId) | position(PositionId) | part(Text)
+
 // What a swap does. Each move is a spot, with the part that comes out and the one that goes in.
 pub data Cost {
   moves: List<(Spot, Text?, Text?)>,
@@ -48,6 +50,8 @@ pub data Cost {
 pub data Whiteboard {
   fitted: Map<Spot, Text>,
   needs: Map<TestId, List<PositionId>>,
+  parts: Set<Text> = Set(),
+  retired: Set<Thing> = Set(),
   cards: List<Card> = [],
   log: List<(Person, Cost)> = [],
 }
@@ -59,6 +63,7 @@ pub fn Whiteboard.new() -> Whiteboard {
     for i, position in [elbow, wrist, tendon] { board.fitted[(robot, position)] = serials[i] }
   }
 
+  board.parts = Set.of(board.fitted.values())
   board.needs[brake] = [elbow]
   board.needs[grip] = [wrist, tendon]
   board.needs[reach] = [elbow, wrist]
@@ -73,6 +78,44 @@ pub fn Whiteboard.needs_of(self, test: TestId) -> List<PositionId> {
   @needs.get(test) else panic("there are three tests")
 }
 
+// ## The lead's lists
+
+pub fn Whiteboard.is_retired(self, thing: Thing) -> Bool { @retired.has(thing) }
+
+pub fn Whiteboard.is_in_use(self, robot: RobotId, test: TestId) -> Bool {
+  not @is_retired(:robot(robot)) and not @is_retired(:test(test))
+}
+
+// A run keeps each position that its test has ever listed since it was opened.
+pub fn Whiteboard.revise(edit self, test: TestId, positions: List<PositionId>) -> Text? {
+  if positions.is_empty() { return "at least one position" }
+  if not @is_retired(:test(test)) and @has_retired(positions) { return "has been retired" }
+  @needs[test] = positions
+  for edit card in @cards {
+    if card.test == test { card.needs.extend(positions) }
+  }
+
+  none
+}
+
+fn Whiteboard.has_retired(self, positions: [PositionId]) -> Bool {
+  positions.any(position => @is_retired(:position(position)))
+}
+
+pub fn Whiteboard.retire_or_restore(edit self, thing: Thing) -> Text? {
+  match thing {
+    :test(test) if @is_retired(thing) and @has_retired(@needs_of(test)) => return "has been retired"
+    :part(serial) if @fitted.values().has(serial) => return "Take it out first"
+    :position(position) if @fitted.keys().any(spot => spot.1 == position) => return "Take it out first"
+    :position(position) if @needs.any((test, needs) => needs.has(position) and not @is_retired(:test(test))) =>
+      return "still depends on"
+    else => {}
+  }
+
+  if @is_retired(thing) { _ = @retired.swap_remove(thing) } else { _ = @retired.add(thing) }
+  none
+}
+
 // ## Swaps
 
 pub fn Whiteboard.objection_to(self, steps: [Step]) -> Text? {
@@ -80,6 +123,11 @@ pub fn Whiteboard.objection_to(self, steps: [Step]) -> Text? {
   for i, step in steps {
     if step.serial is none and @part_in((step.robot, step.position)) is none {
       return "is already empty"
+    }
+
+    if step.serial is some(serial) {
+      if @is_retired(:robot(step.robot)) { return "nothing can be fitted" }
+      if @has_retired([step.position]) or @is_retired(:part(serial)) { return "has been retired" }
     }
 
     if steps[..i].any(it => it.robot == step.robot and it.position == step.position) {
@@ -117,7 +165,9 @@ fn Whiteboard.move_parts(edit self, steps: [Step]) -> List<Spot> {
 
   @fitted.retain((spot, _) => not spots.has(spot))
   for step in steps {
-    if step.serial is some(serial) { @fitted[(step.robot, step.position)] = serial }
+    serial = step.serial else continue
+    @fitted[(step.robot, step.position)] = serial
+    _ = @parts.add(serial)
   }
 
   for edit card in @cards {
@@ -128,6 +178,26 @@ fn Whiteboard.move_parts(edit self, steps: [Step]) -> List<Spot> {
 
   spots
 }
+
+// All that a preview tells the person who reads it.
+pub data Forecast {
+  cost: Cost,
+  new_serials: List<Text>,
+  retired_robots: List<RobotId>,
+  retired_runs: List<RunId>,
+}
+
+pub fn Whiteboard.forecast(self, steps: [Step]) -> Forecast {
+  cost = @cost_of(steps)
+  Forecast {
+    new_serials: steps.filter_map(step => step.serial).filter(serial => not @parts.has(serial)),
+    retired_robots: cost.moves.map(it => it.0.0).filter(robot => @is_retired(:robot(robot))),
+    retired_runs: (cost.outdated + cost.interrupted).filter(id => not @can_be_repeated(id)),
+    cost,
+  }
+}
+
+pub fn Whiteboard.can_be_repeated(self, id: RunId) -> Bool { @is_in_use(@card(id).robot, @card(id).test) }
 
 pub fn Whiteboard.swap(edit self, person: Person, steps: [Step]) {
   @log.push((person, @cost_of(steps)))
@@ -153,6 +223,7 @@ pub fn Whiteboard.open(edit self, opener: Person, robot: RobotId, test: TestId) 
     return if card.opener == opener { none } else { "is already running" }
   }
 
+  if not @is_in_use(robot, test) { return "has been retired" }
   needs = @needs_of(test)
   if needs.any(position => @part_in((robot, position)) is none) { return "is empty" }
   @cards.push(Card { id: RunId(@cards.size + 1), robot, test, opener, needs })
@@ -206,7 +277,8 @@ pub data Square {
 }
 
 pub fn Whiteboard.squares(self) -> List<Square> {
-  [ada, bea].flat_map(robot => [brake, grip, reach].map(test => @square(robot, test)))
+  all = [ada, bea].flat_map(robot => [brake, grip, reach].map(test => @square(robot, test)))
+  all.filter(square => @is_in_use(square.robot, square.test))
 }
 
 fn Whiteboard.square(self, robot: RobotId, test: TestId) -> Square {
