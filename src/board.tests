@@ -2,7 +2,7 @@
 // the two have to agree on whether it was refused, and on all that the screens are sent.
 import calls { Edit, ExportCall, Seen }
 import extra/data_table { Query }
-import server/scenarios { TestClient }
+import server/scenarios { Reply, TestClient }
 import ./bench_tests { TestDetails }
 import ./builds
 import ./parts { PartDetails }
@@ -10,32 +10,33 @@ import ./positions { PositionDetails }
 import ./main { play }
 import ./people { invited }
 import ./plans { Step }
-import ./records { PositionId, Verdict }
+import ./records { PositionId, SwapId, Verdict }
 import ./run_log
 import ./run_reports
 import ./runs
 import ./sample_lab {
   ada, bea, brake, build_robots, elbow, fit, grip, reach, take_out, tendon, wrist,
 }
-import ./swap_log
+import ./swap_log { LoggedSwap }
 import ./swaps { AffectedRun, Preview, ShownChange }
-import ./whiteboard { Cost, Fate, Forecast, Person, Square, Thing, Whiteboard }
+import ./whiteboard { Cost, Fate, Forecast, Person, RunLine, Square, Thing, Whiteboard }
 
 // A swap that's been previewed, and not yet sent.
-data Planned { steps: List<Step>, preview: Preview }
+pub data Planned { steps: List<Step>, preview: Preview }
 
-data Day { model: Whiteboard, clients: List<TestClient>, planned: Planned? = none }
+pub data Day { model: Whiteboard, clients: List<TestClient>, planned: Planned? = none }
 
-fn Day.client(self, person: Person) -> read TestClient { @clients[Int(person)] }
+pub fn Day.client(self, person: Person) -> read TestClient { @clients[Int(person)] }
 
 // Sends a call that the model has just made, or has refused with those words.
 fn Day.send<T: Owned>(self, person: Person, call: ExportCall<T>, refusal: Text?) {
   reply = @client(person).post_call(call)
-  if refusal is some(words) {
-    expect 400 <= reply.status() < 500 and reply.contains(words)
-  } else {
-    expect reply.status() == 200
-  }
+  expect is_answer(reply, refusal)
+}
+
+pub fn is_answer(reply: Reply, refusal: Text?) -> Bool {
+  words = refusal else return reply.status() == 200
+  400 <= reply.status() < 500 and reply.contains(words)
 }
 
 // ## What people do
@@ -53,12 +54,7 @@ fn Day.plan(self, person: Person, steps: List<Step>) -> Planned? {
 
 fn Day.record(edit self, person: Person, planned: Planned) {
   Planned { steps, preview } = planned
-  var refusal = @model.objection_to(steps)
-  if refusal is none and forecast_in(preview) != @model.forecast(steps) {
-    refusal = "has changed since that preview"
-  }
-
-  if refusal is none { @model.swap(person, steps) }
+  refusal = @model.swap(person, steps, forecast_in(preview))
   @send(person, Server.swaps.record(steps, Seen.of(preview), "Worn"), refusal)
 }
 
@@ -66,7 +62,7 @@ fn Day.swap(edit self, person: Person, steps: List<Step>) {
   if @plan(person, steps) is some(planned) { @record(person, planned) }
 }
 
-fn Day.open(edit self, person: Person, robot: RobotId, test: TestId) {
+pub fn Day.open(edit self, person: Person, robot: RobotId, test: TestId) {
   refusal = @model.open(person, robot, test)
   @send(person, Server.runs.open(robot, test), refusal)
 }
@@ -159,8 +155,32 @@ fn forecast_in(preview: Preview) -> Forecast {
   }
 }
 
-fn name_of(person: Person) -> Text {
-  if person is :lead { "Lab lead" } else { person.name }
+pub fn Day.runs(self) -> List<RunLine> {
+  listed = @client(:bo).send(Server.run_log.list(Query { page_size: 100 })).rows.reversed()
+  listed.map(it => RunLine {
+    id: it.id,
+    robot: it.robot_id,
+    test: it.test_id,
+    opener: it.opened.name,
+    status: it.status,
+  })
+}
+
+// The model starts after the swap that built the prototypes, so this leaves that one out.
+fn Day.entries(self) -> List<LoggedSwap> {
+  var newest_first = List<LoggedSwap>(), before: SwapId? = none
+  loop {
+    page = @client(:bo).send(Server.swap_log.list(none, before))
+    newest_first.extend(page.swaps)
+    before = page.next else break
+  }
+
+  newest_first.reversed()[1..]
+}
+
+pub fn Day.log(self) -> List<(Text, Cost)> {
+  @entries()
+    .map(it => (it.by.name, cost(it.changes, it.outdated.map(lost => lost.run), it.interrupted)))
 }
 
 fn Day.compare(self) {
@@ -175,9 +195,7 @@ fn Day.compare(self) {
     interrupted: cell.interrupted,
   }) == @model.squares()
 
-  listed = reader.send(Server.run_log.list(Query { page_size: 100 })).rows.reversed()
-  expect listed.map(run => (run.id, run.opened.name, run.status))
-    == @model.cards.map(card => (card.id, name_of(card.opener), card.status()))
+  expect @runs() == @model.runs()
   expect reader.send(Server.run_reports.still_open()).map(run => run.id).sorted()
     == @model.cards.filter(card => card.fate is :open).map(card => card.id)
 
@@ -187,23 +205,8 @@ fn Day.compare(self) {
     }
   }
 
-  @compare_log()
-}
-
-fn Day.compare_log(self) {
-  var newest_first = List<swap_log.LoggedSwap>(), before: records.SwapId? = none
-  loop {
-    page = @client(:bo).send(Server.swap_log.list(none, before))
-    newest_first.extend(page.swaps)
-    before = page.next else break
-  }
-
-  // The model starts after the swap that built the prototypes.
-  logged = newest_first.reversed()[1..]
-  expect logged.map(
-    it => (it.by.name, cost(it.changes, it.outdated.map(lost => lost.run), it.interrupted))
-  ) == @model.log.map(((person, paid)) => (name_of(person), paid))
-  for lost in logged.flat_map(entry => entry.outdated) {
+  expect @log() == @model.log
+  for lost in @entries().flat_map(entry => entry.outdated) {
     expect lost.is_repeated == @model.is_repeated(lost.run.id)
     expect lost.run.is_retired != @model.can_be_repeated(lost.run.id)
   }
@@ -304,7 +307,7 @@ fn Day.make(edit self, move: Move) {
 }
 
 // Every test has a pass on each prototype, in runs 1 to 6.
-fn Day.new() -> Day {
+pub fn Day.new() -> Day {
   var day = Day {
     model: Whiteboard(),
     clients: [build_robots(), invited("ann").0, invited("bo").0],

@@ -1,12 +1,12 @@
 import calls { Edit }
-import tasks
 import server/scenarios { kill, move_clock, start }
 import ./bench_tests { TestDetails }
 import ./main { play }
 import ./people { invited }
 import ./robots { RobotDetails }
 import ./sample_lab {
-  ada, bea, brake, build_robots, elbow, fit, grip, run_test, swap, swap_call, take_out, wrist,
+  Lag, ada, bea, brake, build_robots, elbow, fit, grip, run_test, send_together, swap, swap_call,
+  take_out, wrist,
 }
 import ./run_reports
 
@@ -105,7 +105,9 @@ test "a test isn't opened with a part missing, or once it or its prototype is re
   })
 }
 
-test "a result that races a swap is either refused or listed in its preview" with scenarios {
+test "a result that races a swap is either refused or listed in its preview" (lags: [Lag; 2])
+    with scenarios {
+  set_time_limit(5m)
   play(() => {
     (lead, (ann, _)) = (build_robots(), invited("ann"))
     id = ann.send(Server.runs.open(ada, brake))
@@ -115,7 +117,7 @@ test "a result that races a swap is either refused or listed in its preview" wit
     ]
     first = each(0, 1)
     simulate(only: [], () => {
-      replies = tasks.map_index(2, i => racers[(first + i) % 2].send())
+      replies = send_together([racers[first], racers[1 - first]], lags)
       expect replies.count(reply => reply.status() == 200) == 1
       status = ann.send(Server.run_reports.one(id)).run.status
       expect status == if replies[first].status() == 200 { :stands } else { :interrupted }
@@ -123,12 +125,15 @@ test "a result that races a swap is either refused or listed in its preview" wit
   })
 }
 
-test "of three engineers who open the same test at once, one gets it" with scenarios {
+test "of three engineers who open the same test at once, one gets it" (lags: [Lag; 3])
+    with scenarios {
+  set_time_limit(5m)
   play(() => {
     _ = build_robots()
     engineers = ["ann", "bo", "cy"].map(name => invited(name).0)
+    racers = engineers.map(engineer => engineer.new_call(Server.runs.open(ada, brake)))
     simulate(only: [], () => {
-      replies = tasks.map_index(3, i => engineers[i].post_call(Server.runs.open(ada, brake)))
+      replies = send_together(racers, lags)
       expect replies.count(reply => reply.status() == 200) == 1
     })
   })

@@ -1,6 +1,7 @@
 // The small lab that most scenes start from, and the steps that they take in it.
 import calls { ExportCall, Seen }
-import server/scenarios { TestClient }
+import tasks
+import server/scenarios { Call, Reply, TestClient }
 import ./account { signed_in }
 import ./bench_tests { TestDetails }
 import ./plans { Step }
@@ -79,6 +80,17 @@ pub fn run_test(
   id = client.send(Server.runs.open(robot, test))
   client.send(Server.runs.finish(id, verdict, ""))
   id
+}
+
+// How many milliseconds late a racer starts. A scene is too long for `simulate` to try more than a
+// few orders of it, but each generated input gets an order of its own.
+pub type Lag = Int where 0 <= it <= 3
+
+pub fn send_together(racers: [Call], lags: [Lag]) -> List<Reply> {
+  tasks.map_index(racers.size, i => {
+    scenarios.wait(1ms * lags[i])
+    racers[i].send()
+  })
 }
 
 // A lab with a test in each standing. Ada has taken Bea's elbow motor, in swap 2.

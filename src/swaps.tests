@@ -1,9 +1,9 @@
-import tasks
 import server/scenarios { TestClient, kill, start }
 import ./main { play }
 import ./people { invited }
 import ./sample_lab {
-  ada, bea, brake, build_robots, elbow, fit, run_test, swap, swap_call, take_out, tendon, wrist,
+  Lag, ada, bea, brake, build_robots, elbow, fit, run_test, send_together, swap, swap_call,
+  take_out, tendon, wrist,
 }
 
 fn changes_of(client: TestClient, steps: List<Step>) -> List<Text> {
@@ -61,14 +61,16 @@ test "an observer can preview a swap, but not record it" with scenarios {
   })
 }
 
-test "of three engineers who reach for the same motor at once, one gets it" with scenarios {
+test "of three engineers who reach for the same motor at once, one gets it" (lags: [Lag; 3])
+    with scenarios {
+  set_time_limit(5m)
   play(() => {
     _ = build_robots()
     engineers = ["ann", "bo", "cy"].map(name => invited(name).0)
     steps = [fit(ada, elbow, "M-4"), fit(ada, wrist, "M-4"), fit(bea, elbow, "M-4")]
-    planned = steps.map(step => swap_call(engineers[0], [step]))
+    racers = List.filled_by(3, i => engineers[i].new_call(swap_call(engineers[0], [steps[i]])))
     simulate(only: [], () => {
-      replies = tasks.map_index(3, i => engineers[i].post_call(planned[i]))
+      replies = send_together(racers, lags)
       expect replies.count(reply => reply.status() == 200) == 1
       expect replies.count(reply => reply.contains("has changed since that preview")) == 2
     })

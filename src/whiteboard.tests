@@ -10,6 +10,8 @@ import ./standing { Standing }
 
 pub type Person = lead | ann | bo
 
+fn Person.shown(self) -> Text { if self is :lead { "Lab lead" } else { @name } }
+
 pub type Spot = (RobotId, PositionId)
 
 pub data Card {
@@ -53,7 +55,7 @@ pub data Whiteboard {
   parts: Set<Text> = Set(),
   retired: Set<Thing> = Set(),
   cards: List<Card> = [],
-  log: List<(Person, Cost)> = [],
+  log: List<(Text, Cost)> = [],
 }
 
 // The lab that `build_robots` sets up.
@@ -199,9 +201,12 @@ pub fn Whiteboard.forecast(self, steps: [Step]) -> Forecast {
 
 pub fn Whiteboard.can_be_repeated(self, id: RunId) -> Bool { @is_in_use(@card(id).robot, @card(id).test) }
 
-pub fn Whiteboard.swap(edit self, person: Person, steps: [Step]) {
-  @log.push((person, @cost_of(steps)))
+pub fn Whiteboard.swap(edit self, person: Person, steps: [Step], seen: Forecast) -> Text? {
+  if @objection_to(steps) is some(words) { return words }
+  if seen != @forecast(steps) { return "has changed since that preview" }
+  @log.push((person.shown(), seen.cost))
   _ = @move_parts(steps)
+  none
 }
 
 pub fn Whiteboard.is_repeated(self, id: RunId) -> Bool {
@@ -263,6 +268,12 @@ pub fn Whiteboard.withdraw(edit self, person: Person, id: RunId) -> Text? {
   if card.fate is not :passed | :failed { return "no result left" }
   card.fate = :withdrawn
   none
+}
+
+pub data RunLine { id: RunId, robot: RobotId, test: TestId, opener: Text, status: RunStatus }
+
+pub fn Whiteboard.runs(self) -> List<RunLine> {
+  @cards.map(it => RunLine { id: it.id, robot: it.robot, test: it.test, opener: it.opener.shown(), status: it.status() })
 }
 
 // ## The overview

@@ -1,0 +1,81 @@
+// Three people act on one prototype at once. Their replies, and the record afterward, have to be
+// what the whiteboard gives for some order of their deeds.
+import calls { Edit }
+import server/scenarios { Call }
+import ./bench_tests { TestDetails }
+import ./board { Day, is_answer }
+import ./main { play }
+import ./plans { Step }
+import ./records { RunId, Verdict }
+import ./runs
+import ./sample_lab { Lag, ada, brake, elbow, fit, reach, send_together, swap_call, tendon, wrist }
+import ./swaps
+import ./whiteboard { Person, Whiteboard }
+
+// Ann has opened run 7, of Reach on Ada. Her pass of it before that is run 3.
+const under_way = RunId(7)
+const earlier_pass = RunId(3)
+
+type Deed = open(is_reach: Bool) | finish(Verdict) | abandon | withdraw | swap(Fit) | add_the_tendon
+
+type Fit = new_elbow | borrowed_wrist | same_tendon
+
+table Fit.step(self) -> Step {
+  :new_elbow      => fit(ada, elbow, "M-9")
+  :borrowed_wrist => fit(ada, wrist, "M-4")
+  :same_tendon    => fit(ada, tendon, "C-1")
+}
+
+fn Deed.call(self, day: Day, person: Person) -> Call {
+  client = day.client(person)
+  match self {
+    :open(is_reach) => client.new_call(Server.runs.open(ada, if is_reach { reach } else { brake }))
+    :finish(verdict) => client.new_call(Server.runs.finish(under_way, verdict, ""))
+    :abandon => client.new_call(Server.runs.abandon(under_way))
+    :withdraw => client.new_call(Server.runs.withdraw(earlier_pass, "Wrong rig"))
+    :swap(which) => client.new_call(swap_call(client, [which.step()]))
+    :add_the_tendon => {
+      saved = client.send(Server.bench_tests.one(reach)).details
+      revised = TestDetails { ..saved, positions: [elbow, wrist, tendon] }
+      client.new_call(Server.bench_tests.update(reach, Edit.of(saved, revised)))
+    }
+  }
+}
+
+// Returns the model's refusal. Each swap was previewed at the `start`.
+fn Deed.apply(self, edit model: Whiteboard, start: Whiteboard, person: Person) -> Text? {
+  match self {
+    :open(is_reach) => model.open(person, ada, if is_reach { reach } else { brake })
+    :finish(verdict) => model.finish(person, under_way, verdict)
+    :abandon => model.abandon(person, under_way)
+    :withdraw => model.withdraw(person, earlier_pass)
+    :swap(which) => model.swap(person, [which.step()], start.forecast([which.step()]))
+    :add_the_tendon if person is not :lead => "forbidden"
+    :add_the_tendon => model.revise(reach, [elbow, wrist, tendon])
+  }
+}
+
+const orders = [[0, 1, 2], [0, 2, 1], [1, 0, 2], [1, 2, 0], [2, 0, 1], [2, 1, 0]]
+
+test "what three people do at once comes out as if they'd taken turns" (
+  deeds: [Deed; 3],
+  lags: [Lag; 3],
+) with scenarios {
+  set_time_limit(5m)
+  play(() => {
+    var day = Day()
+    day.open(:ann, ada, reach)
+    racers = List.filled_by(3, i => deeds[i].call(day, Person.all[i]))
+    replies = simulate(only: [], () => send_together(racers, lags))
+    (listed, logged) = (day.runs(), day.log())
+    expect orders.any(order => {
+      var model = copy day.model
+      for i in order {
+        refusal = deeds[i].apply(edit model, day.model, Person.all[i])
+        if not is_answer(replies[i], refusal) { return false }
+      }
+
+      model.runs() == listed and model.log == logged
+    })
+  })
+}
