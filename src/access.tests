@@ -1,11 +1,17 @@
+import calls { Edit }
 import server/access_test { Customer }
-import server/scenarios { anonymous }
+import server/scenarios { Reply, TestClient, anonymous, checkpoint }
 import server/two_worlds
-import ./account { signed_in }
+import ./account { mailed_code, signed_in }
 import ./bench_tests { TestDetails }
 import ./main { play }
 import ./people { invited }
-import ./sample_lab { ada, build_robots, elbow, fit, run_test, swap, tendon, wrist }
+import ./positions { PositionDetails }
+import ./records { Kind }
+import ./reset
+import ./sample_lab {
+  ada, bea, brake, build_robots, elbow, fit, grip, reach, run_test, swap, tendon, wrist,
+}
 import ./runs
 
 // The lab shares one record, so this is about roles. It finds each export by itself, and fails if
@@ -27,7 +33,51 @@ test "only a lead can tell what a member's email address is" with scenarios {
       () => lead.post_call(Server.people.invite("Ann", "ann@example.com", :engineer)),
       () => lead.post_call(Server.people.invite("Ann", "amy@example.com", :engineer)),
     )
+
+    try_to_add_a_test([bo, anonymous()])
   })
+}
+
+// This leaves out signing in, which the test would try with Ann's own password.
+test "nothing in the record gives away the address of whoever signed it" with scenarios {
+  set_time_limit(5m)
+  two_worlds.run(
+    play,
+    worlds => {
+      (lead, (bo, _)) = (build_robots(), invited("bo"))
+      _ = worlds.secretly_either(
+        owner: lead,
+        outsiders: [bo],
+        () => ann_works_as("ann", lead),
+        () => ann_works_as("amy", lead),
+      )
+
+      try_to_add_a_test([bo])
+    },
+    except: ["POST /_calls/account/sign_in"],
+  )
+}
+
+// `two_worlds` can't make up this call's arguments.
+fn try_to_add_a_test(outsiders: [TestClient]) {
+  for outsider in outsiders {
+    _ = outsider.post_call(Server.bench_tests.add(TestDetails { name: "Ann", positions: [elbow] }))
+  }
+}
+
+// Ann joins with that mailbox, and leaves her name on every kind of entry and refusal.
+fn ann_works_as(mailbox: Str, lead: TestClient) -> Reply {
+  since = checkpoint()
+  invitation = lead.post_call(Server.people.invite("Ann", "{mailbox}@example.com", :engineer))
+  anonymous().send(Server.reset.set_password(mailed_code(mailbox, since), "a-password"))
+  ann = signed_in(mailbox)
+  _ = run_test(ann, ada, brake)
+  ann.send(Server.runs.withdraw(run_test(ann, ada, grip), "Wrong rig"))
+  ann.send(Server.runs.abandon(ann.send(Server.runs.open(ada, grip))))
+  _ = ann.send(Server.runs.open(ada, reach))
+  swap(ann, [fit(ada, elbow, "M-9")])
+  _ = ann.send(Server.runs.open(ada, brake))
+  invitation
 }
 
 // Each list names what's allowed after `except`, so a route that's added later is refused too.
@@ -41,6 +91,11 @@ const not_for_observers = """
   except /_calls/swaps/preview /_calls/parts/list /_calls/parts/one
   """
 
+const needs_an_account = """
+  /_calls/*
+  except /_calls/account/sign_in /_calls/reset/* /_calls/sign_out
+  """
+
 fn play_with_robots(scene: fn()) {
   play(() => {
     _ = build_robots()
@@ -51,6 +106,7 @@ fn play_with_robots(scene: fn()) {
 // This is called for each of two users, on one server.
 fn set_up_users(name: Str) -> Customer {
   (engineer, signed_out, lead) = (invited(name).0, invited("old-{name}").0, signed_in("lead"))
+  add_spare_position(lead, name)
   swap(engineer, [fit(ada, wrist, name)])
   lead.send(Server.bench_tests.add(TestDetails { name, positions: [elbow, tendon] }))
   own_test = (lead.send(Server.bench_tests.list()).last() else panic("it was just added")).id
@@ -60,11 +116,28 @@ fn set_up_users(name: Str) -> Customer {
   expect signed_out.post("/_calls/sign_out", "").status() == 204
   (observer, _) = invited("observer-{name}", :observer)
   (leaver, leaver_id) = invited("left-{name}", :lead)
+  _ = leaver.send(Server.runs.open(bea, own_test))
+  lead.send(Server.people.set_disabled(leaver_id, true))
   Customer {
     people: [engineer, copy observer],
     staff: [copy lead],
     staff_only: [only_for_leads],
-    refused: [(signed_out, "/_calls/account/me"), (observer, not_for_observers)],
-    leavers: [(leaver, lead.new_call(Server.people.set_disabled(leaver_id, true)))],
+    refused: [
+      (anonymous(), needs_an_account),
+      (signed_out, needs_an_account),
+      (leaver, needs_an_account),
+      (observer, not_for_observers),
+    ],
+  }
+}
+
+// Only an empty position can change its kind.
+fn add_spare_position(lead: TestClient, name: Str) {
+  var saved = PositionDetails { name: "Spare {name}", kind: :motor }
+  lead.send(Server.positions.add(saved))
+  id = (lead.send(Server.positions.list()).last() else panic("it was just added")).id
+  for kind in Kind.all {
+    saved =
+      lead.send(Server.positions.update(id, Edit.of(saved, PositionDetails { ..saved, kind })))
   }
 }
