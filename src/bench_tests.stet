@@ -62,7 +62,14 @@ export query list(_: User, db: State) -> List<ListedTest> { listed(db) }
 
 export query one(_: User, db: State, id: TestId) -> ListedTest { with_id(db, id) }
 
+// A position that the lead chose and the server lost would leave passes standing after its swap.
+spec fn lists(db: State, id: TestId, positions: [PositionId]) -> Bool {
+  positions.size > 0 and db.tests.row(id) is some(saved) and saved.current().positions == positions
+}
+
 export mutation add(_: Staff, edit db: State, details: TestDetails) {
+  claim if succeeds { lists(db, TestId(db.tests.size()), details.positions) }
+
   id = TestId(db.tests.size() + 1)
   check_details(db, id, details)
   TestDetails { name, positions, procedure, is_retired } = details
@@ -76,6 +83,8 @@ export mutation update(
   id: TestId,
   change: Edit<TestDetails>,
 ) -> TestDetails {
+  claim if succeeds { lists(db, id, result.positions) }
+
   saved = lookup.bench_test(db, id)
   details = change.over(TestDetails(saved))
   check_details(db, id, details)

@@ -1,3 +1,4 @@
+import calls { Edit }
 import test_tabs { css }
 import server/scenarios { TestClient, becomes_true, wait }
 import ./main { play }
@@ -5,7 +6,7 @@ import ./people { invited }
 import ./runs
 import ./sample_lab { ada, bea, brake, build_robots, grip, reach, run_test }
 import ./swap_log
-import ./parts
+import ./parts { PartDetails }
 
 fn swap_count(client: TestClient) -> Int {
   client.send(Server.swap_log.list(none, none)).swaps.size
@@ -119,5 +120,33 @@ test "the planner suggests parts of the right kind, spares first" with scenarios
     expect tab.texts(css("[role=option] .serial")) == ["C-3", "C-1", "C-2"]
     expect tab.texts(css("[role=option] small"))
       == ["On the shelf", "Take it out and refit it", "Tendon on Bea"]
+  })
+}
+
+test "the planner doesn't suggest a retired part" with scenarios, test_tabs {
+  play(() => {
+    lead = build_robots()
+    for serial in ["SPARE-1", "SPARE-2"] { lead.send(Server.parts.add(serial, :cable, "")) }
+    saved = PartDetails { kind: :cable }
+    _ = lead.send(Server.parts.update("SPARE-1", Edit.of(saved, PartDetails {
+      ..saved,
+      is_retired: true,
+    })))
+
+    tab = lead.open_tab("/plan")
+    tab.type("Serial number for Tendon", "SPARE")
+    expect tab.texts(css("[role=option] .serial")) == ["SPARE-2"]
+  })
+}
+
+test "a swap that costs no pass still warns of the run that it would interrupt"
+    with scenarios, test_tabs {
+  play(() => {
+    (lead, (ann, _)) = (build_robots(), invited("ann"))
+    _ = ann.send(Server.runs.open(ada, grip))
+    tab = lead.open_tab("/plan")
+    tab.click("Take out Tendon")
+    expect tab.is_visible("No pass would go out of date")
+    expect tab.texts(css(".interrupted li > *")) == ["Grip on Ada", "ann"]
   })
 }

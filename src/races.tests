@@ -9,7 +9,6 @@ import ./plans { Step }
 import ./records { RunId, Verdict }
 import ./runs
 import ./sample_lab { Lag, ada, brake, elbow, fit, reach, send_together, swap_call, tendon, wrist }
-import ./swaps
 import ./whiteboard { Person, Whiteboard }
 
 // Ann has opened run 7, of Reach on Ada. Her pass of it before that is run 3.

@@ -1,11 +1,11 @@
 import calls { Edit }
-import test_tabs { css }
+import test_tabs { BrowserTab, css }
 import server/scenarios { becomes_true }
 import ./bench_tests { TestDetails }
 import ./main { play }
 import ./people { invited }
 import ./runs
-import ./sample_lab { ada, brake, build_robots, elbow, fit, grip, run_test, swap, wrist }
+import ./sample_lab { ada, brake, build_robots, elbow, fit, grip, run_test, swap, tendon, wrist }
 
 fn status() -> Text { css("h1 .badge") }
 
@@ -92,4 +92,66 @@ test "each run keeps the procedure that it was opened with" with scenarios, test
     expect lead.open_tab("/runs/{run_test(lead, ada, brake)}").is_visible("Hang 8 kg.")
     expect lead.open_tab("/runs/{earlier}").is_visible("Hang 5 kg.")
   })
+}
+
+test "a pass is explained by a position that its test no longer lists" with scenarios, test_tabs {
+  play(() => {
+    lead = build_robots()
+    id = run_test(lead, ada, grip)
+    saved = lead.send(Server.bench_tests.one(grip)).details
+    _ = lead.send(Server.bench_tests.update(grip, Edit.of(saved, TestDetails {
+      ..saved,
+      positions: [wrist],
+    })))
+
+    swap(lead, [fit(ada, tendon, "C-9")])
+    tab = lead.open_tab("/runs/{id}")
+    expect tab.texts(status()) == ["Out of date"]
+    expect tab.texts(css(".tested-parts small")) == ["M-2", "C-1, now C-9"]
+    tab.click("Overview")
+    expect tab.texts(css(".matrix .reason")) == ["Tendon, swap 2"]
+  })
+}
+
+test "a run's screen offers each person only what they may do to it" with scenarios, test_tabs {
+  play(() => {
+    (lead, (ann, _), (bo, _)) = (build_robots(), invited("ann"), invited("bo"))
+    (finished, open) = (run_test(ann, ada, grip), ann.send(Server.runs.open(ada, brake)))
+    for (client, while_open, once_finished) in [
+      (ann, "Abandon, Enter the result", "Withdraw, Run it again"),
+      (lead, "Abandon", "Withdraw, Run it again"),
+      (bo, "", "Run it again"),
+      (invited("olu", :observer).0, "", ""),
+    ] {
+      tab = client.open_tab("/runs/{open}")
+      expect tab.texts(css("main button")).join(", ") == while_open
+      tab.visit("/runs/{finished}")
+      expect tab.texts(css("main button")).join(", ") == once_finished
+    }
+  })
+}
+
+test "each entry on a run is shown with its own signer and date" with scenarios, test_tabs {
+  play(() => {
+    (lead, (ann, _)) = (build_robots(), invited("ann"))
+    (passed, dropped) =
+      (ann.send(Server.runs.open(ada, grip)), ann.send(Server.runs.open(ada, brake)))
+    scenarios.move_clock(24h)
+    ann.send(Server.runs.finish(passed, :pass, ""))
+    scenarios.move_clock(24h)
+    lead.send(Server.runs.abandon(dropped))
+    tab = lead.open_tab("/")
+    expect tab.texts(css(".matrix .reason")) == ["ann · Mar 2, 2027"]
+
+    lead.send(Server.runs.withdraw(passed, "Wrong rig"))
+    tab.reload()
+    tab.click(css(".matrix a.standing"))
+    expect signatures(tab) == ["ann · Mar 1", "ann · Mar 2", "Lab lead · Mar 3"]
+    tab.visit("/runs/{dropped}")
+    expect signatures(tab) == ["ann · Mar 1", "Lab lead · Mar 3"]
+  })
+}
+
+fn signatures(tab: BrowserTab) -> List<Text> {
+  tab.texts(css(".events small")).map(it => Text(it.cut(',').0))
 }

@@ -3,7 +3,7 @@ import server/scenarios
 import ./main { play }
 import ./runs
 import ./sample_lab {
-  ada, bea, brake, build_robots, busy_lab, fit, grip, list_robots, run_test, swap, tendon,
+  ada, bea, brake, build_robots, busy_lab, fit, grip, list_robots, run_test, swap, take_out, tendon,
 }
 
 test "the log says what each swap moved and cost, and what's left to repeat"
@@ -41,5 +41,14 @@ test "the log's second page starts where its first ends" with scenarios, test_ta
     tab.click("Older swaps")
     expect tab.texts(css(".swap h3 a")) == ["Swap 3", "Swap 1"]
       and not tab.is_visible("Older swaps")
+  })
+}
+
+test "a prototype's log has the swaps that only took parts from it" with scenarios, test_tabs {
+  play(() => {
+    lead = build_robots()
+    swap(lead, [fit(ada, tendon, "C-2")])
+    swap(lead, [take_out(ada, tendon)])
+    expect lead.open_tab("/swaps?robot=2").texts(css(".swap h3 a")) == ["Swap 2", "Swap 1"]
   })
 }

@@ -10,7 +10,9 @@ import ./standing { Standing }
 
 pub type Person = lead | ann | bo
 
-fn Person.shown(self) -> Text { if self is :lead { "Lab lead" } else { @name } }
+fn Person.shown(self) -> Text {
+  if self is :lead { "Lab lead" } else { @name }
+}
 
 pub type Spot = (RobotId, PositionId)
 
@@ -43,11 +45,7 @@ pub fn Card.status(self) -> RunStatus {
 pub type Thing = robot(RobotId) | test(TestId) | position(PositionId) | part(Text)
 
 // What a swap does. Each move is a spot, with the part that comes out and the one that goes in.
-pub data Cost {
-  moves: List<(Spot, Text?, Text?)>,
-  outdated: List<RunId>,
-  interrupted: List<RunId>,
-}
+pub data Cost { moves: List<(Spot, Text?, Text?)>, outdated: List<RunId>, interrupted: List<RunId> }
 
 pub data Whiteboard {
   fitted: Map<Spot, Text>,
@@ -108,9 +106,11 @@ pub fn Whiteboard.retire_or_restore(edit self, thing: Thing) -> Text? {
   match thing {
     :test(test) if @is_retired(thing) and @has_retired(@needs_of(test)) => return "has been retired"
     :part(serial) if @fitted.values().has(serial) => return "Take it out first"
-    :position(position) if @fitted.keys().any(spot => spot.1 == position) => return "Take it out first"
-    :position(position) if @needs.any((test, needs) => needs.has(position) and not @is_retired(:test(test))) =>
-      return "still depends on"
+    :position(position) if @fitted.keys().any(spot => spot.1 == position) =>
+      return "Take it out first"
+    :position(position)
+      if @needs.any((test, needs) => needs.has(position) and not @is_retired(:test(test))) =>
+        return "still depends on"
     else => {}
   }
 
@@ -199,7 +199,9 @@ pub fn Whiteboard.forecast(self, steps: [Step]) -> Forecast {
   }
 }
 
-pub fn Whiteboard.can_be_repeated(self, id: RunId) -> Bool { @is_in_use(@card(id).robot, @card(id).test) }
+pub fn Whiteboard.can_be_repeated(self, id: RunId) -> Bool {
+  @is_in_use(@card(id).robot, @card(id).test)
+}
 
 pub fn Whiteboard.swap(edit self, person: Person, steps: [Step], seen: Forecast) -> Text? {
   if @objection_to(steps) is some(words) { return words }
@@ -273,7 +275,13 @@ pub fn Whiteboard.withdraw(edit self, person: Person, id: RunId) -> Text? {
 pub data RunLine { id: RunId, robot: RobotId, test: TestId, opener: Text, status: RunStatus }
 
 pub fn Whiteboard.runs(self) -> List<RunLine> {
-  @cards.map(it => RunLine { id: it.id, robot: it.robot, test: it.test, opener: it.opener.shown(), status: it.status() })
+  @cards.map(it => RunLine {
+    id: it.id,
+    robot: it.robot,
+    test: it.test,
+    opener: it.opener.shown(),
+    status: it.status(),
+  })
 }
 
 // ## The overview
