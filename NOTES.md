@@ -29,13 +29,17 @@ The record:
 
 14. All prototypes have the same positions and tests.
 15. A part is in one place at a time, and only in a position for its kind.
-16. No part goes in or comes out without a swap in the log, which says who recorded it and when.
+16. No part goes in or comes out without a swap in the log, which says who recorded it and when. Each change that a swap lists has touched its position.
 17. A swap counts from when it's recorded, and can't be dated earlier.
 18. No swap or result is ever edited or deleted, or put in someone else's name.
 
 The overview:
 
 19. Nothing in its table is cut off or out of reach, with one to eight prototypes in a window from 390 to 1920 pixels wide.
+
+Runs:
+
+20. A prototype has one run of a test under way at a time, so that test's results there come in the order of their runs' numbers.
 
 ## Other rules that a user would notice
 
@@ -47,7 +51,7 @@ The overview:
 - A preview's heading counts only the passes of tests in use on prototypes in use. Retired ones follow under a heading of their own. If there are only those, it says “No test would have to be repeated”, and if there are none at all, “No pass would go out of date”.
 - Adding a position to a test can put its passes out of date, and dropping one never revives them. A new procedure leaves passes standing. To have them all repeated, the lead retires the test and adds another.
 - A test can't be opened while a position that it depends on is empty. If the lead adds an empty position to a test, its passes stand until that position is touched.
-- A prototype has one run of a test under way at a time. A run that a swap has interrupted doesn't hold up the next, and stays on the overview until it's abandoned.
+- A run that a swap has interrupted doesn't hold up the next, and stays on the overview until it's abandoned.
 - The latest result counts, so a fail ends an earlier pass. A fail stays a fail after a swap, until the test is run again.
 - A mistaken result is withdrawn, with a reason, and stays in the record. That doesn't bring back the result before it, which stays superseded.
 - A swap's entry in the log lists the passes that it cost when it was recorded. One that was already out of date isn't listed again, and nor is one that's lost to a later edit of its test.

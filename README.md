@@ -18,30 +18,50 @@ Open http://127.0.0.1:8081, and sign in with those details as the first lead. Th
 
 For every mutation, including any that's added later:
 
-- No result is saved if a position that its test depends on was touched after the run was opened. “After” goes by swap numbers, and that each touch has a new swap's number is checked on every change.
-- A pass that a swap has put out of date never stands again, whatever is refitted and however the test is edited.
+- A part goes in or comes out only with a new swap that lists that change, and each change that a swap lists is made.
+- Touching a position ends each earlier pass that depends on it, and interrupts each such run. No result is saved for an interrupted run. A swap from before a run was opened never counts against it.
+- A run depends on every position that its test has listed since it was opened.
+- A pass that has stopped standing never stands again, whatever is refitted, edited or withdrawn.
+- A prototype has one run of a test under way at a time, and each new result becomes the latest. So run numbers give the order in which a test's results were entered there.
 - An observer can't change parts, swaps or runs, and only a lead changes prototypes, positions and tests.
 - Only a run's opener enters its result, and only they or a lead abandon it or withdraw the result.
-- A swap or a result is signed with its caller's account, and is never edited or deleted.
+- A swap or a result is signed with its caller's account and the server's time, and is never edited or deleted.
 
-For the functions that decide:
+For today's queries and mutations:
 
-- A run is judged to be a standing pass exactly when it passed, hasn't been withdrawn, and has had none of its positions touched. Those positions then hold the parts that they held when it was opened. Finding a test's latest result, which is the one to judge, is only tested.
-- The check on a result accepts every run that's still open and has had none of its positions touched. That the result is then saved as it was typed is only tested.
-- Recording a swap disturbs exactly the runs that the preview's rule picks out. Gathering the passes and runs to put to that rule is only tested.
-- The log marks a lost pass as run again exactly when its test has a later result on that prototype that hasn't been withdrawn. “Later” goes by run numbers. The words that the page puts beside it are only tested.
+- The overview, a prototype, a test, a run and the lists of runs are sent “Pass stands” exactly when the run is its test's latest result on that prototype, passed, hasn't been withdrawn, and has had none of its positions touched since it was opened. Those positions then hold the parts that it was run on. “Out of date” is sent exactly when such a pass has had a position touched.
+- A prototype that's shown has a cell for every test in use. Which prototypes are shown is only tested.
+- A swap is recorded only with a preview that lists exactly the passes that it ends and the runs that it interrupts, retired or not. Its entry in the log lists the same.
+- A swap changes each position that its plan names, as the plan says. Otherwise it only empties a position whose part it takes. Tidying a typed serial number is only tested.
+- A result is accepted exactly when its opener, still an engineer or a lead, sends it for a run that's open and hasn't been interrupted. It's saved as it was sent.
+- A test that's added or edited lists at least one position, and just those that the lead's form says were saved.
+- The log marks a lost pass as run again exactly when its test has a later result on that prototype that hasn't been withdrawn.
+
+Where the proofs stop:
+
+- They end at the server's reply, and go by ids. The names beside those, and all that the page draws, are only tested.
+- Apart from the one about accepting a result, they'd hold if every call were refused. That a fair swap, run or edit is accepted is only tested.
+- Several rest on src/invariants.stet, which says that the log agrees with each position's history, and that swaps, runs and revisions are numbered in order. Every change is proved to keep that true. It's checked on the rows that another release saved, and the server won't start if it's false of them.
+- They take Stet's store at its word.
 
 ## What's checked or tested
 
-The server checks these on every change, and saves nothing if one fails: a part is in one place at a time, a position holds its own kind, no part moves without a new swap in the log, and only a lead sets someone else's name.
+The server checks these on every change, and saves nothing if one fails: a part is in one place at a time, a position holds its own kind, and only a lead sets someone else's name.
 
-The rest is only tested. That includes turning a plan into changes, refusing a swap whose preview is out of date, leaving what's retired out of the tests to repeat, signing in, hiding email addresses and all that the page shows. One test plays generated days of work against a plain model of the lab. Others cover races, lost replies, crashes and a clock that's set back. src/widths.tests measures the overview in Chromium, with one to eight prototypes and twelve widths of window.
+The rest is only tested. That includes signing in and invitations, who may change an account, hiding email addresses, what retiring something forbids, and leaving what's retired out of the tests to repeat.
+
+- src/board.tests plays generated days of work by three people against the plain model in src/whiteboard.tests. They swap and trade parts, send stale previews, run tests, abandon runs, withdraw results, edit tests and retire things.
+- src/races.tests has three people act at once, and expects what the model gives for some order of their deeds. It and three smaller races each try 200 or more orders and timings in a thorough run, which is a sample and not all of them.
+- src/access.tests tries every route as a visitor, as someone who has left and as each role, and looks for any reply that depends on someone's email address.
+- src/state.tests breaks each of the store's rules on purpose.
+- src/widths.tests measures the overview in Chromium, with one to eight prototypes and twelve widths of window.
+- Others cover lost replies, crashes and a clock that's set back.
 
 The app only knows what it's told. It can't see a swap that nobody records, or a reading that was taken before its run was opened.
 
 ## Reading the code
 
-In src/, start with records.stet for the data, standing.stet for when a pass stands, and state.stet and rules.stet for what every change must keep. access.stet says who may do what. No table is private, since everyone with an account may read them all. plans.stet and impact.stet work out a swap and its cost. The screens are in site/src/.
+In src/, start with records.stet for the data, standing.stet for when a pass stands, and state.stet and rules.stet for what every change must keep. invariants.stet says what's true of the rows as a whole. access.stet says who may do what. No table is private, since everyone with an account may read them all. plans.stet and impact.stet work out a swap and its cost. The screens are in site/src/.
 
 The page uses Stet's look, data tables, icons, dialogs, toasts, tabs, menus and combobox. It leaves these parts:
 
