@@ -114,14 +114,6 @@ pub State is saved_state.Stored {
     kept_log = tx.keeps_rule("a swap is signed by its recorder, and never changes", is_log_honest)
     proved require kept_log
 
-    are_touches_logged = rules.logs_each_touch(before, after)
-    kept_touches = tx.keeps_rule("no part moves without a new swap", are_touches_logged)
-    proved require kept_touches
-
-    are_changes_made = rules.makes_each_logged_change(before, after)
-    kept_changes = tx.keeps_rule("a swap touches each place that it lists", are_changes_made)
-    proved require kept_changes
-
     is_history_kept = rules.only_extends_histories(before, after)
     kept_history = tx.keeps_rule("a touch is never forgotten", is_history_kept)
     proved require kept_history
@@ -134,6 +126,14 @@ pub State is saved_state.Stored {
     if not tx.skips_proof {
       proved require standing.remembers(after, before)
     }
+
+    are_touches_logged = rules.logs_each_touch(before, after)
+    kept_touches = tx.keeps_rule("no part moves without a new swap", are_touches_logged)
+    proved require kept_touches
+
+    are_changes_made = rules.makes_each_logged_change(before, after)
+    kept_changes = tx.keeps_rule("a swap touches each place that it lists", are_changes_made)
+    proved require kept_changes
 
     are_runs_honest = rules.moves_runs_properly(before, after, tx)
     kept_runs = tx.keeps_rule("a run only moves forward, by the right person", are_runs_honest)

@@ -95,19 +95,22 @@ test "an observer changes nothing in the record" {
 }
 
 test "a swap is signed by its recorder, and never changes" {
-  expect not is_allowed("bo", :lead, lab => force_swap(edit lab, "ann", "M-2"))
-  expect not is_allowed("ann", :lead, lab => lab.swaps.remove(1))
-  expect not is_allowed("ann", :lead, lab => {
+  broken = "a swap is signed by its recorder, and never changes"
+  expect rule_broken_in(sample_lab(), "bo", :lead, lab => force_swap(edit lab, "ann", "M-2"))
+    == broken
+  expect rule_broken_in(sample_lab(), "ann", :lead, lab => lab.swaps.remove(1)) == broken
+  expect rule_broken_in(sample_lab(), "ann", :lead, lab => {
     _ = lab.swaps.update(1, swap => { swap.reason = "Bent" })
-  })
+  }) == broken
 }
 
 test "a touch is never forgotten" {
-  expect not is_allowed("ann", :lead, lab => lab.places.remove(elbow))
-  expect not is_allowed("ann", :lead, lab => {
+  broken = "a touch is never forgotten"
+  expect rule_broken_in(sample_lab(), "ann", :lead, lab => lab.places.remove(elbow)) == broken
+  expect rule_broken_in(sample_lab(), "ann", :lead, lab => {
     force_swap(edit lab, "ann", "M-2")
     _ = lab.places.update(elbow, history => { _ = history.fittings.remove(0) })
-  })
+  }) == broken
 }
 
 test "no part moves without a new swap" {
