@@ -58,3 +58,14 @@ test "nobody can take a colleague's name" with scenarios {
     expect signed_in("lead").send(inviting) fails e and e.message == refusal
   })
 }
+
+test "nobody can sign with a name that only looks like a colleague's, or like nothing"
+    with scenarios {
+  play(() => {
+    ((ann, _), (bo, _)) = (invited("ann"), invited("bo"))
+    _ = ann.send(Server.account.rename(Edit.of("ann", "Ann Lee")))
+    name: UserName =
+      each("Ann  Lee", "Ann\u{a0}Lee", "Ann Lee\u{200b}", "\u{202e}eeL nnA", "\u{3164}")
+    expect bo.send(Server.account.rename(Edit.of("bo", name))) fails e and e.field == "name"
+  })
+}
