@@ -2,7 +2,7 @@
 import calls { Edit }
 import server/backend { Password, Session, User }
 import ./access
-import ./lookup
+import ./naming
 import ./records { Signature }
 import ./roles { Role }
 import ./state { database, State }
@@ -14,7 +14,7 @@ pub fn name_of(db: State, user_id: Str) -> UserName { db.names.get(user_id) else
 // The record shows names, so someone who took a colleague's could seem to sign as them.
 pub fn set_name(edit db: State, user_id: Str, name: UserName) {
   others = db.names.all().keys().filter(id => id != user_id)
-  lookup.check_name_is_free(name, others.map(id => Text(name_of(db, id))))
+  naming.check(name, others.map(id => Text(name_of(db, id))))
   db.names.put(user_id, name)
 }
 

@@ -2,6 +2,7 @@
 import calls { Edit }
 import server/backend { Staff, User }
 import ./lookup
+import ./naming
 import ./records { BenchTest, Name, PositionId, Prose, Revision, TestId }
 import ./state { State }
 
@@ -102,7 +103,7 @@ export mutation update(
 
 fn check_details(db: State, id: TestId, details: TestDetails) {
   others = listed(db).filter(it => it.id != id)
-  lookup.check_name_is_free(details.name, others.map(it => Text(it.details.name)))
+  naming.check(details.name, others.map(it => Text(it.details.name)))
 
   // No swap could ever put such a test's pass out of date.
   if details.positions.is_empty() {

@@ -1,6 +1,5 @@
 // Finds the rows that a call names, or tells the caller that there's none.
 import calls
-import unicode
 import ./records {
   BenchTest, Part, Position, PositionId, Robot, RobotId, Run, RunId, Swap, SwapId, TestId,
 }
@@ -28,11 +27,4 @@ pub fn swap(db: State, id: SwapId) -> Swap {
 
 pub fn run(db: State, id: RunId) -> Run {
   db.runs.get(id) else fail calls.not_found("There's no such run.")
-}
-
-// People go by names, so two that differ only in case or spacing would be mixed up.
-pub fn check_name_is_free(name: Str, others: [Text]) {
-  if others.any(other => unicode.name_key(other) == unicode.name_key(name)) {
-    fail calls.invalid("That name is already in use.", field: "name")
-  }
 }

@@ -2,6 +2,7 @@
 import calls { Edit }
 import server/backend { Staff, User }
 import ./lookup
+import ./naming
 import ./records { Kind, Name, Place, Position, PositionId }
 import ./robots
 import ./state { State }
@@ -46,7 +47,7 @@ export mutation update(
 }
 
 fn check_name(db: State, id: PositionId, name: Str) {
-  lookup.check_name_is_free(
+  naming.check(
     name,
     listed(db).filter(it => it.id != id).map(it => Text(it.position.name)),
   )

@@ -2,6 +2,7 @@
 import calls { Edit }
 import server/backend { Staff, User }
 import ./lookup
+import ./naming
 import ./records { Name, Remark, Robot, RobotId }
 import ./state { State }
 
@@ -47,7 +48,7 @@ export mutation update(
 }
 
 fn check_name(db: State, id: RobotId, name: Str) {
-  lookup.check_name_is_free(
+  naming.check(
     name,
     listed(db).filter(it => it.id != id).map(it => Text(it.robot.name)),
   )

@@ -1,0 +1,128 @@
+// People tell prototypes, positions, tests and each other apart by their names on a screen.
+import calls { Edit }
+import server/scenarios { TestClient }
+import ./bench_tests { TestDetails }
+import ./main { play }
+import ./positions { PositionDetails }
+import ./robots { RobotDetails }
+import ./sample_lab { ada, brake, elbow, list_tests }
+import ./people
+import ./account
+
+type Named = person | prototype | position | bench_test
+
+fn add(lead: TestClient, named: Named, name: Text) {
+  match named {
+    :person => {
+      mailbox = lead.send(Server.people.list()).size
+      lead.send(Server.people.invite(name, "{mailbox}@example.com", :engineer))
+    }
+    :prototype => lead.send(Server.robots.add(RobotDetails { name }))
+    :position => lead.send(Server.positions.add(PositionDetails { name, kind: :motor }))
+    :bench_test => lead.send(Server.bench_tests.add(TestDetails { name, positions: [elbow] }))
+  }
+}
+
+// Renames the lead, or the sample lab's first prototype, position or test.
+fn rename(lead: TestClient, named: Named, name: Text) {
+  match named {
+    :person => _ = lead.send(Server.account.rename(Edit.of("Lab lead", name)))
+    :prototype => {
+      saved = RobotDetails { name: "Ada" }
+      _ = lead.send(Server.robots.update(ada, Edit.of(saved, RobotDetails { ..saved, name })))
+    }
+    :position => {
+      saved = PositionDetails { name: "Elbow", kind: :motor }
+      change = Edit.of(saved, PositionDetails { ..saved, name })
+      _ = lead.send(Server.positions.update(elbow, change))
+    }
+    :bench_test => {
+      saved = lead.send(Server.bench_tests.one(brake)).details
+      _ = lead.send(Server.bench_tests.update(brake, Edit.of(saved, TestDetails { ..saved, name })))
+    }
+  }
+}
+
+fn expect_refused(lead: TestClient, named: Named, name: Text) {
+  expect add(lead, named, name) fails e and e.kind is :invalid
+  expect rename(lead, named, name) fails e and e.kind is :invalid
+}
+
+// What a page draws as one space, or as nothing at either end of a name.
+table Gap   | written: Str {
+  space     | " "
+  doubled   | "  "
+  tab       | "\t"
+  new_line  | "\n"
+  no_break  | "\u{a0}"
+  en_space  | "\u{2002}"
+  separator | "\u{2028}"
+}
+
+table Unseen       | written: Str {
+  nothing          | ""
+  control          | "\u{7f}"
+  soft_hyphen      | "\u{ad}"
+  grapheme_joiner  | "\u{34f}"
+  zero_width_space | "\u{200b}"
+  joiner           | "\u{200d}"
+  direction_mark   | "\u{200e}"
+  word_joiner      | "\u{2060}"
+  filler           | "\u{3164}"
+  variation        | "\u{fe0f}"
+  byte_order_mark  | "\u{feff}"
+  language_tag     | "\u{e0041}"
+}
+
+data Disguise {
+  unseen: [Unseen; 3],
+  between: Gap,
+  after: Gap?,
+  is_upper_case: Bool,
+  is_accent_apart: Bool,
+}
+
+// Spells "Zoé Lee" another way.
+fn Disguise.spelling(self) -> Text {
+  (first, second, third) = (@unseen[0].written, @unseen[1].written, @unseen[2].written)
+  accented = if @is_accent_apart { "e{first}\u{301}" } else { "{first}é" }
+  last_name = if @is_upper_case { "LEE" } else { "Lee" }
+  "Zo{accented}{@between.written}{second}{last_name}{@after?.written else ""}{third}"
+}
+
+test "nothing is given a name that reads as another's" (disguise: Disguise) with scenarios {
+  play(() => {
+    lead = list_tests()
+    for named in Named.all {
+      add(lead, named, "Zoé Lee")
+      expect_refused(lead, named, disguise.spelling())
+    }
+  })
+}
+
+test "nothing is given a name that can't be seen, or that's drawn in another order" with scenarios {
+  play(() => {
+    lead = list_tests()
+    unseen: List<Text> = ["\u{ad}", "\u{200e} \u{3164}", "\u{7f}"]
+    reordered: List<Text> = [
+      "\u{202e}eeL éoZ",
+      "\u{202b}Lee \u{200f}Zoé",
+      "\u{2067}Lee \u{200f}Zoé",
+    ]
+    for named in Named.all {
+      for name in unseen + reordered { expect_refused(lead, named, name) }
+    }
+  })
+}
+
+test "names that read differently are all accepted, in any script" with scenarios {
+  play(() => {
+    (lead, named) =
+      (list_tests(), each(Named.person, Named.prototype, Named.position, Named.bench_test))
+
+    // The Persian name needs its zero-width non-joiner.
+    for name in ["Li Na", "Lina", "Zoe", "Zoé", "Mk 2", "Mk-2", "李娜", "علی\u{200c}رضا", "נועה"] {
+      expect add(lead, named, name) succeeds
+    }
+  })
+}
