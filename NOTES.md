@@ -61,5 +61,5 @@ Runs:
 - A position can't change its kind while it holds a part. It can't be retired while it holds one, or while a test that's in use depends on it.
 - A part can't be retired while it's fitted, or fitted while it's retired.
 - Where the prototypes don't all fit in the overview's table, it scrolls sideways and says so, and the tests' names stay in view. It's then no taller than the window. On a phone, each test is a card.
-- No two prototypes share a name, whatever its case. The same goes for positions, tests and people.
+- No two prototypes share a name, whatever its case, the spaces around its words or any hidden characters. The same goes for positions, tests and people. A name is refused if none of it can be seen, or if it has a control that reorders text.
 - Renaming anything, or anyone, changes how the whole record shows it.

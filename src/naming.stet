@@ -2,8 +2,31 @@
 import calls
 import unicode
 
+// Names have the same key if they differ only in case, in how their words are spaced, or in
+// characters that aren't drawn.
+fn key(name: Str) -> Text {
+  var drawn = ""
+  for c in name.chars {
+    if not is_hidden(c) { drawn.push_char(c) }
+  }
+
+  unicode.name_key(unicode.words(drawn).join(" "))
+}
+
+fn is_hidden(c: Char) -> Bool {
+  unicode.is_default_ignorable(c) or (unicode.category(c) is :control and not c.is_space())
+}
+
+// These set the direction of what follows, so they can have one name drawn as another.
+fn reorders(c: Char) -> Bool { c is '\u{202a}'..='\u{202e}' | '\u{2066}'..='\u{2069}' }
+
 pub fn check(name: Str, others: [Text]) {
-  if others.any(other => unicode.name_key(other) == unicode.name_key(name)) {
+  wanted = key(name)
+  if wanted.is_empty() or name.chars.any(reorders) {
+    fail calls.invalid("That name has hidden characters. Type it out again.", field: "name")
+  }
+
+  if others.any(other => key(other) == wanted) {
     fail calls.invalid("That name is already in use.", field: "name")
   }
 }

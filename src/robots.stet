@@ -48,8 +48,5 @@ export mutation update(
 }
 
 fn check_name(db: State, id: RobotId, name: Str) {
-  naming.check(
-    name,
-    listed(db).filter(it => it.id != id).map(it => Text(it.robot.name)),
-  )
+  naming.check(name, listed(db).filter(it => it.id != id).map(it => Text(it.robot.name)))
 }
