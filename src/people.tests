@@ -1,5 +1,5 @@
 import test_tabs { open_tab }
-import server/scenarios { TestClient, anonymous, checkpoint }
+import server/scenarios { TestClient, anonymous, checkpoint, start }
 import ./account { mailed_code, signed_in }
 import ./main { play }
 import ./people
@@ -58,5 +58,13 @@ test "a lead can disable another, even the first, but not themselves" with scena
     ann.send(Server.people.set_disabled(id_of(ann, "lead"), true))
     expect first.send(Server.people.list()) fails e and e.kind is :signed_out
     expect ann.send(Server.people.set_disabled(ann_id, true)) fails e and e.kind is :forbidden
+  })
+}
+
+test "each lead who is added at a start gets a name of their own" with scenarios {
+  play(() => {
+    for mailbox in ["second", "third"] { start(["ADMIN_EMAIL={mailbox}@example.com"]) }
+    everyone = signed_in("third").send(Server.people.list())
+    expect everyone.map(it => Text(it.name)).sorted() == ["Lab lead", "Lab lead 2", "Lab lead 3"]
   })
 }
