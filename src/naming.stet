@@ -20,13 +20,17 @@ fn is_hidden(c: Char) -> Bool {
 // These set the direction of what follows, so they can have one name drawn as another.
 fn reorders(c: Char) -> Bool { c is '\u{202a}'..='\u{202e}' | '\u{2066}'..='\u{2069}' }
 
-pub fn check(name: Str, others: [Text]) {
+pub fn count_matches(name: Str, names: [Text]) -> Int {
   wanted = key(name)
-  if wanted.is_empty() or name.chars.any(reorders) {
+  names.count(other => key(other) == wanted)
+}
+
+pub fn check(name: Str, others: [Text]) {
+  if key(name).is_empty() or name.chars.any(reorders) {
     fail calls.invalid("That name has hidden characters. Type it out again.", field: "name")
   }
 
-  if others.any(other => key(other) == wanted) {
+  if count_matches(name, others) > 0 {
     fail calls.invalid("That name is already in use.", field: "name")
   }
 }

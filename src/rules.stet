@@ -2,6 +2,7 @@
 // a change with the State after it.
 import server/saved_state { Tx }
 import ./access
+import ./naming
 import ./records { Change, Fitting, Place, PositionId, Run, RunId, Signature, SwapId }
 import ./standing
 import ./state { State }
@@ -21,6 +22,22 @@ pub fn leaves_record_alone(before: State, after: State) -> Bool {
     and after.places.all_changes(before.places, (_, _, _) => false)
     and after.swaps.all_changes(before.swaps, (_, _, _) => false)
     and after.runs.all_changes(before.runs, (_, _, _) => false)
+}
+
+// This looks only at the names that a change gives, since an earlier release let some clash.
+pub fn gives_no_name_twice(before: State, after: State) -> Bool {
+  after.names.all_new_values(before.names, it => Text(it), name => {
+    naming.count_matches(name, after.names.all().map(row => Text(row.value()))) == 1
+  })
+    and after.robots.all_new_values(before.robots, it => Text(it.name), name => {
+      naming.count_matches(name, after.robots.all().map(row => Text(row.value().name))) == 1
+    })
+    and after.positions.all_new_values(before.positions, it => Text(it.name), name => {
+      naming.count_matches(name, after.positions.all().map(row => Text(row.value().name))) == 1
+    })
+    and after.tests.all_new_values(before.tests, it => Text(it.name), name => {
+      naming.count_matches(name, after.tests.all().map(row => Text(row.value().name))) == 1
+    })
 }
 
 // ## Swaps

@@ -101,6 +101,7 @@ pub State is saved_state.Stored {
 
     only_own_name = names.all_changes(before.names, (member_id, _, _) => member_id == tx.user_id)
     tx.guard_rule("only a lead can set someone else's name", only_own_name or is_lead)
+    tx.guard_rule("no name is given twice", rules.gives_no_name_twice(before, after))
 
     may_set_up = is_lead or rules.leaves_setup_alone(before, after)
     kept_setup = tx.keeps_rule("only a lead sets up the lab", may_set_up)

@@ -76,6 +76,32 @@ test "only a lead can set someone else's name" {
   expect is_allowed("bo", :lead, lab => lab.names.put("ann", "Ann"))
 }
 
+test "no name is given twice" {
+  var lab = sample_lab()
+  lab.names.put("ann", "Ann Lee")
+  (robot, position) =
+    (Robot { name: "ADA", description: "" }, Position { name: "Elbow ", kind: :cable })
+  broken = [
+    rule_broken_in(lab, "bo", :lead, it => it.names.put("bo", "Ann  Lee")),
+    rule_broken_in(lab, "bo", :lead, it => it.robots.put(2, robot)),
+    rule_broken_in(lab, "bo", :lead, it => it.positions.put(2, position)),
+    rule_broken_in(lab, "bo", :lead, it => rename_test(edit it, 2, "brake")),
+  ]
+  expect broken.all(rule => rule == "no name is given twice")
+  expect is_allowed_in(lab, "bo", :lead, it => rename_test(edit it, 1, "brake"))
+}
+
+fn rename_test(edit lab: State, id: TestId, name: Text) {
+  _ = lab.tests.update(id, bench_test => { bench_test.name = name })
+}
+
+test "names that an earlier release let clash don't hold up other changes" {
+  var lab = sample_lab()
+  for user_id in ["ann", "bo"] { lab.names.put(user_id, "Lab lead") }
+  expect is_allowed_in(lab, "cy", :lead, it => it.names.put("cy", "Cy"))
+  expect is_allowed_in(lab, "bo", :lead, it => it.names.put("bo", "Bo"))
+}
+
 test "only a lead sets up the lab" {
   role = each(Role.observer, Role.engineer, Role.lead)
   (robot, position) =
