@@ -62,4 +62,5 @@ Runs:
 - A part can't be retired while it's fitted, or fitted while it's retired.
 - Where the prototypes don't all fit in the overview's table, it scrolls sideways and says so, and the tests' names stay in view. It's then no taller than the window. On a phone, each test is a card.
 - No two prototypes share a name, whatever its case, the spaces around its words or any hidden characters. The same goes for positions, tests and people. A name is refused if none of it can be seen, or if it has a control that reorders text.
+- A lead whom ADMIN_EMAIL adds is called “Lab lead”, or “Lab lead 2” and so on if that's taken, until they give their name.
 - Renaming anything, or anyone, changes how the whole record shows it.

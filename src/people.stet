@@ -10,6 +10,7 @@ import server/password_reset
 import ./account
 import ./account { UserName }
 import ./account_mail
+import ./naming
 import ./roles
 import ./roles { Role }
 import ./state { database, State }
@@ -22,8 +23,21 @@ pub fn add_first_lead() {
     "ADMIN_PASSWORD",
     database,
     Role.lead.rank(),
-    (draft, lead) => { draft.state.names.insert(lead.id, "Lab lead") },
+    (draft, lead) => {
+      draft.state.names.insert(lead.id, unused_lead_name(draft.state))
+    },
   )
+}
+
+fn unused_lead_name(db: State) -> UserName {
+  taken = db.names.all().map(row => Text(row.value()))
+  var name = "Lab lead", number = 1
+  while naming.count_matches(name, taken) > 0 {
+    number += 1
+    name = "Lab lead {number}"
+  }
+
+  name
 }
 
 pub data Person {
