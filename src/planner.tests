@@ -1,5 +1,5 @@
 import calls { Edit }
-import test_tabs { css }
+import test_tabs { BrowserTab, css }
 import server/scenarios { TestClient, becomes_true, wait }
 import ./main { play }
 import ./people { invited }
@@ -148,5 +148,32 @@ test "a swap that costs no pass still warns of the run that it would interrupt"
     tab.click("Take out Tendon")
     expect tab.is_visible("No pass would go out of date")
     expect tab.texts(css(".interrupted li > *")) == ["Grip on Ada", "ann"]
+  })
+}
+
+// Goes straight to the plan before or after this one, as picking it from the browser's history
+// does. A tab only steps, but it skips the screen in between if that's stale and can't be loaded.
+fn jump(tab: BrowserTab, step: fn()) {
+  wait(2h)
+  tab.set_network(:offline, optional: true)
+  step()
+  step()
+  tab.set_network(:ok)
+  wait(1m)
+}
+
+fn start_another_plan(tab: BrowserTab) {
+  tab.click("Swaps")
+  tab.click("Plan a swap")
+}
+
+test "going back to an earlier plan shows that plan" with scenarios, test_tabs {
+  play(() => {
+    tab = build_robots().open_tab("/plan")
+    tab.click("Take out Elbow")
+    start_another_plan(tab)
+    tab.click("Take out Tendon")
+    jump(tab, () => tab.back())
+    expect tab.texts(css(".move")) == ["M-1 → empty"]
   })
 }
