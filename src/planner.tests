@@ -177,3 +177,43 @@ test "going back to an earlier plan shows that plan" with scenarios, test_tabs {
     expect tab.texts(css(".move")) == ["M-1 → empty"]
   })
 }
+
+type PlanMove = toggle_elbow | toggle_tendon | start_over | reload | jump_to_the_other
+
+// The tab has two plans in its history. The model holds the positions that each would empty.
+test "the planner and its address always hold the plan that was made there" (moves: [PlanMove; 8])
+    with scenarios, test_tabs {
+  play(() => {
+    lead = build_robots()
+    (tab, colleague) = (lead.open_tab("/plan"), lead.open_tab("/plan"))
+    tab.click("Take out Wrist")
+    start_another_plan(tab)
+    var plans: List<List<Text>> = [["Wrist"], []], shown = 1
+    for move in moves {
+      match move {
+        :toggle_elbow => toggle(tab, edit plans[shown], "Elbow")
+        :toggle_tendon => toggle(tab, edit plans[shown], "Tendon")
+        :start_over => {
+          if not plans[shown].is_empty() { tab.click("Start over") }
+          plans[shown].clear()
+        }
+        :reload => tab.reload()
+        :jump_to_the_other => {
+          jump(tab, () => if shown == 1 { tab.back() } else { tab.forward() })
+          shown = 1 - shown
+        }
+      }
+
+      colleague.visit(tab.address())
+      for viewer in [tab, colleague] {
+        expect viewer.texts(css(".changes li > :first-child"))
+          == plans[shown].map(it => "{it} on Ada")
+      }
+    }
+  })
+}
+
+fn toggle(tab: BrowserTab, edit emptied: List<Text>, position: Text) {
+  tab.click("Take out {position}")
+  if emptied.has(position) { emptied.retain(it => it != position) } else { emptied.push(position) }
+}
