@@ -152,9 +152,10 @@ test "a swap that costs no pass still warns of the run that it would interrupt"
 }
 
 // Goes straight to the plan before or after this one, as picking it from the browser's history
-// does. A tab only steps, but it skips the screen in between if that's stale and can't be loaded.
+// does. A tab only steps, but it skips the screen in between if that's over five minutes old and
+// can't be loaded.
 fn jump(tab: BrowserTab, step: fn()) {
-  wait(2h)
+  wait(6m)
   tab.set_network(:offline, optional: true)
   step()
   step()
@@ -181,15 +182,17 @@ test "going back to an earlier plan shows that plan" with scenarios, test_tabs {
 type PlanMove = toggle_elbow | toggle_tendon | start_over | reload | jump_to_the_other
 
 // The tab has two plans in its history. The model holds the positions that each would empty.
-test "the planner and its address always hold the plan that was made there" (moves: [PlanMove; 8])
+test "the planner and its address always hold the plan that was made there"
     with scenarios, test_tabs {
+  set_time_limit(2m)
+  every_pair = PlanMove.all.flat_map(first => PlanMove.all.flat_map(second => [first, second]))
   play(() => {
     lead = build_robots()
     (tab, colleague) = (lead.open_tab("/plan"), lead.open_tab("/plan"))
     tab.click("Take out Wrist")
     start_another_plan(tab)
     var plans: List<List<Text>> = [["Wrist"], []], shown = 1
-    for move in moves {
+    for move in every_pair {
       match move {
         :toggle_elbow => toggle(tab, edit plans[shown], "Elbow")
         :toggle_tendon => toggle(tab, edit plans[shown], "Tendon")

@@ -1,15 +1,10 @@
-// A swap that someone is planning, and hasn't recorded.
+// A swap that someone is planning, and hasn't recorded. It's kept only in the address, where each
+// step is written as "ROBOT:POSITION:SERIAL", or with no serial to take a part out.
 import ../../src/plans { Step }
 import ../../src/records { PositionId, RobotId }
 import ../../src/swaps { ShownChange }
 
-pub data Plan { steps: List<Step> = [] }
-
-// Writes each step for the address, as "ROBOT:POSITION:SERIAL", or with no serial to take a part
-// out.
-pub fn Plan.write(self) -> List<Text> {
-  @steps.map(step => "{step.robot}:{step.position}:{step.serial else ""}")
-}
+pub data Plan { steps: List<Step> }
 
 // Anyone can edit an address, so this leaves out what it can't read.
 pub fn Plan.read(written: [Text]) -> Plan { Plan { steps: written.filter_map(read_step) } }
@@ -28,14 +23,16 @@ pub fn Plan.step_at(self, robot: RobotId, position: PositionId) -> Step? {
   @steps.first_where(step => step.robot == robot and step.position == position)
 }
 
-pub fn Plan.leave_alone(edit self, robot: RobotId, position: PositionId) {
-  @steps.retain(step => step.robot != robot or step.position != position)
+pub fn leave_alone(edit written: List<Text>, robot: RobotId, position: PositionId) {
+  written.retain(text => {
+    read_step(text) is some(step) and (step.robot != robot or step.position != position)
+  })
 }
 
 // A `serial` of none takes the part out.
-pub fn Plan.set(edit self, robot: RobotId, position: PositionId, serial: Text?) {
-  @leave_alone(robot, position)
-  @steps.push(Step { robot, position, serial })
+pub fn set(edit written: List<Text>, robot: RobotId, position: PositionId, serial: Text?) {
+  leave_alone(edit written, robot, position)
+  written.push("{robot}:{position}:{serial else ""}")
 }
 
 // A displaced part, and the place that its replacement was taken from.

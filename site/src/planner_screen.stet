@@ -18,13 +18,7 @@ view PlannerScreen(edit robot: RobotId? = none, edit steps: List<Text> = []) at 
   live all_parts = await Server.parts.list()
   live ordered = @all_builds.sorted_by(build => build.robot.is_retired)
   live chosen = @ordered.first_where(build => build.id == @robot) else @ordered.first()
-  var planned = Plan.read(@steps)
-
-  task keep_in_address {
-    restart on @planned
-
-    @steps = @planned.write()
-  }
+  live planned = Plan.read(@steps)
 
   <title>"Plan a swap"</title>
   <header>
@@ -33,7 +27,7 @@ view PlannerScreen(edit robot: RobotId? = none, edit steps: List<Text> = []) at 
       <p>"Say what would go in or come out, and see which tests you'd have to repeat."</p>
     </hgroup>
     if not @planned.steps.is_empty() {
-      <button class="ghost" on.click={@planned = Plan {}}>"Start over"</button>
+      <button class="ghost" on.click={@steps = []}>"Start over"</button>
     }
   </header>
   if @chosen is some(build) and not build.slots.is_empty() {
@@ -48,12 +42,12 @@ view PlannerScreen(edit robot: RobotId? = none, edit steps: List<Text> = []) at 
         <tabs.Panel id="robots">
           <ul class="list plan-rows">
             for slot in build.slots key "{build.id} {slot.position}" {
-              <SlotRow robot={build.id} slot={slot} all_parts={@all_parts} planned={edit @planned}/>
+              <SlotRow robot={build.id} slot={slot} all_parts={@all_parts} steps={edit @steps}/>
             }
           </ul>
         </tabs.Panel>
       </div>
-      <PreviewPanel planned={edit @planned} may_record={@me.may_record}/>
+      <PreviewPanel steps={edit @steps} may_record={@me.may_record}/>
     </div>
   } else {
     <p class="empty">"The lead hasn't listed the prototypes and their positions yet."</p>
@@ -80,24 +74,24 @@ view RobotTabs(all_builds: [Build], selected: RobotId, planned: Plan, on.select:
   </tabs.Tabs>
 }
 
-view SlotRow(robot: RobotId, slot: Slot, all_parts: [ListedPart], edit planned: Plan) {
-  live step = @planned.step_at(robot, slot.position)
+view SlotRow(robot: RobotId, slot: Slot, all_parts: [ListedPart], edit steps: List<Text>) {
+  live step = Plan.read(@steps).step_at(robot, slot.position)
   live typed = @step?.serial else ""
   live is_taken_out = @step is some(it) and it.serial is none
 
   fn fit(serial: Text) {
     if serial.is_blank() {
-      @planned.leave_alone(robot, slot.position)
+      plan.leave_alone(edit @steps, robot, slot.position)
     } else {
-      @planned.set(robot, slot.position, serial)
+      plan.set(edit @steps, robot, slot.position, serial)
     }
   }
 
   fn toggle_taking_out() {
     if @is_taken_out {
-      @planned.leave_alone(robot, slot.position)
+      plan.leave_alone(edit @steps, robot, slot.position)
     } else {
-      @planned.set(robot, slot.position, none)
+      plan.set(edit @steps, robot, slot.position, none)
     }
   }
 

@@ -9,20 +9,21 @@ import ./forms { Field }
 import ./plan { Plan }
 import ./swap_entry { ChangeList, RunList }
 
-pub view PreviewPanel(edit planned: Plan, may_record: Bool) {
+pub view PreviewPanel(edit steps: List<Text>, may_record: Bool) {
   <aside class="card stack preview" aria-label="Preview">
-    if @planned.steps.is_empty() {
+    if Plan.read(@steps).steps.is_empty() {
       <h2>"Nothing is planned yet"</h2>
       <p class="muted">
         "Enter the serial number of a spare, a new part or one from another prototype. Nothing changes until the swap is recorded."
       </p>
     } else {
-      <LivePreview planned={edit @planned} may_record={may_record}/>
+      <LivePreview steps={edit @steps} may_record={may_record}/>
     }
   </aside>
 }
 
-view LivePreview(edit planned: Plan, may_record: Bool) {
+view LivePreview(edit steps: List<Text>, may_record: Bool) {
+  live planned = Plan.read(@steps)
   live latest = Server.swaps.preview(@planned.steps)
   live shown = calls.keep_previous(@latest)
   var reason = ""
@@ -38,7 +39,7 @@ view LivePreview(edit planned: Plan, may_record: Bool) {
       for trade in @planned.trades(preview.changes) {
         <button
           disabled={@shown.is_stale}
-          on.click={@planned.set(trade.gap.robot_id, trade.gap.position_id, trade.serial)}
+          on.click={plan.set(edit @steps, trade.gap.robot_id, trade.gap.position_id, trade.serial)}
         >
           <Icon name={icons.arrow_left_right}/>"Give {trade.serial} to {trade.gap.robot} in return"
         </button>
