@@ -55,3 +55,14 @@ test "a part isn't listed twice, changed while it's fitted, or edited by an obse
     }
   })
 }
+
+test "a part whose serial number has a dot between slashes can be opened"
+    with scenarios, test_tabs {
+  play(() => {
+    lead = list_robots()
+    swap(lead, [fit(ada, elbow, "M/./7")])
+    tab = lead.open_tab("/robots/1")
+    tab.click("M/./7")
+    expect tab.is_visible("Motor · Elbow on Ada")
+  })
+}
