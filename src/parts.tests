@@ -66,3 +66,41 @@ test "a part whose serial number has a dot between slashes can be opened"
     expect tab.is_visible("Motor · Elbow on Ada")
   })
 }
+
+// Dots and slashes mean something in an address, so this has up to three characters in every order.
+fn odd_serials() -> List<Text> {
+  var found: List<Text> = ["M", "M-_"], longest: List<Text> = ["M"]
+  for _ in 0..3 {
+    longest = longest.flat_map(start => ["7", ".", "/"].map(next => "{start}{next}"))
+    found.extend(longest)
+  }
+
+  found
+}
+
+test "every link to a part leads to it, whatever its serial number" with scenarios, test_tabs {
+  set_time_limit(2m)
+  play(() => {
+    lead = list_robots()
+    tab = lead.open_tab("/")
+    for serial in odd_serials() {
+      swap(lead, [fit(ada, elbow, serial)])
+      tab.visit("/robots/1")
+      tab.click(css(".slots a.serial"))
+      tab.reload()
+      expect tab.title() == serial and tab.is_visible("Motor · Elbow on Ada")
+    }
+  })
+}
+
+test "the list and a long history link to a part, whatever its serial number"
+    with scenarios, test_tabs {
+  play(() => {
+    (lead, serial) = (list_robots(), each("M-7", "M/7", "M/../7"))
+    for _ in 0..21 { swap(lead, [fit(ada, elbow, serial)]) }
+    tab = lead.open_tab("/parts")
+    tab.click(serial)
+    tab.click("Older swaps")
+    expect tab.title() == serial and tab.texts(css(".swap h3 a")) == ["Swap 1"]
+  })
+}
