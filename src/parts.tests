@@ -67,6 +67,15 @@ test "a part whose serial number has a dot between slashes can be opened"
   })
 }
 
+test "a bookmark that has a serial number's own slash still opens its part"
+    with scenarios, test_tabs {
+  play(() => {
+    lead = list_robots()
+    swap(lead, [fit(ada, elbow, "M/7")])
+    expect lead.open_tab("/parts/M%2F7").title() == "M/7"
+  })
+}
+
 // Dots and slashes mean something in an address, so this has up to three characters in every order.
 fn odd_serials() -> List<Text> {
   var found: List<Text> = ["M", "M-_"], longest: List<Text> = ["M"]

@@ -35,9 +35,17 @@ pub view Procedure(text: Str) {
   }
 }
 
+// A part's address has "~" for each "/", since a link can't hold a piece such as "/../".
+pub fn part_href(serial: Str, before: SwapId? = none) -> Href {
+  segment = serial.replace("/", "~")
+  if before is some(id) { "/parts/{segment}?before={id}" } else { "/parts/{segment}" }
+}
+
+pub fn serial_in(segment: Str) -> Text { segment.replace("~", "/") }
+
 pub view Serial(serial: Text?) {
   if serial is some(text) {
-    <a class="serial" href="/parts/{text}">{text}</a>
+    <a class="serial" href={part_href(text)}>{text}</a>
   } else {
     <em class="muted">"empty"</em>
   }

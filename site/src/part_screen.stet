@@ -6,20 +6,20 @@ import ../../src/parts { ListedPart }
 import ../../src/records { SwapId }
 import ../../src/swap_log
 import ./forms { Field, FormButtons, FormDialog, KindField, RetiredField }
-import ./labels { whereabouts }
+import ./labels { part_href, serial_in, whereabouts }
 import ./layout { Shell }
 import ./swap_entry { SwapEntry }
 
-view PartScreen(serial: Text, before: SwapId? = none) at "/parts/{serial}" in Shell {
+view PartScreen(segment: Text, before: SwapId? = none) at "/parts/{segment}" in Shell {
   live me = await Server.account.me()
-  live part = await Server.parts.one(serial)
-  live page = await Server.swap_log.of_part(serial, before)
+  live part = await Server.parts.one(serial_in(segment))
+  live page = await Server.swap_log.of_part(serial_in(segment), before)
   var is_editing = false
 
-  <title>{serial}</title>
+  <title>{@part.serial}</title>
   <header>
     <hgroup>
-      <h1>{serial}</h1>
+      <h1>{@part.serial}</h1>
       <p>"{@part.details.kind.label} · {whereabouts(@part)}"</p>
       <p>{@part.details.description}</p>
     </hgroup>
@@ -32,7 +32,7 @@ view PartScreen(serial: Text, before: SwapId? = none) at "/parts/{serial}" in Sh
     for swap in @page.swaps { <SwapEntry swap={swap}/> }
   </div>
   if @page.next is some(next) {
-    <p><a href="/parts/{serial}?before={next}">"Older swaps"</a></p>
+    <p><a href={part_href(@part.serial, before: next)}>"Older swaps"</a></p>
   }
   if @is_editing {
     <PartDialog part={@part} on.close={@is_editing = false}/>

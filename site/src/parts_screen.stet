@@ -6,7 +6,7 @@ import ../../src/account
 import ../../src/parts { ListedPart }
 import ../../src/records { Kind }
 import ./forms { Field, FormButtons, FormDialog }
-import ./labels { whereabouts }
+import ./labels { part_href, whereabouts }
 import ./layout { Shell }
 
 data PartRow { serial: Text, kind: Text, description: Text, holder: Text, position: Text }
@@ -55,7 +55,7 @@ view PartsScreen() at "/parts" in Shell {
   >
     view cell(row, field) {
       match field {
-        "serial" => <a class="row-link serial" href="/parts/{row.serial}">{row.serial}</a>
+        "serial" => <a class="row-link serial" href={part_href(row.serial)}>{row.serial}</a>
         else => "{@table.cell_text(row, field)}"
       }
     }
