@@ -113,3 +113,10 @@ test "the list and a long history link to a part, whatever its serial number"
     expect tab.title() == serial and tab.texts(css(".swap h3 a")) == ["Swap 1"]
   })
 }
+
+test "a part's address can be typed in lower case" with scenarios, test_tabs {
+  play(() => {
+    tab = busy_lab().open_tab("/parts/m-3")
+    expect tab.title() == "M-3" and tab.texts(css(".swap h3 a")) == ["Swap 2", "Swap 1"]
+  })
+}
