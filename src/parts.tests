@@ -3,6 +3,8 @@ import server/scenarios
 import ./main { play }
 import ./people { invited }
 import ./sample_lab { ada, busy_lab, elbow, fit, list_robots, swap }
+import ./swap_log
+import ./swaps
 
 test "the list says where each part is, and a part shows its own swaps" with scenarios, test_tabs {
   play(() => {
@@ -118,5 +120,22 @@ test "a part's address can be typed in lower case" with scenarios, test_tabs {
   play(() => {
     tab = busy_lab().open_tab("/parts/m-3")
     expect tab.title() == "M-3" and tab.texts(css(".swap h3 a")) == ["Swap 2", "Swap 1"]
+  })
+}
+
+test "every call that takes a serial number reads it the same way" with scenarios {
+  play(() => {
+    (lead, typed) = (busy_lab(), each("M-1", "m-1", " M-1", "m-1\n", "\u{a0}m-1\u{a0}"))
+    expect lead.send(Server.parts.one(typed)).serial == "M-1"
+    expect lead.send(Server.swap_log.of_part(typed, none)).swaps.map(it => Int(it.id)) == [2, 1]
+    expect lead.send(Server.swaps.preview([fit(ada, elbow, typed)])).changes[0].fitted == "M-1"
+    expect lead.send(Server.parts.add(typed, :motor, "")) fails e
+      and e.message == "M-1 is already listed."
+
+    (saved, noisy) =
+      (PartDetails { kind: :motor }, PartDetails { kind: :motor, description: "Noisy" })
+    _ = lead.send(Server.parts.update(typed, Edit.of(saved, noisy)))
+    described = lead.send(Server.parts.list()).filter(it => it.details == noisy)
+    expect described.map(it => it.serial) == ["M-1"]
   })
 }
