@@ -5,6 +5,7 @@ import server/two_worlds
 import ./account { mailed_code, signed_in }
 import ./bench_tests { TestDetails }
 import ./main { play }
+import ./parts { PartDetails }
 import ./people { invited }
 import ./positions { PositionDetails }
 import ./records { Kind }
@@ -107,6 +108,7 @@ fn play_with_robots(scene: fn()) {
 fn set_up_users(name: Str) -> Customer {
   (engineer, signed_out, lead) = (invited(name).0, invited("old-{name}").0, signed_in("lead"))
   add_spare_position(lead, name)
+  add_spare_part(engineer, "SPARE-{name}")
   swap(engineer, [fit(ada, wrist, name)])
   lead.send(Server.bench_tests.add(TestDetails { name, positions: [elbow, tendon] }))
   own_test = (lead.send(Server.bench_tests.list()).last() else panic("it was just added")).id
@@ -139,5 +141,14 @@ fn add_spare_position(lead: TestClient, name: Str) {
   for kind in Kind.all {
     saved =
       lead.send(Server.positions.update(id, Edit.of(saved, PositionDetails { ..saved, kind })))
+  }
+}
+
+// Only a part that's on the shelf can change its kind.
+fn add_spare_part(engineer: TestClient, serial: Text) {
+  var saved = PartDetails { kind: :motor }
+  engineer.send(Server.parts.add(serial, saved.kind, ""))
+  for kind in Kind.all {
+    saved = engineer.send(Server.parts.update(serial, Edit.of(saved, PartDetails { kind })))
   }
 }

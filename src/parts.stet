@@ -35,7 +35,8 @@ export query list(_: User, db: State) -> List<ListedPart> {
 }
 
 export query one(_: User, db: State, serial: Text) -> ListedPart {
-  ListedPart(db, serial, lookup.part(db, serial))
+  key = serials.read(serial)
+  ListedPart(db, key, lookup.part(db, key))
 }
 
 export mutation add(edit db: State, edit tx: Tx, serial: Text, kind: Kind, description: Remark) {
@@ -55,13 +56,14 @@ export mutation update(
   change: Edit<PartDetails>,
 ) -> PartDetails {
   access.check_may_record(tx)
-  saved = lookup.part(db, serial)
+  key = serials.read(serial)
+  saved = lookup.part(db, key)
   details = change.over(PartDetails(saved))
   PartDetails { kind, description, is_retired } = details
-  if (is_retired or kind != saved.kind) and db.place_of(serial) is some(place) {
-    fail calls.invalid("{serial} is fitted to {Location(db, place).robot}. Take it out first.")
+  if (is_retired or kind != saved.kind) and db.place_of(key) is some(place) {
+    fail calls.invalid("{key} is fitted to {Location(db, place).robot}. Take it out first.")
   }
 
-  db.parts.put(serial, Part { kind, description, is_retired })
+  db.parts.put(key, Part { kind, description, is_retired })
   details
 }

@@ -3,6 +3,7 @@ import server/backend { User }
 import ./account { Signed }
 import ./lookup
 import ./records { RobotId, RunId, Swap, SwapId }
+import ./serials
 import ./standing
 import ./state { State }
 import ./swaps { AffectedRun, ShownChange }
@@ -62,5 +63,5 @@ export query list(_: User, db: State, robot: RobotId?, before: SwapId?) -> SwapP
 }
 
 export query of_part(_: User, db: State, serial: Text, before: SwapId?) -> SwapPage {
-  SwapPage(db, db.swaps.all_with_key(it => it.serial, serial).keys(), before)
+  SwapPage(db, db.swaps.all_with_key(it => it.serial, serials.read(serial)).keys(), before)
 }
