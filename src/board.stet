@@ -37,6 +37,7 @@ spec fn Cell.is_right(self, db: State, robot: RobotId, test: TestId) -> Bool {
       standing.is_latest_result(db, link.id, robot, test)
         and (@standing is :stands) == standing.pass_stands(db, link.id)
         and (@standing is :out_of_date) == standing.pass_is_out_of_date(db, link.id)
+        and (@standing is :failed) == standing.fail_stands(db, link.id)
     } else {
       @standing is :not_run and every id: RunId { not standing.is_result(db, id, robot, test) }
     }

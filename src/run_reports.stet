@@ -23,6 +23,7 @@ pub table RunStatus | label: Str {
 pub spec fn RunStatus.is_right(self, db: State, id: RunId) -> Bool {
   (self is :stands) == standing.pass_stands(db, id)
     and (self is :out_of_date) == standing.pass_is_out_of_date(db, id)
+    and (self is :failed) == standing.fail_stands(db, id)
     and (self is :under_way) == standing.is_under_way(db, id)
 }
 

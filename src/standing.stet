@@ -59,6 +59,7 @@ pub table Standing | label: Str {
 pub fn judge(db: State, latest: Run) -> Standing {
   claim (result is :stands) == (has_passed(latest) and not was_disturbed(db, latest))
   claim (result is :out_of_date) == (has_passed(latest) and was_disturbed(db, latest))
+  claim (result is :failed) == has_failed(latest)
 
   match latest.stage {
     :finished(entry) if entry.verdict is :fail => :failed
@@ -69,6 +70,8 @@ pub fn judge(db: State, latest: Run) -> Standing {
 }
 
 spec fn has_passed(run: Run) -> Bool { run.stage is :finished(entry) and entry.verdict is :pass }
+
+spec fn has_failed(run: Run) -> Bool { run.stage is :finished(entry) and entry.verdict is :fail }
 
 pub spec fn is_run_of(db: State, id: RunId, robot: RobotId, test: TestId) -> Bool {
   db.runs.row(id) is some(run) and run.robot == robot and run.test == test
@@ -96,6 +99,11 @@ pub spec fn pass_stands(db: State, id: RunId) -> Bool {
 // What "Out of date" means, wherever it's shown.
 pub spec fn pass_is_out_of_date(db: State, id: RunId) -> Bool {
   is_latest_pass(db, id) and db.runs.row(id) is some(run) and was_disturbed(db, run)
+}
+
+// What "Failed" means, wherever it's shown. No swap ends it.
+pub spec fn fail_stands(db: State, id: RunId) -> Bool {
+  db.runs.row(id) is some(run) and has_failed(run) and is_latest_result(db, id, run.robot, run.test)
 }
 
 pub fn latest_result(db: State, robot: RobotId, test: TestId) -> (RunId, Run)? {

@@ -12,10 +12,14 @@ const page_size = 20
 
 pub data LostPass { run: AffectedRun, is_repeated: Bool }
 
+spec fn LostPass.is_right(self, db: State, id: RunId) -> Bool {
+  @run.id == id
+    and db.runs.row(id) is some(lost)
+    and @is_repeated == standing.has_a_repeat(db, id, lost)
+}
+
 fn LostPass.new(db: State, id: RunId) -> LostPass {
-  claim if succeeds {
-    db.runs.row(id) is some(lost) and result.is_repeated == standing.has_a_repeat(db, id, lost)
-  }
+  claim if succeeds { result.is_right(db, id) }
 
   is_repeated = standing.is_repeated(db, id, lookup.run(db, id))
   LostPass { run: AffectedRun(db, id), is_repeated }
@@ -30,7 +34,18 @@ pub data LoggedSwap {
   interrupted: List<AffectedRun>,
 }
 
+// Whether the entry lists just the passes and the runs that its swap was saved with.
+spec fn LoggedSwap.is_right(self, db: State) -> Bool {
+  db.swaps.row(@id) is some(swap)
+    and @outdated.size == swap.outdated.size
+    and (every i in 0..@outdated.size { @outdated[i].is_right(db, swap.outdated[i]) })
+    and @interrupted.size == swap.interrupted.size
+    and every i in 0..@interrupted.size { @interrupted[i].id == swap.interrupted[i] }
+}
+
 fn LoggedSwap.new(db: State, id: SwapId) -> LoggedSwap {
+  claim if succeeds { result.id == id and result.is_right(db) }
+
   swap = lookup.swap(db, id)
   LoggedSwap {
     id,
@@ -42,12 +57,22 @@ fn LoggedSwap.new(db: State, id: SwapId) -> LoggedSwap {
   }
 }
 
-export query one(_: User, db: State, id: SwapId) -> LoggedSwap { LoggedSwap(db, id) }
+export query one(_: User, db: State, id: SwapId) -> LoggedSwap {
+  claim if succeeds { result.id == id and result.is_right(db) }
+
+  LoggedSwap(db, id)
+}
 
 // `next` is what to pass as `before` for the following page, if there is one.
 pub data SwapPage { swaps: List<LoggedSwap>, next: SwapId? }
 
+spec fn SwapPage.is_right(self, db: State) -> Bool {
+  every entry in @swaps { entry.is_right(db) }
+}
+
 fn SwapPage.new(db: State, oldest_first: [SwapId], before: SwapId?) -> SwapPage {
+  claim if succeeds { result.is_right(db) }
+
   remaining = oldest_first.filter(id => before is not some(limit) or id < limit).reversed()
   shown = remaining[..min(page_size, remaining.size)]
   SwapPage {
@@ -58,10 +83,14 @@ fn SwapPage.new(db: State, oldest_first: [SwapId], before: SwapId?) -> SwapPage 
 
 // Gives the newest swaps first, of one prototype or of them all.
 export query list(_: User, db: State, robot: RobotId?, before: SwapId?) -> SwapPage {
+  claim if succeeds { result.is_right(db) }
+
   id = robot else return SwapPage(db, db.swaps.all().keys(), before)
   SwapPage(db, db.swaps.all_with_key(it => it.robot, id).keys(), before)
 }
 
 export query of_part(_: User, db: State, serial: Text, before: SwapId?) -> SwapPage {
+  claim if succeeds { result.is_right(db) }
+
   SwapPage(db, db.swaps.all_with_key(it => it.serial, serials.read(serial)).keys(), before)
 }
