@@ -47,10 +47,7 @@ export mutation update(
 }
 
 fn check_name(db: State, id: PositionId, name: Str) {
-  naming.check(
-    name,
-    listed(db).filter(it => it.id != id).map(it => Text(it.position.name)),
-  )
+  naming.check(name, listed(db).filter(it => it.id != id).map(it => Text(it.position.name)))
 }
 
 fn check_empty_everywhere(db: State, position: PositionId) {

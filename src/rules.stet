@@ -26,19 +26,31 @@ pub fn leaves_record_alone(before: State, after: State) -> Bool {
 
 // This looks only at the names that a change gives, since an earlier release let some clash.
 pub fn gives_no_name_twice(before: State, after: State) -> Bool {
-  after.names.all_new_values(before.names, it => Text(it), name => {
-    naming.count_matches(name, after.names.all().map(row => Text(row.value()))) == 1
-  })
-    and after.robots.all_new_values(before.robots, it => Text(it.name), name => {
-      naming.count_matches(name, after.robots.all().map(row => Text(row.value().name))) == 1
-    })
-    and after.positions.all_new_values(before.positions, it => Text(it.name), name => {
-      naming.count_matches(name, after.positions.all().map(row => Text(row.value().name))) == 1
-    })
-    and after.tests.all_new_values(before.tests, it => Text(it.name), name => {
-      naming.count_matches(name, after.tests.all().map(row => Text(row.value().name))) == 1
-    })
+  for_people = after.names.all_new_values(
+    before.names,
+    it => Text(it),
+    name => appears_once(name, after.names.all().values().map(it => Text(it))),
+  )
+  for_robots = after.robots.all_new_values(
+    before.robots,
+    it => Text(it.name),
+    name => appears_once(name, after.robots.all().values().map(it => Text(it.name))),
+  )
+  for_positions = after.positions.all_new_values(
+    before.positions,
+    it => Text(it.name),
+    name => appears_once(name, after.positions.all().values().map(it => Text(it.name))),
+  )
+  for_tests = after.tests.all_new_values(
+    before.tests,
+    it => Text(it.name),
+    name => appears_once(name, after.tests.all().values().map(it => Text(it.name))),
+  )
+
+  for_people and for_robots and for_positions and for_tests
 }
+
+fn appears_once(name: Str, names: [Text]) -> Bool { naming.count_matches(name, names) == 1 }
 
 // ## Swaps
 
