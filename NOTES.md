@@ -2,7 +2,14 @@
 
 ## Open questions about the spec
 
-There are none.
+The spec doesn't settle these, and each could mislead the lab.
+
+1. **Should a pass stand while a position that it depends on is empty?** If the lead adds an empty position to a test, its passes say “Pass stands” beside “No part in …”, and a run that's under way can still pass. They could go out of date instead.
+2. **Should a new procedure put passes out of date?** A pass at “Hang 5 kg” stands once the procedure says “Hang 50 kg”, and only the run's own screen shows the older one. The lead could be asked at each edit.
+3. **Should editing a test preview its cost, as a swap does?** One wrong tick ends passes for good, on every prototype where that position has been touched since, and no log lists them.
+4. **Should people be able to rename themselves?** Someone who does changes the name on all that they've signed, and leaves no trace. They can take a name that a colleague has given up, or imitate one with a letter such as the Cyrillic “А”. Renaming could be left to leads.
+5. **Should disabling a lead end the invitations that they sent?** Those still work for their week, so a lead who invited another address of theirs can come back as a lead. For now, look for “Invited” under People when you disable one.
+6. **Should a mistyped serial number be correctable?** It takes another swap, which ends any pass that was run since, though no part has moved.
 
 ## Rules that always hold
 
