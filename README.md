@@ -31,7 +31,7 @@ For today's queries and mutations:
 
 - The overview, a prototype, a test, a run and the lists of runs are sent “Pass stands” exactly when the run is its test's latest result on that prototype, passed, hasn't been withdrawn, and has had none of its positions touched since it was opened. Those positions then hold the parts that it was run on. “Out of date” is sent exactly when such a pass has had a position touched, and “Failed” exactly when the latest result is a fail that hasn't been withdrawn.
 - A prototype that's shown has a cell for every test in use.
-- A swap is recorded only with a preview that lists exactly the passes that it ends and the runs that it interrupts, retired or not. Its entry in the log lists the same, on every screen that's sent it.
+- A swap is recorded only with a preview that lists exactly the passes that it ends and the runs that it interrupts, retired or not. Its entry in the log lists the same.
 - A swap changes each position that its plan names, as the plan says. Otherwise it only empties a position whose part it takes. Tidying a typed serial number is only tested.
 - A result is accepted exactly when its opener, still an engineer or a lead, sends it for a run that's open and hasn't been interrupted. It's saved as it was sent.
 - A test that's added or edited lists at least one position, and just those that the lead's form says were saved.
@@ -40,7 +40,7 @@ For today's queries and mutations:
 Where the proofs stop:
 
 - They end at the server's reply, and go by ids. The names beside those, and all that the page draws, are only tested.
-- They say that what's listed is right, and not that a list is whole. Which prototypes, runs and swaps a screen lists is only tested, and so are the serial numbers that it's sent.
+- That the overview has every prototype, the lists of runs every run and the log every swap is only tested. So are the serial numbers that a screen is sent.
 - Apart from the one about accepting a result, they'd hold if every call were refused. That a fair swap, run or edit is accepted is only tested.
 - Several rest on src/invariants.stet, which says that the log agrees with each position's history, and that swaps, runs and revisions are numbered in order. Every change is proved to keep that true. It's checked on the rows that another release saved, and the server won't start if it's false of them.
 - They take Stet's store at its word.
