@@ -14,7 +14,7 @@ pub fn invited(name: Str, role: Role = :engineer) -> (TestClient, Text) {
   (signed_in(name), id_of(lead, name))
 }
 
-fn id_of(lead: TestClient, name: Str) -> Text {
+pub fn id_of(lead: TestClient, name: Str) -> Text {
   everyone = lead.send(Server.people.list())
   copy (everyone.first_where(it => it.email == "{name}@example.com") else panic("not listed")).id
 }
