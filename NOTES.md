@@ -8,14 +8,13 @@ The spec doesn't settle these, and each could mislead the lab.
 2. **Should a new procedure put passes out of date?** A pass at “Hang 5 kg” stands once the procedure says “Hang 50 kg”, and only the run's own screen shows the older one. The lead could be asked at each edit.
 3. **Should editing a test preview its cost, as a swap does?** One wrong tick ends passes for good, on every prototype where that position has been touched since, and no log lists them.
 4. **Should people be able to rename themselves?** Someone who does changes the name on all that they've signed, and leaves no trace. They can take a name that a colleague has given up, or imitate one with a letter such as the Cyrillic “А”. Renaming could be left to leads.
-5. **Should disabling a lead end the invitations that they sent?** Those still work for their week, so a lead who invited another address of theirs can come back as a lead. For now, look for “Invited” under People when you disable one.
-6. **Should a mistyped serial number be correctable?** It takes another swap, which ends any pass that was run since, though no part has moved.
+5. **Should a mistyped serial number be correctable?** It takes another swap, which ends any pass that was run since, though no part has moved.
 
 ## Rules that always hold
 
 Who may do what:
 
-1. Nobody sees anything without an account, and nobody gets one without a lead's invitation.
+1. Nobody sees anything without an account, and nobody gets one without a lead's invitation. Nobody joins on the invitation of someone who has stopped being a lead.
 2. Everyone in the lab sees the whole record, and may preview a swap. Only leads see email addresses.
 3. An observer changes nothing in the record.
 4. Only engineers and leads record swaps, keep the list of parts and run tests.
@@ -71,3 +70,5 @@ Runs:
 - No two prototypes share a name, whatever its case, the spaces around its words or any hidden characters. The same goes for positions, tests and people. A name is refused if none of it can be seen, or if it has a control that reorders text.
 - A lead whom ADMIN_EMAIL adds is called “Lab lead”, or “Lab lead 2” and so on if that's taken, until they give their name.
 - Renaming anything, or anyone, changes how the whole record shows it.
+- An invitation belongs to whoever last sent it. Disabling or demoting that lead withdraws it for good, which frees its name and its address. Asking for a forgotten password doesn't change whose it is.
+- An invitation from before senders were saved ends when any lead is disabled or demoted, even one who is only invited. It also ends when the server starts, if a lead is already disabled.

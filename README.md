@@ -47,13 +47,14 @@ Where the proofs stop:
 
 ## What's checked or tested
 
-The server checks these on every change, and saves nothing if one fails: a part is in one place at a time, a position holds its own kind, only a lead sets someone else's name, and no name is given twice. Which spellings count as the same name is only tested.
+The server checks these on every change, and saves nothing if one fails: a part is in one place at a time, a position holds its own kind, each waiting invitation's sender is still a lead, only a lead sets someone else's name, and no name is given twice. Which spellings count as the same name is only tested.
 
 The rest is only tested. That includes signing in and invitations, who may change an account, hiding email addresses, what retiring something forbids, and leaving what's retired out of the tests to repeat.
 
 - src/board.tests plays generated days of work by three people against the plain model in src/whiteboard.tests. They swap and trade parts, send stale previews, run tests, abandon runs, withdraw results, edit tests and retire things.
 - src/races.tests has three people act at once, and expects what the model gives for some order of their deeds. It and three smaller races each try 200 or more orders and timings in a thorough run, which is a sample and not all of them.
 - src/access.tests tries every route as a visitor, as someone who has left and as each role, and looks for any reply that depends on someone's email address.
+- src/invitations.tests checks every link against a model, as leads send invitations, leave and come back. It also races a lead's removal with their links.
 - src/state.tests breaks each of the store's rules on purpose.
 - src/naming.tests gives people, prototypes, positions and tests names that read like another's.
 - src/widths.tests measures the overview in Chromium, with one to eight prototypes and twelve widths of window.

@@ -15,6 +15,10 @@ claim every role: Role {
   may_record(role.rank()) == (role is not :observer) and is_lead(role.rank()) == (role is :lead)
 }
 
+pub fn is_acting_lead(tx: Tx, user_id: Str) -> Bool {
+  tx.members.get(user_id) is some(member) and is_lead(member.role) and not member.disabled
+}
+
 pub fn check_may_record(tx: Tx) {
   if not may_record(tx.role) {
     fail calls.forbidden("An observer can't change the record. Ask a lead to make you an engineer.")

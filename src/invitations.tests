@@ -19,6 +19,10 @@ fn accept(code: Text) {
   anonymous().send(Server.reset.set_password(code, "a-password"))
 }
 
+fn waiting(lead: TestClient) -> List<Text> {
+  lead.send(Server.people.list()).filter(it => it.is_invited).map(it => Text(it.name)).sorted()
+}
+
 test "a lead who is disabled or demoted takes their own invitations with them"
     with scenarios, test_tabs {
   play(() => {
@@ -34,7 +38,7 @@ test "a lead who is disabled or demoted takes their own invitations with them"
     expect accept(kays) fails e and e.code == "bad-link"
     expect tab.texts(css("tbody td:first-child")) == ["kim", "Lab lead", "uma", "zed"]
 
-    scenarios.wait(11m)  // Until then, nobody would be sent a second link.
+    scenarios.move_clock(11m)  // Until then, nobody would be sent a second link.
     since = checkpoint()
     anonymous().send(Server.reset.send_link("kay@example.com"))
     expect consistently(20s, () => since.outgoing_calls("MAIL").is_empty())
@@ -46,6 +50,68 @@ test "a lead who is disabled or demoted takes their own invitations with them"
     expect accept(kays) fails e and e.code == "bad-link"
     accept(invite(signed_in("kim"), "kay", :lead))
     expect signed_in("kay").send(Server.account.me()).is_lead
+  })
+}
+
+// ## An earlier release's invitations
+
+// Leaves the data as a release that saved no senders would have. The lead whose id is in DISABLED
+// is disabled as that release did it.
+fn forget_senders() {
+  disabled = Env.get("DISABLED") else ""
+  with saved_state.Store = database.open(state.store_options) {
+    database.change(rules.no_caller(), (db, tx) => {
+      for id in db.inviters.all().keys() { db.inviters.remove(id) }
+      if disabled != "" {
+        members.disable(edit tx, disabled, members.allowed_by_app(), database)
+      }
+    })
+  }
+}
+
+fn main_or_earlier_release() -> u8 {
+  if Env.get("EARLIER") != "1" { return main.main() }
+  forget_senders() catch e { panic("the data didn't open: {e}") }
+  0
+}
+
+fn upgrade(disabled: Str = "") {
+  start(["EARLIER=1", "DISABLED={disabled}"])
+  start(["EARLIER=0"])
+}
+
+test "an invitation with no known sender ends when any lead is disabled or demoted" with scenarios {
+  scenarios.run(main_or_earlier_release, settings: main.lab_settings(), () => {
+    (first, (_, kim), (_, ann)) = (signed_in("lead"), invited("kim", :lead), invited("ann"))
+    kays = invite(first, "kay", :lead)
+    _ = invite(first, "uma", :engineer)
+    upgrade()
+
+    // Sending Uma's again gives it a sender. None of the rest takes a lead away.
+    umas = invite(first, "uma", :engineer)
+    first.send(Server.people.set_role(ann, :observer))
+    first.send(Server.people.set_disabled(ann, true))
+    first.send(Server.people.set_role(kim, :lead))
+    first.send(Server.people.set_disabled(kim, false))
+    expect waiting(first) == ["kay", "uma"]
+
+    first.send(each(Server.people.set_disabled(kim, true), Server.people.set_role(kim, :engineer)))
+    expect waiting(first) == ["uma"]
+    expect accept(kays) fails e and e.code == "bad-link"
+    accept(umas)
+  })
+}
+
+test "so does one that may be from a lead whom an earlier release disabled" with scenarios {
+  scenarios.run(main_or_earlier_release, settings: main.lab_settings(), () => {
+    (first, (kim, kim_id)) = (signed_in("lead"), invited("kim", :lead))
+    kays = invite(kim, "kay", :lead)
+    upgrade(disabled: kim_id)
+    expect accept(kays) fails e and e.code == "bad-link"
+
+    kays_second = invite(first, "kay", :lead)
+    start([])
+    accept(kays_second)
   })
 }
 
@@ -119,8 +185,7 @@ test "a link works exactly while whoever last sent it has stayed a lead" (moves:
     office.make(first, :invite(:lou, :zed, :engineer))
     for move in moves {
       office.make(first, move)
-      waiting = first.send(Server.people.list()).filter(it => it.is_invited)
-      expect waiting.map(it => Text(it.name)).sorted()
+      expect waiting(first)
         == office.links.filter(link => link.is_good).map(link => Text(link.guest.name)).sorted()
     }
 

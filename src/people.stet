@@ -7,9 +7,11 @@ import fields
 import server/backend { After, Staff, Tx }
 import server/members
 import server/password_reset
+import ./access
 import ./account
 import ./account { UserName }
 import ./account_mail
+import ./invitations
 import ./naming
 import ./roles
 import ./roles { Role }
@@ -79,30 +81,41 @@ Invitation is backend.Change {
     member = password_reset.invite(edit tx, @email, members.as_staff(staff), database)
     members.set_role(edit tx, member.id, @role.rank(), members.as_staff(staff), database)
     account.set_name(edit db, member.id, @name)
+    db.inviters.put(member.id, staff.id)
   }
 }
 
-// Removes someone who hasn't accepted, which ends their link and frees their address.
 export mutation withdraw(staff: Staff, edit db: State, edit tx: Tx, id: Text) {
-  members.withdraw_invitation(edit tx, id, members.as_staff(staff), database)
-  db.names.remove(id)
+  invitations.withdraw(edit db, edit tx, id, members.as_staff(staff))
 }
 
-export mutation set_role(staff: Staff, edit _db: State, edit tx: Tx, id: Text, role: Role) {
+export mutation set_role(staff: Staff, edit db: State, edit tx: Tx, id: Text, role: Role) {
+  is_demoted_lead = has_lead_role(tx, id) and role is not :lead
   members.set_role(edit tx, id, role.rank(), members.as_staff(staff), database)
+  if is_demoted_lead {
+    invitations.withdraw_all_from(edit db, edit tx, id, members.as_staff(staff))
+  }
 }
 
 // For someone who has left. They're signed out and can't sign in, and their rows stay.
 export mutation set_disabled(
   staff: Staff,
-  edit _db: State,
+  edit db: State,
   edit tx: Tx,
   id: Text,
   is_disabled: Bool,
 ) {
-  if is_disabled {
-    members.disable(edit tx, id, members.as_staff(staff), database)
-  } else {
+  if not is_disabled {
     members.enable(edit tx, id, members.as_staff(staff), database)
+    return
   }
+
+  members.disable(edit tx, id, members.as_staff(staff), database)
+  if has_lead_role(tx, id) {
+    invitations.withdraw_all_from(edit db, edit tx, id, members.as_staff(staff))
+  }
+}
+
+fn has_lead_role(tx: Tx, id: Str) -> Bool {
+  tx.members.get(id) is some(member) and access.is_lead(member.role)
 }

@@ -21,6 +21,9 @@ pub type UserName = Text
 pub type State {
   // By user id. Show these to others, and not email addresses.
   pub names: store.Table<Text, UserName> = store.Table(),
+  // Who last sent each invitation that's waiting, by the invited user's id. An earlier release
+  // didn't save this.
+  pub inviters: store.Table<Text, Text> = store.Table(),
   pub robots: store.Table<RobotId, Robot> = store.Table(),
   pub positions: store.Table<PositionId, Position> = store.Table(),
   pub parts: store.Table<Text, Part> = store.Table(),  // by serial number
@@ -95,11 +98,27 @@ pub State is saved_state.Stored {
   // nothing is saved.
   fn rules(before: State, after: State, edit tx: saved_state.Tx) {
     // A new table won't compile until it's listed here, as a reminder to give it rules.
-    State { names, robots: _, positions: _, parts: _, places: _, swaps: _, tests: _, runs: _ } =
-      after
+    State {
+      names,
+      inviters,
+      robots: _,
+      positions: _,
+      parts: _,
+      places: _,
+      swaps: _,
+      tests: _,
+      runs: _,
+    } = after
+
     is_lead = access.is_lead(tx.role)
 
-    only_own_name = names.all_changes(before.names, (member_id, _, _) => member_id == tx.user_id)
+    are_from_leads = inviters.all().values().all(sender => access.is_acting_lead(tx, sender))
+    tx.guard_rule("an invitation lasts only while its sender is a lead", are_from_leads)
+
+    only_own_name = names.all_changes(before.names, (member_id, _, name) => {
+      member_id == tx.user_id or (name is none and tx.members.get(member_id) is none)
+    })
+
     tx.guard_rule("only a lead can set someone else's name", only_own_name or is_lead)
     tx.guard_rule("no name is given twice", rules.gives_no_name_twice(before, after))
 

@@ -76,6 +76,11 @@ test "only a lead can set someone else's name" {
   expect is_allowed("bo", :lead, lab => lab.names.put("ann", "Ann"))
 }
 
+test "an invitation lasts only while its sender is a lead" {
+  expect rule_broken_in(sample_lab(), "ann", :lead, lab => lab.inviters.put("kay", "gone"))
+    == "an invitation lasts only while its sender is a lead"
+}
+
 test "no name is given twice" {
   var lab = sample_lab()
   lab.names.put("ann", "Ann Lee")
