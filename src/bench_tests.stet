@@ -1,9 +1,11 @@
 // The bench tests, and the positions that each depends on. A lead lists them.
 import calls { Edit }
 import server/backend { Staff, User }
+import ./invariants
 import ./lookup
 import ./naming
-import ./records { BenchTest, Name, PositionId, Prose, Revision, TestId }
+import ./records { BenchTest, Name, PositionId, Prose, Revision, RunId, TestId }
+import ./standing
 import ./state { State }
 
 pub data TestDetails {
@@ -11,6 +13,12 @@ pub data TestDetails {
   positions: List<PositionId>,
   procedure: Prose = "",
   is_retired: Bool = false,
+}
+
+// What the lead says of a new procedure.
+pub table EarlierPasses | label: Str {
+  still_count | "Earlier passes still count"
+  must_be_repeated | "Earlier passes must be repeated"
 }
 
 pub data ListedTest {
@@ -78,13 +86,31 @@ export mutation add(_: Staff, edit db: State, details: TestDetails) {
   db.tests.insert(id, BenchTest { name, revisions: [first], is_retired })
 }
 
+spec fn procedure_of(db: State, id: TestId) -> Prose? { db.tests.row(id)?.current().procedure }
+
+spec fn has_nothing_standing(db: State, test: TestId) -> Bool {
+  every id: RunId {
+    if db.runs.row(id)?.test == test {
+      not standing.pass_stands(db, id) and not standing.is_under_way(db, id)
+    }
+  }
+}
+
 export mutation update(
   _: Staff,
   edit db: State,
   id: TestId,
   change: Edit<TestDetails>,
+  earlier_passes: EarlierPasses? = none,
 ) -> TestDetails {
   claim if succeeds { lists(db, id, result.positions) }
+
+  // Nothing from before a new procedure counts under it, unless the lead has said that it may.
+  claim if succeeds and invariants.is_valid(old db) {
+    procedure_of(db, id) == procedure_of(old db, id)
+      or earlier_passes == :still_count
+      or (earlier_passes == :must_be_repeated and has_nothing_standing(db, id))
+  }
 
   saved = lookup.bench_test(db, id)
   details = change.over(TestDetails(saved))

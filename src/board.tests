@@ -3,7 +3,7 @@
 import calls { Edit, ExportCall, Seen }
 import extra/data_table { Query }
 import server/scenarios { Reply, TestClient }
-import ./bench_tests { TestDetails }
+import ./bench_tests { EarlierPasses, TestDetails }
 import ./builds
 import ./parts { PartDetails }
 import ./positions { PositionDetails }
@@ -19,7 +19,7 @@ import ./sample_lab {
 }
 import ./swap_log { LoggedSwap }
 import ./swaps { AffectedRun, Preview, ShownChange }
-import ./whiteboard { Cost, Fate, Forecast, Person, RunLine, Square, Thing, Whiteboard }
+import ./whiteboard { Cost, Fate, Forecast, Person, Rewrite, RunLine, Square, Thing, Whiteboard }
 
 // A swap that's been previewed, and not yet sent.
 pub data Planned { steps: List<Step>, preview: Preview }
@@ -88,11 +88,16 @@ fn Day.withdraw(edit self, person: Person, id: RunId) {
   @send(person, Server.runs.withdraw(id, "Wrong rig"), refusal)
 }
 
-fn Day.revise(edit self, test: TestId, positions: List<PositionId>, procedure: Text = "") {
-  refusal = @model.revise(test, positions)
+fn Day.rewrite(edit self, rewrite: Rewrite) {
+  refusal = @model.revise(rewrite)
+  Rewrite { test, positions, procedure, earlier_passes } = rewrite
   saved = @client(:lead).send(Server.bench_tests.one(test)).details
-  change = Edit.of(saved, TestDetails { ..saved, positions, procedure })
-  @send(:lead, Server.bench_tests.update(test, change), refusal)
+  details = TestDetails { ..saved, positions, procedure: procedure else saved.procedure }
+  @send(:lead, Server.bench_tests.update(test, Edit.of(saved, details), earlier_passes), refusal)
+}
+
+fn Day.revise(edit self, test: TestId, positions: List<PositionId>) {
+  @rewrite(Rewrite { test, positions })
 }
 
 fn Day.retire_or_restore(edit self, thing: Thing) {
@@ -242,7 +247,7 @@ type Move =
   | finish(by: Person?, back: HowFarBack, verdict: Verdict)
   | abandon(by: Person?, back: HowFarBack)
   | withdraw(by: Person?, back: HowFarBack)
-  | revise(test: WhichTest, is_listed: [Bool; 3], is_reworded: Bool)
+  | revise(test: WhichTest, is_listed: [Bool; 3], is_reworded: Bool, choice: EarlierPasses?)
   | retire_or_restore(thing: WhichThing)
 
 const things: List<Thing> = [
@@ -296,9 +301,10 @@ fn Day.make(edit self, move: Move) {
       (person, id) = @pick(by, back, [:passed, :failed])
       @withdraw(person, id)
     }
-    :revise(test, is_listed, is_reworded) => {
-      listed = [elbow, wrist, tendon].filter(position => is_listed[Int(position) - 1])
-      @revise(TestId(test), listed, procedure: if is_reworded { "Twice." } else { "" })
+    :revise(test, is_listed, is_reworded, earlier_passes) => {
+      positions = [elbow, wrist, tendon].filter(position => is_listed[Int(position) - 1])
+      procedure: Text = if is_reworded { "Twice." } else { "" }
+      @rewrite(Rewrite { test: TestId(test), positions, procedure, earlier_passes })
     }
     :retire_or_restore(which) => @retire_or_restore(things[which])
   }
@@ -360,6 +366,24 @@ test "a position that a test lists for a while counts for each run that's older"
     day.revise(reach, [elbow, wrist])
     day.finish(:ann, 8, :pass)
     expect day.statuses([3, 8]) == [:out_of_date, :interrupted]
+  })
+}
+
+test "a new procedure ends just the passes and runs of its own test that came before it"
+    with scenarios {
+  play(() => {
+    var day = Day()
+    day.open(:ann, ada, grip)
+    twice = Rewrite { test: grip, positions: [wrist, tendon], procedure: "Twice." }
+    day.rewrite(twice)
+    day.rewrite(Rewrite { ..twice, procedure: none, earlier_passes: :must_be_repeated })
+    expect day.statuses([2, 5, 7]) == [:stands, :stands, :under_way]
+
+    day.rewrite(Rewrite { ..twice, earlier_passes: :must_be_repeated })
+    day.run_test(:bo, bea, grip, :pass)
+    day.rewrite(Rewrite { ..twice, procedure: "", earlier_passes: :still_count })
+    day.finish(:ann, 7, :pass)
+    expect day.statuses([1, 2, 7, 8]) == [:stands, :out_of_date, :interrupted, :stands]
   })
 }
 

@@ -9,7 +9,7 @@ import ./plans { Step }
 import ./records { RunId, Verdict }
 import ./runs
 import ./sample_lab { Lag, ada, brake, elbow, fit, reach, send_together, swap_call, tendon, wrist }
-import ./whiteboard { Person, Whiteboard }
+import ./whiteboard { Person, Rewrite, Whiteboard }
 
 // Ann has opened run 7, of Reach on Ada. Her pass of it before that is run 3.
 const under_way = RunId(7)
@@ -50,7 +50,7 @@ fn Deed.apply(self, edit model: Whiteboard, start: Whiteboard, person: Person) -
     :withdraw => model.withdraw(person, earlier_pass)
     :swap(which) => model.swap(person, [which.step()], start.forecast([which.step()]))
     :add_the_tendon if person is not :lead => "forbidden"
-    :add_the_tendon => model.revise(reach, [elbow, wrist, tendon])
+    :add_the_tendon => model.revise(Rewrite { test: reach, positions: [elbow, wrist, tendon] })
   }
 }
 

@@ -2,6 +2,7 @@
 // compares two numbers. Each run has a card, which is marked as things happen to it.
 //
 // An action returns some words from its refusal, or none if it was done.
+import ./bench_tests { EarlierPasses }
 import ./plans { Step }
 import ./records { PositionId, RobotId, RunId, TestId, Verdict }
 import ./run_reports { RunStatus }
@@ -23,13 +24,16 @@ pub data Card {
   opener: Person,
   needs: List<PositionId>,
   touched: List<PositionId> = [],
+  must_be_repeated: Bool = false,
   fate: Fate = :open,
   results_since: List<RunId> = [],  // of the same test on the same prototype
 }
 
 pub type Fate = open | abandoned | passed | failed | withdrawn
 
-fn Card.is_crossed_out(self) -> Bool { @needs.any(position => @touched.has(position)) }
+fn Card.is_crossed_out(self) -> Bool {
+  @must_be_repeated or @needs.any(position => @touched.has(position))
+}
 
 pub fn Card.status(self) -> RunStatus {
   match @fate {
@@ -50,6 +54,7 @@ pub data Cost { moves: List<(Spot, Text?, Text?)>, outdated: List<RunId>, interr
 pub data Whiteboard {
   fitted: Map<Spot, Text>,
   needs: Map<TestId, List<PositionId>>,
+  procedures: Map<TestId, Text> = Map(),
   parts: Set<Text> = Set(),
   retired: Set<Thing> = Set(),
   cards: List<Card> = [],
@@ -64,6 +69,7 @@ pub fn Whiteboard.new() -> Whiteboard {
   }
 
   board.parts = Set.of(board.fitted.values())
+  board.procedures[brake] = "Hang 5 kg."
   board.needs[brake] = [elbow]
   board.needs[grip] = [wrist, tendon]
   board.needs[reach] = [elbow, wrist]
@@ -86,13 +92,32 @@ pub fn Whiteboard.is_in_use(self, robot: RobotId, test: TestId) -> Bool {
   not @is_retired(:robot(robot)) and not @is_retired(:test(test))
 }
 
+// What the lead enters in a test's form. A procedure of none is left as it is.
+pub data Rewrite {
+  test: TestId,
+  positions: List<PositionId>,
+  procedure: Text? = none,
+  earlier_passes: EarlierPasses? = none,
+}
+
+fn Whiteboard.is_new_procedure(self, rewrite: Rewrite) -> Bool {
+  rewrite.procedure is some(text) and text != (@procedures.get(rewrite.test) else "")
+}
+
 // A run keeps each position that its test has ever listed since it was opened.
-pub fn Whiteboard.revise(edit self, test: TestId, positions: List<PositionId>) -> Text? {
+pub fn Whiteboard.revise(edit self, rewrite: Rewrite) -> Text? {
+  Rewrite { test, positions, procedure, earlier_passes } = rewrite
   if positions.is_empty() { return "at least one position" }
   if not @is_retired(:test(test)) and @has_retired(positions) { return "has been retired" }
+  is_new_procedure = @is_new_procedure(rewrite)
+  if is_new_procedure and earlier_passes is none { return "whether earlier passes" }
+
   @needs[test] = positions
+  if procedure is some(text) { @procedures[test] = text }
   for edit card in @cards {
-    if card.test == test { card.needs.extend(positions) }
+    if card.test != test { continue }
+    card.needs.extend(positions)
+    if is_new_procedure and earlier_passes == :must_be_repeated { card.must_be_repeated = true }
   }
 
   none
