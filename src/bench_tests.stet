@@ -1,6 +1,7 @@
 // The bench tests, and the positions that each depends on. A lead lists them.
 import calls { Edit }
-import server/backend { Staff, User }
+import server/backend { Staff, Tx, User }
+import ./access
 import ./invariants
 import ./lookup
 import ./naming
@@ -17,8 +18,8 @@ pub data TestDetails {
 
 // What the lead says of a new procedure.
 pub table EarlierPasses | label: Str {
-  still_count | "Earlier passes still count"
-  must_be_repeated | "Earlier passes must be repeated"
+  still_count           | "Earlier passes still count"
+  must_be_repeated      | "Earlier passes must be repeated"
 }
 
 pub data ListedTest {
@@ -76,13 +77,13 @@ spec fn lists(db: State, id: TestId, positions: [PositionId]) -> Bool {
   positions.size > 0 and db.tests.row(id) is some(saved) and saved.current().positions == positions
 }
 
-export mutation add(_: Staff, edit db: State, details: TestDetails) {
+export mutation add(_: Staff, edit db: State, edit tx: Tx, details: TestDetails) {
   claim if succeeds { lists(db, TestId(db.tests.size()), details.positions) }
 
   id = TestId(db.tests.size() + 1)
   check_details(db, id, details)
   TestDetails { name, positions, procedure, is_retired } = details
-  first = Revision { number: 1, procedure, positions }
+  first = Revision { number: 1, procedure, positions, signature: access.sign(tx) }
   db.tests.insert(id, BenchTest { name, revisions: [first], is_retired })
 }
 
@@ -99,6 +100,7 @@ spec fn has_nothing_standing(db: State, test: TestId) -> Bool {
 export mutation update(
   _: Staff,
   edit db: State,
+  edit tx: Tx,
   id: TestId,
   change: Edit<TestDetails>,
   earlier_passes: EarlierPasses? = none,
@@ -116,15 +118,37 @@ export mutation update(
   details = change.over(TestDetails(saved))
   check_details(db, id, details)
 
-  TestDetails { name, positions, procedure, is_retired } = details
-  current = saved.current()
   var revisions = saved.revisions
-  if procedure != current.procedure or positions != current.positions {
-    revisions.push(Revision { number: current.number + 1, procedure, positions })
+  if next_revision(saved, details, earlier_passes) is some(revision) {
+    revisions.push(Revision { ..revision, signature: access.sign(tx) })
   }
 
-  db.tests.put(id, BenchTest { name, revisions, is_retired })
+  db.tests.put(id, BenchTest { name: details.name, revisions, is_retired: details.is_retired })
   details
+}
+
+// This is none if the edit leaves the procedure and the positions as they are.
+fn next_revision(
+  saved: BenchTest,
+  details: TestDetails,
+  earlier_passes: EarlierPasses?,
+) -> Revision? {
+  TestDetails { positions, procedure, .. } = details
+  current = saved.current()
+  is_new_procedure = procedure != current.procedure
+  if not is_new_procedure and positions == current.positions { return none }
+  if is_new_procedure and earlier_passes is none {
+    fail calls.invalid("Choose whether earlier passes still count.", field: "earlier_passes")
+  }
+
+  ends_earlier_passes = is_new_procedure and earlier_passes == :must_be_repeated
+  Revision {
+    number: current.number + 1,
+    procedure,
+    positions,
+    ends_earlier_passes,
+    signature: none,
+  }
 }
 
 fn check_details(db: State, id: TestId, details: TestDetails) {

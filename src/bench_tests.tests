@@ -20,6 +20,7 @@ test "a lead lists a test with its positions, and revises it" with scenarios, te
     tab.click("Edit")
     tab.click("Wrist")
     tab.type("Procedure", "Close on the load cell.")
+    tab.click("Earlier passes still count")
     tab.click("Save")
     expect tab.texts(css(".chips li")) == ["Tendon"]
     expect tab.is_visible("Bench test, revision 2") and tab.is_visible("Close on the load cell.")

@@ -2,12 +2,12 @@
 import server/backend { User }
 import ./account
 import ./bench_tests { ListedTest }
+import ./causes { Cause }
 import ./lookup
 import ./records { Place, RobotId, RunId, Signature, TestId }
 import ./robots { ListedRobot, RobotDetails }
 import ./standing { Standing }
 import ./state { State }
-import ./touches { Touch }
 
 pub data RunLink { id: RunId, engineer: Text, at: Moment }
 
@@ -24,7 +24,7 @@ pub data Cell {
   positions: List<Text>,
   standing: Standing = :not_run,
   latest: RunLink? = none,
-  touches: List<Touch> = [],  // since the latest result's run was opened
+  causes: List<Cause> = [],  // since the latest result's run was opened
   under_way: RunLink?,
   interrupted: RunId?,
   empty_positions: List<Text>,
@@ -66,11 +66,11 @@ fn Cell.new(db: State, robot: ListedRobot, test: ListedTest) -> Cell {
     ..cell,
     standing: standing.judge(db, latest),
     latest: latest.entry().map(entry => RunLink(db, id, entry.signature)),
-    touches: touches.since(db, latest),
+    causes: causes.since(db, id, latest),
   }
 }
 
-// The newest open run, if a swap has interrupted it and no later run has a result.
+// The newest open run, if it's been interrupted and no later run has a result.
 fn interrupted_run(db: State, robot: RobotId, test: TestId) -> RunId? {
   (id, run) = try standing.open_runs(db, robot, test).last()
   if standing.has_later_result(db, id, run) or standing.is_undisturbed(db, run) { return none }

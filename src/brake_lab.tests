@@ -23,7 +23,10 @@ pub const must_be_repeated = "Earlier passes must be repeated"
 pub fn brake_lab() -> (TestClient, TestClient) {
   (lead, (ann, _)) = (signed_in("lead"), invited("ann", full_name: "Ann Lee"))
   prototypes = List.filled_by(4, index => RobotId(index + 1))
-  for robot in prototypes { lead.send(Server.robots.add(RobotDetails { name: "P{robot}" })) }
+  for robot in prototypes {
+    lead.send(Server.robots.add(RobotDetails { name: "P{robot}" }))
+  }
+
   for name in ["Shoulder motor", "Elbow motor"] {
     lead.send(Server.positions.add(PositionDetails { name, kind: :motor }))
   }

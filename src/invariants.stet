@@ -70,14 +70,16 @@ fn is_in_history(db: State, id: SwapId, change: Change) -> Bool {
   db.history(change.place).fittings.has(Fitting { swap: id, serial: change.fitted })
 }
 
-// A run is disturbed exactly when the log has a later swap of a position that it depends on.
+// Unless a new procedure has ended it, a run is disturbed exactly when the log has a later swap of
+// a position that it depends on.
 pub proof fn the_log_explains_each_run(db: State, run: Run) {
   require is_valid(db)
-  claim standing.was_disturbed(db, run) == any id: SwapId {
-    id > run.last_swap
-      and db.swaps.row(id) is some(swap)
-      and impact.would_disturb(db, swap.changes, run)
-  }
+  claim standing.was_disturbed(db, run)
+    == (standing.was_overruled(db, run) or any id: SwapId {
+      id > run.last_swap
+        and db.swaps.row(id) is some(swap)
+        and impact.would_disturb(db, swap.changes, run)
+    })
 }
 
 // A run that was dated in the future would miss the next swap, or the next edit of its test.

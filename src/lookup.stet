@@ -1,7 +1,7 @@
 // Finds the rows that a call names, or tells the caller that there's none.
 import calls
 import ./records {
-  BenchTest, Part, Position, PositionId, Robot, RobotId, Run, RunId, Swap, SwapId, TestId,
+  BenchTest, Part, Position, PositionId, Revision, Robot, RobotId, Run, RunId, Swap, SwapId, TestId,
 }
 import ./state { State }
 
@@ -27,4 +27,9 @@ pub fn swap(db: State, id: SwapId) -> Swap {
 
 pub fn run(db: State, id: RunId) -> Run {
   db.runs.get(id) else fail calls.not_found("There's no such run.")
+}
+
+pub fn revision(db: State, test: TestId, number: Int) -> Revision {
+  revisions = bench_test(db, test).revisions
+  revisions.first_where(it => it.number == number) else panic("revisions are kept")
 }

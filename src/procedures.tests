@@ -4,8 +4,9 @@ import server/scenarios { kill, start }
 import ./brake_lab { anns_run, brake, brake_lab, elbow, must_be_repeated, reword, still_count }
 import ./main { play }
 import ./runs
-import ./sample_lab { run_test }
+import ./sample_lab { fit, run_test, swap }
 import ./bench_tests
+import ./swap_log
 
 // What's shown for P1 to P4.
 fn badges(tab: BrowserTab) -> List<Text> { tab.texts(css(".cell .badge")) }
@@ -18,6 +19,7 @@ test "a new procedure needs a choice, and earlier passes may still count"
     tab.click("Edit")
     tab.type("Procedure", "Hang 50 kg")
     tab.click("Save")
+    expect tab.is_visible("Choose whether earlier passes still count.")
     expect lead.send(Server.bench_tests.one(brake)).revision == 1
     expect not tab.is_checked(still_count) and not tab.is_checked(must_be_repeated)
 
@@ -55,5 +57,36 @@ test "passes that must be repeated stay out of date, whatever is edited later"
     _ = run_test(ann, 1, brake)
     tab.reload()
     expect badges(tab)[..2] == ["Pass stands", "Out of date"]
+  })
+}
+
+test "a pass is put down to whichever came first of a swap and a new procedure"
+    with scenarios, test_tabs {
+  play(() => {
+    (lead, _) = brake_lab()
+    tab = lead.open_tab("/tests/{brake}")
+    swap(lead, [fit(1, elbow, "E-8")])
+    reword(tab, "Hang 50 kg", must_be_repeated)
+    swap(lead, [fit(2, elbow, "E-9")])
+    tab.reload()
+    expect tab.texts(css(".reason"))[..2]
+      == ["Elbow motor, swap 2, and 1 more", "New procedure, revision 2, and 1 more"]
+    expect lead.send(Server.swap_log.one(3)).outdated.is_empty()
+  })
+}
+
+test "a run's screen names the revision that ended it" with scenarios, test_tabs {
+  play(() => {
+    (lead, ann) = brake_lab()
+    reword(lead.open_tab("/tests/{brake}"), "Hang 50 kg", must_be_repeated)
+    cause = "The procedure was changed in revision 2, and earlier runs no longer count."
+    tab = ann.open_tab("/runs/1")
+    expect tab.texts(css(".alert"))
+      == ["{cause} The test has to be repeated, even if that edit is undone."]
+    tab.visit("/runs/{anns_run}")
+    expect tab.texts(css(".alert"))
+      == ["{cause} It can't take a result, so run the test again from the start."]
+    tab.click("Run it again")
+    expect tab.is_visible("Hang 50 kg")
   })
 }

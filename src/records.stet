@@ -79,7 +79,13 @@ pub data Swap {
 
 // ## Bench tests
 
-pub data Revision { number: Int, procedure: Prose, positions: List<PositionId> }
+pub data Revision {
+  number: Int,
+  procedure: Prose,
+  positions: List<PositionId>,
+  ends_earlier_passes: Bool = false,  // The lead said that its new procedure needs them repeated.
+  signature: Signature? = none,       // An earlier release saved none.
+}
 
 // Editing a test adds a revision, so each run keeps the procedure that it followed.
 pub data BenchTest { name: Name, revisions: List<Revision>, is_retired: Bool = false }

@@ -3,6 +3,7 @@ import fields
 import server/backend { User }
 import ./access
 import ./account { Signed }
+import ./causes { Cause }
 import ./lookup
 import ./positions
 import ./records { RobotId, Run, RunId, SwapId, TestId, Verdict }
@@ -111,6 +112,7 @@ pub data RunReport {
   revision: Int,
   procedure: Text,
   parts: List<TestedPart>,
+  causes: List<Cause>,
   events: List<Event>,
   is_retired: Bool,  // its test or its prototype
   may_finish: Bool,
@@ -122,14 +124,13 @@ export query one(user: User, db: State, id: RunId) -> RunReport {
   claim if succeeds { result.run.id == id and result.run.status.is_right(db, id) }
 
   run = lookup.run(db, id)
-  revisions = lookup.bench_test(db, run.test).revisions
-  revision = revisions.first_where(it => it.number == run.revision) else panic("revisions are kept")
   may_undo = access.may_undo(user.id, user.role, run)
   RunReport {
     run: ListedRun(db, id, run),
     revision: run.revision,
-    procedure: revision.procedure,
+    procedure: lookup.revision(db, run.test, run.revision).procedure,
     parts: tested_parts(db, run),
+    causes: causes.since(db, id, run),
     events: events(db, run),
     is_retired: standing.is_retired(db, run),
     may_finish: run.stage is :open and access.may_finish(user.id, user.role, run),

@@ -88,7 +88,7 @@ test "each run keeps the procedure that it was opened with" with scenarios, test
     earlier = run_test(lead, ada, brake)
     saved = lead.send(Server.bench_tests.one(brake)).details
     heavier = TestDetails { ..saved, procedure: "Hang 8 kg." }
-    _ = lead.send(Server.bench_tests.update(brake, Edit.of(saved, heavier)))
+    _ = lead.send(Server.bench_tests.update(brake, Edit.of(saved, heavier), :still_count))
     expect lead.open_tab("/runs/{run_test(lead, ada, brake)}").is_visible("Hang 8 kg.")
     expect lead.open_tab("/runs/{earlier}").is_visible("Hang 5 kg.")
   })

@@ -3,12 +3,12 @@ import calls
 import server/backend { Tx }
 import ./access
 import ./account
+import ./causes
 import ./invariants
 import ./lookup
 import ./records { Entry, Place, Prose, Reason, RobotId, Run, RunId, TestId, Verdict, Withdrawal }
 import ./standing
 import ./state { State }
-import ./touches
 
 // The server notes the newest swap itself, so a caller can't claim to have opened the test later.
 export mutation open(edit db: State, edit tx: Tx, robot: RobotId, test: TestId) -> RunId {
@@ -64,23 +64,35 @@ export mutation finish(edit db: State, edit tx: Tx, id: RunId, verdict: Verdict,
 
   signature = access.sign(tx)
   run = access.run_to_finish(db, tx, id)
-  check_takes_a_result(db, run)
+  check_takes_a_result(db, id, run)
   db.runs.put(id, Run { ..run, stage: :finished(Entry { signature, verdict, notes }) })
 }
 
 // The rules would hold if every result were refused, so this claims exactly when one is taken.
-fn check_takes_a_result(db: State, run: Run) {
+fn check_takes_a_result(db: State, id: RunId, run: Run) {
   claim succeeds == (run.stage is :open and not standing.was_disturbed(db, run))
 
   check_is_open(run)
-  if not standing.is_undisturbed(db, run) { fail calls.invalid(explain_refusal(db, run)) }
+  if not standing.is_undisturbed(db, run) { fail calls.invalid(explain_refusal(db, id, run)) }
 }
 
-fn explain_refusal(db: State, run: Run) -> Text {
-  touch = touches.since(db, run).first() else panic("a disturbed run has been touched")
-  name = account.name_of(db, lookup.swap(db, touch.swap).signature.user_id)
+fn explain_refusal(db: State, id: RunId, run: Run) -> Text {
+  cause = causes.since(db, id, run).first() else panic("a disturbed run has a cause")
+  deed = match cause {
+    :touched(position, swap) => {
+      name = account.name_of(db, lookup.swap(db, swap).signature.user_id)
+      "{name} touched “{position}” in swap {swap}"
+    }
+    :new_procedure(number) => "{author(db, run, number)} changed the procedure in revision {number}"
+  }
+
   advice = if standing.is_retired(db, run) { "" } else { " Run it again." }
-  "This result was refused, because {name} touched “{touch.position}” in swap {touch.swap} after you opened the test.{advice}"
+  "This result was refused, because {deed} after you opened the test.{advice}"
+}
+
+fn author(db: State, run: Run, revision: Int) -> Text {
+  signature = lookup.revision(db, run.test, revision).signature else return "a lead"
+  account.name_of(db, signature.user_id)
 }
 
 fn check_is_open(run: Run) {

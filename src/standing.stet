@@ -1,5 +1,5 @@
-// Whether a result still describes the parts that are fitted. That's never saved, but is worked
-// out from each place's history, so no mutation can forget to update it.
+// Whether a result still counts. That's never saved, but is worked out from each place's history
+// and each test's revisions, so no mutation can forget to update it.
 import ./records { Place, PositionId, RobotId, Run, RunId, TestId }
 import ./state { State }
 
@@ -18,10 +18,17 @@ spec fn is_relevant(db: State, run: Run, position: PositionId) -> Bool {
   }
 }
 
-// The brief's rule. It doesn't mention serial numbers, which is why refitting a part can't help.
+// The brief's rule, and the lead's word on a new procedure. Neither compares a serial number or a
+// procedure, which is why putting one back can't help.
 pub spec fn was_disturbed(db: State, run: Run) -> Bool {
-  any position: PositionId {
+  was_overruled(db, run) or any position: PositionId {
     is_relevant(db, run, position) and was_touched(db, run, position)
+  }
+}
+
+pub spec fn was_overruled(db: State, run: Run) -> Bool {
+  db.tests.row(run.test) is some(bench_test) and any revision in bench_test.revisions {
+    revision.number > run.revision and revision.ends_earlier_passes
   }
 }
 
@@ -30,11 +37,16 @@ spec fn was_touched(db: State, run: Run, position: PositionId) -> Bool {
     and any fitting in history.fittings { fitting.swap > run.last_swap }
 }
 
-// Whether no swap since the run was opened has touched a position that it depends on.
+// Whether, since the run was opened, no swap has touched a position that it depends on, and no
+// revision has ended earlier passes.
 pub fn is_undisturbed(db: State, run: Run) -> Bool {
   claim result != was_disturbed(db, run)
 
   bench_test = db.tests.get(run.test) else return true
+  if bench_test.revisions.any(it => it.number > run.revision and it.ends_earlier_passes) {
+    return false
+  }
+
   bench_test.revisions.all(revision => {
     revision.number < run.revision
       or revision.positions.all(position => is_untouched(db, run, position))
@@ -101,7 +113,7 @@ pub spec fn pass_is_out_of_date(db: State, id: RunId) -> Bool {
   is_latest_pass(db, id) and db.runs.row(id) is some(run) and was_disturbed(db, run)
 }
 
-// What "Failed" means, wherever it's shown. No swap ends it.
+// What "Failed" means, wherever it's shown. No swap or edit ends it.
 pub spec fn fail_stands(db: State, id: RunId) -> Bool {
   db.runs.row(id) is some(run) and has_failed(run) and is_latest_result(db, id, run.robot, run.test)
 }

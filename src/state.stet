@@ -160,7 +160,7 @@ pub State is saved_state.Stored {
     proved require kept_runs
 
     are_results_fresh = rules.only_finishes_undisturbed_runs(before, after)
-    kept_results = tx.keeps_rule("no result is entered after a relevant swap", are_results_fresh)
+    kept_results = tx.keeps_rule("no result is entered for an interrupted run", are_results_fresh)
     proved require kept_results
 
     opens_one = rules.opens_one_run_at_a_time(before, after)

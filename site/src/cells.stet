@@ -5,7 +5,7 @@ import router
 import ../../src/board { Cell }
 import ../../src/runs
 import ../../src/standing { Standing }
-import ./labels { StatusBadge, SwapLink }
+import ./labels { RevisionLink, StatusBadge, SwapLink }
 
 pub view CellSummary(cell: Cell, may_record: Bool) {
   <div class="cell">
@@ -31,14 +31,27 @@ view StandingBadge(standing: Standing) {
   }
 }
 
+// Those that have been touched since the latest result's run was opened.
+pub fn touched_positions(cell: Cell) -> List<Text> {
+  cell.causes.filter_map(cause => match cause {
+    :touched(position, _) => some(copy position)
+    :new_procedure(_) => none
+  })
+}
+
 view CellReason(cell: Cell) {
   run = cell.latest else return
 
   <small class="reason muted">
-    if cell.standing is :out_of_date and cell.touches.first() is some(touch) {
-      "{touch.position}, " <SwapLink id={touch.swap}/>
-      if cell.touches.size > 1 { ", and {cell.touches.size - 1} more" }
-    } else if cell.standing is :failed and not cell.touches.is_empty() {
+    if cell.standing is :out_of_date and cell.causes.first() is some(cause) {
+      match cause {
+        :touched(position, swap) => { "{position}, " <SwapLink id={swap}/> }
+        :new_procedure(number) => {
+          "New procedure, " <RevisionLink test={cell.test_id} number={number}/>
+        }
+      }
+      if cell.causes.size > 1 { ", and {cell.causes.size - 1} more" }
+    } else if cell.standing is :failed and not touched_positions(cell).is_empty() {
       "Parts swapped since"
     } else {
       "{run.engineer} · {locale.moment_date(run.at)}"

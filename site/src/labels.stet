@@ -3,7 +3,7 @@ import icons { Icon }
 import locale
 import ../../src/account { Signed }
 import ../../src/parts { ListedPart }
-import ../../src/records { Kind, RobotId, SwapId }
+import ../../src/records { Kind, RobotId, SwapId, TestId }
 import ../../src/run_reports { RunStatus }
 
 pub view KindIcon(kind: Kind) {
@@ -57,6 +57,10 @@ pub fn whereabouts(part: ListedPart) -> Text {
 }
 
 pub view SwapLink(id: SwapId) { <a href="/swaps/{id}">"swap {id}"</a> }
+
+pub view RevisionLink(test: TestId, number: Int) {
+  <a href="/tests/{test}">"revision {number}"</a>
+}
 
 pub view Byline(by: Signed) {
   <small class="muted">"{by.name} · {locale.date_time(by.at)}"</small>

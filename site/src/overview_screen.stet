@@ -20,7 +20,7 @@ view OverviewScreen() at "/" in Shell {
   <header>
     <hgroup>
       <h1>"Overview"</h1>
-      <p>"Which passes still describe the parts that are fitted now."</p>
+      <p>"Which passes still stand, with the parts and the tests as they are now."</p>
     </hgroup>
     <PlanLink/>
   </header>

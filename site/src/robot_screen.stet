@@ -4,7 +4,7 @@ import ../../src/account
 import ../../src/board { Cell }
 import ../../src/builds { Slot }
 import ../../src/records { RobotId }
-import ./cells { CellSummary, Tally }
+import ./cells { CellSummary, Tally, touched_positions }
 import ./labels { KindIcon, PlanLink, RetiredBadge, Serial, SwapLink }
 import ./layout { Shell }
 
@@ -49,7 +49,7 @@ view RobotScreen(id: RobotId) at "/robots/{id}" in Shell {
 }
 
 view TestRow(cell: Cell, may_record: Bool) {
-  live touched = cell.touches.map(touch => touch.position)
+  live touched = touched_positions(cell)
 
   <li>
     <div>

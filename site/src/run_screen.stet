@@ -4,7 +4,7 @@ import locale
 import ../../src/account
 import ../../src/records { RunId }
 import ../../src/run_reports { Event, RunReport, TestedPart }
-import ./labels { Byline, Procedure, Serial, StatusBadge, SwapLink }
+import ./labels { Byline, Procedure, RevisionLink, Serial, StatusBadge, SwapLink }
 import ./layout { Shell }
 import ./run_forms { AbandonButton, RerunButton, ResultForm, WithdrawButton }
 
@@ -30,7 +30,7 @@ view RunScreen(id: RunId) at "/runs/{id}" in Shell {
       <RerunButton report={@report}/>
     }
   </header>
-  if @run.status is :interrupted | :out_of_date { <TouchAlert report={@report}/> }
+  if @run.status is :interrupted | :out_of_date { <CauseAlert report={@report}/> }
   <div class="columns">
     <section>
       <h2>"Procedure"</h2>
@@ -52,21 +52,29 @@ view RunScreen(id: RunId) at "/runs/{id}" in Shell {
   </div>
 }
 
-view TouchAlert(report: RunReport) {
+view CauseAlert(report: RunReport) {
   live touched = report.parts.filter(part => part.touched_in is not none)
   live names = locale.list(@touched.map(part => part.position))
 
   <div class="alert warning" role="alert">
     <Icon name={icons.triangle_alert}/>
     <p>
-      "Since this run was opened, someone has touched {@names}. "
+      for i, cause in report.causes key i {
+        if cause is :new_procedure(number) {
+          "The procedure was changed in " <RevisionLink test={report.run.test_id} number={number}/>
+          ", and earlier runs no longer count. "
+        }
+      }
+      if not @touched.is_empty() { "Since this run was opened, someone has touched {@names}. " }
       if report.is_retired {
         if report.run.status is :interrupted { "It can't take a result. " }
         "Its test or its prototype is retired, so no new run can be opened."
       } else if report.run.status is :interrupted {
         "It can't take a result, so run the test again from the start."
-      } else {
+      } else if report.causes.first() is some(:touched(_, _)) {
         "The test has to be repeated, even if the same parts are put back."
+      } else {
+        "The test has to be repeated, even if that edit is undone."
       }
     </p>
   </div>

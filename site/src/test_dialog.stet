@@ -1,6 +1,6 @@
 // The form for a bench test, which adds one if `saved` is none.
 import editing { Draft }
-import ../../src/bench_tests { ListedTest }
+import ../../src/bench_tests { EarlierPasses, ListedTest }
 import ../../src/positions
 import ../../src/records { PositionId }
 import ./forms { Field, FormButtons, FormDialog, RetiredField }
@@ -35,10 +35,13 @@ pub view TestDialog(saved: ListedTest?, on.close) {
           ></textarea>
         </label>
       </div>
+      if saved is some(listed) and @draft.procedure.text() != listed.details.procedure {
+        <EarlierPassesField/>
+      }
       <PositionBoxes chosen={edit @draft.positions} saved={saved?.details.positions else []}/>
       if saved is not none {
         <small class="muted">
-          "Adding a position puts a pass out of date if that position has been touched since. Dropping one only affects later runs. A new procedure leaves passes standing, so to have them all repeated, retire this test and add another."
+          "Adding a position puts a pass out of date if that position has been touched since. Dropping one only affects later runs."
         </small>
         <RetiredField
           is_retired={edit @draft.is_retired}
@@ -48,6 +51,16 @@ pub view TestDialog(saved: ListedTest?, on.close) {
       <FormButtons accept="Save" on.cancel={on.close()}/>
     </form>
   </FormDialog>
+}
+
+// Neither is chosen to begin with, since either mistake is costly.
+view EarlierPassesField() {
+  <fieldset name="earlier_passes">
+    <legend>"The procedure has changed"</legend>
+    for choice in EarlierPasses.all key choice {
+      <label><input type="radio" name="earlier_passes" value={choice.name}/> {choice.label}</label>
+    }
+  </fieldset>
 }
 
 // Every position is in view at once, since the costly mistake is to leave one out.

@@ -42,7 +42,9 @@ view TestsScreen() at "/tests" in Shell {
   <header>
     <hgroup>
       <h1>"Bench tests"</h1>
-      <p>"A pass stands until a swap touches a position that its test depends on."</p>
+      <p>
+        "A pass stands until a swap touches a position that its test depends on, or an edit of the test ends it."
+      </p>
     </hgroup>
     if @me.is_lead {
       <button class="primary" on.click={@is_adding = true}>
