@@ -1,0 +1,123 @@
+// The preview of an edit to a test, and the entry that the edit leaves.
+import test_tabs { BrowserTab, css }
+import server/scenarios { TestClient }
+import ./bench_tests
+import ./brake_lab { anns_run, brake, brake_lab, must_be_repeated, reword, shoulder, still_count }
+import ./full_lab { retire_robot }
+import ./main { play }
+import ./people { invited }
+import ./runs
+import ./sample_lab { fit, swap }
+
+// The preview's headings and runs, from the top.
+fn preview(tab: BrowserTab) -> List<Text> {
+  tab.texts(css("dialog .effects :is(h2, h4, li > span)"))
+}
+
+const interrupts = "Runs that it would interrupt"
+
+fn revision(lead: TestClient) -> Int { lead.send(Server.bench_tests.one(brake)).revision }
+
+fn entry(tab: BrowserTab, number: Int) -> List<Text> {
+  tab.texts(css("#revision-{number} :is(h4, p, .changes li, li > span:first-child)"))
+}
+
+// Who made each revision and on which day, from the top.
+fn bylines(tab: BrowserTab) -> List<Text> {
+  tab.texts(css(".revision h3 + small")).map(it => Text(it.cut(',').0))
+}
+
+test "a wrong tick is previewed, can be canceled, and is blamed on its revision"
+    with scenarios, test_tabs {
+  play(() => {
+    (lead, _) = brake_lab()
+    swap(lead, [fit(1, shoulder, "S-9")])
+    tab = lead.open_tab("/tests/{brake}")
+    for is_confirmed in [false, true] {
+      expect tab.texts(css(".standing"))[..2] == ["Pass stands", "Pass stands"]
+      tab.click("Edit")
+      tab.click(css("label", text: "Shoulder motor"))
+      expect not tab.is_visible(still_count)
+      tab.click("Save")
+      expect revision(lead) == 1
+      expect preview(tab) == ["1 test would have to be repeated", "Brake on P1"]
+      if is_confirmed { break }
+      tab.click("Go back")
+      tab.click("Cancel")
+    }
+
+    tab.click("Confirm")
+    reader = invited("olu", :observer).0.open_tab("/tests/{brake}")
+    expect reader.texts(css(".cell .badge"))
+      == ["Out of date", "Pass stands", "Failed", "Not run", "Under way"]
+    expect reader.texts(css(".reason"))[0] == "Shoulder motor, added in revision 2"
+    expect reader.texts(css(".revision h3")) == ["Revision 2", "Revision 1"]
+    expect bylines(reader) == ["Lab lead · Mar 1", "Lab lead · Mar 1"]
+    expect entry(reader, 2)
+      == ["What changed", "Added Shoulder motor", "Passes put out of date", "Brake on P1"]
+  })
+}
+
+test "an edit that costs nothing has no preview, but has an entry" with scenarios, test_tabs {
+  play(() => {
+    (_, (kim, _)) = (brake_lab(), invited("kim", :lead))
+    scenarios.move_clock(24h)
+    tab = kim.open_tab("/tests/{brake}")
+    reword(tab, "Hang 50 kg", still_count)
+    expect bylines(tab) == ["kim · Mar 2", "Lab lead · Mar 1"]
+    expect entry(tab, 2) == [
+      "What changed", "Changed the procedure", "From", "Hang 5 kg", "To", "Hang 50 kg", still_count,
+      "Passes put out of date", "None",
+    ]
+  })
+}
+
+test "nothing is saved if the list has changed since the preview" with scenarios, test_tabs {
+  play(() => {
+    (lead, ann) = brake_lab()
+    tab = lead.open_tab("/tests/{brake}")
+    reword(tab, "Hang 50 kg", must_be_repeated)
+    expect preview(tab) == [
+      "2 tests would have to be repeated",
+      "Brake on P1",
+      "Brake on P2",
+      interrupts,
+      "Brake on P4",
+    ]
+
+    ann.send(Server.runs.finish(anns_run, :pass, ""))
+    scenarios.wait(each(0s, 5s))
+    tab.click("Confirm")
+    expect revision(lead) == 1 and tab.has_text(css("dialog"), "so nothing was saved")
+    expect preview(tab)
+      == ["3 tests would have to be repeated", "Brake on P1", "Brake on P2", "Brake on P4"]
+
+    tab.click("Confirm")
+    expect entry(tab, 2)[6..]
+      == [must_be_repeated, "Passes put out of date", "Brake on P1", "Brake on P2", "Brake on P4"]
+  })
+}
+
+test "a retired prototype's pass is set apart, and is still lost" with scenarios, test_tabs {
+  play(() => {
+    (lead, _) = brake_lab()
+    retire_robot(lead, 2)
+    tab = lead.open_tab("/tests/{brake}")
+    reword(tab, "Hang 50 kg", must_be_repeated)
+    expect preview(tab) == [
+      "1 test would have to be repeated",
+      "Brake on P1",
+      "Retired, but would still go out of date",
+      "Brake on P2 Retired",
+      interrupts,
+      "Brake on P4",
+    ]
+
+    tab.click("Confirm")
+    retire_robot(lead, 2, is_retired: false)
+    tab.reload()
+    expect tab.texts(css(".standing"))[..2] == ["Out of date", "Out of date"]
+    expect entry(tab, 2)[7..]
+      == ["Passes put out of date", "Brake on P1", "Brake on P2", "Runs interrupted", "Brake on P4"]
+  })
+}
