@@ -8,6 +8,7 @@ import ./naming
 import ./records { BenchTest, Name, PositionId, Prose, Revision, RunId, TestId }
 import ./standing
 import ./state { State }
+import ./swaps { AffectedRun }
 
 pub data TestDetails {
   name: Name,
@@ -97,6 +98,10 @@ spec fn has_nothing_standing(db: State, test: TestId) -> Bool {
   }
 }
 
+// What an edit would cost.
+pub data EditCost { outdated: List<AffectedRun> = [], interrupted: List<AffectedRun> = [] }
+
+// `confirmed` is the preview that the lead went by. An edit that costs nothing needs none.
 export mutation update(
   _: Staff,
   edit db: State,
@@ -104,6 +109,7 @@ export mutation update(
   id: TestId,
   change: Edit<TestDetails>,
   earlier_passes: EarlierPasses? = none,
+  confirmed: EditCost = EditCost {},
 ) -> TestDetails {
   claim if succeeds { lists(db, id, result.positions) }
 
@@ -112,6 +118,21 @@ export mutation update(
     procedure_of(db, id) == procedure_of(old db, id)
       or earlier_passes == :still_count
       or (earlier_passes == :must_be_repeated and has_nothing_standing(db, id))
+  }
+
+  // It ends exactly the passes and the runs that the lead has been shown.
+  claim if succeeds and invariants.is_valid(old db) {
+    every run: RunId {
+      swaps.lists(confirmed.outdated, run)
+        == (standing.pass_stands(old db, run) and not standing.pass_stands(db, run))
+    }
+  }
+
+  claim if succeeds and invariants.is_valid(old db) {
+    every run: RunId {
+      swaps.lists(confirmed.interrupted, run)
+        == (standing.is_under_way(old db, run) and not standing.is_under_way(db, run))
+    }
   }
 
   saved = lookup.bench_test(db, id)

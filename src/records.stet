@@ -84,7 +84,11 @@ pub data Revision {
   procedure: Prose,
   positions: List<PositionId>,
   ends_earlier_passes: Bool = false,  // The lead said that its new procedure needs them repeated.
-  signature: Signature? = none,       // An earlier release saved none.
+  signature: Signature? = none,       // An earlier release saved none, and no costs either.
+
+  // What the revision cost when it was made. These are for its entry, and decide nothing.
+  outdated: List<RunId> = [],
+  interrupted: List<RunId> = [],
 }
 
 // Editing a test adds a revision, so each run keeps the procedure that it followed.

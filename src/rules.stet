@@ -3,7 +3,9 @@
 import server/saved_state { Tx }
 import ./access
 import ./naming
-import ./records { Change, Fitting, Place, PositionId, Run, RunId, Signature, SwapId }
+import ./records {
+  Change, Fitting, Place, PositionId, Revision, Run, RunId, Signature, Swap, SwapId, TestId,
+}
 import ./standing
 import ./state { State }
 
@@ -137,6 +139,31 @@ pub spec fn no_run_misses_a_touch(before: State, after: State) -> Bool {
       }
     }
   }
+}
+
+// Whatever puts a pass out of date or interrupts a run adds a swap or a revision that lists it.
+pub spec fn records_each_loss(before: State, after: State) -> Bool {
+  every id: RunId {
+    if before.runs.row(id) is some(run) and standing.was_disturbed(after, run) {
+      swap = added_swap(before, after)
+      revision = added_revision(before, after, run.test)
+      (if standing.pass_stands(before, id) {
+        swap?.outdated.has(id) == true or revision?.outdated.has(id) == true
+      })
+        and if standing.is_under_way(before, id) {
+          swap?.interrupted.has(id) == true or revision?.interrupted.has(id) == true
+        }
+    }
+  }
+}
+
+spec fn added_swap(before: State, after: State) -> Swap? {
+  if after.last_swap() > before.last_swap() { after.swaps.row(after.last_swap()) } else { none }
+}
+
+pub spec fn added_revision(before: State, after: State, test: TestId) -> Revision? {
+  (was, now) = (try before.tests.row(test), try after.tests.row(test))
+  if now.revisions.size > was.revisions.size { now.current() } else { none }
 }
 
 // The only way to a pass that stands is to finish a run, so nothing brings back an earlier one.

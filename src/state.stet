@@ -174,6 +174,7 @@ pub State is saved_state.Stored {
 
       // These say what the rules above are for, without going by any swap's number.
       proved require if invariants.is_valid(before) { rules.no_run_misses_a_touch(before, after) }
+      proved require if invariants.is_valid(before) { rules.records_each_loss(before, after) }
       proved require rules.revives_no_pass(before, after)
       proved require if invariants.is_valid(before) { rules.new_runs_are_under_way(before, after) }
     }

@@ -63,7 +63,7 @@ pub data Preview {
   interrupted: List<AffectedRun>,
 }
 
-spec fn lists(runs: [AffectedRun], id: RunId) -> Bool {
+pub spec fn lists(runs: [AffectedRun], id: RunId) -> Bool {
   any run in runs { run.id == id }
 }
 

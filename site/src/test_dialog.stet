@@ -1,12 +1,17 @@
 // The form for a bench test, which adds one if `saved` is none.
+import calls { Edit }
 import editing { Draft }
-import ../../src/bench_tests { EarlierPasses, ListedTest }
+import ../../src/bench_tests { EarlierPasses, ListedTest, TestDetails }
 import ../../src/positions
-import ../../src/records { PositionId }
+import ../../src/records { PositionId, TestId }
 import ./forms { Field, FormButtons, FormDialog, RetiredField }
 
 pub view TestDialog(saved: ListedTest?, on.close) {
   var draft = Draft.of(copy saved?.details)
+
+  fn update(id: TestId, change: Edit<TestDetails>, earlier_passes: EarlierPasses?) {
+    await Server.bench_tests.update(id, change, earlier_passes)
+  }
 
   <FormDialog
     title={if saved is none { "New bench test" } else { "Edit bench test" }}
@@ -17,7 +22,7 @@ pub view TestDialog(saved: ListedTest?, on.close) {
       key={saved?.id else 0}
       on.submit={
         if saved is some(listed) {
-          await Server.bench_tests.update(listed.id, form)
+          await update(listed.id, form)
         } else {
           await Server.bench_tests.add(form)
         }
