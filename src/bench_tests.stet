@@ -2,6 +2,7 @@
 import calls { Edit }
 import server/backend { Staff, Tx, User }
 import ./access
+import ./impact { Proposal }
 import ./invariants
 import ./lookup
 import ./naming
@@ -101,6 +102,44 @@ spec fn has_nothing_standing(db: State, test: TestId) -> Bool {
 // What an edit would cost.
 pub data EditCost { outdated: List<AffectedRun> = [], interrupted: List<AffectedRun> = [] }
 
+spec fn EditCost.foretells(self, db: State, test: TestId, next: Revision?) -> Bool {
+  every id: RunId {
+    is_hit = next is some(revision) and impact.is_hit(db, :revision(test, revision), id)
+    swaps.lists(@outdated, id) == (standing.pass_stands(db, id) and is_hit)
+      and swaps.lists(@interrupted, id) == (standing.is_under_way(db, id) and is_hit)
+  }
+}
+
+// An edit may retire or restore its test, so `is_retired` says how it leaves it.
+fn EditCost.new(db: State, test: TestId, revision: Revision?, is_retired: Bool) -> EditCost {
+  claim if succeeds and invariants.is_valid(db) { result.foretells(db, test, revision) }
+
+  proposal = Proposal.revision(test, revision else return EditCost {})
+  EditCost {
+    outdated: impact.outdated_passes(db, proposal).map(id => affected(db, id, is_retired)),
+    interrupted: impact.interrupted_runs(db, proposal).map(id => affected(db, id, is_retired)),
+  }
+}
+
+fn affected(db: State, id: RunId, is_test_retired: Bool) -> AffectedRun {
+  claim if succeeds { result.id == id }
+
+  robot = lookup.robot(db, lookup.run(db, id).robot)
+  AffectedRun { ..AffectedRun(db, id), is_retired: is_test_retired or robot.is_retired }
+}
+
+export query preview(
+  _: Staff,
+  db: State,
+  id: TestId,
+  details: TestDetails,
+  earlier_passes: EarlierPasses?,
+) -> EditCost {
+  saved = lookup.bench_test(db, id)
+  check_details(db, id, details)
+  EditCost(db, id, next_revision(saved, details, earlier_passes), details.is_retired)
+}
+
 // `confirmed` is the preview that the lead went by. An edit that costs nothing needs none.
 export mutation update(
   _: Staff,
@@ -139,12 +178,35 @@ export mutation update(
   details = change.over(TestDetails(saved))
   check_details(db, id, details)
 
+  next = next_revision(saved, details, earlier_passes)
+  if confirmed != EditCost(db, id, next, details.is_retired) {
+    fail calls.invalid(
+      "The lab has changed since that preview, so nothing was saved. Check the new list, and confirm again."
+    ).with_code("unconfirmed-cost")
+  }
+
   var revisions = saved.revisions
-  if next_revision(saved, details, earlier_passes) is some(revision) {
-    revisions.push(Revision { ..revision, signature: access.sign(tx) })
+  if next is some(revision) {
+    revisions.push(Revision {
+      ..revision,
+      signature: access.sign(tx),
+      outdated: confirmed.outdated.map(run => run.id),
+      interrupted: confirmed.interrupted.map(run => run.id),
+    })
   }
 
   db.tests.put(id, BenchTest { name: details.name, revisions, is_retired: details.is_retired })
+
+  // Of the runs opened so far, it disturbs just those that the preview goes by.
+  prove if invariants.is_valid(old db) {
+    every run_id: RunId {
+      if db.runs.row(run_id) is some(run) {
+        is_hit = next is some(revision) and impact.is_hit(old db, :revision(id, revision), run_id)
+        standing.was_disturbed(db, run) == (standing.was_disturbed(old db, run) or is_hit)
+      }
+    }
+  }
+
   details
 }
 

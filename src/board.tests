@@ -3,7 +3,7 @@
 import calls { Edit, ExportCall, Seen }
 import extra/data_table { Query }
 import server/scenarios { Reply, TestClient }
-import ./bench_tests { EarlierPasses, TestDetails }
+import ./bench_tests { EarlierPasses, EditCost, TestDetails }
 import ./builds
 import ./parts { PartDetails }
 import ./positions { PositionDetails }
@@ -19,12 +19,19 @@ import ./sample_lab {
 }
 import ./swap_log { LoggedSwap }
 import ./swaps { AffectedRun, Preview, ShownChange }
-import ./whiteboard { Cost, Fate, Forecast, Person, Rewrite, RunLine, Square, Thing, Whiteboard }
+import ./whiteboard {
+  Cost, Fate, Forecast, Person, Rewrite, RunLine, Square, Thing, Warning, Whiteboard,
+}
 
 // A swap that's been previewed, and not yet sent.
 pub data Planned { steps: List<Step>, preview: Preview }
 
-pub data Day { model: Whiteboard, clients: List<TestClient>, planned: Planned? = none }
+pub data Day {
+  model: Whiteboard,
+  clients: List<TestClient>,
+  planned: Planned? = none,
+  drafted: (Rewrite, EditCost)? = none,  // an edit that's been previewed, and not yet confirmed
+}
 
 pub fn Day.client(self, person: Person) -> read TestClient { @clients[Int(person)] }
 
@@ -88,13 +95,41 @@ fn Day.withdraw(edit self, person: Person, id: RunId) {
   @send(person, Server.runs.withdraw(id, "Wrong rig"), refusal)
 }
 
-fn Day.rewrite(edit self, rewrite: Rewrite) {
-  refusal = @model.revise(rewrite)
-  Rewrite { test, positions, procedure, earlier_passes } = rewrite
-  saved = @client(:lead).send(Server.bench_tests.one(test)).details
-  details = TestDetails { ..saved, positions, procedure: procedure else saved.procedure }
-  @send(:lead, Server.bench_tests.update(test, Edit.of(saved, details), earlier_passes), refusal)
+// The test as it's saved, and as the lead would have it.
+fn Day.details_for(self, rewrite: Rewrite) -> (TestDetails, TestDetails) {
+  saved = @client(:lead).send(Server.bench_tests.one(rewrite.test)).details
+  procedure = rewrite.procedure else saved.procedure
+  (copy saved, TestDetails { ..saved, positions: rewrite.positions, procedure })
 }
+
+pub fn Day.preview_edit(self, rewrite: Rewrite) -> EditCost {
+  call = Server.bench_tests.preview(rewrite.test, @details_for(rewrite).1, rewrite.earlier_passes)
+  if @model.objection_to_rewrite(rewrite) is some(words) {
+    @send(:lead, call, words)
+    return EditCost {}
+  }
+
+  shown = @client(:lead).send(call)
+  expect warning_in(shown) == @model.warning(rewrite)
+  shown
+}
+
+pub fn Day.edit_call(self, rewrite: Rewrite, confirmed: EditCost) -> ExportCall<TestDetails> {
+  (saved, details) = @details_for(rewrite)
+  Server.bench_tests.update(
+    rewrite.test,
+    Edit.of(saved, details),
+    rewrite.earlier_passes,
+    confirmed,
+  )
+}
+
+fn Day.confirm_edit(edit self, rewrite: Rewrite, confirmed: EditCost) {
+  refusal = @model.revise(rewrite, warning_in(confirmed))
+  @send(:lead, @edit_call(rewrite, confirmed), refusal)
+}
+
+fn Day.rewrite(edit self, rewrite: Rewrite) { @confirm_edit(rewrite, @preview_edit(rewrite)) }
 
 fn Day.revise(edit self, test: TestId, positions: List<PositionId>) {
   @rewrite(Rewrite { test, positions })
@@ -156,6 +191,15 @@ fn forecast_in(preview: Preview) -> Forecast {
     cost: cost(changes, outdated, interrupted),
     new_serials,
     retired_robots: changes.filter(it => it.is_robot_retired).map(it => it.robot_id),
+    retired_runs: (outdated + interrupted).filter(run => run.is_retired).map(run => run.id),
+  }
+}
+
+fn warning_in(shown: EditCost) -> Warning {
+  EditCost { outdated, interrupted } = shown
+  Warning {
+    outdated: outdated.map(run => run.id),
+    interrupted: interrupted.map(run => run.id),
     retired_runs: (outdated + interrupted).filter(run => run.is_retired).map(run => run.id),
   }
 }
@@ -235,6 +279,14 @@ fn Pick.step(self) -> Step {
   Step { robot: RobotId(@robot), position, serial: if @part == 0 { none } else { serial } }
 }
 
+data Form { test: WhichTest, is_listed: [Bool; 3], is_reworded: Bool, choice: EarlierPasses? }
+
+fn Form.rewrite(self) -> Rewrite {
+  positions = [elbow, wrist, tendon].filter(position => @is_listed[Int(position) - 1])
+  procedure: Text = if @is_reworded { "Twice." } else { "" }
+  Rewrite { test: TestId(@test), positions, procedure, earlier_passes: @choice }
+}
+
 // A move that's by nobody is made by the run's opener.
 type Move =
   | swap(by: Person, picks: Picks)
@@ -247,7 +299,10 @@ type Move =
   | finish(by: Person?, back: HowFarBack, verdict: Verdict)
   | abandon(by: Person?, back: HowFarBack)
   | withdraw(by: Person?, back: HowFarBack)
-  | revise(test: WhichTest, is_listed: [Bool; 3], is_reworded: Bool, choice: EarlierPasses?)
+  | revise(Form)
+  | revise_unseen(Form)
+  | preview_an_edit(Form)
+  | confirm_the_edit
   | retire_or_restore(thing: WhichThing)
 
 const things: List<Thing> = [
@@ -301,10 +356,11 @@ fn Day.make(edit self, move: Move) {
       (person, id) = @pick(by, back, [:passed, :failed])
       @withdraw(person, id)
     }
-    :revise(test, is_listed, is_reworded, earlier_passes) => {
-      positions = [elbow, wrist, tendon].filter(position => is_listed[Int(position) - 1])
-      procedure: Text = if is_reworded { "Twice." } else { "" }
-      @rewrite(Rewrite { test: TestId(test), positions, procedure, earlier_passes })
+    :revise(it) => @rewrite(it.rewrite())
+    :revise_unseen(it) => @confirm_edit(it.rewrite(), EditCost {})
+    :preview_an_edit(it) => @drafted = (it.rewrite(), @preview_edit(it.rewrite()))
+    :confirm_the_edit => if @drafted.take() is some((rewrite, shown)) {
+      @confirm_edit(rewrite, shown)
     }
     :retire_or_restore(which) => @retire_or_restore(things[which])
   }

@@ -25,10 +25,9 @@ test "a prototype shows its own parts, and what has been touched under each test
 
 fn revise_grip(lead: TestClient, needed: List<PositionId>) {
   saved = lead.send(Server.bench_tests.one(grip)).details
-  _ = lead.send(Server.bench_tests.update(grip, Edit.of(saved, TestDetails {
-    ..saved,
-    positions: needed,
-  })))
+  details = TestDetails { ..saved, positions: needed }
+  cost = lead.send(Server.bench_tests.preview(grip, details, none))
+  _ = lead.send(Server.bench_tests.update(grip, Edit.of(saved, details), none, cost))
 }
 
 test "adding a touched position to a test puts its pass out of date for good"

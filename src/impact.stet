@@ -1,6 +1,6 @@
-// What a planned swap would cost in testing.
+// What a planned swap, or an edit of a test, would cost in testing.
 import ./invariants
-import ./records { Change, RobotId, Run, RunId, TestId }
+import ./records { Change, Revision, RobotId, Run, RunId, TestId }
 import ./standing
 import ./state { State }
 
@@ -9,19 +9,30 @@ pub fn would_disturb(db: State, changes: [Change], run: Run) -> Bool {
   changes.any(it => it.place.robot == run.robot and standing.depends_on(db, run, it.place.position))
 }
 
-pub spec fn is_hit(db: State, changes: [Change], id: RunId) -> Bool {
-  db.runs.row(id) is some(run) and would_disturb(db, changes, run)
+pub type Proposal = swap(changes: [Change]) | revision(test: TestId, revision: Revision)
+
+fn Proposal.hits(self, db: State, run: Run) -> Bool {
+  match self {
+    :swap(changes) => would_disturb(db, changes, run)
+    :revision(test, revision) => run.test == test
+      and (revision.ends_earlier_passes
+        or revision.positions.any(it => not standing.is_untouched(db, run, it)))
+  }
+}
+
+pub spec fn is_hit(db: State, proposal: Proposal, id: RunId) -> Bool {
+  db.runs.row(id) is some(run) and proposal.hits(db, run)
 }
 
 spec fn is_among(db: State, id: RunId, pairings: [(RobotId, TestId)]) -> Bool {
   db.runs.row(id) is some(run) and pairings.has((run.robot, run.test))
 }
 
-// The passes that stand now, and wouldn't after these changes.
-pub fn outdated_passes(db: State, changes: [Change]) -> List<RunId> {
+// The passes that stand now, and wouldn't if the proposal were carried out.
+pub fn outdated_passes(db: State, proposal: Proposal) -> List<RunId> {
   claim if invariants.is_valid(db) {
     every id: RunId {
-      result.has(id) == (standing.pass_stands(db, id) and is_hit(db, changes, id))
+      result.has(id) == (standing.pass_stands(db, id) and is_hit(db, proposal, id))
     }
   }
 
@@ -31,22 +42,22 @@ pub fn outdated_passes(db: State, changes: [Change]) -> List<RunId> {
     invariant every id: RunId {
       found.has(id)
         == (standing.pass_stands(db, id)
-          and is_hit(db, changes, id)
+          and is_hit(db, proposal, id)
           and is_among(db, id, pairings[..done]))
     }
 
     (id, run) = standing.latest_result(db, robot, test) else continue
-    if would_disturb(db, changes, run) and standing.judge(db, run) is :stands { found.push(id) }
+    if proposal.hits(db, run) and standing.judge(db, run) is :stands { found.push(id) }
   }
 
   found
 }
 
-// The runs that could get a result now, and couldn't after these changes.
-pub fn interrupted_runs(db: State, changes: [Change]) -> List<RunId> {
+// The runs that could get a result now, and couldn't if the proposal were carried out.
+pub fn interrupted_runs(db: State, proposal: Proposal) -> List<RunId> {
   claim if invariants.is_valid(db) {
     every id: RunId {
-      result.has(id) == (standing.is_under_way(db, id) and is_hit(db, changes, id))
+      result.has(id) == (standing.is_under_way(db, id) and is_hit(db, proposal, id))
     }
   }
 
@@ -57,13 +68,13 @@ pub fn interrupted_runs(db: State, changes: [Change]) -> List<RunId> {
       every id: RunId {
         found.has(id)
           == (standing.is_under_way(db, id)
-            and is_hit(db, changes, id)
+            and is_hit(db, proposal, id)
             and is_among(db, id, pairings[..done]))
       }
     }
 
     (id, run) = standing.run_under_way(db, robot, test) else continue
-    if would_disturb(db, changes, run) { found.push(id) }
+    if proposal.hits(db, run) { found.push(id) }
   }
 
   found

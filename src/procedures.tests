@@ -38,6 +38,7 @@ test "passes that must be repeated stay out of date, whatever is edited later"
     (lead, ann) = brake_lab()
     tab = lead.open_tab("/tests/{brake}")
     reword(tab, "Hang 50 kg", must_be_repeated)
+    tab.click("Confirm")
     for is_put_back in [false, true] {
       if is_put_back {
         reword(tab, "Hang 5 kg", still_count)
@@ -67,6 +68,7 @@ test "a pass is put down to whichever came first of a swap and a new procedure"
     tab = lead.open_tab("/tests/{brake}")
     swap(lead, [fit(1, elbow, "E-8")])
     reword(tab, "Hang 50 kg", must_be_repeated)
+    tab.click("Confirm")
     swap(lead, [fit(2, elbow, "E-9")])
     tab.reload()
     expect tab.texts(css(".reason"))[..2]
@@ -78,7 +80,9 @@ test "a pass is put down to whichever came first of a swap and a new procedure"
 test "a run's screen names the revision that ended it" with scenarios, test_tabs {
   play(() => {
     (lead, ann) = brake_lab()
-    reword(lead.open_tab("/tests/{brake}"), "Hang 50 kg", must_be_repeated)
+    office = lead.open_tab("/tests/{brake}")
+    reword(office, "Hang 50 kg", must_be_repeated)
+    office.click("Confirm")
     cause = "The procedure was changed in revision 2, and earlier runs no longer count."
     tab = ann.open_tab("/runs/1")
     expect tab.texts(css(".alert"))

@@ -1,8 +1,6 @@
 // Three people act on one prototype at once. Their replies, and the record afterward, have to be
 // what the whiteboard gives for some order of their deeds.
-import calls { Edit }
 import server/scenarios { Call }
-import ./bench_tests { TestDetails }
 import ./board { Day, is_answer }
 import ./main { play }
 import ./plans { Step }
@@ -15,7 +13,27 @@ import ./whiteboard { Person, Rewrite, Whiteboard }
 const under_way = RunId(7)
 const earlier_pass = RunId(3)
 
-type Deed = open(is_reach: Bool) | finish(Verdict) | abandon | withdraw | swap(Fit) | add_the_tendon
+type Deed =
+  | open(is_reach: Bool)
+  | finish(Verdict)
+  | abandon
+  | withdraw
+  | swap(Fit)
+  | revise(is_strict: Bool)
+
+// Adds the tendon to Reach, or else has its passes repeated.
+fn rewrite(is_strict: Bool) -> Rewrite {
+  if not is_strict {
+    return Rewrite { test: reach, positions: [elbow, wrist, tendon] }
+  }
+
+  Rewrite {
+    test: reach,
+    positions: [elbow, wrist],
+    procedure: "Twice.",
+    earlier_passes: :must_be_repeated,
+  }
+}
 
 type Fit = new_elbow | borrowed_wrist | same_tendon
 
@@ -33,15 +51,12 @@ fn Deed.call(self, day: Day, person: Person) -> Call {
     :abandon => client.new_call(Server.runs.abandon(under_way))
     :withdraw => client.new_call(Server.runs.withdraw(earlier_pass, "Wrong rig"))
     :swap(which) => client.new_call(swap_call(client, [which.step()]))
-    :add_the_tendon => {
-      saved = client.send(Server.bench_tests.one(reach)).details
-      revised = TestDetails { ..saved, positions: [elbow, wrist, tendon] }
-      client.new_call(Server.bench_tests.update(reach, Edit.of(saved, revised)))
-    }
+    :revise(is_strict) =>
+      client.new_call(day.edit_call(rewrite(is_strict), day.preview_edit(rewrite(is_strict))))
   }
 }
 
-// Returns the model's refusal. Each swap was previewed at the `start`.
+// Returns the model's refusal. Each swap and edit was previewed at the `start`.
 fn Deed.apply(self, edit model: Whiteboard, start: Whiteboard, person: Person) -> Text? {
   match self {
     :open(is_reach) => model.open(person, ada, if is_reach { reach } else { brake })
@@ -49,8 +64,8 @@ fn Deed.apply(self, edit model: Whiteboard, start: Whiteboard, person: Person) -
     :abandon => model.abandon(person, under_way)
     :withdraw => model.withdraw(person, earlier_pass)
     :swap(which) => model.swap(person, [which.step()], start.forecast([which.step()]))
-    :add_the_tendon if person is not :lead => "forbidden"
-    :add_the_tendon => model.revise(Rewrite { test: reach, positions: [elbow, wrist, tendon] })
+    :revise(_) if person is not :lead => "forbidden"
+    :revise(is_strict) => model.revise(rewrite(is_strict), start.warning(rewrite(is_strict)))
   }
 }
 

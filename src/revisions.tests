@@ -3,7 +3,7 @@ import test_tabs { BrowserTab, css }
 import server/scenarios { TestClient }
 import ./bench_tests
 import ./brake_lab { anns_run, brake, brake_lab, must_be_repeated, reword, shoulder, still_count }
-import ./full_lab { retire_robot }
+import ./full_lab { retire_robot, retire_test }
 import ./main { play }
 import ./people { invited }
 import ./runs
@@ -119,5 +119,50 @@ test "a retired prototype's pass is set apart, and is still lost" with scenarios
     expect tab.texts(css(".standing"))[..2] == ["Out of date", "Out of date"]
     expect entry(tab, 2)[7..]
       == ["Passes put out of date", "Brake on P1", "Brake on P2", "Runs interrupted", "Brake on P4"]
+  })
+}
+
+test "a preview goes by whether the edit leaves the test retired" with scenarios, test_tabs {
+  play(() => {
+    (lead, _) = brake_lab()
+    is_retiring = each(true, false)
+    retire_test(lead, brake, is_retired: not is_retiring)
+    tab = lead.open_tab("/tests/{brake}")
+    tab.click("Edit")
+    tab.click(css("label", text: "Retired"))
+    tab.type("Procedure", "Hang 50 kg")
+    tab.click(must_be_repeated)
+    tab.click("Save")
+    expect preview(tab)[0]
+      == if is_retiring {
+        "No test would have to be repeated"
+      } else {
+        "2 tests would have to be repeated"
+      }
+  })
+}
+
+test "going back keeps what was entered, and the next preview is for the new edit"
+    with scenarios, test_tabs {
+  play(() => {
+    (lead, _) = brake_lab()
+    swap(lead, [fit(1, shoulder, "S-9")])
+    tab = lead.open_tab("/tests/{brake}")
+    reword(tab, "Hang 50 kg", must_be_repeated)
+    expect tab.is_focused("Go back") and not tab.is_visible(still_count)
+    tab.click("Go back")
+    expect tab.value("Procedure") == "Hang 50 kg" and tab.is_checked(must_be_repeated)
+    tab.click(still_count)
+    tab.click(css("label", text: "Shoulder motor"))
+    tab.click("Save")
+    expect preview(tab) == ["1 test would have to be repeated", "Brake on P1"]
+
+    tab.set_network(:lost_reply(1))
+    tab.click("Confirm")
+    scenarios.wait(45s)
+    expect revision(lead) == 2 and tab.count(css("dialog")) == 0
+    tab.click("Edit")
+    tab.type("Procedure", "Hang 60 kg")
+    expect not tab.is_checked(still_count) and not tab.is_checked(must_be_repeated)
   })
 }

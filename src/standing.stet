@@ -53,7 +53,7 @@ pub fn is_undisturbed(db: State, run: Run) -> Bool {
   })
 }
 
-fn is_untouched(db: State, run: Run, position: PositionId) -> Bool {
+pub fn is_untouched(db: State, run: Run, position: PositionId) -> Bool {
   claim result != was_touched(db, run, position)
 
   db.history(run.place(position)).first_after(run.last_swap) is none

@@ -35,7 +35,7 @@ pub fn ShownChange.new(db: State, change: Change) -> ShownChange {
   }
 }
 
-// A pass that a swap puts out of date, or a run that it interrupts.
+// A pass that a swap or a revision puts out of date, or a run that it interrupts.
 pub data AffectedRun { key id: RunId, robot: Text, test: Text, engineer: Text, is_retired: Bool }
 
 pub fn AffectedRun.new(db: State, id: RunId) -> AffectedRun {
@@ -69,9 +69,9 @@ pub spec fn lists(runs: [AffectedRun], id: RunId) -> Bool {
 
 spec fn Preview.foretells(self, db: State, changes: [Change]) -> Bool {
   every id: RunId {
-    lists(@outdated, id) == (standing.pass_stands(db, id) and impact.is_hit(db, changes, id))
-      and lists(@interrupted, id)
-        == (standing.is_under_way(db, id) and impact.is_hit(db, changes, id))
+    is_hit = impact.is_hit(db, :swap(changes), id)
+    lists(@outdated, id) == (standing.pass_stands(db, id) and is_hit)
+      and lists(@interrupted, id) == (standing.is_under_way(db, id) and is_hit)
   }
 }
 
@@ -81,8 +81,8 @@ fn Preview.new(db: State, changes: [Change]) -> Preview {
   Preview {
     changes: changes.map(change => ShownChange(db, change)),
     new_serials: changes.filter_map(change => change.fitted).filter(it => not db.parts.has(it)),
-    outdated: impact.outdated_passes(db, changes).map(id => AffectedRun(db, id)),
-    interrupted: impact.interrupted_runs(db, changes).map(id => AffectedRun(db, id)),
+    outdated: impact.outdated_passes(db, :swap(changes)).map(id => AffectedRun(db, id)),
+    interrupted: impact.interrupted_runs(db, :swap(changes)).map(id => AffectedRun(db, id)),
   }
 }
 

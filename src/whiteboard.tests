@@ -104,22 +104,53 @@ fn Whiteboard.is_new_procedure(self, rewrite: Rewrite) -> Bool {
   rewrite.procedure is some(text) and text != (@procedures.get(rewrite.test) else "")
 }
 
-// A run keeps each position that its test has ever listed since it was opened.
-pub fn Whiteboard.revise(edit self, rewrite: Rewrite) -> Text? {
-  Rewrite { test, positions, procedure, earlier_passes } = rewrite
+pub fn Whiteboard.objection_to_rewrite(self, rewrite: Rewrite) -> Text? {
+  Rewrite { test, positions, earlier_passes, .. } = rewrite
   if positions.is_empty() { return "at least one position" }
   if not @is_retired(:test(test)) and @has_retired(positions) { return "has been retired" }
-  is_new_procedure = @is_new_procedure(rewrite)
-  if is_new_procedure and earlier_passes is none { return "whether earlier passes" }
+  if @is_new_procedure(rewrite) and earlier_passes is none { return "whether earlier passes" }
+  none
+}
 
-  @needs[test] = positions
-  if procedure is some(text) { @procedures[test] = text }
+// A run keeps each position that its test has ever listed since it was opened.
+fn Whiteboard.mark_cards(edit self, rewrite: Rewrite) {
+  is_strict = @is_new_procedure(rewrite) and rewrite.earlier_passes == :must_be_repeated
   for edit card in @cards {
-    if card.test != test { continue }
-    card.needs.extend(positions)
-    if is_new_procedure and earlier_passes == :must_be_repeated { card.must_be_repeated = true }
+    if card.test != rewrite.test { continue }
+    card.needs.extend(rewrite.positions)
+    if is_strict { card.must_be_repeated = true }
   }
+}
 
+// All that an edit's preview tells the lead.
+pub data Warning {
+  outdated: List<RunId> = [],
+  interrupted: List<RunId> = [],
+  retired_runs: List<RunId> = [],
+}
+
+pub fn Whiteboard.warning(self, rewrite: Rewrite) -> Warning {
+  var after = copy self
+  after.mark_cards(rewrite)
+  (outdated, interrupted) = (@lost(after, :stands), @lost(after, :under_way))
+  retired_runs = (outdated + interrupted).filter(id => not @can_be_repeated(id))
+  Warning { outdated, interrupted, retired_runs }
+}
+
+// The runs that have this status now, and not on the other board.
+fn Whiteboard.lost(self, after: Whiteboard, status: RunStatus) -> List<RunId> {
+  in_order = @cards.sorted_by(card => (card.robot, card.test))
+  in_order
+    .filter(it => it.status() == status and after.card(it.id).status() != status)
+    .map(it => it.id)
+}
+
+pub fn Whiteboard.revise(edit self, rewrite: Rewrite, seen: Warning) -> Text? {
+  if @objection_to_rewrite(rewrite) is some(words) { return words }
+  if seen != @warning(rewrite) { return "has changed since that preview" }
+  @mark_cards(rewrite)
+  @needs[rewrite.test] = rewrite.positions
+  if rewrite.procedure is some(text) { @procedures[rewrite.test] = text }
   none
 }
 
@@ -173,12 +204,10 @@ pub fn Whiteboard.objection_to(self, steps: [Step]) -> Text? {
 pub fn Whiteboard.cost_of(self, steps: [Step]) -> Cost {
   var after = copy self
   spots = after.move_parts(steps)
-  in_order = @cards.sorted_by(card => (card.robot, card.test))
-  changed = in_order.filter(card => after.card(card.id).status() != card.status())
   Cost {
     moves: spots.map(spot => (spot, @part_in(spot), after.part_in(spot))),
-    outdated: changed.filter(card => card.status() is :stands).map(card => card.id),
-    interrupted: changed.filter(card => card.status() is :under_way).map(card => card.id),
+    outdated: @lost(after, :stands),
+    interrupted: @lost(after, :under_way),
   }
 }
 

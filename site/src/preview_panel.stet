@@ -5,9 +5,10 @@ import locale
 import router
 import ../../src/plans { Step }
 import ../../src/swaps { Preview }
+import ./costs { Cost }
 import ./forms { Field }
 import ./plan { Plan }
-import ./swap_entry { ChangeList, RunList }
+import ./swap_entry { ChangeList }
 
 pub view PreviewPanel(edit steps: List<Text>, may_record: Bool) {
   <aside class="card stack preview" aria-label="Preview">
@@ -32,7 +33,7 @@ view LivePreview(edit steps: List<Text>, may_record: Bool) {
     <p class="alert danger" role="alert">{refusal.message}</p>
   } else if @shown.value is some(preview) {
     <div class="stack effects" aria-busy={@shown.is_stale}>
-      <Cost preview={preview}/>
+      <Cost outdated={preview.outdated} interrupted={preview.interrupted}/>
       <div>
         <h4>"Parts"</h4><ChangeList changes={preview.changes} new_serials={preview.new_serials}/>
       </div>
@@ -60,34 +61,6 @@ view LivePreview(edit steps: List<Text>, may_record: Bool) {
     }
   } else {
     <p class="muted">"Working it out…"</p>
-  }
-}
-
-view Cost(preview: Preview) {
-  live to_repeat = preview.outdated.filter(run => not run.is_retired)
-  live retired = preview.outdated.filter(run => run.is_retired)
-
-  <h2 aria-live="polite" class.warning={not @to_repeat.is_empty()}>
-    if preview.outdated.is_empty() {
-      "No pass would go out of date"
-    } else if @to_repeat.is_empty() {
-      "No test would have to be repeated"
-    } else {
-      "{@to_repeat.size.with_noun("test", "tests")} would have to be repeated"
-    }
-  </h2>
-  if not @to_repeat.is_empty() { <RunList runs={@to_repeat} class="outdated"/> }
-  if not @retired.is_empty() {
-    <div>
-      <h4>"Retired, but would still go out of date"</h4>
-      <RunList runs={@retired} class="outdated"/>
-    </div>
-  }
-  if not preview.interrupted.is_empty() {
-    <div>
-      <h4>"Runs that it would interrupt"</h4>
-      <RunList runs={preview.interrupted} class="interrupted"/>
-    </div>
   }
 }
 

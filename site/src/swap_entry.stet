@@ -1,7 +1,8 @@
 // One swap in the log, and the list of changes that a preview shares with it.
 import ../../src/swap_log { LoggedSwap }
-import ../../src/swaps { AffectedRun, ShownChange }
-import ./labels { Byline, RetiredBadge, Serial }
+import ../../src/swaps { ShownChange }
+import ./costs { RunList, RunName }
+import ./labels { Byline, Serial }
 
 pub view SwapEntry(swap: LoggedSwap) {
   <article class="card stack swap">
@@ -58,19 +59,4 @@ pub view ChangeList(changes: [ShownChange], new_serials: [Text] = []) {
       </li>
     }
   </ul>
-}
-
-pub view RunList(runs: [AffectedRun], ...ul) {
-  <ul class="lines" ...>
-    for run in runs {
-      <li><RunName run={run}/><small class="muted">{run.engineer}</small></li>
-    }
-  </ul>
-}
-
-view RunName(run: AffectedRun) {
-  <span>
-    <a href="/runs/{run.id}">"{run.test} on {run.robot}"</a>
-    if run.is_retired { <RetiredBadge/> }
-  </span>
 }

@@ -1,16 +1,34 @@
 // The form for a bench test, which adds one if `saved` is none.
 import calls { Edit }
 import editing { Draft }
-import ../../src/bench_tests { EarlierPasses, ListedTest, TestDetails }
+import form_state
+import ../../src/bench_tests { EarlierPasses, EditCost, ListedTest, TestDetails }
 import ../../src/positions
 import ../../src/records { PositionId, TestId }
+import ./costs { Cost }
 import ./forms { Field, FormButtons, FormDialog, RetiredField }
 
 pub view TestDialog(saved: ListedTest?, on.close) {
   var draft = Draft.of(copy saved?.details)
 
+  // This doesn't follow the lab, so that the lead confirms just the list that they've read.
+  var previewed: EditCost? = none
+
   fn update(id: TestId, change: Edit<TestDetails>, earlier_passes: EarlierPasses?) {
-    await Server.bench_tests.update(id, change, earlier_passes)
+    confirmed = copy @previewed
+    await Server.bench_tests.update(
+      id,
+      change,
+      earlier_passes,
+      confirmed else EditCost {},
+    ) catch e {
+      if e.code != "unconfirmed-cost" { fail e }
+      @previewed = await Server.bench_tests.preview(id, form_state.typed(change), earlier_passes)
+      if confirmed is none { return }
+      fail e
+    }
+
+    on.close()
   }
 
   <FormDialog
@@ -25,37 +43,61 @@ pub view TestDialog(saved: ListedTest?, on.close) {
           await update(listed.id, form)
         } else {
           await Server.bench_tests.add(form)
+          on.close()
         }
-        on.close()
       }
     >
-      <Field label="Name" value={edit @draft.name} required autofocus/>
-      <div>
-        <label>
-          "Procedure"
-          <textarea
-            rows="4"
-            placeholder="The steps, and what counts as a pass"
-            value={edit @draft.procedure}
-          ></textarea>
-        </label>
+      <div class="stack" hidden={@previewed is not none}>
+        <TestFields draft={edit @draft} saved={saved}/>
       </div>
-      if saved is some(listed) and @draft.procedure.text() != listed.details.procedure {
-        <EarlierPassesField/>
+      if @previewed is some(cost) {
+        <EditPreview cost={cost} on.back={@previewed = none}/>
+      } else {
+        <FormButtons accept="Save" on.cancel={on.close()}/>
       }
-      <PositionBoxes chosen={edit @draft.positions} saved={saved?.details.positions else []}/>
-      if saved is not none {
-        <small class="muted">
-          "Adding a position puts a pass out of date if that position has been touched since. Dropping one only affects later runs."
-        </small>
-        <RetiredField
-          is_retired={edit @draft.is_retired}
-          hint="It leaves the overview, and keeps its results."
-        />
-      }
-      <FormButtons accept="Save" on.cancel={on.close()}/>
     </form>
   </FormDialog>
+}
+
+// The focus goes to "Go back", so that a second Enter can't confirm what hasn't been read.
+view EditPreview(cost: EditCost, on.back) {
+  <div class="stack effects">
+    <Cost outdated={cost.outdated} interrupted={cost.interrupted}/>
+    <small class="muted">
+      "This can't be undone. Editing the test back doesn't revive a pass."
+    </small>
+  </div>
+  <footer>
+    <button type="button" autofocus on.click={on.back()}>"Go back"</button>
+    <button class="primary">"Confirm"</button>
+  </footer>
+}
+
+view TestFields(edit draft: Draft<TestDetails?>, saved: ListedTest?) {
+  <Field label="Name" value={edit @draft.name} required autofocus/>
+  <div>
+    <label>
+      "Procedure"
+      <textarea
+        rows="4"
+        placeholder="The steps, and what counts as a pass"
+        value={edit @draft.procedure}
+      ></textarea>
+    </label>
+  </div>
+  if saved is some(listed) and @draft.procedure.text() != listed.details.procedure {
+    <EarlierPassesField/>
+  }
+  <PositionBoxes chosen={edit @draft.positions} saved={saved?.details.positions else []}/>
+  if saved is not none {
+    <small class="muted">
+      "Adding a position puts a pass out of date if that position has been touched since. Dropping one only affects later runs."
+    </small>
+    <RetiredField
+      is_retired={edit @draft.is_retired}
+      hint="It leaves the overview, and keeps its results."
+    />
+  }
 }
 
 // Neither is chosen to begin with, since either mistake is costly.

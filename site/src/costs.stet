@@ -1,0 +1,47 @@
+// The passes and the runs that a swap or an edit of a test ends.
+import ../../src/swaps { AffectedRun }
+import ./labels { RetiredBadge }
+
+// What a swap or an edit of a test would cost.
+pub view Cost(outdated: [AffectedRun], interrupted: [AffectedRun]) {
+  live to_repeat = outdated.filter(run => not run.is_retired)
+  live retired = outdated.filter(run => run.is_retired)
+
+  <h2 aria-live="polite" class.warning={not @to_repeat.is_empty()}>
+    if outdated.is_empty() {
+      "No pass would go out of date"
+    } else if @to_repeat.is_empty() {
+      "No test would have to be repeated"
+    } else {
+      "{@to_repeat.size.with_noun("test", "tests")} would have to be repeated"
+    }
+  </h2>
+  if not @to_repeat.is_empty() { <RunList runs={@to_repeat} class="outdated"/> }
+  if not @retired.is_empty() {
+    <div>
+      <h4>"Retired, but would still go out of date"</h4>
+      <RunList runs={@retired} class="outdated"/>
+    </div>
+  }
+  if not interrupted.is_empty() {
+    <div>
+      <h4>"Runs that it would interrupt"</h4>
+      <RunList runs={interrupted} class="interrupted"/>
+    </div>
+  }
+}
+
+pub view RunList(runs: [AffectedRun], ...ul) {
+  <ul class="lines" ...>
+    for run in runs {
+      <li><RunName run={run}/><small class="muted">{run.engineer}</small></li>
+    }
+  </ul>
+}
+
+pub view RunName(run: AffectedRun) {
+  <span>
+    <a href="/runs/{run.id}">"{run.test} on {run.robot}"</a>
+    if run.is_retired { <RetiredBadge/> }
+  </span>
+}
