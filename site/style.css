@@ -75,12 +75,12 @@ h1 .badge { vertical-align: middle; letter-spacing: normal; margin-inline-start:
 @media screen { .scroll-hint + .matrix { max-height: calc(100dvh - 9rem) } }
 @media print { .scroll-hint { display: none } }
 
-/* Swaps */
+/* Swaps and revisions */
 .filters [aria-current] { background: var(--selected); color: var(--primary-text) }
-.swap :is(h2, h3) { margin: 0; overflow-wrap: anywhere }
+:is(.swap, .revision) :is(h2, h3) { margin: 0; overflow-wrap: anywhere }
 .columns.effects { column-gap: 3rem }
 .effects h4 { margin: 0 0 .2rem; font-size: .75rem; letter-spacing: .04em; text-transform: uppercase; color: var(--muted-foreground) }
-.effects .lines + h4 { margin-top: 1rem }
+.effects :is(.lines, p) + h4 { margin-top: 1rem }
 .effects p { margin: .3rem 0 }
 .lines { margin: 0; padding: 0; list-style: none }
 .lines li { display: flex; flex-wrap: wrap; align-items: baseline; justify-content: space-between; gap: 0 1rem; padding-block: .35rem }

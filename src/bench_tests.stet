@@ -7,6 +7,7 @@ import ./invariants
 import ./lookup
 import ./naming
 import ./records { BenchTest, Name, PositionId, Prose, Revision, RunId, TestId }
+import ./rules
 import ./standing
 import ./state { State }
 import ./swaps { AffectedRun }
@@ -172,6 +173,11 @@ export mutation update(
       swaps.lists(confirmed.interrupted, run)
         == (standing.is_under_way(old db, run) and not standing.is_under_way(db, run))
     }
+  }
+
+  claim if succeeds and rules.added_revision(old db, db, id) is some(revision) {
+    revision.outdated == confirmed.outdated.map(run => run.id)
+      and revision.interrupted == confirmed.interrupted.map(run => run.id)
   }
 
   saved = lookup.bench_test(db, id)

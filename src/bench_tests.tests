@@ -22,7 +22,9 @@ test "a lead lists a test with its positions, and revises it" with scenarios, te
     tab.type("Procedure", "Close on the load cell.")
     tab.click("Earlier passes still count")
     tab.click("Save")
-    expect tab.texts(css(".chips li")) == ["Tendon"]
+    expect tab.texts(css("section > .chips li")) == ["Tendon"]
+    expect tab.texts(css("#revision-2 .changes li")) == ["Dropped Wrist", "Changed the procedure"]
+    expect tab.texts(css("#revision-1 .chips li")) == ["Wrist", "Tendon"]
     expect tab.is_visible("Bench test, revision 2") and tab.is_visible("Close on the load cell.")
   })
 }

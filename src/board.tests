@@ -11,6 +11,7 @@ import ./main { play }
 import ./people { invited }
 import ./plans { Step }
 import ./records { PositionId, SwapId, Verdict }
+import ./revision_log
 import ./run_log
 import ./run_reports
 import ./runs
@@ -20,7 +21,7 @@ import ./sample_lab {
 import ./swap_log { LoggedSwap }
 import ./swaps { AffectedRun, Preview, ShownChange }
 import ./whiteboard {
-  Cost, Fate, Forecast, Person, Rewrite, RunLine, Square, Thing, Warning, Whiteboard,
+  Amendment, Cost, Fate, Forecast, Person, Rewrite, RunLine, Square, Thing, Warning, Whiteboard,
 }
 
 // A swap that's been previewed, and not yet sent.
@@ -232,6 +233,18 @@ pub fn Day.log(self) -> List<(Text, Cost)> {
     .map(it => (it.by.name, cost(it.changes, it.outdated.map(lost => lost.run), it.interrupted)))
 }
 
+// This leaves out the revision that listed the test.
+fn Day.amendments(self, test: TestId) -> List<Amendment> {
+  @client(:bo).send(Server.revision_log.list(test)).reversed()[1..].map(it => Amendment {
+    test,
+    added: it.added.size,
+    dropped: it.dropped.size,
+    choice: it.new_procedure?.earlier_passes,
+    outdated: it.outdated.map(lost => lost.run.id),
+    interrupted: it.interrupted.map(run => run.id),
+  })
+}
+
 fn Day.compare(self) {
   reader = @client(:bo)
   cells = reader.send(Server.board.overview()).columns.flat_map(column => column.cells)
@@ -254,6 +267,8 @@ fn Day.compare(self) {
     }
   }
 
+  expect [brake, grip, reach].flat_map(it => @amendments(it))
+    == @model.edits.sorted_by(it => it.test)
   expect @log() == @model.log
   for lost in @entries().flat_map(entry => entry.outdated) {
     expect lost.is_repeated == @model.is_repeated(lost.run.id)

@@ -10,6 +10,7 @@ import ./parts
 import ./people
 import ./positions
 import ./reset
+import ./revision_log
 import ./robots
 import ./run_log
 import ./run_reports
@@ -35,6 +36,7 @@ pub fn add(edit router: backend.Router) {
   people.add_routes(edit router)
   positions.add_routes(edit router)
   reset.add_routes(edit router)
+  revision_log.add_routes(edit router)
   robots.add_routes(edit router)
   run_log.add_routes(edit router)
   run_reports.add_routes(edit router)

@@ -122,6 +122,14 @@ pub fn only_adds_revisions(before: State, after: State) -> Bool {
   })
 }
 
+pub fn signs_new_revisions(before: State, after: State, tx: Tx) -> Bool {
+  after.tests.all_changes(before.tests, (_, old_test, new_test) => {
+    revisions = (new_test else return true).revisions
+    kept = min(old_test?.revisions.size else 0, revisions.size)
+    revisions[kept..].all(it => it.signature is some(signature) and is_callers(signature, tx))
+  })
+}
+
 pub fn only_finishes_undisturbed_runs(before: State, after: State) -> Bool {
   after.runs.all_changes(before.runs, (_, _, new_run) => {
     run = new_run else return true

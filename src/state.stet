@@ -142,7 +142,12 @@ pub State is saved_state.Stored {
     kept_revisions = tx.keeps_rule("a test keeps its earlier revisions", are_revisions_kept)
     proved require kept_revisions
 
-    // This is those two rules about the past, in the form that `nothing_revives_a_pass` needs.
+    are_signed = rules.signs_new_revisions(before, after, tx)
+    kept_signed = tx.keeps_rule("a revision is signed by its author", are_signed)
+    proved require kept_signed
+
+    // This is the two rules about keeping the past, in the form that `nothing_revives_a_pass`
+    // needs.
     if not tx.skips_proof {
       proved require standing.remembers(after, before)
     }

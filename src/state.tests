@@ -37,8 +37,9 @@ fn set_stage(edit lab: State, stage: Stage) { lab.runs.put(1, Run { ..run_by("an
 
 const without_the_elbow = Revision { number: 2, procedure: "", positions: [] }
 
-fn drop_the_elbow(edit lab: State) {
-  _ = lab.tests.update(1, bench_test => bench_test.revisions.push(without_the_elbow))
+fn drop_the_elbow(edit lab: State, signature: Signature? = signed("ann")) {
+  revision = Revision { ..without_the_elbow, signature }
+  _ = lab.tests.update(1, bench_test => bench_test.revisions.push(revision))
 }
 
 // Fits a part in the elbow and logs the swap, with none of a mutation's checks.
@@ -199,6 +200,17 @@ test "a test keeps its earlier revisions" {
   rewritten = BenchTest { name: "Brake", revisions: [without_the_elbow] }
   expect not is_allowed("ann", :lead, lab => lab.tests.put(1, rewritten))
   expect not is_allowed("ann", :lead, lab => lab.tests.remove(1))
+}
+
+test "a revision is signed by its author" {
+  forged =
+    each(none, some(signed("bo")), some(Signature { user_id: "ann", at: Moment.epoch() + 1h }))
+  expect rule_broken_in(
+    sample_lab(),
+    "ann",
+    :lead,
+    lab => drop_the_elbow(edit lab, signature: forged),
+  ) == "a revision is signed by its author"
 }
 
 test "a run is opened in the caller's name, on the lab as it is" {

@@ -18,11 +18,19 @@ spec fn LostPass.is_right(self, db: State, id: RunId) -> Bool {
     and @is_repeated == standing.has_a_repeat(db, id, lost)
 }
 
-fn LostPass.new(db: State, id: RunId) -> LostPass {
+pub fn LostPass.new(db: State, id: RunId) -> LostPass {
   claim if succeeds { result.is_right(db, id) }
 
   is_repeated = standing.is_repeated(db, id, lookup.run(db, id))
   LostPass { run: AffectedRun(db, id), is_repeated }
+}
+
+pub spec fn are_lost_passes(shown: [LostPass], db: State, ids: [RunId]) -> Bool {
+  shown.size == ids.size and every i in 0..ids.size { shown[i].is_right(db, ids[i]) }
+}
+
+pub spec fn are_runs(shown: [AffectedRun], ids: [RunId]) -> Bool {
+  shown.size == ids.size and every i in 0..ids.size { shown[i].id == ids[i] }
 }
 
 pub data LoggedSwap {
@@ -37,10 +45,8 @@ pub data LoggedSwap {
 // Whether the entry lists just the passes and the runs that its swap was saved with.
 spec fn LoggedSwap.is_right(self, db: State) -> Bool {
   db.swaps.row(@id) is some(swap)
-    and @outdated.size == swap.outdated.size
-    and (every i in 0..@outdated.size { @outdated[i].is_right(db, swap.outdated[i]) })
-    and @interrupted.size == swap.interrupted.size
-    and every i in 0..@interrupted.size { @interrupted[i].id == swap.interrupted[i] }
+    and are_lost_passes(@outdated, db, swap.outdated)
+    and are_runs(@interrupted, swap.interrupted)
 }
 
 fn LoggedSwap.new(db: State, id: SwapId) -> LoggedSwap {

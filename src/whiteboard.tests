@@ -51,6 +51,16 @@ pub type Thing = robot(RobotId) | test(TestId) | position(PositionId) | part(Tex
 // What a swap does. Each move is a spot, with the part that comes out and the one that goes in.
 pub data Cost { moves: List<(Spot, Text?, Text?)>, outdated: List<RunId>, interrupted: List<RunId> }
 
+// What an edit did to a test. `choice` is none unless it changed the procedure.
+pub data Amendment {
+  test: TestId,
+  added: Int,
+  dropped: Int,
+  choice: EarlierPasses?,
+  outdated: List<RunId>,
+  interrupted: List<RunId>,
+}
+
 pub data Whiteboard {
   fitted: Map<Spot, Text>,
   needs: Map<TestId, List<PositionId>>,
@@ -59,6 +69,7 @@ pub data Whiteboard {
   retired: Set<Thing> = Set(),
   cards: List<Card> = [],
   log: List<(Text, Cost)> = [],
+  edits: List<Amendment> = [],
 }
 
 // The lab that `build_robots` sets up.
@@ -148,9 +159,22 @@ fn Whiteboard.lost(self, after: Whiteboard, status: RunStatus) -> List<RunId> {
 pub fn Whiteboard.revise(edit self, rewrite: Rewrite, seen: Warning) -> Text? {
   if @objection_to_rewrite(rewrite) is some(words) { return words }
   if seen != @warning(rewrite) { return "has changed since that preview" }
+  Rewrite { test, positions, .. } = rewrite
+  choice = if @is_new_procedure(rewrite) { rewrite.earlier_passes } else { none }
+  if choice is not none or positions != @needs_of(test) {
+    @edits.push(Amendment {
+      test,
+      added: positions.count(it => not @needs_of(test).has(it)),
+      dropped: @needs_of(test).count(it => not positions.has(it)),
+      choice,
+      outdated: seen.outdated,
+      interrupted: seen.interrupted,
+    })
+  }
+
   @mark_cards(rewrite)
-  @needs[rewrite.test] = rewrite.positions
-  if rewrite.procedure is some(text) { @procedures[rewrite.test] = text }
+  @needs[test] = positions
+  if rewrite.procedure is some(text) { @procedures[test] = text }
   none
 }
 

@@ -1,4 +1,5 @@
 // The passes and the runs that a swap or an edit of a test ends.
+import ../../src/swap_log { LostPass }
 import ../../src/swaps { AffectedRun }
 import ./labels { RetiredBadge }
 
@@ -31,7 +32,31 @@ pub view Cost(outdated: [AffectedRun], interrupted: [AffectedRun]) {
   }
 }
 
-pub view RunList(runs: [AffectedRun], ...ul) {
+// What one did cost, in its entry.
+pub view Losses(outdated: [LostPass], interrupted: [AffectedRun]) {
+  <div>
+    <h4>"Passes put out of date"</h4>
+    if outdated.is_empty() { <p class="muted">"None"</p> }
+    <ul class="lines outdated">
+      for lost in outdated key lost.run.id {
+        <li>
+          <RunName run={lost.run}/>
+          if lost.is_repeated {
+            <span class="status">"Run again since"</span>
+          } else if not lost.run.is_retired {
+            <span class="status warning">"To repeat"</span>
+          }
+        </li>
+      }
+    </ul>
+    if not interrupted.is_empty() {
+      <h4>"Runs interrupted"</h4>
+      <RunList runs={interrupted} class="interrupted"/>
+    }
+  </div>
+}
+
+view RunList(runs: [AffectedRun], ...ul) {
   <ul class="lines" ...>
     for run in runs {
       <li><RunName run={run}/><small class="muted">{run.engineer}</small></li>
@@ -39,7 +64,7 @@ pub view RunList(runs: [AffectedRun], ...ul) {
   </ul>
 }
 
-pub view RunName(run: AffectedRun) {
+view RunName(run: AffectedRun) {
   <span>
     <a href="/runs/{run.id}">"{run.test} on {run.robot}"</a>
     if run.is_retired { <RetiredBadge/> }

@@ -59,7 +59,7 @@ pub fn whereabouts(part: ListedPart) -> Text {
 pub view SwapLink(id: SwapId) { <a href="/swaps/{id}">"swap {id}"</a> }
 
 pub view RevisionLink(test: TestId, number: Int) {
-  <a href="/tests/{test}">"revision {number}"</a>
+  <a href="/tests/{test}#revision-{number}">"revision {number}"</a>
 }
 
 pub view Byline(by: Signed) {

@@ -1,7 +1,7 @@
 // One swap in the log, and the list of changes that a preview shares with it.
 import ../../src/swap_log { LoggedSwap }
 import ../../src/swaps { ShownChange }
-import ./costs { RunList, RunName }
+import ./costs { Losses }
 import ./labels { Byline, Serial }
 
 pub view SwapEntry(swap: LoggedSwap) {
@@ -17,26 +17,7 @@ pub view SwapEntry(swap: LoggedSwap) {
 pub view SwapEffects(swap: LoggedSwap) {
   <div class="columns effects">
     <div><h4>"Parts"</h4><ChangeList changes={swap.changes}/></div>
-    <div>
-      <h4>"Passes put out of date"</h4>
-      if swap.outdated.is_empty() { <p class="muted">"None"</p> }
-      <ul class="lines outdated">
-        for lost in swap.outdated key lost.run.id {
-          <li>
-            <RunName run={lost.run}/>
-            if lost.is_repeated {
-              <span class="status">"Run again since"</span>
-            } else if not lost.run.is_retired {
-              <span class="status warning">"To repeat"</span>
-            }
-          </li>
-        }
-      </ul>
-      if not swap.interrupted.is_empty() {
-        <h4>"Runs interrupted"</h4>
-        <RunList runs={swap.interrupted} class="interrupted"/>
-      }
-    </div>
+    <Losses outdated={swap.outdated} interrupted={swap.interrupted}/>
   </div>
 }
 

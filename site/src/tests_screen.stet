@@ -6,9 +6,11 @@ import ../../src/account
 import ../../src/bench_tests { ListedTest }
 import ../../src/board
 import ../../src/records { TestId }
+import ../../src/revision_log
 import ./cells { CellSummary }
 import ./labels { Chips, Procedure, RetiredBadge }
 import ./layout { Shell }
+import ./revision_entry { RevisionEntry }
 import ./test_dialog { TestDialog }
 
 data TestRow { id: TestId, name: Text, positions: List<Text>, revision: Int, is_retired: Bool }
@@ -75,6 +77,7 @@ view TestScreen(id: TestId) at "/tests/{id}" in Shell {
   live me = await Server.account.me()
   live listed = await Server.bench_tests.one(id)
   live standings = await Server.board.of_test(id)
+  live revisions = await Server.revision_log.list(id)
   live details = @listed.details
   var is_editing = false
 
@@ -111,6 +114,12 @@ view TestScreen(id: TestId) at "/tests/{id}" in Shell {
         </li>
       }
     </ul>
+  </section>
+  <section>
+    <h2>"Revisions"</h2>
+    <div class="stack">
+      for revision in @revisions { <RevisionEntry revision={revision}/> }
+    </div>
   </section>
   if @is_editing {
     <TestDialog saved={@listed} on.close={@is_editing = false}/>
