@@ -5,6 +5,7 @@ import extra/data_table { Query }
 import server/scenarios { Reply, TestClient }
 import ./bench_tests { EarlierPasses, EditCost, TestDetails }
 import ./builds
+import ./causes { Cause }
 import ./parts { PartDetails }
 import ./positions { PositionDetails }
 import ./main { play }
@@ -245,6 +246,14 @@ fn Day.amendments(self, test: TestId) -> List<Amendment> {
   })
 }
 
+// The runs that the model says a swap or a revision ended. It begins with number 2 of each.
+fn Day.lost_to(self, test: TestId, cause: Cause) -> List<RunId> {
+  match cause {
+    :touched(_, swap) => @model.log[Int(swap) - 2].1.outdated
+    :new_procedure(number) => @model.edits.filter(it => it.test == test)[number - 2].outdated
+  }
+}
+
 fn Day.compare(self) {
   reader = @client(:bo)
   cells = reader.send(Server.board.overview()).columns.flat_map(column => column.cells)
@@ -256,6 +265,11 @@ fn Day.compare(self) {
     under_way: cell.under_way?.id,
     interrupted: cell.interrupted,
   }) == @model.squares()
+
+  for cell in cells.filter(it => it.standing is :out_of_date) {
+    (some(link), some(cause)) = (cell.latest, cell.causes.first()) else panic("it has no reason")
+    expect @lost_to(cell.test_id, cause).has(link.id)
+  }
 
   expect @runs() == @model.runs()
   expect reader.send(Server.run_reports.still_open()).map(run => run.id).sorted()
