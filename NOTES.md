@@ -5,7 +5,6 @@
 The spec doesn't settle these, and each could mislead the lab.
 
 1. **Should a pass stand while a position that it depends on is empty?** If the lead adds an empty position to a test, its passes say “Pass stands” beside “No part in …”, and a run that's under way can still pass. They could go out of date instead.
-3. **Should editing a test preview its cost, as a swap does?** One wrong tick ends passes for good, on every prototype where that position has been touched since, and no log lists them.
 4. **Should people be able to rename themselves?** Someone who does changes the name on all that they've signed, and leaves no trace. They can take a name that a colleague has given up, or imitate one with a letter such as the Cyrillic “А”. Renaming could be left to leads.
 5. **Should a mistyped serial number be correctable?** It takes another swap, which ends any pass that was run since, though no part has moved.
 
@@ -23,10 +22,10 @@ Who may do what:
 Passes:
 
 7. A pass stands only while every position that it depends on is untouched, and no later procedure has said that it must be repeated.
-8. A pass that's out of date stays so. Refitting the old part doesn't revive it, and nor does editing the test.
+8. A pass that's out of date stays so. Refitting the old part doesn't revive it, and nor does editing the test. An interrupted run never gets a result.
 9. A result is refused if someone swapped a relevant part after the engineer opened the test, or if an edit of the test has interrupted the run.
 10. A pass depends on every position that its test has listed since its run was opened.
-11. A swap's preview lists exactly the passes that it would put out of date, retired or not, on every prototype that it touches. If the preview has changed by the time that the swap is sent, nothing is recorded.
+11. A swap's preview lists exactly the passes that it would put out of date, retired or not, on every prototype that it touches. If the preview has changed by the time that the swap is sent, nothing is recorded. The same goes for an edit of a test, and for the runs that either would interrupt.
 12. The app never tells anyone to repeat a test that's retired or on a retired prototype.
 13. A withdrawn result never counts as a repeat.
 
@@ -36,7 +35,7 @@ The record:
 15. A part is in one place at a time, and only in a position for its kind.
 16. No part goes in or comes out without a swap in the log, which says who recorded it and when. Each change that a swap lists has touched its position.
 17. A swap counts from when it's recorded, and can't be dated earlier.
-18. No swap or result is ever edited or deleted, or put in someone else's name.
+18. No swap, result or revision of a test is ever edited or deleted, or put in someone else's name.
 
 The overview:
 
@@ -56,12 +55,14 @@ Runs:
 - A preview's heading counts only the passes of tests in use on prototypes in use. Retired ones follow under a heading of their own. If there are only those, it says “No test would have to be repeated”, and if there are none at all, “No pass would go out of date”.
 - Adding a position to a test can put its passes out of date, and dropping one never revives them.
 - A changed procedure is saved only once the lead has chosen “Earlier passes still count” or “Earlier passes must be repeated”. The second puts that test's standing passes out of date on every prototype, retired or not, and interrupts its runs under way. Edits from before there was a choice count as the first.
+- An edit that would end a standing pass or interrupt a run is previewed as a swap is, and the lead confirms it or goes back. What's retired is set apart, going by how the edit leaves the test. An edit that costs nothing is saved at once.
+- A test's screen lists its revisions, newest first, with who made each and when, what changed, the choice about earlier passes and what it cost. Renaming or retiring a test isn't a revision. One from before this was saved says what wasn't recorded.
 - A pass that's out of date, or a run that's interrupted, is put down to the swap or the revision that ended it. Any later ones are counted after it.
 - A test can't be opened while a position that it depends on is empty. If the lead adds an empty position to a test, its passes stand until that position is touched.
 - An interrupted run doesn't hold up the next, and stays on the overview until it's abandoned.
 - The latest result counts, so a fail ends an earlier pass. A fail stays a fail after a swap or an edit, until the test is run again.
 - A mistaken result is withdrawn, with a reason, and stays in the record. That doesn't bring back the result before it, which stays superseded.
-- A swap's entry in the log lists the passes that it cost when it was recorded. One that was already out of date isn't listed again, and nor is one that's lost to a later edit of its test.
+- A swap's or a revision's entry lists the passes that it cost when it was recorded. One that was already out of date isn't listed again, and one that's lost to a later edit is listed only by that revision.
 - Beside each of those passes, the entry says “Run again since” if the test has a later result on that prototype, pass or fail, that hasn't been withdrawn. Otherwise it says “To repeat”, except while the test or the prototype is retired.
 - Prototypes, positions, tests and parts are retired and never deleted, and can be restored.
 - No run is opened on a retired prototype or of a retired test, though one that's under way may finish. A retired prototype can give up its parts, but gets no others, and a preview offers it none in return.

@@ -4,7 +4,7 @@
 @palette { color: #1f5fbf; gray: cool }
 
 /* A name may be one long word. */
-h1, .robot-cards, .open-runs, .matrix :is(td, th), .cell-rows, .columns .chips, .planner { overflow-wrap: anywhere }
+h1, .robot-cards, .open-runs, .matrix :is(td, th), .cell-rows, .columns .chips, .planner, .revision { overflow-wrap: anywhere }
 
 /* Accounts */
 .sign-in { width: min(24rem, 100% - 2rem); margin: 14vh auto 2rem }
@@ -78,6 +78,7 @@ h1 .badge { vertical-align: middle; letter-spacing: normal; margin-inline-start:
 /* Swaps and revisions */
 .filters [aria-current] { background: var(--selected); color: var(--primary-text) }
 :is(.swap, .revision) :is(h2, h3) { margin: 0; overflow-wrap: anywhere }
+.revision { scroll-margin-top: 4.5rem } /* A link to one leaves it clear of a phone's top bar. */
 .columns.effects { column-gap: 3rem }
 .effects h4 { margin: 0 0 .2rem; font-size: .75rem; letter-spacing: .04em; text-transform: uppercase; color: var(--muted-foreground) }
 .effects :is(.lines, p) + h4 { margin-top: 1rem }

@@ -8,7 +8,7 @@ import ./main { play }
 import ./parts { PartDetails }
 import ./people { invited }
 import ./positions { PositionDetails }
-import ./records { Kind }
+import ./records { Kind, TestId }
 import ./reset
 import ./sample_lab {
   ada, bea, brake, build_robots, elbow, fit, grip, reach, run_test, swap, tendon, wrist,
@@ -112,6 +112,7 @@ fn set_up_users(name: Str) -> Customer {
   swap(engineer, [fit(ada, wrist, name)])
   lead.send(Server.bench_tests.add(TestDetails { name, positions: [elbow, tendon] }))
   own_test = (lead.send(Server.bench_tests.list()).last() else panic("it was just added")).id
+  confirm_a_costly_edit(lead, own_test)
   _ = run_test(engineer, ada, own_test)
   _ = engineer.send(Server.runs.open(ada, own_test))
 
@@ -131,6 +132,16 @@ fn set_up_users(name: Str) -> Customer {
       (observer, not_for_observers),
     ],
   }
+}
+
+// The test can't make up a preview that lists a pass and a run.
+fn confirm_a_costly_edit(lead: TestClient, id: TestId) {
+  _ = run_test(lead, ada, id)
+  _ = lead.send(Server.runs.open(ada, id))
+  saved = lead.send(Server.bench_tests.one(id)).details
+  details = TestDetails { ..saved, procedure: "Twice." }
+  cost = lead.send(Server.bench_tests.preview(id, details, :must_be_repeated))
+  _ = lead.send(Server.bench_tests.update(id, Edit.of(saved, details), :must_be_repeated, cost))
 }
 
 // Only an empty position can change its kind.

@@ -250,7 +250,8 @@ fn Day.amendments(self, test: TestId) -> List<Amendment> {
 fn Day.lost_to(self, test: TestId, cause: Cause) -> List<RunId> {
   match cause {
     :touched(_, swap) => @model.log[Int(swap) - 2].1.outdated
-    :new_procedure(number) => @model.edits.filter(it => it.test == test)[number - 2].outdated
+    :added(_, number) | :new_procedure(number) =>
+      @model.edits.filter(it => it.test == test)[number - 2].outdated
   }
 }
 

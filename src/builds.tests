@@ -43,7 +43,7 @@ test "adding a touched position to a test puts its pass out of date for good"
     revise_grip(lead, [wrist, tendon])
     tab.reload()
     expect tab.texts(css(".standing")) == ["Out of date", "Withdrawn"]
-    expect tab.is_visible("Elbow, swap 2")
+    expect tab.is_visible("Elbow, added in revision 4")
     tab.click("Its results")
     expect tab.texts(css("tbody .badge")) == ["Withdrawn", "Superseded", "Out of date"]
   })

@@ -1,35 +1,49 @@
 // Explains why a run no longer counts. standing.stet decides whether it does.
 import ./lookup
 import ./positions
-import ./records { Run, RunId, SwapId }
-import ./standing
+import ./records { Revision, Run, RunId, SwapId }
 import ./state { State }
 
-pub type Cause = touched(position: Text, swap: SwapId) | new_procedure(revision: Int)
+pub type Cause =
+  | touched(position: Text, swap: SwapId)
+  | added(position: Text, revision: Int)  // which has been touched since the run was opened
+  | new_procedure(revision: Int)
 
-// Returns all that would have ended the run since it was opened, beginning with what did. For each
-// position, that's only its first touch.
+// Returns all that would have ended the run since it was opened, beginning with what did. There's
+// one for each position that's been touched, however often.
 pub fn since(db: State, id: RunId, run: Run) -> List<Cause> {
-  var touches = List<(SwapId, Text)>()
-  for listed in positions.listed(db) {
-    if not standing.depends_on(db, run, listed.id) { continue }
-    swap = db.history(run.place(listed.id)).first_after(run.last_swap) else continue
-    touches.push((swap, listed.position.name))
-  }
-
+  revisions = lookup.bench_test(db, run.test).revisions
   var found = List<Cause>()
-  for revision in lookup.bench_test(db, run.test).revisions {
+  for revision in revisions {
     if revision.number > run.revision and revision.ends_earlier_passes {
       found.push(:new_procedure(revision.number))
     }
   }
 
-  for (swap, position) in touches.sorted_by(it => it.0) { found.push(:touched(position, swap)) }
-  found.sorted_by(cause => not lists(db, cause, id))
+  for listed in positions.listed(db) {
+    first = revisions.first_where(it => it.number >= run.revision and it.positions.has(listed.id))
+      else continue
+    swap = db.history(run.place(listed.id)).first_after(run.last_swap) else continue
+    if first.number == run.revision or swap_lists(db, swap, id) {
+      found.push(:touched(listed.position.name, swap))
+    } else {
+      found.push(:added(listed.position.name, first.number))
+    }
+  }
+
+  // What ended the run lists it, unless that's a revision from before their costs were saved. So
+  // of the rest, revisions come first.
+  found.sorted_by(cause => match cause {
+    :touched(_, swap) => (not swap_lists(db, swap, id), 1, Int(swap))
+    :added(_, number) | :new_procedure(number) =>
+      (not revision_lists(revisions, number, id), 0, number)
+  })
 }
 
-// Whether the cause's entry in the record has the run among what it cost.
-fn lists(db: State, cause: Cause, id: RunId) -> Bool {
-  :touched(_, swap) = cause else return false
+fn swap_lists(db: State, swap: SwapId, id: RunId) -> Bool {
   db.swaps.read(swap, it => it.outdated.has(id) or it.interrupted.has(id)) == true
+}
+
+fn revision_lists(revisions: [Revision], number: Int, id: RunId) -> Bool {
+  revisions.any(it => it.number == number and (it.outdated.has(id) or it.interrupted.has(id)))
 }

@@ -2,11 +2,17 @@
 import test_tabs { BrowserTab, css }
 import server/scenarios { TestClient }
 import ./bench_tests
-import ./brake_lab { anns_run, brake, brake_lab, must_be_repeated, reword, shoulder, still_count }
+import ./brake_lab {
+  anns_run, brake, brake_lab, elbow, must_be_repeated, reword, shoulder, still_count,
+}
 import ./full_lab { retire_robot, retire_test }
 import ./main { play }
 import ./people { invited }
+import ./records { BenchTest, Fitting, History, Position, Revision, Robot, Run, Signature, SwapId }
 import ./runs
+import ./standing
+import ./state { State }
+import ./causes
 import ./sample_lab { fit, swap }
 
 // The preview's headings and runs, from the top.
@@ -165,4 +171,79 @@ test "going back keeps what was entered, and the next preview is for the new edi
     tab.type("Procedure", "Hang 60 kg")
     expect not tab.is_checked(still_count) and not tab.is_checked(must_be_repeated)
   })
+}
+
+test "a lead who confirms after another lead's edit is asked about it first"
+    with scenarios, test_tabs {
+  play(() => {
+    ((lead, _), (kim, _)) = (brake_lab(), invited("kim", :lead))
+    tab = lead.open_tab("/tests/{brake}")
+    reword(tab, "Hang 50 kg", must_be_repeated)
+    reword(kim.open_tab("/tests/{brake}"), "Hang 7 kg", still_count)
+    scenarios.wait(5s)
+    tab.click("Confirm")
+    expect revision(lead) == 2
+    tab.click("Keep mine")
+    tab.click("Confirm")
+    expect entry(tab, 3)[2..7] == ["From", "Hang 7 kg", "To", "Hang 50 kg", must_be_repeated]
+  })
+}
+
+test "a run that a new position interrupts names the revision, unless the swap came later"
+    with scenarios, test_tabs {
+  play(() => {
+    (lead, ann) = brake_lab()
+    swap(lead, [fit(4, shoulder, "S-8")])
+    tab = lead.open_tab("/tests/{brake}")
+    tab.click("Edit")
+    tab.click(css("label", text: "Shoulder motor"))
+    tab.click("Save")
+    expect preview(tab) == ["No pass would go out of date", interrupts, "Brake on P4"]
+    tab.click("Confirm")
+    expect ann.send(Server.runs.finish(anns_run, :pass, "")) fails e
+      and e.message.contains("Lab lead added “Shoulder motor” in revision 2, and that was touched")
+
+    swap(lead, [fit(1, shoulder, "S-9")])
+    tab.reload()
+    expect tab.texts(css(".reason"))[0] == "Shoulder motor, swap 3"
+    tab.visit("/runs/{anns_run}")
+    expect tab.has_text(css(".alert"), "Shoulder motor was added to the test in revision 2.")
+    tab.click("revision 2")
+    expect entry(tab, 2)[2..]
+      == ["Passes put out of date", "None", "Runs interrupted", "Brake on P4"]
+  })
+}
+
+// ## An earlier release's revisions
+
+// That release saved only a procedure and positions. Brake was reworded, and then given the
+// shoulder.
+fn with_earlier_revisions() -> State {
+  var lab = State {}
+  lab.robots.insert(1, Robot { name: "P1", description: "" })
+  lab.positions.insert(shoulder, Position { name: "Shoulder motor", kind: :motor })
+  lab.positions.insert(elbow, Position { name: "Elbow motor", kind: :motor })
+  lab.tests.insert(brake, BenchTest {
+    name: "Brake",
+    revisions: [
+      Revision { number: 1, procedure: "Hang 5 kg", positions: [elbow] },
+      Revision { number: 2, procedure: "Hang 50 kg", positions: [elbow] },
+      Revision { number: 3, procedure: "Hang 50 kg", positions: [elbow, shoulder] },
+    ],
+  })
+
+  lab
+}
+
+test "an earlier release's procedure leaves passes standing, and its wrong tick gets the blame" {
+  var lab = with_earlier_revisions()
+  opened = Signature { user_id: "ann", at: Moment.epoch() }
+  run = Run { robot: 1, test: brake, opened, revision: 1, last_swap: 0 }
+  expect standing.is_undisturbed(lab, run)
+
+  for (position, swap) in [(shoulder, SwapId(1)), (elbow, SwapId(2))] {
+    lab.places.put(run.place(position), History { fittings: [Fitting { swap, serial: none }] })
+  }
+
+  expect causes.since(lab, 1, run) == [:added("Shoulder motor", 3), :touched("Elbow motor", 2)]
 }

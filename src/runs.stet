@@ -83,6 +83,8 @@ fn explain_refusal(db: State, id: RunId, run: Run) -> Text {
       name = account.name_of(db, lookup.swap(db, swap).signature.user_id)
       "{name} touched “{position}” in swap {swap}"
     }
+    :added(position, number) =>
+      "{author(db, run, number)} added “{position}” in revision {number}, and that was touched"
     :new_procedure(number) => "{author(db, run, number)} changed the procedure in revision {number}"
   }
 

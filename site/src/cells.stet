@@ -34,7 +34,7 @@ view StandingBadge(standing: Standing) {
 // Those that have been touched since the latest result's run was opened.
 pub fn touched_positions(cell: Cell) -> List<Text> {
   cell.causes.filter_map(cause => match cause {
-    :touched(position, _) => some(copy position)
+    :touched(position, _) | :added(position, _) => some(copy position)
     :new_procedure(_) => none
   })
 }
@@ -46,6 +46,9 @@ view CellReason(cell: Cell) {
     if cell.standing is :out_of_date and cell.causes.first() is some(cause) {
       match cause {
         :touched(position, swap) => { "{position}, " <SwapLink id={swap}/> }
+        :added(position, number) => {
+          "{position}, added in " <RevisionLink test={cell.test_id} number={number}/>
+        }
         :new_procedure(number) => {
           "New procedure, " <RevisionLink test={cell.test_id} number={number}/>
         }

@@ -2,7 +2,8 @@
 import icons { Icon }
 import locale
 import ../../src/account
-import ../../src/records { RunId }
+import ../../src/causes { Cause }
+import ../../src/records { RunId, TestId }
 import ../../src/run_reports { Event, RunReport, TestedPart }
 import ./labels { Byline, Procedure, RevisionLink, Serial, StatusBadge, SwapLink }
 import ./layout { Shell }
@@ -60,10 +61,7 @@ view CauseAlert(report: RunReport) {
     <Icon name={icons.triangle_alert}/>
     <p>
       for i, cause in report.causes key i {
-        if cause is :new_procedure(number) {
-          "The procedure was changed in " <RevisionLink test={report.run.test_id} number={number}/>
-          ", and earlier runs no longer count. "
-        }
+        <RevisionCause cause={cause} test={report.run.test_id}/>
       }
       if not @touched.is_empty() { "Since this run was opened, someone has touched {@names}. " }
       if report.is_retired {
@@ -78,6 +76,19 @@ view CauseAlert(report: RunReport) {
       }
     </p>
   </div>
+}
+
+view RevisionCause(cause: Cause, test: TestId) {
+  match cause {
+    :touched(_, _) => {}
+    :added(position, number) => {
+      "{position} was added to the test in " <RevisionLink test={test} number={number}/> ". "
+    }
+    :new_procedure(number) => {
+      "The procedure was changed in " <RevisionLink test={test} number={number}/>
+      ", and earlier runs no longer count. "
+    }
+  }
 }
 
 view PartRow(part: TestedPart) {
