@@ -1,10 +1,11 @@
-import test_tabs { open_tab }
+import test_tabs { BrowserTab, css, open_tab }
 import server/scenarios { TestClient, anonymous, checkpoint, start }
 import ./account { mailed_code, signed_in }
 import ./main { play }
 import ./people
 import ./reset
 import ./roles { Role }
+import ./sample_lab { ada, brake, build_robots, run_test }
 
 // Returns someone whom the lead has invited, and their account's id.
 pub fn invited(name: Str, role: Role = :engineer, full_name: Str? = none) -> (TestClient, Text) {
@@ -66,5 +67,37 @@ test "each lead who is added at a start gets a name of their own" with scenarios
     for mailbox in ["second", "third"] { start(["ADMIN_EMAIL={mailbox}@example.com"]) }
     everyone = signed_in("third").send(Server.people.list())
     expect everyone.map(it => Text(it.name)).sorted() == ["Lab lead", "Lab lead 2", "Lab lead 3"]
+  })
+}
+
+test "anyone but a lead is told to ask one for a new name" with scenarios, test_tabs {
+  play(() => {
+    tab = invited("bo", each(:observer, :engineer)).0.open_tab("/account")
+    expect tab.texts(css("main button")) == ["Sign out", "Change password"]
+    expect tab.is_visible("To change your name, ask a lead.")
+  })
+}
+
+fn rename_by_form(tab: BrowserTab, mailbox: Str, name: Str) {
+  tab.click("Change {mailbox}@example.com")
+  tab.click("Rename")
+  tab.type(test_tabs.role(:field, "Name"), name)
+  tab.click("Save")
+}
+
+test "a lead renames an engineer, whose results follow, and then themselves"
+    with scenarios, test_tabs {
+  play(() => {
+    (lead, (bo, _), _) = (build_robots(), invited("bo"), invited("ann", full_name: "Ann Lee"))
+    id = run_test(bo, ada, brake)
+    tab = lead.open_tab("/people")
+    rename_by_form(tab, "bo", "Bo Chen")
+    rename_by_form(tab, "bo", "ann  lee")
+    expect tab.is_visible("That name is already in use.")
+    tab.click("Cancel")
+    rename_by_form(tab, "lead", "Ines Duarte")
+    expect tab.texts(css("tbody td:first-child")) == ["Ann Lee", "Bo Chen", "Ines Duarte"]
+    expect tab.has_text(css(".me"), "Ines Duarte")
+    expect bo.open_tab("/runs/{id}").has_text(css(".events"), "Passed Bo Chen")
   })
 }
