@@ -26,6 +26,20 @@ pub fn leaves_record_alone(before: State, after: State) -> Bool {
     and after.runs.all_changes(before.runs, (_, _, _) => false)
 }
 
+// A start may withdraw an invitation, and nobody is the caller then.
+pub fn only_drops_unused_names(before: State, after: State, tx: Tx) -> Bool {
+  after.names.all_changes(
+    before.names,
+    (id, _, name) => name is none and tx.members.get(id) is none,
+  )
+}
+
+pub spec fn changes_no_name(before: State, after: State) -> Bool {
+  every id: Text {
+    if before.names.row(id) is some(was) and after.names.row(id) is some(name) { name == was }
+  }
+}
+
 // This looks only at the names that a change gives, since an earlier release let some clash.
 pub fn gives_no_name_twice(before: State, after: State) -> Bool {
   for_people = after.names.all_new_values(

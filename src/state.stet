@@ -99,7 +99,7 @@ pub State is saved_state.Stored {
   fn rules(before: State, after: State, edit tx: saved_state.Tx) {
     // A new table won't compile until it's listed here, as a reminder to give it rules.
     State {
-      names,
+      names: _,
       inviters,
       robots: _,
       positions: _,
@@ -115,11 +115,14 @@ pub State is saved_state.Stored {
     are_from_leads = inviters.all().values().all(sender => access.is_acting_lead(tx, sender))
     tx.guard_rule("an invitation lasts only while its sender is a lead", are_from_leads)
 
-    only_own_name = names.all_changes(before.names, (member_id, _, name) => {
-      member_id == tx.user_id or (name is none and tx.members.get(member_id) is none)
-    })
+    may_name = is_lead or rules.only_drops_unused_names(before, after, tx)
+    tx.guard_rule("only a lead gives or changes a name", may_name)
 
-    tx.guard_rule("only a lead can set someone else's name", only_own_name or is_lead)
+    // The prover doesn't know that a start adds its lead as a lead, so this leaves out new names.
+    if not tx.skips_proof {
+      proved require is_lead or rules.changes_no_name(before, after)
+    }
+
     tx.guard_rule("no name is given twice", rules.gives_no_name_twice(before, after))
 
     may_set_up = is_lead or rules.leaves_setup_alone(before, after)

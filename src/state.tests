@@ -71,10 +71,12 @@ fn rule_broken_in(before: State, user_id: Str, role: Role, make_edit: fn(edit St
   tx.broken_rule.map(it => Text(it.text()))
 }
 
-test "only a lead can set someone else's name" {
-  expect is_allowed("ann", :observer, lab => lab.names.put("ann", "Ann"))
-  expect not is_allowed("bo", :engineer, lab => lab.names.put("ann", "Ann"))
-  expect is_allowed("bo", :lead, lab => lab.names.put("ann", "Ann"))
+test "only a lead gives or changes a name" {
+  var lab = sample_lab()
+  lab.names.put("ann", "Ann")
+  (role, named) = (each(Role.observer, Role.engineer, Role.lead), each("ann", "bo"))
+  expect is_allowed_in(lab, each("ann", "bo"), role, it => it.names.put(named, "Cy"))
+    == (role is :lead)
 }
 
 test "an invitation lasts only while its sender is a lead" {
