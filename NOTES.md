@@ -5,7 +5,6 @@
 The spec doesn't settle these, and each could mislead the lab.
 
 1. **Should a pass stand while a position that it depends on is empty?** If the lead adds an empty position to a test, its passes say “Pass stands” beside “No part in …”, and a run that's under way can still pass. They could go out of date instead.
-4. **Should people be able to rename themselves?** Someone who does changes the name on all that they've signed, and leaves no trace. They can take a name that a colleague has given up, or imitate one with a letter such as the Cyrillic “А”. Renaming could be left to leads.
 5. **Should a mistyped serial number be correctable?** It takes another swap, which ends any pass that was run since, though no part has moved.
 
 ## Rules that always hold
@@ -16,7 +15,7 @@ Who may do what:
 2. Everyone in the lab sees the whole record, and may preview a swap. Only leads see email addresses.
 3. An observer changes nothing in the record.
 4. Only engineers and leads record swaps, keep the list of parts and run tests.
-5. Only a lead changes the prototypes, the positions, the bench tests and people's accounts.
+5. Only a lead changes the prototypes, the positions, the bench tests and people's accounts. Only a lead changes a name, their own or anyone else's.
 6. Only the person who opened a run enters its result. Only they or a lead abandon it or withdraw its result.
 
 Passes:

@@ -24,6 +24,7 @@ For every mutation, including any that's added later:
 - A pass that has stopped standing never stands again, whatever is refitted, edited or withdrawn.
 - A prototype has one run of a test under way at a time, and each new result becomes the latest. So run numbers give the order in which a test's results were entered there.
 - An observer can't change parts, swaps or runs, and only a lead changes prototypes, positions and tests.
+- Only a lead changes the name that a person has.
 - Only a run's opener enters its result, and only they or a lead abandon it or withdraw the result.
 - A swap or a result is signed with its caller's account and the server's time, and is never edited or deleted.
 
@@ -47,7 +48,7 @@ Where the proofs stop:
 
 ## What's checked or tested
 
-The server checks these on every change, and saves nothing if one fails: a part is in one place at a time, a position holds its own kind, each waiting invitation's sender is still a lead, only a lead sets someone else's name, and no name is given twice. Which spellings count as the same name is only tested.
+The server checks these on every change, and saves nothing if one fails: a part is in one place at a time, a position holds its own kind, each waiting invitation's sender is still a lead, only a lead gives a name, and no name is given twice. Which spellings count as the same name is only tested.
 
 The rest is only tested. That includes signing in and invitations, who may change an account, hiding email addresses, what retiring something forbids, and leaving what's retired out of the tests to repeat.
 
@@ -59,6 +60,8 @@ The rest is only tested. That includes signing in and invitations, who may chang
 - src/naming.tests gives people, prototypes, positions and tests names that read like another's.
 - src/widths.tests measures the overview in Chromium, with one to eight prototypes and twelve widths of window.
 - Others cover lost replies, crashes and a clock that's set back.
+
+Leads are trusted with names. They can rename anyone under People, which changes the name on all that person has signed and leaves no trace. Letters that look alike, such as the Latin and the Cyrillic “A”, aren't detected.
 
 The app only knows what it's told. It can't see a swap that nobody records, or a reading that was taken before its run was opened.
 

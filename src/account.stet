@@ -1,5 +1,4 @@
 // Signing in, and a user's own account.
-import calls { Edit }
 import server/backend { Password, Session, User }
 import ./access
 import ./naming
@@ -35,12 +34,6 @@ export query me(user: User, db: State) -> Me {
     may_record: access.may_record(user.role),
     is_lead: access.is_lead(user.role),
   }
-}
-
-export mutation rename(user: User, edit db: State, name: Edit<UserName>) -> UserName {
-  new_name = name.over(name_of(db, user.id))
-  set_name(edit db, user.id, new_name)
-  new_name
 }
 
 export mutation sign_in(edit session: Session, email: Text, password: Password) by anyone {

@@ -2,7 +2,7 @@
 import test_tabs { BrowserTab, css, open_tab }
 import server/scenarios { Checkpoint, TestClient, anonymous, as_user, becomes_true, last_as_reply }
 import ./main { play }
-import ./people { invited }
+import ./people { invited, rename_by_form, rename_person }
 
 // Returns the code in the newest mail to them, which starts with a link that ends in it.
 pub fn mailed_code(name: Str, since: Checkpoint) -> Text {
@@ -40,10 +40,11 @@ test "signing in takes the right password, which its owner can change" with scen
 
 test "the first lead gives their name, and signs out" with scenarios, test_tabs {
   play(() => {
-    tab = signed_in("lead").open_tab("/account")
-    tab.type("Your name", "Ines Duarte")
-    tab.click("Save name")
+    tab = signed_in("lead").open_tab("/")
+    tab.click("Give your name")
+    rename_by_form(tab, "lead", "Ines Duarte")
     expect tab.has_text(css(".me"), "Ines Duarte")
+    tab.click("Your account")
     tab.click("Sign out")
     expect tab.is_visible("Sign in")
   })
@@ -51,21 +52,20 @@ test "the first lead gives their name, and signs out" with scenarios, test_tabs 
 
 test "nobody can take a colleague's name" with scenarios {
   play(() => {
-    ((ann, _), _) = (invited("ann"), invited("bo"))
+    (lead, _, _) = (signed_in("lead"), invited("ann"), invited("bo"))
     refusal = "That name is already in use."
-    expect ann.send(Server.account.rename(Edit.of("ann", "Bo "))) fails e and e.message == refusal
+    expect rename_person(lead, "ann", "Bo ") fails e and e.message == refusal
     inviting = Server.people.invite("Ann", "other@example.com", :engineer)
-    expect signed_in("lead").send(inviting) fails e and e.message == refusal
+    expect lead.send(inviting) fails e and e.message == refusal
   })
 }
 
 test "nobody can sign with a name that only looks like a colleague's, or like nothing"
     with scenarios {
   play(() => {
-    ((ann, _), (bo, _)) = (invited("ann"), invited("bo"))
-    _ = ann.send(Server.account.rename(Edit.of("ann", "Ann Lee")))
+    (lead, _, _) = (signed_in("lead"), invited("ann", full_name: "Ann Lee"), invited("bo"))
     name: UserName =
       each("Ann  Lee", "Ann\u{a0}Lee", "Ann Lee\u{200b}", "\u{202e}eeL nnA", "\u{3164}")
-    expect bo.send(Server.account.rename(Edit.of("bo", name))) fails e and e.field == "name"
+    expect rename_person(lead, "bo", name) fails e and e.field == "name"
   })
 }

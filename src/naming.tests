@@ -6,8 +6,7 @@ import ./main { play }
 import ./positions { PositionDetails }
 import ./robots { RobotDetails }
 import ./sample_lab { ada, brake, elbow, list_tests }
-import ./people
-import ./account
+import ./people { rename_person }
 
 type Named = person | prototype | position | bench_test
 
@@ -26,7 +25,7 @@ fn add(lead: TestClient, named: Named, name: Text) {
 // Renames the lead, or the sample lab's first prototype, position or test.
 fn rename(lead: TestClient, named: Named, name: Text) {
   match named {
-    :person => _ = lead.send(Server.account.rename(Edit.of("Lab lead", name)))
+    :person => rename_person(lead, "lead", name)
     :prototype => {
       saved = RobotDetails { name: "Ada" }
       _ = lead.send(Server.robots.update(ada, Edit.of(saved, RobotDetails { ..saved, name })))

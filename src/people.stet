@@ -1,8 +1,9 @@
-// What leads do to other people's accounts. They can demote or disable each other, but nobody can
-// change their own, so a lead is always left.
+// What leads do to people's accounts. They can demote or disable each other, but not themselves, so
+// a lead is always left.
 //
 // Nothing here sets a password or an address, since whoever can do that can enter results in
 // anyone's name. People choose their own passwords, by a link that's mailed to them.
+import calls { Edit }
 import fields
 import server/backend { After, Staff, Tx }
 import server/members
@@ -44,12 +45,12 @@ fn unused_lead_name(db: State) -> UserName {
 
 pub data Person {
   key id: Text,
-  name: Text,
+  name: UserName,
   email: Text,
   role: Role,
   is_invited: Bool,
   is_disabled: Bool,
-  may_change: Bool,
+  may_change: Bool,  // its role, or whether it's disabled
 }
 
 pub Person is fields.Fields
@@ -87,6 +88,19 @@ Invitation is backend.Change {
 
 export mutation withdraw(staff: Staff, edit db: State, edit tx: Tx, id: Text) {
   invitations.withdraw(edit db, edit tx, id, members.as_staff(staff))
+}
+
+export mutation rename(
+  _: Staff,
+  edit db: State,
+  edit tx: Tx,
+  id: Text,
+  name: Edit<UserName>,
+) -> UserName {
+  if tx.members.get(id) is none { fail calls.not_found("There's no such person.") }
+  new_name = name.over(account.name_of(db, id))
+  account.set_name(edit db, id, new_name)
+  new_name
 }
 
 export mutation set_role(staff: Staff, edit db: State, edit tx: Tx, id: Text, role: Role) {

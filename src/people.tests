@@ -20,6 +20,12 @@ pub fn id_of(lead: TestClient, name: Str) -> Text {
   copy (everyone.first_where(it => it.email == "{name}@example.com") else panic("not listed")).id
 }
 
+pub fn rename_person(lead: TestClient, mailbox: Str, name: UserName) {
+  id = id_of(lead, mailbox)
+  saved = lead.send(Server.people.list()).first_where(it => it.id == id) else panic("it's listed")
+  _ = lead.send(Server.people.rename(id, Edit.of(saved.name, name)))
+}
+
 test "a lead invites another, demotes them, and disables them" with scenarios, test_tabs {
   play(() => {
     (office, since) = (signed_in("lead").open_tab("/account"), checkpoint())
@@ -42,12 +48,17 @@ test "a lead invites another, demotes them, and disables them" with scenarios, t
   })
 }
 
-test "only a lead can invite someone, give a role or disable an account" with scenarios {
+test "only a lead can invite someone, give a name or a role, or disable an account" with scenarios {
   play(() => {
     ((ann, ann_id), (_, bo_id)) =
       (invited("ann", each(:observer, :engineer)), invited("bo", :observer))
     inviting = Server.people.invite("cy", "cy@example.com", :observer)
     expect ann.send(inviting) fails e and e.kind is :forbidden
+    for (id, name) in [(ann_id, "ann"), (bo_id, "bo")] {
+      renaming = Server.people.rename(id, Edit.of(name, "\u{410}nn Lee"))
+      expect ann.send(renaming) fails e and e.kind is :forbidden
+    }
+
     expect ann.send(Server.people.set_role(ann_id, :lead)) fails e and e.kind is :forbidden
     expect ann.send(Server.people.set_disabled(bo_id, true)) fails e and e.kind is :forbidden
   })
@@ -78,7 +89,7 @@ test "anyone but a lead is told to ask one for a new name" with scenarios, test_
   })
 }
 
-fn rename_by_form(tab: BrowserTab, mailbox: Str, name: Str) {
+pub fn rename_by_form(tab: BrowserTab, mailbox: Str, name: Str) {
   tab.click("Change {mailbox}@example.com")
   tab.click("Rename")
   tab.type(test_tabs.role(:field, "Name"), name)
@@ -98,6 +109,18 @@ test "a lead renames an engineer, whose results follow, and then themselves"
     rename_by_form(tab, "lead", "Ines Duarte")
     expect tab.texts(css("tbody td:first-child")) == ["Ann Lee", "Bo Chen", "Ines Duarte"]
     expect tab.has_text(css(".me"), "Ines Duarte")
-    expect bo.open_tab("/runs/{id}").has_text(css(".events"), "Passed Bo Chen")
+    signed = bo.open_tab("/runs/{id}").texts(css(".events small"))
+    expect signed.map(it => Text(it.cut(',').0)) == ["Bo Chen · Mar 1", "Bo Chen · Mar 1"]
+  })
+}
+
+test "a name isn't kept for someone whose invitation has been withdrawn" with scenarios {
+  play(() => {
+    lead = signed_in("lead")
+    lead.send(Server.people.invite("Kay", "kay@example.com", :engineer))
+    id = id_of(lead, "kay")
+    lead.send(Server.people.withdraw(id))
+    expect lead.send(Server.people.rename(id, Edit.of("Someone", "Kay"))) fails e
+      and e.kind is :not_found
   })
 }

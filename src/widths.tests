@@ -1,14 +1,12 @@
 // Measures the screens in Chromium, since text that's cut off still reads back in full.
-import calls { Edit }
 import test_tabs { BoundingBox, BrowserTab, css }
 import server/scenarios { TestClient, becomes_true }
-import ./account
 import ./bench_tests { TestDetails }
 import ./full_lab {
   brake, elbow, first_part, full_lab, grip, rename_robot, shoulder, tip, watchdog,
 }
 import ./main { play }
-import ./people { invited }
+import ./people { invited, rename_person }
 import ./records { RobotId }
 import ./robots { RobotDetails }
 import ./runs
@@ -102,7 +100,7 @@ const widths = [390, 560, 767, 768, 820, 920, 1024, 1119, 1120, 1280, 1440, 1920
 // Returns a lab whose overview has every sort of cell, even if there's just one prototype.
 fn varied_lab(prototypes: Int, name_size: Size) -> TestClient {
   lead = full_lab(prototypes: prototypes, name_size: name_size)
-  _ = lead.send(Server.account.rename(Edit.of("Lab lead", "Lab lead".pad_end(name_size, 'W'))))
+  rename_person(lead, "lead", "Lab lead".pad_end(name_size, 'W'))
   last = RobotId(prototypes)
   _ = lead.send(Server.runs.open(last, brake))
   _ = lead.send(Server.runs.open(last, watchdog))

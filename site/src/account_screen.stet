@@ -1,7 +1,6 @@
 // A user's own account.
-import editing { Draft }
 import widgets/toasts
-import ../../src/account { UserName }
+import ../../src/account
 import ./forms { Field }
 import ./layout { Shell }
 
@@ -14,25 +13,17 @@ view AccountScreen() at "/account" in Shell {
     <button on.click={Server.sign_out("/")}>"Sign out"</button>
   </header>
   <div class="columns">
-    <section><h2>"Name"</h2><NameForm name={@me.name}/></section>
+    <section>
+      <h2>"Name"</h2>
+      <p>{@me.name}</p>
+      if @me.is_lead {
+        <p><a href="/people">"Change it under People"</a></p>
+      } else {
+        <p class="muted">"To change your name, ask a lead."</p>
+      }
+    </section>
     <section><h2>"Password"</h2><PasswordForm/></section>
   </div>
-}
-
-view NameForm(name: UserName) {
-  var draft = Draft.of(name)
-
-  <form
-    edits={edit @draft}
-    key={1}
-    on.submit={
-      await Server.account.rename(form)
-      toasts.show("Your name has been changed.", kind: :success)
-    }
-  >
-    <Field label="Your name" value={edit @draft} required autocomplete="name"/>
-    <footer><button>"Save name"</button></footer>
-  </form>
 }
 
 view PasswordForm() {

@@ -43,7 +43,7 @@ view GettingStarted(is_lead: Bool) {
     <div class="card stack">
       <h2>"Set up the lab"</h2>
       <ol class="steps">
-        <li><a href="/account">"Give your name"</a> ", which goes on all that you record."</li>
+        <li><a href="/people">"Give your name"</a> ", which goes on all that you record."</li>
         <li>
           <a href="/setup">"List the prototypes"</a> ", and the positions that hold their parts."
         </li>

@@ -1,4 +1,5 @@
 // The lead's list of accounts. For anyone else the query is refused, and they get the error page.
+import editing { Draft }
 import icons { Icon }
 import extra/data_table { column }
 import widgets/menus { Menu, MenuItem }
@@ -23,6 +24,7 @@ view PeopleScreen() at "/people" in Shell {
     is_paged: false,
   )
   var is_inviting = false
+  var renaming: Text? = none  // whose id it is
 
   <title>"People"</title>
   <header>
@@ -35,12 +37,15 @@ view PeopleScreen() at "/people" in Shell {
     view cell(person, field) {
       match field {
         "role" => <RoleCell person={person}/>
-        "actions" => if person.may_change { <PersonMenu person={person}/> }
+        "actions" => <PersonMenu person={person} on.rename={@renaming = person.id}/>
         else => "{@table.cell_text(person, field)}"
       }
     }
   </data_table.Table>
   if @is_inviting { <InviteDialog on.close={@is_inviting = false}/> }
+  if @everyone.first_where(it => it.id == @renaming) is some(person) {
+    <RenameDialog person={person} on.close={@renaming = none}/>
+  }
 }
 
 view RoleCell(person: Person) {
@@ -49,23 +54,45 @@ view RoleCell(person: Person) {
   if person.is_disabled { <span class="badge danger">"Disabled"</span> }
 }
 
-view PersonMenu(person: Person) {
+view PersonMenu(person: Person, on.rename) {
   <Menu class="ghost icon small" aria-label="Change {person.email}">
     view label() { <Icon name={icons.ellipsis}/> }
-    for role in Role.all.filter(it => it != person.role) key role {
-      <MenuItem on.click={await Server.people.set_role(person.id, role)}>
-        "Make {role.name}"
+    <MenuItem on.click={on.rename()}>"Rename"</MenuItem>
+    if person.may_change {
+      for role in Role.all.filter(it => it != person.role) key role {
+        <MenuItem on.click={await Server.people.set_role(person.id, role)}>
+          "Make {role.name}"
+        </MenuItem>
+      }
+      <MenuItem on.click={await Server.people.set_disabled(person.id, not person.is_disabled)}>
+        if person.is_disabled { "Enable" } else { "Disable" }
       </MenuItem>
     }
-    <MenuItem on.click={await Server.people.set_disabled(person.id, not person.is_disabled)}>
-      if person.is_disabled { "Enable" } else { "Disable" }
-    </MenuItem>
     if person.is_invited {
       <MenuItem on.click={await Server.people.withdraw(person.id)}>
         "Withdraw the invitation"
       </MenuItem>
     }
   </Menu>
+}
+
+view RenameDialog(person: Person, on.close) {
+  var draft = Draft.of(person.name)
+
+  <FormDialog title="Rename {person.email}" on.close={on.close()}>
+    <form
+      edits={edit @draft}
+      key={person.id}
+      on.submit={
+        await Server.people.rename(person.id, form)
+        on.close()
+      }
+    >
+      <Field label="Name" value={edit @draft} required autocomplete="off" autofocus/>
+      <p class="muted">"All that they've recorded will show the new name."</p>
+      <FormButtons accept="Save" on.cancel={on.close()}/>
+    </form>
+  </FormDialog>
 }
 
 view InviteDialog(on.close) {
