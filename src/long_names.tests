@@ -1,14 +1,21 @@
 // A name may be one long word, and has to wrap wherever it's shown. These measure it in Chromium.
 import calls { Edit }
 import test_tabs { BrowserTab, css }
-import server/scenarios
-import ./brake_lab { brake, brake_lab, elbow }
+import server/scenarios { TestClient }
+import ./bench_tests { TestDetails }
+import ./full_lab { full_lab }
+import ./runs
+import ./brake_lab { brake, brake_lab, elbow, must_be_repeated }
 import ./main { play }
 import ./people { rename_person }
 import ./positions { PositionDetails }
-import ./sample_lab { fit, swap }
+import ./sample_lab { fit, swap, take_out }
 
-const holders = "html, dialog, section, article, h1, h2, p, ul, li, td, label, .me, .badge, .button"
+// A table, and the buttons in its rows, are meant to reach into the margin around them.
+const holders = """
+  html, dialog, article, h1, h2, h3, p, ul, li, li > div, td:not(:has(button)), label, small, a,
+  button, .badge
+  """
 
 // Nothing is wider than what holds it, so nothing is cut off and nothing scrolls sideways.
 fn is_whole(tab: BrowserTab) -> Bool { not tab.overflows_horizontally(css(holders)) }
@@ -32,5 +39,75 @@ test "long names are shown in full on a phone, for a swap, a part, a run and a t
       expect tab.has_text(css("main"), position) and tab.has_text(css("main"), person)
       expect is_whole(tab)
     }
+  })
+}
+
+// Every name is as long as it may be, and every kind of entry and reason has one. Run 7 has been
+// interrupted, and run 8 is under way.
+fn lab_of_long_names() -> TestClient {
+  lead = full_lab(prototypes: 2, name_size: 60)
+  rename_person(lead, "lead", "W".repeat(100))
+  _ = lead.send(Server.runs.open(1, full_lab.brake))
+  swap(lead, [fit(1, full_lab.elbow, "W".repeat(40)), take_out(1, full_lab.supervisor)])
+
+  saved = lead.send(Server.bench_tests.one(full_lab.grip)).details
+  details = TestDetails { ..saved, positions: [full_lab.elbow] }
+  cost = lead.send(Server.bench_tests.preview(full_lab.grip, details, none))
+  _ = lead.send(Server.bench_tests.update(full_lab.grip, Edit.of(saved, details), none, cost))
+  _ = lead.send(Server.runs.open(2, full_lab.grip))
+  lead
+}
+
+// Add each new screen here.
+const screens = [
+  "/", "/robots/1", "/plan?steps=2:2:SN-1-1", "/swaps", "/swaps/2", "/runs", "/runs/3", "/runs/7",
+  "/tests", "/tests/3", "/parts", "/parts/SN-1-1", "/setup", "/people", "/account",
+]
+
+test "every screen shows the longest names in full" with scenarios, test_tabs {
+  set_time_limit(5m)
+  play(() => {
+    tab = lab_of_long_names().open_tab("/")
+    var cut_off = List<Text>()
+    for address in screens {
+      tab.visit(address)
+      for width in [390, 820, 1280] {
+        tab.resize(width, 800)
+        if not is_whole(tab) { cut_off.push("{address} at {width}") }
+      }
+    }
+
+    expect cut_off == []
+  })
+}
+
+test "so do a test's form, its preview, a refusal, a filter and the parts to fit"
+    with scenarios, test_tabs {
+  play(() => {
+    tab = lab_of_long_names().open_tab("/tests/3")
+    tab.resize(390, 800)
+    tab.click("Edit")
+    tab.type("Procedure", "Twice.")
+    expect is_whole(tab)
+    tab.click(must_be_repeated)
+    tab.click("Save")
+    expect tab.is_visible("Confirm") and is_whole(tab)
+
+    tab.visit("/setup")
+    tab.click(css(".positions li:first-child button"))
+    tab.click(css("label", text: "Retired"))
+    tab.click("Save")
+    expect tab.has_text(css("dialog"), "Take it out first") and is_whole(tab)
+
+    tab.visit("/runs")
+    tab.click(css("button", showing: "Prototype"))
+    tab.click(css("label", showing: "P1"))
+    expect is_whole(tab)
+
+    tab.visit("/plan")
+    tab.type(css(".plan-rows li:first-child input"), "SN")
+    tab.press("arrowdown")
+    expect tab.count(css("[role=option]")) == 4
+    expect is_whole(tab) and not tab.overflows_horizontally(css("[role=listbox], [role=option]"))
   })
 }
