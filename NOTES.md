@@ -36,9 +36,9 @@ The record:
 17. A swap counts from when it's recorded, and can't be dated earlier.
 18. No swap, result or revision of a test is ever edited or deleted, or put in someone else's name.
 
-The overview:
+The screens:
 
-19. Nothing in its table is cut off or out of reach, with one to eight prototypes in a window from 390 to 1920 pixels wide.
+19. Nothing in the overview's table is cut off or out of reach, with one to eight prototypes in a window from 390 to 1920 pixels wide. On every screen, any name that's allowed wraps, and is shown in full.
 
 Runs:
 

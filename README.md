@@ -59,6 +59,7 @@ The rest is only tested. That includes signing in and invitations, who may chang
 - src/state.tests breaks each of the store's rules on purpose.
 - src/naming.tests gives people, prototypes, positions and tests names that read like another's.
 - src/widths.tests measures the overview in Chromium, with one to eight prototypes and twelve widths of window.
+- src/long_names.tests measures every screen at three widths, with each name as long as it may be.
 - Others cover lost replies, crashes and a clock that's set back.
 
 Leads are trusted with names. They can rename anyone under People, which changes the name on all that person has signed and leaves no trace. Letters that look alike, such as the Latin and the Cyrillic “A”, aren't detected.

@@ -3,8 +3,11 @@
 /* The app is blue, which leaves green, amber and red to say how a test stands. */
 @palette { color: #1f5fbf; gray: cool }
 
-/* A name may be one long word. */
-h1, .robot-cards, .open-runs, .matrix :is(td, th), .cell-rows, .columns .chips, .planner, .revision { overflow-wrap: anywhere }
+/* A name may be one long word. In a table, give its column the classes "wrap name". */
+body { overflow-wrap: anywhere }
+@media (min-width: 48rem) { td.name { min-width: 6.5rem } }
+.list small { white-space: normal }
+.chips .badge, .cell .badge, .filters .button, .effects > button { max-width: 100%; height: auto; white-space: normal }
 
 /* Accounts */
 .sign-in { width: min(24rem, 100% - 2rem); margin: 14vh auto 2rem }
@@ -16,14 +19,14 @@ h1, .robot-cards, .open-runs, .matrix :is(td, th), .cell-rows, .columns .chips, 
 .sign-in-again::backdrop { background: var(--background) }
 .sign-in .logo { width: 2.5rem; height: 2.5rem; color: var(--primary-text) }
 
-.me { display: flex; align-items: center; gap: .6rem; color: inherit; text-decoration: none; line-height: 1.25 }
+.me { display: flex; align-items: center; gap: .6rem; color: inherit; text-decoration: none; line-height: 1.25; white-space: normal }
 .me small { display: block; color: var(--muted-foreground) }
 
 /* Labels and forms */
 .chips { display: flex; flex-wrap: wrap; gap: .3rem; margin: 0; padding: 0; list-style: none }
-.written { white-space: pre-wrap; overflow-wrap: anywhere; max-width: 70ch }
+.written { white-space: pre-wrap; max-width: 70ch }
 .position-boxes { display: grid; grid-template-columns: repeat(auto-fill, minmax(11rem, 1fr)); gap: .4rem 1rem }
-.serial { font-family: ui-monospace, monospace; font-size: .92em; overflow-wrap: anywhere }
+.serial { font-family: ui-monospace, monospace; font-size: .92em }
 a.serial { color: inherit }
 h1 .badge { vertical-align: middle; letter-spacing: normal; margin-inline-start: .4rem }
 
@@ -53,11 +56,12 @@ h1 .badge { vertical-align: middle; letter-spacing: normal; margin-inline-start:
 .cell .reason { display: block; margin-top: .15rem; white-space: normal }
 .cell .reason a { white-space: nowrap }
 .cell .missing { max-width: 6.5rem; font-size: .9em; color: var(--muted-foreground) }
-.cell .badge, .columns .chips .badge { max-width: 100%; white-space: normal }
 .cell-rows > li { flex-wrap: wrap; align-items: center }
 .cell-rows > li > :first-child { flex: 99 1 14rem }
 .cell-rows > li > .cell { flex: 1 0 17rem }
 .cell-rows .chips { margin-top: .35rem }
+.slots > li { flex-wrap: wrap }
+.slots > li > div { flex: 1 1 8rem }
 .cell a:has(.badge) { text-decoration: none }
 
 /* The overview's table, whose rows are cards below 48rem. */
@@ -77,7 +81,7 @@ h1 .badge { vertical-align: middle; letter-spacing: normal; margin-inline-start:
 
 /* Swaps and revisions */
 .filters [aria-current] { background: var(--selected); color: var(--primary-text) }
-:is(.swap, .revision) :is(h2, h3) { margin: 0; overflow-wrap: anywhere }
+:is(.swap, .revision) :is(h2, h3) { margin: 0 }
 .revision { scroll-margin-top: 4.5rem } /* A link to one leaves it clear of a phone's top bar. */
 .columns.effects { column-gap: 3rem }
 .effects h4 { margin: 0 0 .2rem; font-size: .75rem; letter-spacing: .04em; text-transform: uppercase; color: var(--muted-foreground) }
@@ -96,6 +100,7 @@ h1 .badge { vertical-align: middle; letter-spacing: normal; margin-inline-start:
 .plan-rows > li { flex-wrap: wrap; align-items: center; padding-inline: .6rem }
 .plan-rows > li > div { flex: 9 1 9rem }
 .plan-rows input { flex: 1 1 12rem; width: 12rem }
+[role=option] { flex-wrap: wrap; white-space: normal }
 .plan-rows [aria-pressed=true] { background: var(--primary); color: var(--primary-foreground) }
 .plan-rows .is-planned { background: var(--selected) }
 .preview [aria-busy=true] { opacity: .6; transition: opacity .2s .2s }

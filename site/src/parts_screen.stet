@@ -28,10 +28,10 @@ view PartsScreen() at "/parts" in Shell {
   live all_parts = await Server.parts.list()
   live rows = @all_parts.map(part => PartRow(part))
   live columns = [
-    column("serial", "Serial number"),
+    column("serial", "Serial number", cell_class: "wrap name"),
     column("kind", "Kind", filter: true),
-    column("holder", "Where", filter: true),
-    column("position", "Position"),
+    column("holder", "Where", filter: true, cell_class: "wrap name"),
+    column("position", "Position", cell_class: "wrap name"),
     column("description", "Description", cell_class: "wrap"),
   ]
   live table = data_table.table(@rows, row => row.serial, @columns, default_sort: "serial")

@@ -11,8 +11,8 @@ import ./layout { Shell }
 view PeopleScreen() at "/people" in Shell {
   live everyone = await Server.people.list()
   live columns = [
-    column("name", "Name"),
-    column("email", "Email"),
+    column("name", "Name", cell_class: "wrap name"),
+    column("email", "Email", cell_class: "wrap name"),
     column("role", "Role"),
     data_table.actions_column("Actions"),
   ]

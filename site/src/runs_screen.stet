@@ -23,10 +23,10 @@ view RunsScreen(
     @all_tests.map(it => FilterOption { value: "{it.id}", label: it.details.name })
   live columns = [
     column("test", "Test", sortable: false, options: @test_options, cell_class: "wrap"),
-    column("robot", "Prototype", sortable: false, options: @robot_options),
+    column("robot", "Prototype", sortable: false, options: @robot_options, cell_class: "wrap name"),
     column("verdict", "Result", sortable: false),
     column("status", "Now", sortable: false),
-    column("opened.name", "Engineer", sortable: false),
+    column("opened.name", "Engineer", sortable: false, cell_class: "wrap name"),
     column("opened.at", "Opened", sortable: false),
   ]
   live table = data_table.table(

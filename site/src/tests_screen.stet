@@ -33,7 +33,7 @@ view TestsScreen() at "/tests" in Shell {
   live all_tests = await Server.bench_tests.list()
   live rows = @all_tests.map(listed => TestRow(listed))
   live columns = [
-    column("name", "Test"),
+    column("name", "Test", cell_class: "wrap name"),
     column("positions", "Depends on", sortable: false, cell_class: "wrap"),
     column("revision", "Revision", searchable: false),
   ]
