@@ -100,7 +100,7 @@ spec fn has_nothing_standing(db: State, test: TestId) -> Bool {
   }
 }
 
-// What an edit would cost.
+// The passes that an edit would put out of date, and the runs that it would interrupt.
 pub data EditCost { outdated: List<AffectedRun> = [], interrupted: List<AffectedRun> = [] }
 
 spec fn EditCost.foretells(self, db: State, test: TestId, next: Revision?) -> Bool {
@@ -151,7 +151,9 @@ export mutation update(
   earlier_passes: EarlierPasses? = none,
   confirmed: EditCost = EditCost {},
 ) -> TestDetails {
-  claim if succeeds { lists(db, id, result.positions) }
+  claim if succeeds {
+    lists(db, id, result.positions) and procedure_of(db, id) == result.procedure
+  }
 
   // Nothing from before a new procedure counts under it, unless the lead has said that it may.
   claim if succeeds and invariants.is_valid(old db) {
@@ -175,8 +177,11 @@ export mutation update(
     }
   }
 
+  // Its revision keeps the lead's choice, and that list.
   claim if succeeds and rules.added_revision(old db, db, id) is some(revision) {
-    revision.outdated == confirmed.outdated.map(run => run.id)
+    revision.ends_earlier_passes
+        == (earlier_passes == :must_be_repeated and procedure_of(old db, id) != result.procedure)
+      and revision.outdated == confirmed.outdated.map(run => run.id)
       and revision.interrupted == confirmed.interrupted.map(run => run.id)
   }
 
@@ -231,13 +236,7 @@ fn next_revision(
   }
 
   ends_earlier_passes = is_new_procedure and earlier_passes == :must_be_repeated
-  Revision {
-    number: current.number + 1,
-    procedure,
-    positions,
-    ends_earlier_passes,
-    signature: none,
-  }
+  Revision { number: current.number + 1, procedure, positions, ends_earlier_passes }
 }
 
 fn check_details(db: State, id: TestId, details: TestDetails) {
