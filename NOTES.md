@@ -2,10 +2,7 @@
 
 ## Open questions about the spec
 
-The spec doesn't settle these, and each could mislead the lab.
-
-1. **Should a pass stand while a position that it depends on is empty?** If the lead adds an empty position to a test, its passes say “Pass stands” beside “No part in …”, and a run that's under way can still pass. They could go out of date instead.
-5. **Should a mistyped serial number be correctable?** It takes another swap, which ends any pass that was run since, though no part has moved.
+1. **Did you demote a lead in the week before senders were saved?** Nothing records that they were ever a lead, so an invitation of theirs works until it expires, or until any lead is disabled or demoted. If you did, withdraw what says “Invited” under People. Every such invitation could end at the upgrade instead, but the fair ones would go too.
 
 ## Rules that always hold
 

@@ -1,8 +1,8 @@
 # Still the Same Robot
 
-A test lab's record of the parts swapped in its prototype surgical robots, and of the bench tests that each swap has put out of date.
+A test lab's record of the parts swapped in its prototype surgical robots, and of the bench tests that each swap, or each edit of a test, has put out of date.
 
-The **lead** lists the prototypes, their positions and the bench tests, and invites everyone else. **Engineers** plan a swap, see which tests it would force them to repeat, and record it by serial number. They open a test before they run it, and then enter its result. **Observers** read the record. [NOTES.md](NOTES.md) has the rules.
+The **lead** lists the prototypes, their positions and the bench tests, and invites and names everyone else. An edit of a test that would end passes shows them first. **Engineers** plan a swap, see which tests it would force them to repeat, and record it by serial number. They open a test before they run it, and then enter its result. **Observers** read the record. [NOTES.md](NOTES.md) has the rules.
 
 ## Starting it
 
@@ -22,26 +22,29 @@ For every mutation, including any that's added later:
 - Touching a position ends each earlier pass that depends on it, and interrupts each such run. No result is saved for an interrupted run. A swap from before a run was opened never counts against it.
 - A run depends on every position that its test has listed since it was opened.
 - A pass that has stopped standing never stands again, whatever is refitted, edited or withdrawn.
+- A pass goes out of date, or a run is interrupted, only with a new swap or revision that lists it.
 - A prototype has one run of a test under way at a time, and each new result becomes the latest. So run numbers give the order in which a test's results were entered there.
 - An observer can't change parts, swaps or runs, and only a lead changes prototypes, positions and tests.
 - Only a lead changes the name that a person has.
 - Only a run's opener enters its result, and only they or a lead abandon it or withdraw the result.
-- A swap or a result is signed with its caller's account and the server's time, and is never edited or deleted.
+- A swap, a result or a new revision of a test is signed with its caller's account and the server's time, and is never edited or deleted.
 
 For today's queries and mutations:
 
-- The overview, a prototype, a test, a run and the lists of runs are sent “Pass stands” exactly when the run is its test's latest result on that prototype, passed, hasn't been withdrawn, and has had none of its positions touched since it was opened. Those positions then hold the parts that it was run on. “Out of date” is sent exactly when such a pass has had a position touched, and “Failed” exactly when the latest result is a fail that hasn't been withdrawn.
+- The overview, a prototype, a test, a run and the lists of runs are sent “Pass stands” exactly when the run is its test's latest result on that prototype, passed, hasn't been withdrawn, and since it was opened has had none of its positions touched and no procedure saved with “Earlier passes must be repeated”. Those positions then hold the parts that it was run on. “Out of date” is sent exactly when one of those has happened to such a pass, and “Failed” exactly when the latest result is a fail that hasn't been withdrawn.
 - A prototype that's shown has a cell for every test in use.
 - A swap is recorded only with a preview that lists exactly the passes that it ends and the runs that it interrupts, retired or not. Its entry in the log lists the same.
 - A swap changes each position that its plan names, as the plan says. Otherwise it only empties a position whose part it takes. Tidying a typed serial number is only tested.
 - A result is accepted exactly when its opener, still an engineer or a lead, sends it for a run that's open and hasn't been interrupted. It's saved as it was sent.
 - A test that's added or edited lists at least one position, and just those that the lead's form says were saved.
-- The log marks a lost pass as run again exactly when its test has a later result on that prototype that hasn't been withdrawn.
+- A new procedure is saved only with the lead's choice, which its revision keeps. After “Earlier passes must be repeated”, that test has no pass standing and no run under way, on any prototype.
+- An edit of a test is saved only with a list of exactly the passes that it ends and the runs that it interrupts, retired or not. Its revision lists the same, and a test's screen is sent every revision, newest first. That the page shows the lead that list before sending it is only tested.
+- The log, and a revision's entry, mark a lost pass as run again exactly when its test has a later result on that prototype that hasn't been withdrawn.
 
 Where the proofs stop:
 
 - They end at the server's reply, and go by ids. The names beside those, and all that the page draws, are only tested.
-- That the overview has every prototype, the lists of runs every run and the log every swap is only tested. So are the serial numbers that a screen is sent.
+- That the overview has every prototype, the lists of runs every run and the log every swap is only tested. So are the serial numbers that a screen is sent, what a revision is said to have changed, and which swap or revision is given as a reason.
 - Apart from the one about accepting a result, they'd hold if every call were refused. That a fair swap, run or edit is accepted is only tested.
 - Several rest on src/invariants.stet, which says that the log agrees with each position's history, and that swaps, runs and revisions are numbered in order. Every change is proved to keep that true. It's checked on the rows that another release saved, and the server won't start if it's false of them.
 - They take Stet's store at its word.
@@ -52,8 +55,8 @@ The server checks these on every change, and saves nothing if one fails: a part 
 
 The rest is only tested. That includes signing in and invitations, who may change an account, hiding email addresses, what retiring something forbids, and leaving what's retired out of the tests to repeat.
 
-- src/board.tests plays generated days of work by three people against the plain model in src/whiteboard.tests. They swap and trade parts, send stale previews, run tests, abandon runs, withdraw results, edit tests and retire things.
-- src/races.tests has three people act at once, and expects what the model gives for some order of their deeds. It and three smaller races each try 200 or more orders and timings in a thorough run, which is a sample and not all of them.
+- src/board.tests plays generated days of work by three people against the plain model in src/whiteboard.tests. They swap and trade parts, send stale previews, run tests, abandon runs, withdraw results, edit tests with fresh and stale previews, and retire things.
+- src/races.tests has three people act at once, and expects what the model gives for some order of their deeds. It and four smaller races each try 200 or more orders and timings in a thorough run, which is a sample and not all of them.
 - src/access.tests tries every route as a visitor, as someone who has left and as each role, and looks for any reply that depends on someone's email address.
 - src/invitations.tests checks every link against a model, as leads send invitations, leave and come back. It also races a lead's removal with their links.
 - src/state.tests breaks each of the store's rules on purpose.
@@ -68,12 +71,12 @@ The app only knows what it's told. It can't see a swap that nobody records, or a
 
 ## Reading the code
 
-In src/, start with records.stet for the data, standing.stet for when a pass stands, and state.stet and rules.stet for what every change must keep. invariants.stet says what's true of the rows as a whole. access.stet says who may do what. No table is private, since everyone with an account may read them all. plans.stet and impact.stet work out a swap and its cost. The screens are in site/src/.
+In src/, start with records.stet for the data, standing.stet for when a pass stands, and state.stet and rules.stet for what every change must keep. invariants.stet says what's true of the rows as a whole. access.stet says who may do what. No table is private, since everyone with an account may read them all. plans.stet works out a swap, impact.stet what a swap or an edit would cost, and causes.stet why a run no longer counts. The screens are in site/src/.
 
 The page uses Stet's look, data tables, icons, dialogs, toasts, tabs, menus and combobox. It leaves these parts:
 
 - MultiSelect, for a test's positions. Checkboxes keep every position in view, and the costly mistake is to leave one out.
-- A data table for the swap log, since each swap holds several lists.
+- A data table for the swap log and a test's revisions, since each entry holds several lists.
 - Sortable, since the order of positions and tests means nothing.
 - Tooltips, since the reason for each status is written beside it, where it can be read on a tablet.
 - Shortcuts, since no screen has enough commands to need them.
