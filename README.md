@@ -77,6 +77,7 @@ The page uses Stet's look, data tables, icons, dialogs, toasts, tabs, menus and 
 
 - MultiSelect, for a test's positions. Checkboxes keep every position in view, and the costly mistake is to leave one out.
 - A data table for the swap log and a test's revisions, since each entry holds several lists.
+- The diff view, for a changed procedure. Its prose runs the old figure into the new, so a change from 5 kg to 50 kg reads “550 kg” without the styling, and its view of files draws only the lines near the screen. A revision shows both procedures whole.
 - Sortable, since the order of positions and tests means nothing.
 - Tooltips, since the reason for each status is written beside it, where it can be read on a tablet.
 - Shortcuts, since no screen has enough commands to need them.
