@@ -2,7 +2,7 @@
 
 ## Open questions about the spec
 
-1. **Did you demote a lead in the week before senders were saved?** Nothing records that they were ever a lead, so an invitation of theirs works until it expires, or until any lead is disabled or demoted. If you did, withdraw what says “Invited” under People. Every such invitation could end at the upgrade instead, but the fair ones would go too.
+None.
 
 ## Rules that always hold
 
@@ -12,7 +12,7 @@ Who may do what:
 2. Everyone in the lab sees the whole record, and may preview a swap. Only leads see email addresses.
 3. An observer changes nothing in the record.
 4. Only engineers and leads record swaps, keep the list of parts and run tests.
-5. Only a lead changes the prototypes, the positions, the bench tests and people's accounts. Only a lead changes a name, their own or anyone else's.
+5. Only a lead changes the prototypes, the positions, the bench tests and people's accounts. Only a lead changes a name, their own or anyone else's. Only a lead signs or revokes a sign-off.
 6. Only the person who opened a run enters its result. Only they or a lead abandon it or withdraw its result.
 
 Passes:
@@ -41,6 +41,19 @@ Runs:
 
 20. A prototype has one run of a test under way at a time, so that test's results there come in the order of their runs' numbers.
 
+Sign-offs:
+
+21. A sign-off says just what its signer saw, with every name as it was, and is never changed or deleted. If the draft has changed by the time that it's signed, nothing is saved.
+22. Every test in a sign-off had a standing pass or its own waiver, and at least one had a pass. Its prototype was in use, with no run under way.
+23. A sign-off is current exactly until the first of these, and then lapsed for good:
+    - A swap touches any position on its prototype.
+    - A test that it lists as passed is left without a standing pass there, even if that test has been retired.
+    - A fail of any test is entered there.
+    - The prototype is retired.
+    - A lead revokes it, with a reason.
+24. A current sign-off lists the parts now fitted.
+25. A swap or an edit of a test ends exactly the sign-offs that its preview listed, and its entry lists the same. If that list has changed by the time that it's confirmed, nothing is saved.
+
 ## Other rules that a user would notice
 
 - Taking a part from another prototype leaves its position there empty, unless the same swap fills it. That prototype loses passes too.
@@ -61,12 +74,20 @@ Runs:
 - A swap's or a revision's entry lists the passes that it cost when it was recorded. One that was already out of date isn't listed again, and one that's lost to a later edit is listed only by that revision.
 - Beside each of those passes, the entry says “Run again since” if the test has a later result on that prototype, pass or fail, that hasn't been withdrawn. Otherwise it says “To repeat”, except while the test or the prototype is retired.
 - Prototypes, positions, tests and parts are retired and never deleted, and can be restored.
-- No run is opened on a retired prototype or of a retired test, though one that's under way may finish. A retired prototype can give up its parts, but gets no others, and a preview offers it none in return.
+- No run is opened on a retired prototype or of a retired test, though one that's under way may finish. A retired prototype can give up its parts, but gets no others, so the planner offers only “Take out” there, and a preview offers it none in return.
 - A position can't change its kind while it holds a part. It can't be retired while it holds one, or while a test that's in use depends on it.
 - A part can't be retired while it's fitted, or fitted while it's retired.
+- In a window 800 high and at least 820 wide, the first row of the overview's table shows without scrolling, with up to eight prototypes. Each prototype's card, with its tally, and the open runs come after the table, except on a phone.
 - Where the prototypes don't all fit in the overview's table, it scrolls sideways and says so, and the tests' names stay in view. It's then no taller than the window. On a phone, each test is a card.
 - No two prototypes share a name, whatever its case, the spaces around its words or any hidden characters. The same goes for positions, tests and people. A name is refused if none of it can be seen, or if it has a control that reorders text.
 - A lead whom ADMIN_EMAIL adds is called “Lab lead”, or “Lab lead 2” and so on if that's taken, until they give their name.
-- Renaming anything, or anyone, changes how the whole record shows it.
+- Renaming anything, or anyone, changes how the whole record shows it, apart from what a sign-off's signer signed. The rest of that screen, and a preview or an entry that lists the sign-off, use today's names.
+- A draft lists every position in use with its part, and every test in use with how it stands and its latest result, even one that's been withdrawn. Only a lead can open one. A new name for anything in it is a change to it.
+- A run under way stops a sign-off even if its test is retired. An interrupted run doesn't.
+- A purpose, a waiver or a reason has 1 to 200 characters, and isn't blank. A test whose pass stands can't be waived.
+- Sign-offs are numbered from 1 across the lab, and a prototype may have several that are current. The overview marks a prototype that has one, and its screen lists its own, newest first.
+- Passing a test again doesn't end a sign-off, and nor does withdrawing the older pass then. A waived test stays “Waived” whatever happens to it, and only its fail ends the sign-off.
+- Entering a fail, withdrawing a result and retiring a prototype have no preview of the sign-offs that they end. Withdrawing that fail or restoring that prototype brings none back. Only a current sign-off can be revoked.
+- A sign-off's screen shows the one event that ended it, with who and when, each position touched since with its part then and now, and each test in use that it doesn't list as “Not covered”. It prints whole on A4, with no menus or buttons. Its status is as of the time that the server last worked it out, which it gives.
 - An invitation belongs to whoever last sent it. Disabling or demoting that lead withdraws it for good, which frees its name and its address. Asking for a forgotten password doesn't change whose it is.
 - An invitation from before senders were saved ends when any lead is disabled or demoted, even one who is only invited. It also ends when the server starts, if a lead is already disabled.

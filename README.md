@@ -67,6 +67,8 @@ The rest is only tested. That includes signing in and invitations, who may chang
 
 Leads are trusted with names. They can rename anyone under People, which changes the name on all that person has signed and leaves no trace. Letters that look alike, such as the Latin and the Cyrillic “A”, aren't detected.
 
+An invitation from before the app saved who sent each one can outlast its sender's demotion, if that came before the upgrade, since nothing records that they were a lead. It works until its week is up, or until any lead is disabled or demoted. To end one sooner, withdraw what says “Invited” under People.
+
 The app only knows what it's told. It can't see a swap that nobody records, or a reading that was taken before its run was opened.
 
 ## Reading the code
