@@ -60,8 +60,7 @@ h1 .badge { vertical-align: middle; letter-spacing: normal; margin-inline-start:
 .cell-rows > li > :first-child { flex: 99 1 14rem }
 .cell-rows > li > .cell { flex: 1 0 17rem }
 .cell-rows .chips { margin-top: .35rem }
-.slots > li { flex-wrap: wrap }
-.slots > li > div { flex: 1 1 8rem }
+.fitted { display: flex; flex-wrap: wrap; align-items: baseline; justify-content: space-between; column-gap: .75rem }
 .cell a:has(.badge) { text-decoration: none }
 
 /* The overview's table, whose rows are cards below 48rem. */

@@ -9,14 +9,14 @@ test "a prototype shows its own parts, and what has been touched under each test
     with scenarios, test_tabs {
   play(() => {
     tab = busy_lab().open_tab("/robots/1")
-    expect tab.texts(css(".slots li > :last-child")) == ["M-3", "M-2", "C-1"]
+    expect tab.texts(css(".fitted > :last-child")) == ["M-3", "M-2", "C-1"]
     expect tab.texts(css(".slots small")) == ["Since swap 2", "Since swap 1", "Since swap 1"]
     expect tab.texts(css(".standing")) == ["Out of date", "Pass stands", "Failed"]
     expect tab.texts(css(".chips li"))
       == ["Elbow, touched", "Wrist", "Tendon", "Elbow, touched", "Wrist"]
 
     tab.visit("/robots/2")
-    expect tab.texts(css(".slots li > :last-child")) == ["empty", "M-4", "C-2"]
+    expect tab.texts(css(".fitted > :last-child")) == ["empty", "M-4", "C-2"]
     expect tab.texts(css(".standing")) == ["Out of date", "Withdrawn", "Not run"]
     tab.visit("/robots/3")
     expect tab.is_visible("There's no such prototype.")

@@ -167,3 +167,19 @@ test "the hint follows the list of prototypes, and a long table's last row can b
     expect tab.title() == "Soak 40 on P8"
   })
 }
+
+test "a fitted part's serial number is beside its position, or just under it"
+    with scenarios, test_tabs {
+  play(() => {
+    tab = varied_lab(1, each(0, 60)).open_tab("/robots/1")
+    for width in widths {
+      tab.resize(width, 800)
+      names = tab.bounding_boxes(css(".fitted > :first-child"))
+      serials = tab.bounding_boxes(css(".fitted > :last-child"))
+      expect names.size == 4
+      for i, name in names {
+        expect serials[i].x >= name.x and serials[i].y <= name.y + name.height + 1.0
+      }
+    }
+  })
+}

@@ -69,7 +69,7 @@ view SlotRow(slot: Slot) {
   <li>
     <KindIcon kind={slot.kind}/>
     <div>
-      {slot.name}
+      <div class="fitted"><span>{slot.name}</span><Serial serial={slot.serial}/></div>
       <small>
         if slot.last_touched_in is some(swap) {
           "Since " <SwapLink id={swap}/>
@@ -78,6 +78,5 @@ view SlotRow(slot: Slot) {
         }
       </small>
     </div>
-    <Serial serial={slot.serial}/>
   </li>
 }
