@@ -1,6 +1,7 @@
 import calls { Edit }
 import test_tabs { BrowserTab, css }
 import server/scenarios { TestClient, becomes_true, wait }
+import ./full_lab { retire_robot }
 import ./main { play }
 import ./people { invited }
 import ./runs
@@ -136,6 +137,20 @@ test "the planner doesn't suggest a retired part" with scenarios, test_tabs {
     tab = lead.open_tab("/plan")
     tab.type("Serial number for Tendon", "SPARE")
     expect tab.texts(css("[role=option] .serial")) == ["SPARE-2"]
+  })
+}
+
+test "the planner only offers to take parts out of a retired prototype" with scenarios, test_tabs {
+  play(() => {
+    lead = build_robots()
+    retire_robot(lead, bea)
+    tab = lead.open_tab("/plan?robot={bea}")
+    expect tab.count(css(".plan-rows input")) == 0
+    expect tab.texts(css(".plan-rows button")) == ["Take out", "Take out", "Take out"]
+    tab.click("Take out Elbow")
+    expect tab.texts(css(".move")) == ["M-3 → empty"]
+    tab.click("Ada")
+    expect tab.count(css(".plan-rows input")) == 3
   })
 }
 

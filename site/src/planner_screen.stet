@@ -42,7 +42,13 @@ view PlannerScreen(edit robot: RobotId? = none, edit steps: List<Text> = []) at 
         <tabs.Panel id="robots">
           <ul class="list plan-rows">
             for slot in build.slots key "{build.id} {slot.position}" {
-              <SlotRow robot={build.id} slot={slot} all_parts={@all_parts} steps={edit @steps}/>
+              <SlotRow
+                robot={build.id}
+                is_retired={build.robot.is_retired}
+                slot={slot}
+                all_parts={@all_parts}
+                steps={edit @steps}
+              />
             }
           </ul>
         </tabs.Panel>
@@ -74,7 +80,13 @@ view RobotTabs(all_builds: [Build], selected: RobotId, planned: Plan, on.select:
   </tabs.Tabs>
 }
 
-view SlotRow(robot: RobotId, slot: Slot, all_parts: [ListedPart], edit steps: List<Text>) {
+view SlotRow(
+  robot: RobotId,
+  is_retired: Bool,
+  slot: Slot,
+  all_parts: [ListedPart],
+  edit steps: List<Text>,
+) {
   live step = Plan.read(@steps).step_at(robot, slot.position)
   live typed = @step?.serial else ""
   live is_taken_out = @step is some(it) and it.serial is none
@@ -98,24 +110,30 @@ view SlotRow(robot: RobotId, slot: Slot, all_parts: [ListedPart], edit steps: Li
   <li class.is-planned={@step is not none}>
     <KindIcon kind={slot.kind}/>
     <div>{slot.name}<small class="serial">{slot.serial else "empty"}</small></div>
-    <Combobox
-      aria-label="Serial number for {slot.name}"
-      placeholder={if @is_taken_out { "Left empty" } else { "Serial number to fit" }}
-      data-never-store=""
-      text={@typed}
-      options={suggestions(all_parts, slot, @typed)}
-      no_options=""
-      on.input={fit(value)}
-      on.pick={fit(value.serial)}
-    >
-      view row(part) {
-        <span class="serial">{part.serial}</span>
-        " "
-        <small class="muted">
-          if part.serial == slot.serial { "Take it out and refit it" } else { {whereabouts(part)} }
-        </small>
-      }
-    </Combobox>
+    if not is_retired {
+      <Combobox
+        aria-label="Serial number for {slot.name}"
+        placeholder={if @is_taken_out { "Left empty" } else { "Serial number to fit" }}
+        data-never-store=""
+        text={@typed}
+        options={suggestions(all_parts, slot, @typed)}
+        no_options=""
+        on.input={fit(value)}
+        on.pick={fit(value.serial)}
+      >
+        view row(part) {
+          <span class="serial">{part.serial}</span>
+          " "
+          <small class="muted">
+            if part.serial == slot.serial {
+              "Take it out and refit it"
+            } else {
+              {whereabouts(part)}
+            }
+          </small>
+        }
+      </Combobox>
+    }
     <button
       class="ghost small"
       aria-label="Take out {slot.name}"
