@@ -36,6 +36,9 @@ h1 .badge { vertical-align: middle; letter-spacing: normal; margin-inline-start:
 
 /* The overview */
 .steps { display: grid; gap: .5rem; margin: 0 }
+.overview { display: grid; grid-template-columns: minmax(0, 1fr); gap: 2.5rem }
+.overview > section { border-top: 2px solid var(--foreground); padding-top: .75rem }
+@media (width < 48rem) { .overview > :first-child { order: 1 } }
 .robot-cards { display: grid; grid-template-columns: repeat(auto-fit, minmax(min(16rem, 100%), 1fr)); gap: 1rem }
 .robot-cards > .card { justify-content: space-between; color: inherit; text-decoration: none }
 .robot-cards > .card:hover { border-color: var(--primary) }
@@ -65,6 +68,9 @@ h1 .badge { vertical-align: middle; letter-spacing: normal; margin-inline-start:
 
 /* The overview's table, whose rows are cards below 48rem. */
 .matrix th, .matrix th *, .matrix td::before { white-space: normal }
+.matrix .robot-heading { padding-block: .4rem; vertical-align: top }
+.robot-heading a { font-weight: 600 }
+.robot-heading small { display: block; font-weight: 400 }
 .scroll-hint { display: flex; align-items: center; gap: .4rem; margin-block: .5rem; font-weight: 500 }
 @media (min-width: 48rem) {
   /* Nothing shows to the left of the pinned names, and the focus isn't left under them. */

@@ -22,6 +22,7 @@ test "the overview counts and explains how each test stands" with scenarios, tes
   play(() => {
     tab = busy_lab().open_tab("/")
     expect tab.texts(css(".tally strong")) == ["1 of 3", "0 of 3"]
+    expect tab.texts(css(".robot-heading > *")) == ["Ada", "1 of 3 stand", "Bea", "0 of 3 stand"]
     expect tab.texts(css(".tally small"))
       == ["1 out of date · 1 failed", "1 out of date · 1 withdrawn · 1 not run"]
     expect tab.count(css(".segments span")) == 6 and tab.count(css(".segments .is-stands")) == 1

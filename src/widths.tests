@@ -128,6 +128,22 @@ test "the overview is whole and in reach, whatever the lab, its names and the wi
   })
 }
 
+test "the first row of the overview's table shows without scrolling" with scenarios, test_tabs {
+  set_time_limit(5m)
+  play(() => {
+    prototypes = each(1, 4, 8)
+    lead = varied_lab(prototypes, each(0, 60))
+    for robot in 1..=prototypes { _ = lead.send(Server.runs.open(RobotId(robot), grip)) }
+    tab = lead.open_tab("/")
+    expect tab.count(css(".tally")) == prototypes
+    for width in widths.filter(it => it >= 820) {
+      tab.resize(width, 800)
+      row = tab.bounding_boxes(css(".matrix td:first-child"))[0]
+      expect row.y + row.height <= 800.0
+    }
+  })
+}
+
 test "nothing is cut off in the planner's prototypes, or on the other screens with cells"
     with scenarios, test_tabs {
   set_time_limit(5m)

@@ -27,14 +27,17 @@ view OverviewScreen() at "/" in Shell {
   if @overview.columns.is_empty() or @overview.tests.is_empty() {
     <GettingStarted is_lead={@me.is_lead}/>
   } else {
-    <div class="robot-cards">
-      for column in @overview.columns { <RobotCard column={column}/> }
+    // The table is first, since enough names or open runs above it would push it out of sight.
+    <div class="overview">
+      <section>
+        <h2>"Every test on every prototype"</h2>
+        <Matrix overview={@overview} may_record={@me.may_record}/>
+      </section>
+      <div class="robot-cards">
+        for column in @overview.columns { <RobotCard column={column}/> }
+      </div>
+      if not @open_runs.is_empty() { <OpenRuns runs={@open_runs}/> }
     </div>
-    if not @open_runs.is_empty() { <OpenRuns runs={@open_runs}/> }
-    <section>
-      <h2>"Every test on every prototype"</h2>
-      <Matrix overview={@overview} may_record={@me.may_record}/>
-    </section>
   }
 }
 
@@ -114,6 +117,13 @@ view Matrix(overview: Board, may_record: Bool) {
     class="matrix pin-first"
     on.mount={watch_width(element)}
   >
+    view header(index, heading) {
+      if overview.columns.first_where(it => "{it.id}" == heading.field) is some(column) {
+        <RobotHeading column={column}/>
+      } else {
+        <data_table.Header table={@table} index={index} column={heading}/>
+      }
+    }
     view cell(row, field) {
       if overview.columns.first_where(it => "{it.id}" == field) is some(column) {
         if column.cells.first_where(it => Int(it.test_id) == row.id) is some(found) {
@@ -124,4 +134,14 @@ view Matrix(overview: Board, may_record: Bool) {
       }
     }
   </data_table.Table>
+}
+
+// A long table leaves the cards far below, so this has the gist of one.
+view RobotHeading(column: Column) {
+  live passes = column.cells.count(cell => cell.standing is :stands)
+
+  <th scope="col" class="robot-heading">
+    <a href="/robots/{column.id}">{column.robot.name}</a>
+    <small>"{@passes} of {column.cells.size} stand"</small>
+  </th>
 }
