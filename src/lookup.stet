@@ -1,7 +1,8 @@
 // Finds the rows that a call names, or tells the caller that there's none.
 import calls
 import ./records {
-  BenchTest, Part, Position, PositionId, Revision, Robot, RobotId, Run, RunId, Swap, SwapId, TestId,
+  BenchTest, Part, Position, PositionId, Revision, Robot, RobotId, Run, RunId, SignOff, SignOffId,
+  Swap, SwapId, TestId,
 }
 import ./state { State }
 
@@ -27,6 +28,10 @@ pub fn swap(db: State, id: SwapId) -> Swap {
 
 pub fn run(db: State, id: RunId) -> Run {
   db.runs.get(id) else fail calls.not_found("There's no such run.")
+}
+
+pub fn sign_off(db: State, id: SignOffId) -> SignOff {
+  db.sign_offs.get(id) else fail calls.not_found("There's no such sign-off.")
 }
 
 pub fn revision(db: State, test: TestId, number: Int) -> Revision {

@@ -1,4 +1,5 @@
 // The rows that the server saves. A form shows the message that follows each `where`.
+import ./standing { Standing }
 
 // Rows are numbered from 1, and none is ever deleted. Each kind of number has its own type, so
 // that one can't be passed for another.
@@ -7,6 +8,7 @@ pub type PositionId = distinct Int
 pub type SwapId = distinct Int
 pub type TestId = distinct Int
 pub type RunId = distinct Int
+pub type SignOffId = distinct Int
 
 pub type Name = Text
   where not it.is_blank() and it.char_count() <= 60, "Enter a name of up to 60 characters."
@@ -126,4 +128,33 @@ pub fn Run.entry(self) -> Entry? {
     :finished(entry) | :withdrawn(entry, _) => entry
     :open | :abandoned(_) => none
   }
+}
+
+// ## Sign-offs
+
+pub type Purpose = Text
+  where not it.is_blank() and it.char_count() <= 200, "Give a purpose of up to 200 characters."
+
+pub type WaiverText = Text
+  where not it.is_blank() and it.char_count() <= 200, "Write a waiver of up to 200 characters."
+
+pub data StatedPart { key position: PositionId, name: Text, serial: Text? }
+
+// A result is never edited, so its run's number stands for its notes, which may be long.
+pub data StatedResult { run: RunId, revision: Int, engineer: Text, at: Moment }
+
+pub data StatedTest { key test: TestId, name: Text, standing: Standing, latest: StatedResult? }
+
+// What a lead vouches for. Unlike the other rows, it has its own copy of each name.
+pub data Statement { robot: RobotId, name: Text, parts: List<StatedPart>, tests: List<StatedTest> }
+
+pub data Waiver { test: TestId, words: WaiverText }
+
+pub data SignOff {
+  statement: Statement,
+  purpose: Purpose,
+  waivers: List<Waiver>,
+  signature: Signature,
+  signer: Text,       // their name when they signed
+  last_swap: SwapId,  // the lab's newest then
 }

@@ -15,6 +15,8 @@ import ./robots
 import ./run_log
 import ./run_reports
 import ./runs
+import ./sign_off_reports
+import ./sign_offs
 import ./state { database }
 import ./swap_log
 import ./swaps
@@ -41,6 +43,8 @@ pub fn add(edit router: backend.Router) {
   run_log.add_routes(edit router)
   run_reports.add_routes(edit router)
   runs.add_routes(edit router)
+  sign_off_reports.add_routes(edit router)
+  sign_offs.add_routes(edit router)
   swap_log.add_routes(edit router)
   swaps.add_routes(edit router)
   backend.add_sign_out(edit router, database)

@@ -9,7 +9,7 @@ import ./records {
 import ./standing
 import ./state { State }
 
-fn is_callers(signature: Signature, tx: Tx) -> Bool {
+pub fn is_callers(signature: Signature, tx: Tx) -> Bool {
   signature.user_id == tx.user_id and signature.at == tx.now
 }
 

@@ -6,11 +6,12 @@ import server/store
 import ./access
 import ./invariants
 import ./records {
-  BenchTest, History, Part, Place, Position, PositionId, Robot, RobotId, Run, RunId, Swap, SwapId,
-  TestId,
+  BenchTest, History, Part, Place, Position, PositionId, Robot, RobotId, Run, RunId, SignOff,
+  SignOffId, Swap, SwapId, TestId,
 }
 import ./roles { Role }
 import ./rules
+import ./sign_off_rules
 import ./standing
 
 // A form shows the message that follows each `where`.
@@ -31,6 +32,7 @@ pub type State {
   pub swaps: store.Table<SwapId, Swap, store.InMemory, SwapIndexes> = store.Table(),
   pub tests: store.Table<TestId, BenchTest> = store.Table(),
   pub runs: store.Table<RunId, Run, store.InMemory, RunIndexes> = store.Table(),
+  pub sign_offs: store.Table<SignOffId, SignOff> = store.Table(),
 }
 
 pub State is store.Tables
@@ -108,6 +110,7 @@ pub State is saved_state.Stored {
       swaps: _,
       tests: _,
       runs: _,
+      sign_offs: _,
     } = after
 
     is_lead = access.is_lead(tx.role)
@@ -174,6 +177,14 @@ pub State is saved_state.Stored {
     opens_one = rules.opens_one_run_at_a_time(before, after)
     kept_one_run = tx.keeps_rule("a prototype has one run of a test under way at a time", opens_one)
     proved require kept_one_run
+
+    are_sign_offs_kept = sign_off_rules.only_adds_signed_sign_offs(before, after, tx)
+    kept_sign_offs =
+      tx.keeps_rule("a sign-off is signed by a lead, and never changes", are_sign_offs_kept)
+    proved require kept_sign_offs
+
+    are_sign_offs_fair = sign_off_rules.only_adds_fair_sign_offs(before, after)
+    tx.guard_rule("a sign-off is true, and waives what hasn't passed", are_sign_offs_fair)
 
     are_results_in_order = rules.enters_results_in_order(before, after)
     tx.guard_rule("a new result is the latest", are_results_in_order)

@@ -1,7 +1,8 @@
 // These tests break each rule on purpose. The mutations never do, so nothing else would notice if
 // one were weakened.
-import ./records { Change, Entry, Fitting, Revision, Signature, Stage, Withdrawal }
+import ./records { Change, Entry, Fitting, Revision, Signature, Stage, Waiver, Withdrawal }
 import ./standing
+import ./statements
 
 const elbow = Place { robot: RobotId(1), position: PositionId(1) }
 
@@ -289,6 +290,66 @@ test "neither refitting the old part nor dropping its position revives a pass" {
   expect standing.judge(lab, passed) is :out_of_date
   drop_the_elbow(edit lab)
   expect standing.judge(lab, passed) is :out_of_date
+}
+
+// Ann's run has passed, and the second test hasn't been run.
+fn passed_lab() -> State {
+  var lab = sample_lab()
+  lab.names.put("kim", "Kim")
+  set_stage(edit lab, :finished(pass_by("ann")))
+  lab
+}
+
+fn kims_sign_off(lab: State) -> SignOff {
+  SignOff {
+    statement: statements.of_robot(lab, elbow.robot),
+    purpose: "Trial",
+    waivers: [Waiver { test: 2, words: "Parked" }],
+    signature: signed("kim"),
+    signer: "Kim",
+    last_swap: 1,
+  }
+}
+
+fn signed_lab() -> State {
+  var lab = passed_lab()
+  lab.sign_offs.insert(1, kims_sign_off(lab))
+  lab
+}
+
+test "a sign-off is signed by a lead, and never changes" {
+  broken = "a sign-off is signed by a lead, and never changes"
+  fair = kims_sign_off(passed_lab())
+  expect is_allowed_in(passed_lab(), "kim", :lead, lab => lab.sign_offs.insert(1, fair))
+  forged = each(
+    SignOff { ..fair, signature: signed("bo") },
+    SignOff { ..fair, signer: "Bo" },
+    SignOff { ..fair, last_swap: 2 },
+  )
+  expect [
+    rule_broken_in(passed_lab(), "kim", :engineer, lab => lab.sign_offs.insert(1, fair)),
+    rule_broken_in(passed_lab(), "kim", :lead, lab => lab.sign_offs.insert(2, fair)),
+    rule_broken_in(passed_lab(), "kim", :lead, lab => lab.sign_offs.insert(1, forged)),
+    rule_broken_in(signed_lab(), "kim", :lead, lab => lab.sign_offs.put(1, SignOff {
+      ..fair,
+      purpose: "Sale",
+    })),
+    rule_broken_in(signed_lab(), "kim", :lead, lab => lab.sign_offs.remove(1)),
+  ].all(rule => rule == broken)
+}
+
+test "a sign-off is true, and waives what hasn't passed" {
+  var before = passed_lab()
+  var unfair = kims_sign_off(before)
+  match each("part", "test", "waiver", "run") {
+    "part" => unfair.statement.parts[0].serial = "M-2"
+    "test" => _ = unfair.statement.tests.pop()
+    "waiver" => unfair.waivers = []
+    else => before.runs.insert(2, other_run_by("ann"))
+  }
+
+  expect rule_broken_in(before, "kim", :lead, lab => lab.sign_offs.insert(1, unfair))
+    == "a sign-off is true, and waives what hasn't passed"
 }
 
 // Tests every row of an edited lab, as a start does. So does the change that adds a first

@@ -1,0 +1,53 @@
+// A lead reads a draft of a prototype's sign-off, and signs it.
+import calls { Seen }
+import server/backend { Staff, Tx }
+import ./access
+import ./account
+import ./records { Purpose, RobotId, RunId, SignOff, SignOffId, Statement, Waiver }
+import ./state { State }
+import ./statements
+
+// One that can't be signed is still sent, so that the page keeps what the lead has typed.
+pub data SignOffDraft { statement: Statement, notes: Map<RunId, Text>, obstacle: Text? }
+
+export query draft(_: Staff, db: State, robot: RobotId) -> SignOffDraft {
+  statement = statements.of_robot(db, robot)
+  SignOffDraft {
+    notes: statements.notes_for(db, statement),
+    obstacle: statements.obstacle(db, statement),
+    statement,
+  }
+}
+
+// `seen` is the draft that the lead has read.
+export mutation sign(
+  _: Staff,
+  edit db: State,
+  edit tx: Tx,
+  seen: Seen<Statement>,
+  purpose: Purpose,
+  waivers: List<Waiver>,
+) -> SignOffId {
+  signature = access.sign(tx)
+  statement = statements.of_robot(db, seen.value.robot)
+  if statements.obstacle(db, statement) is some(why) { fail calls.invalid(why) }
+  seen.check_unchanged(
+    statement,
+    message: "The draft has changed since you read it, so nothing was saved. Check the new draft, and sign again.",
+  )
+
+  if statements.fault_in_waivers(statement, waivers) is some(why) { fail calls.invalid(why) }
+
+  id = SignOffId(db.sign_offs.size() + 1)
+  signer = account.name_of(db, signature.user_id)
+  db.sign_offs.insert(id, SignOff {
+    statement,
+    purpose,
+    waivers,
+    signature,
+    signer,
+    last_swap: db.last_swap(),
+  })
+
+  id
+}
