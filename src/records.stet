@@ -158,3 +158,20 @@ pub data SignOff {
   signer: Text,       // their name when they signed
   last_swap: SwapId,  // the lab's newest then
 }
+
+pub fn SignOff.robot(self) -> RobotId { @statement.robot }
+
+pub fn SignOff.lists_as_passed(self, test: TestId) -> Bool {
+  @statement.tests.any(it => it.test == test and it.standing is :stands)
+}
+
+pub type Ending =
+  | swap(SwapId)
+  | revision(test: TestId, number: Int)
+  | failure(RunId)
+  | withdrawal(RunId)
+  | retirement
+  | revocation(Reason)
+
+// The one event that ended a sign-off.
+pub data Lapse { ending: Ending, signature: Signature }

@@ -1,9 +1,11 @@
 // The lab's list of prototypes, which a lead keeps.
 import calls { Edit }
-import server/backend { Staff, User }
+import server/backend { Staff, Tx, User }
+import ./access
+import ./lapses
 import ./lookup
 import ./naming
-import ./records { Name, Remark, Robot, RobotId }
+import ./records { Lapse, Name, Remark, Robot, RobotId }
 import ./state { State }
 
 pub data RobotDetails { name: Name, description: Remark = "", is_retired: Bool = false }
@@ -38,12 +40,18 @@ export mutation add(_: Staff, edit db: State, robot: RobotDetails) {
 export mutation update(
   _: Staff,
   edit db: State,
+  edit tx: Tx,
   id: RobotId,
   change: Edit<RobotDetails>,
 ) -> RobotDetails {
   robot = change.over(RobotDetails(lookup.robot(db, id)))
   check_name(db, id, robot.name)
   db.robots.put(id, robot.to_row())
+  if robot.is_retired {
+    lapse = Lapse { ending: :retirement, signature: access.sign(tx) }
+    lapses.record(edit db, lapses.current_on(db, [id]), lapse)
+  }
+
   robot
 }
 

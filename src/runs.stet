@@ -5,8 +5,11 @@ import ./access
 import ./account
 import ./causes
 import ./invariants
+import ./lapses
 import ./lookup
-import ./records { Entry, Place, Prose, Reason, RobotId, Run, RunId, TestId, Verdict, Withdrawal }
+import ./records {
+  Entry, Lapse, Place, Prose, Reason, RobotId, Run, RunId, TestId, Verdict, Withdrawal,
+}
 import ./standing
 import ./state { State }
 
@@ -66,6 +69,12 @@ export mutation finish(edit db: State, edit tx: Tx, id: RunId, verdict: Verdict,
   run = access.run_to_finish(db, tx, id)
   check_takes_a_result(db, id, run)
   db.runs.put(id, Run { ..run, stage: :finished(Entry { signature, verdict, notes }) })
+  if verdict is :fail {
+    lapses.record(edit db, lapses.current_on(db, [run.robot]), Lapse {
+      ending: :failure(id),
+      signature,
+    })
+  }
 }
 
 // The rules would hold if every result were refused, so this claims exactly when one is taken.
@@ -116,4 +125,10 @@ export mutation withdraw(edit db: State, edit tx: Tx, id: RunId, reason: Reason)
   run = access.run_to_undo(db, tx, id)
   :finished(entry) = run.stage else fail calls.invalid("This run has no result left to withdraw.")
   db.runs.put(id, Run { ..run, stage: :withdrawn(entry, Withdrawal { signature, reason }) })
+  if not standing.has_later_result(db, id, run) {
+    lapses.record(edit db, lapses.resting_on(db, [id]), Lapse {
+      ending: :withdrawal(id),
+      signature,
+    })
+  }
 }

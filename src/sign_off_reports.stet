@@ -1,8 +1,8 @@
 // Sign-offs, as the page shows them.
-import server/backend { User }
+import server/backend { Now, User }
 import ./account { Signed }
 import ./lookup
-import ./records { RunId, SignOff, SignOffId, Statement, Waiver }
+import ./records { Ending, Lapse, RunId, SignOff, SignOffId, Statement, Waiver }
 import ./state { State }
 import ./statements
 
@@ -25,8 +25,25 @@ fn as_signed(sign_off: SignOff) -> Signed {
   Signed { name: sign_off.signer, at: sign_off.signature.at }
 }
 
-pub data SignOffReport { signed: SignedCopy }
+// `test` names the test that the event was about, if it was about one.
+pub data ShownLapse { ending: Ending, test: Text, by: Signed }
 
-export query one(_: User, db: State, id: SignOffId) -> SignOffReport {
-  SignOffReport { signed: SignedCopy(db, lookup.sign_off(db, id)) }
+fn ShownLapse.new(db: State, lapse: Lapse) -> ShownLapse {
+  test: Text = match lapse.ending {
+    :revision(id, _) => lookup.bench_test(db, id).name
+    :failure(id) | :withdrawal(id) => lookup.bench_test(db, lookup.run(db, id).test).name
+    :swap(_) | :retirement | :revocation(_) => ""
+  }
+
+  ShownLapse { ending: lapse.ending, test, by: Signed(db, lapse.signature) }
+}
+
+pub data SignOffReport { signed: SignedCopy, lapse: ShownLapse?, as_of: Moment }
+
+export query one(_: User, db: State, now: Now, id: SignOffId) -> SignOffReport {
+  SignOffReport {
+    signed: SignedCopy(db, lookup.sign_off(db, id)),
+    lapse: db.lapses.get(id).map(lapse => ShownLapse(db, lapse)),
+    as_of: now,
+  }
 }

@@ -2,7 +2,9 @@
 import server/saved_state { Tx }
 import ./access
 import ./account
+import ./records { Ending, Run, RunId, SignOff, TestId }
 import ./rules
+import ./standing
 import ./state { State }
 import ./statements
 
@@ -26,4 +28,52 @@ pub fn only_adds_fair_sign_offs(before: State, after: State) -> Bool {
       and statements.obstacle(after, statement) is none
       and statements.fault_in_waivers(statement, sign_off.waivers) is none
   })
+}
+
+pub fn only_adds_signed_lapses(before: State, after: State, tx: Tx) -> Bool {
+  after.lapses.all_changes(before.lapses, (id, old_lapse, new_lapse) => {
+    old_lapse is none
+      and new_lapse is some(lapse)
+      and before.sign_offs.has(id)
+      and rules.is_callers(lapse.signature, tx)
+  })
+}
+
+pub fn gives_each_lapse_its_cause(before: State, after: State, tx: Tx) -> Bool {
+  after.lapses.all_changes(before.lapses, (id, _, new_lapse) => {
+    (some(lapse), some(sign_off)) = (new_lapse, before.sign_offs.get(id)) else return true
+    is_ended_by(before, after, tx, sign_off, lapse.ending)
+  })
+}
+
+// Whether the event is part of this change, and is one that ends the sign-off.
+fn is_ended_by(before: State, after: State, tx: Tx, sign_off: SignOff, ending: Ending) -> Bool {
+  robot = sign_off.robot()
+  match ending {
+    :swap(id) => not before.swaps.has(id)
+      and after.swaps.get(id) is some(swap)
+      and swap.changes.any(it => it.place.robot == robot)
+    :revision(test, number) => before.tests.get(test)?.current().number != number
+      and after.tests.get(test)?.current().number == number
+      and has_lost_pass(after, sign_off, test)
+    :failure(id) => moved_run(before, after, id) is some(run)
+      and run.robot == robot
+      and run.stage is :finished(entry)
+      and entry.verdict is :fail
+    :withdrawal(id) => moved_run(before, after, id) is some(run)
+      and run.robot == robot
+      and run.stage is :withdrawn(_, _)
+      and has_lost_pass(after, sign_off, run.test)
+    :retirement => after.robots.get(robot)?.is_retired == true
+    :revocation(_) => access.is_lead(tx.role)
+  }
+}
+
+fn moved_run(before: State, after: State, id: RunId) -> Run? {
+  run = try after.runs.get(id)
+  if before.runs.get(id)?.stage == run.stage { none } else { run }
+}
+
+fn has_lost_pass(db: State, sign_off: SignOff, test: TestId) -> Bool {
+  sign_off.lists_as_passed(test) and not standing.has_standing_pass(db, sign_off.robot(), test)
 }

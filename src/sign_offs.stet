@@ -1,9 +1,11 @@
-// A lead reads a draft of a prototype's sign-off, and signs it.
+// A lead reads a draft of a prototype's sign-off, and signs it. Any lead may revoke it.
 import calls { Seen }
 import server/backend { Staff, Tx }
 import ./access
 import ./account
-import ./records { Purpose, RobotId, RunId, SignOff, SignOffId, Statement, Waiver }
+import ./lapses
+import ./lookup
+import ./records { Lapse, Purpose, Reason, RobotId, RunId, SignOff, SignOffId, Statement, Waiver }
 import ./state { State }
 import ./statements
 
@@ -50,4 +52,11 @@ export mutation sign(
   })
 
   id
+}
+
+export mutation revoke(_: Staff, edit db: State, edit tx: Tx, id: SignOffId, reason: Reason) {
+  signature = access.sign(tx)
+  _ = lookup.sign_off(db, id)
+  if db.lapses.has(id) { fail calls.invalid("This sign-off has already lapsed.") }
+  lapses.record(edit db, [id], Lapse { ending: :revocation(reason), signature })
 }

@@ -128,6 +128,10 @@ pub fn latest_result(db: State, robot: RobotId, test: TestId) -> (RunId, Run)? {
   db.runs.all_with_key(it => it.results, (robot, test)).reversed().limit(1).to_list().first()
 }
 
+pub fn has_standing_pass(db: State, robot: RobotId, test: TestId) -> Bool {
+  latest_result(db, robot, test) is some((_, run)) and judge(db, run) is :stands
+}
+
 // A withdrawn result counts here, since it doesn't bring back the one before it.
 pub fn has_later_result(db: State, id: RunId, run: Run) -> Bool {
   claim result == (any later: RunId { later > id and is_result(db, later, run.robot, run.test) })

@@ -6,7 +6,7 @@ import server/store
 import ./access
 import ./invariants
 import ./records {
-  BenchTest, History, Part, Place, Position, PositionId, Robot, RobotId, Run, RunId, SignOff,
+  BenchTest, History, Lapse, Part, Place, Position, PositionId, Robot, RobotId, Run, RunId, SignOff,
   SignOffId, Swap, SwapId, TestId,
 }
 import ./roles { Role }
@@ -33,6 +33,7 @@ pub type State {
   pub tests: store.Table<TestId, BenchTest> = store.Table(),
   pub runs: store.Table<RunId, Run, store.InMemory, RunIndexes> = store.Table(),
   pub sign_offs: store.Table<SignOffId, SignOff> = store.Table(),
+  pub lapses: store.Table<SignOffId, Lapse> = store.Table(),  // A current sign-off has none.
 }
 
 pub State is store.Tables
@@ -111,6 +112,7 @@ pub State is saved_state.Stored {
       tests: _,
       runs: _,
       sign_offs: _,
+      lapses: _,
     } = after
 
     is_lead = access.is_lead(tx.role)
@@ -185,6 +187,14 @@ pub State is saved_state.Stored {
 
     are_sign_offs_fair = sign_off_rules.only_adds_fair_sign_offs(before, after)
     tx.guard_rule("a sign-off is true, and waives what hasn't passed", are_sign_offs_fair)
+
+    are_lapses_kept = sign_off_rules.only_adds_signed_lapses(before, after, tx)
+    kept_lapses =
+      tx.keeps_rule("a lapse is signed by whoever caused it, and is for good", are_lapses_kept)
+    proved require kept_lapses
+
+    are_lapses_caused = sign_off_rules.gives_each_lapse_its_cause(before, after, tx)
+    tx.guard_rule("a sign-off lapses only for an event that ends it", are_lapses_caused)
 
     are_results_in_order = rules.enters_results_in_order(before, after)
     tx.guard_rule("a new result is the latest", are_results_in_order)

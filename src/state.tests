@@ -1,6 +1,6 @@
 // These tests break each rule on purpose. The mutations never do, so nothing else would notice if
 // one were weakened.
-import ./records { Change, Entry, Fitting, Revision, Signature, Stage, Waiver, Withdrawal }
+import ./records { Change, Ending, Entry, Fitting, Revision, Signature, Stage, Waiver, Withdrawal }
 import ./standing
 import ./statements
 
@@ -350,6 +350,51 @@ test "a sign-off is true, and waives what hasn't passed" {
 
   expect rule_broken_in(before, "kim", :lead, lab => lab.sign_offs.insert(1, unfair))
     == "a sign-off is true, and waives what hasn't passed"
+}
+
+fn lapse(edit lab: State, id: SignOffId, ending: Ending, user_id: Str = "kim") {
+  lab.lapses.put(id, Lapse { ending, signature: signed(user_id) })
+}
+
+test "a lapse is signed by whoever caused it, and is for good" {
+  var revoked = signed_lab()
+  lapse(edit revoked, 1, :revocation("Canceled"))
+  expect is_allowed_in(
+    signed_lab(),
+    "kim",
+    :lead,
+    lab => lapse(edit lab, 1, :revocation("Canceled")),
+  )
+  expect [
+    rule_broken_in(signed_lab(), "bo", :lead, lab => lapse(edit lab, 1, :revocation("Canceled"))),
+    rule_broken_in(signed_lab(), "kim", :lead, lab => lapse(edit lab, 2, :revocation("Canceled"))),
+    rule_broken_in(revoked, "kim", :lead, lab => lapse(edit lab, 1, :revocation("Mistake"))),
+    rule_broken_in(revoked, "kim", :lead, lab => lab.lapses.remove(1)),
+  ].all(rule => rule == "a lapse is signed by whoever caused it, and is for good")
+}
+
+test "a sign-off lapses only for an event that ends it" {
+  ending: Ending = each(
+    :swap(1),
+    :revision(1, 1),
+    :failure(1),
+    :withdrawal(1),
+    :retirement,
+    :revocation("Canceled"),
+  )
+  expect rule_broken_in(
+    signed_lab(),
+    "ann",
+    :engineer,
+    lab => lapse(edit lab, 1, ending, user_id: "ann"),
+  ) == "a sign-off lapses only for an event that ends it"
+}
+
+test "nor does one lapse for a revision that leaves its pass standing" {
+  expect rule_broken_in(signed_lab(), "ann", :lead, lab => {
+    drop_the_elbow(edit lab)
+    lapse(edit lab, 1, :revision(1, 2), user_id: "ann")
+  }) == "a sign-off lapses only for an event that ends it"
 }
 
 // Tests every row of an edited lab, as a start does. So does the change that adds a first

@@ -1,0 +1,30 @@
+// Which sign-offs are current, and which an event would end. A lapse is saved by the change that
+// causes it, since a later pass or a restored prototype would hide that it had happened.
+import ./records { Lapse, RobotId, RunId, SignOff, SignOffId }
+import ./state { State }
+
+// Gives the oldest first.
+pub fn current(db: State) -> List<(SignOffId, SignOff)> {
+  ids = db.sign_offs.all().keys().filter(id => not db.lapses.has(id))
+  ids.map(id => (id, db.sign_offs.get(id) else panic("it was just listed")))
+}
+
+pub fn current_on(db: State, robots: [RobotId]) -> List<SignOffId> {
+  current(db).filter(((_, it)) => robots.has(it.robot())).map(((id, _)) => id)
+}
+
+// The current sign-offs that list as passed the test of any of these runs, on its prototype. It
+// needn't be the run that they list, since a later pass takes its place.
+pub fn resting_on(db: State, passes: [RunId]) -> List<SignOffId> {
+  current(db).filter(((_, it)) => passes.any(id => rests_on(db, it, id))).map(((id, _)) => id)
+}
+
+pub fn rests_on(db: State, sign_off: SignOff, id: RunId) -> Bool {
+  db.runs.get(id) is some(run)
+    and run.robot == sign_off.robot()
+    and sign_off.lists_as_passed(run.test)
+}
+
+pub fn record(edit db: State, ids: [SignOffId], lapse: Lapse) {
+  for id in ids { db.lapses.put(id, lapse) }
+}
