@@ -4,13 +4,14 @@ import server/backend { Staff, Tx, User }
 import ./access
 import ./impact { Proposal }
 import ./invariants
+import ./lapses
 import ./lookup
 import ./naming
-import ./records { BenchTest, Name, PositionId, Prose, Revision, RunId, TestId }
+import ./records { BenchTest, Lapse, Name, PositionId, Prose, Revision, RunId, TestId }
 import ./rules
 import ./standing
 import ./state { State }
-import ./swaps { AffectedRun }
+import ./swaps { AffectedRun, AffectedSignOff }
 
 pub data TestDetails {
   name: Name,
@@ -100,8 +101,13 @@ spec fn has_nothing_standing(db: State, test: TestId) -> Bool {
   }
 }
 
-// The passes that an edit would put out of date, and the runs that it would interrupt.
-pub data EditCost { outdated: List<AffectedRun> = [], interrupted: List<AffectedRun> = [] }
+// The passes that an edit would put out of date, the runs that it would interrupt, and the
+// sign-offs that it would end.
+pub data EditCost {
+  outdated: List<AffectedRun> = [],
+  interrupted: List<AffectedRun> = [],
+  lapsed: List<AffectedSignOff> = [],
+}
 
 spec fn EditCost.foretells(self, db: State, test: TestId, next: Revision?) -> Bool {
   every id: RunId {
@@ -116,9 +122,11 @@ fn EditCost.new(db: State, test: TestId, revision: Revision?, is_retired: Bool) 
   claim if succeeds and invariants.is_valid(db) { result.foretells(db, test, revision) }
 
   proposal = Proposal.revision(test, revision else return EditCost {})
+  outdated = impact.outdated_passes(db, proposal)
   EditCost {
-    outdated: impact.outdated_passes(db, proposal).map(id => affected(db, id, is_retired)),
+    outdated: outdated.map(id => affected(db, id, is_retired)),
     interrupted: impact.interrupted_runs(db, proposal).map(id => affected(db, id, is_retired)),
+    lapsed: lapses.resting_on(db, outdated).map(id => AffectedSignOff(db, id)),
   }
 }
 
@@ -198,12 +206,17 @@ export mutation update(
 
   var revisions = saved.revisions
   if next is some(revision) {
+    signature = access.sign(tx)
+    lapsed = confirmed.lapsed.map(sign_off => sign_off.id)
     revisions.push(Revision {
       ..revision,
-      signature: access.sign(tx),
+      signature,
       outdated: confirmed.outdated.map(run => run.id),
       interrupted: confirmed.interrupted.map(run => run.id),
+      lapsed,
     })
+
+    lapses.record(edit db, lapsed, Lapse { ending: :revision(id, revision.number), signature })
   }
 
   db.tests.put(id, BenchTest { name: details.name, revisions, is_retired: details.is_retired })

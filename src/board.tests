@@ -188,7 +188,7 @@ fn cost(changes: [ShownChange], outdated: [AffectedRun], interrupted: [AffectedR
 }
 
 fn forecast_in(preview: Preview) -> Forecast {
-  Preview { changes, new_serials, outdated, interrupted } = preview
+  Preview { changes, new_serials, outdated, interrupted, .. } = preview
   Forecast {
     cost: cost(changes, outdated, interrupted),
     new_serials,
@@ -198,7 +198,7 @@ fn forecast_in(preview: Preview) -> Forecast {
 }
 
 fn warning_in(shown: EditCost) -> Warning {
-  EditCost { outdated, interrupted } = shown
+  EditCost { outdated, interrupted, .. } = shown
   Warning {
     outdated: outdated.map(run => run.id),
     interrupted: interrupted.map(run => run.id),

@@ -1,13 +1,20 @@
+import calls { Edit }
 import server/scenarios { TestClient, kill, start }
+import ./bench_tests { EditCost, TestDetails }
 import ./full_lab { retire_robot, retire_test }
 import ./main { play }
 import ./people { invited }
 import ./records { Ending }
+import ./revision_log
 import ./runs
-import ./sample_lab { run_test }
+import ./sample_lab { fit, run_test, swap, swap_call, take_out }
 import ./sign_off_reports
 import ./sign_offs
-import ./trial_lab { Team, brake, p1, p2, parked, reach, sign_off, signed_lab }
+import ./swap_log
+import ./swaps
+import ./trial_lab {
+  Team, brake, cover, elbow, p1, p2, parked, reach, shoulder, sign_off, signed_lab,
+}
 
 // What ended the sign-off and who did that, or none while it's current.
 pub fn end_of(reader: TestClient, id: SignOffId) -> (Ending, Text)? {
@@ -76,5 +83,84 @@ test "only a lead revokes a sign-off, and only once" with scenarios {
     _ = run_test(ann, p1, brake, :fail)
     expect end_of(ann, 1) == (:revocation("Trial canceled"), "Lab lead")
     expect end_of(ann, 2) == (:failure(4), "Ann Lee")
+  })
+}
+
+test "a swap ends the sign-offs of each prototype that it touches, as its preview said"
+    with scenarios {
+  play(() => {
+    Team { kim, ann, .. } = signed_lab()
+    sign_off(kim, p2, "Demo", waivers: parked)
+    (step, ended) =
+      each((fit(p1, cover, "C-1"), 1), (take_out(p1, cover), 1), (fit(p2, cover, "C-1"), 2))
+    listed = ann.send(Server.swaps.preview([step])).lapsed
+    both: List<Text> = ["1 P1 Cadaver lab", "2 P2 Demo"]
+    expect listed.map(it => "{it.id} {it.robot} {it.purpose}") == both[..ended]
+    swap(ann, [step])
+    expect ann.send(Server.swap_log.one(2)).lapsed == listed
+    expect end_of(ann, 1) == (:swap(2), "Ann Lee") and (end_of(ann, 2) is none) == (ended == 1)
+  })
+}
+
+test "a swap isn't recorded if a sign-off has been signed or revoked since its preview"
+    with scenarios {
+  play(() => {
+    Team { kim, ann, .. } = signed_lab()
+    stale = swap_call(ann, [take_out(p1, cover)])
+    if each(true, false) {
+      sign_off(kim, p1, "Design review")
+    } else {
+      kim.send(Server.sign_offs.revoke(1, "Trial canceled"))
+    }
+
+    expect ann.send(stale) fails e and e.message.starts_with("The lab has changed")
+  })
+}
+
+test "listing a touched position ends a sign-off, unless the test has been passed since"
+    with scenarios {
+  play(() => {
+    Team { lead, kim, ann } = signed_lab()
+    swap(ann, [fit(p1, cover, "C-9")])
+    sign_off(kim, p1, "Design review")
+    is_passed_since = each(false, true)
+    if is_passed_since { _ = run_test(ann, p1, brake) }
+
+    saved = lead.send(Server.bench_tests.one(brake)).details
+    details = TestDetails { ..saved, positions: [elbow, cover] }
+    cost = lead.send(Server.bench_tests.preview(brake, details, none))
+    _ = lead.send(Server.bench_tests.update(brake, Edit.of(saved, details), none, cost))
+    expect lead.send(Server.revision_log.list(brake))[0].lapsed == cost.lapsed
+    if is_passed_since {
+      expect cost.lapsed.is_empty() and end_of(ann, 2) is none
+    } else {
+      expect cost.lapsed.map(it => it.id) == [2]
+        and end_of(ann, 2) == (:revision(brake, 2), "Lab lead")
+    }
+  })
+}
+
+test "an edit isn't saved if its sign-offs have changed, and spares one that waives the test"
+    with scenarios {
+  play(() => {
+    Team { lead, kim, ann } = signed_lab()
+    sign_off(kim, p2, "Demo", waivers: parked)
+    _ = run_test(ann, p2, reach)
+    saved = lead.send(Server.bench_tests.one(reach)).details
+    change = Edit.of(saved, TestDetails { ..saved, procedure: "Twice." })
+    previewing = Server.bench_tests.preview(
+      reach,
+      TestDetails { ..saved, procedure: "Twice." },
+      :must_be_repeated,
+    )
+    stale = lead.send(previewing)
+    sign_off(kim, p1, "Design review")
+    expect lead.send(Server.bench_tests.update(reach, change, :must_be_repeated, stale)) fails e
+      and e.code == "unconfirmed-cost"
+
+    fresh = lead.send(previewing)
+    expect fresh.outdated == stale.outdated and fresh.lapsed.map(it => it.id) == [1, 3]
+    _ = lead.send(Server.bench_tests.update(reach, change, :must_be_repeated, fresh))
+    expect end_of(ann, 2) is none and end_of(ann, 3) == (:revision(reach, 2), "Lab lead")
   })
 }

@@ -77,6 +77,7 @@ pub data Swap {
   // What the swap cost when it was recorded. These are for the log, and decide nothing.
   outdated: List<RunId> = [],
   interrupted: List<RunId> = [],
+  lapsed: List<SignOffId> = [],
 }
 
 // ## Bench tests
@@ -91,6 +92,7 @@ pub data Revision {
   // What the revision cost when it was made. These are for its entry, and decide nothing.
   outdated: List<RunId> = [],
   interrupted: List<RunId> = [],
+  lapsed: List<SignOffId> = [],
 }
 
 // Editing a test adds a revision, so each run keeps the procedure that it followed.

@@ -6,7 +6,7 @@ import ./lookup
 import ./records { PositionId, Revision, TestId }
 import ./state { State }
 import ./swap_log { LostPass }
-import ./swaps { AffectedRun }
+import ./swaps { AffectedRun, AffectedSignOff }
 
 pub data NewProcedure { was: Text, earlier_passes: EarlierPasses }
 
@@ -19,6 +19,7 @@ pub data LoggedRevision {
   new_procedure: NewProcedure?,
   outdated: List<LostPass>,
   interrupted: List<AffectedRun>,
+  lapsed: List<AffectedSignOff>,
 }
 
 spec fn LoggedRevision.is_right(self, db: State, saved: Revision) -> Bool {
@@ -40,6 +41,7 @@ fn LoggedRevision.new(db: State, revision: Revision, previous: Revision?) -> Log
     new_procedure: new_procedure(revision, previous),
     outdated: revision.outdated.map(run => LostPass(db, run)),
     interrupted: revision.interrupted.map(run => AffectedRun(db, run)),
+    lapsed: revision.lapsed.map(sign_off => AffectedSignOff(db, sign_off)),
   }
 }
 

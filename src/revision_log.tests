@@ -15,5 +15,6 @@ test "an earlier release's revision shows what changed, and that earlier passes 
     new_procedure: NewProcedure { was: "Hang 5 kg", earlier_passes: :still_count },
     outdated: [],
     interrupted: [],
+    lapsed: [],
   }
 }

@@ -6,7 +6,7 @@ import ./records { RobotId, RunId, Swap, SwapId }
 import ./serials
 import ./standing
 import ./state { State }
-import ./swaps { AffectedRun, ShownChange }
+import ./swaps { AffectedRun, AffectedSignOff, ShownChange }
 
 const page_size = 20
 
@@ -40,6 +40,7 @@ pub data LoggedSwap {
   changes: List<ShownChange>,
   outdated: List<LostPass>,
   interrupted: List<AffectedRun>,
+  lapsed: List<AffectedSignOff>,
 }
 
 // Whether the entry lists just the passes and the runs that its swap was saved with.
@@ -60,6 +61,7 @@ fn LoggedSwap.new(db: State, id: SwapId) -> LoggedSwap {
     changes: swap.changes.map(change => ShownChange(db, change)),
     outdated: swap.outdated.map(run => LostPass(db, run)),
     interrupted: swap.interrupted.map(run => AffectedRun(db, run)),
+    lapsed: swap.lapsed.map(sign_off => AffectedSignOff(db, sign_off)),
   }
 }
 

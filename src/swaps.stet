@@ -5,9 +5,10 @@ import ./access
 import ./account
 import ./impact
 import ./invariants
+import ./lapses
 import ./lookup
 import ./plans { Step }
-import ./records { Change, PositionId, Reason, RobotId, RunId, Swap, SwapId }
+import ./records { Change, Lapse, PositionId, Reason, RobotId, RunId, SignOffId, Swap, SwapId }
 import ./standing
 import ./state { State }
 
@@ -56,11 +57,20 @@ pub fn AffectedRun.new(db: State, id: RunId) -> AffectedRun {
   }
 }
 
+// A sign-off that a swap or a revision ends.
+pub data AffectedSignOff { key id: SignOffId, robot: Text, purpose: Text }
+
+pub fn AffectedSignOff.new(db: State, id: SignOffId) -> AffectedSignOff {
+  sign_off = lookup.sign_off(db, id)
+  AffectedSignOff { id, robot: lookup.robot(db, sign_off.robot()).name, purpose: sign_off.purpose }
+}
+
 pub data Preview {
   changes: List<ShownChange>,
   new_serials: List<Text>,
   outdated: List<AffectedRun>,
   interrupted: List<AffectedRun>,
+  lapsed: List<AffectedSignOff>,
 }
 
 pub spec fn lists(runs: [AffectedRun], id: RunId) -> Bool {
@@ -78,11 +88,13 @@ spec fn Preview.foretells(self, db: State, changes: [Change]) -> Bool {
 fn Preview.new(db: State, changes: [Change]) -> Preview {
   claim if succeeds and invariants.is_valid(db) { result.foretells(db, changes) }
 
+  touched = changes.map(change => change.place.robot)
   Preview {
     changes: changes.map(change => ShownChange(db, change)),
     new_serials: changes.filter_map(change => change.fitted).filter(it => not db.parts.has(it)),
     outdated: impact.outdated_passes(db, :swap(changes)).map(id => AffectedRun(db, id)),
     interrupted: impact.interrupted_runs(db, :swap(changes)).map(id => AffectedRun(db, id)),
+    lapsed: lapses.current_on(db, touched).map(id => AffectedSignOff(db, id)),
   }
 }
 
@@ -139,5 +151,8 @@ export mutation record(
 
   outdated = current.outdated.map(run => run.id)
   interrupted = current.interrupted.map(run => run.id)
-  plans.carry_out(edit db, Swap { signature, reason, changes, outdated, interrupted })
+  lapsed = current.lapsed.map(sign_off => sign_off.id)
+  id = plans.carry_out(edit db, Swap { signature, reason, changes, outdated, interrupted, lapsed })
+  lapses.record(edit db, lapsed, Lapse { ending: :swap(id), signature })
+  id
 }
