@@ -109,3 +109,18 @@ h1 .badge { vertical-align: middle; letter-spacing: normal; margin-inline-start:
 .plan-rows [aria-pressed=true] { background: var(--primary); color: var(--primary-foreground) }
 .plan-rows .is-planned { background: var(--selected) }
 .preview [aria-busy=true] { opacity: .6; transition: opacity .2s .2s }
+
+/* Sign-offs */
+.sign-off-status { --gap: .6rem }
+:is(.sign-off-status, .stated-tests) p { margin: 0 }
+.as-of .badge { height: auto; padding: .2rem .6rem; font-size: 1.1em; vertical-align: middle }
+.particulars { display: grid; grid-template-columns: max-content minmax(0, 1fr); gap: .35rem 1.5rem; margin: 0 }
+.particulars dt { color: var(--muted-foreground) }
+.particulars :is(dt, dd) { margin: 0 }
+.signed h3 { margin-top: 1.75rem }
+.stated-tests > li { display: block }
+.stated-tests > li > * + * { margin-top: .35rem }
+.stated-tests :is(.notes, .waiver) { margin-top: .35rem }
+.stated-tests .row { --gap: .5rem }
+.stated-parts { display: grid; grid-template-columns: repeat(auto-fill, minmax(min(17rem, 100%), 1fr)); column-gap: 2.5rem; margin: 0; padding: 0; list-style: none }
+.stated-parts li { align-content: start; padding-block: .35rem; border-bottom: 1px solid var(--border) }

@@ -1,8 +1,12 @@
 // Sign-offs, as the page shows them.
 import server/backend { Now, User }
 import ./account { Signed }
+import ./bench_tests
 import ./lookup
-import ./records { Ending, Lapse, RunId, SignOff, SignOffId, Statement, Waiver }
+import ./positions
+import ./records {
+  Ending, Lapse, Place, RunId, SignOff, SignOffId, Statement, SwapId, TestId, Waiver,
+}
 import ./state { State }
 import ./statements
 
@@ -38,12 +42,45 @@ fn ShownLapse.new(db: State, lapse: Lapse) -> ShownLapse {
   ShownLapse { ending: lapse.ending, test, by: Signed(db, lapse.signature) }
 }
 
-pub data SignOffReport { signed: SignedCopy, lapse: ShownLapse?, as_of: Moment }
+pub data TouchedPart { key position: Text, then: Text?, now: Text?, first_swap: SwapId }
+
+// This includes positions that have been added or retired since.
+fn touched_since(db: State, sign_off: SignOff) -> List<TouchedPart> {
+  positions.listed(db).filter_map(listed => {
+    history = db.history(Place { robot: sign_off.robot(), position: listed.id })
+    TouchedPart {
+      first_swap: try history.first_after(sign_off.last_swap),
+      position: listed.position.name,
+      then: history.serial_as_of(sign_off.last_swap),
+      now: history.serial(),
+    }
+  })
+}
+
+pub data UncoveredTest { key id: TestId, name: Text }
+
+fn not_covered(db: State, statement: Statement) -> List<UncoveredTest> {
+  unlisted =
+    bench_tests.in_use(db).filter(listed => statement.tests.all(it => it.test != listed.id))
+  unlisted.map(it => UncoveredTest { id: it.id, name: it.details.name })
+}
+
+// All but `signed` is as of that time, and has today's names.
+pub data SignOffReport {
+  signed: SignedCopy,
+  as_of: Moment,
+  lapse: ShownLapse?,
+  touched: List<TouchedPart>,
+  not_covered: List<UncoveredTest>,
+}
 
 export query one(_: User, db: State, now: Now, id: SignOffId) -> SignOffReport {
+  sign_off = lookup.sign_off(db, id)
   SignOffReport {
-    signed: SignedCopy(db, lookup.sign_off(db, id)),
-    lapse: db.lapses.get(id).map(lapse => ShownLapse(db, lapse)),
+    signed: SignedCopy(db, sign_off),
     as_of: now,
+    lapse: db.lapses.get(id).map(lapse => ShownLapse(db, lapse)),
+    touched: touched_since(db, sign_off),
+    not_covered: not_covered(db, sign_off.statement),
   }
 }

@@ -15,6 +15,7 @@ import ./run_screen
 import ./runs_screen
 import ./setup_screen
 import ./sign_in { SignInForm }
+import ./sign_off_screen
 import ./swaps_screen
 import ./tests_screen
 

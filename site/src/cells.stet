@@ -22,7 +22,7 @@ view CellBadge(cell: Cell) {
   }
 }
 
-view StandingBadge(standing: Standing) {
+pub view StandingBadge(standing: Standing) {
   match standing {
     :stands => <StatusBadge status={:stands}/>
     :out_of_date => <StatusBadge status={:out_of_date}/>

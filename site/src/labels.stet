@@ -83,3 +83,11 @@ pub view PlanLink(robot: RobotId? = none) {
 
   <a class="button primary" href={@href}><Icon name={icons.arrow_left_right}/>"Plan a swap"</a>
 }
+
+pub view SignOffBadge(is_current: Bool) {
+  if is_current {
+    <span class="badge success"><Icon name={icons.badge_check}/>"Current"</span>
+  } else {
+    <span class="badge danger"><Icon name={icons.badge_x}/>"Lapsed"</span>
+  }
+}

@@ -35,8 +35,12 @@ pub view Shell(children: view()) in Layout {
     <header>
       <a class="brand" href="/"><Icon name={icons.bot}/>"Still the Same Robot"</a>
       <nav>
-        <NavLink href="/" also="/robots"><Icon name={icons.layout_grid}/>"Overview"</NavLink>
-        <NavLink href="/swaps" also="/plan"><Icon name={icons.arrow_left_right}/>"Swaps"</NavLink>
+        <NavLink href="/" also={["/robots", "/sign-offs"]}>
+          <Icon name={icons.layout_grid}/>"Overview"
+        </NavLink>
+        <NavLink href="/swaps" also={["/plan"]}>
+          <Icon name={icons.arrow_left_right}/>"Swaps"
+        </NavLink>
         <NavLink href="/runs"><Icon name={icons.clipboard_check}/>"Results"</NavLink>
         <NavLink href="/tests"><Icon name={icons.flask_conical}/>"Tests"</NavLink>
         <NavLink href="/parts"><Icon name={icons.cpu}/>"Parts"</NavLink>
@@ -55,10 +59,10 @@ pub view Shell(children: view()) in Layout {
 }
 
 // `also` begins the addresses of other screens that belong under this link.
-view NavLink(href: Href, also: Str? = none, children: view()) {
+view NavLink(href: Href, also: List<Text> = [], children: view()) {
   live section = "/{router.segments().first() else ""}"
 
-  <a href={href} aria-current={if @section == "{href}" or also == @section { "page" }}>
+  <a href={href} aria-current={if @section == "{href}" or also.has(@section) { "page" }}>
     children()
   </a>
 }

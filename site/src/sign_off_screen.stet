@@ -1,0 +1,114 @@
+// One sign-off: whether it's current, what has changed since, and what was signed.
+import locale
+import ../../src/account
+import ../../src/records { SignOffId }
+import ../../src/sign_off_reports { ShownLapse, SignOffReport, SignedCopy }
+import ../../src/sign_offs
+import ./forms { Field, FormButtons, FormDialog }
+import ./labels { Byline, RevisionLink, Serial, SignOffBadge, SwapLink }
+import ./layout { Shell }
+import ./statement_lists { StatementLists }
+
+view SignOffScreen(id: SignOffId) at "/sign-offs/{id}" in Shell {
+  live me = await Server.account.me()
+  live report = await Server.sign_off_reports.one(id)
+  live heading = "Sign-off {id} of {@report.signed.statement.name}"
+
+  <title>{@heading}</title>
+  <header>
+    <h1>{@heading}</h1>
+    if @me.is_lead and @report.lapse is none { <RevokeButton id={id}/> }
+  </header>
+  <div class="card stack sign-off-status" role="status">
+    <p class="as-of">
+      <SignOffBadge is_current={@report.lapse is none}/>
+      " as of {locale.date_time(@report.as_of, time_style: :long)}"
+    </p>
+    if @report.lapse is some(lapse) {
+      <div><p class="ending"><Ending lapse={lapse}/></p><Byline by={lapse.by}/></div>
+    }
+  </div>
+  if not @report.touched.is_empty() or not @report.not_covered.is_empty() {
+    <ChangesSince report={@report}/>
+  }
+  <WhatWasSigned signed={@report.signed}/>
+}
+
+view Ending(lapse: ShownLapse) {
+  match lapse.ending {
+    :swap(id) => {
+      "It lapsed when " <SwapLink id={id}/> " touched this prototype."
+    }
+    :revision(test, number) => {
+      "It lapsed when " <RevisionLink test={test} number={number}/>
+      " of {lapse.test} put its pass out of date."
+    }
+    :failure(id) => {
+      "It lapsed when {lapse.test} failed in " <a href="/runs/{id}">"run {id}"</a> "."
+    }
+    :withdrawal(id) => {
+      "It lapsed when the pass of {lapse.test} in " <a href="/runs/{id}">"run {id}"</a>
+      " was withdrawn."
+    }
+    :retirement => "It lapsed when this prototype was retired."
+    :revocation(reason) => "It lapsed when it was revoked: {reason}"
+  }
+}
+
+view ChangesSince(report: SignOffReport) {
+  <section class="since">
+    <h2>"Since it was signed"</h2>
+    <ul class="lines">
+      for part in report.touched {
+        <li class="touched">
+          <span>"{part.position}, touched in " <SwapLink id={part.first_swap}/></span>
+          <span><Serial serial={part.then}/> " then, " <Serial serial={part.now}/> " now"</span>
+        </li>
+      }
+      for uncovered in report.not_covered {
+        <li class="not-covered">
+          <a href="/tests/{uncovered.id}">{uncovered.name}</a>
+          <span class="badge warning">"Not covered"</span>
+        </li>
+      }
+    </ul>
+  </section>
+}
+
+view WhatWasSigned(signed: SignedCopy) {
+  <section class="signed">
+    <h2>"What was signed"</h2>
+    <dl class="particulars">
+      <dt>"Prototype"</dt>
+      <dd><a href="/robots/{signed.statement.robot}">{signed.statement.name}</a></dd>
+      <dt>"Purpose"</dt>
+      <dd>{signed.purpose}</dd>
+      <dt>"Signed by"</dt>
+      <dd>{signed.by.name}</dd>
+      <dt>"Signed at"</dt>
+      <dd>{locale.date_time(signed.by.at, time_style: :long)}</dd>
+    </dl>
+    <StatementLists statement={signed.statement} notes={signed.notes} is_signed={true}>
+      view waiver(stated) {
+        if signed.waivers.first_where(it => it.test == stated.test) is some(found) {
+          <p class="waiver">"Waiver: {found.words}"</p>
+        }
+      }
+    </StatementLists>
+  </section>
+}
+
+view RevokeButton(id: SignOffId) {
+  var is_asking = false
+
+  <button class="ghost" on.click={@is_asking = true}>"Revoke"</button>
+  if @is_asking {
+    <FormDialog title="Revoke this sign-off?" on.close={@is_asking = false}>
+      <form on.submit={await Server.sign_offs.revoke(id, form)}>
+        <p>"It stays in the record, but lapses for good."</p>
+        <Field label="Reason" name="reason" required autofocus/>
+        <FormButtons accept="Revoke it" on.cancel={@is_asking = false}/>
+      </form>
+    </FormDialog>
+  }
+}

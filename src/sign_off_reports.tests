@@ -1,0 +1,131 @@
+import calls { Edit }
+import test_tabs { BrowserTab, css }
+import server/scenarios { becomes_true, wait }
+import ./bench_tests { TestDetails }
+import ./full_lab { rename_robot, retire_robot, retire_test }
+import ./main { play }
+import ./people { id_of, invited, rename_person }
+import ./positions { PositionDetails }
+import ./runs
+import ./sample_lab { fit, run_test, swap }
+import ./trial_lab { Team, brake, cover, elbow, p1, p2, parked, reach, sign_off, signed_lab }
+
+pub fn status(tab: BrowserTab) -> List<Text> {
+  tab.texts(css(".sign-off-status :is(.badge, .ending, small)"))
+}
+
+fn what_was_signed(tab: BrowserTab) -> List<Text> { tab.texts(css(".signed :is(dd, li)")) }
+
+const first_sign_off: List<Text> = [
+  "P1",
+  "Cadaver lab",
+  "Kim",
+  "Mar 1, 2027, 9:00:00 AM UTC",
+  "Brake Pass stands Run 1 · Revision 1 · Ann Lee · Mar 1, 2027, 9:00 AM Drift 0.2 mm",
+  "Reach Pass stands Run 2 · Revision 1 · Ann Lee · Mar 1, 2027, 9:00 AM",
+  "Shoulder motor S-1",
+  "Elbow motor E-1",
+  "Cover cable C-1",
+]
+
+test "anyone can read a sign-off, and only a lead is offered Revoke" with scenarios, test_tabs {
+  play(() => {
+    team = signed_lab()
+    for reader in [copy team.ann, invited("olu", :observer).0] {
+      tab = reader.open_tab("/sign-offs/1")
+      expect tab.title() == "Sign-off 1 of P1" and status(tab) == ["Current"]
+      expect what_was_signed(tab) == first_sign_off
+      expect not tab.is_visible("Revoke") and tab.count(css(".since")) == 0
+      tab.visit("/sign-offs/2")
+      expect tab.is_visible("There's no such sign-off.")
+    }
+  })
+}
+
+test "what was signed keeps its names, and what has changed since is shown apart"
+    with scenarios, test_tabs {
+  play(() => {
+    Team { lead, ann, .. } = signed_lab()
+    rename_robot(lead, p1, "Mark I")
+    motor = PositionDetails { name: "Elbow motor", kind: :motor }
+    _ = lead.send(Server.positions.update(elbow, Edit.of(motor, PositionDetails {
+      ..motor,
+      name: "J3",
+    })))
+
+    saved = lead.send(Server.bench_tests.one(brake)).details
+    _ = lead.send(Server.bench_tests.update(brake, Edit.of(saved, TestDetails {
+      ..saved,
+      name: "Hold",
+    })))
+
+    rename_person(lead, "ann", "Ann Roe")
+    rename_person(lead, "kim", "Kimberly")
+    lead.send(Server.people.set_disabled(id_of(lead, "kim"), true))
+    lead.send(Server.positions.add(PositionDetails { name: "Wrist motor", kind: :motor }))
+    for name in ["Leakage", "Soak"] {
+      lead.send(Server.bench_tests.add(TestDetails { name, positions: [cover] }))
+    }
+
+    retire_test(lead, 4)
+
+    tab = lead.open_tab("/sign-offs/1")
+    expect status(tab) == ["Current"] and what_was_signed(tab) == first_sign_off
+    expect tab.texts(css(".since li")) == ["Leakage Not covered"]
+
+    swap(ann, [fit(p1, 4, "W-1")])
+    tab.reload()
+    expect status(tab) == [
+      "Lapsed",
+      "It lapsed when swap 2 touched this prototype.",
+      "Ann Roe · Mar 1, 2027, 9:00 AM",
+    ]
+    expect tab.texts(css(".touched")) == ["Wrist motor, touched in swap 2 empty then, W-1 now"]
+    expect what_was_signed(tab) == first_sign_off
+  })
+}
+
+test "a waived test stays waived when it passes, and its fail ends the sign-off"
+    with scenarios, test_tabs {
+  play(() => {
+    Team { kim, ann, .. } = signed_lab()
+    sign_off(kim, p2, "Demo", waivers: parked)
+    _ = run_test(ann, p2, reach)
+    tab = ann.open_tab("/sign-offs/2")
+    expect status(tab) == ["Current"]
+    expect tab.texts(css(".stated-tests li"))[1] == "Reach Waived Not run Waiver: Arm stays parked"
+
+    _ = run_test(ann, p2, reach, :fail)
+    expect becomes_true(5s, () => status(tab)[0] == "Lapsed")
+    expect status(tab)[1] == "It lapsed when Reach failed in run 5."
+  })
+}
+
+test "a lapse says what ended it, with who and when" with scenarios, test_tabs {
+  play(() => {
+    Team { lead, ann, .. } = signed_lab()
+    wait(1h)
+    tab = lead.open_tab("/sign-offs/1")
+    (ending, name) = match each("withdrawn", "retired", "revoked") {
+      "withdrawn" => {
+        ann.send(Server.runs.withdraw(run_test(ann, p1, brake), "Wrong rig"))
+        ("the pass of Brake in run 4 was withdrawn.", "Ann Lee")
+      }
+      "retired" => {
+        for is_retired in [true, false] { retire_robot(lead, p1, is_retired: is_retired) }
+        ("this prototype was retired.", "Lab lead")
+      }
+      else => {
+        tab.click("Revoke")
+        tab.type("Reason", "Trial canceled")
+        tab.click("Revoke it")
+        ("it was revoked: Trial canceled", "Lab lead")
+      }
+    }
+
+    wait(1h)
+    tab.reload()
+    expect status(tab) == ["Lapsed", "It lapsed when {ending}", "{name} · Mar 1, 2027, 10:00 AM"]
+    expect tab.has_text(css(".as-of"), "as of Mar 1, 2027, 11:00:") and not tab.is_visible("Revoke")
+  })
+}
