@@ -1,4 +1,5 @@
-import server/scenarios
+import test_tabs { css }
+import server/scenarios { TestClient, becomes_true, wait }
 import ./full_lab { rename_robot, retire_robot, retire_test }
 import ./main { play }
 import ./people { invited, rename_person }
@@ -100,5 +101,96 @@ test "a draft that has changed isn't signed, though another prototype may change
     fresh = sign_call(kim, p1, "Demo")
     swap(ann, [fit(p2, elbow, "E-9")])
     expect kim.send(fresh) == 1
+  })
+}
+
+fn has_none(reader: TestClient) -> Bool {
+  _ = reader.send(Server.sign_off_reports.one(1)) catch e { return e.kind is :not_found }
+  false
+}
+
+test "a lead reads a draft and signs it once, whatever the network does" with scenarios, test_tabs {
+  play(() => {
+    kim = trial_lab().kim
+    tab = kim.open_tab("/robots/1")
+    tab.click("Sign off")
+    listed = tab.texts(css("main li"))
+    expect listed.size == 5 and listed[0].ends_with("Drift 0.2 mm")
+    tab.type("Purpose", "Cadaver lab")
+    tab.set_network(each(:ok, :lost_reply(1), :repeat(5s)))
+    tab.click("Sign")
+    wait(45s)
+    expect tab.address() == "/sign-offs/1" and tab.texts(css("main li")) == listed
+    expect kim.send(Server.sign_off_reports.one(2)) fails e and e.kind is :not_found
+  })
+}
+
+test "nobody but a lead is offered a draft" with scenarios, test_tabs {
+  play(() => {
+    _ = trial_lab()
+    tab = invited("bo", each(:engineer, :observer)).0.open_tab("/robots/1")
+    expect not tab.is_visible("Sign off")
+    tab.visit("/robots/1/sign-off")
+    expect tab.count(css("form")) == 0
+  })
+}
+
+test "the draft asks for each waiver, and keeps it while the test's standing changes"
+    with scenarios, test_tabs {
+  play(() => {
+    Team { kim, ann, .. } = trial_lab()
+    tab = kim.open_tab("/robots/2/sign-off")
+    tab.type("Purpose", "Demo")
+    for blank in ["", "  "] {
+      tab.type("Waiver for Reach", blank)
+      tab.click("Sign")
+      expect has_none(kim) and tab.count(css(".stated-tests .field-error")) == 1
+    }
+
+    tab.type("Waiver for Reach", "Arm stays parked")
+    passed = run_test(ann, p2, reach)
+    expect becomes_true(5s, () => tab.count(css(".stated-tests input")) == 0)
+    ann.send(Server.runs.withdraw(passed, "Wrong rig"))
+    wait(5s)
+    expect tab.value("Waiver for Reach") == "Arm stays parked"
+    tab.click("Sign")
+    expect has_none(kim)
+    tab.click("Sign")
+    expect tab.texts(css(".stated-tests .badge")) == ["Pass stands", "Waived", "Withdrawn"]
+    expect tab.texts(css(".waiver")) == ["Waiver: Arm stays parked"]
+  })
+}
+
+// If the change comes while the signature is on its way, it's the server that notices.
+test "a lead whose draft has changed sees the new one, and keeps what they typed"
+    with scenarios, test_tabs {
+  play(() => {
+    Team { kim, ann, .. } = trial_lab()
+    tab = kim.open_tab("/robots/1/sign-off")
+    tab.type("Purpose", "Cadaver lab")
+    id = ann.send(Server.runs.open(p1, brake))
+    wait(5s)
+    expect tab.has_text(css(".alert"), "Run 4, of “Brake”, is under way")
+    tab.click("Sign")
+    expect has_none(kim) and tab.has_text(css("form"), "is under way")
+
+    is_on_its_way = each(false, true)
+    if is_on_its_way {
+      tab.set_network(:late_request(3s))
+      tab.click("Sign")
+    }
+
+    ann.send(Server.runs.finish(id, :pass, ""))
+    wait(5s)
+    if not is_on_its_way { tab.click("Sign") }
+    expect has_none(kim) and tab.has_text(css("body"), "changed")
+    expect tab.texts(css(".stated-tests a")) == ["Run 4", "Run 2"]
+    expect tab.value("Purpose") == "Cadaver lab"
+
+    swap(ann, [fit(p2, elbow, "E-9")])
+    wait(5s)
+    tab.click("Sign")
+    expect tab.address() == "/sign-offs/1"
+      and tab.texts(css(".stated-tests a")) == ["Run 4", "Run 2"]
   })
 }

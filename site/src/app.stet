@@ -3,6 +3,7 @@
 import calls { CallError }
 import site
 import ./account_screen
+import ./draft_screen
 import ./layout { Lobby }
 import ./overview_screen
 import ./part_screen

@@ -23,6 +23,9 @@ view RobotScreen(id: RobotId) at "/robots/{id}" in Shell {
       <p>{@build.robot.description}</p>
     </hgroup>
     <a class="button ghost" href="/swaps?robot={id}"><Icon name={icons.history}/>"Its swaps"</a>
+    if @me.is_lead and not @build.robot.is_retired {
+      <a class="button" href="/robots/{id}/sign-off"><Icon name={icons.signature}/>"Sign off"</a>
+    }
     <PlanLink robot={id}/>
   </header>
   if not @tests.is_empty() { <Tally cells={@tests}/> }
