@@ -28,7 +28,7 @@ body { overflow-wrap: anywhere }
 .position-boxes { display: grid; grid-template-columns: repeat(auto-fill, minmax(11rem, 1fr)); gap: .4rem 1rem }
 .serial { font-family: ui-monospace, monospace; font-size: .92em }
 a.serial { color: inherit }
-h1 .badge { vertical-align: middle; letter-spacing: normal; margin-inline-start: .4rem }
+:is(h1, h2) .badge { vertical-align: middle; letter-spacing: normal; margin-inline-start: .4rem }
 
 .verdicts { display: grid; grid-template-columns: 1fr 1fr; gap: .6rem }
 .verdicts label { padding: .8rem 1rem; border: 1px solid var(--input); border-radius: var(--radius); font-weight: 600; cursor: pointer }

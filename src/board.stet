@@ -3,6 +3,7 @@ import server/backend { User }
 import ./account
 import ./bench_tests { ListedTest }
 import ./causes { Cause }
+import ./lapses
 import ./lookup
 import ./records { Place, RobotId, RunId, Signature, TestId }
 import ./robots { ListedRobot, RobotDetails }
@@ -78,7 +79,7 @@ fn interrupted_run(db: State, robot: RobotId, test: TestId) -> RunId? {
 }
 
 // A prototype, with a cell for each test that's in use.
-pub data Column { key id: RobotId, robot: RobotDetails, cells: List<Cell> }
+pub data Column { key id: RobotId, robot: RobotDetails, cells: List<Cell>, is_signed_off: Bool }
 
 fn Column.new(db: State, robot: ListedRobot, tests: [ListedTest]) -> Column {
   claim if succeeds {
@@ -87,7 +88,12 @@ fn Column.new(db: State, robot: ListedRobot, tests: [ListedTest]) -> Column {
       and every i in 0..tests.size { result.cells[i].is_right(db, robot.id, tests[i].id) }
   }
 
-  Column { id: robot.id, robot: robot.robot, cells: tests.map(test => Cell(db, robot, test)) }
+  Column {
+    id: robot.id,
+    robot: robot.robot,
+    cells: tests.map(test => Cell(db, robot, test)),
+    is_signed_off: not lapses.current_on(db, [robot.id]).is_empty(),
+  }
 }
 
 // With a test left out, a prototype could seem to have nothing left to run.

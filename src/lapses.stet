@@ -4,19 +4,20 @@ import ./records { Lapse, RobotId, RunId, SignOff, SignOffId }
 import ./state { State }
 
 // Gives the oldest first.
-pub fn current(db: State) -> List<(SignOffId, SignOff)> {
-  ids = db.sign_offs.all().keys().filter(id => not db.lapses.has(id))
-  ids.map(id => (id, db.sign_offs.get(id) else panic("it was just listed")))
+fn current(db: State) -> List<SignOffId> {
+  db.sign_offs.all().keys().filter(id => not db.lapses.has(id))
 }
 
 pub fn current_on(db: State, robots: [RobotId]) -> List<SignOffId> {
-  current(db).filter(((_, it)) => robots.has(it.robot())).map(((id, _)) => id)
+  current(db).filter(id => db.sign_offs.read(id, it => robots.has(it.robot())) == true)
 }
 
 // The current sign-offs that list as passed the test of any of these runs, on its prototype. It
 // needn't be the run that they list, since a later pass takes its place.
 pub fn resting_on(db: State, passes: [RunId]) -> List<SignOffId> {
-  current(db).filter(((_, it)) => passes.any(id => rests_on(db, it, id))).map(((id, _)) => id)
+  current(db).filter(id => {
+    db.sign_offs.read(id, it => passes.any(pass => rests_on(db, it, pass))) == true
+  })
 }
 
 pub fn rests_on(db: State, sign_off: SignOff, id: RunId) -> Bool {

@@ -5,7 +5,7 @@ import ./bench_tests
 import ./lookup
 import ./positions
 import ./records {
-  Ending, Lapse, Place, RunId, SignOff, SignOffId, Statement, SwapId, TestId, Waiver,
+  Ending, Lapse, Place, RobotId, RunId, SignOff, SignOffId, Statement, SwapId, TestId, Waiver,
 }
 import ./state { State }
 import ./statements
@@ -83,4 +83,22 @@ export query one(_: User, db: State, now: Now, id: SignOffId) -> SignOffReport {
     touched: touched_since(db, sign_off),
     not_covered: not_covered(db, sign_off.statement),
   }
+}
+
+pub data ListedSignOff { key id: SignOffId, purpose: Text, by: Signed, is_current: Bool }
+
+fn ListedSignOff.new(db: State, id: SignOffId) -> ListedSignOff {
+  sign_off = lookup.sign_off(db, id)
+  ListedSignOff {
+    id,
+    purpose: sign_off.purpose,
+    by: as_signed(sign_off),
+    is_current: not db.lapses.has(id),
+  }
+}
+
+// Gives the newest first.
+export query of_robot(_: User, db: State, robot: RobotId) -> List<ListedSignOff> {
+  ids = db.sign_offs.all().keys().filter(id => db.sign_offs.read(id, it => it.robot()) == robot)
+  ids.reversed().map(id => ListedSignOff(db, id))
 }

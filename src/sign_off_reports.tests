@@ -8,6 +8,7 @@ import ./people { id_of, invited, rename_person }
 import ./positions { PositionDetails }
 import ./runs
 import ./sample_lab { fit, run_test, swap }
+import ./sign_offs
 import ./trial_lab { Team, brake, cover, elbow, p1, p2, parked, reach, sign_off, signed_lab }
 
 pub fn status(tab: BrowserTab) -> List<Text> {
@@ -127,5 +128,29 @@ test "a lapse says what ended it, with who and when" with scenarios, test_tabs {
     tab.reload()
     expect status(tab) == ["Lapsed", "It lapsed when {ending}", "{name} · Mar 1, 2027, 10:00 AM"]
     expect tab.has_text(css(".as-of"), "as of Mar 1, 2027, 11:00:") and not tab.is_visible("Revoke")
+  })
+}
+
+test "the overview marks a prototype while it has a current sign-off, and its screen lists its own"
+    with scenarios, test_tabs {
+  play(() => {
+    Team { lead, kim, ann } = signed_lab()
+    tab = ann.open_tab("/")
+    expect tab.texts(css(".robot-cards h2")) == ["P1 Signed off", "P2"]
+    expect tab.texts(css(".robot-heading:has(.signed-off) a")) == ["P1"]
+
+    sign_off(kim, p2, "Demo", waivers: parked)
+    sign_off(lead, p1, "Design review")
+    for id in [2, 3] { lead.send(Server.sign_offs.revoke(SignOffId(id), "Mistake")) }
+    rename_person(lead, "kim", "Kimberly")
+    tab.reload()
+    expect tab.texts(css(".robot-cards h2")) == ["P1 Signed off", "P2"]
+    tab.click(css(".robot-heading a", text: "P1"))
+    expect tab.texts(css(".sign-offs li")) == [
+      "Sign-off 3 · Design review Lab lead · Mar 1, 2027, 9:00 AM Lapsed",
+      "Sign-off 1 · Cadaver lab Kim · Mar 1, 2027, 9:00 AM Current",
+    ]
+    tab.click("Sign-off 1")
+    expect tab.title() == "Sign-off 1 of P1"
   })
 }

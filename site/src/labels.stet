@@ -91,3 +91,8 @@ pub view SignOffBadge(is_current: Bool) {
     <span class="badge danger"><Icon name={icons.badge_x}/>"Lapsed"</span>
   }
 }
+
+// For a prototype that has a current sign-off.
+pub view SignedOffMark() {
+  <span class="badge success signed-off"><Icon name={icons.badge_check}/>"Signed off"</span>
+}

@@ -8,7 +8,7 @@ import ../../src/account
 import ../../src/board { Board, Column }
 import ../../src/run_reports { ListedRun }
 import ./cells { CellSummary, Tally }
-import ./labels { PlanLink, StatusBadge }
+import ./labels { PlanLink, SignedOffMark, StatusBadge }
 import ./layout { Shell }
 
 view OverviewScreen() at "/" in Shell {
@@ -63,7 +63,12 @@ view GettingStarted(is_lead: Bool) {
 
 view RobotCard(column: Column) {
   <a class="card stack" href="/robots/{column.id}">
-    <hgroup><h2>{column.robot.name}</h2><p>{column.robot.description}</p></hgroup>
+    <hgroup>
+      <h2>
+        {column.robot.name} if column.is_signed_off { " " <SignedOffMark/> }
+      </h2>
+      <p>{column.robot.description}</p>
+    </hgroup>
     <Tally cells={column.cells}/>
   </a>
 }
@@ -143,5 +148,6 @@ view RobotHeading(column: Column) {
   <th scope="col" class="robot-heading">
     <a href="/robots/{column.id}">{column.robot.name}</a>
     <small>"{@passes} of {column.cells.size} stand"</small>
+    if column.is_signed_off { <SignedOffMark/> }
   </th>
 }

@@ -4,14 +4,18 @@ import ../../src/account
 import ../../src/board { Cell }
 import ../../src/builds { Slot }
 import ../../src/records { RobotId }
+import ../../src/sign_off_reports { ListedSignOff }
 import ./cells { CellSummary, Tally, touched_positions }
-import ./labels { KindIcon, PlanLink, RetiredBadge, Serial, SwapLink }
+import ./labels {
+  Byline, KindIcon, PlanLink, RetiredBadge, Serial, SignOffBadge, SignedOffMark, SwapLink,
+}
 import ./layout { Shell }
 
 view RobotScreen(id: RobotId) at "/robots/{id}" in Shell {
   live me = await Server.account.me()
   live build = await Server.builds.one(id)
   live tests = await Server.board.of_robot(id)
+  live sign_offs = await Server.sign_off_reports.of_robot(id)
 
   <title>{@build.robot.name}</title>
   <header>
@@ -19,6 +23,7 @@ view RobotScreen(id: RobotId) at "/robots/{id}" in Shell {
       <h1>
         {@build.robot.name}
         if @build.robot.is_retired { <RetiredBadge/> }
+        if @sign_offs.any(it => it.is_current) { " " <SignedOffMark/> }
       </h1>
       <p>{@build.robot.description}</p>
     </hgroup>
@@ -49,6 +54,25 @@ view RobotScreen(id: RobotId) at "/robots/{id}" in Shell {
       </ul>
     </section>
   </div>
+  <section>
+    <h2>"Sign-offs"</h2>
+    if @sign_offs.is_empty() {
+      <p class="empty">"No lead has signed off this prototype."</p>
+    }
+    <ul class="list sign-offs">
+      for listed in @sign_offs { <SignOffRow listed={listed}/> }
+    </ul>
+  </section>
+}
+
+view SignOffRow(listed: ListedSignOff) {
+  <li>
+    <div>
+      <a href="/sign-offs/{listed.id}">"Sign-off {listed.id}"</a> " · {listed.purpose}"
+      <Byline by={listed.by}/>
+    </div>
+    <SignOffBadge is_current={listed.is_current}/>
+  </li>
 }
 
 view TestRow(cell: Cell, may_record: Bool) {

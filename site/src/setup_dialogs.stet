@@ -32,7 +32,7 @@ pub view RobotDialog(saved: ListedRobot?, on.close) {
       if saved is not none {
         <RetiredField
           is_retired={edit @draft.is_retired}
-          hint="It leaves the overview, and keeps its record."
+          hint="It leaves the overview, and keeps its record. Its sign-offs lapse for good."
         />
       }
       <FormButtons accept="Save" on.cancel={on.close()}/>
