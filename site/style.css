@@ -124,3 +124,7 @@ a.serial { color: inherit }
 .stated-tests .row { --gap: .5rem }
 .stated-parts { display: grid; grid-template-columns: repeat(auto-fill, minmax(min(17rem, 100%), 1fr)); column-gap: 2.5rem; margin: 0; padding: 0; list-style: none }
 .stated-parts li { align-content: start; padding-block: .35rem; border-bottom: 1px solid var(--border) }
+
+/* This has to stand out under a heading that says no pass would be lost. */
+.lapse-warning { padding: .7rem .9rem .35rem; border-radius: var(--radius); background: color-mix(in srgb, var(--warning-mark) 14%, transparent) }
+.effects .lapse-warning h4 { color: var(--foreground) }

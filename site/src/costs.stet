@@ -1,10 +1,10 @@
-// The passes and the runs that a swap or an edit of a test ends.
+// The passes, the runs and the sign-offs that a swap or an edit of a test ends.
 import ../../src/swap_log { LostPass }
-import ../../src/swaps { AffectedRun }
+import ../../src/swaps { AffectedRun, AffectedSignOff }
 import ./labels { RetiredBadge }
 
 // What a swap or an edit of a test would cost.
-pub view Cost(outdated: [AffectedRun], interrupted: [AffectedRun]) {
+pub view Cost(outdated: [AffectedRun], interrupted: [AffectedRun], lapsed: [AffectedSignOff]) {
   live to_repeat = outdated.filter(run => not run.is_retired)
   live retired = outdated.filter(run => run.is_retired)
 
@@ -30,10 +30,16 @@ pub view Cost(outdated: [AffectedRun], interrupted: [AffectedRun]) {
       <RunList runs={interrupted} class="interrupted"/>
     </div>
   }
+  if not lapsed.is_empty() {
+    <div class="lapse-warning">
+      <h4>"Sign-offs that it would end"</h4>
+      <SignOffList sign_offs={lapsed}/>
+    </div>
+  }
 }
 
 // What one did cost, in its entry.
-pub view Losses(outdated: [LostPass], interrupted: [AffectedRun]) {
+pub view Losses(outdated: [LostPass], interrupted: [AffectedRun], lapsed: [AffectedSignOff]) {
   <div>
     <h4>"Passes put out of date"</h4>
     if outdated.is_empty() { <p class="muted">"None"</p> }
@@ -53,7 +59,22 @@ pub view Losses(outdated: [LostPass], interrupted: [AffectedRun]) {
       <h4>"Runs interrupted"</h4>
       <RunList runs={interrupted} class="interrupted"/>
     }
+    if not lapsed.is_empty() {
+      <h4>"Sign-offs ended"</h4>
+      <SignOffList sign_offs={lapsed}/>
+    }
   </div>
+}
+
+view SignOffList(sign_offs: [AffectedSignOff]) {
+  <ul class="lines lapsed">
+    for sign_off in sign_offs {
+      <li>
+        <a href="/sign-offs/{sign_off.id}">"Sign-off {sign_off.id} of {sign_off.robot}"</a>
+        <span>{sign_off.purpose}</span>
+      </li>
+    }
+  </ul>
 }
 
 view RunList(runs: [AffectedRun], ...ul) {

@@ -33,7 +33,7 @@ view LivePreview(edit steps: List<Text>, may_record: Bool) {
     <p class="alert danger" role="alert">{refusal.message}</p>
   } else if @shown.value is some(preview) {
     <div class="stack effects" aria-busy={@shown.is_stale}>
-      <Cost outdated={preview.outdated} interrupted={preview.interrupted}/>
+      <Cost outdated={preview.outdated} interrupted={preview.interrupted} lapsed={preview.lapsed}/>
       <div>
         <h4>"Parts"</h4><ChangeList changes={preview.changes} new_serials={preview.new_serials}/>
       </div>

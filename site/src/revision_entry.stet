@@ -24,7 +24,11 @@ pub view RevisionEntry(revision: LoggedRevision) {
         if revision.by is none and not revision.added.is_empty() {
           <div><h4>"Passes and runs that it cost"</h4><p class="muted">"Not recorded"</p></div>
         } else {
-          <Losses outdated={revision.outdated} interrupted={revision.interrupted}/>
+          <Losses
+            outdated={revision.outdated}
+            interrupted={revision.interrupted}
+            lapsed={revision.lapsed}
+          />
         }
       }
     </div>

@@ -17,7 +17,7 @@ pub view SwapEntry(swap: LoggedSwap) {
 pub view SwapEffects(swap: LoggedSwap) {
   <div class="columns effects">
     <div><h4>"Parts"</h4><ChangeList changes={swap.changes}/></div>
-    <Losses outdated={swap.outdated} interrupted={swap.interrupted}/>
+    <Losses outdated={swap.outdated} interrupted={swap.interrupted} lapsed={swap.lapsed}/>
   </div>
 }
 

@@ -62,7 +62,7 @@ pub view TestDialog(saved: ListedTest?, on.close) {
 // The focus goes to "Go back", so that a second Enter can't confirm what hasn't been read.
 view EditPreview(cost: EditCost, on.back) {
   <div class="stack effects">
-    <Cost outdated={cost.outdated} interrupted={cost.interrupted}/>
+    <Cost outdated={cost.outdated} interrupted={cost.interrupted} lapsed={cost.lapsed}/>
     <small class="muted">
       "This can't be undone. Editing the test back doesn't revive a pass."
     </small>
