@@ -113,8 +113,8 @@ a.serial { color: inherit }
 /* Sign-offs */
 .sign-off-status { --gap: .6rem }
 :is(.sign-off-status, .stated-tests) p { margin: 0 }
-.as-of .badge { height: auto; padding: .2rem .6rem; font-size: 1.1em; vertical-align: middle }
-.particulars { display: grid; grid-template-columns: max-content minmax(0, 1fr); gap: .35rem 1.5rem; margin: 0 }
+.as-of .badge { height: auto; margin-inline-end: .4rem; padding: .2rem .6rem; font-size: 1.1em; vertical-align: middle }
+.particulars { display: grid; grid-template-columns: max-content minmax(0, 1fr); align-items: baseline; gap: .35rem 1.5rem; margin: 0 }
 .particulars dt { color: var(--muted-foreground) }
 .particulars :is(dt, dd) { margin: 0 }
 .signed h3 { margin-top: 1.75rem }
@@ -128,3 +128,11 @@ a.serial { color: inherit }
 /* This has to stand out under a heading that says no pass would be lost. */
 .lapse-warning { padding: .7rem .9rem .35rem; border-radius: var(--radius); background: color-mix(in srgb, var(--warning-mark) 14%, transparent) }
 .effects .lapse-warning h4 { color: var(--foreground) }
+@media print {
+  .shell:has(.sign-off) > header, .sign-off button { display: none }
+  .sign-off-status, .stated-parts li, .since li { break-inside: avoid }
+
+  /* Notes may be longer than a sheet. */
+  .stated-tests > li { break-inside: auto }
+  .stated-tests .row, .stated-tests small { break-after: avoid }
+}

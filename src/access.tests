@@ -8,15 +8,13 @@ import ./main { play }
 import ./parts { PartDetails }
 import ./people { invited }
 import ./positions { PositionDetails }
-import ./records { Kind, RobotId, TestId, Waiver }
+import ./records { Kind, TestId }
 import ./reset
 import ./sample_lab {
   ada, bea, brake, build_robots, elbow, fit, grip, reach, run_test, swap, tendon, wrist,
 }
 import ./runs
-import ./sign_offs
-import ./trial_lab { sign_off }
-import ./run_reports
+import ./trial_lab { sign_off_waiving }
 
 // The lab shares one record, so this is about roles. It finds each export by itself, and fails if
 // one works for a visitor, for someone who has left, or for a role that may not use it.
@@ -78,7 +76,7 @@ fn ann_works_as(mailbox: Str, lead: TestClient) -> Reply {
   _ = run_test(ann, ada, brake)
   ann.send(Server.runs.withdraw(run_test(ann, ada, grip), "Wrong rig"))
   ann.send(Server.runs.abandon(ann.send(Server.runs.open(ada, grip))))
-  sign_off_with_waivers(lead, ada)
+  sign_off_waiving(lead, ada, "Trial")
   _ = ann.send(Server.runs.open(ada, reach))
   swap(ann, [fit(ada, elbow, "M-9")])
   _ = ann.send(Server.runs.open(ada, brake))
@@ -105,7 +103,7 @@ fn play_with_robots(scene: fn()) {
   play(() => {
     lead = build_robots()
     _ = run_test(lead, bea, brake)
-    sign_off_with_waivers(lead, bea)
+    sign_off_waiving(lead, bea, "Trial")
     scene()
   })
 }
@@ -148,19 +146,6 @@ fn confirm_a_costly_edit(lead: TestClient, id: TestId) {
   details = TestDetails { ..saved, procedure: "Twice." }
   cost = lead.send(Server.bench_tests.preview(id, details, :must_be_repeated))
   _ = lead.send(Server.bench_tests.update(id, Edit.of(saved, details), :must_be_repeated, cost))
-}
-
-// Nor can it make up a draft.
-fn sign_off_with_waivers(lead: TestClient, robot: RobotId) {
-  for open in lead.send(Server.run_reports.still_open()).filter(it => it.robot_id == robot) {
-    lead.send(Server.runs.abandon(open.id))
-  }
-
-  tests = lead.send(Server.sign_offs.draft(robot)).statement.tests
-  waivers = tests
-    .filter(it => it.standing is not :stands)
-    .map(it => Waiver { test: it.test, words: "Parked" })
-  sign_off(lead, robot, "Trial", waivers: waivers)
 }
 
 // Only an empty position can change its kind.

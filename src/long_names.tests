@@ -10,6 +10,7 @@ import ./main { play }
 import ./people { rename_person }
 import ./positions { PositionDetails }
 import ./sample_lab { fit, swap, take_out }
+import ./trial_lab { sign_off_waiving }
 
 // A table, and the buttons in its rows, are meant to reach into the margin around them.
 const holders = """
@@ -43,25 +44,34 @@ test "long names are shown in full on a phone, for a swap, a part, a run and a t
 }
 
 // Every name is as long as it may be, and every kind of entry and reason has one. Run 7 has been
-// interrupted, and run 8 is under way.
+// interrupted, and run 8 is under way. Sign-offs 1 and 2 have lapsed, and 3 is current.
 fn lab_of_long_names() -> TestClient {
   lead = full_lab(prototypes: 2, name_size: 60)
   rename_person(lead, "lead", "W".repeat(100))
+  sign_off_waiving(lead, 1, "W".repeat(200))
   _ = lead.send(Server.runs.open(1, full_lab.brake))
   swap(lead, [fit(1, full_lab.elbow, "W".repeat(40)), take_out(1, full_lab.supervisor)])
+  sign_off_waiving(lead, 1, "W".repeat(200))
+  sign_off_waiving(lead, 2, "W".repeat(200))
 
   saved = lead.send(Server.bench_tests.one(full_lab.grip)).details
   details = TestDetails { ..saved, positions: [full_lab.elbow] }
   cost = lead.send(Server.bench_tests.preview(full_lab.grip, details, none))
   _ = lead.send(Server.bench_tests.update(full_lab.grip, Edit.of(saved, details), none, cost))
   _ = lead.send(Server.runs.open(2, full_lab.grip))
+  lead.send(Server.bench_tests.add(TestDetails {
+    name: "W".repeat(60),
+    positions: [full_lab.elbow],
+  }))
+
   lead
 }
 
 // Add each new screen here.
 const screens = [
   "/", "/robots/1", "/plan?steps=2:2:SN-1-1", "/swaps", "/swaps/2", "/runs", "/runs/3", "/runs/7",
-  "/tests", "/tests/3", "/parts", "/parts/SN-1-1", "/setup", "/people", "/account",
+  "/tests", "/tests/3", "/parts", "/parts/SN-1-1", "/setup", "/people", "/account", "/robots/2",
+  "/robots/2/sign-off", "/sign-offs/1", "/sign-offs/2", "/sign-offs/3",
 ]
 
 test "every screen shows the longest names in full" with scenarios, test_tabs {

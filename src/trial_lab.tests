@@ -75,3 +75,11 @@ pub fn sign_call(
 pub fn sign_off(lead: TestClient, robot: RobotId, purpose: Purpose, waivers: List<Waiver> = []) {
   _ = lead.send(sign_call(lead, robot, purpose, waivers: waivers))
 }
+
+// Gives `words` as the purpose, and as each waiver that's needed.
+pub fn sign_off_waiving(lead: TestClient, robot: RobotId, words: Text) {
+  tests = lead.send(Server.sign_offs.draft(robot)).statement.tests
+  waivers =
+    tests.filter(it => it.standing is not :stands).map(it => Waiver { test: it.test, words })
+  sign_off(lead, robot, words, waivers: waivers)
+}

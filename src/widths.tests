@@ -11,6 +11,7 @@ import ./records { RobotId }
 import ./robots { RobotDetails }
 import ./runs
 import ./sample_lab { fit, run_test, swap, take_out }
+import ./trial_lab { sign_off_waiving }
 
 // These allow for a pixel of rounding.
 fn is_between_sides(inner: BoundingBox, outer: BoundingBox) -> Bool {
@@ -133,6 +134,7 @@ test "the first row of the overview's table shows without scrolling" with scenar
   play(() => {
     prototypes = each(1, 4, 8)
     lead = varied_lab(prototypes, each(0, 60))
+    if prototypes > 1 { sign_off_waiving(lead, 2, "Trial") }
     for robot in 1..=prototypes { _ = lead.send(Server.runs.open(RobotId(robot), grip)) }
     tab = lead.open_tab("/")
     expect tab.count(css(".tally")) == prototypes
@@ -140,6 +142,7 @@ test "the first row of the overview's table shows without scrolling" with scenar
       tab.resize(width, 800)
       row = tab.bounding_boxes(css(".matrix td:first-child"))[0]
       expect row.y + row.height <= 800.0
+      expect not tab.overflows_horizontally(css(".matrix th, .robot-cards *"))
     }
   })
 }

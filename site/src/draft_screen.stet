@@ -23,7 +23,6 @@ view DraftScreen(id: RobotId) at "/robots/{id}/sign-off" in Shell {
     <div class="alert warning" role="alert"><Icon name={icons.triangle_alert}/><p>{why}</p></div>
   }
   <form
-    class="draft"
     key={id}
     on.submit={
       signed = await Server.sign_offs.sign(@decision.seen, form)

@@ -1,4 +1,5 @@
 // One sign-off: whether it's current, what has changed since, and what was signed.
+import icons { Icon }
 import locale
 import ../../src/account
 import ../../src/records { SignOffId }
@@ -15,14 +16,15 @@ view SignOffScreen(id: SignOffId) at "/sign-offs/{id}" in Shell {
   live heading = "Sign-off {id} of {@report.signed.statement.name}"
 
   <title>{@heading}</title>
-  <header>
+  <header class="sign-off">
     <h1>{@heading}</h1>
     if @me.is_lead and @report.lapse is none { <RevokeButton id={id}/> }
+    <button on.click={Window.print()}><Icon name={icons.printer}/>"Print"</button>
   </header>
   <div class="card stack sign-off-status" role="status">
     <p class="as-of">
       <SignOffBadge is_current={@report.lapse is none}/>
-      " as of {locale.date_time(@report.as_of, time_style: :long)}"
+      " Status as of {locale.date_time(@report.as_of, time_style: :long)}"
     </p>
     if @report.lapse is some(lapse) {
       <div><p class="ending"><Ending lapse={lapse}/></p><Byline by={lapse.by}/></div>
