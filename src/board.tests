@@ -11,7 +11,7 @@ import ./positions { PositionDetails }
 import ./main { play }
 import ./people { invited }
 import ./plans { Step }
-import ./records { PositionId, SwapId, Verdict }
+import ./records { PositionId, SignOffId, Statement, SwapId, Verdict, Waiver }
 import ./revision_log
 import ./run_log
 import ./run_reports
@@ -19,10 +19,13 @@ import ./runs
 import ./sample_lab {
   ada, bea, brake, build_robots, elbow, fit, grip, reach, take_out, tendon, wrist,
 }
+import ./sign_off_reports
+import ./sign_offs
 import ./swap_log { LoggedSwap }
-import ./swaps { AffectedRun, Preview, ShownChange }
+import ./swaps { AffectedRun, AffectedSignOff, Preview, ShownChange }
 import ./whiteboard {
-  Amendment, Cost, Fate, Forecast, Person, Rewrite, RunLine, Square, Thing, Warning, Whiteboard,
+  Amendment, Cost, Fate, Forecast, Person, Report, Rewrite, RunLine, Sheet, Square, Thing, Warning,
+  Whiteboard,
 }
 
 // A swap that's been previewed, and not yet sent.
@@ -33,6 +36,7 @@ pub data Day {
   clients: List<TestClient>,
   planned: Planned? = none,
   drafted: (Rewrite, EditCost)? = none,  // an edit that's been previewed, and not yet confirmed
+  unsigned: Statement? = none,
 }
 
 pub fn Day.client(self, person: Person) -> read TestClient { @clients[Int(person)] }
@@ -177,20 +181,75 @@ fn Day.retire_or_restore(edit self, thing: Thing) {
   }
 }
 
+pub fn Day.read_draft(self, robot: RobotId) -> Statement {
+  statement = @client(:lead).send(Server.sign_offs.draft(robot)).statement
+  expect sheet_in(statement) == @model.sheet(robot)
+  statement
+}
+
+pub fn signing(statement: Statement) -> ExportCall<SignOffId> {
+  to_waive = statement.tests.filter(it => it.standing is not :stands)
+  Server.sign_offs.sign(Seen.of(statement), "Trial", to_waive.map(it => Waiver {
+    test: it.test,
+    words: "Parked",
+  }))
+}
+
+fn Day.sign(edit self, person: Person, statement: Statement) {
+  refusal = @model.sign(person, sheet_in(statement))
+  @send(person, signing(statement), refusal)
+}
+
+pub fn Day.sign_off(edit self, robot: RobotId) { @sign(:lead, @read_draft(robot)) }
+
+fn Day.revoke(edit self, person: Person, id: SignOffId) {
+  refusal = @model.revoke(person, id)
+  @send(person, Server.sign_offs.revoke(id, "Canceled"), refusal)
+}
+
 // ## What they see
 
-fn cost(changes: [ShownChange], outdated: [AffectedRun], interrupted: [AffectedRun]) -> Cost {
+fn sheet_in(statement: Statement) -> Sheet {
+  Sheet {
+    robot: statement.robot,
+    parts: statement.parts.map(it => (it.position, it.serial)),
+    tests: statement.tests.map(it => (it.test, it.standing, it.latest?.run)),
+  }
+}
+
+pub fn Day.reports(self) -> List<Report> {
+  reader = @client(:bo)
+  listed = [ada, bea].flat_map(robot => reader.send(Server.sign_off_reports.of_robot(robot)))
+  listed.sorted_by(it => it.id).map(line => {
+    report = reader.send(Server.sign_off_reports.one(line.id))
+    expect line.is_current == (report.lapse is none)
+    Report {
+      sheet: sheet_in(report.signed.statement),
+      ended: report.lapse.map(it => (it.ending, it.by.name)),
+      touches: report.touched.map(it => (it.then, it.now)),
+      not_covered: report.not_covered.map(it => it.id),
+    }
+  })
+}
+
+fn cost(
+  changes: [ShownChange],
+  outdated: [AffectedRun],
+  interrupted: [AffectedRun],
+  lapsed: [AffectedSignOff],
+) -> Cost {
   Cost {
     moves: changes.map(it => ((it.robot_id, it.position_id), it.removed, it.fitted)),
     outdated: outdated.map(run => run.id),
     interrupted: interrupted.map(run => run.id),
+    lapsed: lapsed.map(it => it.id),
   }
 }
 
 fn forecast_in(preview: Preview) -> Forecast {
-  Preview { changes, new_serials, outdated, interrupted, .. } = preview
+  Preview { changes, new_serials, outdated, interrupted, lapsed } = preview
   Forecast {
-    cost: cost(changes, outdated, interrupted),
+    cost: cost(changes, outdated, interrupted, lapsed),
     new_serials,
     retired_robots: changes.filter(it => it.is_robot_retired).map(it => it.robot_id),
     retired_runs: (outdated + interrupted).filter(run => run.is_retired).map(run => run.id),
@@ -198,10 +257,11 @@ fn forecast_in(preview: Preview) -> Forecast {
 }
 
 fn warning_in(shown: EditCost) -> Warning {
-  EditCost { outdated, interrupted, .. } = shown
+  EditCost { outdated, interrupted, lapsed } = shown
   Warning {
     outdated: outdated.map(run => run.id),
     interrupted: interrupted.map(run => run.id),
+    lapsed: lapsed.map(it => it.id),
     retired_runs: (outdated + interrupted).filter(run => run.is_retired).map(run => run.id),
   }
 }
@@ -230,8 +290,12 @@ fn Day.entries(self) -> List<LoggedSwap> {
 }
 
 pub fn Day.log(self) -> List<(Text, Cost)> {
-  @entries()
-    .map(it => (it.by.name, cost(it.changes, it.outdated.map(lost => lost.run), it.interrupted)))
+  @entries().map(
+    it => (
+      it.by.name,
+      cost(it.changes, it.outdated.map(lost => lost.run), it.interrupted, it.lapsed),
+    )
+  )
 }
 
 // This leaves out the revision that listed the test.
@@ -243,6 +307,7 @@ fn Day.amendments(self, test: TestId) -> List<Amendment> {
     choice: it.new_procedure?.earlier_passes,
     outdated: it.outdated.map(lost => lost.run.id),
     interrupted: it.interrupted.map(run => run.id),
+    lapsed: it.lapsed.map(sign_off => sign_off.id),
   })
 }
 
@@ -257,7 +322,8 @@ fn Day.lost_to(self, test: TestId, cause: Cause) -> List<RunId> {
 
 fn Day.compare(self) {
   reader = @client(:bo)
-  cells = reader.send(Server.board.overview()).columns.flat_map(column => column.cells)
+  columns = reader.send(Server.board.overview()).columns
+  cells = columns.flat_map(column => column.cells)
   expect cells.map(cell => Square {
     robot: cell.robot_id,
     test: cell.test_id,
@@ -270,6 +336,12 @@ fn Day.compare(self) {
   for cell in cells.filter(it => it.standing is :out_of_date) {
     (some(link), some(cause)) = (cell.latest, cell.causes.first()) else panic("it has no reason")
     expect @lost_to(cell.test_id, cause).has(link.id)
+  }
+
+  expect @reports() == @model.reports()
+  for column in columns {
+    expect column.is_signed_off
+      == @model.pledges.any(it => it.sheet.robot == column.id and it.ended is none)
   }
 
   expect @runs() == @model.runs()
@@ -317,7 +389,7 @@ fn Form.rewrite(self) -> Rewrite {
   Rewrite { test: TestId(@test), positions, procedure, earlier_passes: @choice }
 }
 
-// A move that's by nobody is made by the run's opener.
+// A move that's by nobody is made by the run's opener, or for a sign-off by the lead.
 type Move =
   | swap(by: Person, picks: Picks)
   | plan(by: Person, picks: Picks)
@@ -334,6 +406,11 @@ type Move =
   | preview_an_edit(Form)
   | confirm_the_edit
   | retire_or_restore(thing: WhichThing)
+  | sign_off(robot: WhichRobot)
+  | clear_the_bench_and_sign_off
+  | read_a_draft(robot: WhichRobot)
+  | sign_the_draft(by: Person?)
+  | revoke(by: Person?, back: HowFarBack)
 
 const things: List<Thing> = [
   :robot(ada),
@@ -393,6 +470,16 @@ fn Day.make(edit self, move: Move) {
       @confirm_edit(rewrite, shown)
     }
     :retire_or_restore(which) => @retire_or_restore(things[which])
+    :sign_off(robot) => @sign_off(RobotId(robot))
+    :clear_the_bench_and_sign_off => {
+      for card in @model.cards.filter(it => it.status() is :under_way) { @abandon(:lead, card.id) }
+      for robot in [ada, bea] { @sign_off(robot) }
+    }
+    :read_a_draft(robot) => @unsigned = @read_draft(RobotId(robot))
+    :sign_the_draft(by) => if @unsigned.take() is some(statement) {
+      @sign(by else :lead, statement)
+    }
+    :revoke(by, back) => @revoke(by else :lead, SignOffId(max(1, @model.pledges.size + 1 - back)))
   }
 
   @compare()
@@ -412,16 +499,18 @@ pub fn Day.new() -> Day {
   day
 }
 
-test "the overview, the previews, the refusals and the log match a whiteboard" (moves: [Move; 40])
-    with scenarios {
+test "the overview, the previews, the refusals, the log and the sign-offs match a whiteboard" (
+  moves: [Move; 40],
+) with scenarios {
   set_time_limit(5m)
   play(() => {
     var day = Day()
 
     // The day begins with two repeats done, so that there's soon one to withdraw, and with two runs
-    // under way for a swap to interrupt.
+    // under way for a swap to interrupt. Both prototypes were signed off before those were opened.
     day.swap(:lead, [fit(bea, elbow, "M-3")])
     for test in [brake, reach] { day.run_test(:bo, bea, test, :pass) }
+    for robot in [ada, bea] { day.sign_off(robot) }
     day.open(:ann, ada, reach)
     day.open(:bo, bea, grip)
     for move in moves { day.make(move) }
@@ -503,5 +592,37 @@ test "what's lost while a test and its position are retired stays lost" with sce
     day.retire_or_restore(:test(grip))
     day.swap(:ann, [fit(ada, tendon, "C-1"), fit(bea, tendon, "C-2")])
     expect day.statuses([1, 2, 5]) == [:stands, :out_of_date, :out_of_date]
+  })
+}
+
+// A swap ends every sign-off that it touches, so in a generated day few live to meet the rest.
+test "a sign-off meets each pair of events as the whiteboard says" with scenarios {
+  set_time_limit(5m)
+  strict = Form {
+    test: 1,
+    is_listed: [true, false, false],
+    is_reworded: true,
+    choice: :must_be_repeated,
+  }
+
+  events: List<Move> = [
+    :run_test(:bo, 1, 1, :pass),
+    :run_test(:bo, 1, 2, :pass),
+    :run_test(:bo, 1, 2, :fail),
+    :withdraw(none, 1),
+    :withdraw(none, 2),
+    :revise(strict),
+    :revise(Form { ..strict, test: 2 }),
+    :revise(Form { ..strict, is_listed: [true, false, true], choice: :still_count }),
+    :retire_or_restore(2),
+  ]
+  play(() => {
+    // Ada's Grip is out of date and so waived, and its Brake has the last result but one.
+    var day = Day()
+    day.run_test(:ann, ada, brake, :pass)
+    day.run_test(:ann, ada, reach, :pass)
+    day.swap(:ann, [fit(ada, tendon, "C-9")])
+    for robot in [ada, bea] { day.sign_off(robot) }
+    for _ in 0..2 { day.make(events[each(0..events.size)]) }
   })
 }

@@ -1,15 +1,17 @@
 // Three people act on one prototype at once. Their replies, and the record afterward, have to be
 // what the whiteboard gives for some order of their deeds.
 import server/scenarios { Call }
-import ./board { Day, is_answer }
+import ./board { Day, is_answer, signing }
 import ./main { play }
 import ./plans { Step }
 import ./records { RunId, Verdict }
 import ./runs
 import ./sample_lab { Lag, ada, brake, elbow, fit, reach, send_together, swap_call, tendon, wrist }
+import ./sign_offs
 import ./whiteboard { Person, Rewrite, Whiteboard }
 
-// Ann has opened run 7, of Reach on Ada. Her pass of it before that is run 3.
+// Ann has opened run 7, of Reach on Ada. Her pass of it before that is run 3, on which sign-off 1
+// rests.
 const under_way = RunId(7)
 const earlier_pass = RunId(3)
 
@@ -20,6 +22,8 @@ type Deed =
   | withdraw
   | swap(Fit)
   | revise(is_strict: Bool)
+  | sign
+  | revoke
 
 // Adds the tendon to Reach, or else has its passes repeated.
 fn rewrite(is_strict: Bool) -> Rewrite {
@@ -53,10 +57,12 @@ fn Deed.call(self, day: Day, person: Person) -> Call {
     :swap(which) => client.new_call(swap_call(client, [which.step()]))
     :revise(is_strict) =>
       client.new_call(day.edit_call(rewrite(is_strict), day.preview_edit(rewrite(is_strict))))
+    :sign => client.new_call(signing(day.read_draft(ada)))
+    :revoke => client.new_call(Server.sign_offs.revoke(1, "Canceled"))
   }
 }
 
-// Returns the model's refusal. Each swap and edit was previewed at the `start`.
+// Returns the model's refusal. Each preview and draft was read at the `start`.
 fn Deed.apply(self, edit model: Whiteboard, start: Whiteboard, person: Person) -> Text? {
   match self {
     :open(is_reach) => model.open(person, ada, if is_reach { reach } else { brake })
@@ -66,10 +72,27 @@ fn Deed.apply(self, edit model: Whiteboard, start: Whiteboard, person: Person) -
     :swap(which) => model.swap(person, [which.step()], start.forecast([which.step()]))
     :revise(_) if person is not :lead => "forbidden"
     :revise(is_strict) => model.revise(rewrite(is_strict), start.warning(rewrite(is_strict)))
+    :sign => model.sign(person, start.sheet(ada))
+    :revoke => model.revoke(person, 1)
   }
 }
 
 const orders = [[0, 1, 2], [0, 2, 1], [1, 0, 2], [1, 2, 0], [2, 0, 1], [2, 1, 0]]
+
+fn race(edit day: Day, deeds: [Deed], lags: [Lag]) {
+  racers = List.filled_by(3, i => deeds[i].call(day, Person.all[i]))
+  replies = simulate(only: [], () => send_together(racers, lags))
+  (listed, logged, reports) = (day.runs(), day.log(), day.reports())
+  expect orders.any(order => {
+    var model = copy day.model
+    for i in order {
+      refusal = deeds[i].apply(edit model, day.model, Person.all[i])
+      if not is_answer(replies[i], refusal) { return false }
+    }
+
+    model.runs() == listed and model.log == logged and model.reports() == reports
+  })
+}
 
 test "what three people do at once comes out as if they'd taken turns" (
   deeds: [Deed; 3],
@@ -78,18 +101,25 @@ test "what three people do at once comes out as if they'd taken turns" (
   set_time_limit(5m)
   play(() => {
     var day = Day()
+    day.sign_off(ada)
     day.open(:ann, ada, reach)
-    racers = List.filled_by(3, i => deeds[i].call(day, Person.all[i]))
-    replies = simulate(only: [], () => send_together(racers, lags))
-    (listed, logged) = (day.runs(), day.log())
-    expect orders.any(order => {
-      var model = copy day.model
-      for i in order {
-        refusal = deeds[i].apply(edit model, day.model, Person.all[i])
-        if not is_answer(replies[i], refusal) { return false }
-      }
+    race(edit day, deeds, lags)
+  })
+}
 
-      model.runs() == listed and model.log == logged
-    })
+// What Ann or Bo may do to Ada while nothing is under way there.
+const hazards: List<Deed> = [:open(true), :withdraw, :swap(:new_elbow), :swap(:same_tendon)]
+
+type WhichHazard = Int where 0 <= it < hazards.size
+
+test "a sign-off that races with other work is refused, or ended, or true" (
+  anns: WhichHazard,
+  bos: WhichHazard,
+  lags: [Lag; 3],
+) with scenarios {
+  set_time_limit(5m)
+  play(() => {
+    var day = Day()
+    race(edit day, [:sign, hazards[anns], hazards[bos]], lags)
   })
 }

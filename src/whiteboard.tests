@@ -4,7 +4,7 @@
 // An action returns some words from its refusal, or none if it was done.
 import ./bench_tests { EarlierPasses }
 import ./plans { Step }
-import ./records { PositionId, RobotId, RunId, TestId, Verdict }
+import ./records { Ending, PositionId, RobotId, RunId, SignOffId, SwapId, TestId, Verdict }
 import ./run_reports { RunStatus }
 import ./sample_lab { ada, bea, brake, elbow, grip, reach, tendon, wrist }
 import ./standing { Standing }
@@ -49,7 +49,12 @@ pub fn Card.status(self) -> RunStatus {
 pub type Thing = robot(RobotId) | test(TestId) | position(PositionId) | part(Text)
 
 // What a swap does. Each move is a spot, with the part that comes out and the one that goes in.
-pub data Cost { moves: List<(Spot, Text?, Text?)>, outdated: List<RunId>, interrupted: List<RunId> }
+pub data Cost {
+  moves: List<(Spot, Text?, Text?)>,
+  outdated: List<RunId>,
+  interrupted: List<RunId>,
+  lapsed: List<SignOffId>,
+}
 
 // What an edit did to a test. `choice` is none unless it changed the procedure.
 pub data Amendment {
@@ -59,6 +64,7 @@ pub data Amendment {
   choice: EarlierPasses?,
   outdated: List<RunId>,
   interrupted: List<RunId>,
+  lapsed: List<SignOffId>,
 }
 
 pub data Whiteboard {
@@ -70,6 +76,7 @@ pub data Whiteboard {
   cards: List<Card> = [],
   log: List<(Text, Cost)> = [],
   edits: List<Amendment> = [],
+  pledges: List<Pledge> = [],
 }
 
 // The lab that `build_robots` sets up.
@@ -138,6 +145,7 @@ pub data Warning {
   outdated: List<RunId> = [],
   interrupted: List<RunId> = [],
   retired_runs: List<RunId> = [],
+  lapsed: List<SignOffId> = [],
 }
 
 pub fn Whiteboard.warning(self, rewrite: Rewrite) -> Warning {
@@ -145,7 +153,7 @@ pub fn Whiteboard.warning(self, rewrite: Rewrite) -> Warning {
   after.mark_cards(rewrite)
   (outdated, interrupted) = (@lost(after, :stands), @lost(after, :under_way))
   retired_runs = (outdated + interrupted).filter(id => not @can_be_repeated(id))
-  Warning { outdated, interrupted, retired_runs }
+  Warning { outdated, interrupted, retired_runs, lapsed: after.broken_pledges() }
 }
 
 // The runs that have this status now, and not on the other board.
@@ -169,10 +177,12 @@ pub fn Whiteboard.revise(edit self, rewrite: Rewrite, seen: Warning) -> Text? {
       choice,
       outdated: seen.outdated,
       interrupted: seen.interrupted,
+      lapsed: seen.lapsed,
     })
   }
 
   @mark_cards(rewrite)
+  @strike_pledges(:lead, :revision(test, @edits.count(it => it.test == test) + 1))
   @needs[test] = positions
   if rewrite.procedure is some(text) { @procedures[test] = text }
   none
@@ -195,6 +205,7 @@ pub fn Whiteboard.retire_or_restore(edit self, thing: Thing) -> Text? {
   }
 
   if @is_retired(thing) { _ = @retired.swap_remove(thing) } else { _ = @retired.add(thing) }
+  @strike_pledges(:lead, :retirement)
   none
 }
 
@@ -232,6 +243,7 @@ pub fn Whiteboard.cost_of(self, steps: [Step]) -> Cost {
     moves: spots.map(spot => (spot, @part_in(spot), after.part_in(spot))),
     outdated: @lost(after, :stands),
     interrupted: @lost(after, :under_way),
+    lapsed: after.broken_pledges(),
   }
 }
 
@@ -254,6 +266,10 @@ fn Whiteboard.move_parts(edit self, steps: [Step]) -> List<Spot> {
     for (robot, position) in spots {
       if robot == card.robot { card.touched.push(position) }
     }
+  }
+
+  for edit pledge in @pledges {
+    pledge.touched.extend(spots.filter(it => it.0 == pledge.sheet.robot).map(it => it.1))
   }
 
   spots
@@ -286,6 +302,7 @@ pub fn Whiteboard.swap(edit self, person: Person, steps: [Step], seen: Forecast)
   if seen != @forecast(steps) { return "has changed since that preview" }
   @log.push((person.shown(), seen.cost))
   _ = @move_parts(steps)
+  @strike_pledges(person, :swap(SwapId(@log.size + 1)))
   none
 }
 
@@ -330,6 +347,11 @@ pub fn Whiteboard.finish(edit self, person: Person, id: RunId, verdict: Verdict)
     }
   }
 
+  for edit pledge in @pledges {
+    if verdict is :fail and pledge.sheet.robot == run.robot { pledge.has_seen_a_fail = true }
+  }
+
+  @strike_pledges(person, :failure(id))
   none
 }
 
@@ -347,6 +369,7 @@ pub fn Whiteboard.withdraw(edit self, person: Person, id: RunId) -> Text? {
   if person != card.opener and person is not :lead { return "Only a lead, or" }
   if card.fate is not :passed | :failed { return "no result left" }
   card.fate = :withdrawn
+  @strike_pledges(person, :withdrawal(id))
   none
 }
 
@@ -396,4 +419,95 @@ fn Whiteboard.square(self, robot: RobotId, test: TestId) -> Square {
     under_way: @under_way(robot, test)?.id,
     interrupted: if open?.status() == :interrupted { open?.id } else { none },
   }
+}
+
+// ## Sign-offs
+
+// What a draft says.
+pub data Sheet {
+  robot: RobotId,
+  parts: List<(PositionId, Text?)>,
+  tests: List<(TestId, Standing, RunId?)>,
+}
+
+// A sign-off, which is marked as things happen to its prototype.
+pub data Pledge {
+  id: SignOffId,
+  sheet: Sheet,
+  touched: List<PositionId> = [],
+  has_seen_a_fail: Bool = false,
+  ended: (Ending, Text)? = none,
+}
+
+pub fn Whiteboard.sheet(self, robot: RobotId) -> Sheet {
+  positions = [elbow, wrist, tendon].filter(it => not @is_retired(:position(it)))
+  squares = @tests_in_use().map(test => @square(robot, test))
+  Sheet {
+    robot,
+    parts: positions.map(position => (position, @part_in((robot, position)))),
+    tests: squares.map(it => (it.test, it.standing, it.latest)),
+  }
+}
+
+pub fn Whiteboard.tests_in_use(self) -> List<TestId> {
+  [brake, grip, reach].filter(it => not @is_retired(:test(it)))
+}
+
+// The signer waives just what the sheet that they saw needs.
+pub fn Whiteboard.sign(edit self, person: Person, seen: Sheet) -> Text? {
+  robot = seen.robot
+  if person is not :lead { return "forbidden" }
+  if @is_retired(:robot(robot)) { return "is retired" }
+  if @cards.any(it => it.robot == robot and it.status() is :under_way) { return "is under way" }
+  if @sheet(robot).tests.all(it => it.1 is not :stands) { return "No test in use" }
+  if seen != @sheet(robot) { return "The draft has changed" }
+  @pledges.push(Pledge { id: SignOffId(@pledges.size + 1), sheet: seen })
+  none
+}
+
+pub fn Whiteboard.revoke(edit self, person: Person, id: SignOffId) -> Text? {
+  if person is not :lead { return "forbidden" }
+  edit pledge = @pledges[Int(id) - 1]
+  if pledge.ended is not none { return "already lapsed" }
+  pledge.ended = (:revocation("Canceled"), person.shown())
+  none
+}
+
+// Those that haven't been struck out, and should be.
+fn Whiteboard.broken_pledges(self) -> List<SignOffId> {
+  broken = @pledges.filter(pledge => {
+    Sheet { robot, tests, .. } = pledge.sheet
+    not pledge.touched.is_empty()
+      or tests.any(it => it.1 is :stands and @square(robot, it.0).standing is not :stands)
+      or pledge.has_seen_a_fail
+      or @is_retired(:robot(robot))
+  })
+
+  broken.filter(it => it.ended is none).map(it => it.id)
+}
+
+// Whatever has just been done gets the blame.
+fn Whiteboard.strike_pledges(edit self, person: Person, ending: Ending) {
+  for id in @broken_pledges() { @pledges[Int(id) - 1].ended = (copy ending, person.shown()) }
+}
+
+// What a sign-off's screen says. Each touch is the part then, and the part now.
+pub data Report {
+  sheet: Sheet,
+  ended: (Ending, Text)?,
+  touches: List<(Text?, Text?)>,
+  not_covered: List<TestId>,
+}
+
+pub fn Whiteboard.reports(self) -> List<Report> {
+  @pledges.map(pledge => {
+    Sheet { robot, parts, tests } = pledge.sheet
+    touched = [elbow, wrist, tendon].filter(it => pledge.touched.has(it))
+    Report {
+      sheet: pledge.sheet,
+      ended: pledge.ended,
+      touches: touched.map(at => (parts.first_where(it => it.0 == at)?.1, @part_in((robot, at)))),
+      not_covered: @tests_in_use().filter(test => tests.all(it => it.0 != test)),
+    }
+  })
 }
