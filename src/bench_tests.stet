@@ -7,7 +7,7 @@ import ./invariants
 import ./lapses
 import ./lookup
 import ./naming
-import ./records { BenchTest, Lapse, Name, PositionId, Prose, Revision, RunId, TestId }
+import ./records { BenchTest, Lapse, Name, PositionId, Prose, Revision, RunId, SignOffId, TestId }
 import ./rules
 import ./standing
 import ./state { State }
@@ -117,9 +117,21 @@ spec fn EditCost.foretells(self, db: State, test: TestId, next: Revision?) -> Bo
   }
 }
 
+spec fn EditCost.warns(self, db: State) -> Bool {
+  every id: SignOffId {
+    swaps.lists_sign_off(@lapsed, id)
+      == (lapses.is_current(db, id)
+        and db.sign_offs.row(id) is some(sign_off)
+        and any run in @outdated { lapses.rests_on(db, sign_off, run.id) })
+  }
+}
+
 // An edit may retire or restore its test, so `is_retired` says how it leaves it.
 fn EditCost.new(db: State, test: TestId, revision: Revision?, is_retired: Bool) -> EditCost {
   claim if succeeds and invariants.is_valid(db) { result.foretells(db, test, revision) }
+  claim if succeeds {
+    result.warns(db) and (revision is not none or result.lapsed.is_empty())
+  }
 
   proposal = Proposal.revision(test, revision else return EditCost {})
   outdated = impact.outdated_passes(db, proposal)
@@ -170,7 +182,7 @@ export mutation update(
       or (earlier_passes == :must_be_repeated and has_nothing_standing(db, id))
   }
 
-  // It ends exactly the passes and the runs that the lead has been shown.
+  // It ends exactly the passes, the runs and the sign-offs that the lead has been shown.
   claim if succeeds and invariants.is_valid(old db) {
     every run: RunId {
       swaps.lists(confirmed.outdated, run)
@@ -185,12 +197,20 @@ export mutation update(
     }
   }
 
+  claim if succeeds {
+    every sign_off: SignOffId {
+      swaps.lists_sign_off(confirmed.lapsed, sign_off)
+        == (lapses.is_current(old db, sign_off) and not lapses.is_current(db, sign_off))
+    }
+  }
+
   // Its revision keeps the lead's choice, and that list.
   claim if succeeds and rules.added_revision(old db, db, id) is some(revision) {
     revision.ends_earlier_passes
         == (earlier_passes == :must_be_repeated and procedure_of(old db, id) != result.procedure)
       and revision.outdated == confirmed.outdated.map(run => run.id)
       and revision.interrupted == confirmed.interrupted.map(run => run.id)
+      and revision.lapsed == confirmed.lapsed.map(sign_off => sign_off.id)
   }
 
   saved = lookup.bench_test(db, id)

@@ -5,7 +5,7 @@ import ./bench_tests { ListedTest }
 import ./causes { Cause }
 import ./lapses
 import ./lookup
-import ./records { Place, RobotId, RunId, Signature, TestId }
+import ./records { Place, RobotId, RunId, SignOffId, Signature, TestId }
 import ./robots { ListedRobot, RobotDetails }
 import ./standing { Standing }
 import ./state { State }
@@ -81,9 +81,14 @@ fn interrupted_run(db: State, robot: RobotId, test: TestId) -> RunId? {
 // A prototype, with a cell for each test that's in use.
 pub data Column { key id: RobotId, robot: RobotDetails, cells: List<Cell>, is_signed_off: Bool }
 
+spec fn Column.is_marked_right(self, db: State) -> Bool {
+  @is_signed_off == any id: SignOffId { lapses.is_current(db, id) and lapses.is_of(db, id, @id) }
+}
+
 fn Column.new(db: State, robot: ListedRobot, tests: [ListedTest]) -> Column {
   claim if succeeds {
     result.id == robot.id
+      and result.is_marked_right(db)
       and result.cells.size == tests.size
       and every i in 0..tests.size { result.cells[i].is_right(db, robot.id, tests[i].id) }
   }
@@ -107,7 +112,9 @@ pub data Board { tests: List<ListedTest>, columns: List<Column> }
 
 export query overview(_: User, db: State) -> Board {
   claim if succeeds {
-    every column in result.columns { show_each_test(column.cells, db, column.id) }
+    every column in result.columns {
+      show_each_test(column.cells, db, column.id) and column.is_marked_right(db)
+    }
   }
 
   tests = bench_tests.in_use(db)

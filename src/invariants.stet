@@ -1,12 +1,21 @@
 // What's true of the saved rows as a whole. Each spec function says one thing, which every change
 // is proved to keep. The function below it tests that on the rows that a new release starts with.
 import ./impact
-import ./records { BenchTest, Change, Fitting, Place, PositionId, Run, RunId, SwapId, TestId }
+import ./records {
+  BenchTest, Change, Fitting, History, Place, PositionId, Run, RunId, SignOff, SignOffId, Statement,
+  SwapId, TestId,
+}
 import ./standing
 import ./state { State }
+import ./statements
 
 pub spec fn is_valid(db: State) -> Bool {
-  is_numbered(db) and has_a_true_log(db) and has_grounded_runs(db) and has_runs_in_order(db)
+  is_numbered(db)
+    and has_a_true_log(db)
+    and has_grounded_runs(db)
+    and has_runs_in_order(db)
+    and has_parts_in_use(db)
+    and has_true_sign_offs(db)
 }
 
 pub proof fn a_new_lab_is_valid() { claim is_valid(State {}) }
@@ -140,4 +149,86 @@ pub proof fn a_run_depends_on_what_its_test_lists(db: State, id: RunId, position
   claim if db.runs.row(id) is some(run) and db.tests.row(run.test) is some(bench_test) {
     if bench_test.current().positions.has(position) { standing.depends_on(db, run, position) }
   }
+}
+
+// A draft lists only the positions in use, so it would miss a part in any other.
+spec fn has_parts_in_use(db: State) -> Bool {
+  every place: Place {
+    if db.places.row(place) is some(history) { is_empty_or_in_use(db, place, history) }
+  }
+}
+
+pub fn check_parts_are_in_use(db: State) -> Bool {
+  claim if result { has_parts_in_use(db) }
+
+  db.places.all().to_list().all(((place, history)) => is_empty_or_in_use(db, place, history))
+}
+
+fn is_empty_or_in_use(db: State, place: Place, history: History) -> Bool {
+  history.serial() is none
+    or (db.robots.has(place.robot) and db.positions.get(place.position)?.is_retired == false)
+}
+
+// The harm to rule out is a sign-off that says "Current" of a prototype that it doesn't describe.
+spec fn has_true_sign_offs(db: State) -> Bool {
+  every id: SignOffId {
+    if db.sign_offs.row(id) is some(sign_off) {
+      if db.lapses.row(id) is none { still_holds(db, sign_off) }
+    } else {
+      db.lapses.row(id) is none
+    }
+  }
+}
+
+spec fn still_holds(db: State, sign_off: SignOff) -> Bool {
+  Statement { robot, parts, .. } = sign_off.statement
+  db.robots.row(robot)?.is_retired == false
+    and (every part in parts {
+      db.serial_at(Place { robot, position: part.position }) == part.serial
+    })
+    and (every position: PositionId {
+      db.serial_at(Place { robot, position }) is none
+        or any part in parts { part.position == position }
+    })
+    and every test: TestId {
+      if sign_off.lists_as_passed(test) { standing.is_passed(db, robot, test) }
+    }
+}
+
+// Saving a sign-off changes nothing that it, or any other, describes.
+pub proof fn signing_keeps_sign_offs_true(before: State, after: State, id: SignOffId) {
+  require identical(after, State { ..before, sign_offs: after.sign_offs })
+  require after.sign_offs.differs_only_at(before.sign_offs, id)
+  require after.sign_offs.row(id) is some(it)
+    and statements.is_true(before, it.statement)
+    and statements.can_be_signed(before, it.statement)
+  claim if is_valid(before) { has_true_sign_offs(after) }
+
+  prove if is_valid(before) and after.sign_offs.row(id) is some(it) { still_holds(before, it) }
+  prove every other: SignOff { still_holds(after, other) == still_holds(before, other) }
+}
+
+pub fn check_sign_offs(db: State) -> Bool {
+  claim if result { has_true_sign_offs(db) }
+
+  db.lapses.all().keys().all(id => db.sign_offs.has(id))
+    and db.sign_offs.all()
+      .to_list()
+      .all(((id, it)) => db.lapses.has(id) or check_still_holds(db, it))
+}
+
+fn check_still_holds(db: State, sign_off: SignOff) -> Bool {
+  claim if result { still_holds(db, sign_off) }
+
+  Statement { robot, parts, tests, .. } = sign_off.statement
+  db.robots.get(robot)?.is_retired == false
+    and parts.all(it => db.serial_at(Place { robot, position: it.position }) == it.serial)
+    and db.places.all().to_list().all(((place, history)) => {
+      place.robot != robot
+        or history.serial() is none
+        or parts.any(it => it.position == place.position)
+    })
+    and tests.all(
+      it => it.standing is not :stands or standing.has_standing_pass(db, robot, it.test)
+    )
 }

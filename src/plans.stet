@@ -17,6 +17,13 @@ spec fn are_possible(db: State, changes: [Change]) -> Bool {
     and every change in changes { change.removed == db.serial_at(change.place) }
 }
 
+// Whether any part that the change fits goes in a position that's in use.
+pub spec fn fits_in_use(db: State, change: Change) -> Bool {
+  change.fitted is none
+    or (db.robots.has(change.place.robot)
+      and db.positions.row(change.place.position)?.is_retired == false)
+}
+
 spec fn Step.asks_for(self, change: Change) -> Bool {
   change.place == Place { robot: @robot, position: @position }
     and if @serial is some(typed) {
@@ -47,6 +54,9 @@ pub spec fn follow(changes: [Change], steps: [Step]) -> Bool {
 pub fn changes_for(db: State, steps: [Step]) -> List<Change> {
   claim if succeeds { are_possible(db, result) }
   claim if succeeds { follow(result, steps) }
+  claim if succeeds {
+    every change in result { fits_in_use(db, change) }
+  }
 
   if steps.is_empty() {
     fail calls.invalid("Choose at least one part to fit or take out.")
@@ -56,6 +66,7 @@ pub fn changes_for(db: State, steps: [Step]) -> List<Change> {
   for done, step in steps {
     invariant are_possible(db, changes)
     invariant changes.size == done and every i in 0..done { steps[i].asks_for(changes[i]) }
+    invariant every it in changes { fits_in_use(db, it) }
 
     change = change_for(db, step)
     check_no_clash(changes, change)
@@ -67,6 +78,7 @@ pub fn changes_for(db: State, steps: [Step]) -> List<Change> {
     invariant are_possible(db, changes)
       and follow(changes, steps)
       and changes[..steps.size] == asked
+    invariant every it in changes { fits_in_use(db, it) }
 
     place = db.place_of(serial) else continue
     if changes.all(change => change.place != place) {

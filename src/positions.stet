@@ -3,8 +3,7 @@ import calls { Edit }
 import server/backend { Staff, User }
 import ./lookup
 import ./naming
-import ./records { Kind, Name, Place, Position, PositionId }
-import ./robots
+import ./records { Kind, Name, Place, Position, PositionId, RobotId }
 import ./state { State }
 
 pub data PositionDetails { name: Name, kind: Kind, is_retired: Bool = false }
@@ -51,11 +50,15 @@ fn check_name(db: State, id: PositionId, name: Str) {
 }
 
 fn check_empty_everywhere(db: State, position: PositionId) {
-  for holder in robots.listed(db) {
-    serial = db.serial_at(Place { robot: holder.id, position }) else continue
-    fail calls.invalid(
-      "{holder.robot.name} still has {serial} in this position. Take it out first."
-    )
+  claim if succeeds {
+    every robot: RobotId {
+      if db.robots.has(robot) { db.serial_at(Place { robot, position }) is none }
+    }
+  }
+
+  for (robot, holder) in db.robots.all().to_list() {
+    serial = db.serial_at(Place { robot, position }) else continue
+    fail calls.invalid("{holder.name} still has {serial} in this position. Take it out first.")
   }
 }
 

@@ -26,6 +26,7 @@ spec fn LoggedRevision.is_right(self, db: State, saved: Revision) -> Bool {
   @number == saved.number
     and swap_log.are_lost_passes(@outdated, db, saved.outdated)
     and swap_log.are_runs(@interrupted, saved.interrupted)
+    and swap_log.are_sign_offs(@lapsed, saved.lapsed)
 }
 
 fn LoggedRevision.new(db: State, revision: Revision, previous: Revision?) -> LoggedRevision {

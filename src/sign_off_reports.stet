@@ -2,6 +2,7 @@
 import server/backend { Now, User }
 import ./account { Signed }
 import ./bench_tests
+import ./lapses
 import ./lookup
 import ./positions
 import ./records {
@@ -19,7 +20,16 @@ pub data SignedCopy {
   waivers: List<Waiver>,
 }
 
+spec fn SignedCopy.is_of(self, db: State, saved: SignOff) -> Bool {
+  (@statement, @waivers) == (saved.statement, saved.waivers)
+    and @purpose == saved.purpose
+    and (@by.name, @by.at) == (saved.signer, saved.signature.at)
+    and statements.are_its_notes(db, @statement, @notes)
+}
+
 fn SignedCopy.new(db: State, sign_off: SignOff) -> SignedCopy {
+  claim if succeeds { result.is_of(db, sign_off) }
+
   SignOff { purpose, statement, waivers, .. } = sign_off
   notes = statements.notes_for(db, statement)
   SignedCopy { purpose, by: as_signed(sign_off), statement, notes, waivers }
@@ -33,6 +43,10 @@ fn as_signed(sign_off: SignOff) -> Signed {
 pub data ShownLapse { ending: Ending, test: Text, by: Signed }
 
 fn ShownLapse.new(db: State, lapse: Lapse) -> ShownLapse {
+  claim if succeeds {
+    result.ending == lapse.ending and result.by.at == lapse.signature.at
+  }
+
   test: Text = match lapse.ending {
     :revision(id, _) => lookup.bench_test(db, id).name
     :failure(id) | :withdrawal(id) => lookup.bench_test(db, lookup.run(db, id).test).name
@@ -75,6 +89,12 @@ pub data SignOffReport {
 }
 
 export query one(_: User, db: State, now: Now, id: SignOffId) -> SignOffReport {
+  claim if succeeds {
+    db.sign_offs.row(id) is some(saved)
+      and result.signed.is_of(db, saved)
+      and result.lapse?.ending == db.lapses.row(id)?.ending
+  }
+
   sign_off = lookup.sign_off(db, id)
   SignOffReport {
     signed: SignedCopy(db, sign_off),
@@ -88,6 +108,10 @@ export query one(_: User, db: State, now: Now, id: SignOffId) -> SignOffReport {
 pub data ListedSignOff { key id: SignOffId, purpose: Text, by: Signed, is_current: Bool }
 
 fn ListedSignOff.new(db: State, id: SignOffId) -> ListedSignOff {
+  claim if succeeds {
+    result.id == id and result.is_current == lapses.is_current(db, id)
+  }
+
   sign_off = lookup.sign_off(db, id)
   ListedSignOff {
     id,
@@ -99,6 +123,12 @@ fn ListedSignOff.new(db: State, id: SignOffId) -> ListedSignOff {
 
 // Gives the newest first.
 export query of_robot(_: User, db: State, robot: RobotId) -> List<ListedSignOff> {
+  claim if succeeds {
+    (every it in result { it.is_current == lapses.is_current(db, it.id) }) and every id: SignOffId {
+      (any it in result { it.id == id }) == lapses.is_of(db, id, robot)
+    }
+  }
+
   ids = db.sign_offs.all().keys().filter(id => db.sign_offs.read(id, it => it.robot()) == robot)
   ids.reversed().map(id => ListedSignOff(db, id))
 }

@@ -2,7 +2,8 @@
 import server/saved_state { Tx }
 import ./access
 import ./account
-import ./records { Ending, Run, RunId, SignOff, TestId }
+import ./lapses
+import ./records { Ending, Place, PositionId, RobotId, Run, RunId, SignOff, SignOffId, TestId }
 import ./rules
 import ./standing
 import ./state { State }
@@ -28,6 +29,42 @@ pub fn only_adds_fair_sign_offs(before: State, after: State) -> Bool {
       and statements.obstacle(after, statement) is none
       and statements.fault_in_waivers(statement, sign_off.waivers) is none
   })
+}
+
+// This says what that rule is for, without going by the code that writes a draft.
+pub spec fn new_sign_offs_are_true(before: State, after: State) -> Bool {
+  every id: SignOffId {
+    if before.sign_offs.row(id) is none and after.sign_offs.row(id) is some(sign_off) {
+      statements.is_true(before, sign_off.statement)
+        and statements.can_be_signed(before, sign_off.statement)
+        and statements.are_just_the_waivers(sign_off.statement, sign_off.waivers)
+    }
+  }
+}
+
+// No sign-off outlasts a touch or a fail. `invariants.is_valid` says that none outlasts a pass that
+// it lists, or its prototype's retirement.
+pub spec fn misses_no_lapse(before: State, after: State) -> Bool {
+  every id: SignOffId {
+    if lapses.is_current(after, id) and before.sign_offs.row(id) is some(sign_off) {
+      is_untouched(before, after, sign_off.robot())
+        and has_no_new_fail(before, after, sign_off.robot())
+    }
+  }
+}
+
+spec fn is_untouched(before: State, after: State, robot: RobotId) -> Bool {
+  every position: PositionId {
+    after.history(Place { robot, position }) == before.history(Place { robot, position })
+  }
+}
+
+spec fn has_no_new_fail(before: State, after: State, robot: RobotId) -> Bool {
+  every id: RunId {
+    if after.runs.row(id) is some(run) and run.robot == robot and run.entry()?.verdict == :fail {
+      before.runs.row(id)?.entry() == run.entry()
+    }
+  }
 }
 
 pub fn only_adds_signed_lapses(before: State, after: State, tx: Tx) -> Bool {

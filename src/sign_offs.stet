@@ -3,6 +3,7 @@ import calls { Seen }
 import server/backend { Staff, Tx }
 import ./access
 import ./account
+import ./invariants
 import ./lapses
 import ./lookup
 import ./records { Lapse, Purpose, Reason, RobotId, RunId, SignOff, SignOffId, Statement, Waiver }
@@ -13,6 +14,12 @@ import ./statements
 pub data SignOffDraft { statement: Statement, notes: Map<RunId, Text>, obstacle: Text? }
 
 export query draft(_: Staff, db: State, robot: RobotId) -> SignOffDraft {
+  claim if succeeds {
+    result.statement.robot == robot
+      and statements.is_true(db, result.statement)
+      and statements.are_its_notes(db, result.statement, result.notes)
+  }
+
   statement = statements.of_robot(db, robot)
   SignOffDraft {
     notes: statements.notes_for(db, statement),
@@ -30,6 +37,14 @@ export mutation sign(
   purpose: Purpose,
   waivers: List<Waiver>,
 ) -> SignOffId {
+  // What's saved is what the lead read and wrote.
+  claim if succeeds {
+    db.sign_offs.row(result) is some(saved)
+      and (saved.statement, saved.purpose, saved.waivers) == (seen.value, purpose, waivers)
+  }
+
+  claim if succeeds and invariants.is_valid(old db) { lapses.is_current(db, result) }
+
   signature = access.sign(tx)
   statement = statements.of_robot(db, seen.value.robot)
   if statements.obstacle(db, statement) is some(why) { fail calls.invalid(why) }
@@ -42,19 +57,21 @@ export mutation sign(
 
   id = SignOffId(db.sign_offs.size() + 1)
   signer = account.name_of(db, signature.user_id)
-  db.sign_offs.insert(id, SignOff {
-    statement,
-    purpose,
-    waivers,
-    signature,
-    signer,
-    last_swap: db.last_swap(),
-  })
-
+  sign_off = SignOff { statement, purpose, waivers, signature, signer, last_swap: db.last_swap() }
+  db.sign_offs.insert(id, sign_off)
+  proof invariants.signing_keeps_sign_offs_true(old db, db, id)
   id
 }
 
 export mutation revoke(_: Staff, edit db: State, edit tx: Tx, id: SignOffId, reason: Reason) {
+  claim if succeeds {
+    lapses.is_current(old db, id)
+      and db.lapses.row(id)?.ending == :revocation(reason)
+      and every other: SignOffId {
+        other == id or db.lapses.row(other) == (old db).lapses.row(other)
+      }
+  }
+
   signature = access.sign(tx)
   _ = lookup.sign_off(db, id)
   if db.lapses.has(id) { fail calls.invalid("This sign-off has already lapsed.") }

@@ -128,7 +128,13 @@ pub fn latest_result(db: State, robot: RobotId, test: TestId) -> (RunId, Run)? {
   db.runs.all_with_key(it => it.results, (robot, test)).reversed().limit(1).to_list().first()
 }
 
+pub spec fn is_passed(db: State, robot: RobotId, test: TestId) -> Bool {
+  any id: RunId { is_run_of(db, id, robot, test) and pass_stands(db, id) }
+}
+
 pub fn has_standing_pass(db: State, robot: RobotId, test: TestId) -> Bool {
+  claim result == is_passed(db, robot, test)
+
   latest_result(db, robot, test) is some((_, run)) and judge(db, run) is :stands
 }
 

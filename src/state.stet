@@ -206,6 +206,10 @@ pub State is saved_state.Stored {
       proved require if invariants.is_valid(before) { rules.records_each_loss(before, after) }
       proved require rules.revives_no_pass(before, after)
       proved require if invariants.is_valid(before) { rules.new_runs_are_under_way(before, after) }
+
+      proved require sign_off_rules.new_sign_offs_are_true(before, after)
+      proved require sign_off_rules.misses_no_lapse(before, after)
+      proved require if invariants.is_valid(before) { are_lapses_caused }
     }
   }
 
@@ -223,10 +227,19 @@ pub State is saved_state.Stored {
     checks.guard_rule("a run refers to what exists", are_grounded)
     are_in_order = is_running or invariants.check_runs_are_in_order(after)
     checks.guard_rule("only the newest run is under way", are_in_order)
+    are_in_use = is_running or invariants.check_parts_are_in_use(after)
+    checks.guard_rule("a part is only in a position that's in use", are_in_use)
+    do_sign_offs_hold = is_running or invariants.check_sign_offs(after)
+    checks.guard_rule("a current sign-off describes its prototype", do_sign_offs_hold)
 
     // The prover doesn't learn these from `have_passed`, so each guard above is named here too.
-    is_accepted =
-      checks.have_passed() and is_numbered and is_log_true and are_grounded and are_in_order
+    is_accepted = checks.have_passed()
+      and is_numbered
+      and is_log_true
+      and are_grounded
+      and are_in_order
+      and are_in_use
+      and do_sign_offs_hold
     proved require if invariants.is_valid(before) and is_accepted { invariants.is_valid(after) }
   }
 }

@@ -447,3 +447,29 @@ test "a release doesn't start with a run under way behind a newer one" {
     lab.runs.put(2, Run { ..newer, last_swap: 2 })
   }) is none
 }
+
+test "a release doesn't start with a part in a retired position" {
+  retired = Position { name: "Elbow", kind: :motor, is_retired: true }
+  expect reason_not_to_start(lab => lab.positions.put(elbow.position, retired))
+    == "a part is only in a position that's in use"
+}
+
+test "a release doesn't start with a current sign-off that no longer describes its prototype" {
+  expect reason_not_to_start(lab => { lab = signed_lab() }) is none
+  harm = each("swapped", "unlisted", "withdrawn", "retired", "stray lapse")
+  broken = reason_not_to_start(lab => {
+    lab = signed_lab()
+    match harm {
+      "swapped" => _ = lab.sign_offs.update(1, it => { it.statement.parts[0].serial = "M-2" })
+      "unlisted" => _ = lab.sign_offs.update(1, it => it.statement.parts.clear())
+      "withdrawn" => set_stage(edit lab, :withdrawn(pass_by("ann"), Withdrawal {
+        signature: signed("ann"),
+        reason: "Wrong rig",
+      }))
+      "retired" => _ = lab.robots.update(elbow.robot, it => { it.is_retired = true })
+      else => lapse(edit lab, 2, :retirement)
+    }
+  })
+
+  expect broken == "a current sign-off describes its prototype"
+}

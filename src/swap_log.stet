@@ -2,7 +2,7 @@
 import server/backend { User }
 import ./account { Signed }
 import ./lookup
-import ./records { RobotId, RunId, Swap, SwapId }
+import ./records { RobotId, RunId, SignOffId, Swap, SwapId }
 import ./serials
 import ./standing
 import ./state { State }
@@ -33,6 +33,10 @@ pub spec fn are_runs(shown: [AffectedRun], ids: [RunId]) -> Bool {
   shown.size == ids.size and every i in 0..ids.size { shown[i].id == ids[i] }
 }
 
+pub spec fn are_sign_offs(shown: [AffectedSignOff], ids: [SignOffId]) -> Bool {
+  shown.size == ids.size and every i in 0..ids.size { shown[i].id == ids[i] }
+}
+
 pub data LoggedSwap {
   key id: SwapId,
   by: Signed,
@@ -43,11 +47,12 @@ pub data LoggedSwap {
   lapsed: List<AffectedSignOff>,
 }
 
-// Whether the entry lists just the passes and the runs that its swap was saved with.
+// Whether the entry lists just the passes, the runs and the sign-offs that its swap was saved with.
 spec fn LoggedSwap.is_right(self, db: State) -> Bool {
   db.swaps.row(@id) is some(swap)
     and are_lost_passes(@outdated, db, swap.outdated)
     and are_runs(@interrupted, swap.interrupted)
+    and are_sign_offs(@lapsed, swap.lapsed)
 }
 
 fn LoggedSwap.new(db: State, id: SwapId) -> LoggedSwap {

@@ -61,6 +61,10 @@ pub fn AffectedRun.new(db: State, id: RunId) -> AffectedRun {
 pub data AffectedSignOff { key id: SignOffId, robot: Text, purpose: Text }
 
 pub fn AffectedSignOff.new(db: State, id: SignOffId) -> AffectedSignOff {
+  claim if succeeds {
+    result.id == id and db.sign_offs.row(id)?.purpose == result.purpose
+  }
+
   sign_off = lookup.sign_off(db, id)
   AffectedSignOff { id, robot: lookup.robot(db, sign_off.robot()).name, purpose: sign_off.purpose }
 }
@@ -77,6 +81,18 @@ pub spec fn lists(runs: [AffectedRun], id: RunId) -> Bool {
   any run in runs { run.id == id }
 }
 
+pub spec fn lists_sign_off(sign_offs: [AffectedSignOff], id: SignOffId) -> Bool {
+  any sign_off in sign_offs { sign_off.id == id }
+}
+
+spec fn Preview.warns(self, db: State, changes: [Change]) -> Bool {
+  every id: SignOffId {
+    lists_sign_off(@lapsed, id)
+      == (lapses.is_current(db, id)
+        and any change in changes { lapses.is_of(db, id, change.place.robot) })
+  }
+}
+
 spec fn Preview.foretells(self, db: State, changes: [Change]) -> Bool {
   every id: RunId {
     is_hit = impact.is_hit(db, :swap(changes), id)
@@ -87,6 +103,7 @@ spec fn Preview.foretells(self, db: State, changes: [Change]) -> Bool {
 
 fn Preview.new(db: State, changes: [Change]) -> Preview {
   claim if succeeds and invariants.is_valid(db) { result.foretells(db, changes) }
+  claim if succeeds { result.warns(db, changes) }
 
   touched = changes.map(change => change.place.robot)
   Preview {
@@ -100,7 +117,9 @@ fn Preview.new(db: State, changes: [Change]) -> Preview {
 
 export query preview(_: User, db: State, steps: List<Step>) -> Preview {
   claim if succeeds and invariants.is_valid(db) {
-    plans.changes_for(db, steps) returns changes and result.foretells(db, changes)
+    plans.changes_for(db, steps) returns changes
+      and result.foretells(db, changes)
+      and result.warns(db, changes)
   }
 
   Preview(db, plans.changes_for(db, steps))
@@ -136,7 +155,15 @@ export mutation record(
   }
 
   claim if succeeds {
+    every id: SignOffId {
+      lists_sign_off(seen.value.lapsed, id)
+        == (lapses.is_current(old db, id) and not lapses.is_current(db, id))
+    }
+  }
+
+  claim if succeeds {
     db.swaps.row(result) is some(swap)
+      and swap.lapsed == seen.value.lapsed.map(sign_off => sign_off.id)
       and swap.outdated == seen.value.outdated.map(run => run.id)
       and swap.interrupted == seen.value.interrupted.map(run => run.id)
   }
