@@ -154,3 +154,11 @@ test "the overview marks a prototype while it has a current sign-off, and its sc
     expect tab.title() == "Sign-off 1 of P1"
   })
 }
+
+test "the overview still marks a prototype once every test is retired" with scenarios, test_tabs {
+  play(() => {
+    lead = signed_lab().lead
+    for test in [brake, reach] { retire_test(lead, test) }
+    expect lead.open_tab("/").texts(css(".robot-cards a")) == ["P1 Signed off", "P2"]
+  })
+}

@@ -26,6 +26,9 @@ view OverviewScreen() at "/" in Shell {
   </header>
   if @overview.columns.is_empty() or @overview.tests.is_empty() {
     <GettingStarted is_lead={@me.is_lead}/>
+
+    // A sign-off stays current though all of its tests are retired.
+    if @overview.columns.any(it => it.is_signed_off) { <RobotCards columns={@overview.columns}/> }
   } else {
     // The table is first, since enough names or open runs above it would push it out of sight.
     <div class="overview">
@@ -33,9 +36,7 @@ view OverviewScreen() at "/" in Shell {
         <h2>"Every test on every prototype"</h2>
         <Matrix overview={@overview} may_record={@me.may_record}/>
       </section>
-      <div class="robot-cards">
-        for column in @overview.columns { <RobotCard column={column}/> }
-      </div>
+      <RobotCards columns={@overview.columns}/>
       if not @open_runs.is_empty() { <OpenRuns runs={@open_runs}/> }
     </div>
   }
@@ -61,6 +62,12 @@ view GettingStarted(is_lead: Bool) {
   }
 }
 
+view RobotCards(columns: [Column]) {
+  <div class="robot-cards">
+    for column in columns { <RobotCard column={column}/> }
+  </div>
+}
+
 view RobotCard(column: Column) {
   <a class="card stack" href="/robots/{column.id}">
     <hgroup>
@@ -69,7 +76,7 @@ view RobotCard(column: Column) {
       </h2>
       <p>{column.robot.description}</p>
     </hgroup>
-    <Tally cells={column.cells}/>
+    if not column.cells.is_empty() { <Tally cells={column.cells}/> }
   </a>
 }
 
