@@ -36,6 +36,8 @@ export mutation open(edit db: State, edit tx: Tx, robot: RobotId, test: TestId) 
 }
 
 fn check_can_run(db: State, robot_id: RobotId, test_id: TestId) {
+  claim if succeeds { db.robots.has(robot_id) }
+
   (robot, bench_test) = (lookup.robot(db, robot_id), lookup.bench_test(db, test_id))
   if robot.is_retired { fail calls.invalid("{robot.name} has been retired.") }
   if bench_test.is_retired { fail calls.invalid("This test has been retired.") }
