@@ -2,7 +2,7 @@
 
 ## Open questions about the spec
 
-None.
+- Should a sign-off tell its reader that notes which it lists have been corrected since? For now it doesn't: it keeps the words that were signed and stays current (rules 21 and 23), and the new words are behind its link to the run.
 
 ## Rules that always hold
 
@@ -13,7 +13,7 @@ Who may do what:
 3. An observer changes nothing in the record.
 4. Only engineers and leads record swaps, keep the list of parts and run tests.
 5. Only a lead changes the prototypes, the positions, the bench tests and people's accounts. Only a lead changes a name, their own or anyone else's. Only a lead signs or revokes a sign-off.
-6. Only the person who opened a run enters its result. Only they or a lead abandon it or withdraw its result.
+6. Only the person who opened a run enters its result. Only they or a lead abandon it or withdraw its result. Only the person who entered a result corrects its notes, while they're an engineer or a lead.
 
 Passes:
 
@@ -31,7 +31,7 @@ The record:
 15. A part is in one place at a time, and only in a position for its kind.
 16. No part goes in or comes out without a swap in the log, which says who recorded it and when. Each change that a swap lists has touched its position.
 17. A swap counts from when it's recorded, and can't be dated earlier.
-18. No swap, result or revision of a test is ever edited or deleted, or put in someone else's name.
+18. No swap, result or revision of a test is ever edited or deleted, or put in someone else's name. A correction of a result's notes is added beside it.
 
 The screens:
 
@@ -43,7 +43,7 @@ Runs:
 
 Sign-offs:
 
-21. A sign-off says just what its signer saw, with every name as it was, and is never changed or deleted. If the draft has changed by the time that it's signed, nothing is saved.
+21. A sign-off says just what its signer saw, with every name and each result's notes as they were, and is never changed or deleted. If the draft has changed by the time that it's signed, nothing is saved.
 22. Every test in a sign-off had a standing pass or its own waiver, and at least one had a pass. Its prototype was in use, with no run under way.
 23. A sign-off is current exactly until the first of these, and then lapsed for good:
     - A swap touches any position on its prototype.
@@ -53,6 +53,11 @@ Sign-offs:
     - A lead revokes it, with a reason.
 24. A current sign-off lists the parts now fitted.
 25. A swap or an edit of a test ends exactly the sign-offs that its preview listed, and its entry lists the same. If that list has changed by the time that it's confirmed, nothing is saved.
+
+Corrections:
+
+26. A correction never changes how any test stands, on any prototype. The result keeps its verdict, its revision, its engineer and its time.
+27. Every earlier wording of a result's notes can still be read. The run's record has the first notes, and then each correction in order, with its words, its reason, who made it and the server's time.
 
 ## Other rules that a user would notice
 
@@ -71,6 +76,9 @@ Sign-offs:
 - An interrupted run doesn't hold up the next, and stays on the overview until it's abandoned.
 - The latest result counts, so a fail ends an earlier pass. A fail stays a fail after a swap or an edit, until the test is run again.
 - A mistaken result is withdrawn, with a reason, and stays in the record. That doesn't bring back the result before it, which stays superseded.
+- The notes of any pass or fail can be corrected, as often as needed, even if it's out of date or superseded, or its test or prototype is retired. A withdrawn result's can't, and a run with no result has none.
+- Corrected notes have up to 4,000 characters, and may be empty. They're refused if they're just what the notes already say, though any difference counts, even a space. If the notes were corrected in another window meanwhile, the form shows that before it saves.
+- The latest correction's words are the result's notes. The run's screen and a draft show them marked “Corrected”, with that correction's time, even if they're empty or the same as the first.
 - A swap's or a revision's entry lists the passes that it cost when it was recorded. One that was already out of date isn't listed again, and one that's lost to a later edit is listed only by that revision.
 - Beside each of those passes, the entry says “Run again since” if the test has a later result on that prototype, pass or fail, that hasn't been withdrawn. Otherwise it says “To repeat”, except while the test or the prototype is retired.
 - Prototypes, positions, tests and parts are retired and never deleted, and can be restored.
@@ -82,12 +90,14 @@ Sign-offs:
 - No two prototypes share a name, whatever its case, the spaces around its words or any hidden characters. The same goes for positions, tests and people. A name is refused if none of it can be seen, or if it has a control that reorders text.
 - A lead whom ADMIN_EMAIL adds is called “Lab lead”, or “Lab lead 2” and so on if that's taken, until they give their name.
 - Renaming anything, or anyone, changes how the whole record shows it, apart from what a sign-off's signer signed. The rest of that screen, and a preview or an entry that lists the sign-off, use today's names.
-- A draft lists every position in use with its part, and every test in use with how it stands and its latest result, even one that's been withdrawn. Only a lead can open one. A new name for anything in it is a change to it.
+- A draft lists every position in use with its part, and every test in use with how it stands and its latest result, even one that's been withdrawn. Only a lead can open one. A new name for anything in it is a change to it, and so is a correction of a result that it lists.
 - A run under way stops a sign-off even if its test is retired. An interrupted run doesn't.
 - A purpose, a waiver or a reason has 1 to 200 characters, and isn't blank. A test whose pass stands can't be waived.
+- Under its purpose, a sign-off counts its tests as they stood when it was signed, as in “3 passed, 3 waived (1 of them failed)”, and leaves out any part that's zero. A fail that had been withdrawn isn't counted as failed.
+- A correction doesn't end a sign-off. One that was made before the signing is shown there as the draft showed it, and a later one isn't shown.
 - Sign-offs are numbered from 1 across the lab, and a prototype may have several that are current. The overview marks a prototype that has one, and its screen lists its own, newest first.
 - Passing a test again doesn't end a sign-off, and nor does withdrawing the older pass then. A waived test stays “Waived” whatever happens to it, and only its fail ends the sign-off.
 - Entering a fail, withdrawing a result and retiring a prototype have no preview of the sign-offs that they end. Withdrawing that fail or restoring that prototype brings none back. Only a current sign-off can be revoked.
-- A sign-off's screen shows the one event that ended it, with who and when, each position touched since with its part then and now, and each test in use that it doesn't list as “Not covered”. It prints whole on A4, with no menus or buttons. Its status is as of the time that the server last worked it out, which it gives.
+- A sign-off's screen shows the one event that ended it, with who and when, each position touched since with its part then and now, and each test in use that it doesn't list as “Not covered”. It prints whole on A4, with no menus or buttons, and no sheet ends with a heading. Its status is as of the time that the server last worked it out, which it gives.
 - An invitation belongs to whoever last sent it. Disabling or demoting that lead withdraws it for good, which frees its name and its address. Asking for a forgotten password doesn't change whose it is.
 - An invitation from before senders were saved ends when any lead is disabled or demoted, even one who is only invited. It also ends when the server starts, if a lead is already disabled.
