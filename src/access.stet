@@ -42,6 +42,10 @@ pub fn may_undo(user_id: Str, rank: Int, run: Run) -> Bool {
   may_finish(user_id, rank, run) or is_lead(rank)
 }
 
+pub fn may_correct(user_id: Str, rank: Int, run: Run) -> Bool {
+  may_record(rank) and run.entry()?.signature.user_id == user_id
+}
+
 pub fn run_to_finish(db: State, tx: Tx, id: RunId) -> Run {
   run = lookup.run(db, id)
   if may_finish(tx.user_id, tx.role, run) { return run }
@@ -52,4 +56,11 @@ pub fn run_to_undo(db: State, tx: Tx, id: RunId) -> Run {
   run = lookup.run(db, id)
   if may_undo(tx.user_id, tx.role, run) { return run }
   fail calls.forbidden("Only a lead, or the person who opened this run, can do that.")
+}
+
+pub fn run_to_correct(db: State, tx: Tx, id: RunId) -> Run {
+  run = lookup.run(db, id)
+  if run.entry() is none { fail calls.invalid("This run has no result to correct.") }
+  if may_correct(tx.user_id, tx.role, run) { return run }
+  fail calls.forbidden("Only the person who entered this result can correct its notes.")
 }

@@ -109,6 +109,9 @@ pub table Verdict | label: Str {
 // A test's result, as an engineer entered it.
 pub data Entry { signature: Signature, verdict: Verdict, notes: Prose }
 
+// New notes for a result. Its entry keeps the first ones.
+pub data Correction { signature: Signature, notes: Prose, reason: Reason }
+
 pub data Withdrawal { signature: Signature, reason: Reason }
 
 pub type Stage = open | abandoned(Signature) | finished(Entry) | withdrawn(Entry, Withdrawal)

@@ -2,6 +2,7 @@
 // a change with the State after it.
 import server/saved_state { Tx }
 import ./access
+import ./corrections
 import ./naming
 import ./records {
   Change, Fitting, Place, PositionId, Revision, Run, RunId, Signature, Swap, SwapId, TestId,
@@ -24,6 +25,7 @@ pub fn leaves_record_alone(before: State, after: State) -> Bool {
     and after.places.all_changes(before.places, (_, _, _) => false)
     and after.swaps.all_changes(before.swaps, (_, _, _) => false)
     and after.runs.all_changes(before.runs, (_, _, _) => false)
+    and after.corrections.all_changes(before.corrections, (_, _, _) => false)
 }
 
 // A start may withdraw an invitation, and nobody is the caller then.
@@ -259,4 +261,18 @@ fn is_proper_step(was: Run, run: Run, tx: Tx) -> Bool {
     }
     else => false
   }
+}
+
+// ## Corrections
+
+pub fn only_adds_own_corrections(before: State, after: State, tx: Tx) -> Bool {
+  after.corrections.all_changes(before.corrections, (key, old_correction, new_correction) => {
+    (id, number) = key
+    old_correction is none
+      and new_correction is some(correction)
+      and number == corrections.next_number(before, id)
+      and is_callers(correction.signature, tx)
+      and before.runs.get(id)?.stage is some(:finished(entry))
+      and entry.signature.user_id == tx.user_id
+  })
 }

@@ -4,6 +4,7 @@ import server/backend { User }
 import ./access
 import ./account { Signed }
 import ./causes { Cause }
+import ./corrections { Notes }
 import ./lookup
 import ./positions
 import ./records { RobotId, Run, RunId, SwapId, TestId, Verdict }
@@ -57,15 +58,20 @@ fn tested_parts(db: State, run: Run) -> List<TestedPart> {
   })
 }
 
-// Something that a person did to a run, and what they wrote about it.
-pub data Event { key deed: Text, by: Signed, words: Text = "" }
+// Something that a person did to a run, and what they wrote about it. A correction has both its
+// new `words` and a `reason`.
+pub data Event { deed: Text, by: Signed, words: Text = "", reason: Text? = none }
 
-fn events(db: State, run: Run) -> List<Event> {
+fn events(db: State, id: RunId, run: Run) -> List<Event> {
   var found: List<Event> = [Event { deed: "Opened", by: Signed(db, run.opened) }]
   if run.entry() is some(entry) {
     deed = if entry.verdict is :pass { "Passed" } else { "Failed" }
     found.push(Event { deed, by: Signed(db, entry.signature), words: entry.notes })
   }
+
+  found.extend(corrections.of_run(db, id).map(it => {
+    Event { deed: "Corrected", by: Signed(db, it.signature), words: it.notes, reason: it.reason }
+  }))
 
   match run.stage {
     :abandoned(signature) => found.push(Event { deed: "Abandoned", by: Signed(db, signature) })
@@ -113,11 +119,13 @@ pub data RunReport {
   procedure: Text,
   parts: List<TestedPart>,
   causes: List<Cause>,
+  notes: Notes?,  // as they now read, if it has a result
   events: List<Event>,
   is_retired: Bool,  // its test or its prototype
   may_finish: Bool,
   may_abandon: Bool,
   may_withdraw: Bool,
+  may_correct: Bool,
 }
 
 export query one(user: User, db: State, id: RunId) -> RunReport {
@@ -131,11 +139,13 @@ export query one(user: User, db: State, id: RunId) -> RunReport {
     procedure: lookup.revision(db, run.test, run.revision).procedure,
     parts: tested_parts(db, run),
     causes: causes.since(db, id, run),
-    events: events(db, run),
+    notes: if run.entry() is not none { corrections.notes_now(db, id) } else { none },
+    events: events(db, id, run),
     is_retired: standing.is_retired(db, run),
     may_finish: run.stage is :open and access.may_finish(user.id, user.role, run),
     may_abandon: run.stage is :open and may_undo,
     may_withdraw: run.stage is :finished(_) and may_undo,
+    may_correct: run.stage is :finished(_) and access.may_correct(user.id, user.role, run),
   }
 }
 

@@ -1,14 +1,15 @@
-// Opening a run of a test, and ending it.
-import calls
+// Opening a run of a test, ending it, and correcting its notes.
+import calls { Edit }
 import server/backend { Tx }
 import ./access
 import ./account
 import ./causes
+import ./corrections
 import ./invariants
 import ./lapses
 import ./lookup
 import ./records {
-  Entry, Lapse, Place, Prose, Reason, RobotId, Run, RunId, TestId, Verdict, Withdrawal,
+  Correction, Entry, Lapse, Place, Prose, Reason, RobotId, Run, RunId, TestId, Verdict, Withdrawal,
 }
 import ./standing
 import ./state { State }
@@ -133,4 +134,23 @@ export mutation withdraw(edit db: State, edit tx: Tx, id: RunId, reason: Reason)
       signature,
     })
   }
+}
+
+export mutation correct(
+  edit db: State,
+  edit tx: Tx,
+  id: RunId,
+  change: Edit<Prose>,
+  reason: Reason,
+) -> Prose {
+  signature = access.sign(tx)
+  run = access.run_to_correct(db, tx, id)
+  if run.stage is :withdrawn(_, _) { fail calls.invalid("A withdrawn result can't be corrected.") }
+
+  saved = corrections.notes_now(db, id).words
+  notes = change.over(saved)
+  if notes == saved { fail calls.invalid("The notes haven't changed.") }
+  number = corrections.next_number(db, id)
+  db.corrections.insert((id, number), Correction { signature, notes, reason })
+  notes
 }

@@ -6,8 +6,8 @@ import server/store
 import ./access
 import ./invariants
 import ./records {
-  BenchTest, History, Lapse, Part, Place, Position, PositionId, Robot, RobotId, Run, RunId, SignOff,
-  SignOffId, Swap, SwapId, TestId,
+  BenchTest, Correction, History, Lapse, Part, Place, Position, PositionId, Robot, RobotId, Run,
+  RunId, SignOff, SignOffId, Swap, SwapId, TestId,
 }
 import ./roles { Role }
 import ./rules
@@ -32,6 +32,8 @@ pub type State {
   pub swaps: store.Table<SwapId, Swap, store.InMemory, SwapIndexes> = store.Table(),
   pub tests: store.Table<TestId, BenchTest> = store.Table(),
   pub runs: store.Table<RunId, Run, store.InMemory, RunIndexes> = store.Table(),
+  // By run, and then numbered from 1. They're apart from the runs, which decide how tests stand.
+  pub corrections: store.Table<(RunId, Int), Correction> = store.Table(),
   pub sign_offs: store.Table<SignOffId, SignOff> = store.Table(),
   pub lapses: store.Table<SignOffId, Lapse> = store.Table(),  // A current sign-off has none.
 }
@@ -111,6 +113,7 @@ pub State is saved_state.Stored {
       swaps: _,
       tests: _,
       runs: _,
+      corrections: _,
       sign_offs: _,
       lapses: _,
     } = after
@@ -179,6 +182,13 @@ pub State is saved_state.Stored {
     opens_one = rules.opens_one_run_at_a_time(before, after)
     kept_one_run = tx.keeps_rule("a prototype has one run of a test under way at a time", opens_one)
     proved require kept_one_run
+
+    are_corrections_kept = rules.only_adds_own_corrections(before, after, tx)
+    kept_corrections = tx.keeps_rule(
+      "a correction is by its result's engineer, and is for good",
+      are_corrections_kept,
+    )
+    proved require kept_corrections
 
     are_sign_offs_kept = sign_off_rules.only_adds_signed_sign_offs(before, after, tx)
     kept_sign_offs =

@@ -300,6 +300,39 @@ fn passed_lab() -> State {
   lab
 }
 
+fn correction_by(user_id: Str) -> Correction {
+  Correction { signature: signed(user_id), notes: "Drift 0.2 mm", reason: "Missed the point" }
+}
+
+test "a correction is by its result's engineer, and is for good" {
+  (passed, anns) = (passed_lab(), correction_by("ann"))
+  role = each(Role.observer, Role.engineer, Role.lead)
+  expect is_allowed_in(passed, "ann", role, lab => lab.corrections.put((1, 1), anns))
+    == (role is not :observer)
+
+  var corrected = passed_lab(), withdrawn = passed_lab()
+  corrected.corrections.insert((1, 1), anns)
+  withdrawal = Withdrawal { signature: signed("ann"), reason: "Wrong rig" }
+  set_stage(edit withdrawn, :withdrawn(pass_by("ann"), withdrawal))
+  backdated = Correction {
+    ..anns,
+    signature: Signature { user_id: "ann", at: Moment.epoch() - 1h },
+  }
+
+  reworded = Correction { ..anns, notes: "" }
+  expect [
+    rule_broken_in(passed, "bo", :lead, lab => lab.corrections.put((1, 1), correction_by("bo"))),
+    rule_broken_in(passed, "bo", :lead, lab => lab.corrections.put((1, 1), anns)),
+    rule_broken_in(passed, "ann", :lead, lab => lab.corrections.put((1, 1), backdated)),
+    rule_broken_in(passed, "ann", :lead, lab => lab.corrections.put((2, 1), anns)),
+    rule_broken_in(sample_lab(), "ann", :lead, lab => lab.corrections.put((1, 1), anns)),
+    rule_broken_in(withdrawn, "ann", :lead, lab => lab.corrections.put((1, 1), anns)),
+    rule_broken_in(corrected, "ann", :lead, lab => lab.corrections.put((1, 0), anns)),
+    rule_broken_in(corrected, "ann", :lead, lab => lab.corrections.put((1, 1), reworded)),
+    rule_broken_in(corrected, "ann", :lead, lab => lab.corrections.remove((1, 1))),
+  ].all(rule => rule == "a correction is by its result's engineer, and is for good")
+}
+
 fn kims_sign_off(lab: State) -> SignOff {
   SignOff {
     statement: statements.of_robot(lab, elbow.robot),

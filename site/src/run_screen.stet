@@ -41,7 +41,7 @@ view RunScreen(id: RunId) at "/runs/{id}" in Shell {
       }
       <h2>"Record"</h2>
       <ol class="list events">
-        for entry in @report.events { <EventRow entry={entry}/> }
+        for i, entry in @report.events key i { <EventRow entry={entry}/> }
       </ol>
     </section>
     <section>

@@ -1,0 +1,29 @@
+// What a result's notes say, after any corrections.
+import ./lookup
+import ./records { Correction, Prose, RunId }
+import ./state { State }
+
+// One wording of a result's notes. The first has no `corrected_at`.
+pub data Notes { words: Prose, corrected_at: Moment? = none }
+
+// The number of the run's latest correction.
+pub fn latest(db: State, run: RunId) -> Int? {
+  (try db.corrections.all().under(run).reversed().limit(1).keys().first()).1
+}
+
+pub fn next_number(db: State, run: RunId) -> Int { (latest(db, run) else 0) + 1 }
+
+// The notes as that correction left them, or with none as they were entered.
+pub fn notes_as_of(db: State, run: RunId, correction: Int?) -> Notes {
+  number = correction
+    else return Notes { words: (lookup.run(db, run).entry() else panic("results are kept")).notes }
+  found = db.corrections.get((run, number)) else panic("corrections are kept")
+  Notes { words: found.notes, corrected_at: found.signature.at }
+}
+
+pub fn notes_now(db: State, run: RunId) -> Notes { notes_as_of(db, run, latest(db, run)) }
+
+// Gives the oldest first.
+pub fn of_run(db: State, run: RunId) -> List<Correction> {
+  db.corrections.all().under(run).values()
+}
