@@ -1,4 +1,5 @@
-import server/scenarios { TestClient }
+import test_tabs { BrowserTab, css }
+import server/scenarios { TestClient, kill, start, wait }
 import ./board
 import ./drift_lab { Crew, correct, correct_call, drift_lab }
 import ./full_lab { retire_robot, retire_test }
@@ -83,6 +84,131 @@ test "a correction is refused if it changes nothing, or began from older notes" 
     correct(ann, 1, "Drift 0.2 mm")
     expect correct(ann, 1, "Drift 0.2 mm") fails e and e.message == "The notes haven't changed."
     expect ann.send(late) fails e and e.code == "changed_elsewhere"
+    expect record(ann, 1) == ["Passed: Drift 2 mm", "Corrected: Drift 0.2 mm"]
+  })
+}
+
+// ## The run's screen
+
+// This pastes the notes, since Chromium takes seconds to type the longest.
+fn fill_in(tab: BrowserTab, notes: Str, reason: Str) {
+  tab.type("Readings and notes", "")
+  tab.paste("Readings and notes", notes)
+  tab.type("Reason", reason)
+}
+
+fn correct_by_form(tab: BrowserTab, offered: Str, notes: Str, reason: Str) {
+  tab.click("Correct the notes")
+  expect tab.value("Readings and notes") == offered and tab.value("Reason") == ""
+  fill_in(tab, notes, reason)
+  tab.click("Save")
+  expect tab.count(css("dialog form")) == 0
+}
+
+fn shown_notes(tab: BrowserTab) -> List<Text> { tab.texts(css(".current-notes p")) }
+
+test "an engineer corrects a slip once, and everyone sees both wordings, even after a restart"
+    with scenarios, test_tabs {
+  play(() => {
+    (ann, (olu, _)) = (drift_lab().ann, invited("olu", :observer))
+    wait(1h)
+    tab = ann.open_tab("/runs/1")
+    expect not tab.is_visible("Corrected")
+    tab.click("Correct the notes")
+    expect tab.value("Readings and notes") == "Drift 2 mm"
+    fill_in(tab, "Drift 0.2 mm", "Missed the point")
+    tab.set_network(each(:ok, :lost_reply(1), :repeat(5s)))
+    tab.click("Save")
+    wait(45s)
+    expect tab.count(css("dialog form")) == 0
+    before_restart = olu.open_tab("/runs/1")
+    kill()
+    start([])
+    for reader in [tab, before_restart, olu.open_tab("/runs/1")] {
+      expect shown_notes(reader) == ["Drift 0.2 mm", "Corrected Mar 1, 2027, 10:00 AM"]
+      expect reader.texts(css("h1 .badge")) == ["Pass stands"]
+      expect reader.texts(css(".events li")) == [
+        "Opened Ann · Mar 1, 2027, 9:00 AM",
+        "Passed Ann · Mar 1, 2027, 9:00 AM Drift 2 mm",
+        "Corrected Ann · Mar 1, 2027, 10:00 AM Drift 0.2 mm Reason: Missed the point",
+      ]
+    }
+
+    expect olu.send(Server.run_reports.one(3)) fails e and e.kind is :not_found
+  })
+}
+
+test "notes can be emptied, put back and added, and the record has each correction in order"
+    with scenarios, test_tabs {
+  play(() => {
+    tab = drift_lab().ann.open_tab("/runs/1")
+    correct_by_form(tab, "Drift 2 mm", "Drift 0.2 mm", "First")
+    wait(1h)
+    correct_by_form(tab, "Drift 0.2 mm", "", "Second")
+    expect shown_notes(tab) == ["No notes", "Corrected Mar 1, 2027, 10:00 AM"]
+
+    // The latest is the one that was made last, whatever the clock says.
+    scenarios.move_clock(-24h)
+    correct_by_form(tab, "", "Drift 2 mm", "Third")
+    expect shown_notes(tab) == ["Drift 2 mm", "Corrected Feb 28, 2027, 10:00 AM"]
+    expect tab.texts(css(".events :is(p, .reason)")) == [
+      "Drift 2 mm",
+      "Drift 0.2 mm", "Reason: First",
+      "No notes", "Reason: Second",
+      "Drift 2 mm", "Reason: Third",
+    ]
+
+    tab.visit("/runs/2")
+    correct_by_form(tab, "", "Reach 612 mm", "Left out")
+    expect shown_notes(tab)[0] == "Reach 612 mm"
+    expect tab.texts(css(".events strong")) == ["Opened", "Passed", "Corrected"]
+  })
+}
+
+test "a refused correction keeps what was typed, and the longest fits a phone"
+    with scenarios, test_tabs {
+  set_time_limit(5m)
+  play(() => {
+    ann = drift_lab().ann
+    tab = ann.open_tab("/runs/1")
+    tab.resize(390, 800)
+    tab.click("Correct the notes")
+    refused: List<(Text, Text, Text)> = [
+      ("Drift 2 mm", "Missed the point", "The notes haven't changed."),
+      ("W".repeat(4_001), "Missed the point", "Keep this to 4,000 characters."),
+      ("Drift 0.2 mm", "  ", "Give a reason of up to 200 characters."),
+      ("Drift 0.2 mm", "W".repeat(201), "Give a reason of up to 200 characters."),
+      ("Drift 2 mm", "Put back", "The notes haven't changed."),
+    ]
+    for (notes, reason, message) in refused {
+      fill_in(tab, notes, reason)
+      tab.click("Save")
+      expect tab.texts(css("dialog :is(.field-error, .form-error)")) == [copy message]
+      expect tab.value("Readings and notes") == notes and tab.value("Reason") == reason
+      expect record(ann, 1) == ["Passed: Drift 2 mm"]
+    }
+
+    fill_in(tab, "W".repeat(4_000), "W".repeat(200))
+    expect not tab.overflows_horizontally(css("html, dialog"))
+    tab.click("Save")
+    expect shown_notes(tab)[0] == "W".repeat(4_000)
+    expect tab.texts(css(".events .reason")) == ["Reason: " + "W".repeat(200)]
+    expect not tab.overflows_horizontally(css("html, main, main :is(ol, li, p, small, button)"))
+  })
+}
+
+test "a form that's open doesn't silently undo a correction from another window"
+    with scenarios, test_tabs {
+  play(() => {
+    ann = drift_lab().ann
+    tab = ann.open_tab("/runs/1")
+    tab.click("Correct the notes")
+    fill_in(tab, "Drift 2 mm, cold", "Left out")
+    correct(ann, 1, "Drift 0.2 mm")
+    wait(5s)
+    tab.click("Save")
+    expect tab.has_text(css("dialog"), "Drift 0.2 mm")
+    expect tab.value("Readings and notes") == "Drift 2 mm, cold"
     expect record(ann, 1) == ["Passed: Drift 2 mm", "Corrected: Drift 0.2 mm"]
   })
 }

@@ -118,7 +118,7 @@ test "a run's screen offers each person only what they may do to it" with scenar
     (lead, (ann, _), (bo, _)) = (build_robots(), invited("ann"), invited("bo"))
     (finished, open) = (run_test(ann, ada, grip), ann.send(Server.runs.open(ada, brake)))
     for (client, while_open, once_finished) in [
-      (ann, "Abandon, Enter the result", "Withdraw, Run it again"),
+      (ann, "Abandon, Enter the result", "Correct the notes, Withdraw, Run it again"),
       (lead, "Abandon", "Withdraw, Run it again"),
       (bo, "", "Run it again"),
       (invited("olu", :observer).0, "", ""),

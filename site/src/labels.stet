@@ -66,6 +66,14 @@ pub view Byline(by: Signed) {
   <small class="muted">"{by.name} · {locale.date_time(by.at)}"</small>
 }
 
+pub view CorrectedMark(at: Moment) {
+  <p class="corrected">
+    <span class="badge"><Icon name={icons.pencil}/>"Corrected"</span>
+    " "
+    <small class="muted">{locale.date_time(at)}</small>
+  </p>
+}
+
 // Each status has a shape as well as a color, for those who can't tell the colors apart.
 pub view StatusBadge(status: RunStatus) {
   match status {

@@ -1,8 +1,9 @@
 // What an engineer can do to a run.
+import editing { Draft }
 import icons { Icon }
 import router
 import widgets/dialog
-import ../../src/records { RunId }
+import ../../src/records { Prose, RunId }
 import ../../src/run_reports { RunReport }
 import ../../src/runs
 import ./forms { Field, FormButtons, FormDialog }
@@ -68,4 +69,35 @@ pub view WithdrawButton(id: RunId) {
       </form>
     </FormDialog>
   }
+}
+
+pub view CorrectButton(id: RunId, notes: Prose) {
+  var is_asking = false
+
+  <button class="ghost" on.click={@is_asking = true}>"Correct the notes"</button>
+  if @is_asking { <CorrectionDialog id={id} notes={notes} on.close={@is_asking = false}/> }
+}
+
+view CorrectionDialog(id: RunId, notes: Prose, on.close) {
+  var draft = Draft.of(notes)
+
+  <FormDialog title="Correct the notes" on.close={on.close()}>
+    <form
+      edits={edit @draft}
+      key={id}
+      on.submit={
+        await Server.runs.correct(id, form)
+        on.close()
+      }
+    >
+      <p>"The result stays as it is, and the record keeps the earlier notes."</p>
+      <div>
+        <label>
+          "Readings and notes" <textarea rows="5" value={edit @draft} autofocus></textarea>
+        </label>
+      </div>
+      <Field label="Reason" name="reason" required autocomplete="off"/>
+      <FormButtons accept="Save" on.cancel={on.close()}/>
+    </form>
+  </FormDialog>
 }

@@ -5,9 +5,9 @@ import ../../src/account
 import ../../src/causes { Cause }
 import ../../src/records { RunId, TestId }
 import ../../src/run_reports { Event, RunReport, TestedPart }
-import ./labels { Byline, Procedure, RevisionLink, Serial, StatusBadge, SwapLink }
+import ./labels { Byline, CorrectedMark, Procedure, RevisionLink, Serial, StatusBadge, SwapLink }
 import ./layout { Shell }
-import ./run_forms { AbandonButton, RerunButton, ResultForm, WithdrawButton }
+import ./run_forms { AbandonButton, CorrectButton, RerunButton, ResultForm, WithdrawButton }
 
 view RunScreen(id: RunId) at "/runs/{id}" in Shell {
   live me = await Server.account.me()
@@ -26,6 +26,9 @@ view RunScreen(id: RunId) at "/runs/{id}" in Shell {
       </p>
     </hgroup>
     if @report.may_abandon { <AbandonButton id={id}/> }
+    if @report.may_correct and @report.notes is some(notes) {
+      <CorrectButton id={id} notes={notes.words}/>
+    }
     if @report.may_withdraw { <WithdrawButton id={id}/> }
     if @me.may_record and @run.status is not :under_way and not @report.is_retired {
       <RerunButton report={@report}/>
@@ -38,6 +41,14 @@ view RunScreen(id: RunId) at "/runs/{id}" in Shell {
       <Procedure text={@report.procedure}/>
       if @report.may_finish {
         <ResultForm id={id} is_interrupted={@run.status is :interrupted}/>
+      }
+      // Until there's a correction, the record has just one wording.
+      if @report.notes is some(notes) and notes.corrected_at is some(at) {
+        <h2>"Notes"</h2>
+        <div class="current-notes">
+          <CorrectedNotes words={notes.words}/>
+          <CorrectedMark at={at}/>
+        </div>
       }
       <h2>"Record"</h2>
       <ol class="list events">
@@ -117,7 +128,20 @@ view EventRow(entry: Event) {
     <div>
       <strong>{entry.deed}</strong>
       <Byline by={entry.by}/>
-      if not entry.words.is_blank() { <p class="written">{entry.words}</p> }
+      if entry.reason is some(reason) {
+        <CorrectedNotes words={entry.words}/>
+        <small class="reason">"Reason: {reason}"</small>
+      } else if not entry.words.is_blank() {
+        <p class="written">{entry.words}</p>
+      }
     </div>
   </li>
+}
+
+view CorrectedNotes(words: Str) {
+  if words.is_blank() {
+    <p><em class="muted">"No notes"</em></p>
+  } else {
+    <p class="written">{words}</p>
+  }
 }
