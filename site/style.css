@@ -121,7 +121,7 @@ a.serial { color: inherit }
 .signed h3 { margin-top: 1.75rem }
 .stated-tests > li { display: block }
 .stated-tests > li > * + * { margin-top: .35rem }
-.stated-tests :is(.notes, .waiver) { margin-top: .35rem }
+.stated-tests :is(.notes, .corrected, .waiver) { margin-top: .35rem }
 .stated-tests .row { --gap: .5rem }
 .stated-parts { display: grid; grid-template-columns: repeat(auto-fill, minmax(min(17rem, 100%), 1fr)); column-gap: 2.5rem; margin: 0; padding: 0; list-style: none }
 .stated-parts li { align-content: start; padding-block: .35rem; border-bottom: 1px solid var(--border) }

@@ -8,7 +8,8 @@ import ./people { id_of, invited }
 import ./run_reports { RunStatus }
 import ./runs
 import ./sample_lab { fit, run_test, swap }
-import ./trial_lab { brake, elbow, p1 }
+import ./sign_off_reports
+import ./trial_lab { brake, elbow, p1, sign_call, sign_off }
 
 fn record(reader: TestClient, id: RunId) -> List<Text> {
   reader.send(Server.run_reports.one(id)).events[1..].map(it => "{it.deed}: {it.words}")
@@ -210,5 +211,93 @@ test "a form that's open doesn't silently undo a correction from another window"
     expect tab.has_text(css("dialog"), "Drift 0.2 mm")
     expect tab.value("Readings and notes") == "Drift 2 mm, cold"
     expect record(ann, 1) == ["Passed: Drift 2 mm", "Corrected: Drift 0.2 mm"]
+  })
+}
+
+// ## Sign-offs
+
+fn stated_tests(tab: BrowserTab) -> List<Text> { tab.texts(css(".stated-tests li")) }
+
+const stated_brake = "Brake Pass stands Run 1 · Revision 1 · Ann · Mar 1, 2027, 9:00 AM"
+const stated_reach = "Reach Pass stands Run 2 · Revision 1 · Ann · Mar 1, 2027, 9:00 AM"
+
+test "a draft has the corrected notes, and its sign-off reads the same" with scenarios, test_tabs {
+  play(() => {
+    Crew { kim, ann, .. } = drift_lab()
+    wait(1h)
+    correct(ann, 1, "Drift 0.2 mm")
+    wait(1h)
+    tab = kim.open_tab("/robots/1/sign-off")
+    expected: List<Text> = [
+      "{stated_brake} Drift 0.2 mm Corrected Mar 1, 2027, 10:00 AM",
+      stated_reach,
+    ]
+    expect stated_tests(tab) == expected
+    tab.type("Purpose", "Cadaver lab")
+    tab.click("Sign")
+    expect tab.address() == "/sign-offs/1" and stated_tests(tab) == expected
+  })
+}
+
+test "a sign-off keeps the notes that were signed, and stays current" with scenarios, test_tabs {
+  play(() => {
+    Crew { kim, ann, bo } = drift_lab()
+    for notes in ["Drift 0.2 mm", "", "Drift 9 mm"] {
+      sign_off(kim, p1, "Cadaver lab")
+      wait(1h)
+      correct(ann, 1, notes)
+    }
+
+    kill()
+    start([])
+    for i, signed in [
+      "Drift 2 mm",
+      "Drift 0.2 mm Corrected Mar 1, 2027, 10:00 AM",
+      "Corrected Mar 1, 2027, 11:00 AM",
+    ] {
+      tab = bo.open_tab("/sign-offs/{i + 1}")
+      expect stated_tests(tab) == ["{stated_brake} {signed}", stated_reach]
+      expect sign_off_reports.status(tab) == ["Current"]
+    }
+  })
+}
+
+// If the correction comes while the signature is on its way, it's the server that notices.
+test "a lead doesn't sign notes that were corrected after they read them"
+    with scenarios, test_tabs {
+  play(() => {
+    Crew { kim, ann, .. } = drift_lab()
+    tab = kim.open_tab("/robots/1/sign-off")
+    tab.type("Purpose", "Cadaver lab")
+    is_on_its_way = each(false, true)
+    if is_on_its_way {
+      tab.set_network(:late_request(3s))
+      tab.click("Sign")
+    }
+
+    correct(ann, 1, "Drift 0.2 mm")
+    wait(5s)
+    if not is_on_its_way { tab.click("Sign") }
+    expect kim.send(Server.sign_off_reports.of_robot(p1)).is_empty()
+    expect tab.has_text(css("body"), "changed") and tab.value("Purpose") == "Cadaver lab"
+
+    tab.set_network(:ok)
+    tab.click("Sign")
+    expect tab.address() == "/sign-offs/1" and tab.texts(css(".notes")) == ["Drift 0.2 mm"]
+  })
+}
+
+test "only a correction of a result that a draft lists changes it, even one that's put back"
+    with scenarios {
+  play(() => {
+    Crew { kim, ann, .. } = drift_lab()
+    stale = sign_call(kim, p1, "Demo")
+    for notes in ["Drift 0.2 mm", "Drift 2 mm"] { correct(ann, 1, notes) }
+    expect kim.send(stale) fails e and e.message.starts_with("The draft has changed")
+
+    _ = run_test(ann, p1, brake)
+    fresh = sign_call(kim, p1, "Demo")
+    correct(ann, 1, "Drift 0.3 mm")
+    expect kim.send(fresh) == 1
   })
 }

@@ -3,12 +3,14 @@ import calls { Edit }
 import test_tabs { BrowserTab, css }
 import server/scenarios { TestClient }
 import ./bench_tests { TestDetails }
+import ./drift_lab { correct }
 import ./full_lab { full_lab }
 import ./runs
 import ./brake_lab { brake, brake_lab, elbow, must_be_repeated }
 import ./main { play }
 import ./people { rename_person }
 import ./positions { PositionDetails }
+import ./records { RunId }
 import ./sample_lab { fit, swap, take_out }
 import ./trial_lab { sign_off_waiving }
 
@@ -48,6 +50,10 @@ test "long names are shown in full on a phone, for a swap, a part, a run and a t
 fn lab_of_long_names() -> TestClient {
   lead = full_lab(prototypes: 2, name_size: 60)
   rename_person(lead, "lead", "W".repeat(100))
+  for id in [3, 6] {
+    correct(lead, RunId(id), "W".repeat(200), reason: "W".repeat(200))
+  }
+
   sign_off_waiving(lead, 1, "W".repeat(200))
   _ = lead.send(Server.runs.open(1, full_lab.brake))
   swap(lead, [fit(1, full_lab.elbow, "W".repeat(40)), take_out(1, full_lab.supervisor)])

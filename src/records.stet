@@ -145,8 +145,15 @@ pub type WaiverText = Text
 
 pub data StatedPart { key position: PositionId, name: Text, serial: Text? }
 
-// A result is never edited, so its run's number stands for its notes, which may be long.
-pub data StatedResult { run: RunId, revision: Int, engineer: Text, at: Moment }
+// Neither a result nor a correction is ever edited, so their numbers stand for the notes, which may
+// be long.
+pub data StatedResult {
+  run: RunId,
+  revision: Int,
+  engineer: Text,
+  at: Moment,
+  correction: Int? = none,  // the run's latest then
+}
 
 pub data StatedTest { key test: TestId, name: Text, standing: Standing, latest: StatedResult? }
 

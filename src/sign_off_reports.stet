@@ -2,11 +2,13 @@
 import server/backend { Now, User }
 import ./account { Signed }
 import ./bench_tests
+import ./corrections { Notes }
 import ./lapses
 import ./lookup
 import ./positions
 import ./records {
-  Ending, Lapse, Place, RobotId, RunId, SignOff, SignOffId, Statement, SwapId, TestId, Waiver,
+  Ending, Lapse, Place, RobotId, SignOff, SignOffId, StatedResult, Statement, SwapId, TestId,
+  Waiver,
 }
 import ./state { State }
 import ./statements
@@ -16,7 +18,7 @@ pub data SignedCopy {
   purpose: Text,
   by: Signed,
   statement: Statement,
-  notes: Map<RunId, Text>,
+  notes: Map<StatedResult, Notes>,
   waivers: List<Waiver>,
 }
 

@@ -3,15 +3,18 @@ import calls { Seen }
 import server/backend { Staff, Tx }
 import ./access
 import ./account
+import ./corrections { Notes }
 import ./invariants
 import ./lapses
 import ./lookup
-import ./records { Lapse, Purpose, Reason, RobotId, RunId, SignOff, SignOffId, Statement, Waiver }
+import ./records {
+  Lapse, Purpose, Reason, RobotId, SignOff, SignOffId, StatedResult, Statement, Waiver,
+}
 import ./state { State }
 import ./statements
 
 // One that can't be signed is still sent, so that the page keeps what the lead has typed.
-pub data SignOffDraft { statement: Statement, notes: Map<RunId, Text>, obstacle: Text? }
+pub data SignOffDraft { statement: Statement, notes: Map<StatedResult, Notes>, obstacle: Text? }
 
 export query draft(_: Staff, db: State, robot: RobotId) -> SignOffDraft {
   claim if succeeds {

@@ -21,7 +21,7 @@ test "a sign-off lists the parts and the latest results, and anyone can read it"
     results = signed.statement.tests.filter_map(it => it.latest)
     expect results.map(it => "{it.run} {it.revision} {it.engineer}")
       == ["1 1 Ann Lee", "2 1 Ann Lee"]
-    expect signed.notes.get(1) == "Drift 0.2 mm"
+    expect signed.notes.get(results[0])?.words == "Drift 0.2 mm"
   })
 }
 

@@ -1,5 +1,6 @@
 // What a sign-off would say of a prototype now, and whether it could be signed.
 import ./account
+import ./corrections { Notes }
 import ./lookup
 import ./records {
   Place, PositionId, RobotId, RunId, StatedPart, StatedResult, StatedTest, Statement, TestId,
@@ -44,6 +45,7 @@ spec fn is_how_it_stands(db: State, robot: RobotId, stated: StatedTest) -> Bool 
         and db.runs.row(latest.run) is some(run)
         and run.entry() is some(entry)
         and (latest.revision, latest.at) == (run.revision, entry.signature.at)
+        and corrections.is_latest(db, latest.run, latest.correction)
         and latest.engineer == account.name_of(db, entry.signature.user_id)
     } else {
       stated.standing is :not_run
@@ -86,24 +88,26 @@ fn stated_test(db: State, robot: RobotId, test: TestId, name: Str) -> StatedTest
     else return StatedTest { test, name, standing: :not_run, latest: none }
   signature = (run.entry() else panic("it's a result")).signature
   engineer = account.name_of(db, signature.user_id)
-  latest = StatedResult { run: id, revision: run.revision, engineer, at: signature.at }
+  correction = corrections.latest(db, id)
+  latest = StatedResult { run: id, revision: run.revision, engineer, at: signature.at, correction }
   StatedTest { test, name, standing: standing.judge(db, run), latest }
 }
 
-pub spec fn are_its_notes(db: State, statement: Statement, notes: Map<RunId, Text>) -> Bool {
+pub spec fn are_its_notes(db: State, statement: Statement, notes: Map<StatedResult, Notes>) -> Bool {
   every stated in statement.tests {
     if stated.latest is some(latest) {
-      notes.get(latest.run) is some(text) and db.runs.row(latest.run)?.entry()?.notes == text
+      notes.get(latest) is some(it)
+        and corrections.wording(db, latest.run, latest.correction) == it
     }
   }
 }
 
-// The notes of each result that the statement lists.
-pub fn notes_for(db: State, statement: Statement) -> Map<RunId, Text> {
+// The notes of each result that the statement lists, as they read when it was made.
+pub fn notes_for(db: State, statement: Statement) -> Map<StatedResult, Notes> {
   claim if succeeds { are_its_notes(db, statement, result) }
 
-  ids = statement.tests.filter_map(it => it.latest?.run)
-  Map.of(ids, id => (id, Text((lookup.run(db, id).entry() else panic("results are kept")).notes)))
+  results = statement.tests.filter_map(it => it.latest)
+  Map.of(results, it => (it, corrections.notes_as_of(db, it.run, it.correction)))
 }
 
 pub spec fn can_be_signed(db: State, statement: Statement) -> Bool {

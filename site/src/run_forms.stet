@@ -75,7 +75,9 @@ pub view CorrectButton(id: RunId, notes: Prose) {
   var is_asking = false
 
   <button class="ghost" on.click={@is_asking = true}>"Correct the notes"</button>
-  if @is_asking { <CorrectionDialog id={id} notes={notes} on.close={@is_asking = false}/> }
+  if @is_asking {
+    <CorrectionDialog id={id} notes={notes} on.close={@is_asking = false}/>
+  }
 }
 
 view CorrectionDialog(id: RunId, notes: Prose, on.close) {

@@ -1,13 +1,14 @@
 // The tests and the parts of a sign-off, which its draft shows in the same way.
 import locale
-import ../../src/records { RunId, StatedTest, Statement }
+import ../../src/corrections { Notes }
+import ../../src/records { StatedResult, StatedTest, Statement }
 import ./cells { StandingBadge }
-import ./labels { Serial }
+import ./labels { CorrectedMark, Serial }
 
 // `waiver` is drawn under each test, so that a draft's can keep its text while it isn't needed.
 pub view StatementLists(
   statement: Statement,
-  notes: Map<RunId, Text>,
+  notes: Map<StatedResult, Notes>,
   is_signed: Bool,
   waiver: view(StatedTest),
 ) {
@@ -29,8 +30,9 @@ pub view StatementLists(
               <a href="/runs/{latest.run}">"Run {latest.run}"</a>
               " · Revision {latest.revision} · {latest.engineer} · {locale.date_time(latest.at)}"
             </small>
-            if notes.get(latest.run) is some(text) and not text.is_blank() {
-              <p class="written notes">{text}</p>
+            if notes.get(latest) is some(found) {
+              if not found.words.is_blank() { <p class="written notes">{found.words}</p> }
+              if found.corrected_at is some(at) { <CorrectedMark at={at}/> }
             }
           }
           waiver(stated)
