@@ -4,6 +4,7 @@ import server/scenarios { Reply, TestClient, anonymous, checkpoint }
 import server/two_worlds
 import ./account { mailed_code, signed_in }
 import ./bench_tests { TestDetails }
+import ./drift_lab { correct }
 import ./main { play }
 import ./parts { PartDetails }
 import ./people { invited }
@@ -73,7 +74,7 @@ fn ann_works_as(mailbox: Str, lead: TestClient) -> Reply {
   invitation = lead.post_call(Server.people.invite("Ann", "{mailbox}@example.com", :engineer))
   anonymous().send(Server.reset.set_password(mailed_code(mailbox, since), "a-password"))
   ann = signed_in(mailbox)
-  _ = run_test(ann, ada, brake)
+  correct(ann, run_test(ann, ada, brake), "Drift 0.2 mm")
   ann.send(Server.runs.withdraw(run_test(ann, ada, grip), "Wrong rig"))
   ann.send(Server.runs.abandon(ann.send(Server.runs.open(ada, grip))))
   sign_off_waiving(lead, ada, "Trial")

@@ -6,12 +6,13 @@ import server/scenarios { Reply, TestClient }
 import ./bench_tests { EarlierPasses, EditCost, TestDetails }
 import ./builds
 import ./causes { Cause }
+import ./corrections { Notes }
 import ./parts { PartDetails }
 import ./positions { PositionDetails }
 import ./main { play }
 import ./people { invited }
 import ./plans { Step }
-import ./records { PositionId, SignOffId, Statement, SwapId, Verdict, Waiver }
+import ./records { PositionId, Prose, SignOffId, StatedResult, Statement, SwapId, Verdict, Waiver }
 import ./revision_log
 import ./run_log
 import ./run_reports
@@ -20,7 +21,7 @@ import ./sample_lab {
   ada, bea, brake, build_robots, elbow, fit, grip, reach, take_out, tendon, wrist,
 }
 import ./sign_off_reports
-import ./sign_offs
+import ./sign_offs { SignOffDraft }
 import ./swap_log { LoggedSwap }
 import ./swaps { AffectedRun, AffectedSignOff, Preview, ShownChange }
 import ./whiteboard {
@@ -36,7 +37,7 @@ pub data Day {
   clients: List<TestClient>,
   planned: Planned? = none,
   drafted: (Rewrite, EditCost)? = none,  // an edit that's been previewed, and not yet confirmed
-  unsigned: Statement? = none,
+  unsigned: SignOffDraft? = none,
 }
 
 pub fn Day.client(self, person: Person) -> read TestClient { @clients[Int(person)] }
@@ -99,6 +100,11 @@ fn Day.abandon(edit self, person: Person, id: RunId) {
 fn Day.withdraw(edit self, person: Person, id: RunId) {
   refusal = @model.withdraw(person, id)
   @send(person, Server.runs.withdraw(id, "Wrong rig"), refusal)
+}
+
+fn Day.correct(edit self, person: Person, id: RunId, seen: Prose, notes: Prose) {
+  refusal = @model.correct(person, id, seen, notes)
+  @send(person, Server.runs.correct(id, Edit.of(seen, notes), "A slip"), refusal)
 }
 
 // The test as it's saved, and as the lead would have it.
@@ -181,10 +187,10 @@ fn Day.retire_or_restore(edit self, thing: Thing) {
   }
 }
 
-pub fn Day.read_draft(self, robot: RobotId) -> Statement {
-  statement = @client(:lead).send(Server.sign_offs.draft(robot)).statement
-  expect sheet_in(statement) == @model.sheet(robot)
-  statement
+pub fn Day.read_draft(self, robot: RobotId) -> SignOffDraft {
+  draft = @client(:lead).send(Server.sign_offs.draft(robot))
+  expect sheet_in(draft.statement, draft.notes) == @model.sheet(robot)
+  draft
 }
 
 pub fn signing(statement: Statement) -> ExportCall<SignOffId> {
@@ -195,9 +201,9 @@ pub fn signing(statement: Statement) -> ExportCall<SignOffId> {
   }))
 }
 
-fn Day.sign(edit self, person: Person, statement: Statement) {
-  refusal = @model.sign(person, sheet_in(statement))
-  @send(person, signing(statement), refusal)
+fn Day.sign(edit self, person: Person, draft: SignOffDraft) {
+  refusal = @model.sign(person, sheet_in(draft.statement, draft.notes))
+  @send(person, signing(draft.statement), refusal)
 }
 
 pub fn Day.sign_off(edit self, robot: RobotId) { @sign(:lead, @read_draft(robot)) }
@@ -209,12 +215,23 @@ fn Day.revoke(edit self, person: Person, id: SignOffId) {
 
 // ## What they see
 
-fn sheet_in(statement: Statement) -> Sheet {
+fn sheet_in(statement: Statement, notes: Map<StatedResult, Notes>) -> Sheet {
+  results = statement.tests.filter_map(it => it.latest)
   Sheet {
     robot: statement.robot,
     parts: statement.parts.map(it => (it.position, it.serial)),
     tests: statement.tests.map(it => (it.test, it.standing, it.latest?.run)),
+    notes: results.map(it => (Text(notes.get(it)?.words else "(missing)"), it.correction else 0)),
   }
+}
+
+// The words of each correction in a run's record. The last have to be its notes.
+pub fn Day.corrections(self, id: RunId) -> List<Text> {
+  report = @client(:bo).send(Server.run_reports.one(id))
+  found = report.events.filter(it => it.deed == "Corrected").map(it => it.words)
+  expect (report.notes?.words else "") == (found.last() else "")
+  expect (report.notes?.corrected_at is none) == found.is_empty()
+  found
 }
 
 pub fn Day.reports(self) -> List<Report> {
@@ -224,7 +241,7 @@ pub fn Day.reports(self) -> List<Report> {
     report = reader.send(Server.sign_off_reports.one(line.id))
     expect line.is_current == (report.lapse is none)
     Report {
-      sheet: sheet_in(report.signed.statement),
+      sheet: sheet_in(report.signed.statement, report.signed.notes),
       ended: report.lapse.map(it => (it.ending, it.by.name)),
       touches: report.touched.map(it => (it.then, it.now)),
       not_covered: report.not_covered.map(it => it.id),
@@ -345,6 +362,10 @@ fn Day.compare(self) {
   }
 
   expect @runs() == @model.runs()
+  for card in @model.cards.filter(it => not it.corrections.is_empty()) {
+    expect @corrections(card.id) == card.corrections
+  }
+
   expect reader.send(Server.run_reports.still_open()).map(run => run.id).sorted()
     == @model.cards.filter(card => card.fate is :open).map(card => card.id)
 
@@ -401,6 +422,7 @@ type Move =
   | finish(by: Person?, back: HowFarBack, verdict: Verdict)
   | abandon(by: Person?, back: HowFarBack)
   | withdraw(by: Person?, back: HowFarBack)
+  | correct(by: Person?, back: HowFarBack, wording: WhichWording)
   | revise(Form)
   | revise_unseen(Form)
   | preview_an_edit(Form)
@@ -422,6 +444,9 @@ const things: List<Thing> = [
   :part("C-1"),
 ]
 
+const wordings: List<Prose> = ["", "Drift 2 mm", "Drift 0.2 mm"]
+
+type WhichWording = Int where 0 <= it < wordings.size
 type WhichThing = Int where 0 <= it < things.size
 
 // Picks a recent run that has met one of those fates, and someone to act on it. If there are too
@@ -463,6 +488,10 @@ fn Day.make(edit self, move: Move) {
       (person, id) = @pick(by, back, [:passed, :failed])
       @withdraw(person, id)
     }
+    :correct(by, back, wording) => {
+      (person, id) = @pick(by, back, [:passed, :failed, :withdrawn])
+      @correct(person, id, @model.card(id).notes(), wordings[wording])
+    }
     :revise(it) => @rewrite(it.rewrite())
     :revise_unseen(it) => @confirm_edit(it.rewrite(), EditCost {})
     :preview_an_edit(it) => @drafted = (it.rewrite(), @preview_edit(it.rewrite()))
@@ -476,9 +505,7 @@ fn Day.make(edit self, move: Move) {
       for robot in [ada, bea] { @sign_off(robot) }
     }
     :read_a_draft(robot) => @unsigned = @read_draft(RobotId(robot))
-    :sign_the_draft(by) => if @unsigned.take() is some(statement) {
-      @sign(by else :lead, statement)
-    }
+    :sign_the_draft(by) => if @unsigned.take() is some(draft) { @sign(by else :lead, draft) }
     :revoke(by, back) => @revoke(by else :lead, SignOffId(max(1, @model.pledges.size + 1 - back)))
   }
 
@@ -611,6 +638,7 @@ test "a sign-off meets each pair of events as the whiteboard says" with scenario
     :run_test(:bo, 1, 2, :fail),
     :withdraw(none, 1),
     :withdraw(none, 2),
+    :correct(none, 1, 1),
     :revise(strict),
     :revise(Form { ..strict, test: 2 }),
     :revise(Form { ..strict, is_listed: [true, false, true], choice: :still_count }),

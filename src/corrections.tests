@@ -7,7 +7,7 @@ import ./main { play }
 import ./people { id_of, invited }
 import ./run_reports { RunStatus }
 import ./runs
-import ./sample_lab { fit, run_test, swap }
+import ./sample_lab { Lag, fit, run_test, send_together, swap }
 import ./sign_off_reports
 import ./trial_lab { brake, elbow, p1, sign_call, sign_off }
 
@@ -86,6 +86,22 @@ test "a correction is refused if it changes nothing, or began from older notes" 
     expect correct(ann, 1, "Drift 0.2 mm") fails e and e.message == "The notes haven't changed."
     expect ann.send(late) fails e and e.code == "changed_elsewhere"
     expect record(ann, 1) == ["Passed: Drift 2 mm", "Corrected: Drift 0.2 mm"]
+  })
+}
+
+test "of two corrections that race a withdrawal, at most one is saved, and before it" (
+  lags: [Lag; 3],
+) with scenarios {
+  set_time_limit(5m)
+  play(() => {
+    Crew { kim, ann, .. } = drift_lab()
+    wordings: List<Prose> = ["Drift 0.2 mm", "Drift 0.3 mm"]
+    racers = wordings.map(it => ann.new_call(correct_call(ann, 1, it)))
+      + [kim.new_call(Server.runs.withdraw(1, "Wrong rig"))]
+    replies = simulate(only: [], () => send_together(racers, lags))
+    saved = [0, 1].filter(i => replies[i].status() == 200).map(i => "Corrected: {wordings[i]}")
+    expect saved.size <= 1
+    expect record(ann, 1) == ["Passed: Drift 2 mm"] + saved + ["Withdrawn: Wrong rig"]
   })
 }
 

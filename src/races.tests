@@ -1,5 +1,6 @@
 // Three people act on one prototype at once. Their replies, and the record afterward, have to be
 // what the whiteboard gives for some order of their deeds.
+import calls { Edit }
 import server/scenarios { Call }
 import ./board { Day, is_answer, signing }
 import ./main { play }
@@ -20,6 +21,7 @@ type Deed =
   | finish(Verdict)
   | abandon
   | withdraw
+  | correct
   | swap(Fit)
   | revise(is_strict: Bool)
   | sign
@@ -54,10 +56,12 @@ fn Deed.call(self, day: Day, person: Person) -> Call {
     :finish(verdict) => client.new_call(Server.runs.finish(under_way, verdict, ""))
     :abandon => client.new_call(Server.runs.abandon(under_way))
     :withdraw => client.new_call(Server.runs.withdraw(earlier_pass, "Wrong rig"))
+    :correct =>
+      client.new_call(Server.runs.correct(earlier_pass, Edit.of("", "612 mm"), "Left out"))
     :swap(which) => client.new_call(swap_call(client, [which.step()]))
     :revise(is_strict) =>
       client.new_call(day.edit_call(rewrite(is_strict), day.preview_edit(rewrite(is_strict))))
-    :sign => client.new_call(signing(day.read_draft(ada)))
+    :sign => client.new_call(signing(day.read_draft(ada).statement))
     :revoke => client.new_call(Server.sign_offs.revoke(1, "Canceled"))
   }
 }
@@ -69,6 +73,7 @@ fn Deed.apply(self, edit model: Whiteboard, start: Whiteboard, person: Person) -
     :finish(verdict) => model.finish(person, under_way, verdict)
     :abandon => model.abandon(person, under_way)
     :withdraw => model.withdraw(person, earlier_pass)
+    :correct => model.correct(person, earlier_pass, "", "612 mm")
     :swap(which) => model.swap(person, [which.step()], start.forecast([which.step()]))
     :revise(_) if person is not :lead => "forbidden"
     :revise(is_strict) => model.revise(rewrite(is_strict), start.warning(rewrite(is_strict)))
@@ -83,6 +88,7 @@ fn race(edit day: Day, deeds: [Deed], lags: [Lag]) {
   racers = List.filled_by(3, i => deeds[i].call(day, Person.all[i]))
   replies = simulate(only: [], () => send_together(racers, lags))
   (listed, logged, reports) = (day.runs(), day.log(), day.reports())
+  corrections = day.corrections(earlier_pass)
   expect orders.any(order => {
     var model = copy day.model
     for i in order {
@@ -90,7 +96,10 @@ fn race(edit day: Day, deeds: [Deed], lags: [Lag]) {
       if not is_answer(replies[i], refusal) { return false }
     }
 
-    model.runs() == listed and model.log == logged and model.reports() == reports
+    model.runs() == listed
+      and model.log == logged
+      and model.reports() == reports
+      and model.card(earlier_pass).corrections == corrections
   })
 }
 
@@ -108,7 +117,9 @@ test "what three people do at once comes out as if they'd taken turns" (
 }
 
 // What Ann or Bo may do to Ada while nothing is under way there.
-const hazards: List<Deed> = [:open(true), :withdraw, :swap(:new_elbow), :swap(:same_tendon)]
+const hazards: List<Deed> = [
+  :open(true), :withdraw, :correct, :swap(:new_elbow), :swap(:same_tendon),
+]
 
 type WhichHazard = Int where 0 <= it < hazards.size
 

@@ -26,6 +26,7 @@ pub data Card {
   touched: List<PositionId> = [],
   must_be_repeated: Bool = false,
   fate: Fate = :open,
+  corrections: List<Text> = [],     // A result is entered with no notes.
   results_since: List<RunId> = [],  // of the same test on the same prototype
 }
 
@@ -34,6 +35,8 @@ pub type Fate = open | abandoned | passed | failed | withdrawn
 fn Card.is_crossed_out(self) -> Bool {
   @must_be_repeated or @needs.any(position => @touched.has(position))
 }
+
+pub fn Card.notes(self) -> Text { @corrections.last() else "" }
 
 pub fn Card.status(self) -> RunStatus {
   match @fate {
@@ -373,6 +376,18 @@ pub fn Whiteboard.withdraw(edit self, person: Person, id: RunId) -> Text? {
   none
 }
 
+// `seen` is what the notes said when the person began.
+pub fn Whiteboard.correct(edit self, person: Person, id: RunId, seen: Str, notes: Str) -> Text? {
+  edit card = @card(id)
+  if card.fate is :open | :abandoned { return "has no result" }
+  if person != card.opener { return "Only the person who entered" }
+  if card.fate is :withdrawn { return "A withdrawn result" }
+  if notes == card.notes() { return "haven't changed" }
+  if seen != card.notes() { return "changed_elsewhere" }
+  card.corrections.push(notes)
+  none
+}
+
 pub data RunLine { id: RunId, robot: RobotId, test: TestId, opener: Text, status: RunStatus }
 
 pub fn Whiteboard.runs(self) -> List<RunLine> {
@@ -428,6 +443,7 @@ pub data Sheet {
   robot: RobotId,
   parts: List<(PositionId, Text?)>,
   tests: List<(TestId, Standing, RunId?)>,
+  notes: List<(Text, Int)>,  // of each result, with how often they've been corrected
 }
 
 // A sign-off, which is marked as things happen to its prototype.
@@ -442,10 +458,12 @@ pub data Pledge {
 pub fn Whiteboard.sheet(self, robot: RobotId) -> Sheet {
   positions = [elbow, wrist, tendon].filter(it => not @is_retired(:position(it)))
   squares = @tests_in_use().map(test => @square(robot, test))
+  results = squares.filter_map(it => it.latest).map(id => copy @card(id))
   Sheet {
     robot,
     parts: positions.map(position => (position, @part_in((robot, position)))),
     tests: squares.map(it => (it.test, it.standing, it.latest)),
+    notes: results.map(card => (card.notes(), card.corrections.size)),
   }
 }
 
@@ -501,7 +519,7 @@ pub data Report {
 
 pub fn Whiteboard.reports(self) -> List<Report> {
   @pledges.map(pledge => {
-    Sheet { robot, parts, tests } = pledge.sheet
+    Sheet { robot, parts, tests, .. } = pledge.sheet
     touched = [elbow, wrist, tendon].filter(it => pledge.touched.has(it))
     Report {
       sheet: pledge.sheet,
