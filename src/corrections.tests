@@ -252,6 +252,7 @@ test "a draft has the corrected notes, and its sign-off reads the same" with sce
     tab.type("Purpose", "Cadaver lab")
     tab.click("Sign")
     expect tab.address() == "/sign-offs/1" and stated_tests(tab) == expected
+    expect tab.texts(css("dd"))[1..3] == ["Cadaver lab", "2 passed"]
   })
 }
 

@@ -34,8 +34,14 @@ test "a long sign-off prints whole, with its status on the first sheet and no co
     tab.resize(a4_width, a4_height)
     tab.set_printing(true)
     expect tab.texts(css("button, nav, .brand, .me")).is_empty()
-    expect tab.texts(css("h1, dd"))
-      == ["Sign-off 2 of P1", "P1", "Design review", "Kim", "Mar 1, 2027, 9:00:00 AM UTC"]
+    expect tab.texts(css("h1, dd")) == [
+      "Sign-off 2 of P1",
+      "P1",
+      "Design review",
+      "2 passed",
+      "Kim",
+      "Mar 1, 2027, 9:00:00 AM UTC",
+    ]
     expect tab.texts(css(".as-of")) == ["Current Status as of Mar 1, 2027, 10:00:00 AM UTC"]
     expect tab.texts(css(".stated-parts li")).size == 63
     expect tab.texts(css(".notes")) == [notes.replace("\n", " ")]

@@ -2,6 +2,7 @@ import calls { Edit }
 import test_tabs { BrowserTab, css }
 import server/scenarios { becomes_true, wait }
 import ./bench_tests { TestDetails }
+import ./drift_lab { Crew, drift_lab }
 import ./full_lab { rename_robot, retire_robot, retire_test }
 import ./main { play }
 import ./people { id_of, invited, rename_person }
@@ -9,7 +10,9 @@ import ./positions { PositionDetails }
 import ./runs
 import ./sample_lab { fit, run_test, swap }
 import ./sign_offs
-import ./trial_lab { Team, brake, cover, elbow, p1, p2, parked, reach, sign_off, signed_lab }
+import ./trial_lab {
+  Team, brake, cover, elbow, p1, p2, parked, reach, sign_off, sign_off_waiving, signed_lab,
+}
 
 pub fn status(tab: BrowserTab) -> List<Text> {
   tab.texts(css(".sign-off-status :is(.badge, .ending, small)"))
@@ -20,6 +23,7 @@ fn what_was_signed(tab: BrowserTab) -> List<Text> { tab.texts(css(".signed :is(d
 const first_sign_off: List<Text> = [
   "P1",
   "Cadaver lab",
+  "2 passed",
   "Kim",
   "Mar 1, 2027, 9:00:00 AM UTC",
   "Brake Pass stands Run 1 · Revision 1 · Ann Lee · Mar 1, 2027, 9:00 AM Drift 0.2 mm",
@@ -99,6 +103,33 @@ test "a waived test stays waived when it passes, and its fail ends the sign-off"
     _ = run_test(ann, p2, reach, :fail)
     expect becomes_true(5s, () => status(tab)[0] == "Lapsed")
     expect status(tab)[1] == "It lapsed when Reach failed in run 5."
+  })
+}
+
+test "a sign-off counts its passes, its waivers and the fails among those, as they were signed"
+    with scenarios, test_tabs {
+  play(() => {
+    Crew { kim, ann, .. } = drift_lab()
+    for name in ["Grip", "Leakage"] {
+      kim.send(Server.bench_tests.add(TestDetails { name, positions: [elbow] }))
+    }
+
+    failed = run_test(ann, p1, 3, :fail)
+    sign_off_waiving(kim, p1, "Demo")
+    ann.send(Server.runs.withdraw(failed, "Wrong rig"))
+    sign_off_waiving(kim, p1, "Demo")
+
+    // The swap puts Brake's pass out of date, and leaves the fails as fails.
+    for test in [3, 4] { _ = run_test(ann, p1, TestId(test), :fail) }
+    swap(ann, [fit(p1, elbow, "E-2")])
+    sign_off_waiving(kim, p1, "Demo")
+    for i, count in [
+      "2 passed, 2 waived (1 of them failed)",
+      "2 passed, 2 waived",
+      "1 passed, 3 waived (2 of them failed)",
+    ] {
+      expect ann.open_tab("/sign-offs/{i + 1}").texts(css("dd"))[1..3] == ["Demo", count]
+    }
   })
 }
 

@@ -2,7 +2,7 @@
 import icons { Icon }
 import locale
 import ../../src/account
-import ../../src/records { SignOffId }
+import ../../src/records { SignOffId, StatedTest }
 import ../../src/sign_off_reports { ShownLapse, SignOffReport, SignedCopy }
 import ../../src/sign_offs
 import ./forms { Field, FormButtons, FormDialog }
@@ -85,6 +85,8 @@ view WhatWasSigned(signed: SignedCopy) {
       <dd><a href="/robots/{signed.statement.robot}">{signed.statement.name}</a></dd>
       <dt>"Purpose"</dt>
       <dd>{signed.purpose}</dd>
+      <dt>"Tests"</dt>
+      <dd>{count_of(signed.statement.tests)}</dd>
       <dt>"Signed by"</dt>
       <dd>{signed.by.name}</dd>
       <dt>"Signed at"</dt>
@@ -98,6 +100,16 @@ view WhatWasSigned(signed: SignedCopy) {
       }
     </StatementLists>
   </section>
+}
+
+// A sign-off always has a pass, and has waived each test that had none.
+fn count_of(tests: [StatedTest]) -> Text {
+  passed = tests.count(it => it.standing is :stands)
+  failed = tests.count(it => it.standing is :failed)
+  var words: Text = "{passed} passed"
+  if passed < tests.size { words += ", {tests.size - passed} waived" }
+  if failed > 0 { words += " ({failed} of them failed)" }
+  words
 }
 
 view RevokeButton(id: SignOffId) {
