@@ -132,8 +132,10 @@ a.serial { color: inherit }
 @media print {
   .shell:has(.sign-off) > header, .sign-off button { display: none }
   .sign-off-status, .stated-parts li, .since li { break-inside: avoid }
+  :is(.since, .signed) :is(h2, h3) { break-after: avoid }
 
-  /* Notes may be longer than a sheet. */
+  /* Notes may be longer than a sheet. A test's last line mustn't hold on to the next test. */
   .stated-tests > li { break-inside: auto }
-  .stated-tests .row, .stated-tests small { break-after: avoid }
+  .stated-tests > li > :is(.row, small):not(:last-child) { break-after: avoid }
+  .stated-tests .corrected { break-before: avoid }
 }

@@ -1,4 +1,5 @@
 // Measures a long sign-off in Chromium. A tab takes the print styles, but isn't split into sheets.
+// test/sheets.mjs checks where those end.
 import test_tabs { css }
 import server/scenarios { wait }
 import ./main { play }
