@@ -41,9 +41,23 @@ pub fn notes_as_of(db: State, run: RunId, correction: Int?) -> Notes {
   Notes { words: found.notes, corrected_at: found.signature.at }
 }
 
-pub fn notes_now(db: State, run: RunId) -> Notes { notes_as_of(db, run, latest(db, run)) }
+pub spec fn are_current(db: State, run: RunId, notes: Notes) -> Bool {
+  any correction: Int? {
+    is_latest(db, run, correction) and wording(db, run, correction) == notes
+  }
+}
+
+pub fn notes_now(db: State, run: RunId) -> Notes {
+  claim if succeeds { are_current(db, run, result) }
+
+  notes_as_of(db, run, latest(db, run))
+}
 
 // Gives the oldest first.
 pub fn of_run(db: State, run: RunId) -> List<Correction> {
+  claim every number: Int {
+    if db.corrections.row((run, number)) is some(correction) { result.has(correction) }
+  }
+
   db.corrections.all().under(run).values()
 }

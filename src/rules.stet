@@ -276,3 +276,20 @@ pub fn only_adds_own_corrections(before: State, after: State, tx: Tx) -> Bool {
       and entry.signature.user_id == tx.user_id
   })
 }
+
+// A correction leaves alone all that a test's standing or a sign-off's status is worked out from.
+pub spec fn corrects_nothing_but_notes(before: State, after: State) -> Bool {
+  identical(after.corrections, before.corrections)
+    or identical(after, State { ..before, corrections: after.corrections })
+}
+
+// A sign-off lists a wording by these numbers, so this keeps its notes as they were signed too.
+pub spec fn keeps_each_wording(before: State, after: State) -> Bool {
+  every id: RunId {
+    every correction: Int? {
+      if corrections.wording(before, id, correction) is some(notes) {
+        corrections.wording(after, id, correction) == notes
+      }
+    }
+  }
+}

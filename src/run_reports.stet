@@ -62,7 +62,24 @@ fn tested_parts(db: State, run: Run) -> List<TestedPart> {
 // new `words` and a `reason`.
 pub data Event { deed: Text, by: Signed, words: Text = "", reason: Text? = none }
 
+spec fn has_each_wording(db: State, id: RunId, record: [Event]) -> Bool {
+  (if db.runs.row(id)?.entry() is some(entry) {
+    any event in record {
+      event.words == entry.notes and event.by.at == entry.signature.at
+    }
+  })
+    and every number: Int {
+      if db.corrections.row((id, number)) is some(it) {
+        any event in record {
+          event.words == it.notes and event.reason == it.reason and event.by.at == it.signature.at
+        }
+      }
+    }
+}
+
 fn events(db: State, id: RunId, run: Run) -> List<Event> {
+  claim if db.runs.row(id) == run { has_each_wording(db, id, result) }
+
   var found: List<Event> = [Event { deed: "Opened", by: Signed(db, run.opened) }]
   if run.entry() is some(entry) {
     deed = if entry.verdict is :pass { "Passed" } else { "Failed" }
@@ -130,6 +147,14 @@ pub data RunReport {
 
 export query one(user: User, db: State, id: RunId) -> RunReport {
   claim if succeeds { result.run.id == id and result.run.status.is_right(db, id) }
+  claim if succeeds {
+    has_each_wording(db, id, result.events)
+      and if result.notes is some(notes) {
+        corrections.are_current(db, id, notes)
+      } else {
+        db.runs.row(id)?.entry() is none
+      }
+  }
 
   run = lookup.run(db, id)
   may_undo = access.may_undo(user.id, user.role, run)

@@ -4,7 +4,7 @@ import server/backend { Tx }
 import ./access
 import ./account
 import ./causes
-import ./corrections
+import ./corrections { Notes }
 import ./invariants
 import ./lapses
 import ./lookup
@@ -143,6 +143,10 @@ export mutation correct(
   change: Edit<Prose>,
   reason: Reason,
 ) -> Prose {
+  claim if succeeds {
+    corrections.are_current(db, id, Notes { words: result, corrected_at: some(tx.now) })
+  }
+
   signature = access.sign(tx)
   run = access.run_to_correct(db, tx, id)
   if run.stage is :withdrawn(_, _) { fail calls.invalid("A withdrawn result can't be corrected.") }
@@ -152,5 +156,6 @@ export mutation correct(
   if notes == saved { fail calls.invalid("The notes haven't changed.") }
   number = corrections.next_number(db, id)
   db.corrections.insert((id, number), Correction { signature, notes, reason })
+  prove corrections.is_latest(db, id, number)
   notes
 }

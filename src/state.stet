@@ -217,6 +217,9 @@ pub State is saved_state.Stored {
       proved require rules.revives_no_pass(before, after)
       proved require if invariants.is_valid(before) { rules.new_runs_are_under_way(before, after) }
 
+      proved require rules.corrects_nothing_but_notes(before, after)
+      proved require rules.keeps_each_wording(before, after)
+
       proved require sign_off_rules.new_sign_offs_are_true(before, after)
       proved require sign_off_rules.misses_no_lapse(before, after)
       proved require if invariants.is_valid(before) { are_lapses_caused }

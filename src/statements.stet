@@ -93,11 +93,14 @@ fn stated_test(db: State, robot: RobotId, test: TestId, name: Str) -> StatedTest
   StatedTest { test, name, standing: standing.judge(db, run), latest }
 }
 
-pub spec fn are_its_notes(db: State, statement: Statement, notes: Map<StatedResult, Notes>) -> Bool {
+pub spec fn are_its_notes(
+  db: State,
+  statement: Statement,
+  notes: Map<StatedResult, Notes>,
+) -> Bool {
   every stated in statement.tests {
     if stated.latest is some(latest) {
-      notes.get(latest) is some(it)
-        and corrections.wording(db, latest.run, latest.correction) == it
+      notes.get(latest) is some(it) and corrections.wording(db, latest.run, latest.correction) == it
     }
   }
 }

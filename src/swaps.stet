@@ -168,6 +168,9 @@ export mutation record(
       and swap.interrupted == seen.value.interrupted.map(run => run.id)
   }
 
+  // `State.invariants` asks this of every change, and needs it said of this one.
+  claim if succeeds and invariants.is_valid(old db) { invariants.is_valid(db) }
+
   signature = access.sign(tx)
   changes = plans.changes_for(db, steps)
   current = Preview(db, changes)
