@@ -25,6 +25,7 @@ body { overflow-wrap: anywhere }
 /* Labels and forms */
 .chips { display: flex; flex-wrap: wrap; gap: .3rem; margin: 0; padding: 0; list-style: none }
 .written { white-space: pre-wrap; max-width: 70ch }
+.corrected small { display: inline }
 .current-notes p { margin-block: 0 .35rem }
 .position-boxes { display: grid; grid-template-columns: repeat(auto-fill, minmax(11rem, 1fr)); gap: .4rem 1rem }
 .serial { font-family: ui-monospace, monospace; font-size: .92em }
