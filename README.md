@@ -18,49 +18,54 @@ Open http://127.0.0.1:8081, and sign in with those details as the first lead. Th
 
 ## What's proved
 
-For every mutation, including any that's added later:
+A swap *touches* each position where it fits, takes out or refits a part. A run is *interrupted* if, before it has a result, something happens that would have put its pass out of date.
+
+These hold for every change that the server saves, including any kind that's added later:
 
 - A part goes in or comes out only with a new swap that lists that change, and each change that a swap lists is made.
 - Touching a position ends each earlier pass that depends on it, and interrupts each such run. No result is saved for an interrupted run. A swap from before a run was opened never counts against it.
 - A run depends on every position that its test has listed since it was opened.
 - A pass that has stopped standing never stands again, whatever is refitted, edited or withdrawn.
-- A pass goes out of date, or a run is interrupted, only with a new swap or revision that lists it.
-- A prototype has one run of a test under way at a time, and each new result becomes the latest. So run numbers give the order in which a test's results were entered there.
-- An observer can't change parts, swaps, runs or notes, and only a lead changes prototypes, positions and tests.
-- Only a lead changes the name that a person has.
-- Only a run's opener enters its result, and only they or a lead abandon it or withdraw the result.
-- A swap, a result or a new revision of a test is signed with its caller's account and the server's time, and is never edited or deleted.
-- Only the person who entered a result adds a correction of its notes, and not once it's withdrawn. It's signed with their account and the server's time, and comes after the earlier ones. No wording of the notes is ever edited or deleted.
-- A change that saves a correction changes nothing else in the record. So every test stands as it did, on every prototype, and no sign-off lapses.
-- Only a lead adds a sign-off. It gets the next number, their account, their name and the server's time, and is never edited or deleted.
-- A new sign-off lists just the positions and the tests in use, with their names, parts, latest results and those results' latest corrections as they are then. Each test has a standing pass or else one waiver, at least one has a pass, and the prototype is in use with no run under way.
-- While a sign-off is current, it lists exactly the parts now fitted, each test that it lists as passed has a standing pass, and its prototype is in use. No touch of that prototype and no fail there leaves it current.
-- A sign-off lapses only by one of those events, or by a lead's revocation. The lapse names that event, with its caller's account and the server's time, and is never changed or undone.
+- A pass goes out of date, or a run is interrupted, only with a new swap or revision of its test that lists it.
+- A prototype has one run of a test under way at a time, and each new result becomes the latest.
+- An observer can't change parts, swaps, runs or notes. Only a lead changes prototypes, positions and tests, or renames a person.
+- Only the person who opened a run enters its result. Only they or a lead abandon it or withdraw the result.
+- Only the person who entered a result corrects its notes, and not once it's withdrawn. Every earlier wording is kept.
+- A correction changes nothing else in the record. So every test stands as it did, on every prototype, and no sign-off lapses.
+- Only a lead adds a sign-off, and it gets the next number.
+- A new sign-off lists just the positions and the tests in use, with the names, parts, latest results and notes that they have then. Each test has a standing pass or else one waiver, and at least one has a pass. The prototype is in use, with no run under way.
+- A current sign-off lists exactly the parts now fitted. It lapses when a swap touches its prototype, a test fails there, a test that it lists as passed is left without a standing pass, the prototype is retired, or a lead revokes it. Nothing else ends it, and the lapse names that event.
+- Each swap, result, correction, new revision, sign-off and lapse is saved with the account of whoever made it and the server's time. None is ever edited or deleted.
 
-For today's queries and mutations:
+These hold for the calls that the server has today:
 
-- The overview, a prototype, a test, a run and the lists of runs are sent “Pass stands” exactly when the run is its test's latest result on that prototype, passed, hasn't been withdrawn, and since it was opened has had none of its positions touched and no procedure saved with “Earlier passes must be repeated”. Those positions then hold the parts that it was run on. “Out of date” is sent exactly when one of those has happened to such a pass, and “Failed” exactly when the latest result is a fail that hasn't been withdrawn.
+- A result is accepted exactly when its run is open and hasn't been interrupted, and it comes from the person who opened it, who is still an engineer or a lead. It's saved as it was sent.
+- The overview, the lists of runs, and the screens for a prototype, a test and a run are told rightly how a result stands. Only a test's latest result on a prototype gets one of these, and not if it's been withdrawn:
+  - “Pass stands”, for a pass, if since its run was opened none of its positions has been touched and no procedure has been saved with “Earlier passes must be repeated”. Those positions then hold the parts that it was run on.
+  - “Out of date”, for any other pass.
+  - “Failed”, for a fail.
 - A prototype that's shown has a cell for every test in use.
-- A swap is recorded only with a preview that lists exactly the passes that it ends and the runs that it interrupts, retired or not. Its entry in the log lists the same.
-- A swap changes each position that its plan names, as the plan says. Otherwise it only empties a position whose part it takes. Tidying a typed serial number is only tested.
-- A result is accepted exactly when its opener, still an engineer or a lead, sends it for a run that's open and hasn't been interrupted. It's saved as it was sent.
-- A run's screen is sent its result's notes as the latest correction left them, with that correction's time. Its record is sent the first notes and every correction's words, reason and time. The record's order is only tested, and so is that a correction saves the words and the reason that were typed.
-- A test that's added or edited lists at least one position, and just those that the lead's form says were saved.
-- A new procedure is saved only with the lead's choice, which its revision keeps. After “Earlier passes must be repeated”, that test has no pass standing and no run under way, on any prototype.
-- An edit of a test is saved only with a list of exactly the passes that it ends and the runs that it interrupts, retired or not. Its revision lists the same, and a test's screen is sent every revision, newest first. That the page shows the lead that list before sending it is only tested.
-- The log, and a revision's entry, mark a lost pass as run again exactly when its test has a later result on that prototype that hasn't been withdrawn.
-- A sign-off is saved only if the draft that comes with it is true then, and it holds that draft, its purpose and its waivers as they were sent. That the page sends the draft that it showed is only tested.
-- A swap or an edit of a test is saved only with a list of exactly the sign-offs that it ends, and its entry lists the same. A revocation ends just the one that it names.
-- A draft is sent each listed result's notes as they now read. A sign-off's screen is sent what was signed, those notes as they read then, and its lapse if it has one. A prototype's screen is sent just its own sign-offs, each rightly marked as current or not, and the overview marks a prototype exactly when it has a current one.
+- A swap changes each position as its plan says. The only others that it changes are those that it takes a part from, which it leaves empty.
+- A swap or an edit of a test is saved only with a preview that lists exactly the passes, the runs and the sign-offs that it ends, retired or not. Its entry lists the same.
+- That entry marks a lost pass as run again exactly when its test has a later result on that prototype that hasn't been withdrawn.
+- A test that's added or edited has at least one position, and a new test has just those that the lead chose. A test's screen is sent every revision, newest first.
+- A new procedure is saved only with the lead's choice about earlier passes, which its revision keeps. After “Earlier passes must be repeated”, that test has no pass standing and no run under way, on any prototype.
+- A run's screen and a draft are sent a result's notes as they now read, with the time of any latest correction. The run's record is sent the first notes, and every correction's words, reason and time.
+- A sign-off is saved only if its draft is still true. It holds that draft, its purpose and its waivers as they were sent. A revocation ends just the one that it names.
+- A sign-off's screen is sent what was signed, the notes as they read then, and its lapse if it has one.
+- A prototype's screen is sent just its own sign-offs, each rightly marked as current or not. The overview marks a prototype exactly when it has a current one.
 
-Where the proofs stop:
+The proofs end at the server's reply. These parts of the rules above are only tested:
 
-- They end at the server's reply, and go by ids. The names beside those, apart from the ones that were signed, and all that the page draws, are only tested.
-- That the overview has every prototype, the lists of runs every run and the log every swap is only tested. So are the serial numbers that the other screens are sent, what a revision is said to have changed, and which swap or revision is given as the reason for a lost pass.
-- The positions touched since a sign-off, the tests that it doesn't cover, its count of passes and waivers, and the order of a prototype's sign-offs are only tested.
-- Apart from the one about accepting a result, they'd hold if every call were refused. That a fair swap, run, correction, edit, sign-off or revocation is accepted is only tested.
-- Several rest on src/invariants.stet, which says that the log agrees with each position's history, that swaps, runs and revisions are numbered in order, that no part is in a retired position, and that each current sign-off describes its prototype. Every change is proved to keep that true. It's checked on the rows that another release saved, and the server won't start if it's false of them.
-- They take Stet's store at its word.
+- **The page:** all that it draws, and that the preview or the draft that it sends is the one that it showed.
+- **That fair requests are accepted.** This is proved only for entering a result. The other proofs would hold if every request were refused.
+- **That what was typed is what's saved,** for an edit of a test, for a correction's words and reason, and for tidying a serial number.
+- **Which tests a sign-off lists as passed,** when the server looks for the sign-offs that a lost pass ends. The proofs rely on the same code to say which those are.
+- **Names.** The proofs go by accounts and numbers. The names of people are only tested, even the signer's and the engineers' in a sign-off. So is every other name outside a sign-off or its draft.
+- **That lists are whole and in order:** the prototypes on the overview and on a test's screen, the lists of runs, the log of swaps, and the order of a run's record and of a prototype's sign-offs.
+- **The other details that screens are sent:** a run's verdict and procedure, the statuses not named above, such as “Withdrawn”, serial numbers outside what was signed, what an entry says was changed and when, and which swap or revision is blamed for a lost pass. For a sign-off, that includes its count, the positions touched since, and the tests that it doesn't cover.
+
+The proofs take Stet's store at its word. Several also need the saved rows to agree with each other, as src/invariants.stet sets out. Every change is proved to keep them so, and the server won't start on another release's rows if they don't.
 
 ## What's checked or tested
 
