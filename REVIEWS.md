@@ -38,3 +38,38 @@ All of it was on the built server, with Chromium for the page.
 - 130 random sign-offs printed on A4, with long and corrected notes. No sheet ended with a heading.
 - 8 prototypes, 120 positions and 300 tests, with names and notes at their longest. The calls that I timed took about 0.1 s at most, and the page signed a draft with 299 waivers.
 - A lab saved by the first release, which opened with the same standings, and took a correction and a sign-off.
+
+## 2027-01-09, a second look, at 8ddc458
+
+Two small bugs, both in what the page draws. Neither loses data or changes how a test stands. The program is as it was for the review above, so that one's findings are still open.
+
+### Bugs
+
+1. **A name in Hebrew splits the date on a sign-off.**
+   - Input: an engineer is called “דנה כהן”, and passes Brake on 10 January. Someone whose browser is set to British English opens the sign-off.
+   - Right answer: the line has her name and then “10 Jan 2027, 01:25”, as it does for Ann. The name is allowed, and the sign-off has to say when the test was passed.
+   - What happened: from left to right, it's drawn as “Revision 1 · 10 ·”, her name, and “Jan 2027, 01:25”. The day has left its date, and stands beside the revision. The text reads back in the right order, so only a picture shows it.
+2. **Open runs leave the overview when no test is in use.**
+   - Input: Ann opens Brake on P1, and Bo's swap interrupts it. The lead then retires every test.
+   - Right answer: her run is still under “On the bench”. NOTES.md says that an interrupted run “stays on the overview until it's abandoned”.
+   - What happened: “On the bench” is gone, and Ann is told “The lead hasn't listed the prototypes and their tests yet”. The server still has the run as open. A run that's under way disappears too.
+
+### For the owner to decide
+
+Each of these follows NOTES.md or README.md, and I tried each.
+
+1. **A lead can sign in another lead's name, for good.** Kim renames Lee to “x” and herself to “Lee”, signs P1 off with a failed test waived, and puts both names back. The sign-off is current and says “Signed by Lee”, as does P1's list. Nothing that Lee can open shows that it was Kim. README.md says that leads are trusted with names, but elsewhere the true name returns once the renaming is undone, and here it never does. Should a sign-off also give its signer's name today, where that differs?
+2. **A slip in a borrowed part's serial number leaves the lender signed off.** Bo moves E-2 from P2 to P1, and types “E2”. The preview says “New to the lab: E2. Check the spelling”, but doesn't mention E-2 or P2. Once he records it, P2 still shows E-2, “Pass stands” and “Signed off”, though it has no elbow motor. Should the preview name a known part that differs only in its punctuation?
+3. **A fail followed by a pass on the same parts doesn't show in a sign-off.** Ann fails Reach with “Short by 9 mm”, and passes it straight afterwards, with no swap or edit between. The sign-off says “2 passed”, and has no word of the fail. Should it mention one on the parts that it lists? This goes with question 3 above.
+
+### What I tried
+
+All of it was on the built server, with Chromium for the page. I left what the first review covered.
+
+- The planner, with `, : & % + #` in a serial number, an edit in the middle of one, Enter with the pointer over a suggestion, a trade that's then changed, and a plan of 960 steps opened from its address.
+- Typing that outlasts a link, Back, a reload or a sign-in, also after the draft has changed. No waiver or note came back in the wrong field. A run that's interrupted or abandoned under its form quotes what was typed.
+- Two people on one browser, Back after signing out, ten tabs following one swap, and a refusal behind an edit's preview.
+- Every page of a prototype's and a part's swaps, odd pages and filters under Results, and punctuation in a filter under Parts. An overview of 150 tests, scrolled to its end at four widths, and printed.
+- An old lab: 14,700 swaps, 28,400 runs, and 200 tests with 13 revisions each. It started in 0.4 s, and the calls that I timed took about 0.2 s at most. With its 15,650 parts and 120 positions of one kind, the planner took over half a second for each key. With 5,000 parts of five kinds, it took under 0.1 s.
+- Each of the store's files cut short, changed or missing. The server kept the record, refused to start, or said what it had dropped. Also a second server on the same folder, a folder behind a link, and DATA_THERE.
+- Invitations sent with the mail relay down, then a kill, with a bad address and a withdrawn one among them. Just the right two arrived, and worked. Two leads demoted each other at once 60 times, and one always stayed.
