@@ -1,0 +1,83 @@
+// What a sign-off tells its reader of the changes that don't end it.
+import test_tabs { BrowserTab, css }
+import server/scenarios { kill, start, wait }
+import ./drift_lab { Crew, correct, drift_lab }
+import ./main { play }
+import ./runs
+import ./sign_off_reports { status }
+import ./sign_offs
+import ./trial_lab { p1, parked, reach, sign_off }
+
+pub fn since(tab: BrowserTab) -> List<Text> { tab.texts(css(".since li")) }
+
+fn signed_notes(tab: BrowserTab) -> List<Text> { tab.texts(css(".signed :is(.notes, .corrected)")) }
+
+// ## Corrections
+
+test "a sign-off lists a later correction once, apart from what was signed"
+    with scenarios, test_tabs {
+  play(() => {
+    Crew { kim, ann, bo } = drift_lab()
+    sign_off(kim, p1, "Cadaver lab")
+    wait(1h)
+    correct(ann, 1, "Drift 20 mm, over the limit", reason: "Misread the gauge")
+    kill()
+    start([])
+    tab = bo.open_tab("/sign-offs/1")
+    for is_printing in [true, false] {
+      tab.set_printing(is_printing)
+      expect status(tab) == ["Current"] and signed_notes(tab) == ["Drift 2 mm"]
+      expect since(tab) == [
+        "Brake, notes corrected in run 1 Drift 20 mm, over the limit Reason: Misread the gauge Ann · Mar 1, 2027, 10:00 AM",
+      ]
+    }
+
+    expect tab.attribute(css(".since a"), "href") == "/runs/1"
+
+    sign_off(kim, p1, "Design review")
+    tab.visit("/sign-offs/2")
+    expect signed_notes(tab)[0] == "Drift 20 mm, over the limit"
+    expect not tab.is_visible("Since it was signed")
+
+    wait(1h)
+    correct(ann, 1, "Drift 2 mm", reason: "It was right")
+    for id in [1, 2] {
+      tab.visit("/sign-offs/{id}")
+      expect status(tab) == ["Current"]
+      expect since(tab) == [
+        "Brake, notes corrected in run 1 Drift 2 mm Reason: It was right Ann · Mar 1, 2027, 11:00 AM",
+      ]
+    }
+  })
+}
+
+test "it lists just its own results, waived or not, in its tests' order, even once it has lapsed"
+    with scenarios, test_tabs {
+  play(() => {
+    Crew { kim, ann, bo } = drift_lab()
+    ann.send(Server.runs.finish(ann.send(Server.runs.open(p1, reach)), :fail, "Short by 9 mm"))
+    sign_off(kim, p1, "Cadaver lab", waivers: parked)
+    correct(ann, 2, "Reach 612 mm")
+    tab = bo.open_tab("/sign-offs/1")
+    expect not tab.is_visible("Since it was signed")
+
+    correct(ann, 3, "", reason: "Wrong run")
+    tab.reload()
+    emptied: Text =
+      "Reach, notes corrected in run 3 No notes Reason: Wrong run Ann · Mar 1, 2027, 9:00 AM"
+    expect since(tab) == [copy emptied]
+
+    kim.send(Server.sign_offs.revoke(1, "Trial canceled"))
+    longest = "W".repeat(4_000)
+    correct(ann, 1, longest, reason: "In full")
+    tab.reload()
+    expect status(tab)[0] == "Lapsed"
+      and since(tab) == [
+        "Brake, notes corrected in run 1 {longest} Reason: In full Ann · Mar 1, 2027, 9:00 AM",
+        emptied,
+      ]
+
+    tab.resize(390, 800)
+    expect not tab.overflows_horizontally(css("html, main, main :is(ul, li, p, small)"))
+  })
+}
