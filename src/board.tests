@@ -243,6 +243,7 @@ pub fn Day.reports(self) -> List<Report> {
     Report {
       sheet: sheet_in(report.signed.statement, report.signed.notes),
       ended: report.lapse.map(it => (it.ending, it.by.name)),
+      corrected: report.corrected.map(it => (it.run, it.notes, it.by.name)),
       touches: report.touched.map(it => (it.then, it.now)),
       not_covered: report.not_covered.map(it => it.id),
     }

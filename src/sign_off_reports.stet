@@ -7,7 +7,7 @@ import ./lapses
 import ./lookup
 import ./positions
 import ./records {
-  Ending, Lapse, Place, RobotId, SignOff, SignOffId, StatedResult, Statement, SwapId, TestId,
+  Ending, Lapse, Place, RobotId, RunId, SignOff, SignOffId, StatedResult, Statement, SwapId, TestId,
   Waiver,
 }
 import ./state { State }
@@ -81,11 +81,35 @@ fn not_covered(db: State, statement: Statement) -> List<UncoveredTest> {
   unlisted.map(it => UncoveredTest { id: it.id, name: it.details.name })
 }
 
+// A result's notes as they now read, with its latest correction's reason and signature.
+pub data CorrectedResult { key run: RunId, test: Text, notes: Text, reason: Text, by: Signed }
+
+spec fn CorrectedResult.is_up_to_date(self, db: State) -> Bool {
+  any number: Int {
+    corrections.is_latest(db, @run, number)
+      and db.corrections.row((@run, number)) is some(it)
+      and (@notes, @reason, @by.at) == (it.notes, it.reason, it.signature.at)
+  }
+}
+
+// Whether they're just the statement's results that have a later wording than the one that it has.
+spec fn are_corrected_since(db: State, statement: Statement, listed: [CorrectedResult]) -> Bool {
+  (every it in listed { it.is_up_to_date(db) })
+    and every id: RunId {
+      (any it in listed { it.run == id }) == any stated in statement.tests {
+        stated.latest is some(signed)
+          and signed.run == id
+          and not corrections.is_latest(db, id, signed.correction)
+      }
+    }
+}
+
 // All but `signed` is as of that time, and has today's names.
 pub data SignOffReport {
   signed: SignedCopy,
   as_of: Moment,
   lapse: ShownLapse?,
+  corrected: List<CorrectedResult>,
   touched: List<TouchedPart>,
   not_covered: List<UncoveredTest>,
 }
@@ -97,11 +121,14 @@ export query one(_: User, db: State, now: Now, id: SignOffId) -> SignOffReport {
       and result.lapse?.ending == db.lapses.row(id)?.ending
   }
 
+  claim if succeeds { are_corrected_since(db, result.signed.statement, result.corrected) }
+
   sign_off = lookup.sign_off(db, id)
   SignOffReport {
     signed: SignedCopy(db, sign_off),
     as_of: now,
     lapse: db.lapses.get(id).map(lapse => ShownLapse(db, lapse)),
+    corrected: [],
     touched: touched_since(db, sign_off),
     not_covered: not_covered(db, sign_off.statement),
   }

@@ -385,6 +385,7 @@ pub fn Whiteboard.correct(edit self, person: Person, id: RunId, seen: Str, notes
   if notes == card.notes() { return "haven't changed" }
   if seen != card.notes() { return "changed_elsewhere" }
   card.corrections.push(notes)
+  for edit pledge in @pledges { pledge.corrected.push(id) }
   none
 }
 
@@ -451,6 +452,7 @@ pub data Pledge {
   id: SignOffId,
   sheet: Sheet,
   touched: List<PositionId> = [],
+  corrected: List<RunId> = [],  // anywhere in the lab
   has_seen_a_fail: Bool = false,
   ended: (Ending, Text)? = none,
 }
@@ -513,6 +515,7 @@ fn Whiteboard.strike_pledges(edit self, person: Person, ending: Ending) {
 pub data Report {
   sheet: Sheet,
   ended: (Ending, Text)?,
+  corrected: List<(RunId, Text, Text)>,  // with the notes now, and who wrote them
   touches: List<(Text?, Text?)>,
   not_covered: List<TestId>,
 }
@@ -521,9 +524,11 @@ pub fn Whiteboard.reports(self) -> List<Report> {
   @pledges.map(pledge => {
     Sheet { robot, parts, tests, .. } = pledge.sheet
     touched = [elbow, wrist, tendon].filter(it => pledge.touched.has(it))
+    corrected = tests.filter_map(it => it.2).filter(id => pledge.corrected.has(id))
     Report {
       sheet: pledge.sheet,
       ended: pledge.ended,
+      corrected: corrected.map(id => (id, @card(id).notes(), @card(id).opener.shown())),
       touches: touched.map(at => (parts.first_where(it => it.0 == at)?.1, @part_in((robot, at)))),
       not_covered: @tests_in_use().filter(test => tests.all(it => it.0 != test)),
     }
