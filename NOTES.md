@@ -2,7 +2,7 @@
 
 ## Open questions about the spec
 
-- Should a sign-off tell its reader that notes which it lists have been corrected since? For now it doesn't: it keeps the words that were signed and stays current (rules 21 and 23), and the new words are behind its link to the run.
+None.
 
 ## Rules that always hold
 
@@ -58,6 +58,7 @@ Corrections:
 
 26. A correction never changes how any test stands, on any prototype. The result keeps its verdict, its revision, its engineer and its time.
 27. Every earlier wording of a result's notes can still be read. The run's record has the first notes, and then each correction in order, with its words, its reason, who made it and the server's time.
+28. A sign-off tells its reader of just those of its results that have been corrected since it was signed.
 
 ## Other rules that a user would notice
 
@@ -94,7 +95,7 @@ Corrections:
 - A run under way stops a sign-off even if its test is retired. An interrupted run doesn't.
 - A purpose, a waiver or a reason has 1 to 200 characters, and isn't blank. A test whose pass stands can't be waived.
 - Under its purpose, a sign-off counts its tests as they stood when it was signed, as in “3 passed, 3 waived (1 of them failed)”, and leaves out any part that's zero. A fail that had been withdrawn isn't counted as failed.
-- A correction doesn't end a sign-off. One that was made before the signing is shown there as the draft showed it, and a later one isn't shown.
+- A correction doesn't end a sign-off. One that was made before the signing is shown there as the draft showed it. A result that's been corrected since is listed once under “Since it was signed”, in the order of the sign-off's tests, with its test, a link to its run, its notes as they now read or “No notes”, and its latest correction's reason, author and time. That includes a waived test's result, notes that were changed back, and a lapsed sign-off.
 - Sign-offs are numbered from 1 across the lab, and a prototype may have several that are current. The overview marks a prototype that has one, and its screen lists its own, newest first.
 - Passing a test again doesn't end a sign-off, and nor does withdrawing the older pass then. A waived test stays “Waived” whatever happens to it, and only its fail ends the sign-off.
 - Entering a fail, withdrawing a result and retiring a prototype have no preview of the sign-offs that they end. Withdrawing that fail or restoring that prototype brings none back. Only a current sign-off can be revoked.

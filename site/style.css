@@ -119,6 +119,8 @@ a.serial { color: inherit }
 .particulars { display: grid; grid-template-columns: max-content minmax(0, 1fr); align-items: baseline; gap: .35rem 1.5rem; margin: 0 }
 .particulars dt { color: var(--muted-foreground) }
 .particulars :is(dt, dd) { margin: 0 }
+.since .correction, .correction small { display: block }
+.correction p { margin-block: 0 .2rem }
 .signed h3 { margin-top: 1.75rem }
 .stated-tests > li { display: block }
 .stated-tests > li > * + * { margin-top: .35rem }
@@ -136,7 +138,9 @@ a.serial { color: inherit }
   :is(.since, .signed) :is(h2, h3) { break-after: avoid }
 
   /* Notes may be longer than a sheet. A test's last line mustn't hold on to the next test. */
-  .stated-tests > li { break-inside: auto }
+  .stated-tests > li, .since .correction { break-inside: auto }
   .stated-tests > li > :is(.row, small):not(:last-child) { break-after: avoid }
   .stated-tests .corrected { break-before: avoid }
+  .correction > :first-child { break-after: avoid }
+  .correction footer { break-before: avoid; break-inside: avoid }
 }

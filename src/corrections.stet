@@ -31,13 +31,17 @@ pub fn latest(db: State, run: RunId) -> Int? {
 
 pub fn next_number(db: State, run: RunId) -> Int { (latest(db, run) else 0) + 1 }
 
+pub fn numbered(db: State, run: RunId, number: Int) -> Correction {
+  db.corrections.get((run, number)) else panic("corrections are kept")
+}
+
 // The notes as that correction left them, or with none as they were entered.
 pub fn notes_as_of(db: State, run: RunId, correction: Int?) -> Notes {
   claim if succeeds { wording(db, run, correction) == result }
 
   number = correction
     else return Notes { words: (lookup.run(db, run).entry() else panic("results are kept")).notes }
-  found = db.corrections.get((run, number)) else panic("corrections are kept")
+  found = numbered(db, run, number)
   Notes { words: found.notes, corrected_at: found.signature.at }
 }
 

@@ -7,8 +7,8 @@ import ./lapses
 import ./lookup
 import ./positions
 import ./records {
-  Ending, Lapse, Place, RobotId, RunId, SignOff, SignOffId, StatedResult, Statement, SwapId, TestId,
-  Waiver,
+  Correction, Ending, Lapse, Place, RobotId, RunId, SignOff, SignOffId, StatedResult, Statement,
+  SwapId, TestId, Waiver,
 }
 import ./state { State }
 import ./statements
@@ -92,16 +92,33 @@ spec fn CorrectedResult.is_up_to_date(self, db: State) -> Bool {
   }
 }
 
-// Whether they're just the statement's results that have a later wording than the one that it has.
+spec fn has_later_wording(db: State, signed: StatedResult) -> Bool {
+  any number: Int {
+    db.corrections.row((signed.run, number)) is not none
+      and if signed.correction is some(was) { number > was }
+  }
+}
+
 spec fn are_corrected_since(db: State, statement: Statement, listed: [CorrectedResult]) -> Bool {
-  (every it in listed { it.is_up_to_date(db) })
-    and every id: RunId {
-      (any it in listed { it.run == id }) == any stated in statement.tests {
-        stated.latest is some(signed)
-          and signed.run == id
-          and not corrections.is_latest(db, id, signed.correction)
-      }
+  (every it in listed { it.is_up_to_date(db) }) and every id: RunId {
+    (any it in listed { it.run == id }) == any stated in statement.tests {
+      stated.latest is some(signed) and signed.run == id and has_later_wording(db, signed)
     }
+  }
+}
+
+// This goes by the corrections' numbers, since notes can be changed back, and so can a clock.
+fn corrected_since(db: State, statement: Statement) -> List<CorrectedResult> {
+  claim if succeeds { are_corrected_since(db, statement, result) }
+
+  statement.tests.filter_map(stated => {
+    signed = try stated.latest
+    number = try corrections.latest(db, signed.run)
+    if signed.correction is some(was) and number <= was { return none }
+    Correction { notes, reason, signature } = corrections.numbered(db, signed.run, number)
+    test = lookup.bench_test(db, stated.test).name
+    CorrectedResult { run: signed.run, test, notes, reason, by: Signed(db, signature) }
+  })
 }
 
 // All but `signed` is as of that time, and has today's names.
@@ -121,14 +138,16 @@ export query one(_: User, db: State, now: Now, id: SignOffId) -> SignOffReport {
       and result.lapse?.ending == db.lapses.row(id)?.ending
   }
 
-  claim if succeeds { are_corrected_since(db, result.signed.statement, result.corrected) }
+  claim if succeeds {
+    are_corrected_since(db, result.signed.statement, result.corrected)
+  }
 
   sign_off = lookup.sign_off(db, id)
   SignOffReport {
     signed: SignedCopy(db, sign_off),
     as_of: now,
     lapse: db.lapses.get(id).map(lapse => ShownLapse(db, lapse)),
-    corrected: [],
+    corrected: corrected_since(db, sign_off.statement),
     touched: touched_since(db, sign_off),
     not_covered: not_covered(db, sign_off.statement),
   }

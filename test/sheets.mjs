@@ -67,29 +67,31 @@ async function call(name, args) {
 // ## Reading what's printed
 
 // A tagged PDF has a tree of the page's elements. This gives each piece of text in it, in reading
-// order, with its sheet and whether it's in a heading.
+// order, with its sheet and any heading that it's in, such as "H2".
 function piecesOf(pdf) {
   const objects = new Map([...pdf.matchAll(/^(\d+) 0 obj\n(.*?)endobj/gms)].map(it => it.slice(1)))
-  const walk = (object, isHeading) => {
-    isHeading ||= /\/S \/H\d/.test(object)
+  const walk = (object, heading) => {
+    heading ??= object.match(/\/S \/(H\d)/)?.[1]
     const children = object.match(/\/K (\[.*?\]|\d+( 0 R)?|<<.*?>>)/s)?.[1] ?? ""
     return [...children.matchAll(/<<.*?>>|(\d+)( 0 R)?/gs)].flatMap(([child, id, isElement]) => {
-      if (isElement) return walk(objects.get(id), isHeading)
+      if (isElement) return walk(objects.get(id), heading)
       if (child.includes("/OBJR")) return []
-      return [{ sheet: (id ? object : child).match(/\/Pg (\d+)/)[1], isHeading }]
+      return [{ sheet: (id ? object : child).match(/\/Pg (\d+)/)[1], heading }]
     })
   }
 
-  return walk(objects.get(pdf.match(/\/StructTreeRoot (\d+)/)[1]), false)
+  return walk(objects.get(pdf.match(/\/StructTreeRoot (\d+)/)[1]))
 }
 
 // Returns how many sheets it took.
-async function printAndCheck(name) {
+async function printAndCheck(name, { isPushedDown = false } = {}) {
   const a4 = { paperWidth: 8.27, paperHeight: 11.69, generateTaggedPDF: true }
   const pieces = piecesOf(atob((await command("Page.printToPDF", a4)).data))
-  assert(pieces.some(it => it.isHeading), `${name} has no headings`)
+  assert(pieces.some(it => it.heading), `${name} has no headings`)
   const lastOnEachSheet = new Map(pieces.map(it => [it.sheet, it]))
-  assert([...lastOnEachSheet.values()].every(it => !it.isHeading), `${name} strands a heading`)
+  assert([...lastOnEachSheet.values()].every(it => !it.heading), `${name} strands a heading`)
+  const firstSection = pieces.find(it => it.heading === "H2")
+  assert(isPushedDown || firstSection.sheet === pieces[0].sheet, `${name} wastes its first sheet`)
   return lastOnEachSheet.size
 }
 
@@ -100,7 +102,7 @@ async function slideAndCheck(id) {
   await evaluate(`document.querySelector(".sign-off-status").after(gap)`)
   for (let pixels = 0; pixels < 1000; pixels += 15) {
     await evaluate(`gap.style.height = "${pixels}px"`)
-    await printAndCheck(`Sign-off ${id}, pushed down ${pixels} pixels,`)
+    await printAndCheck(`Sign-off ${id}, pushed down ${pixels} pixels,`, { isPushedDown: true })
   }
 }
 
@@ -118,6 +120,11 @@ async function runTest(test, verdict, notes) {
 async function swap(...fittings) {
   const steps = fittings.map(([position, serial]) => ({ robot: p1, position, serial }))
   await call("swaps/record", { steps, seen: await call("swaps/preview", { steps }), reason: "New" })
+}
+
+async function correct(id, notes) {
+  const saved = (await call("run_reports/one", { id })).notes.words
+  await call("runs/correct", { id, change: { was: saved, now: notes }, reason: "In full" })
 }
 
 async function signOff() {
@@ -165,6 +172,17 @@ assert(sheetCounts[0] === 1 && sheetCounts[8] > 1, `They took ${sheetCounts} she
 
 // A lapsed sign-off has every heading.
 await swap([elbow, "E-2"])
+await slideAndCheck(1)
+
+// Corrected notes come first, and may fill more than a sheet.
+await correct(3, "Short by 9 mm")
+for (const notes of ["W".repeat(4000), "Drift 0.2\n".repeat(400)]) {
+  await correct(1, notes)
+  await visit("/sign-offs/1", ".correction")
+  assert(await printAndCheck("The corrected sign-off") > 2)
+}
+
+await correct(1, "Drift 0.2\n".repeat(60))
 await slideAndCheck(1)
 
 // These passes fill more than a sheet. If they all moved on with their heading, there'd be three.

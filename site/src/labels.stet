@@ -66,6 +66,14 @@ pub view Byline(by: Signed) {
   <small class="muted">"{by.name} · {locale.date_time(by.at)}"</small>
 }
 
+pub view CorrectedNotes(words: Str) {
+  if words.is_blank() {
+    <p><em class="muted">"No notes"</em></p>
+  } else {
+    <p class="written">{words}</p>
+  }
+}
+
 pub view CorrectedMark(at: Moment) {
   <p class="corrected">
     <span class="badge"><Icon name={icons.pencil}/>"Corrected"</span>

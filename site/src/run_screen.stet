@@ -5,7 +5,9 @@ import ../../src/account
 import ../../src/causes { Cause }
 import ../../src/records { RunId, TestId }
 import ../../src/run_reports { Event, RunReport, TestedPart }
-import ./labels { Byline, CorrectedMark, Procedure, RevisionLink, Serial, StatusBadge, SwapLink }
+import ./labels {
+  Byline, CorrectedMark, CorrectedNotes, Procedure, RevisionLink, Serial, StatusBadge, SwapLink,
+}
 import ./layout { Shell }
 import ./run_forms { AbandonButton, CorrectButton, RerunButton, ResultForm, WithdrawButton }
 
@@ -136,12 +138,4 @@ view EventRow(entry: Event) {
       }
     </div>
   </li>
-}
-
-view CorrectedNotes(words: Str) {
-  if words.is_blank() {
-    <p><em class="muted">"No notes"</em></p>
-  } else {
-    <p class="written">{words}</p>
-  }
 }

@@ -3,10 +3,10 @@ import icons { Icon }
 import locale
 import ../../src/account
 import ../../src/records { SignOffId, StatedTest }
-import ../../src/sign_off_reports { ShownLapse, SignOffReport, SignedCopy }
+import ../../src/sign_off_reports { CorrectedResult, ShownLapse, SignOffReport, SignedCopy }
 import ../../src/sign_offs
 import ./forms { Field, FormButtons, FormDialog }
-import ./labels { Byline, RevisionLink, Serial, SignOffBadge, SwapLink }
+import ./labels { Byline, CorrectedNotes, RevisionLink, Serial, SignOffBadge, SwapLink }
 import ./layout { Shell }
 import ./statement_lists { StatementLists }
 
@@ -30,9 +30,7 @@ view SignOffScreen(id: SignOffId) at "/sign-offs/{id}" in Shell {
       <div><p class="ending"><Ending lapse={lapse}/></p><Byline by={lapse.by}/></div>
     }
   </div>
-  if not @report.touched.is_empty() or not @report.not_covered.is_empty() {
-    <ChangesSince report={@report}/>
-  }
+  <ChangesSince report={@report}/>
   <WhatWasSigned signed={@report.signed}/>
 }
 
@@ -58,9 +56,14 @@ view Ending(lapse: ShownLapse) {
 }
 
 view ChangesSince(report: SignOffReport) {
+  if report.corrected.is_empty() and report.touched.is_empty() and report.not_covered.is_empty() {
+    return
+  }
+
   <section class="since">
     <h2>"Since it was signed"</h2>
     <ul class="lines">
+      for corrected in report.corrected { <CorrectionRow corrected={corrected}/> }
       for part in report.touched {
         <li class="touched">
           <span>"{part.position}, touched in " <SwapLink id={part.first_swap}/></span>
@@ -75,6 +78,17 @@ view ChangesSince(report: SignOffReport) {
       }
     </ul>
   </section>
+}
+
+view CorrectionRow(corrected: CorrectedResult) {
+  <li class="correction">
+    <p>
+      <strong>{corrected.test}</strong> ", notes corrected in "
+      <a href="/runs/{corrected.run}">"run {corrected.run}"</a>
+    </p>
+    <CorrectedNotes words={corrected.notes}/>
+    <footer><small>"Reason: {corrected.reason}"</small><Byline by={corrected.by}/></footer>
+  </li>
 }
 
 view WhatWasSigned(signed: SignedCopy) {
