@@ -265,10 +265,11 @@ fn cost(
 }
 
 fn forecast_in(preview: Preview) -> Forecast {
-  Preview { changes, new_serials, outdated, interrupted, lapsed } = preview
+  Preview { changes, new_serials, lookalikes, outdated, interrupted, lapsed } = preview
   Forecast {
     cost: cost(changes, outdated, interrupted, lapsed),
     new_serials,
+    lookalikes,
     retired_robots: changes.filter(it => it.is_robot_retired).map(it => it.robot_id),
     retired_runs: (outdated + interrupted).filter(run => run.is_retired).map(run => run.id),
   }
@@ -403,6 +404,16 @@ fn Pick.step(self) -> Step {
   Step { robot: RobotId(@robot), position, serial: if @part == 0 { none } else { serial } }
 }
 
+// What may be typed in place of a serial number's hyphen.
+const slips = ["", ".", "_", "/", "--", "-./_", "-0", "X"]
+
+type WhichSlip = Int where 0 <= it < slips.size
+
+fn Pick.mistyped(self, slip: WhichSlip) -> Step {
+  step = @step()
+  Step { ..step, serial: step.serial.map(it => it.replace("-", slips[slip])) }
+}
+
 data Form { test: WhichTest, is_listed: [Bool; 3], is_reworded: Bool, choice: EarlierPasses? }
 
 fn Form.rewrite(self) -> Rewrite {
@@ -415,6 +426,7 @@ fn Form.rewrite(self) -> Rewrite {
 type Move =
   | swap(by: Person, picks: Picks)
   | plan(by: Person, picks: Picks)
+  | mistype(by: Person, picks: Picks, slip: WhichSlip, is_recorded: Bool)
   | record_the_plan(by: Person)
   | trade(by: Person, position: WhichPosition)
   | fill_gaps(by: Person)
@@ -463,6 +475,10 @@ fn Day.make(edit self, move: Move) {
   match move {
     :swap(by, picks) => @swap(by, picks.map(pick => pick.step()))
     :plan(by, picks) => @planned = @plan(by, picks.map(pick => pick.step()))
+    :mistype(by, picks, slip, is_recorded) => {
+      steps = picks.map(pick => pick.mistyped(slip))
+      if is_recorded { @swap(by, steps) } else { @planned = @plan(by, steps) }
+    }
     :record_the_plan(by) => if @planned.take() is some(planned) { @record(by, planned) }
     :trade(by, which) => {
       position = PositionId(which)
@@ -653,5 +669,22 @@ test "a sign-off meets each pair of events as the whiteboard says" with scenario
     day.swap(:ann, [fit(ada, tendon, "C-9")])
     for robot in [ada, bea] { day.sign_off(robot) }
     for _ in 0..2 { day.make(events[each(0..events.size)]) }
+  })
+}
+
+// The parts are fitted, on the shelf and retired, and the day ends with several spellings of each.
+test "a preview names the parts that each slip looks like, as the whiteboard says" with scenarios {
+  play(() => {
+    var day = Day()
+    day.swap(:ann, [take_out(ada, elbow), take_out(ada, wrist)])
+    day.retire_or_restore(:part("M-1"))
+    for slip in 0..slips.size {
+      for part in [1, 2, 3] {
+        pick = Pick { robot: 1, position: 1 + part % 2, part }
+        day.swap(:bo, [pick.mistyped(slip), Pick { ..pick, position: 3 }.mistyped(slip)])
+      }
+    }
+
+    day.compare()
   })
 }

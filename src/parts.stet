@@ -30,6 +30,9 @@ fn ListedPart.new(db: State, serial: Str, part: Part) -> ListedPart {
   ListedPart { serial, details: PartDetails(part), location }
 }
 
+// A known part that may have been meant by `typed`, which is new to the lab.
+pub data Lookalike { typed: Text, serial: Text, location: Location?, is_retired: Bool }
+
 export query list(_: User, db: State) -> List<ListedPart> {
   db.parts.all().to_list().map(((serial, part)) => ListedPart(db, serial, part))
 }

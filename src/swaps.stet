@@ -7,6 +7,7 @@ import ./impact
 import ./invariants
 import ./lapses
 import ./lookup
+import ./parts { Lookalike }
 import ./plans { Step }
 import ./records { Change, Lapse, PositionId, Reason, RobotId, RunId, SignOffId, Swap, SwapId }
 import ./standing
@@ -72,6 +73,7 @@ pub fn AffectedSignOff.new(db: State, id: SignOffId) -> AffectedSignOff {
 pub data Preview {
   changes: List<ShownChange>,
   new_serials: List<Text>,
+  lookalikes: List<Lookalike>,
   outdated: List<AffectedRun>,
   interrupted: List<AffectedRun>,
   lapsed: List<AffectedSignOff>,
@@ -109,6 +111,7 @@ fn Preview.new(db: State, changes: [Change]) -> Preview {
   Preview {
     changes: changes.map(change => ShownChange(db, change)),
     new_serials: changes.filter_map(change => change.fitted).filter(it => not db.parts.has(it)),
+    lookalikes: [],
     outdated: impact.outdated_passes(db, :swap(changes)).map(id => AffectedRun(db, id)),
     interrupted: impact.interrupted_runs(db, :swap(changes)).map(id => AffectedRun(db, id)),
     lapsed: lapses.current_on(db, touched).map(id => AffectedSignOff(db, id)),

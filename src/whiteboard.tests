@@ -3,6 +3,7 @@
 //
 // An action returns some words from its refusal, or none if it was done.
 import ./bench_tests { EarlierPasses }
+import ./parts { Location, Lookalike }
 import ./plans { Step }
 import ./records { Ending, PositionId, RobotId, RunId, SignOffId, SwapId, TestId, Verdict }
 import ./run_reports { RunStatus }
@@ -282,18 +283,40 @@ fn Whiteboard.move_parts(edit self, steps: [Step]) -> List<Spot> {
 pub data Forecast {
   cost: Cost,
   new_serials: List<Text>,
+  lookalikes: List<Lookalike>,
   retired_robots: List<RobotId>,
   retired_runs: List<RunId>,
 }
 
 pub fn Whiteboard.forecast(self, steps: [Step]) -> Forecast {
   cost = @cost_of(steps)
+  new_serials = steps.filter_map(step => step.serial).filter(serial => not @parts.has(serial))
   Forecast {
-    new_serials: steps.filter_map(step => step.serial).filter(serial => not @parts.has(serial)),
+    lookalikes: new_serials.flat_map(typed => @lookalikes(typed)),
+    new_serials,
     retired_robots: cost.moves.map(it => it.0.0).filter(robot => @is_retired(:robot(robot))),
     retired_runs: (cost.outdated + cost.interrupted).filter(id => not @can_be_repeated(id)),
     cost,
   }
+}
+
+fn as_spoken(serial: Str) -> Text {
+  serial.replace("-", "").replace(".", "").replace("_", "").replace("/", "")
+}
+
+fn Whiteboard.lookalikes(self, typed: Str) -> List<Lookalike> {
+  var found = List<Lookalike>()
+  for serial in @parts {
+    if as_spoken(serial) != as_spoken(typed) { continue }
+    location = @fitted.keys().first_where(spot => @part_in(spot) == serial).map(spot => Location {
+      robot: ["Ada", "Bea"][Int(spot.0) - 1],
+      position: ["Elbow", "Wrist", "Tendon"][Int(spot.1) - 1],
+    })
+
+    found.push(Lookalike { typed, serial, location, is_retired: @is_retired(:part(serial)) })
+  }
+
+  found.sorted_by(it => it.serial[..])
 }
 
 pub fn Whiteboard.can_be_repeated(self, id: RunId) -> Bool {
