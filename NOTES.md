@@ -66,7 +66,7 @@ Corrections:
 - Fitting the part that's already there records that it was taken out and put back, which touches the position.
 - A mistaken swap is corrected by another swap. The passes that it put out of date still have to be repeated.
 - A serial number has up to 40 letters, digits and `- . _ /`, and begins with a letter or a digit. Its case and any spaces around it don't matter.
-- A swap adds an unknown serial number to the parts, and its preview says so.
+- A swap adds an unknown serial number to the parts, and its preview says so. The preview also names every known part, of any kind, whose serial number is the same once `- . _ /` are left out of both. It gives each one's position and prototype before the swap, or says that it's not fitted, or retired. The swap can still be recorded as typed.
 - A preview's heading counts only the passes of tests in use on prototypes in use. Retired ones follow under a heading of their own. If there are only those, it says “No test would have to be repeated”, and if there are none at all, “No pass would go out of date”.
 - Adding a position to a test can put its passes out of date, and dropping one never revives them.
 - A changed procedure is saved only once the lead has chosen “Earlier passes still count” or “Earlier passes must be repeated”. The second puts that test's standing passes out of date on every prototype, retired or not, and interrupts its runs under way. Edits from before there was a choice count as the first.

@@ -94,6 +94,7 @@ a.serial { color: inherit }
 .effects h4 { margin: 0 0 .2rem; font-size: .75rem; letter-spacing: .04em; text-transform: uppercase; color: var(--muted-foreground) }
 .effects :is(.lines, p) + h4 { margin-top: 1rem }
 .effects p { margin: .3rem 0 }
+.effects .alert > p { margin: 0 }
 .lines { margin: 0; padding: 0; list-style: none }
 .lines li { display: flex; flex-wrap: wrap; align-items: baseline; justify-content: space-between; gap: 0 1rem; padding-block: .35rem }
 .lines li + li { border-top: 1px solid var(--border) }

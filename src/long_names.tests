@@ -78,9 +78,9 @@ fn lab_of_long_names() -> TestClient {
 
 // Add each new screen here.
 const screens = [
-  "/", "/robots/1", "/plan?steps=2:2:SN-1-1", "/swaps", "/swaps/2", "/runs", "/runs/3", "/runs/7",
-  "/tests", "/tests/3", "/parts", "/parts/SN-1-1", "/setup", "/people", "/account", "/robots/2",
-  "/robots/2/sign-off", "/sign-offs/1", "/sign-offs/2", "/sign-offs/3",
+  "/", "/robots/1", "/plan?steps=2:2:SN-1-1&steps=2:1:SN22", "/swaps", "/swaps/2", "/runs",
+  "/runs/3", "/runs/7", "/tests", "/tests/3", "/parts", "/parts/SN-1-1", "/setup", "/people",
+  "/account", "/robots/2", "/robots/2/sign-off", "/sign-offs/1", "/sign-offs/2", "/sign-offs/3",
 ]
 
 test "every screen shows the longest names in full" with scenarios, test_tabs {

@@ -33,6 +33,14 @@ fn ListedPart.new(db: State, serial: Str, part: Part) -> ListedPart {
 // A known part that may have been meant by `typed`, which is new to the lab.
 pub data Lookalike { typed: Text, serial: Text, location: Location?, is_retired: Bool }
 
+pub fn lookalikes(db: State, typed: Str) -> List<Lookalike> {
+  found = db.parts.all_with_key(it => it.without_punctuation, serials.without_punctuation(typed))
+  found.to_list().map(((serial, part)) => {
+    location = db.place_of(serial).map(place => Location(db, place))
+    Lookalike { typed, serial, location, is_retired: part.is_retired }
+  })
+}
+
 export query list(_: User, db: State) -> List<ListedPart> {
   db.parts.all().to_list().map(((serial, part)) => ListedPart(db, serial, part))
 }

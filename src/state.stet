@@ -11,6 +11,7 @@ import ./records {
 }
 import ./roles { Role }
 import ./rules
+import ./serials
 import ./sign_off_rules
 import ./standing
 
@@ -27,7 +28,7 @@ pub type State {
   pub inviters: store.Table<Text, Text> = store.Table(),
   pub robots: store.Table<RobotId, Robot> = store.Table(),
   pub positions: store.Table<PositionId, Position> = store.Table(),
-  pub parts: store.Table<Text, Part> = store.Table(),  // by serial number
+  pub parts: store.Table<Text, Part, store.InMemory, PartIndexes> = store.Table(),  // by serial number
   pub places: store.Table<Place, History, store.InMemory, PlaceIndexes> = store.Table(),
   pub swaps: store.Table<SwapId, Swap, store.InMemory, SwapIndexes> = store.Table(),
   pub tests: store.Table<TestId, BenchTest> = store.Table(),
@@ -39,6 +40,14 @@ pub type State {
 }
 
 pub State is store.Tables
+
+pub data PartIndexes { without_punctuation: store.Index<Text> }
+
+pub PartIndexes is store.Indexes<Text, Part> {
+  fn add_keys(edit self, serial: Text, _part: Part) {
+    @without_punctuation.add(serials.without_punctuation(serial))
+  }
+}
 
 pub data PlaceIndexes { serial: store.Index<Text> }
 

@@ -108,10 +108,11 @@ fn Preview.new(db: State, changes: [Change]) -> Preview {
   claim if succeeds { result.warns(db, changes) }
 
   touched = changes.map(change => change.place.robot)
+  new_serials = changes.filter_map(change => change.fitted).filter(it => not db.parts.has(it))
   Preview {
     changes: changes.map(change => ShownChange(db, change)),
-    new_serials: changes.filter_map(change => change.fitted).filter(it => not db.parts.has(it)),
-    lookalikes: [],
+    lookalikes: new_serials.flat_map(typed => parts.lookalikes(db, typed)),
+    new_serials,
     outdated: impact.outdated_passes(db, :swap(changes)).map(id => AffectedRun(db, id)),
     interrupted: impact.interrupted_runs(db, :swap(changes)).map(id => AffectedRun(db, id)),
     lapsed: lapses.current_on(db, touched).map(id => AffectedSignOff(db, id)),

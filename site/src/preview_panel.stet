@@ -3,10 +3,12 @@ import calls
 import icons { Icon }
 import locale
 import router
+import ../../src/parts { Lookalike }
 import ../../src/plans { Step }
 import ../../src/swaps { Preview }
 import ./costs { Cost }
 import ./forms { Field }
+import ./labels { Serial }
 import ./plan { Plan }
 import ./swap_entry { ChangeList }
 
@@ -50,6 +52,9 @@ view LivePreview(edit steps: List<Text>, may_record: Bool) {
           "New to the lab: {locale.list(preview.new_serials)}. Check the spelling."
         </p>
       }
+      for part in preview.lookalikes key "{part.typed} {part.serial}" {
+        <LookalikeWarning part={part}/>
+      }
     </div>
     if may_record {
       <RecordForm
@@ -62,6 +67,22 @@ view LivePreview(edit steps: List<Text>, may_record: Bool) {
   } else {
     <p class="muted">"Working it out…"</p>
   }
+}
+
+view LookalikeWarning(part: Lookalike) {
+  <div class="alert warning" role="alert">
+    <Icon name={icons.triangle_alert}/>
+    <p>
+      <span class="serial">{part.typed}</span> " looks like " <Serial serial={part.serial}/>
+      if part.location is some(location) {
+        ", which is in {location.position} on {location.robot}."
+      } else if part.is_retired {
+        ", which is retired."
+      } else {
+        ", which is not fitted."
+      }
+    </p>
+  </div>
 }
 
 view RecordForm(steps: List<Step>, preview: Preview, is_stale: Bool, edit reason: Text) {
