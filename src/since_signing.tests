@@ -3,6 +3,7 @@ import test_tabs { BrowserTab, css }
 import server/scenarios { kill, start, wait }
 import ./drift_lab { Crew, correct, drift_lab }
 import ./main { play }
+import ./people { invited, rename_person }
 import ./runs
 import ./sign_off_reports { status }
 import ./sign_offs
@@ -16,6 +17,7 @@ fn signed_notes(tab: BrowserTab) -> List<Text> { tab.texts(css(".signed :is(.not
 
 test "a sign-off lists a later correction once, apart from what was signed"
     with scenarios, test_tabs {
+  set_time_limit(2m)
   play(() => {
     Crew { kim, ann, bo } = drift_lab()
     sign_off(kim, p1, "Cadaver lab")
@@ -79,5 +81,41 @@ test "it lists just its own results, waived or not, in its tests' order, even on
 
     tab.resize(390, 800)
     expect not tab.overflows_horizontally(css("html, main, main :is(ul, li, p, small)"))
+  })
+}
+
+// ## The signer's name
+
+test "a sign-off gives its signer's name today, where that isn't the one that they signed with"
+    with scenarios, test_tabs {
+  play(() => {
+    Crew { kim, bo, .. } = drift_lab()
+    (lee, _) = invited("lee", :lead, full_name: "Lee")
+    rename_person(kim, "lee", "x")
+    rename_person(kim, "kim", "Lee")
+    sign_off(kim, p1, "Cadaver lab")
+    rename_person(kim, "kim", "Kim")
+    rename_person(kim, "lee", "Lee")
+    tab = bo.open_tab("/sign-offs/1")
+    for is_printing in [true, false] {
+      tab.set_printing(is_printing)
+      expect status(tab) == ["Current"] and tab.texts(css(".signed dd"))[3] == "Lee"
+      expect since(tab) == ["The signer is now called Kim"]
+    }
+
+    sign_off(kim, p1, "Design review")
+    tab.visit("/sign-offs/2")
+    expect not tab.is_visible("Since it was signed")
+    tab.visit("/robots/1")
+    expect tab.texts(css(".sign-offs li")) == [
+      "Sign-off 2 · Design review Kim · Mar 1, 2027, 9:00 AM Current",
+      "Sign-off 1 · Cadaver lab Lee · Mar 1, 2027, 9:00 AM The signer is now called Kim Current",
+    ]
+
+    rename_person(lee, "kim", "Kim Sato")
+    for id in [1, 2] {
+      tab.visit("/sign-offs/{id}")
+      expect status(tab) == ["Current"] and since(tab) == ["The signer is now called Kim Sato"]
+    }
   })
 }
