@@ -41,6 +41,16 @@ fn as_signed(sign_off: SignOff) -> Signed {
   Signed { name: sign_off.signer, at: sign_off.signature.at }
 }
 
+// Whether a reader is given the name that the signer's account has today, and not told that it's
+// new when it isn't.
+spec fn names_the_signer(db: State, id: SignOffId, signed: Str, renamed: Text?) -> Bool {
+  db.sign_offs.row(id) is some(saved)
+    and signed == saved.signer
+    and if db.names.row(saved.signature.user_id) is some(today) {
+      if renamed is some(name) { name == today and name != signed } else { signed == today }
+    }
+}
+
 // `test` names the test that the event was about, if it was about one.
 pub data ShownLapse { ending: Ending, test: Text, by: Signed }
 
@@ -126,6 +136,7 @@ pub data SignOffReport {
   signed: SignedCopy,
   as_of: Moment,
   lapse: ShownLapse?,
+  renamed_signer: Text?,
   corrected: List<CorrectedResult>,
   touched: List<TouchedPart>,
   not_covered: List<UncoveredTest>,
@@ -142,22 +153,37 @@ export query one(_: User, db: State, now: Now, id: SignOffId) -> SignOffReport {
     are_corrected_since(db, result.signed.statement, result.corrected)
   }
 
+  claim if succeeds {
+    names_the_signer(db, id, result.signed.by.name, result.renamed_signer)
+  }
+
   sign_off = lookup.sign_off(db, id)
   SignOffReport {
     signed: SignedCopy(db, sign_off),
     as_of: now,
     lapse: db.lapses.get(id).map(lapse => ShownLapse(db, lapse)),
+    renamed_signer: none,
     corrected: corrected_since(db, sign_off.statement),
     touched: touched_since(db, sign_off),
     not_covered: not_covered(db, sign_off.statement),
   }
 }
 
-pub data ListedSignOff { key id: SignOffId, purpose: Text, by: Signed, is_current: Bool }
+pub data ListedSignOff {
+  key id: SignOffId,
+  purpose: Text,
+  by: Signed,
+  renamed_signer: Text?,
+  is_current: Bool,
+}
 
 fn ListedSignOff.new(db: State, id: SignOffId) -> ListedSignOff {
   claim if succeeds {
     result.id == id and result.is_current == lapses.is_current(db, id)
+  }
+
+  claim if succeeds {
+    names_the_signer(db, id, result.by.name, result.renamed_signer)
   }
 
   sign_off = lookup.sign_off(db, id)
@@ -165,6 +191,7 @@ fn ListedSignOff.new(db: State, id: SignOffId) -> ListedSignOff {
     id,
     purpose: sign_off.purpose,
     by: as_signed(sign_off),
+    renamed_signer: none,
     is_current: not db.lapses.has(id),
   }
 }
@@ -175,6 +202,10 @@ export query of_robot(_: User, db: State, robot: RobotId) -> List<ListedSignOff>
     (every it in result { it.is_current == lapses.is_current(db, it.id) }) and every id: SignOffId {
       (any it in result { it.id == id }) == lapses.is_of(db, id, robot)
     }
+  }
+
+  claim if succeeds {
+    every it in result { names_the_signer(db, it.id, it.by.name, it.renamed_signer) }
   }
 
   ids = db.sign_offs.all().keys().filter(id => db.sign_offs.read(id, it => it.robot()) == robot)

@@ -28,7 +28,8 @@ pub type State {
   pub inviters: store.Table<Text, Text> = store.Table(),
   pub robots: store.Table<RobotId, Robot> = store.Table(),
   pub positions: store.Table<PositionId, Position> = store.Table(),
-  pub parts: store.Table<Text, Part, store.InMemory, PartIndexes> = store.Table(),  // by serial number
+  // by serial number
+  pub parts: store.Table<Text, Part, store.InMemory, PartIndexes> = store.Table(),
   pub places: store.Table<Place, History, store.InMemory, PlaceIndexes> = store.Table(),
   pub swaps: store.Table<SwapId, Swap, store.InMemory, SwapIndexes> = store.Table(),
   pub tests: store.Table<TestId, BenchTest> = store.Table(),
