@@ -59,6 +59,7 @@ Corrections:
 26. A correction never changes how any test stands, on any prototype. The result keeps its verdict, its revision, its engineer and its time.
 27. Every earlier wording of a result's notes can still be read. The run's record has the first notes, and then each correction in order, with its words, its reason, who made it and the server's time.
 28. A sign-off tells its reader of just those of its results that have been corrected since it was signed.
+29. Neither a correction nor a renaming ends a sign-off.
 
 ## Other rules that a user would notice
 
@@ -91,11 +92,12 @@ Corrections:
 - No two prototypes share a name, whatever its case, the spaces around its words or any hidden characters. The same goes for positions, tests and people. A name is refused if none of it can be seen, or if it has a control that reorders text.
 - A lead whom ADMIN_EMAIL adds is called “Lab lead”, or “Lab lead 2” and so on if that's taken, until they give their name.
 - Renaming anything, or anyone, changes how the whole record shows it, apart from what a sign-off's signer signed. The rest of that screen, and a preview or an entry that lists the sign-off, use today's names.
+- Where a signer's name today differs from the signed one, “Since it was signed” says “The signer is now called” and that name. So does the prototype's list of sign-offs, under the signed name.
 - A draft lists every position in use with its part, and every test in use with how it stands and its latest result, even one that's been withdrawn. Only a lead can open one. A new name for anything in it is a change to it, and so is a correction of a result that it lists.
 - A run under way stops a sign-off even if its test is retired. An interrupted run doesn't.
 - A purpose, a waiver or a reason has 1 to 200 characters, and isn't blank. A test whose pass stands can't be waived.
 - Under its purpose, a sign-off counts its tests as they stood when it was signed, as in “3 passed, 3 waived (1 of them failed)”, and leaves out any part that's zero. A fail that had been withdrawn isn't counted as failed.
-- A correction doesn't end a sign-off. One that was made before the signing is shown there as the draft showed it. A result that's been corrected since is listed once under “Since it was signed”, in the order of the sign-off's tests, with its test, a link to its run, its notes as they now read or “No notes”, and its latest correction's reason, author and time. That includes a waived test's result, notes that were changed back, and a lapsed sign-off.
+- A correction that was made before the signing is shown in the sign-off as the draft showed it. A result that's been corrected since is listed once under “Since it was signed”, in the order of the sign-off's tests, with its test, a link to its run, its notes as they now read or “No notes”, and its latest correction's reason, author and time. That includes a waived test's result, notes that were changed back, and a lapsed sign-off.
 - Sign-offs are numbered from 1 across the lab, and a prototype may have several that are current. The overview marks a prototype that has one, and its screen lists its own, newest first.
 - Passing a test again doesn't end a sign-off, and nor does withdrawing the older pass then. A waived test stays “Waived” whatever happens to it, and only its fail ends the sign-off.
 - Entering a fail, withdrawing a result and retiring a prototype have no preview of the sign-offs that they end. Withdrawing that fail or restoring that prototype brings none back. Only a current sign-off can be revoked.

@@ -59,6 +59,7 @@ fn lab_of_long_names() -> TestClient {
   swap(lead, [fit(1, full_lab.elbow, "W".repeat(40)), take_out(1, full_lab.supervisor)])
   sign_off_waiving(lead, 1, "W".repeat(200))
   sign_off_waiving(lead, 2, "W".repeat(200))
+  rename_person(lead, "lead", "M".repeat(100))
   for id in [1, 4] {
     correct(lead, RunId(id), "W".repeat(200), reason: "W".repeat(200))
   }

@@ -41,6 +41,12 @@ fn as_signed(sign_off: SignOff) -> Signed {
   Signed { name: sign_off.signer, at: sign_off.signature.at }
 }
 
+// The signer's name today, unless it's the one that they signed with.
+fn renamed_signer(db: State, sign_off: SignOff) -> Text? {
+  today = account.name_of(db, sign_off.signature.user_id)
+  if today == sign_off.signer { none } else { Text(today) }
+}
+
 // Whether a reader is given the name that the signer's account has today, and not told that it's
 // new when it isn't.
 spec fn names_the_signer(db: State, id: SignOffId, signed: Str, renamed: Text?) -> Bool {
@@ -162,7 +168,7 @@ export query one(_: User, db: State, now: Now, id: SignOffId) -> SignOffReport {
     signed: SignedCopy(db, sign_off),
     as_of: now,
     lapse: db.lapses.get(id).map(lapse => ShownLapse(db, lapse)),
-    renamed_signer: none,
+    renamed_signer: renamed_signer(db, sign_off),
     corrected: corrected_since(db, sign_off.statement),
     touched: touched_since(db, sign_off),
     not_covered: not_covered(db, sign_off.statement),
@@ -191,7 +197,7 @@ fn ListedSignOff.new(db: State, id: SignOffId) -> ListedSignOff {
     id,
     purpose: sign_off.purpose,
     by: as_signed(sign_off),
-    renamed_signer: none,
+    renamed_signer: renamed_signer(db, sign_off),
     is_current: not db.lapses.has(id),
   }
 }

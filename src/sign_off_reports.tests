@@ -76,7 +76,8 @@ test "what was signed keeps its names, and what has changed since is shown apart
 
     tab = lead.open_tab("/sign-offs/1")
     expect status(tab) == ["Current"] and what_was_signed(tab) == first_sign_off
-    expect tab.texts(css(".since li")) == ["Leakage Not covered"]
+    expect tab.texts(css(".since li"))
+      == ["The signer is now called Kimberly", "Leakage Not covered"]
 
     swap(ann, [fit(p1, 4, "W-1")])
     tab.reload()
@@ -179,7 +180,7 @@ test "the overview marks a prototype while it has a current sign-off, and its sc
     tab.click(css(".robot-heading a", text: "P1"))
     expect tab.texts(css(".sign-offs li")) == [
       "Sign-off 3 · Design review Lab lead · Mar 1, 2027, 9:00 AM Lapsed",
-      "Sign-off 1 · Cadaver lab Kim · Mar 1, 2027, 9:00 AM Current",
+      "Sign-off 1 · Cadaver lab Kim · Mar 1, 2027, 9:00 AM The signer is now called Kimberly Current",
     ]
     tab.click("Sign-off 1")
     expect tab.title() == "Sign-off 1 of P1"

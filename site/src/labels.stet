@@ -108,6 +108,8 @@ pub view SignOffBadge(is_current: Bool) {
   }
 }
 
+pub view RenamedSigner(name: Str) { <span>"The signer is now called {name}"</span> }
+
 // For a prototype that has a current sign-off.
 pub view SignedOffMark() {
   <span class="badge success signed-off"><Icon name={icons.badge_check}/>"Signed off"</span>

@@ -7,7 +7,7 @@ import ../../src/records { RobotId }
 import ../../src/sign_off_reports { ListedSignOff }
 import ./cells { CellSummary, Tally, touched_positions }
 import ./labels {
-  Byline, KindIcon, PlanLink, RetiredBadge, Serial, SignOffBadge, SignedOffMark, SwapLink,
+  Byline, KindIcon, PlanLink, RenamedSigner, RetiredBadge, Serial, SignOffBadge, SignedOffMark, SwapLink,
 }
 import ./layout { Shell }
 
@@ -70,6 +70,7 @@ view SignOffRow(listed: ListedSignOff) {
     <div>
       <a href="/sign-offs/{listed.id}">"Sign-off {listed.id}"</a> " · {listed.purpose}"
       <Byline by={listed.by}/>
+      if listed.renamed_signer is some(name) { <small><RenamedSigner name={name}/></small> }
     </div>
     <SignOffBadge is_current={listed.is_current}/>
   </li>

@@ -6,7 +6,7 @@ import ../../src/records { SignOffId, StatedTest }
 import ../../src/sign_off_reports { CorrectedResult, ShownLapse, SignOffReport, SignedCopy }
 import ../../src/sign_offs
 import ./forms { Field, FormButtons, FormDialog }
-import ./labels { Byline, CorrectedNotes, RevisionLink, Serial, SignOffBadge, SwapLink }
+import ./labels { Byline, CorrectedNotes, RenamedSigner, RevisionLink, Serial, SignOffBadge, SwapLink }
 import ./layout { Shell }
 import ./statement_lists { StatementLists }
 
@@ -56,13 +56,16 @@ view Ending(lapse: ShownLapse) {
 }
 
 view ChangesSince(report: SignOffReport) {
-  if report.corrected.is_empty() and report.touched.is_empty() and report.not_covered.is_empty() {
-    return
-  }
+  live is_unchanged = report.renamed_signer is none
+    and report.corrected.is_empty()
+    and report.touched.is_empty()
+    and report.not_covered.is_empty()
 
+  if @is_unchanged { return }
   <section class="since">
     <h2>"Since it was signed"</h2>
     <ul class="lines">
+      if report.renamed_signer is some(name) { <li><RenamedSigner name={name}/></li> }
       for corrected in report.corrected { <CorrectionRow corrected={corrected}/> }
       for part in report.touched {
         <li class="touched">
