@@ -56,6 +56,7 @@ table Gap   | written: Str {
   no_break  | "\u{a0}"
   en_space  | "\u{2002}"
   separator | "\u{2028}"
+  braille   | "\u{2800}"
 }
 
 table Unseen       | written: Str {
@@ -102,7 +103,7 @@ test "nothing is given a name that reads as another's" (disguise: Disguise) with
 test "nothing is given a name that can't be seen, or that's drawn in another order" with scenarios {
   play(() => {
     lead = list_tests()
-    unseen: List<Text> = ["\u{ad}", "\u{200e} \u{3164}", "\u{7f}"]
+    unseen: List<Text> = ["\u{ad}", "\u{200e} \u{3164}", "\u{7f}", "\u{2800}"]
     reordered: List<Text> = [
       "\u{202e}eeL éoZ",
       "\u{202b}Lee \u{200f}Zoé",
