@@ -48,7 +48,7 @@ fn expect_refused(lead: TestClient, named: Named, name: Text) {
 }
 
 // What a page draws as one space, or as nothing at either end of a name.
-table Gap   | written: Str {
+pub table Gap   | written: Str {
   space     | " "
   doubled   | "  "
   tab       | "\t"
@@ -59,7 +59,7 @@ table Gap   | written: Str {
   braille   | "\u{2800}"
 }
 
-table Unseen       | written: Str {
+pub table Unseen       | written: Str {
   nothing          | ""
   control          | "\u{7f}"
   soft_hyphen      | "\u{ad}"
@@ -71,6 +71,8 @@ table Unseen       | written: Str {
   filler           | "\u{3164}"
   variation        | "\u{fe0f}"
   byte_order_mark  | "\u{feff}"
+  annotation       | "\u{fff9}"
+  object           | "\u{fffc}"
   language_tag     | "\u{e0041}"
 }
 

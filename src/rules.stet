@@ -1,6 +1,7 @@
 // The conditions of the rules that state.stet puts on every change. Each compares the State before
 // a change with the State after it.
 import server/saved_state { Tx }
+import ../share/legibility { can_be_seen }
 import ./access
 import ./corrections
 import ./naming
@@ -69,6 +70,34 @@ pub fn gives_no_name_twice(before: State, after: State) -> Bool {
 }
 
 fn appears_once(name: Str, names: [Text]) -> Bool { naming.count_matches(name, names) == 1 }
+
+// This looks only at the rows that a change saves, since an earlier release asked less of them.
+pub fn gives_words_that_can_be_seen(before: State, after: State) -> Bool {
+  for_swaps = after.swaps.all_changes(before.swaps, (_, _, new_swap) => {
+    can_be_seen((new_swap else return true).reason)
+  })
+
+  for_withdrawals = after.runs.all_changes(before.runs, (_, _, new_run) => {
+    some(:withdrawn(_, withdrawal)) = new_run?.stage else return true
+    can_be_seen(withdrawal.reason)
+  })
+
+  for_corrections = after.corrections.all_changes(before.corrections, (_, _, new_correction) => {
+    can_be_seen((new_correction else return true).reason)
+  })
+
+  for_sign_offs = after.sign_offs.all_changes(before.sign_offs, (_, _, new_sign_off) => {
+    sign_off = new_sign_off else return true
+    can_be_seen(sign_off.purpose) and sign_off.waivers.all(it => can_be_seen(it.words))
+  })
+
+  for_revocations = after.lapses.all_changes(before.lapses, (_, _, new_lapse) => {
+    some(:revocation(reason)) = new_lapse?.ending else return true
+    can_be_seen(reason)
+  })
+
+  for_swaps and for_withdrawals and for_corrections and for_sign_offs and for_revocations
+}
 
 // ## Swaps
 

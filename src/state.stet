@@ -216,6 +216,10 @@ pub State is saved_state.Stored {
     are_lapses_caused = sign_off_rules.gives_each_lapse_its_cause(before, after, tx)
     tx.guard_rule("a sign-off lapses only for an event that ends it", are_lapses_caused)
 
+    are_words_seen = rules.gives_words_that_can_be_seen(before, after)
+    kept_words = tx.keeps_rule("a new purpose, waiver or reason can be seen", are_words_seen)
+    proved require kept_words
+
     are_results_in_order = rules.enters_results_in_order(before, after)
     tx.guard_rule("a new result is the latest", are_results_in_order)
     if not tx.skips_proof {

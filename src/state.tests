@@ -1,5 +1,6 @@
 // These tests break each rule on purpose. The mutations never do, so nothing else would notice if
 // one were weakened.
+import ./naming { Gap, Unseen }
 import ./records { Change, Ending, Entry, Fitting, Revision, Signature, Stage, Waiver, Withdrawal }
 import ./standing
 import ./statements
@@ -428,6 +429,40 @@ test "nor does one lapse for a revision that leaves its pass standing" {
     drop_the_elbow(edit lab)
     lapse(edit lab, 1, :revision(1, 2), user_id: "ann")
   }) == "a sign-off lapses only for an event that ends it"
+}
+
+// The rule that each way of saving those words breaks.
+fn rules_broken_by(words: Text) -> List<Text?> {
+  (signature, fair) = (signed("ann"), kims_sign_off(passed_lab()))
+  waivers: List<Waiver> = [Waiver { test: 2, words }]
+  [
+    rule_broken_in(sample_lab(), "ann", :engineer, lab => {
+      force_swap(edit lab, "ann", "M-2")
+      _ = lab.swaps.update(2, swap => { swap.reason = words })
+    }),
+    rule_broken_in(passed_lab(), "ann", :engineer, lab => {
+      set_stage(edit lab, :withdrawn(pass_by("ann"), Withdrawal { signature, reason: words }))
+    }),
+    rule_broken_in(passed_lab(), "ann", :engineer, lab => {
+      lab.corrections.insert((1, 1), Correction { signature, notes: "2 mm", reason: words })
+    }),
+    rule_broken_in(passed_lab(), "kim", :lead, lab => {
+      lab.sign_offs.insert(1, SignOff { ..fair, purpose: words })
+    }),
+    rule_broken_in(passed_lab(), "kim", :lead, lab => {
+      lab.sign_offs.insert(1, SignOff { ..fair, waivers })
+    }),
+    rule_broken_in(signed_lab(), "kim", :lead, lab => lapse(edit lab, 1, :revocation(words))),
+  ]
+}
+
+test "a new purpose, waiver or reason can be seen" (pieces: [(Unseen, Gap?); 3]) {
+  unseen = pieces.map(((hidden, gap)) => "{hidden.written}{gap?.written else ""}").join("")
+  if not unseen.is_blank() {
+    expect rules_broken_by(unseen).all(it => it == "a new purpose, waiver or reason can be seen")
+  }
+
+  expect rules_broken_by("{unseen}{each("a", ".", "א", "👍", "⠁")}{unseen}").all(it => it is none)
 }
 
 // Tests every row of an edited lab, as a start does. So does the change that adds a first

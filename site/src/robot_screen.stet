@@ -7,7 +7,8 @@ import ../../src/records { RobotId }
 import ../../src/sign_off_reports { ListedSignOff }
 import ./cells { CellSummary, Tally, touched_positions }
 import ./labels {
-  Byline, KindIcon, PlanLink, RenamedSigner, RetiredBadge, Serial, SignOffBadge, SignedOffMark, SwapLink,
+  Byline, KindIcon, PlanLink, RenamedSigner, RetiredBadge, Serial, SignOffBadge, SignedOffMark,
+  SwapLink,
 }
 import ./layout { Shell }
 

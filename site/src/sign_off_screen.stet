@@ -6,7 +6,9 @@ import ../../src/records { SignOffId, StatedTest }
 import ../../src/sign_off_reports { CorrectedResult, ShownLapse, SignOffReport, SignedCopy }
 import ../../src/sign_offs
 import ./forms { Field, FormButtons, FormDialog }
-import ./labels { Byline, CorrectedNotes, RenamedSigner, RevisionLink, Serial, SignOffBadge, SwapLink }
+import ./labels {
+  Byline, CorrectedNotes, RenamedSigner, RevisionLink, Serial, SignOffBadge, SwapLink,
+}
 import ./layout { Shell }
 import ./statement_lists { StatementLists }
 
