@@ -61,6 +61,10 @@ Corrections:
 28. A sign-off tells its reader of just those of its results that have been corrected since it was signed.
 29. Neither a correction nor a renaming ends a sign-off.
 
+Saved labs:
+
+30. A saved lab still opens, even with a purpose, a waiver or a reason that would now be refused.
+
 ## Other rules that a user would notice
 
 - Taking a part from another prototype leaves its position there empty, unless the same swap fills it. That prototype loses passes too.
@@ -95,7 +99,7 @@ Corrections:
 - Where a signer's name today differs from the signed one, “Since it was signed” says “The signer is now called” and that name. So does the prototype's list of sign-offs, under the signed name.
 - A draft lists every position in use with its part, and every test in use with how it stands and its latest result, even one that's been withdrawn. Only a lead can open one. A new name for anything in it is a change to it, and so is a correction of a result that it lists.
 - A run under way stops a sign-off even if its test is retired. An interrupted run doesn't.
-- A purpose, a waiver or a reason has 1 to 200 characters, and isn't blank. A test whose pass stands can't be waived.
+- A purpose, a waiver or a reason has 1 to 200 characters, and is refused if none of it can be seen. Other text is saved as it's typed, with any hidden characters. A test whose pass stands can't be waived.
 - Under its purpose, a sign-off counts its tests as they stood when it was signed, as in “3 passed, 3 waived (1 of them failed)”, and leaves out any part that's zero. A fail that had been withdrawn isn't counted as failed.
 - A correction that was made before the signing is shown in the sign-off as the draft showed it. A result that's been corrected since is listed once under “Since it was signed”, in the order of the sign-off's tests, with its test, a link to its run, its notes as they now read or “No notes”, and its latest correction's reason, author and time. That includes a waived test's result, notes that were changed back, and a lapsed sign-off.
 - Sign-offs are numbered from 1 across the lab, and a prototype may have several that are current. The overview marks a prototype that has one, and its screen lists its own, newest first.

@@ -16,3 +16,6 @@ limits site
   may connect to self
 
 ui site/
+
+// Code that both the server and the page use. Anyone can read it.
+shared share/

@@ -12,7 +12,9 @@ import ./positions { PositionDetails }
 import ./main { play }
 import ./people { invited }
 import ./plans { Step }
-import ./records { PositionId, Prose, SignOffId, StatedResult, Statement, SwapId, Verdict, Waiver }
+import ./records {
+  NewWaiver, PositionId, Prose, SignOffId, StatedResult, Statement, SwapId, Verdict,
+}
 import ./revision_log
 import ./run_log
 import ./run_reports
@@ -195,7 +197,7 @@ pub fn Day.read_draft(self, robot: RobotId) -> SignOffDraft {
 
 pub fn signing(statement: Statement) -> ExportCall<SignOffId> {
   to_waive = statement.tests.filter(it => it.standing is not :stands)
-  Server.sign_offs.sign(Seen.of(statement), "Trial", to_waive.map(it => Waiver {
+  Server.sign_offs.sign(Seen.of(statement), "Trial", to_waive.map(it => NewWaiver {
     test: it.test,
     words: "Parked",
   }))

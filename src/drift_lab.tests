@@ -4,7 +4,7 @@ import server/scenarios { TestClient }
 import ./bench_tests { TestDetails }
 import ./people { invited }
 import ./positions { PositionDetails }
-import ./records { Prose, Reason, RunId }
+import ./records { NewReason, Prose, RunId }
 import ./robots { RobotDetails }
 import ./run_reports
 import ./runs
@@ -37,12 +37,17 @@ pub fn correct_call(
   client: TestClient,
   id: RunId,
   notes: Prose,
-  reason: Reason = "Missed the point",
+  reason: NewReason = "Missed the point",
 ) -> ExportCall<Prose> {
   saved = client.send(Server.run_reports.one(id)).notes?.words else ""
   Server.runs.correct(id, Edit.of(saved, notes), reason)
 }
 
-pub fn correct(client: TestClient, id: RunId, notes: Prose, reason: Reason = "Missed the point") {
+pub fn correct(
+  client: TestClient,
+  id: RunId,
+  notes: Prose,
+  reason: NewReason = "Missed the point",
+) {
   _ = client.send(correct_call(client, id, notes, reason: reason))
 }

@@ -1,20 +1,19 @@
 // People go by names, so two that read the same would be mixed up.
 import calls
 import unicode
+import ../share/legibility { is_gap, is_hidden }
 
 // Names have the same key if they differ only in case, in how their words are spaced, or in
 // characters that aren't drawn.
 fn key(name: Str) -> Text {
   var drawn = ""
   for c in name.chars {
-    if not is_hidden(c) { drawn.push_char(c) }
+    if not is_hidden(c) {
+      drawn.push_char(if is_gap(c) { ' ' } else { c })
+    }
   }
 
   unicode.name_key(unicode.words(drawn).join(" "))
-}
-
-fn is_hidden(c: Char) -> Bool {
-  unicode.is_default_ignorable(c) or (unicode.category(c) is :control and not c.is_space())
 }
 
 // These set the direction of what follows, so they can have one name drawn as another.

@@ -48,18 +48,18 @@ fn expect_refused(lead: TestClient, named: Named, name: Text) {
 }
 
 // What a page draws as one space, or as nothing at either end of a name.
-pub table Gap   | written: Str {
-  space     | " "
-  doubled   | "  "
-  tab       | "\t"
-  new_line  | "\n"
-  no_break  | "\u{a0}"
-  en_space  | "\u{2002}"
-  separator | "\u{2028}"
-  braille   | "\u{2800}"
+pub table Gap | written: Str {
+  space       | " "
+  doubled     | "  "
+  tab         | "\t"
+  new_line    | "\n"
+  no_break    | "\u{a0}"
+  en_space    | "\u{2002}"
+  separator   | "\u{2028}"
+  braille     | "\u{2800}"
 }
 
-pub table Unseen       | written: Str {
+pub table Unseen   | written: Str {
   nothing          | ""
   control          | "\u{7f}"
   soft_hyphen      | "\u{ad}"

@@ -1,4 +1,5 @@
 // The rows that the server saves. A form shows the message that follows each `where`.
+import ../share/legibility { can_be_seen }
 import ./standing { Standing }
 
 // Rows are numbered from 1, and none is ever deleted. Each kind of number has its own type, so
@@ -17,8 +18,12 @@ pub type Remark = Text where it.char_count() <= 200, "Keep this to 200 character
 
 pub type Prose = Text where it.char_count() <= 4_000, "Keep this to 4,000 characters."
 
-pub type Reason = Text
-  where not it.is_blank() and it.char_count() <= 200, "Give a reason of up to 200 characters."
+// An earlier release saved reasons, purposes and waivers with nothing to see, and those still have
+// to be read. So a mutation takes the stricter type of each, whose name begins with `New`.
+pub type Reason = Text where not it.is_blank() and it.char_count() <= 200
+
+pub type NewReason = Text
+  where can_be_seen(it) and it.char_count() <= 200, "Give a reason of up to 200 characters."
 
 // Who did something, and when. The time is only shown, since a clock can be set back. The order of
 // events comes from their numbers.
@@ -137,11 +142,15 @@ pub fn Run.entry(self) -> Entry? {
 
 // ## Sign-offs
 
-pub type Purpose = Text
-  where not it.is_blank() and it.char_count() <= 200, "Give a purpose of up to 200 characters."
+pub type Purpose = Text where not it.is_blank() and it.char_count() <= 200
 
-pub type WaiverText = Text
-  where not it.is_blank() and it.char_count() <= 200, "Write a waiver of up to 200 characters."
+pub type NewPurpose = Text
+  where can_be_seen(it) and it.char_count() <= 200, "Give a purpose of up to 200 characters."
+
+pub type WaiverText = Text where not it.is_blank() and it.char_count() <= 200
+
+pub type NewWaiverText = Text
+  where can_be_seen(it) and it.char_count() <= 200, "Write a waiver of up to 200 characters."
 
 pub data StatedPart { key position: PositionId, name: Text, serial: Text? }
 
@@ -161,6 +170,8 @@ pub data StatedTest { key test: TestId, name: Text, standing: Standing, latest: 
 pub data Statement { robot: RobotId, name: Text, parts: List<StatedPart>, tests: List<StatedTest> }
 
 pub data Waiver { test: TestId, words: WaiverText }
+
+pub data NewWaiver { test: TestId, words: NewWaiverText }
 
 pub data SignOff {
   statement: Statement,

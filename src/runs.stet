@@ -9,7 +9,8 @@ import ./invariants
 import ./lapses
 import ./lookup
 import ./records {
-  Correction, Entry, Lapse, Place, Prose, Reason, RobotId, Run, RunId, TestId, Verdict, Withdrawal,
+  Correction, Entry, Lapse, NewReason, Place, Prose, RobotId, Run, RunId, TestId, Verdict,
+  Withdrawal,
 }
 import ./standing
 import ./state { State }
@@ -121,7 +122,7 @@ export mutation abandon(edit db: State, edit tx: Tx, id: RunId) {
   db.runs.put(id, Run { ..run, stage: :abandoned(signature) })
 }
 
-export mutation withdraw(edit db: State, edit tx: Tx, id: RunId, reason: Reason) {
+export mutation withdraw(edit db: State, edit tx: Tx, id: RunId, reason: NewReason) {
   claim if succeeds { db.runs.row(id)?.stage is some(:withdrawn(_, _)) }
 
   signature = access.sign(tx)
@@ -141,7 +142,7 @@ export mutation correct(
   edit tx: Tx,
   id: RunId,
   change: Edit<Prose>,
-  reason: Reason,
+  reason: NewReason,
 ) -> Prose {
   claim if succeeds {
     corrections.are_current(db, id, Notes { words: result, corrected_at: some(tx.now) })

@@ -8,7 +8,8 @@ import ./invariants
 import ./lapses
 import ./lookup
 import ./records {
-  Lapse, Purpose, Reason, RobotId, SignOff, SignOffId, StatedResult, Statement, Waiver,
+  Lapse, NewPurpose, NewReason, NewWaiver, RobotId, SignOff, SignOffId, StatedResult, Statement,
+  Waiver,
 }
 import ./state { State }
 import ./statements
@@ -37,13 +38,18 @@ export mutation sign(
   edit db: State,
   edit tx: Tx,
   seen: Seen<Statement>,
-  purpose: Purpose,
-  waivers: List<Waiver>,
+  purpose: NewPurpose,
+  waivers: List<NewWaiver>,
 ) -> SignOffId {
   // What's saved is what the lead read and wrote.
   claim if succeeds {
     db.sign_offs.row(result) is some(saved)
-      and (saved.statement, saved.purpose, saved.waivers) == (seen.value, purpose, waivers)
+      and saved.statement == seen.value
+      and saved.purpose == purpose
+      and saved.waivers.size == waivers.size
+      and every i, it in saved.waivers {
+        it.test == waivers[i].test and it.words == waivers[i].words
+      }
   }
 
   claim if succeeds and invariants.is_valid(old db) { lapses.is_current(db, result) }
@@ -56,17 +62,26 @@ export mutation sign(
     message: "The draft has changed since you read it, so nothing was saved. Check the new draft, and sign again.",
   )
 
-  if statements.fault_in_waivers(statement, waivers) is some(why) { fail calls.invalid(why) }
+  waived = waivers.map(it => Waiver { test: it.test, words: it.words })
+  if statements.fault_in_waivers(statement, waived) is some(why) { fail calls.invalid(why) }
 
   id = SignOffId(db.sign_offs.size() + 1)
   signer = account.name_of(db, signature.user_id)
-  sign_off = SignOff { statement, purpose, waivers, signature, signer, last_swap: db.last_swap() }
+  sign_off = SignOff {
+    statement,
+    purpose,
+    waivers: waived,
+    signature,
+    signer,
+    last_swap: db.last_swap(),
+  }
+
   db.sign_offs.insert(id, sign_off)
   proof invariants.signing_keeps_sign_offs_true(old db, db, id)
   id
 }
 
-export mutation revoke(_: Staff, edit db: State, edit tx: Tx, id: SignOffId, reason: Reason) {
+export mutation revoke(_: Staff, edit db: State, edit tx: Tx, id: SignOffId, reason: NewReason) {
   claim if succeeds {
     lapses.is_current(old db, id)
       and db.lapses.row(id)?.ending == :revocation(reason)

@@ -3,7 +3,7 @@ import server/scenarios { TestClient, becomes_true, wait }
 import ./full_lab { rename_robot, retire_robot, retire_test }
 import ./main { play }
 import ./people { invited, rename_person }
-import ./records { WaiverText }
+import ./records { NewWaiverText }
 import ./robots { RobotDetails }
 import ./runs
 import ./sample_lab { fit, run_test, swap, take_out }
@@ -38,7 +38,7 @@ test "each test without a standing pass needs one waiver, and no other may have 
     with scenarios {
   play(() => {
     kim = trial_lab().kim
-    for waivers in [[], parked + parked, [Waiver { test: brake, words: "No need" }]] {
+    for waivers in [[], parked + parked, [NewWaiver { test: brake, words: "No need" }]] {
       expect sign_off(kim, p2, "Demo", waivers: waivers) fails e
         and e.message.starts_with("“Reach” has no pass")
     }
@@ -52,8 +52,8 @@ test "each test without a standing pass needs one waiver, and no other may have 
 test "a purpose and a waiver have 1 to 200 characters, and aren't blank" {
   (text, is_valid) =
     each(("", false), (" \u{a0}", false), ("é".repeat(200), true), ("a".repeat(201), false))
-  expect (Purpose.of(copy text) is not none) == is_valid
-  expect (WaiverText.of(text) is not none) == is_valid
+  expect (NewPurpose.of(copy text) is not none) == is_valid
+  expect (NewWaiverText.of(text) is not none) == is_valid
 }
 
 test "a prototype that's retired, or has no standing pass in use, can't be signed off"
@@ -61,7 +61,7 @@ test "a prototype that's retired, or has no standing pass in use, can't be signe
   play(() => {
     lead = trial_lab().lead
     lead.send(Server.robots.add(RobotDetails { name: "P3" }))
-    both = parked + [Waiver { test: brake, words: "Not fitted" }]
+    both = parked + [NewWaiver { test: brake, words: "Not fitted" }]
     expect sign_off(lead, 3, "Demo", waivers: both) fails e
       and e.message.starts_with("No test in use")
     retire_test(lead, brake)

@@ -9,7 +9,7 @@ import ./lapses
 import ./lookup
 import ./parts { Lookalike }
 import ./plans { Step }
-import ./records { Change, Lapse, PositionId, Reason, RobotId, RunId, SignOffId, Swap, SwapId }
+import ./records { Change, Lapse, NewReason, PositionId, RobotId, RunId, SignOffId, Swap, SwapId }
 import ./standing
 import ./state { State }
 
@@ -135,7 +135,7 @@ export mutation record(
   edit tx: Tx,
   steps: List<Step>,
   seen: Seen<Preview>,
-  reason: Reason,
+  reason: NewReason,
 ) -> SwapId {
   claim if succeeds {
     db.swaps.row(result) is some(swap)

@@ -5,7 +5,7 @@ import ./account { signed_in }
 import ./bench_tests { TestDetails }
 import ./people { invited }
 import ./positions { PositionDetails }
-import ./records { PositionId, Prose, Purpose, RobotId, RunId, SignOffId, TestId, Waiver }
+import ./records { NewPurpose, NewWaiver, PositionId, Prose, RobotId, RunId, SignOffId, TestId }
 import ./robots { RobotDetails }
 import ./runs
 import ./sample_lab { fit, run_test, swap }
@@ -21,7 +21,7 @@ pub const cover = PositionId(3)
 pub const brake = TestId(1)
 pub const reach = TestId(2)
 
-pub const parked: List<Waiver> = [Waiver { test: reach, words: "Arm stays parked" }]
+pub const parked: List<NewWaiver> = [NewWaiver { test: reach, words: "Arm stays parked" }]
 
 // Kim is a second lead, and Ann Lee is an engineer.
 pub data Team { lead: TestClient, kim: TestClient, ann: TestClient }
@@ -65,14 +65,19 @@ pub fn pass_brake(client: TestClient, notes: Prose) {
 pub fn sign_call(
   lead: TestClient,
   robot: RobotId,
-  purpose: Purpose,
-  waivers: List<Waiver> = [],
+  purpose: NewPurpose,
+  waivers: List<NewWaiver> = [],
 ) -> ExportCall<SignOffId> {
   statement = lead.send(Server.sign_offs.draft(robot)).statement
   Server.sign_offs.sign(Seen.of(statement), purpose, waivers)
 }
 
-pub fn sign_off(lead: TestClient, robot: RobotId, purpose: Purpose, waivers: List<Waiver> = []) {
+pub fn sign_off(
+  lead: TestClient,
+  robot: RobotId,
+  purpose: NewPurpose,
+  waivers: List<NewWaiver> = [],
+) {
   _ = lead.send(sign_call(lead, robot, purpose, waivers: waivers))
 }
 
@@ -80,6 +85,6 @@ pub fn sign_off(lead: TestClient, robot: RobotId, purpose: Purpose, waivers: Lis
 pub fn sign_off_waiving(lead: TestClient, robot: RobotId, words: Text) {
   tests = lead.send(Server.sign_offs.draft(robot)).statement.tests
   waivers =
-    tests.filter(it => it.standing is not :stands).map(it => Waiver { test: it.test, words })
+    tests.filter(it => it.standing is not :stands).map(it => NewWaiver { test: it.test, words })
   sign_off(lead, robot, words, waivers: waivers)
 }

@@ -1,6 +1,6 @@
 // A purpose, a waiver or a reason is there to be read, so one with nothing to see is refused.
 import test_tabs { BrowserTab, css }
-import server/scenarios { TestClient, stored_rows }
+import server/scenarios { stored_rows }
 import ./drift_lab { Crew, drift_lab }
 import ./main { play }
 import ./sample_lab { run_test }
@@ -82,5 +82,16 @@ test "a form refuses text with nothing to see as it does a space, and saves othe
 
     asked.answer(tab, words)
     expect stored_rows(asked.saved_in).count(row => row.value.contains(words)) == 1
+  })
+}
+
+test "the server refuses it too, from a caller that isn't the page" with scenarios {
+  play(() => {
+    kim = failed_lab().kim
+    for i, text in unseen + readable[..1] {
+      reply = kim.with_header("Idempotency-Key", "revocation-number-{i}")
+        .post("/_calls/sign_offs/revoke", `{"id": 1, "reason": "` + text + `"}`)
+      expect reply.status() == if i < unseen.size { 400 } else { 200 }
+    }
   })
 }
