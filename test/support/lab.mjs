@@ -48,8 +48,14 @@ export async function evaluate(expression) {
 }
 
 export async function visit(path, selector) {
+  await evaluate("window.isLeaving = true")
   await command("Page.navigate", { url: URL + path })
-  while (!await evaluate(`document.querySelector("${selector}") !== null`)) await sleep(20)
+  await waitFor(selector)
+}
+
+export async function waitFor(selector) {
+  const isThere = `!window.isLeaving && document.querySelector("${selector}") !== null`
+  while (!await evaluate(isThere)) await sleep(20)
 }
 
 // Calls an export from the page, which has the session's cookie.
