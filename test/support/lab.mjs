@@ -50,12 +50,20 @@ export async function evaluate(expression) {
 export async function visit(path, selector) {
   await evaluate("window.isLeaving = true")
   await command("Page.navigate", { url: URL + path })
+  await waitUntil(`!window.isLeaving && document.readyState === "complete"`)
+
+  // The server draws a screen first, and the page may draw it again as it takes over.
+  await waitUntil(`document.getElementById("first-draw") === null`)
   await waitFor(selector)
 }
 
-export async function waitFor(selector) {
-  const isThere = `!window.isLeaving && document.querySelector("${selector}") !== null`
-  while (!await evaluate(isThere)) await sleep(20)
+export const waitFor = selector => waitUntil(`document.querySelector("${selector}") !== null`)
+
+export async function waitUntil(expression) {
+  for (let tries = 0; !await evaluate(expression); tries++) {
+    assert(tries < 3000, `This never came true: ${expression}`)
+    await sleep(20)
+  }
 }
 
 // Calls an export from the page, which has the session's cookie.
@@ -76,12 +84,14 @@ export const [p1, shoulder, elbow] = [1, 1, 2]
 export const addTest = (name, position) =>
   call("bench_tests/add", { details: { name, positions: [position] } })
 
-export async function runTest(test, verdict, notes) {
-  await call("runs/finish", { id: await call("runs/open", { robot: p1, test }), verdict, notes })
+export async function runTest(test, verdict, notes, robot = p1) {
+  const id = await call("runs/open", { robot, test })
+  await call("runs/finish", { id, verdict, notes })
+  return id
 }
 
 export async function swap(...fittings) {
-  const steps = fittings.map(([position, serial]) => ({ robot: p1, position, serial }))
+  const steps = fittings.map(([position, serial, robot = p1]) => ({ robot, position, serial }))
   await call("swaps/record", { steps, seen: await call("swaps/preview", { steps }), reason: "New" })
 }
 
@@ -90,8 +100,8 @@ export async function correct(id, notes) {
   await call("runs/correct", { id, change: { was: saved, now: notes }, reason: "In full" })
 }
 
-export async function signOff() {
-  const { statement } = await call("sign_offs/draft", { robot: p1 })
+export async function signOff(robot = p1) {
+  const { statement } = await call("sign_offs/draft", { robot })
   const waivers = statement.tests
     .filter(it => it.standing !== "stands")
     .map(it => ({ test: it.test, words: "The arm stays parked" }))
