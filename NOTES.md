@@ -35,7 +35,7 @@ The record:
 
 The screens:
 
-19. Nothing in the overview's table is cut off or out of reach, with one to eight prototypes in a window from 390 to 1920 pixels wide. On every screen, any name that's allowed wraps, and is shown in full.
+19. Nothing in the overview's table is cut off or out of reach, with one to eight prototypes in a window from 390 to 1920 pixels wide. On every screen, any name that's allowed wraps, and is shown in full. None moves the words or figures around it, on any screen or in print.
 
 Runs:
 

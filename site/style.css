@@ -9,6 +9,9 @@ body { overflow-wrap: anywhere }
 .list small { white-space: normal }
 .chips .badge, .cell .badge, .filters .button, .effects > button { max-width: 100%; height: auto; white-space: normal }
 
+/* A name may hold the end of a paragraph, which cuts its isolation short. This mark still holds. */
+bdi::after { content: "\200e" }
+
 /* Accounts */
 .sign-in { width: min(24rem, 100% - 2rem); margin: 14vh auto 2rem }
 .sign-in-again .sign-in { width: 100%; margin: 0 }

@@ -5,7 +5,7 @@ import router
 import ../../src/board { Cell }
 import ../../src/runs
 import ../../src/standing { Standing }
-import ./labels { RevisionLink, StatusBadge, SwapLink }
+import ./labels { Name, RevisionLink, StatusBadge, SwapLink }
 
 pub view CellSummary(cell: Cell, may_record: Bool) {
   <div class="cell">
@@ -57,7 +57,7 @@ view CellReason(cell: Cell) {
     } else if cell.standing is :failed and not touched_positions(cell).is_empty() {
       "Parts swapped since"
     } else {
-      "{run.engineer} · {locale.moment_date(run.at)}"
+      <Name text={run.engineer}/> " · {locale.moment_date(run.at)}"
     }
   </small>
 }

@@ -6,6 +6,15 @@ import ../../src/parts { ListedPart }
 import ../../src/records { Kind, RobotId, SwapId, TestId }
 import ../../src/run_reports { RunStatus }
 
+// A name that's written from right to left would carry off a figure or another name that follows
+// it, unless an English word comes between. So draw it with this there.
+pub view Name(text: Str) { <bdi dir="ltr">{text}</bdi> }
+
+// The same, for where there can't be markup.
+pub fn set_apart(name: Str) -> Text {
+  if name.bytes.all(c => c < 128) { name } else { "\u{200e}{name}\u{200e}" }
+}
+
 pub view KindIcon(kind: Kind) {
   match kind {
     :motor => <Icon name={icons.fan} class="muted"/>
@@ -63,7 +72,7 @@ pub view RevisionLink(test: TestId, number: Int) {
 }
 
 pub view Byline(by: Signed) {
-  <small class="muted">"{by.name} · {locale.date_time(by.at)}"</small>
+  <small class="muted"><Name text={by.name}/> " · {locale.date_time(by.at)}"</small>
 }
 
 pub view CorrectedNotes(words: Str) {

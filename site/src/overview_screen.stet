@@ -8,7 +8,7 @@ import ../../src/account
 import ../../src/board { Board, Column }
 import ../../src/run_reports { ListedRun }
 import ./cells { CellSummary, Tally }
-import ./labels { PlanLink, SignedOffMark, StatusBadge }
+import ./labels { Name, PlanLink, SignedOffMark, StatusBadge }
 import ./layout { Shell }
 
 view OverviewScreen() at "/" in Shell {
@@ -88,7 +88,9 @@ view OpenRuns(runs: [ListedRun]) {
         <li>
           <div>
             <a href="/runs/{run.id}">"{run.test} on {run.robot}"</a>
-            <small>"{run.opened.name}, " <RelativeTime at={run.opened.at} is_past={true}/></small>
+            <small>
+              <Name text={run.opened.name}/> ", " <RelativeTime at={run.opened.at} is_past={true}/>
+            </small>
           </div>
           <StatusBadge status={run.status}/>
         </li>

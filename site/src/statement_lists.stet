@@ -3,7 +3,7 @@ import locale
 import ../../src/corrections { Notes }
 import ../../src/records { StatedResult, StatedTest, Statement }
 import ./cells { StandingBadge }
-import ./labels { CorrectedMark, Serial }
+import ./labels { CorrectedMark, Name, Serial }
 
 // `waiver` is drawn under each test, so that a draft's can keep its text while it isn't needed.
 pub view StatementLists(
@@ -28,7 +28,8 @@ pub view StatementLists(
           if stated.latest is some(latest) {
             <small class="muted">
               <a href="/runs/{latest.run}">"Run {latest.run}"</a>
-              " · Revision {latest.revision} · {latest.engineer} · {locale.date_time(latest.at)}"
+              " · Revision {latest.revision} · " <Name text={latest.engineer}/>
+              " · {locale.date_time(latest.at)}"
             </small>
             if notes.get(latest) is some(found) {
               if not found.words.is_blank() { <p class="written notes">{found.words}</p> }
