@@ -1,6 +1,7 @@
 // A lead reads a draft of a prototype's sign-off, and signs it. Any lead may revoke it.
 import calls { Seen }
 import server/backend { Staff, Tx }
+import ../share/legibility { can_be_seen }
 import ./access
 import ./account
 import ./corrections { Notes }
@@ -63,6 +64,7 @@ export mutation sign(
   )
 
   waived = waivers.map(it => Waiver { test: it.test, words: it.words })
+  prove every it in waived { can_be_seen(it.words) }
   if statements.fault_in_waivers(statement, waived) is some(why) { fail calls.invalid(why) }
 
   id = SignOffId(db.sign_offs.size() + 1)
