@@ -79,8 +79,13 @@ test "it lists just its own results, waived or not, in its tests' order, even on
         emptied,
       ]
 
-    tab.resize(390, 800)
-    expect not tab.overflows_horizontally(css("html, main, main :is(ul, li, p, small)"))
+    // These are a phone's width, and A4's inside its margins.
+    for (width, is_printing) in [(390, false), (642, true)] {
+      tab.resize(width, 800)
+      tab.set_printing(is_printing)
+      expect tab.texts(css(".since .written")) == [copy longest]
+      expect not tab.overflows_horizontally(css("html, main, main :is(ul, li, p, small)"))
+    }
   })
 }
 
