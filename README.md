@@ -4,7 +4,7 @@ A test lab's record of the parts swapped in its prototype surgical robots, and o
 
 The **lead** lists the prototypes, their positions and the bench tests, and invites and names everyone else. An edit of a test that would end passes shows them first. **Engineers** plan a swap, see which tests it would force them to repeat, and record it by serial number. They open a test before they run it, and then enter its result. They can correct a slip in its notes, and the run's record keeps every wording. **Observers** read the record.
 
-Before a trial, a lead **signs off** a prototype from its screen: its parts, its tests' results, and a waiver for each test without a standing pass. The sign-off is current until a swap, a lost pass, a fail, the prototype's retirement or a revocation ends it, and it prints on A4. [NOTES.md](NOTES.md) has the rules.
+Before a trial, a lead **signs off** a prototype from its screen: its parts, its tests' results, and a waiver for each test without a standing pass. The sign-off is current until a swap, a lost pass, a fail, the prototype's retirement or a revocation ends it, and it prints on A4. What was signed never changes, but the sign-off lists any notes that have been corrected since, and any new name that its signer has. [NOTES.md](NOTES.md) has the rules.
 
 ## Starting it
 
@@ -35,6 +35,7 @@ These hold for every change that the server saves, including any kind that's add
 - Only a lead adds a sign-off, and it gets the next number.
 - A new sign-off lists just the positions and the tests in use, with the names, parts, latest results and notes that they have then. Each test has a standing pass or else one waiver, and at least one has a pass. The prototype is in use, with no run under way.
 - A current sign-off lists exactly the parts now fitted. It lapses when a swap touches its prototype, a test fails there, a test that it lists as passed is left without a standing pass, the prototype is retired, or a lead revokes it. Nothing else ends it, and the lapse names that event.
+- A new purpose, waiver or reason has something in it that can be seen.
 - Each swap, result, correction, new revision, sign-off and lapse is saved with the account of whoever made it and the server's time. None is ever edited or deleted.
 
 These hold for the calls that the server has today:
@@ -52,7 +53,8 @@ These hold for the calls that the server has today:
 - A new procedure is saved only with the lead's choice about earlier passes, which its revision keeps. After “Earlier passes must be repeated”, that test has no pass standing and no run under way, on any prototype.
 - A run's screen and a draft are sent a result's notes as they now read, with the time of any latest correction. The run's record is sent the first notes, and every correction's words, reason and time.
 - A sign-off is saved only if its draft is still true. It holds that draft, its purpose and its waivers as they were sent. A revocation ends just the one that it names.
-- A sign-off's screen is sent what was signed, the notes as they read then, and its lapse if it has one.
+- A sign-off's screen is sent what was signed, the notes as they read then, and its lapse if it has one. It's also sent just those of its results that have been corrected since, each with its latest correction's words, reason and time.
+- A sign-off's screen and its prototype's list are sent the signer's name today exactly when it differs from the signed one.
 - A prototype's screen is sent just its own sign-offs, each rightly marked as current or not. The overview marks a prototype exactly when it has a current one.
 
 The proofs end at the server's reply. These parts of the rules above are only tested:
@@ -60,9 +62,10 @@ The proofs end at the server's reply. These parts of the rules above are only te
 - **The page:** all that it draws, and that the preview or the draft that it sends is the one that it showed.
 - **That fair requests are accepted.** This is proved only for entering a result. The other proofs would hold if every request were refused.
 - **That what was typed is what's saved,** for an edit of a test, for a correction's words and reason, and for tidying a serial number.
+- **Which characters can be seen.** The proof relies on the same list as the code does, in share/legibility.stet.
 - **Which tests a sign-off lists as passed,** when the server looks for the sign-offs that a lost pass ends. The proofs rely on the same code to say which those are.
-- **Names.** The proofs go by accounts and numbers. The names of people are only tested, even the signer's and the engineers' in a sign-off. So is every other name outside a sign-off or its draft.
-- **That lists are whole and in order:** the prototypes on the overview and on a test's screen, the lists of runs, the log of swaps, and the order of a run's record and of a prototype's sign-offs.
+- **Names.** The proofs go by accounts and numbers. Apart from a signer's name today, the names of people are only tested, even those that a sign-off was signed with. So is every other name outside a sign-off or its draft.
+- **That lists are whole and in order:** the prototypes on the overview and on a test's screen, the lists of runs, the log of swaps, and the order of a run's record and of a prototype's sign-offs. So is listing each of a sign-off's corrected results once, in the order of its tests.
 - **The other details that screens are sent:** a run's verdict and procedure, the statuses not named above, such as “Withdrawn”, serial numbers outside what was signed, what an entry says was changed and when, and which swap or revision is blamed for a lost pass. For a sign-off, that includes its count, the positions touched since, and the tests that it doesn't cover.
 
 The proofs take Stet's store at its word. Several also need the saved rows to agree with each other, as src/invariants.stet sets out. Every change is proved to keep them so, and the server won't start on another release's rows if they don't.
@@ -71,9 +74,9 @@ The proofs take Stet's store at its word. Several also need the saved rows to ag
 
 The server checks these on every change, and saves nothing if one fails: a part is in one place at a time, a position holds its own kind, each waiting invitation's sender is still a lead, only a lead gives a name, and no name is given twice. Which spellings count as the same name is only tested.
 
-The rest is only tested. That includes signing in and invitations, who may change an account, hiding email addresses, what retiring something forbids, refusing a correction that changes nothing, and leaving what's retired out of the tests to repeat.
+The rest is only tested. That includes signing in and invitations, who may change an account, hiding email addresses, what retiring something forbids, refusing a correction that changes nothing, naming the parts that a new serial number looks like, and leaving what's retired out of the tests to repeat.
 
-- src/board.tests plays generated days of work by three people against the plain model in src/whiteboard.tests. They swap and trade parts, send stale previews, run tests, abandon runs, withdraw results, correct notes, edit tests with fresh and stale previews, retire things, sign fresh and stale drafts, and revoke sign-offs.
+- src/board.tests plays generated days of work by three people against the plain model in src/whiteboard.tests. They swap and trade parts, mistype serial numbers, send stale previews, run tests, abandon runs, withdraw results, correct notes, edit tests with fresh and stale previews, retire things, sign fresh and stale drafts, and revoke sign-offs.
 - src/races.tests has three people act at once, and expects what the model gives for some order of their deeds. It, a race with a lead who is signing and five smaller ones each try 200 or more orders and timings in a thorough run, which is a sample and not all of them.
 - src/access.tests tries every route as a visitor, as someone who has left and as each role, and looks for any reply that depends on someone's email address.
 - src/invitations.tests checks every link against a model, as leads send invitations, leave and come back. It also races a lead's removal with their links.
@@ -82,9 +85,21 @@ The rest is only tested. That includes signing in and invitations, who may chang
 - src/widths.tests measures the overview in Chromium, with one to eight prototypes and twelve widths of window.
 - src/long_names.tests measures every screen at three widths, with each name as long as it may be.
 - src/printing.tests measures a long sign-off with the print styles, at A4's width. test/sheets.mjs prints sign-offs on A4 with the built server and Chromium, and checks that no sheet ends with a heading. No other browser is tried.
+- test/directions.mjs measures where Chromium draws each character, on every screen and with the print styles, with names in Hebrew, in Arabic and with hidden marks.
+- test/earlier_lab.mjs opens a lab that an earlier release saved with nothing to see in its purposes, waivers and reasons.
 - Others cover lost replies, crashes and a clock that's set back.
 
-Leads are trusted with names. They can rename anyone under People, which leaves no trace, and changes the name on all that person has signed, apart from in the sign-offs already made. Letters that look alike, such as the Latin and the Cyrillic “A”, aren't detected.
+## Limits
+
+A sign-off doesn't mention:
+
+- a pass that it lists which was withdrawn after a newer one
+- a fail from before the signing that was superseded or withdrawn, or whose test was retired
+- an edit of a test that let its pass stand
+
+A preview names a known part only if its serial number is the same as the new one once `- . _ /` are left out of both. No other slip is caught, such as a wrong, missing or swapped digit, or “O” for “0”. The warning doesn't stop the swap, and if it's recorded as typed, the prototype that lent the part still shows it.
+
+Leads are trusted with names. They can rename anyone under People, which leaves no trace, and changes the name on all that person has signed, apart from in the sign-offs already made. Those add the signer's name today where it differs, so one that was signed in a colleague's name shows that once the names are put back. Letters that look alike, such as the Latin and the Cyrillic “A”, aren't detected.
 
 An invitation from before the app saved who sent each one can outlast its sender's demotion, if that came before the upgrade, since nothing records that they were a lead. It works until its week is up, or until any lead is disabled or demoted. To end one sooner, withdraw what says “Invited” under People.
 
@@ -92,7 +107,7 @@ The app only knows what it's told. It can't see a swap that nobody records, or a
 
 ## Reading the code
 
-In src/, start with records.stet for the data, standing.stet for when a pass stands, and state.stet and rules.stet for what every change must keep. invariants.stet says what's true of the rows as a whole. access.stet says who may do what. No table is private, since everyone with an account may read them all. corrections.stet gives each wording of a result's notes. plans.stet works out a swap, impact.stet what a swap or an edit would cost, and causes.stet why a run no longer counts. statements.stet writes a sign-off's draft, lapses.stet finds the sign-offs that an event ends, and sign_off_rules.stet has what every change must keep about them. The screens are in site/src/.
+In src/, start with records.stet for the data, standing.stet for when a pass stands, and state.stet and rules.stet for what every change must keep. invariants.stet says what's true of the rows as a whole. access.stet says who may do what. No table is private, since everyone with an account may read them all. corrections.stet gives each wording of a result's notes. plans.stet works out a swap, impact.stet what a swap or an edit would cost, and causes.stet why a run no longer counts. statements.stet writes a sign-off's draft, lapses.stet finds the sign-offs that an event ends, and sign_off_rules.stet has what every change must keep about them. share/legibility.stet says which text can be seen, for both the server and the page. The screens are in site/src/.
 
 The page uses Stet's look, data tables, icons, dialogs, toasts, tabs, menus and combobox. It leaves these parts:
 
