@@ -16,6 +16,7 @@ pub fn is_hidden(c: Char) -> Bool {
   unicode.is_default_ignorable(c) or is_control or is_marker
 }
 
+// Asking `is_blank` too lets the prover see that such text fits the types that are saved.
 pub fn can_be_seen(text: Str) -> Bool {
   not text.is_blank() and text.chars.any(c => not is_gap(c) and not is_hidden(c))
 }

@@ -64,7 +64,7 @@ test "it lists just its own results, waived or not, in its tests' order, even on
     expect not tab.is_visible("Since it was signed")
 
     correct(ann, 3, "", reason: "Wrong run")
-    tab.reload()
+    wait(5s)
     emptied: Text =
       "Reach, notes corrected in run 3 No notes Reason: Wrong run Ann · Mar 1, 2027, 9:00 AM"
     expect since(tab) == [copy emptied]
