@@ -4,18 +4,15 @@ import server/scenarios { Reply, TestClient, anonymous, checkpoint }
 import server/two_worlds
 import ./account { mailed_code, signed_in }
 import ./bench_tests { TestDetails }
-import ./drift_lab { correct }
 import ./main { play }
 import ./parts { PartDetails }
 import ./people { invited }
 import ./positions { PositionDetails }
 import ./records { Kind, TestId }
 import ./reset
-import ./sample_lab {
-  ada, bea, brake, build_robots, elbow, fit, grip, reach, run_test, swap, tendon, wrist,
-}
 import ./runs
-import ./trial_lab { sign_off_waiving }
+import ./sample_lab { ada, bea, brake, build_robots, elbow, grip, reach, tendon, wrist }
+import ./steps { correct, fit, run_test, set_procedure, sign_off_waiving, swap }
 
 // The lab shares one record, so this is about roles. It finds each export by itself, and fails if
 // one works for a visitor, for someone who has left, or for a role that may not use it.
@@ -143,10 +140,7 @@ fn set_up_users(name: Str) -> Customer {
 fn confirm_a_costly_edit(lead: TestClient, id: TestId) {
   _ = run_test(lead, ada, id)
   _ = lead.send(Server.runs.open(ada, id))
-  saved = lead.send(Server.bench_tests.one(id)).details
-  details = TestDetails { ..saved, procedure: "Twice." }
-  cost = lead.send(Server.bench_tests.preview(id, details, :must_be_repeated))
-  _ = lead.send(Server.bench_tests.update(id, Edit.of(saved, details), :must_be_repeated, cost))
+  set_procedure(lead, id, "Twice.", :must_be_repeated)
 }
 
 // Only an empty position can change its kind.

@@ -7,11 +7,11 @@ import ./bench_tests { EarlierPasses, EditCost, TestDetails }
 import ./builds
 import ./causes { Cause }
 import ./corrections { Notes }
-import ./parts { PartDetails }
-import ./positions { PositionDetails }
 import ./main { play }
+import ./parts { PartDetails }
 import ./people { invited }
 import ./plans { Step }
+import ./positions { PositionDetails }
 import ./records {
   NewWaiver, PositionId, Prose, SignOffId, StatedResult, Statement, SwapId, Verdict,
 }
@@ -19,11 +19,10 @@ import ./revision_log
 import ./run_log
 import ./run_reports
 import ./runs
-import ./sample_lab {
-  ada, bea, brake, build_robots, elbow, fit, grip, reach, take_out, tendon, wrist,
-}
+import ./sample_lab { ada, bea, brake, build_robots, elbow, grip, reach, tendon, wrist }
 import ./sign_off_reports
 import ./sign_offs { SignOffDraft }
+import ./steps { correct, fit, run_test, sign_off, swap, take_out }
 import ./swap_log { LoggedSwap }
 import ./swaps { AffectedRun, AffectedSignOff, Preview, ShownChange }
 import ./whiteboard {

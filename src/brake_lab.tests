@@ -1,5 +1,4 @@
 // A lab with one test, for the scenes in which the lead edits it.
-import test_tabs { BrowserTab }
 import server/scenarios { TestClient }
 import ./account { signed_in }
 import ./bench_tests { TestDetails }
@@ -8,15 +7,12 @@ import ./positions { PositionDetails }
 import ./records { PositionId, RobotId, RunId, TestId }
 import ./robots { RobotDetails }
 import ./runs
-import ./sample_lab { fit, run_test, swap }
+import ./steps { fit, run_test, swap }
 
 pub const shoulder = PositionId(1)
 pub const elbow = PositionId(2)
 pub const brake = TestId(1)
 pub const anns_run = RunId(4)
-
-pub const still_count = "Earlier passes still count"
-pub const must_be_repeated = "Earlier passes must be repeated"
 
 // Returns the lead and Ann Lee. P1 to P4 were built in swap 1. Brake has passed on P1 and P2 and
 // failed on P3, in runs 1 to 3, and Ann's run on P4 is under way.
@@ -38,12 +34,4 @@ pub fn brake_lab() -> (TestClient, TestClient) {
   _ = run_test(lead, 3, brake, :fail)
   _ = ann.send(Server.runs.open(4, brake))
   (lead, ann)
-}
-
-// On Brake's screen, opens the form, fills it in and presses Save.
-pub fn reword(tab: BrowserTab, procedure: Str, choice: Str) {
-  tab.click("Edit")
-  tab.type("Procedure", procedure)
-  tab.click(choice)
-  tab.click("Save")
 }

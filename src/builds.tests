@@ -1,9 +1,8 @@
-import calls { Edit }
 import test_tabs { css }
-import server/scenarios { TestClient }
-import ./bench_tests { TestDetails }
+import server/scenarios
 import ./main { play }
 import ./sample_lab { busy_lab, elbow, grip, tendon, wrist }
+import ./steps { set_positions }
 
 test "a prototype shows its own parts, and what has been touched under each test"
     with scenarios, test_tabs {
@@ -23,24 +22,17 @@ test "a prototype shows its own parts, and what has been touched under each test
   })
 }
 
-fn revise_grip(lead: TestClient, needed: List<PositionId>) {
-  saved = lead.send(Server.bench_tests.one(grip)).details
-  details = TestDetails { ..saved, positions: needed }
-  cost = lead.send(Server.bench_tests.preview(grip, details, none))
-  _ = lead.send(Server.bench_tests.update(grip, Edit.of(saved, details), none, cost))
-}
-
 test "adding a touched position to a test puts its pass out of date for good"
     with scenarios, test_tabs {
   play(() => {
     lead = busy_lab()
-    revise_grip(lead, [wrist])
-    revise_grip(lead, [wrist, tendon])
+    set_positions(lead, grip, [wrist])
+    set_positions(lead, grip, [wrist, tendon])
     tab = lead.open_tab("/tests/{grip}")
     expect tab.texts(css(".standing")) == ["Pass stands", "Withdrawn"]
 
-    revise_grip(lead, [wrist, tendon, elbow])
-    revise_grip(lead, [wrist, tendon])
+    set_positions(lead, grip, [wrist, tendon, elbow])
+    set_positions(lead, grip, [wrist, tendon])
     tab.reload()
     expect tab.texts(css(".standing")) == ["Out of date", "Withdrawn"]
     expect tab.is_visible("Elbow, added in revision 4")

@@ -1,15 +1,17 @@
 import test_tabs { BrowserTab, css }
 import server/scenarios { TestClient, kill, start, wait }
 import ./board
-import ./drift_lab { Crew, correct, correct_call, drift_lab }
-import ./full_lab { retire_robot, retire_test }
+import ./drift_lab { Crew, drift_lab }
 import ./main { play }
 import ./people { id_of, invited }
 import ./run_reports { RunStatus }
 import ./runs
-import ./sample_lab { Lag, fit, run_test, send_together, swap }
 import ./sign_off_reports
-import ./trial_lab { brake, elbow, p1, sign_call, sign_off }
+import ./steps {
+  Lag, correct, correct_call, fit, retire_robot, retire_test, run_test, send_together, sign_call,
+  sign_off, swap,
+}
+import ./trial_lab { brake, elbow, p1 }
 
 fn record(reader: TestClient, id: RunId) -> List<Text> {
   reader.send(Server.run_reports.one(id)).events[1..].map(it => "{it.deed}: {it.words}")

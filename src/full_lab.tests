@@ -1,13 +1,11 @@
 // A lab of ordinary size, whose names are as long as real ones.
-import calls { Edit }
 import server/scenarios { TestClient }
 import ./account { signed_in }
 import ./bench_tests { TestDetails }
-import ./builds
 import ./positions { PositionDetails }
 import ./records { Kind, PositionId, RobotId, TestId }
 import ./robots { RobotDetails }
-import ./sample_lab { fit, run_test, swap }
+import ./steps { fit, run_test, swap }
 
 pub const shoulder = PositionId(1)
 pub const elbow = PositionId(2)
@@ -64,19 +62,4 @@ pub fn full_lab(prototypes: Int = 5, name_size: Size = 0) -> TestClient {
   }
 
   lead
-}
-
-pub fn rename_robot(lead: TestClient, id: RobotId, name: Text) {
-  saved = lead.send(Server.builds.one(id)).robot
-  _ = lead.send(Server.robots.update(id, Edit.of(saved, RobotDetails { ..saved, name })))
-}
-
-pub fn retire_robot(lead: TestClient, id: RobotId, is_retired: Bool = true) {
-  saved = lead.send(Server.builds.one(id)).robot
-  _ = lead.send(Server.robots.update(id, Edit.of(saved, RobotDetails { ..saved, is_retired })))
-}
-
-pub fn retire_test(lead: TestClient, id: TestId, is_retired: Bool = true) {
-  saved = lead.send(Server.bench_tests.one(id)).details
-  _ = lead.send(Server.bench_tests.update(id, Edit.of(saved, TestDetails { ..saved, is_retired })))
 }

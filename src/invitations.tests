@@ -6,7 +6,7 @@ import ./main { play }
 import ./people { id_of, invited }
 import ./reset
 import ./roles { Role }
-import ./sample_lab { Lag, send_together }
+import ./steps { Lag, send_together }
 
 // Returns the code in the mailed link.
 fn invite(sender: TestClient, name: Str, role: Role) -> Text {

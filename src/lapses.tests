@@ -1,20 +1,17 @@
-import calls { Edit }
 import server/scenarios { TestClient, kill, start }
-import ./bench_tests { EditCost, TestDetails }
-import ./full_lab { retire_robot, retire_test }
 import ./main { play }
 import ./people { invited }
 import ./records { Ending }
 import ./revision_log
 import ./runs
-import ./sample_lab { fit, run_test, swap, swap_call, take_out }
 import ./sign_off_reports
 import ./sign_offs
+import ./steps {
+  fit, retire_robot, retire_test, revise_call, run_test, sign_off, swap, swap_call, take_out,
+}
 import ./swap_log
 import ./swaps
-import ./trial_lab {
-  Team, brake, cover, elbow, p1, p2, parked, reach, shoulder, sign_off, signed_lab,
-}
+import ./trial_lab { Team, brake, cover, elbow, p1, p2, parked, reach, signed_lab }
 
 // What ended the sign-off and who did that, or none while it's current.
 pub fn end_of(reader: TestClient, id: SignOffId) -> (Ending, Text)? {
@@ -126,10 +123,8 @@ test "listing a touched position ends a sign-off, unless the test has been passe
     is_passed_since = each(false, true)
     if is_passed_since { _ = run_test(ann, p1, brake) }
 
-    saved = lead.send(Server.bench_tests.one(brake)).details
-    details = TestDetails { ..saved, positions: [elbow, cover] }
-    cost = lead.send(Server.bench_tests.preview(brake, details, none))
-    _ = lead.send(Server.bench_tests.update(brake, Edit.of(saved, details), none, cost))
+    (cost, confirming) = revise_call(lead, brake, positions: [elbow, cover])
+    _ = lead.send(confirming)
     expect lead.send(Server.revision_log.list(brake))[0].lapsed == cost.lapsed
     if is_passed_since {
       expect cost.lapsed.is_empty() and end_of(ann, 2) is none
@@ -146,21 +141,13 @@ test "an edit isn't saved if its sign-offs have changed, and spares one that wai
     Team { lead, kim, ann } = signed_lab()
     sign_off(kim, p2, "Demo", waivers: parked)
     _ = run_test(ann, p2, reach)
-    saved = lead.send(Server.bench_tests.one(reach)).details
-    change = Edit.of(saved, TestDetails { ..saved, procedure: "Twice." })
-    previewing = Server.bench_tests.preview(
-      reach,
-      TestDetails { ..saved, procedure: "Twice." },
-      :must_be_repeated,
-    )
-    stale = lead.send(previewing)
+    (stale, too_late) = revise_call(lead, reach, procedure: "Twice.", choice: :must_be_repeated)
     sign_off(kim, p1, "Design review")
-    expect lead.send(Server.bench_tests.update(reach, change, :must_be_repeated, stale)) fails e
-      and e.code == "unconfirmed-cost"
+    expect lead.send(too_late) fails e and e.code == "unconfirmed-cost"
 
-    fresh = lead.send(previewing)
+    (fresh, in_time) = revise_call(lead, reach, procedure: "Twice.", choice: :must_be_repeated)
     expect fresh.outdated == stale.outdated and fresh.lapsed.map(it => it.id) == [1, 3]
-    _ = lead.send(Server.bench_tests.update(reach, change, :must_be_repeated, fresh))
+    _ = lead.send(in_time)
     expect end_of(ann, 2) is none and end_of(ann, 3) == (:revision(reach, 2), "Lab lead")
   })
 }

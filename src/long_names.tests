@@ -1,18 +1,16 @@
 // A name may be one long word, and has to wrap wherever it's shown. These measure it in Chromium.
-import calls { Edit }
 import test_tabs { BrowserTab, css }
 import server/scenarios { TestClient }
 import ./bench_tests { TestDetails }
-import ./drift_lab { correct }
+import ./brake_lab { brake, brake_lab, elbow }
 import ./full_lab { full_lab }
-import ./runs
-import ./brake_lab { brake, brake_lab, elbow, must_be_repeated }
 import ./main { play }
 import ./people { rename_person }
-import ./positions { PositionDetails }
 import ./records { RunId }
-import ./sample_lab { fit, swap, take_out }
-import ./trial_lab { sign_off_waiving }
+import ./runs
+import ./steps {
+  correct, fit, must_be_repeated, rename_position, set_positions, sign_off_waiving, swap, take_out,
+}
 
 // A table, and the buttons in its rows, are meant to reach into the margin around them.
 const holders = """
@@ -28,9 +26,7 @@ test "long names are shown in full on a phone, for a swap, a part, a run and a t
   play(() => {
     (lead, _) = brake_lab()
     position = "Left_arm_distal_wrist_pitch_motor_encoder_assembly_rev_B2_04"
-    saved = PositionDetails { name: "Elbow motor", kind: :motor }
-    change = Edit.of(saved, PositionDetails { ..saved, name: position })
-    _ = lead.send(Server.positions.update(elbow, change))
+    rename_position(lead, elbow, position)
     person = "m".repeat(100)
     rename_person(lead, "lead", person)
     swap(lead, [fit(1, elbow, "E-9")])
@@ -64,10 +60,7 @@ fn lab_of_long_names() -> TestClient {
     correct(lead, RunId(id), "W".repeat(200), reason: "W".repeat(200))
   }
 
-  saved = lead.send(Server.bench_tests.one(full_lab.grip)).details
-  details = TestDetails { ..saved, positions: [full_lab.elbow] }
-  cost = lead.send(Server.bench_tests.preview(full_lab.grip, details, none))
-  _ = lead.send(Server.bench_tests.update(full_lab.grip, Edit.of(saved, details), none, cost))
+  set_positions(lead, full_lab.grip, [full_lab.elbow])
   _ = lead.send(Server.runs.open(2, full_lab.grip))
   lead.send(Server.bench_tests.add(TestDetails {
     name: "W".repeat(60),

@@ -1,12 +1,12 @@
 // People tell prototypes, positions, tests and each other apart by their names on a screen.
-import calls { Edit }
 import server/scenarios { TestClient }
 import ./bench_tests { TestDetails }
 import ./main { play }
+import ./people { rename_person }
 import ./positions { PositionDetails }
 import ./robots { RobotDetails }
 import ./sample_lab { ada, brake, elbow, list_tests }
-import ./people { rename_person }
+import ./steps { rename_position, rename_robot, rename_test }
 
 type Named = person | prototype | position | bench_test
 
@@ -26,19 +26,9 @@ fn add(lead: TestClient, named: Named, name: Text) {
 fn rename(lead: TestClient, named: Named, name: Text) {
   match named {
     :person => rename_person(lead, "lead", name)
-    :prototype => {
-      saved = RobotDetails { name: "Ada" }
-      _ = lead.send(Server.robots.update(ada, Edit.of(saved, RobotDetails { ..saved, name })))
-    }
-    :position => {
-      saved = PositionDetails { name: "Elbow", kind: :motor }
-      change = Edit.of(saved, PositionDetails { ..saved, name })
-      _ = lead.send(Server.positions.update(elbow, change))
-    }
-    :bench_test => {
-      saved = lead.send(Server.bench_tests.one(brake)).details
-      _ = lead.send(Server.bench_tests.update(brake, Edit.of(saved, TestDetails { ..saved, name })))
-    }
+    :prototype => rename_robot(lead, ada, name)
+    :position => rename_position(lead, elbow, name)
+    :bench_test => rename_test(lead, brake, name)
   }
 }
 

@@ -1,15 +1,10 @@
-import calls { Edit }
 import test_tabs { css }
-import server/scenarios { TestClient, becomes_true }
+import server/scenarios { becomes_true }
 import ./account { signed_in }
-import ./bench_tests { TestDetails }
 import ./main { play }
 import ./people { invited }
-import ./robots { RobotDetails }
-import ./sample_lab {
-  ada, bea, brake, build_robots, busy_lab, elbow, fit, grip, run_test, swap, take_out, tendon,
-  wrist,
-}
+import ./sample_lab { ada, bea, build_robots, busy_lab, elbow, grip, tendon, wrist }
+import ./steps { fit, retire_robot, retire_test, run_test, swap, take_out }
 
 test "a new lab tells its lead where to begin" with scenarios, test_tabs {
   play(() => {
@@ -61,14 +56,8 @@ test "what's retired leaves the overview, though its passes can still be lost"
     with scenarios, test_tabs {
   play(() => {
     lead = busy_lab()
-    saved = lead.send(Server.bench_tests.one(grip)).details
-    _ = lead.send(Server.bench_tests.update(grip, Edit.of(saved, TestDetails {
-      ..saved,
-      is_retired: true,
-    })))
-
-    retiring = Edit.of(RobotDetails { name: "Bea" }, RobotDetails { name: "Bea", is_retired: true })
-    _ = lead.send(Server.robots.update(bea, retiring))
+    retire_test(lead, grip)
+    retire_robot(lead, bea)
 
     tab = lead.open_tab("/")
     expect tab.texts(css(".tally strong")) == ["0 of 2"]

@@ -2,7 +2,8 @@ import test_tabs { css }
 import server/scenarios
 import ./main { play }
 import ./people { invited }
-import ./sample_lab { ada, busy_lab, elbow, fit, list_robots, swap }
+import ./sample_lab { ada, busy_lab, elbow, list_robots }
+import ./steps { fit, swap }
 import ./swap_log
 import ./swaps
 

@@ -1,11 +1,12 @@
-import test_tabs { BrowserTab, css, open_tab }
+import test_tabs { BrowserTab, css }
 import server/scenarios { TestClient, anonymous, checkpoint, start }
 import ./account { mailed_code, signed_in }
 import ./main { play }
 import ./people
 import ./reset
 import ./roles { Role }
-import ./sample_lab { ada, brake, build_robots, run_test }
+import ./sample_lab { ada, brake, build_robots }
+import ./steps { run_test }
 
 // Returns someone whom the lead has invited, and their account's id.
 pub fn invited(name: Str, role: Role = :engineer, full_name: Str? = none) -> (TestClient, Text) {

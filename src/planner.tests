@@ -1,13 +1,12 @@
-import calls { Edit }
 import test_tabs { BrowserTab, css }
 import server/scenarios { TestClient, becomes_true, wait }
-import ./full_lab { retire_robot }
 import ./main { play }
+import ./parts
 import ./people { invited }
 import ./runs
-import ./sample_lab { ada, bea, brake, build_robots, grip, reach, run_test }
+import ./sample_lab { ada, bea, brake, build_robots, grip, reach }
+import ./steps { retire_part, retire_robot, run_test }
 import ./swap_log
-import ./parts { PartDetails }
 
 fn swap_count(client: TestClient) -> Int {
   client.send(Server.swap_log.list(none, none)).swaps.size
@@ -128,12 +127,7 @@ test "the planner doesn't suggest a retired part" with scenarios, test_tabs {
   play(() => {
     lead = build_robots()
     for serial in ["SPARE-1", "SPARE-2"] { lead.send(Server.parts.add(serial, :cable, "")) }
-    saved = PartDetails { kind: :cable }
-    _ = lead.send(Server.parts.update("SPARE-1", Edit.of(saved, PartDetails {
-      ..saved,
-      is_retired: true,
-    })))
-
+    retire_part(lead, "SPARE-1")
     tab = lead.open_tab("/plan")
     tab.type("Serial number for Tendon", "SPARE")
     expect tab.texts(css("[role=option] .serial")) == ["SPARE-2"]

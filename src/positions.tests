@@ -1,10 +1,11 @@
 import test_tabs { css }
 import server/scenarios
 import ./bench_tests { TestDetails }
+import ./builds
 import ./main { play }
 import ./people { invited }
-import ./sample_lab { ada, build_robots, fit, list_robots, list_tests, swap, tendon }
-import ./builds
+import ./sample_lab { ada, build_robots, list_robots, list_tests, tendon }
+import ./steps { fit, swap }
 
 test "a lead adds a position and corrects its kind" with scenarios, test_tabs {
   play(() => {

@@ -6,7 +6,8 @@ import ./main { play }
 import ./positions { PositionDetails }
 import ./sign_off_reports { status }
 import ./sign_offs
-import ./trial_lab { Team, p1, pass_brake, sign_off, signed_lab }
+import ./steps { run_test, sign_off }
+import ./trial_lab { Team, brake, p1, signed_lab }
 
 // In pixels, inside margins of 2 cm.
 const a4_width = 642
@@ -19,7 +20,7 @@ fn long_lab(notes: Text) -> Team {
     team.lead.send(Server.positions.add(PositionDetails { name: "Sensor {number}", kind: :sensor }))
   }
 
-  pass_brake(team.ann, notes)
+  _ = run_test(team.ann, p1, brake, notes: notes)
   sign_off(team.kim, p1, "Design review")
   team
 }

@@ -1,11 +1,11 @@
 // What a new procedure does to a test's earlier passes.
 import test_tabs { BrowserTab, css }
 import server/scenarios { kill, start }
-import ./brake_lab { anns_run, brake, brake_lab, elbow, must_be_repeated, reword, still_count }
+import ./bench_tests
+import ./brake_lab { anns_run, brake, brake_lab, elbow }
 import ./main { play }
 import ./runs
-import ./sample_lab { fit, run_test, swap }
-import ./bench_tests
+import ./steps { fit, must_be_repeated, reword, run_test, still_count, swap }
 import ./swap_log
 
 // What's shown for P1 to P4.

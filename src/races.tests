@@ -7,8 +7,9 @@ import ./main { play }
 import ./plans { Step }
 import ./records { RunId, Verdict }
 import ./runs
-import ./sample_lab { Lag, ada, brake, elbow, fit, reach, send_together, swap_call, tendon, wrist }
+import ./sample_lab { ada, brake, elbow, reach, tendon, wrist }
 import ./sign_offs
+import ./steps { Lag, correct, fit, send_together, swap, swap_call }
 import ./whiteboard { Person, Rewrite, Whiteboard }
 
 // Ann has opened run 7, of Reach on Ada. Her pass of it before that is run 3, on which sign-off 1

@@ -1,14 +1,12 @@
 // Which tests the app says are left to repeat.
 import test_tabs { BrowserTab, css }
 import server/scenarios { TestClient }
-import ./full_lab {
-  brake, elbow, first_part, full_lab, grip, retire_robot, retire_test, tendon, tip,
-}
+import ./full_lab { brake, elbow, first_part, full_lab, grip, tendon, tip }
 import ./main { play }
 import ./people { invited }
 import ./records { RobotId }
 import ./runs
-import ./sample_lab { fit, run_test, swap }
+import ./steps { fit, retire_robot, retire_test, run_test, swap }
 
 // The preview's headings and passes, from the top.
 fn cost(tab: BrowserTab) -> List<Text> {

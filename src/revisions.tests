@@ -2,18 +2,15 @@
 import test_tabs { BrowserTab, css }
 import server/scenarios { TestClient }
 import ./bench_tests
-import ./brake_lab {
-  anns_run, brake, brake_lab, elbow, must_be_repeated, reword, shoulder, still_count,
-}
-import ./full_lab { retire_robot, retire_test }
+import ./brake_lab { anns_run, brake, brake_lab, elbow, shoulder }
+import ./causes
 import ./main { play }
 import ./people { invited }
 import ./records { BenchTest, Fitting, History, Position, Revision, Robot, Run, Signature, SwapId }
 import ./runs
 import ./standing
 import ./state { State }
-import ./causes
-import ./sample_lab { fit, swap }
+import ./steps { fit, must_be_repeated, retire_robot, retire_test, reword, still_count, swap }
 
 // The preview's headings and runs, from the top.
 fn preview(tab: BrowserTab) -> List<Text> {

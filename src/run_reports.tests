@@ -1,11 +1,10 @@
-import calls { Edit }
 import test_tabs { BrowserTab, css }
 import server/scenarios { becomes_true }
-import ./bench_tests { TestDetails }
 import ./main { play }
 import ./people { invited }
 import ./runs
-import ./sample_lab { ada, brake, build_robots, elbow, fit, grip, run_test, swap, tendon, wrist }
+import ./sample_lab { ada, brake, build_robots, elbow, grip, tendon, wrist }
+import ./steps { fit, run_test, set_positions, set_procedure, swap }
 
 fn status() -> Text { css("h1 .badge") }
 
@@ -86,9 +85,7 @@ test "each run keeps the procedure that it was opened with" with scenarios, test
   play(() => {
     lead = build_robots()
     earlier = run_test(lead, ada, brake)
-    saved = lead.send(Server.bench_tests.one(brake)).details
-    heavier = TestDetails { ..saved, procedure: "Hang 8 kg." }
-    _ = lead.send(Server.bench_tests.update(brake, Edit.of(saved, heavier), :still_count))
+    set_procedure(lead, brake, "Hang 8 kg.", :still_count)
     expect lead.open_tab("/runs/{run_test(lead, ada, brake)}").is_visible("Hang 8 kg.")
     expect lead.open_tab("/runs/{earlier}").is_visible("Hang 5 kg.")
   })
@@ -98,12 +95,7 @@ test "a pass is explained by a position that its test no longer lists" with scen
   play(() => {
     lead = build_robots()
     id = run_test(lead, ada, grip)
-    saved = lead.send(Server.bench_tests.one(grip)).details
-    _ = lead.send(Server.bench_tests.update(grip, Edit.of(saved, TestDetails {
-      ..saved,
-      positions: [wrist],
-    })))
-
+    set_positions(lead, grip, [wrist])
     swap(lead, [fit(ada, tendon, "C-9")])
     tab = lead.open_tab("/runs/{id}")
     expect tab.texts(status()) == ["Out of date"]

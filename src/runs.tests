@@ -1,14 +1,11 @@
-import calls { Edit }
 import server/scenarios { kill, move_clock, start }
-import ./bench_tests { TestDetails }
 import ./main { play }
 import ./people { invited }
-import ./robots { RobotDetails }
-import ./sample_lab {
-  Lag, ada, bea, brake, build_robots, elbow, fit, grip, run_test, send_together, swap, swap_call,
-  take_out, wrist,
-}
 import ./run_reports
+import ./sample_lab { ada, bea, brake, build_robots, elbow, grip, wrist }
+import ./steps {
+  Lag, fit, retire_robot, retire_test, run_test, send_together, swap, swap_call, take_out,
+}
 
 test "a result is refused after a relevant swap, even if the part was put back" with scenarios {
   play(() => {
@@ -89,16 +86,10 @@ test "a test isn't opened with a part missing, or once it or its prototype is re
     expect lead.send(opening) fails e
       and e.message == "This test depends on “Elbow”, which is empty on Ada."
 
-    saved = lead.send(Server.bench_tests.one(brake)).details
-    _ = lead.send(Server.bench_tests.update(brake, Edit.of(saved, TestDetails {
-      ..saved,
-      is_retired: true,
-    })))
-
+    retire_test(lead, brake)
     expect lead.send(opening) fails e and e.message == "This test has been retired."
 
-    retiring = Edit.of(RobotDetails { name: "Ada" }, RobotDetails { name: "Ada", is_retired: true })
-    _ = lead.send(Server.robots.update(ada, retiring))
+    retire_robot(lead, ada)
     expect lead.send(opening) fails e and e.message == "Ada has been retired."
     expect swap(lead, [fit(ada, elbow, "M-1")]) fails e and e.message.starts_with("Ada is retired")
     swap(lead, [fit(bea, wrist, "M-2")])

@@ -1,15 +1,12 @@
-// The small lab that most scenes start from, and the steps that they take in it.
-import calls { ExportCall, Seen }
-import tasks
-import server/scenarios { Call, Reply, TestClient }
+// The small lab that most scenes start from.
+import server/scenarios { TestClient }
 import ./account { signed_in }
 import ./bench_tests { TestDetails }
-import ./plans { Step }
 import ./positions { PositionDetails }
-import ./records { PositionId, RobotId, RunId, SwapId, TestId, Verdict }
+import ./records { PositionId, RobotId, TestId }
 import ./robots { RobotDetails }
 import ./runs
-import ./swaps
+import ./steps { fit, run_test, swap }
 
 pub const ada = RobotId(1)
 pub const bea = RobotId(2)
@@ -54,43 +51,6 @@ pub fn build_robots() -> TestClient {
     fit(bea, elbow, "M-3"), fit(bea, wrist, "M-4"), fit(bea, tendon, "C-2"),
   ])
   lead
-}
-
-pub fn fit(robot: RobotId, position: PositionId, serial: Text) -> Step {
-  Step { robot, position, serial }
-}
-
-pub fn take_out(robot: RobotId, position: PositionId) -> Step {
-  Step { robot, position, serial: none }
-}
-
-// Previews the swap now, and returns the call that would record it.
-pub fn swap_call(client: TestClient, steps: List<Step>) -> ExportCall<SwapId> {
-  Server.swaps.record(steps, Seen.of(client.send(Server.swaps.preview(steps))), "Worn")
-}
-
-pub fn swap(client: TestClient, steps: List<Step>) { _ = client.send(swap_call(client, steps)) }
-
-pub fn run_test(
-  client: TestClient,
-  robot: RobotId,
-  test: TestId,
-  verdict: Verdict = :pass,
-) -> RunId {
-  id = client.send(Server.runs.open(robot, test))
-  client.send(Server.runs.finish(id, verdict, ""))
-  id
-}
-
-// How many milliseconds late a racer starts. A scene is too long for `simulate` to try more than a
-// few orders of it, but each generated input gets an order of its own.
-pub type Lag = Int where 0 <= it <= 3
-
-pub fn send_together(racers: [Call], lags: [Lag]) -> List<Reply> {
-  tasks.map_index(racers.size, i => {
-    scenarios.wait(1ms * lags[i])
-    racers[i].send()
-  })
 }
 
 // A lab with a test in each standing. Ada has taken Bea's elbow motor, in swap 2.

@@ -1,14 +1,13 @@
 // A slip in a serial number makes a borrowed part look new, and its lender look untouched.
-import calls { Edit }
 import test_tabs { BrowserTab, css }
 import server/scenarios
 import ./builds
 import ./drift_lab { Crew, drift_lab }
 import ./main { play }
-import ./parts { PartDetails }
+import ./parts
 import ./robots { RobotDetails }
-import ./sample_lab { fit, run_test, swap }
-import ./trial_lab { brake, elbow, p1, p2, parked, shoulder, sign_off }
+import ./steps { fit, retire_part, run_test, sign_off, swap }
+import ./trial_lab { brake, elbow, p1, p2, parked, shoulder }
 
 // P2 holds S-2 and E-2 as well. It has passed Brake, and is signed off.
 fn lab_with_a_lender() -> Crew {
@@ -76,9 +75,7 @@ test "the swap can be recorded as typed, and each part is then named wherever it
       "S1 looks like S.1, which is not fitted.",
     ]
 
-    saved = PartDetails { kind: :motor }
-    retired = PartDetails { ..saved, is_retired: true }
-    _ = bo.send(Server.parts.update("E-1", Edit.of(saved, retired)))
+    retire_part(bo, "E-1")
     expect warnings_for(tab, "Shoulder motor", "E1")[1..]
       == ["E1 looks like E-1, which is retired."]
   })

@@ -1,18 +1,17 @@
-import calls { Edit }
 import test_tabs { BrowserTab, css }
 import server/scenarios { becomes_true, wait }
 import ./bench_tests { TestDetails }
 import ./drift_lab { Crew, drift_lab }
-import ./full_lab { rename_robot, retire_robot, retire_test }
 import ./main { play }
 import ./people { id_of, invited, rename_person }
 import ./positions { PositionDetails }
 import ./runs
-import ./sample_lab { fit, run_test, swap }
 import ./sign_offs
-import ./trial_lab {
-  Team, brake, cover, elbow, p1, p2, parked, reach, sign_off, sign_off_waiving, signed_lab,
+import ./steps {
+  fit, rename_position, rename_robot, rename_test, retire_robot, retire_test, run_test, sign_off,
+  sign_off_waiving, swap,
 }
+import ./trial_lab { Team, brake, cover, elbow, p1, p2, parked, reach, signed_lab }
 
 pub fn status(tab: BrowserTab) -> List<Text> {
   tab.texts(css(".sign-off-status :is(.badge, .ending, small)"))
@@ -52,18 +51,8 @@ test "what was signed keeps its names, and what has changed since is shown apart
   play(() => {
     Team { lead, ann, .. } = signed_lab()
     rename_robot(lead, p1, "Mark I")
-    motor = PositionDetails { name: "Elbow motor", kind: :motor }
-    _ = lead.send(Server.positions.update(elbow, Edit.of(motor, PositionDetails {
-      ..motor,
-      name: "J3",
-    })))
-
-    saved = lead.send(Server.bench_tests.one(brake)).details
-    _ = lead.send(Server.bench_tests.update(brake, Edit.of(saved, TestDetails {
-      ..saved,
-      name: "Hold",
-    })))
-
+    rename_position(lead, elbow, "J3")
+    rename_test(lead, brake, "Hold")
     rename_person(lead, "ann", "Ann Roe")
     rename_person(lead, "kim", "Kimberly")
     lead.send(Server.people.set_disabled(id_of(lead, "kim"), true))

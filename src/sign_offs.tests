@@ -1,16 +1,15 @@
 import test_tabs { css }
 import server/scenarios { TestClient, becomes_true, wait }
-import ./full_lab { rename_robot, retire_robot, retire_test }
 import ./main { play }
 import ./people { invited, rename_person }
 import ./records { NewWaiverText }
 import ./robots { RobotDetails }
 import ./runs
-import ./sample_lab { fit, run_test, swap, take_out }
 import ./sign_off_reports
-import ./trial_lab {
-  Team, brake, cover, elbow, p1, p2, parked, reach, sign_call, sign_off, signed_lab, trial_lab,
+import ./steps {
+  fit, rename_robot, retire_robot, retire_test, run_test, sign_call, sign_off, swap, take_out,
 }
+import ./trial_lab { Team, brake, cover, elbow, p1, p2, parked, reach, signed_lab, trial_lab }
 
 test "a sign-off lists the parts and the latest results, and anyone can read it" with scenarios {
   play(() => {

@@ -1,13 +1,13 @@
 // What a sign-off tells its reader of the changes that don't end it.
 import test_tabs { BrowserTab, css }
 import server/scenarios { kill, start, wait }
-import ./drift_lab { Crew, correct, drift_lab }
+import ./drift_lab { Crew, drift_lab }
 import ./main { play }
 import ./people { invited, rename_person }
-import ./runs
 import ./sign_off_reports { status }
 import ./sign_offs
-import ./trial_lab { p1, parked, reach, sign_off }
+import ./steps { correct, run_test, sign_off }
+import ./trial_lab { p1, parked, reach }
 
 pub fn since(tab: BrowserTab) -> List<Text> { tab.texts(css(".since li")) }
 
@@ -57,7 +57,7 @@ test "it lists just its own results, waived or not, in its tests' order, even on
     with scenarios, test_tabs {
   play(() => {
     Crew { kim, ann, bo } = drift_lab()
-    ann.send(Server.runs.finish(ann.send(Server.runs.open(p1, reach)), :fail, "Short by 9 mm"))
+    _ = run_test(ann, p1, reach, :fail, notes: "Short by 9 mm")
     sign_off(kim, p1, "Cadaver lab", waivers: parked)
     correct(ann, 2, "Reach 612 mm")
     tab = bo.open_tab("/sign-offs/1")

@@ -2,9 +2,8 @@ import test_tabs { css }
 import server/scenarios
 import ./main { play }
 import ./runs
-import ./sample_lab {
-  ada, bea, brake, build_robots, busy_lab, fit, grip, list_robots, run_test, swap, take_out, tendon,
-}
+import ./sample_lab { ada, bea, brake, build_robots, busy_lab, grip, list_robots, tendon }
+import ./steps { fit, run_test, swap, take_out }
 
 test "the log says what each swap moved and cost, and what's left to repeat"
     with scenarios, test_tabs {

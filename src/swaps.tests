@@ -1,10 +1,8 @@
 import server/scenarios { TestClient, kill, start }
 import ./main { play }
 import ./people { invited }
-import ./sample_lab {
-  Lag, ada, bea, brake, build_robots, elbow, fit, run_test, send_together, swap, swap_call,
-  take_out, tendon, wrist,
-}
+import ./sample_lab { ada, bea, brake, build_robots, elbow, tendon, wrist }
+import ./steps { Lag, fit, run_test, send_together, swap, swap_call, take_out }
 
 fn changes_of(client: TestClient, steps: List<Step>) -> List<Text> {
   changes = client.send(Server.swaps.preview(steps)).changes

@@ -1,15 +1,12 @@
-// The lab that the scenes about sign-offs start from, and the steps that they take in it.
-import calls { ExportCall, Seen }
+// The lab that the scenes about sign-offs start from.
 import server/scenarios { TestClient }
 import ./account { signed_in }
 import ./bench_tests { TestDetails }
 import ./people { invited }
 import ./positions { PositionDetails }
-import ./records { NewPurpose, NewWaiver, PositionId, Prose, RobotId, RunId, SignOffId, TestId }
+import ./records { NewWaiver, PositionId, RobotId, TestId }
 import ./robots { RobotDetails }
-import ./runs
-import ./sample_lab { fit, run_test, swap }
-import ./sign_offs
+import ./steps { fit, run_test, sign_off, swap }
 
 pub const p1 = RobotId(1)
 pub const p2 = RobotId(2)
@@ -44,7 +41,7 @@ pub fn trial_lab() -> Team {
     [fit(it, shoulder, "S-{it}"), fit(it, elbow, "E-{it}"), fit(it, cover, "C-{it}")]
   }))
 
-  pass_brake(ann, "Drift 0.2 mm")
+  _ = run_test(ann, p1, brake, notes: "Drift 0.2 mm")
   _ = run_test(ann, p1, reach)
   _ = run_test(ann, p2, brake)
   Team { lead, kim, ann }
@@ -55,36 +52,4 @@ pub fn signed_lab() -> Team {
   team = trial_lab()
   sign_off(team.kim, p1, "Cadaver lab")
   team
-}
-
-pub fn pass_brake(client: TestClient, notes: Prose) {
-  client.send(Server.runs.finish(client.send(Server.runs.open(p1, brake)), :pass, notes))
-}
-
-// Reads the draft now, and returns the call that would sign it.
-pub fn sign_call(
-  lead: TestClient,
-  robot: RobotId,
-  purpose: NewPurpose,
-  waivers: List<NewWaiver> = [],
-) -> ExportCall<SignOffId> {
-  statement = lead.send(Server.sign_offs.draft(robot)).statement
-  Server.sign_offs.sign(Seen.of(statement), purpose, waivers)
-}
-
-pub fn sign_off(
-  lead: TestClient,
-  robot: RobotId,
-  purpose: NewPurpose,
-  waivers: List<NewWaiver> = [],
-) {
-  _ = lead.send(sign_call(lead, robot, purpose, waivers: waivers))
-}
-
-// Gives `words` as the purpose, and as each waiver that's needed.
-pub fn sign_off_waiving(lead: TestClient, robot: RobotId, words: Text) {
-  tests = lead.send(Server.sign_offs.draft(robot)).statement.tests
-  waivers =
-    tests.filter(it => it.standing is not :stands).map(it => NewWaiver { test: it.test, words })
-  sign_off(lead, robot, words, waivers: waivers)
 }

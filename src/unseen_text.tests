@@ -3,8 +3,8 @@ import test_tabs { BrowserTab, css }
 import server/scenarios { stored_rows }
 import ./drift_lab { Crew, drift_lab }
 import ./main { play }
-import ./sample_lab { run_test }
-import ./trial_lab { p1, parked, reach, sign_off }
+import ./steps { run_test, sign_off, swap }
+import ./trial_lab { p1, parked, reach }
 
 const unseen: List<Text> = [
   " ",

@@ -1,13 +1,12 @@
 // What the page says of the sign-offs that a swap or an edit ends.
 import test_tabs { css }
 import server/scenarios { wait }
-import ./brake_lab { must_be_repeated, reword, still_count }
-import ./full_lab { retire_test }
 import ./lapses { end_of }
 import ./main { play }
 import ./sign_off_reports { status }
-import ./trial_lab { Team, brake, p1, sign_off, signed_lab }
 import ./sign_offs
+import ./steps { must_be_repeated, retire_test, reword, sign_off, still_count }
+import ./trial_lab { Team, brake, p1, signed_lab }
 
 test "a swap that costs no pass warns of the sign-offs that it would end, and lists them"
     with scenarios, test_tabs {

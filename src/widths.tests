@@ -2,16 +2,13 @@
 import test_tabs { BoundingBox, BrowserTab, css }
 import server/scenarios { TestClient, becomes_true }
 import ./bench_tests { TestDetails }
-import ./full_lab {
-  brake, elbow, first_part, full_lab, grip, rename_robot, shoulder, tip, watchdog,
-}
+import ./full_lab { brake, elbow, first_part, full_lab, grip, shoulder, tip, watchdog }
 import ./main { play }
 import ./people { invited, rename_person }
 import ./records { RobotId }
 import ./robots { RobotDetails }
 import ./runs
-import ./sample_lab { fit, run_test, swap, take_out }
-import ./trial_lab { sign_off_waiving }
+import ./steps { fit, rename_robot, run_test, sign_off_waiving, swap, take_out }
 
 // These allow for a pixel of rounding.
 fn is_between_sides(inner: BoundingBox, outer: BoundingBox) -> Bool {
