@@ -1,7 +1,6 @@
 import test_tabs { BrowserTab, css }
 import server/scenarios { TestClient, kill, start, wait }
 import ./board
-import ./drift_lab { Crew, drift_lab }
 import ./main { play }
 import ./people { id_of, invited }
 import ./run_reports { RunStatus }
@@ -11,7 +10,7 @@ import ./steps {
   Lag, correct, correct_call, fit, retire_robot, retire_test, run_test, send_together, sign_call,
   sign_off, swap,
 }
-import ./trial_lab { brake, elbow, p1 }
+import ./team_lab { Team, brake, elbow, p1, team_lab }
 
 fn record(reader: TestClient, id: RunId) -> List<Text> {
   reader.send(Server.run_reports.one(id)).events[1..].map(it => "{it.deed}: {it.words}")
@@ -24,7 +23,7 @@ fn status(reader: TestClient, id: RunId) -> RunStatus {
 test "only the person who entered a result corrects it, while they're an engineer or a lead"
     with scenarios {
   play(() => {
-    Crew { kim, ann, bo } = drift_lab()
+    Team { kim, ann, bo, .. } = team_lab()
     anns_id = id_of(kim, "ann")
     kim.send(Server.people.set_role(anns_id, :observer))
     for other in [bo, kim, invited("olu", :observer).0, ann] {
@@ -41,8 +40,8 @@ test "only the person who entered a result corrects it, while they're an enginee
 
 test "a result that no longer counts can be corrected, and stands as it did" with scenarios {
   play(() => {
-    Crew { kim, ann, bo } = drift_lab()
-    swap(bo, [fit(p1, elbow, "E-2")])
+    Team { kim, ann, bo, .. } = team_lab()
+    swap(bo, [fit(p1, elbow, "E-9")])
     correct(ann, 1, "Drift 0.2 mm")
     expect status(bo, 1) is :out_of_date
     expect bo.send(Server.run_reports.one(1)).causes == [:touched("Elbow motor", 2)]
@@ -64,7 +63,7 @@ test "a result that no longer counts can be corrected, and stands as it did" wit
 
 test "a withdrawn result can't be corrected, and nor can a run with no result" with scenarios {
   play(() => {
-    ann = drift_lab().ann
+    ann = team_lab().ann
     correct(ann, 1, "Drift 0.2 mm")
     ann.send(Server.runs.withdraw(1, "Wrong rig"))
     expect correct(ann, 1, "Drift 0.3 mm") fails e and e.message.starts_with("A withdrawn result")
@@ -82,7 +81,7 @@ test "a withdrawn result can't be corrected, and nor can a run with no result" w
 
 test "a correction is refused if it changes nothing, or began from older notes" with scenarios {
   play(() => {
-    ann = drift_lab().ann
+    ann = team_lab().ann
     late = correct_call(ann, 1, "Drift 2 mm, cold")
     correct(ann, 1, "Drift 0.2 mm")
     expect correct(ann, 1, "Drift 0.2 mm") fails e and e.message == "The notes haven't changed."
@@ -96,7 +95,7 @@ test "of two corrections that race a withdrawal, at most one is saved, and befor
 ) with scenarios {
   set_time_limit(5m)
   play(() => {
-    Crew { kim, ann, .. } = drift_lab()
+    Team { kim, ann, .. } = team_lab()
     wordings: List<Prose> = ["Drift 0.2 mm", "Drift 0.3 mm"]
     racers = wordings.map(it => ann.new_call(correct_call(ann, 1, it)))
       + [kim.new_call(Server.runs.withdraw(1, "Wrong rig"))]
@@ -129,7 +128,7 @@ fn shown_notes(tab: BrowserTab) -> List<Text> { tab.texts(css(".current-notes p"
 test "an engineer corrects a slip once, and everyone sees both wordings, even after a restart"
     with scenarios, test_tabs {
   play(() => {
-    (ann, (olu, _)) = (drift_lab().ann, invited("olu", :observer))
+    (ann, (olu, _)) = (team_lab().ann, invited("olu", :observer))
     wait(1h)
     tab = ann.open_tab("/runs/1")
     expect not tab.is_visible("Corrected")
@@ -160,7 +159,7 @@ test "an engineer corrects a slip once, and everyone sees both wordings, even af
 test "notes can be emptied, put back and added, and the record has each correction in order"
     with scenarios, test_tabs {
   play(() => {
-    tab = drift_lab().ann.open_tab("/runs/1")
+    tab = team_lab().ann.open_tab("/runs/1")
     correct_by_form(tab, "Drift 2 mm", "Drift 0.2 mm", "First")
     wait(1h)
     correct_by_form(tab, "Drift 0.2 mm", "", "Second")
@@ -188,7 +187,7 @@ test "a refused correction keeps what was typed, and the longest fits a phone"
     with scenarios, test_tabs {
   set_time_limit(5m)
   play(() => {
-    ann = drift_lab().ann
+    ann = team_lab().ann
     tab = ann.open_tab("/runs/1")
     tab.resize(390, 800)
     tab.click("Correct the notes")
@@ -219,7 +218,7 @@ test "a refused correction keeps what was typed, and the longest fits a phone"
 test "a form that's open doesn't silently undo a correction from another window"
     with scenarios, test_tabs {
   play(() => {
-    ann = drift_lab().ann
+    ann = team_lab().ann
     tab = ann.open_tab("/runs/1")
     tab.click("Correct the notes")
     fill_in(tab, "Drift 2 mm, cold", "Left out")
@@ -241,7 +240,7 @@ const stated_reach = "Reach Pass stands Run 2 · Revision 1 · Ann · Mar 1, 202
 
 test "a draft has the corrected notes, and its sign-off reads the same" with scenarios, test_tabs {
   play(() => {
-    Crew { kim, ann, .. } = drift_lab()
+    Team { kim, ann, .. } = team_lab()
     wait(1h)
     correct(ann, 1, "Drift 0.2 mm")
     wait(1h)
@@ -260,7 +259,7 @@ test "a draft has the corrected notes, and its sign-off reads the same" with sce
 
 test "a sign-off keeps the notes that were signed, and stays current" with scenarios, test_tabs {
   play(() => {
-    Crew { kim, ann, bo } = drift_lab()
+    Team { kim, ann, bo, .. } = team_lab()
     for notes in ["Drift 0.2 mm", "", "Drift 9 mm"] {
       sign_off(kim, p1, "Cadaver lab")
       wait(1h)
@@ -285,7 +284,7 @@ test "a sign-off keeps the notes that were signed, and stays current" with scena
 test "a lead doesn't sign notes that were corrected after they read them"
     with scenarios, test_tabs {
   play(() => {
-    Crew { kim, ann, .. } = drift_lab()
+    Team { kim, ann, .. } = team_lab()
     tab = kim.open_tab("/robots/1/sign-off")
     tab.type("Purpose", "Cadaver lab")
     is_on_its_way = each(false, true)
@@ -309,7 +308,7 @@ test "a lead doesn't sign notes that were corrected after they read them"
 test "only a correction of a result that a draft lists changes it, even one that's put back"
     with scenarios {
   play(() => {
-    Crew { kim, ann, .. } = drift_lab()
+    Team { kim, ann, .. } = team_lab()
     stale = sign_call(kim, p1, "Demo")
     for notes in ["Drift 0.2 mm", "Drift 2 mm"] { correct(ann, 1, notes) }
     expect kim.send(stale) fails e and e.message.starts_with("The draft has changed")

@@ -11,7 +11,7 @@ import ./steps {
 }
 import ./swap_log
 import ./swaps
-import ./trial_lab { Team, brake, cover, elbow, p1, p2, parked, reach, signed_lab }
+import ./team_lab { Team, brake, elbow, p1, p2, parked, reach, tendon, with_a_sign_off }
 
 // What ended the sign-off and who did that, or none while it's current.
 pub fn end_of(reader: TestClient, id: SignOffId) -> (Ending, Text)? {
@@ -22,7 +22,7 @@ pub fn end_of(reader: TestClient, id: SignOffId) -> (Ending, Text)? {
 test "a sign-off lasts until the pass that stands is withdrawn, and nothing brings it back"
     with scenarios {
   play(() => {
-    Team { lead, ann, .. } = signed_lab()
+    Team { lead, ann, .. } = with_a_sign_off()
     _ = run_test(ann, p1, brake)
     ann.send(Server.runs.withdraw(1, "Wrong rig"))
     expect end_of(ann, 1) is none
@@ -31,29 +31,29 @@ test "a sign-off lasts until the pass that stands is withdrawn, and nothing brin
     is_retired = each(false, true)
     retire_test(lead, brake, is_retired: is_retired)
     ann.send(Server.runs.withdraw(4, "Wrong rig"))
-    expect end_of(ann, 1) == (:withdrawal(4), "Ann Lee")
+    expect end_of(ann, 1) == (:withdrawal(4), "Ann")
     retire_test(lead, brake, is_retired: false)
     _ = run_test(ann, p1, brake)
     kill()
     start([])
-    expect end_of(ann, 1) == (:withdrawal(4), "Ann Lee")
+    expect end_of(ann, 1) == (:withdrawal(4), "Ann")
   })
 }
 
 test "only a fail of a waived test ends a sign-off, and only on that prototype" with scenarios {
   play(() => {
-    Team { kim, ann, .. } = signed_lab()
+    Team { kim, ann, .. } = with_a_sign_off()
     sign_off(kim, p2, "Demo", waivers: parked)
     ann.send(Server.runs.withdraw(run_test(ann, p2, reach), "Wrong rig"))
     expect end_of(ann, 2) is none
     ann.send(Server.runs.withdraw(run_test(ann, p2, reach, :fail), "Wrong rig"))
-    expect end_of(ann, 2) == (:failure(5), "Ann Lee") and end_of(ann, 1) is none
+    expect end_of(ann, 2) == (:failure(5), "Ann") and end_of(ann, 1) is none
   })
 }
 
 test "retiring a prototype ends its sign-offs, though it's restored" with scenarios {
   play(() => {
-    Team { lead, kim, .. } = signed_lab()
+    Team { lead, kim, .. } = with_a_sign_off()
     sign_off(kim, p1, "Design review")
     retire_robot(lead, p2)
     expect end_of(lead, 1) is none
@@ -67,7 +67,7 @@ test "retiring a prototype ends its sign-offs, though it's restored" with scenar
 
 test "only a lead revokes a sign-off, and only once" with scenarios {
   play(() => {
-    Team { lead, kim, ann } = signed_lab()
+    Team { lead, kim, ann, .. } = with_a_sign_off()
     sign_off(kim, p1, "Design review")
     revoking = Server.sign_offs.revoke(1, "Trial canceled")
     for other in [copy ann, invited("olu", :observer).0] {
@@ -79,31 +79,31 @@ test "only a lead revokes a sign-off, and only once" with scenarios {
     expect kim.send(Server.sign_offs.revoke(3, "Mistake")) fails e and e.kind is :not_found
     _ = run_test(ann, p1, brake, :fail)
     expect end_of(ann, 1) == (:revocation("Trial canceled"), "Lab lead")
-    expect end_of(ann, 2) == (:failure(4), "Ann Lee")
+    expect end_of(ann, 2) == (:failure(4), "Ann")
   })
 }
 
 test "a swap ends the sign-offs of each prototype that it touches, as its preview said"
     with scenarios {
   play(() => {
-    Team { kim, ann, .. } = signed_lab()
+    Team { kim, ann, .. } = with_a_sign_off()
     sign_off(kim, p2, "Demo", waivers: parked)
     (step, ended) =
-      each((fit(p1, cover, "C-1"), 1), (take_out(p1, cover), 1), (fit(p2, cover, "C-1"), 2))
+      each((fit(p1, tendon, "C-1"), 1), (take_out(p1, tendon), 1), (fit(p2, tendon, "C-1"), 2))
     listed = ann.send(Server.swaps.preview([step])).lapsed
     both: List<Text> = ["1 P1 Cadaver lab", "2 P2 Demo"]
     expect listed.map(it => "{it.id} {it.robot} {it.purpose}") == both[..ended]
     swap(ann, [step])
     expect ann.send(Server.swap_log.one(2)).lapsed == listed
-    expect end_of(ann, 1) == (:swap(2), "Ann Lee") and (end_of(ann, 2) is none) == (ended == 1)
+    expect end_of(ann, 1) == (:swap(2), "Ann") and (end_of(ann, 2) is none) == (ended == 1)
   })
 }
 
 test "a swap isn't recorded if a sign-off has been signed or revoked since its preview"
     with scenarios {
   play(() => {
-    Team { kim, ann, .. } = signed_lab()
-    stale = swap_call(ann, [take_out(p1, cover)])
+    Team { kim, ann, .. } = with_a_sign_off()
+    stale = swap_call(ann, [take_out(p1, tendon)])
     if each(true, false) {
       sign_off(kim, p1, "Design review")
     } else {
@@ -117,13 +117,13 @@ test "a swap isn't recorded if a sign-off has been signed or revoked since its p
 test "listing a touched position ends a sign-off, unless the test has been passed since"
     with scenarios {
   play(() => {
-    Team { lead, kim, ann } = signed_lab()
-    swap(ann, [fit(p1, cover, "C-9")])
+    Team { lead, kim, ann, .. } = with_a_sign_off()
+    swap(ann, [fit(p1, tendon, "C-9")])
     sign_off(kim, p1, "Design review")
     is_passed_since = each(false, true)
     if is_passed_since { _ = run_test(ann, p1, brake) }
 
-    (cost, confirming) = revise_call(lead, brake, positions: [elbow, cover])
+    (cost, confirming) = revise_call(lead, brake, positions: [elbow, tendon])
     _ = lead.send(confirming)
     expect lead.send(Server.revision_log.list(brake))[0].lapsed == cost.lapsed
     if is_passed_since {
@@ -138,7 +138,7 @@ test "listing a touched position ends a sign-off, unless the test has been passe
 test "an edit isn't saved if its sign-offs have changed, and spares one that waives the test"
     with scenarios {
   play(() => {
-    Team { lead, kim, ann } = signed_lab()
+    Team { lead, kim, ann, .. } = with_a_sign_off()
     sign_off(kim, p2, "Demo", waivers: parked)
     _ = run_test(ann, p2, reach)
     (stale, too_late) = revise_call(lead, reach, procedure: "Twice.", choice: :must_be_repeated)

@@ -2,14 +2,14 @@
 import test_tabs { BrowserTab, css }
 import server/scenarios { TestClient }
 import ./bench_tests { TestDetails }
-import ./brake_lab { brake, brake_lab, elbow }
-import ./full_lab { full_lab }
+import ./full_lab { brake, elbow, full_lab, grip, supervisor }
 import ./main { play }
 import ./people { rename_person }
 import ./records { RunId }
 import ./runs
 import ./steps {
-  correct, fit, must_be_repeated, rename_position, set_positions, sign_off_waiving, swap, take_out,
+  correct, fit, must_be_repeated, rename_position, run_test, set_positions, sign_off_waiving, swap,
+  take_out,
 }
 
 // A table, and the buttons in its rows, are meant to reach into the margin around them.
@@ -24,7 +24,9 @@ fn is_whole(tab: BrowserTab) -> Bool { not tab.overflows_horizontally(css(holder
 test "long names are shown in full on a phone, for a swap, a part, a run and a test"
     with scenarios, test_tabs {
   play(() => {
-    (lead, _) = brake_lab()
+    lead = full_lab(prototypes: 4)
+    _ = run_test(lead, 3, brake, :fail)
+    _ = lead.send(Server.runs.open(4, brake))
     position = "Left_arm_distal_wrist_pitch_motor_encoder_assembly_rev_B2_04"
     rename_position(lead, elbow, position)
     person = "m".repeat(100)
@@ -51,8 +53,8 @@ fn lab_of_long_names() -> TestClient {
   }
 
   sign_off_waiving(lead, 1, "W".repeat(200))
-  _ = lead.send(Server.runs.open(1, full_lab.brake))
-  swap(lead, [fit(1, full_lab.elbow, "W".repeat(40)), take_out(1, full_lab.supervisor)])
+  _ = lead.send(Server.runs.open(1, brake))
+  swap(lead, [fit(1, elbow, "W".repeat(40)), take_out(1, supervisor)])
   sign_off_waiving(lead, 1, "W".repeat(200))
   sign_off_waiving(lead, 2, "W".repeat(200))
   rename_person(lead, "lead", "M".repeat(100))
@@ -60,12 +62,9 @@ fn lab_of_long_names() -> TestClient {
     correct(lead, RunId(id), "W".repeat(200), reason: "W".repeat(200))
   }
 
-  set_positions(lead, full_lab.grip, [full_lab.elbow])
-  _ = lead.send(Server.runs.open(2, full_lab.grip))
-  lead.send(Server.bench_tests.add(TestDetails {
-    name: "W".repeat(60),
-    positions: [full_lab.elbow],
-  }))
+  set_positions(lead, grip, [elbow])
+  _ = lead.send(Server.runs.open(2, grip))
+  lead.send(Server.bench_tests.add(TestDetails { name: "W".repeat(60), positions: [elbow] }))
 
   lead
 }

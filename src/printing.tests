@@ -7,7 +7,7 @@ import ./positions { PositionDetails }
 import ./sign_off_reports { status }
 import ./sign_offs
 import ./steps { run_test, sign_off }
-import ./trial_lab { Team, brake, p1, signed_lab }
+import ./team_lab { Team, brake, p1, with_a_sign_off }
 
 // In pixels, inside margins of 2 cm.
 const a4_width = 642
@@ -15,7 +15,7 @@ const a4_height = 971
 
 // P1 has 63 positions, and sign-off 2 has these notes.
 fn long_lab(notes: Text) -> Team {
-  team = signed_lab()
+  team = with_a_sign_off()
   for number in 1..=60 {
     team.lead.send(Server.positions.add(PositionDetails { name: "Sensor {number}", kind: :sensor }))
   }
@@ -42,9 +42,9 @@ test "a long sign-off prints whole, with its status on the first sheet and no co
       "Design review",
       "2 passed",
       "Kim",
-      "Mar 1, 2027, 9:00:00 AM UTC",
+      "Mar 1, 2027, 9:00:01 AM UTC",
     ]
-    expect tab.texts(css(".as-of")) == ["Current Status as of Mar 1, 2027, 10:00:00 AM UTC"]
+    expect tab.texts(css(".as-of")) == ["Current Status as of Mar 1, 2027, 10:00:01 AM UTC"]
     expect tab.texts(css(".stated-parts li")).size == 63
     expect tab.texts(css(".notes")) == [notes.replace("\n", " ")]
     expect not tab.overflows_horizontally(css("html, main, main :is(ul, li, p)"))

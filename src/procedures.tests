@@ -2,11 +2,11 @@
 import test_tabs { BrowserTab, css }
 import server/scenarios { kill, start }
 import ./bench_tests
-import ./brake_lab { anns_run, brake, brake_lab, elbow }
 import ./main { play }
 import ./runs
 import ./steps { fit, must_be_repeated, reword, run_test, still_count, swap }
 import ./swap_log
+import ./team_lab { Team, anns_run, brake, elbow, with_brake_runs }
 
 // What's shown for P1 to P4.
 fn badges(tab: BrowserTab) -> List<Text> { tab.texts(css(".cell .badge")) }
@@ -14,7 +14,7 @@ fn badges(tab: BrowserTab) -> List<Text> { tab.texts(css(".cell .badge")) }
 test "a new procedure needs a choice, and earlier passes may still count"
     with scenarios, test_tabs {
   play(() => {
-    (lead, ann) = brake_lab()
+    Team { lead, ann, .. } = with_brake_runs()
     tab = lead.open_tab("/tests/{brake}")
     tab.click("Edit")
     tab.type("Procedure", "Hang 50 kg")
@@ -35,7 +35,7 @@ test "a new procedure needs a choice, and earlier passes may still count"
 test "passes that must be repeated stay out of date, whatever is edited later"
     with scenarios, test_tabs {
   play(() => {
-    (lead, ann) = brake_lab()
+    Team { lead, ann, .. } = with_brake_runs()
     tab = lead.open_tab("/tests/{brake}")
     reword(tab, "Hang 50 kg", must_be_repeated)
     tab.click("Confirm")
@@ -64,7 +64,7 @@ test "passes that must be repeated stay out of date, whatever is edited later"
 test "a pass is put down to whichever came first of a swap and a new procedure"
     with scenarios, test_tabs {
   play(() => {
-    (lead, _) = brake_lab()
+    lead = with_brake_runs().lead
     tab = lead.open_tab("/tests/{brake}")
     swap(lead, [fit(1, elbow, "E-8")])
     reword(tab, "Hang 50 kg", must_be_repeated)
@@ -79,7 +79,7 @@ test "a pass is put down to whichever came first of a swap and a new procedure"
 
 test "a run's screen names the revision that ended it" with scenarios, test_tabs {
   play(() => {
-    (lead, ann) = brake_lab()
+    Team { lead, ann, .. } = with_brake_runs()
     office = lead.open_tab("/tests/{brake}")
     reword(office, "Hang 50 kg", must_be_repeated)
     office.click("Confirm")

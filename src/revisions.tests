@@ -2,7 +2,6 @@
 import test_tabs { BrowserTab, css }
 import server/scenarios { TestClient }
 import ./bench_tests
-import ./brake_lab { anns_run, brake, brake_lab, elbow, shoulder }
 import ./causes
 import ./main { play }
 import ./people { invited }
@@ -11,6 +10,7 @@ import ./runs
 import ./standing
 import ./state { State }
 import ./steps { fit, must_be_repeated, retire_robot, retire_test, reword, still_count, swap }
+import ./team_lab { Team, anns_run, brake, elbow, shoulder, with_brake_runs }
 
 // The preview's headings and runs, from the top.
 fn preview(tab: BrowserTab) -> List<Text> {
@@ -33,7 +33,7 @@ fn bylines(tab: BrowserTab) -> List<Text> {
 test "a wrong tick is previewed, can be canceled, and is blamed on its revision"
     with scenarios, test_tabs {
   play(() => {
-    (lead, _) = brake_lab()
+    lead = with_brake_runs().lead
     swap(lead, [fit(1, shoulder, "S-9")])
     tab = lead.open_tab("/tests/{brake}")
     for is_confirmed in [false, true] {
@@ -63,11 +63,11 @@ test "a wrong tick is previewed, can be canceled, and is blamed on its revision"
 
 test "an edit that costs nothing has no preview, but has an entry" with scenarios, test_tabs {
   play(() => {
-    (_, (kim, _)) = (brake_lab(), invited("kim", :lead))
+    kim = with_brake_runs().kim
     scenarios.move_clock(24h)
     tab = kim.open_tab("/tests/{brake}")
     reword(tab, "Hang 50 kg", still_count)
-    expect bylines(tab) == ["kim · Mar 2", "Lab lead · Mar 1"]
+    expect bylines(tab) == ["Kim · Mar 2", "Lab lead · Mar 1"]
     expect entry(tab, 2) == [
       "What changed", "Changed the procedure", "From", "Hang 5 kg", "To", "Hang 50 kg", still_count,
       "Passes put out of date", "None",
@@ -77,7 +77,7 @@ test "an edit that costs nothing has no preview, but has an entry" with scenario
 
 test "nothing is saved if the list has changed since the preview" with scenarios, test_tabs {
   play(() => {
-    (lead, ann) = brake_lab()
+    Team { lead, ann, .. } = with_brake_runs()
     tab = lead.open_tab("/tests/{brake}")
     reword(tab, "Hang 50 kg", must_be_repeated)
     expect preview(tab) == [
@@ -103,7 +103,7 @@ test "nothing is saved if the list has changed since the preview" with scenarios
 
 test "a retired prototype's pass is set apart, and is still lost" with scenarios, test_tabs {
   play(() => {
-    (lead, _) = brake_lab()
+    lead = with_brake_runs().lead
     retire_robot(lead, 2)
     tab = lead.open_tab("/tests/{brake}")
     reword(tab, "Hang 50 kg", must_be_repeated)
@@ -127,7 +127,7 @@ test "a retired prototype's pass is set apart, and is still lost" with scenarios
 
 test "a preview goes by whether the edit leaves the test retired" with scenarios, test_tabs {
   play(() => {
-    (lead, _) = brake_lab()
+    lead = with_brake_runs().lead
     is_retiring = each(true, false)
     retire_test(lead, brake, is_retired: not is_retiring)
     tab = lead.open_tab("/tests/{brake}")
@@ -148,7 +148,7 @@ test "a preview goes by whether the edit leaves the test retired" with scenarios
 test "going back keeps what was entered, and the next preview is for the new edit"
     with scenarios, test_tabs {
   play(() => {
-    (lead, _) = brake_lab()
+    lead = with_brake_runs().lead
     swap(lead, [fit(1, shoulder, "S-9")])
     tab = lead.open_tab("/tests/{brake}")
     reword(tab, "Hang 50 kg", must_be_repeated)
@@ -173,7 +173,7 @@ test "going back keeps what was entered, and the next preview is for the new edi
 test "a lead who confirms after another lead's edit is asked about it first"
     with scenarios, test_tabs {
   play(() => {
-    ((lead, _), (kim, _)) = (brake_lab(), invited("kim", :lead))
+    Team { lead, kim, .. } = with_brake_runs()
     tab = lead.open_tab("/tests/{brake}")
     reword(tab, "Hang 50 kg", must_be_repeated)
     reword(kim.open_tab("/tests/{brake}"), "Hang 7 kg", still_count)
@@ -189,7 +189,7 @@ test "a lead who confirms after another lead's edit is asked about it first"
 test "a run that a new position interrupts names the revision, unless the swap came later"
     with scenarios, test_tabs {
   play(() => {
-    (lead, ann) = brake_lab()
+    Team { lead, ann, .. } = with_brake_runs()
     swap(lead, [fit(4, shoulder, "S-8")])
     tab = lead.open_tab("/tests/{brake}")
     tab.click("Edit")

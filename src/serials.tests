@@ -2,21 +2,16 @@
 import test_tabs { BrowserTab, css }
 import server/scenarios
 import ./builds
-import ./drift_lab { Crew, drift_lab }
 import ./main { play }
 import ./parts
-import ./robots { RobotDetails }
-import ./steps { fit, retire_part, run_test, sign_off, swap }
-import ./trial_lab { brake, elbow, p1, p2, parked, shoulder }
+import ./steps { retire_part, sign_off }
+import ./team_lab { Team, p1, p2, parked, ready_to_sign }
 
-// P2 holds S-2 and E-2 as well. It has passed Brake, and is signed off.
-fn lab_with_a_lender() -> Crew {
-  crew = drift_lab()
-  crew.kim.send(Server.robots.add(RobotDetails { name: "P2" }))
-  swap(crew.kim, [fit(p2, shoulder, "S-2"), fit(p2, elbow, "E-2")])
-  _ = run_test(crew.ann, p2, brake)
-  sign_off(crew.kim, p2, "Demo", waivers: parked)
-  crew
+// P2 has passed Brake, and is signed off.
+fn lab_with_a_lender() -> Team {
+  team = ready_to_sign()
+  sign_off(team.kim, p2, "Demo", waivers: parked)
+  team
 }
 
 fn warnings_for(tab: BrowserTab, position: Str, typed: Str) -> List<Text> {
@@ -56,7 +51,7 @@ test "the swap can be recorded as typed, and each part is then named wherever it
     tab.press("escape")
     tab.type("Reason", "Worn")
     tab.click("Record the swap")
-    expect [p1, p2].map(id => bo.send(Server.builds.one(id)).slots[1].serial else "")
+    expect [p1, p2].map(id => bo.send(Server.builds.one(id)).slots[0].serial else "")
       == ["E2", "E-2"]
 
     tab.visit("/plan?robot={p1}")

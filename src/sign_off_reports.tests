@@ -1,7 +1,6 @@
 import test_tabs { BrowserTab, css }
 import server/scenarios { becomes_true, wait }
 import ./bench_tests { TestDetails }
-import ./drift_lab { Crew, drift_lab }
 import ./main { play }
 import ./people { id_of, invited, rename_person }
 import ./positions { PositionDetails }
@@ -11,7 +10,7 @@ import ./steps {
   fit, rename_position, rename_robot, rename_test, retire_robot, retire_test, run_test, sign_off,
   sign_off_waiving, swap,
 }
-import ./trial_lab { Team, brake, cover, elbow, p1, p2, parked, reach, signed_lab }
+import ./team_lab { Team, brake, elbow, p1, p2, parked, reach, team_lab, tendon, with_a_sign_off }
 
 pub fn status(tab: BrowserTab) -> List<Text> {
   tab.texts(css(".sign-off-status :is(.badge, .ending, small)"))
@@ -25,16 +24,16 @@ const first_sign_off: List<Text> = [
   "2 passed",
   "Kim",
   "Mar 1, 2027, 9:00:00 AM UTC",
-  "Brake Pass stands Run 1 · Revision 1 · Ann Lee · Mar 1, 2027, 9:00 AM Drift 0.2 mm",
-  "Reach Pass stands Run 2 · Revision 1 · Ann Lee · Mar 1, 2027, 9:00 AM",
-  "Shoulder motor S-1",
+  "Brake Pass stands Run 1 · Revision 1 · Ann · Mar 1, 2027, 9:00 AM Drift 2 mm",
+  "Reach Pass stands Run 2 · Revision 1 · Ann · Mar 1, 2027, 9:00 AM",
   "Elbow motor E-1",
-  "Cover cable C-1",
+  "Shoulder motor S-1",
+  "Grip tendon C-1",
 ]
 
 test "anyone can read a sign-off, and only a lead is offered Revoke" with scenarios, test_tabs {
   play(() => {
-    team = signed_lab()
+    team = with_a_sign_off()
     for reader in [copy team.ann, invited("olu", :observer).0] {
       tab = reader.open_tab("/sign-offs/1")
       expect tab.title() == "Sign-off 1 of P1" and status(tab) == ["Current"]
@@ -49,7 +48,7 @@ test "anyone can read a sign-off, and only a lead is offered Revoke" with scenar
 test "what was signed keeps its names, and what has changed since is shown apart"
     with scenarios, test_tabs {
   play(() => {
-    Team { lead, ann, .. } = signed_lab()
+    Team { lead, ann, .. } = with_a_sign_off()
     rename_robot(lead, p1, "Mark I")
     rename_position(lead, elbow, "J3")
     rename_test(lead, brake, "Hold")
@@ -58,7 +57,7 @@ test "what was signed keeps its names, and what has changed since is shown apart
     lead.send(Server.people.set_disabled(id_of(lead, "kim"), true))
     lead.send(Server.positions.add(PositionDetails { name: "Wrist motor", kind: :motor }))
     for name in ["Leakage", "Soak"] {
-      lead.send(Server.bench_tests.add(TestDetails { name, positions: [cover] }))
+      lead.send(Server.bench_tests.add(TestDetails { name, positions: [tendon] }))
     }
 
     retire_test(lead, 4)
@@ -83,7 +82,7 @@ test "what was signed keeps its names, and what has changed since is shown apart
 test "a waived test stays waived when it passes, and its fail ends the sign-off"
     with scenarios, test_tabs {
   play(() => {
-    Team { kim, ann, .. } = signed_lab()
+    Team { kim, ann, .. } = with_a_sign_off()
     sign_off(kim, p2, "Demo", waivers: parked)
     _ = run_test(ann, p2, reach)
     tab = ann.open_tab("/sign-offs/2")
@@ -99,7 +98,7 @@ test "a waived test stays waived when it passes, and its fail ends the sign-off"
 test "a sign-off counts its passes, its waivers and the fails among those, as they were signed"
     with scenarios, test_tabs {
   play(() => {
-    Crew { kim, ann, .. } = drift_lab()
+    Team { kim, ann, .. } = team_lab()
     for name in ["Grip", "Leakage"] {
       kim.send(Server.bench_tests.add(TestDetails { name, positions: [elbow] }))
     }
@@ -111,7 +110,7 @@ test "a sign-off counts its passes, its waivers and the fails among those, as th
 
     // The swap puts Brake's pass out of date, and leaves the fails as fails.
     for test in [3, 4] { _ = run_test(ann, p1, TestId(test), :fail) }
-    swap(ann, [fit(p1, elbow, "E-2")])
+    swap(ann, [fit(p1, elbow, "E-9")])
     sign_off_waiving(kim, p1, "Demo")
     for i, count in [
       "2 passed, 2 waived (1 of them failed)",
@@ -125,13 +124,13 @@ test "a sign-off counts its passes, its waivers and the fails among those, as th
 
 test "a lapse says what ended it, with who and when" with scenarios, test_tabs {
   play(() => {
-    Team { lead, ann, .. } = signed_lab()
+    Team { lead, ann, .. } = with_a_sign_off()
     wait(1h)
     tab = lead.open_tab("/sign-offs/1")
     (ending, name) = match each("withdrawn", "retired", "revoked") {
       "withdrawn" => {
         ann.send(Server.runs.withdraw(run_test(ann, p1, brake), "Wrong rig"))
-        ("the pass of Brake in run 4 was withdrawn.", "Ann Lee")
+        ("the pass of Brake in run 4 was withdrawn.", "Ann")
       }
       "retired" => {
         for is_retired in [true, false] { retire_robot(lead, p1, is_retired: is_retired) }
@@ -155,7 +154,7 @@ test "a lapse says what ended it, with who and when" with scenarios, test_tabs {
 test "the overview marks a prototype while it has a current sign-off, and its screen lists its own"
     with scenarios, test_tabs {
   play(() => {
-    Team { lead, kim, ann } = signed_lab()
+    Team { lead, kim, ann, .. } = with_a_sign_off()
     tab = ann.open_tab("/")
     expect tab.texts(css(".robot-cards h2")) == ["P1 Signed off", "P2"]
     expect tab.texts(css(".robot-heading:has(.signed-off) a")) == ["P1"]
@@ -178,7 +177,7 @@ test "the overview marks a prototype while it has a current sign-off, and its sc
 
 test "the overview still marks a prototype once every test is retired" with scenarios, test_tabs {
   play(() => {
-    lead = signed_lab().lead
+    lead = with_a_sign_off().lead
     for test in [brake, reach] { retire_test(lead, test) }
     expect lead.open_tab("/").texts(css(".robot-cards a")) == ["P1 Signed off", "P2"]
   })

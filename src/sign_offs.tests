@@ -9,25 +9,26 @@ import ./sign_off_reports
 import ./steps {
   fit, rename_robot, retire_robot, retire_test, run_test, sign_call, sign_off, swap, take_out,
 }
-import ./trial_lab { Team, brake, cover, elbow, p1, p2, parked, reach, signed_lab, trial_lab }
+import ./team_lab {
+  Team, brake, elbow, p1, p2, parked, reach, ready_to_sign, tendon, with_a_sign_off,
+}
 
 test "a sign-off lists the parts and the latest results, and anyone can read it" with scenarios {
   play(() => {
-    (_, (olu, _)) = (signed_lab(), invited("olu", :observer))
+    (_, (olu, _)) = (with_a_sign_off(), invited("olu", :observer))
     signed = olu.send(Server.sign_off_reports.one(1)).signed
     expect (signed.purpose, signed.by.name, signed.statement.name) == ("Cadaver lab", "Kim", "P1")
-    expect signed.statement.parts.map(it => it.serial else "") == ["S-1", "E-1", "C-1"]
+    expect signed.statement.parts.map(it => it.serial else "") == ["E-1", "S-1", "C-1"]
     results = signed.statement.tests.filter_map(it => it.latest)
-    expect results.map(it => "{it.run} {it.revision} {it.engineer}")
-      == ["1 1 Ann Lee", "2 1 Ann Lee"]
-    expect signed.notes.get(results[0])?.words == "Drift 0.2 mm"
+    expect results.map(it => "{it.run} {it.revision} {it.engineer}") == ["1 1 Ann", "2 1 Ann"]
+    expect signed.notes.get(results[0])?.words == "Drift 2 mm"
   })
 }
 
 test "only a lead signs" with scenarios {
   play(() => {
-    team = trial_lab()
-    (other, _) = invited("bo", each(:engineer, :observer))
+    team = ready_to_sign()
+    (other, _) = invited("cy", each(:engineer, :observer))
     expect other.send(sign_call(team.kim, p1, "Demo")) fails e and e.kind is :forbidden
     expect team.kim.send(sign_call(team.kim, p1, "Demo")) == 1
   })
@@ -36,7 +37,7 @@ test "only a lead signs" with scenarios {
 test "each test without a standing pass needs one waiver, and no other may have one"
     with scenarios {
   play(() => {
-    kim = trial_lab().kim
+    kim = ready_to_sign().kim
     for waivers in [[], parked + parked, [NewWaiver { test: brake, words: "No need" }]] {
       expect sign_off(kim, p2, "Demo", waivers: waivers) fails e
         and e.message.starts_with("“Reach” has no pass")
@@ -58,7 +59,7 @@ test "a purpose and a waiver have 1 to 200 characters, and aren't blank" {
 test "a prototype that's retired, or has no standing pass in use, can't be signed off"
     with scenarios {
   play(() => {
-    lead = trial_lab().lead
+    lead = ready_to_sign().lead
     lead.send(Server.robots.add(RobotDetails { name: "P3" }))
     both = parked + [NewWaiver { test: brake, words: "Not fitted" }]
     expect sign_off(lead, 3, "Demo", waivers: both) fails e
@@ -74,7 +75,7 @@ test "a prototype that's retired, or has no standing pass in use, can't be signe
 test "a run under way stops a sign-off, even of a retired test, until it's interrupted"
     with scenarios {
   play(() => {
-    Team { lead, ann, .. } = trial_lab()
+    Team { lead, ann, .. } = ready_to_sign()
     _ = ann.send(Server.runs.open(p1, brake))
     retire_test(lead, brake)
     expect sign_off(lead, p1, "Demo") fails e
@@ -86,11 +87,11 @@ test "a run under way stops a sign-off, even of a retired test, until it's inter
 
 test "a draft that has changed isn't signed, though another prototype may change" with scenarios {
   play(() => {
-    Team { lead, kim, ann } = trial_lab()
+    Team { lead, kim, ann, .. } = ready_to_sign()
     stale = sign_call(kim, p1, "Demo")
     match each("result", "part", "prototype", "engineer", "tests") {
       "result" => _ = run_test(ann, p1, brake)
-      "part" => swap(ann, [take_out(p1, cover)])
+      "part" => swap(ann, [take_out(p1, tendon)])
       "prototype" => rename_robot(lead, p1, "Mark I")
       "engineer" => rename_person(lead, "ann", "Ann Roe")
       else => retire_test(lead, reach)
@@ -110,11 +111,11 @@ fn has_none(reader: TestClient) -> Bool {
 
 test "a lead reads a draft and signs it once, whatever the network does" with scenarios, test_tabs {
   play(() => {
-    kim = trial_lab().kim
+    kim = ready_to_sign().kim
     tab = kim.open_tab("/robots/1")
     tab.click("Sign off")
     listed = tab.texts(css("main li"))
-    expect listed.size == 5 and listed[0].ends_with("Drift 0.2 mm")
+    expect listed.size == 5 and listed[0].ends_with("Drift 2 mm")
     tab.type("Purpose", "Cadaver lab")
     tab.set_network(each(:ok, :lost_reply(1), :repeat(5s)))
     tab.click("Sign")
@@ -126,8 +127,8 @@ test "a lead reads a draft and signs it once, whatever the network does" with sc
 
 test "nobody but a lead is offered a draft" with scenarios, test_tabs {
   play(() => {
-    _ = trial_lab()
-    tab = invited("bo", each(:engineer, :observer)).0.open_tab("/robots/1")
+    _ = ready_to_sign()
+    tab = invited("cy", each(:engineer, :observer)).0.open_tab("/robots/1")
     expect not tab.is_visible("Sign off")
     tab.visit("/robots/1/sign-off")
     expect tab.count(css("form")) == 0
@@ -137,7 +138,7 @@ test "nobody but a lead is offered a draft" with scenarios, test_tabs {
 test "the draft asks for each waiver, and keeps it while the test's standing changes"
     with scenarios, test_tabs {
   play(() => {
-    Team { kim, ann, .. } = trial_lab()
+    Team { kim, ann, .. } = ready_to_sign()
     tab = kim.open_tab("/robots/2/sign-off")
     tab.type("Purpose", "Demo")
     for blank in ["", "  "] {
@@ -164,7 +165,7 @@ test "the draft asks for each waiver, and keeps it while the test's standing cha
 test "a lead whose draft has changed sees the new one, and keeps what they typed"
     with scenarios, test_tabs {
   play(() => {
-    Team { kim, ann, .. } = trial_lab()
+    Team { kim, ann, .. } = ready_to_sign()
     tab = kim.open_tab("/robots/1/sign-off")
     tab.type("Purpose", "Cadaver lab")
     id = ann.send(Server.runs.open(p1, brake))

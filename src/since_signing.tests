@@ -1,13 +1,12 @@
 // What a sign-off tells its reader of the changes that don't end it.
 import test_tabs { BrowserTab, css }
 import server/scenarios { kill, start, wait }
-import ./drift_lab { Crew, drift_lab }
 import ./main { play }
 import ./people { invited, rename_person }
 import ./sign_off_reports { status }
 import ./sign_offs
 import ./steps { correct, run_test, sign_off }
-import ./trial_lab { p1, parked, reach }
+import ./team_lab { Team, p1, parked, reach, team_lab }
 
 pub fn since(tab: BrowserTab) -> List<Text> { tab.texts(css(".since li")) }
 
@@ -19,7 +18,7 @@ test "a sign-off lists a later correction once, apart from what was signed"
     with scenarios, test_tabs {
   set_time_limit(2m)
   play(() => {
-    Crew { kim, ann, bo } = drift_lab()
+    Team { kim, ann, bo, .. } = team_lab()
     sign_off(kim, p1, "Cadaver lab")
     wait(1h)
     correct(ann, 1, "Drift 20 mm, over the limit", reason: "Misread the gauge")
@@ -56,7 +55,7 @@ test "a sign-off lists a later correction once, apart from what was signed"
 test "it lists just its own results, waived or not, in its tests' order, even once it has lapsed"
     with scenarios, test_tabs {
   play(() => {
-    Crew { kim, ann, bo } = drift_lab()
+    Team { kim, ann, bo, .. } = team_lab()
     _ = run_test(ann, p1, reach, :fail, notes: "Short by 9 mm")
     sign_off(kim, p1, "Cadaver lab", waivers: parked)
     correct(ann, 2, "Reach 612 mm")
@@ -94,7 +93,7 @@ test "it lists just its own results, waived or not, in its tests' order, even on
 test "a sign-off gives its signer's name today, where that isn't the one that they signed with"
     with scenarios, test_tabs {
   play(() => {
-    Crew { kim, bo, .. } = drift_lab()
+    Team { kim, bo, .. } = team_lab()
     (lee, _) = invited("lee", :lead, full_name: "Lee")
     rename_person(kim, "lee", "x")
     rename_person(kim, "kim", "Lee")

@@ -1,10 +1,9 @@
 // A purpose, a waiver or a reason is there to be read, so one with nothing to see is refused.
 import test_tabs { BrowserTab, css }
 import server/scenarios { stored_rows }
-import ./drift_lab { Crew, drift_lab }
 import ./main { play }
 import ./steps { run_test, sign_off, swap }
-import ./trial_lab { p1, parked, reach }
+import ./team_lab { Team, elbow, p1, parked, reach, team_lab }
 
 const unseen: List<Text> = [
   " ",
@@ -29,18 +28,18 @@ table Asked  | label: Str         | button: Str       | saved_in: Str | refusal:
 }
 
 // Reach has failed on P1, which has been signed off.
-fn failed_lab() -> Crew {
-  crew = drift_lab()
-  _ = run_test(crew.ann, p1, reach, :fail)
-  sign_off(crew.kim, p1, "Demo", waivers: parked)
-  crew
+fn failed_lab() -> Team {
+  team = team_lab()
+  _ = run_test(team.ann, p1, reach, :fail)
+  sign_off(team.kim, p1, "Demo", waivers: parked)
+  team
 }
 
 // Opens the form, and fills in its other fields.
-fn Asked.open(self, crew: Crew) -> BrowserTab {
-  tab = (if self is :correction { copy crew.ann } else { copy crew.kim }).open_tab(match self {
+fn Asked.open(self, team: Team) -> BrowserTab {
+  tab = (if self is :correction { copy team.ann } else { copy team.kim }).open_tab(match self {
     :purpose | :waiver => "/robots/1/sign-off"
-    :swap => "/plan?steps=1:2:"
+    :swap => "/plan?steps=1:{elbow}:"
     :withdrawal | :correction => "/runs/1"
     :revocation => "/sign-offs/1"
   })

@@ -6,14 +6,14 @@ import ./main { play }
 import ./sign_off_reports { status }
 import ./sign_offs
 import ./steps { must_be_repeated, retire_test, reword, sign_off, still_count }
-import ./trial_lab { Team, brake, p1, signed_lab }
+import ./team_lab { Team, brake, p1, with_a_sign_off }
 
 test "a swap that costs no pass warns of the sign-offs that it would end, and lists them"
     with scenarios, test_tabs {
   play(() => {
-    Team { kim, ann, .. } = signed_lab()
+    Team { kim, ann, .. } = with_a_sign_off()
     tab = ann.open_tab("/plan?robot=2")
-    tab.type("Serial number for Cover cable", "C-1")
+    tab.type("Serial number for Grip tendon", "C-1")
     tab.type("Reason", "Borrowed")
     expect tab.is_visible("No pass would go out of date")
     expect tab.texts(css(".lapsed li")) == ["Sign-off 1 of P1 Cadaver lab"]
@@ -28,10 +28,10 @@ test "a swap that costs no pass warns of the sign-offs that it would end, and li
     tab.click("Record the swap")
     expect tab.address() == "/swaps/2" and tab.texts(css(".lapsed li")) == both
     tab.click("Sign-off 2 of P1")
-    expect tab.texts(css(".touched")) == ["Cover cable, touched in swap 2 C-1 then, empty now"]
+    expect tab.texts(css(".touched")) == ["Grip tendon, touched in swap 2 C-1 then, empty now"]
 
     tab.visit("/plan?robot=1")
-    tab.type("Serial number for Cover cable", "C-1")
+    tab.type("Serial number for Grip tendon", "C-1")
     tab.type("Reason", "Returned")
     expect tab.count(css(".move")) == 2 and tab.count(css(".lapsed")) == 0
     tab.click("Record the swap")
@@ -39,8 +39,8 @@ test "a swap that costs no pass warns of the sign-offs that it would end, and li
     for id in 1..=2 {
       tab.visit("/sign-offs/{id}")
       expect status(tab)[1] == "It lapsed when swap 2 touched this prototype."
-      expect tab.texts(css(".touched")) == ["Cover cable, touched in swap 2 C-1 then, C-1 now"]
-      expect tab.texts(css(".stated-parts li"))[2] == "Cover cable C-1"
+      expect tab.texts(css(".touched")) == ["Grip tendon, touched in swap 2 C-1 then, C-1 now"]
+      expect tab.texts(css(".stated-parts li"))[2] == "Grip tendon C-1"
     }
   })
 }
@@ -48,7 +48,7 @@ test "a swap that costs no pass warns of the sign-offs that it would end, and li
 test "an edit warns of the sign-offs that it would end, even if its test is retired"
     with scenarios, test_tabs {
   play(() => {
-    Team { lead, kim, .. } = signed_lab()
+    Team { lead, kim, .. } = with_a_sign_off()
     tab = lead.open_tab("/tests/{brake}")
     reword(tab, "Hang 6 kg", still_count)
     expect tab.count(css("dialog")) == 0
