@@ -4,6 +4,7 @@ import server/scenarios { Reply, TestClient, anonymous, checkpoint }
 import server/two_worlds
 import ./account { mailed_code, signed_in }
 import ./bench_tests { TestDetails }
+import ./ids { ada, bea, brake, elbow, grip, reach, shoulder, tendon }
 import ./main { play }
 import ./parts { PartDetails }
 import ./people { invited }
@@ -11,7 +12,7 @@ import ./positions { PositionDetails }
 import ./records { Kind, TestId }
 import ./reset
 import ./runs
-import ./sample_lab { ada, bea, brake, build_robots, elbow, grip, reach, tendon, wrist }
+import ./sample_lab { build_robots }
 import ./steps { correct, fit, run_test, set_procedure, sign_off_waiving, swap }
 
 // The lab shares one record, so this is about roles. It finds each export by itself, and fails if
@@ -111,7 +112,7 @@ fn set_up_users(name: Str) -> Customer {
   (engineer, signed_out, lead) = (invited(name).0, invited("old-{name}").0, signed_in("lead"))
   add_spare_position(lead, name)
   add_spare_part(engineer, "SPARE-{name}")
-  swap(engineer, [fit(ada, wrist, name)])
+  swap(engineer, [fit(ada, shoulder, name)])
   lead.send(Server.bench_tests.add(TestDetails { name, positions: [elbow, tendon] }))
   own_test = (lead.send(Server.bench_tests.list()).last() else panic("it was just added")).id
   confirm_a_costly_edit(lead, own_test)

@@ -1,8 +1,9 @@
 import test_tabs { css }
 import server/scenarios
+import ./ids { brake, elbow }
 import ./main { play }
 import ./people { invited }
-import ./sample_lab { brake, elbow, list_robots, list_tests }
+import ./sample_lab { list_robots, list_tests }
 
 test "a lead lists a test with its positions, and revises it" with scenarios, test_tabs {
   play(() => {
@@ -11,20 +12,21 @@ test "a lead lists a test with its positions, and revises it" with scenarios, te
     tab.type("Name", "Grip force")
     tab.click("Save")
     expect tab.is_visible("Choose at least one position.")
-    tab.click("Wrist")
+    tab.click("Shoulder")
     tab.click("Tendon")
     tab.click("Save")
-    expect tab.texts(css(".chips li")) == ["Wrist", "Tendon"]
+    expect tab.texts(css(".chips li")) == ["Shoulder", "Tendon"]
 
     tab.click("Grip force")
     tab.click("Edit")
-    tab.click("Wrist")
+    tab.click("Shoulder")
     tab.type("Procedure", "Close on the load cell.")
     tab.click("Earlier passes still count")
     tab.click("Save")
     expect tab.texts(css("section > .chips li")) == ["Tendon"]
-    expect tab.texts(css("#revision-2 .changes li")) == ["Dropped Wrist", "Changed the procedure"]
-    expect tab.texts(css("#revision-1 .chips li")) == ["Wrist", "Tendon"]
+    expect tab.texts(css("#revision-2 .changes li"))
+      == ["Dropped Shoulder", "Changed the procedure"]
+    expect tab.texts(css("#revision-1 .chips li")) == ["Shoulder", "Tendon"]
     expect tab.is_visible("Bench test, revision 2") and tab.is_visible("Close on the load cell.")
   })
 }

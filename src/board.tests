@@ -7,6 +7,7 @@ import ./bench_tests { EarlierPasses, EditCost, TestDetails }
 import ./builds
 import ./causes { Cause }
 import ./corrections { Notes }
+import ./ids { ada, bea, brake, elbow, grip, reach, shoulder, tendon }
 import ./main { play }
 import ./parts { PartDetails }
 import ./people { invited }
@@ -19,7 +20,7 @@ import ./revision_log
 import ./run_log
 import ./run_reports
 import ./runs
-import ./sample_lab { ada, bea, brake, build_robots, elbow, grip, reach, tendon, wrist }
+import ./sample_lab { build_robots }
 import ./sign_off_reports
 import ./sign_offs { SignOffDraft }
 import ./steps { correct, fit, run_test, sign_off, swap, take_out }
@@ -378,7 +379,7 @@ fn Day.compare(self) {
     }
   }
 
-  expect [brake, grip, reach].flat_map(it => @amendments(it))
+  expect [brake, reach, grip].flat_map(it => @amendments(it))
     == @model.edits.sorted_by(it => it.test)
   expect @log() == @model.log
   for lost in @entries().flat_map(entry => entry.outdated) {
@@ -418,7 +419,7 @@ fn Pick.mistyped(self, slip: WhichSlip) -> Step {
 data Form { test: WhichTest, is_listed: [Bool; 3], is_reworded: Bool, choice: EarlierPasses? }
 
 fn Form.rewrite(self) -> Rewrite {
-  positions = [elbow, wrist, tendon].filter(position => @is_listed[Int(position) - 1])
+  positions = [elbow, shoulder, tendon].filter(position => @is_listed[Int(position) - 1])
   procedure: Text = if @is_reworded { "Twice." } else { "" }
   Rewrite { test: TestId(@test), positions, procedure, earlier_passes: @choice }
 }
@@ -488,7 +489,7 @@ fn Day.make(edit self, move: Move) {
       }))
     }
     :fill_gaps(by) => {
-      spots = [ada, bea].flat_map(robot => [elbow, wrist, tendon].map(it => (robot, it)))
+      spots = [ada, bea].flat_map(robot => [elbow, shoulder, tendon].map(it => (robot, it)))
       gaps = spots.filter(spot => @model.part_in(spot) is none)
       @swap(by, gaps.map(((robot, at)) => fit(robot, at, "N-{@model.log.size}-{robot}-{at}")))
     }
@@ -530,7 +531,7 @@ fn Day.make(edit self, move: Move) {
   @compare()
 }
 
-// Every test has a pass on each prototype, in runs 1 to 6.
+// Brake, Grip and Reach have passed on Ada in runs 1 to 3, and on Bea in runs 4 to 6.
 pub fn Day.new() -> Day {
   var day = Day {
     model: Whiteboard(),
@@ -583,7 +584,7 @@ test "a position that a test lists for a while counts for each run that's older"
     day.open(:ann, ada, reach)
     day.swap(:bo, [fit(ada, tendon, "C-2")])
     day.revise(reach, [tendon])
-    day.revise(reach, [elbow, wrist])
+    day.revise(reach, [elbow, shoulder])
     day.finish(:ann, 8, :pass)
     expect day.statuses([3, 8]) == [:out_of_date, :interrupted]
   })
@@ -594,7 +595,7 @@ test "a new procedure ends just the passes and runs of its own test that came be
   play(() => {
     var day = Day()
     day.open(:ann, ada, grip)
-    twice = Rewrite { test: grip, positions: [wrist, tendon], procedure: "Twice." }
+    twice = Rewrite { test: grip, positions: [shoulder, tendon], procedure: "Twice." }
     day.rewrite(twice)
     day.rewrite(Rewrite { ..twice, procedure: none, earlier_passes: :must_be_repeated })
     expect day.statuses([2, 5, 7]) == [:stands, :stands, :under_way]
@@ -652,13 +653,13 @@ test "a sign-off meets each pair of events as the whiteboard says" with scenario
 
   events: List<Move> = [
     :run_test(:bo, 1, 1, :pass),
-    :run_test(:bo, 1, 2, :pass),
-    :run_test(:bo, 1, 2, :fail),
+    :run_test(:bo, 1, 3, :pass),
+    :run_test(:bo, 1, 3, :fail),
     :withdraw(none, 1),
     :withdraw(none, 2),
     :correct(none, 1, 1),
     :revise(strict),
-    :revise(Form { ..strict, test: 2 }),
+    :revise(Form { ..strict, test: 3 }),
     :revise(Form { ..strict, is_listed: [true, false, true], choice: :still_count }),
     :retire_or_restore(2),
   ]
@@ -677,7 +678,7 @@ test "a sign-off meets each pair of events as the whiteboard says" with scenario
 test "a preview names the parts that each slip looks like, as the whiteboard says" with scenarios {
   play(() => {
     var day = Day()
-    day.swap(:ann, [take_out(ada, elbow), take_out(ada, wrist)])
+    day.swap(:ann, [take_out(ada, elbow), take_out(ada, shoulder)])
     day.retire_or_restore(:part("M-1"))
     for slip in 0..slips.size {
       for part in [1, 2, 3] {

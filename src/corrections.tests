@@ -1,6 +1,7 @@
 import test_tabs { BrowserTab, css }
 import server/scenarios { TestClient, kill, start, wait }
 import ./board
+import ./ids { brake, elbow, p1 }
 import ./main { play }
 import ./people { id_of, invited }
 import ./run_reports { RunStatus }
@@ -10,7 +11,7 @@ import ./steps {
   Lag, correct, correct_call, fit, retire_robot, retire_test, run_test, send_together, sign_call,
   sign_off, swap,
 }
-import ./team_lab { Team, brake, elbow, p1, team_lab }
+import ./team_lab { Team, team_lab }
 
 fn record(reader: TestClient, id: RunId) -> List<Text> {
   reader.send(Server.run_reports.one(id)).events[1..].map(it => "{it.deed}: {it.words}")

@@ -2,31 +2,22 @@
 import server/scenarios { TestClient }
 import ./account { signed_in }
 import ./bench_tests { TestDetails }
+import ./ids { brake, elbow, grip, reach, shoulder, supervisor, tendon }
 import ./positions { PositionDetails }
-import ./records { Kind, PositionId, RobotId, TestId }
+import ./records { Kind, PositionId, RobotId }
 import ./robots { RobotDetails }
 import ./steps { fit, run_test, swap }
 
-pub const shoulder = PositionId(1)
-pub const elbow = PositionId(2)
-pub const tendon = PositionId(3)
-pub const supervisor = PositionId(4)
-
-pub const brake = TestId(1)
-pub const tip = TestId(2)
-pub const grip = TestId(3)
-pub const watchdog = TestId(4)
-
 const design: List<(Text, Kind)> = [
-  ("Shoulder pitch motor", :motor),
   ("Elbow motor", :motor),
+  ("Shoulder pitch motor", :motor),
   ("Grip tendon", :cable),
   ("Safety supervisor", :board),
 ]
 
 const test_plan: List<TestDetails> = [
   TestDetails { name: "Brake holding torque", positions: [shoulder, elbow] },
-  TestDetails { name: "Tip positioning accuracy", positions: [elbow, tendon] },
+  TestDetails { name: "Reach positioning accuracy", positions: [elbow, tendon] },
   TestDetails { name: "Grip force limit", positions: [tendon] },
   TestDetails { name: "Watchdog trip time", positions: [supervisor] },
 ]
@@ -54,11 +45,11 @@ pub fn full_lab(prototypes: Int = 5, name_size: Size = 0) -> TestClient {
   }
 
   swap(lead, all_robots.flat_map(robot => {
-    [shoulder, elbow, tendon, supervisor].map(it => fit(robot, it, first_part(robot, it)))
+    [elbow, shoulder, tendon, supervisor].map(it => fit(robot, it, first_part(robot, it)))
   }))
 
   for robot in all_robots {
-    for test in [brake, tip, grip] { _ = run_test(lead, robot, test) }
+    for test in [brake, reach, grip] { _ = run_test(lead, robot, test) }
   }
 
   lead

@@ -1,4 +1,5 @@
 import server/scenarios { TestClient, kill, start }
+import ./ids { brake, elbow, p1, p2, reach, tendon }
 import ./main { play }
 import ./people { invited }
 import ./records { Ending }
@@ -11,7 +12,7 @@ import ./steps {
 }
 import ./swap_log
 import ./swaps
-import ./team_lab { Team, brake, elbow, p1, p2, parked, reach, tendon, with_a_sign_off }
+import ./team_lab { Team, parked, with_a_sign_off }
 
 // What ended the sign-off and who did that, or none while it's current.
 pub fn end_of(reader: TestClient, id: SignOffId) -> (Ending, Text)? {

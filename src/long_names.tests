@@ -2,7 +2,8 @@
 import test_tabs { BrowserTab, css }
 import server/scenarios { TestClient }
 import ./bench_tests { TestDetails }
-import ./full_lab { brake, elbow, full_lab, grip, supervisor }
+import ./full_lab { full_lab }
+import ./ids { brake, elbow, grip, supervisor }
 import ./main { play }
 import ./people { rename_person }
 import ./records { RunId }
@@ -71,8 +72,8 @@ fn lab_of_long_names() -> TestClient {
 
 // Add each new screen here.
 const screens = [
-  "/", "/robots/1", "/plan?steps=2:2:SN-1-1&steps=2:1:SN22", "/swaps", "/swaps/2", "/runs",
-  "/runs/3", "/runs/7", "/tests", "/tests/3", "/parts", "/parts/SN-1-1", "/setup", "/people",
+  "/", "/robots/1", "/plan?steps=2:1:SN-1-2&steps=2:2:SN21", "/swaps", "/swaps/2", "/runs",
+  "/runs/3", "/runs/7", "/tests", "/tests/3", "/parts", "/parts/SN-1-2", "/setup", "/people",
   "/account", "/robots/2", "/robots/2/sign-off", "/sign-offs/1", "/sign-offs/2", "/sign-offs/3",
 ]
 

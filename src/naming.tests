@@ -1,11 +1,12 @@
 // People tell prototypes, positions, tests and each other apart by their names on a screen.
 import server/scenarios { TestClient }
 import ./bench_tests { TestDetails }
+import ./ids { ada, brake, elbow }
 import ./main { play }
 import ./people { rename_person }
 import ./positions { PositionDetails }
 import ./robots { RobotDetails }
-import ./sample_lab { ada, brake, elbow, list_tests }
+import ./sample_lab { list_tests }
 import ./steps { rename_position, rename_robot, rename_test }
 
 type Named = person | prototype | position | bench_test

@@ -1,9 +1,10 @@
 import test_tabs { css }
 import server/scenarios { becomes_true }
 import ./account { signed_in }
+import ./ids { ada, bea, elbow, grip, shoulder, tendon }
 import ./main { play }
 import ./people { invited }
-import ./sample_lab { ada, bea, build_robots, busy_lab, elbow, grip, tendon, wrist }
+import ./sample_lab { build_robots, busy_lab }
 import ./steps { fit, retire_robot, retire_test, run_test, swap, take_out }
 
 test "a new lab tells its lead where to begin" with scenarios, test_tabs {
@@ -22,13 +23,13 @@ test "the overview counts and explains how each test stands" with scenarios, tes
       == ["1 out of date · 1 failed", "1 out of date · 1 withdrawn · 1 not run"]
     expect tab.count(css(".segments span")) == 6 and tab.count(css(".segments .is-stands")) == 1
     expect tab.texts(css(".matrix .standing"))
-      == ["Out of date", "Out of date", "Pass stands", "Withdrawn", "Failed", "Not run"]
+      == ["Out of date", "Out of date", "Failed", "Not run", "Pass stands", "Withdrawn"]
     expect tab.texts(css(".matrix .reason")) == [
       "Elbow, swap 2",
       "Elbow, swap 2",
-      "Lab lead · Mar 1, 2027",
-      "Lab lead · Mar 1, 2027",
       "Parts swapped since",
+      "Lab lead · Mar 1, 2027",
+      "Lab lead · Mar 1, 2027",
     ]
     expect tab.texts(css(".matrix .missing")) == ["No part in Elbow", "No part in Elbow"]
     expect tab.count(css(".cell button")) == 3
@@ -71,9 +72,9 @@ test "a pass that several swaps have touched is put down to the first" with scen
   play(() => {
     lead = build_robots()
     _ = run_test(lead, ada, grip)
-    for position in [tendon, wrist] { swap(lead, [take_out(ada, position)]) }
+    for position in [tendon, shoulder] { swap(lead, [take_out(ada, position)]) }
     tab = lead.open_tab("/")
     expect tab.texts(css(".matrix .reason")) == ["Tendon, swap 2, and 1 more"]
-    expect tab.texts(css(".matrix .missing")) == ["2 parts missing", "No part in Wrist"]
+    expect tab.texts(css(".matrix .missing")) == ["No part in Shoulder", "2 parts missing"]
   })
 }

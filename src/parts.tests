@@ -1,8 +1,9 @@
 import test_tabs { css }
 import server/scenarios
+import ./ids { ada, elbow }
 import ./main { play }
 import ./people { invited }
-import ./sample_lab { ada, busy_lab, elbow, list_robots }
+import ./sample_lab { busy_lab, list_robots }
 import ./steps { fit, swap }
 import ./swap_log
 import ./swaps

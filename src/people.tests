@@ -1,11 +1,12 @@
 import test_tabs { BrowserTab, css }
 import server/scenarios { TestClient, anonymous, checkpoint, start }
 import ./account { mailed_code, signed_in }
+import ./ids { ada, brake }
 import ./main { play }
 import ./people
 import ./reset
 import ./roles { Role }
-import ./sample_lab { ada, brake, build_robots }
+import ./sample_lab { build_robots }
 import ./steps { run_test }
 
 // Returns someone whom the lead has invited, and their account's id.

@@ -1,10 +1,11 @@
 import test_tabs { BrowserTab, css }
 import server/scenarios { TestClient, becomes_true, wait }
+import ./ids { ada, bea, brake, grip, reach }
 import ./main { play }
 import ./parts
 import ./people { invited }
 import ./runs
-import ./sample_lab { ada, bea, brake, build_robots, grip, reach }
+import ./sample_lab { build_robots }
 import ./steps { retire_part, retire_robot, run_test }
 import ./swap_log
 
@@ -24,11 +25,11 @@ test "an engineer previews taking another prototype's motor, and records a trade
 
     tab = ann.open_tab("/robots/1")
     tab.click("Plan a swap")
-    tab.type("Serial number for Wrist", "M-2")
+    tab.type("Serial number for Shoulder", "M-2")
     expect tab.texts(css(".outdated a")) == ["Grip on Ada"]
     tab.type("Serial number for Elbow", "m-3")
     tab.click(css("[role=option]", showing: "Elbow on Bea"))
-    tab.type("Serial number for Wrist", "")
+    tab.type("Serial number for Shoulder", "")
     expect tab.is_visible("2 tests would have to be repeated")
     expect tab.texts(css(".outdated a")) == ["Brake on Ada", "Reach on Bea"]
     expect tab.texts(css(".interrupted a")) == ["Brake on Bea"]
@@ -52,7 +53,7 @@ test "a preview points out a wrong or unknown part, and an observer can't record
     tab.type("Serial number for Tendon", "M-1")
     expect tab.is_visible("M-1 is a motor, but “Tendon” takes a cable.")
     tab.type("Serial number for Tendon", "c-9")
-    tab.click("Take out Wrist")
+    tab.click("Take out Shoulder")
     expect tab.texts(css(".move")) == ["C-2 → C-9", "M-4 → empty"]
     expect tab.is_visible("New to the lab: C-9. Check the spelling.")
     expect tab.is_visible("No pass would go out of date") and tab.count(css(".preview button")) == 0
@@ -198,9 +199,9 @@ test "the planner and its address always hold the plan that was made there"
   play(() => {
     lead = build_robots()
     (tab, colleague) = (lead.open_tab("/plan"), lead.open_tab("/plan"))
-    tab.click("Take out Wrist")
+    tab.click("Take out Shoulder")
     start_another_plan(tab)
-    var plans: List<List<Text>> = [["Wrist"], []], shown = 1
+    var plans: List<List<Text>> = [["Shoulder"], []], shown = 1
     for move in every_pair {
       match move {
         :toggle_elbow => toggle(tab, edit plans[shown], "Elbow")

@@ -2,9 +2,10 @@ import test_tabs { css }
 import server/scenarios
 import ./bench_tests { TestDetails }
 import ./builds
+import ./ids { ada, tendon }
 import ./main { play }
 import ./people { invited }
-import ./sample_lab { ada, build_robots, list_robots, list_tests, tendon }
+import ./sample_lab { build_robots, list_robots, list_tests }
 import ./steps { fit, swap }
 
 test "a lead adds a position and corrects its kind" with scenarios, test_tabs {
@@ -63,6 +64,6 @@ test "a retired position takes no part, and no test can depend on it" with scena
     expect swap(lead, [fit(ada, tendon, "C-1")]) fails e and e.message == refusal
     adding = Server.bench_tests.add(TestDetails { name: "Grip", positions: [tendon] })
     expect lead.send(adding) fails e and e.message == refusal
-    expect lead.send(Server.builds.one(ada)).slots.map(slot => slot.name) == ["Elbow", "Wrist"]
+    expect lead.send(Server.builds.one(ada)).slots.map(slot => slot.name) == ["Elbow", "Shoulder"]
   })
 }

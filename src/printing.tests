@@ -2,12 +2,13 @@
 // test/sheets.mjs checks where those end.
 import test_tabs { css }
 import server/scenarios { wait }
+import ./ids { brake, p1 }
 import ./main { play }
 import ./positions { PositionDetails }
 import ./sign_off_reports { status }
 import ./sign_offs
 import ./steps { run_test, sign_off }
-import ./team_lab { Team, brake, p1, with_a_sign_off }
+import ./team_lab { Team, with_a_sign_off }
 
 // In pixels, inside margins of 2 cm.
 const a4_width = 642

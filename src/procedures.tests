@@ -2,11 +2,12 @@
 import test_tabs { BrowserTab, css }
 import server/scenarios { kill, start }
 import ./bench_tests
+import ./ids { brake, elbow }
 import ./main { play }
 import ./runs
 import ./steps { fit, must_be_repeated, reword, run_test, still_count, swap }
 import ./swap_log
-import ./team_lab { Team, anns_run, brake, elbow, with_brake_runs }
+import ./team_lab { Team, anns_run, with_brake_runs }
 
 // What's shown for P1 to P4.
 fn badges(tab: BrowserTab) -> List<Text> { tab.texts(css(".cell .badge")) }

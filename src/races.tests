@@ -3,11 +3,11 @@
 import calls { Edit }
 import server/scenarios { Call }
 import ./board { Day, is_answer, signing }
+import ./ids { ada, brake, elbow, reach, shoulder, tendon }
 import ./main { play }
 import ./plans { Step }
 import ./records { RunId, Verdict }
 import ./runs
-import ./sample_lab { ada, brake, elbow, reach, tendon, wrist }
 import ./sign_offs
 import ./steps { Lag, correct, fit, send_together, swap, swap_call }
 import ./whiteboard { Person, Rewrite, Whiteboard }
@@ -31,23 +31,23 @@ type Deed =
 // Adds the tendon to Reach, or else has its passes repeated.
 fn rewrite(is_strict: Bool) -> Rewrite {
   if not is_strict {
-    return Rewrite { test: reach, positions: [elbow, wrist, tendon] }
+    return Rewrite { test: reach, positions: [elbow, shoulder, tendon] }
   }
 
   Rewrite {
     test: reach,
-    positions: [elbow, wrist],
+    positions: [elbow, shoulder],
     procedure: "Twice.",
     earlier_passes: :must_be_repeated,
   }
 }
 
-type Fit = new_elbow | borrowed_wrist | same_tendon
+type Fit = new_elbow | borrowed_shoulder | same_tendon
 
 table Fit.step(self) -> Step {
-  :new_elbow      => fit(ada, elbow, "M-9")
-  :borrowed_wrist => fit(ada, wrist, "M-4")
-  :same_tendon    => fit(ada, tendon, "C-1")
+  :new_elbow         => fit(ada, elbow, "M-9")
+  :borrowed_shoulder => fit(ada, shoulder, "M-4")
+  :same_tendon       => fit(ada, tendon, "C-1")
 }
 
 fn Deed.call(self, day: Day, person: Person) -> Call {

@@ -1,7 +1,8 @@
 // Which tests the app says are left to repeat.
 import test_tabs { BrowserTab, css }
 import server/scenarios { TestClient }
-import ./full_lab { brake, elbow, first_part, full_lab, grip, tendon, tip }
+import ./full_lab { first_part, full_lab }
+import ./ids { brake, elbow, grip, reach, tendon }
 import ./main { play }
 import ./people { invited }
 import ./records { RobotId }
@@ -29,10 +30,10 @@ test "taking a retired prototype's motor only costs the other's tests" with scen
     expect cost(tab) == [
       "2 tests would have to be repeated",
       "Brake holding torque on P5",
-      "Tip positioning accuracy on P5",
+      "Reach positioning accuracy on P5",
       retired_heading,
       "Brake holding torque on P4 Retired",
-      "Tip positioning accuracy on P4 Retired",
+      "Reach positioning accuracy on P4 Retired",
     ]
     expect offers(tab).is_empty()
 
@@ -41,9 +42,9 @@ test "taking a retired prototype's motor only costs the other's tests" with scen
     expect cost(tab) == [
       "4 tests would have to be repeated",
       "Brake holding torque on P4",
-      "Tip positioning accuracy on P4",
+      "Reach positioning accuracy on P4",
       "Brake holding torque on P5",
-      "Tip positioning accuracy on P5",
+      "Reach positioning accuracy on P5",
     ]
     expect offers(tab) == ["Give {first_part(5, elbow)} to P4 in return"]
   })
@@ -59,7 +60,7 @@ test "stripping a retired prototype leaves nothing to repeat" with scenarios, te
       "No test would have to be repeated",
       retired_heading,
       "Brake holding torque on P4 Retired",
-      "Tip positioning accuracy on P4 Retired",
+      "Reach positioning accuracy on P4 Retired",
     ]
 
     tab.click("Start over")
@@ -76,7 +77,7 @@ test "a retired test isn't one to repeat until it's restored" with scenarios, te
     tab.type("Serial number for Grip tendon", "NEW")
     expect cost(tab) == [
       "1 test would have to be repeated",
-      "Tip positioning accuracy on P3",
+      "Reach positioning accuracy on P3",
       retired_heading,
       "Grip force limit on P3 Retired",
     ]
@@ -84,12 +85,12 @@ test "a retired test isn't one to repeat until it's restored" with scenarios, te
     tab.type("Reason", "Frayed")
     tab.click("Record the swap")
     expect lost_passes(tab)
-      == ["Tip positioning accuracy on P3", "To repeat", "Grip force limit on P3 Retired"]
+      == ["Reach positioning accuracy on P3", "To repeat", "Grip force limit on P3 Retired"]
 
     retire_test(lead, grip, is_retired: false)
     tab.reload()
     expect lost_passes(tab)
-      == ["Tip positioning accuracy on P3", "To repeat", "Grip force limit on P3", "To repeat"]
+      == ["Reach positioning accuracy on P3", "To repeat", "Grip force limit on P3", "To repeat"]
     tab.click("Overview")
     expect tab.texts(css(".matrix td:nth-child(4) .standing"))
       == ["Pass stands", "Out of date", "Out of date", "Not run"]
@@ -101,12 +102,12 @@ test "a preview lists every pass, and counts those in use, whatever is retired"
   play(() => {
     lead = full_lab(prototypes: 3)
     robots_in_use = [1, 2].filter(_ => each(true, false))
-    tests_in_use = [brake, tip].filter(_ => each(true, false))
+    tests_in_use = [brake, reach].filter(_ => each(true, false))
     for robot in [1, 2] {
       retire_robot(lead, RobotId(robot), is_retired: not robots_in_use.has(robot))
     }
 
-    for test in [brake, tip] {
+    for test in [brake, reach] {
       retire_test(lead, test, is_retired: not tests_in_use.has(test))
     }
 
@@ -140,7 +141,7 @@ test "no screen or refusal asks for a repeat until its test and prototype are bo
   set_time_limit(2m)
   play(() => {
     lead = full_lab(prototypes: 1)
-    interrupted = lead.send(Server.runs.open(1, tip))
+    interrupted = lead.send(Server.runs.open(1, reach))
     swap(lead, [fit(1, elbow, "NEW")])
     addresses: List<Text> = [
       "/",
@@ -157,7 +158,7 @@ test "no screen or refusal asks for a repeat until its test and prototype are bo
       (true, false), (true, true), (false, true), (false, false),
     ] {
       retire_robot(lead, 1, is_retired: is_robot_retired)
-      for test in [brake, tip] { retire_test(lead, test, is_retired: are_tests_retired) }
+      for test in [brake, reach] { retire_test(lead, test, is_retired: are_tests_retired) }
       is_in_use = not is_robot_retired and not are_tests_retired
       expect screens_that_ask(lead, addresses) == addresses.filter(_ => is_in_use)
       expect lead.send(Server.runs.finish(interrupted, :pass, "")) fails e
@@ -167,7 +168,7 @@ test "no screen or refusal asks for a repeat until its test and prototype are bo
   })
 }
 
-fn beside_tip_and_grip(client: TestClient) -> List<Text> {
+fn beside_reach_and_grip(client: TestClient) -> List<Text> {
   client.open_tab("/swaps/2").texts(css(".outdated .status"))
 }
 
@@ -176,12 +177,12 @@ test "a repeat that's withdrawn is still to do, and one that fails is done"
   play(() => {
     (lead, (ann, _)) = (full_lab(), invited("ann"))
     swap(lead, [fit(3, tendon, "NEW")])
-    mistaken = run_test(ann, 3, tip)
-    expect beside_tip_and_grip(ann) == ["Run again since", "To repeat"]
+    mistaken = run_test(ann, 3, reach)
+    expect beside_reach_and_grip(ann) == ["Run again since", "To repeat"]
     ann.send(Server.runs.withdraw(mistaken, "Wrong prototype"))
-    expect beside_tip_and_grip(ann) == ["To repeat", "To repeat"]
-    _ = run_test(ann, 3, tip, :fail)
-    expect beside_tip_and_grip(ann) == ["Run again since", "To repeat"]
+    expect beside_reach_and_grip(ann) == ["To repeat", "To repeat"]
+    _ = run_test(ann, 3, reach, :fail)
+    expect beside_reach_and_grip(ann) == ["Run again since", "To repeat"]
   })
 }
 
@@ -189,9 +190,9 @@ test "a repeat still counts when a later one is withdrawn" with scenarios, test_
   play(() => {
     (lead, (ann, _)) = (full_lab(), invited("ann"))
     swap(lead, [fit(3, tendon, "NEW")])
-    _ = run_test(ann, 3, tip)
-    ann.send(Server.runs.withdraw(run_test(ann, 3, tip), "Wrong prototype"))
-    expect beside_tip_and_grip(ann) == ["Run again since", "To repeat"]
+    _ = run_test(ann, 3, reach)
+    ann.send(Server.runs.withdraw(run_test(ann, 3, reach), "Wrong prototype"))
+    expect beside_reach_and_grip(ann) == ["Run again since", "To repeat"]
     expect ann.open_tab("/").texts(css(".matrix td:nth-child(4) .standing"))
       == ["Pass stands", "Withdrawn", "Out of date", "Not run"]
   })

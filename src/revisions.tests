@@ -3,6 +3,7 @@ import test_tabs { BrowserTab, css }
 import server/scenarios { TestClient }
 import ./bench_tests
 import ./causes
+import ./ids { brake, elbow, shoulder }
 import ./main { play }
 import ./people { invited }
 import ./records { BenchTest, Fitting, History, Position, Revision, Robot, Run, Signature, SwapId }
@@ -10,7 +11,7 @@ import ./runs
 import ./standing
 import ./state { State }
 import ./steps { fit, must_be_repeated, retire_robot, retire_test, reword, still_count, swap }
-import ./team_lab { Team, anns_run, brake, elbow, shoulder, with_brake_runs }
+import ./team_lab { Team, anns_run, with_brake_runs }
 
 // The preview's headings and runs, from the top.
 fn preview(tab: BrowserTab) -> List<Text> {

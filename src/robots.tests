@@ -1,9 +1,10 @@
 import test_tabs { css }
 import server/scenarios { anonymous }
 import ./account { signed_in }
+import ./ids { ada }
 import ./main { play }
 import ./people { invited }
-import ./sample_lab { ada, list_robots }
+import ./sample_lab { list_robots }
 
 test "a new lab has no prototypes, and a visitor can't ask" with scenarios, test_tabs {
   play(() => {

@@ -1,6 +1,7 @@
 import test_tabs { css }
 import server/scenarios
 import ./account { signed_in }
+import ./ids { ada, reach }
 import ./main { play }
 import ./sample_lab { busy_lab }
 
@@ -16,7 +17,7 @@ test "every result stays listed, with what has become of it" with scenarios, tes
       "Out of date",
     ]
 
-    tab.visit("/runs?filter=robot:1,test:3")
+    tab.visit("/runs?filter=robot:{ada},test:{reach}")
     expect tab.texts(statuses) == ["Failed", "Superseded"]
     tab.visit("/runs?page=2&page_size=5")
     expect tab.texts(statuses) == ["Pass stands", "Out of date"]

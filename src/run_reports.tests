@@ -1,9 +1,10 @@
 import test_tabs { BrowserTab, css }
 import server/scenarios { becomes_true }
+import ./ids { ada, brake, elbow, grip, shoulder, tendon }
 import ./main { play }
 import ./people { invited }
 import ./runs
-import ./sample_lab { ada, brake, build_robots, elbow, grip, tendon, wrist }
+import ./sample_lab { build_robots }
 import ./steps { fit, run_test, set_positions, set_procedure, swap }
 
 fn status() -> Text { css("h1 .badge") }
@@ -32,11 +33,11 @@ test "a pass shows the parts that it was run on, and which have been touched"
   play(() => {
     (lead, (olu, _)) = (build_robots(), invited("olu", :observer))
     id = run_test(lead, ada, grip)
-    swap(lead, [fit(ada, wrist, "M-9")])
+    swap(lead, [fit(ada, shoulder, "M-9")])
     tab = olu.open_tab("/runs/{id}")
     expect tab.texts(css(".tested-parts small")) == ["M-2, now M-9", "C-1"]
 
-    swap(lead, [fit(ada, wrist, "M-2")])
+    swap(lead, [fit(ada, shoulder, "M-2")])
     expect becomes_true(5s, () => tab.is_visible("M-2, since refitted"))
     expect tab.texts(css(".tested-parts .status")) == ["Touched in swap 2", "Untouched"]
     expect tab.texts(status()) == ["Out of date"] and tab.count(css("main button")) == 0
@@ -95,7 +96,7 @@ test "a pass is explained by a position that its test no longer lists" with scen
   play(() => {
     lead = build_robots()
     id = run_test(lead, ada, grip)
-    set_positions(lead, grip, [wrist])
+    set_positions(lead, grip, [shoulder])
     swap(lead, [fit(ada, tendon, "C-9")])
     tab = lead.open_tab("/runs/{id}")
     expect tab.texts(status()) == ["Out of date"]

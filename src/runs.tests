@@ -1,8 +1,9 @@
 import server/scenarios { kill, move_clock, start }
+import ./ids { ada, bea, brake, elbow, grip, shoulder }
 import ./main { play }
 import ./people { invited }
 import ./run_reports
-import ./sample_lab { ada, bea, brake, build_robots, elbow, grip, wrist }
+import ./sample_lab { build_robots }
 import ./steps {
   Lag, fit, retire_robot, retire_test, run_test, send_together, swap, swap_call, take_out,
 }
@@ -26,7 +27,7 @@ test "a result is taken after swaps of other positions and other prototypes" wit
   play(() => {
     lead = build_robots()
     id = lead.send(Server.runs.open(ada, brake))
-    swap(lead, [fit(ada, wrist, "M-8"), fit(bea, elbow, "M-9")])
+    swap(lead, [fit(ada, shoulder, "M-8"), fit(bea, elbow, "M-9")])
     lead.send(Server.runs.finish(id, :pass, ""))
     expect lead.send(Server.runs.finish(id, :fail, "")) fails e
       and e.message == "This run already has a result."
@@ -92,7 +93,7 @@ test "a test isn't opened with a part missing, or once it or its prototype is re
     retire_robot(lead, ada)
     expect lead.send(opening) fails e and e.message == "Ada has been retired."
     expect swap(lead, [fit(ada, elbow, "M-1")]) fails e and e.message.starts_with("Ada is retired")
-    swap(lead, [fit(bea, wrist, "M-2")])
+    swap(lead, [fit(bea, shoulder, "M-2")])
   })
 }
 

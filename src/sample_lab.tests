@@ -2,29 +2,18 @@
 import server/scenarios { TestClient }
 import ./account { signed_in }
 import ./bench_tests { TestDetails }
+import ./ids { ada, bea, brake, elbow, grip, reach, shoulder, tendon }
 import ./positions { PositionDetails }
-import ./records { PositionId, RobotId, TestId }
 import ./robots { RobotDetails }
 import ./runs
 import ./steps { fit, run_test, swap }
-
-pub const ada = RobotId(1)
-pub const bea = RobotId(2)
-
-pub const elbow = PositionId(1)
-pub const wrist = PositionId(2)
-pub const tendon = PositionId(3)
-
-pub const brake = TestId(1)
-pub const grip = TestId(2)
-pub const reach = TestId(3)
 
 // Lists the prototypes and their positions, and returns the lead.
 pub fn list_robots() -> TestClient {
   lead = signed_in("lead")
   for name in ["Ada", "Bea"] { lead.send(Server.robots.add(RobotDetails { name })) }
   lead.send(Server.positions.add(PositionDetails { name: "Elbow", kind: :motor }))
-  lead.send(Server.positions.add(PositionDetails { name: "Wrist", kind: :motor }))
+  lead.send(Server.positions.add(PositionDetails { name: "Shoulder", kind: :motor }))
   lead.send(Server.positions.add(PositionDetails { name: "Tendon", kind: :cable }))
   lead
 }
@@ -38,8 +27,8 @@ pub fn list_tests() -> TestClient {
     procedure: "Hang 5 kg.",
   }))
 
-  lead.send(Server.bench_tests.add(TestDetails { name: "Grip", positions: [wrist, tendon] }))
-  lead.send(Server.bench_tests.add(TestDetails { name: "Reach", positions: [elbow, wrist] }))
+  lead.send(Server.bench_tests.add(TestDetails { name: "Reach", positions: [elbow, shoulder] }))
+  lead.send(Server.bench_tests.add(TestDetails { name: "Grip", positions: [shoulder, tendon] }))
   lead
 }
 
@@ -47,8 +36,8 @@ pub fn list_tests() -> TestClient {
 pub fn build_robots() -> TestClient {
   lead = list_tests()
   swap(lead, [
-    fit(ada, elbow, "M-1"), fit(ada, wrist, "M-2"), fit(ada, tendon, "C-1"),
-    fit(bea, elbow, "M-3"), fit(bea, wrist, "M-4"), fit(bea, tendon, "C-2"),
+    fit(ada, elbow, "M-1"), fit(ada, shoulder, "M-2"), fit(ada, tendon, "C-1"),
+    fit(bea, elbow, "M-3"), fit(bea, shoulder, "M-4"), fit(bea, tendon, "C-2"),
   ])
   lead
 }

@@ -2,10 +2,11 @@
 import test_tabs { BrowserTab, css }
 import server/scenarios
 import ./builds
+import ./ids { p1, p2 }
 import ./main { play }
 import ./parts
 import ./steps { retire_part, sign_off }
-import ./team_lab { Team, p1, p2, parked, ready_to_sign }
+import ./team_lab { Team, parked, ready_to_sign }
 
 // P2 has passed Brake, and is signed off.
 fn lab_with_a_lender() -> Team {

@@ -1,6 +1,7 @@
 import test_tabs { BrowserTab, css }
 import server/scenarios { becomes_true, wait }
 import ./bench_tests { TestDetails }
+import ./ids { brake, elbow, p1, p2, reach, tendon }
 import ./main { play }
 import ./people { id_of, invited, rename_person }
 import ./positions { PositionDetails }
@@ -10,7 +11,7 @@ import ./steps {
   fit, rename_position, rename_robot, rename_test, retire_robot, retire_test, run_test, sign_off,
   sign_off_waiving, swap,
 }
-import ./team_lab { Team, brake, elbow, p1, p2, parked, reach, team_lab, tendon, with_a_sign_off }
+import ./team_lab { Team, parked, team_lab, with_a_sign_off }
 
 pub fn status(tab: BrowserTab) -> List<Text> {
   tab.texts(css(".sign-off-status :is(.badge, .ending, small)"))

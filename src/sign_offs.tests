@@ -1,5 +1,6 @@
 import test_tabs { css }
 import server/scenarios { TestClient, becomes_true, wait }
+import ./ids { brake, elbow, p1, p2, reach, tendon }
 import ./main { play }
 import ./people { invited, rename_person }
 import ./records { NewWaiverText }
@@ -9,9 +10,7 @@ import ./sign_off_reports
 import ./steps {
   fit, rename_robot, retire_robot, retire_test, run_test, sign_call, sign_off, swap, take_out,
 }
-import ./team_lab {
-  Team, brake, elbow, p1, p2, parked, reach, ready_to_sign, tendon, with_a_sign_off,
-}
+import ./team_lab { Team, parked, ready_to_sign, with_a_sign_off }
 
 test "a sign-off lists the parts and the latest results, and anyone can read it" with scenarios {
   play(() => {

@@ -1,12 +1,13 @@
 // What a sign-off tells its reader of the changes that don't end it.
 import test_tabs { BrowserTab, css }
 import server/scenarios { kill, start, wait }
+import ./ids { p1, reach }
 import ./main { play }
 import ./people { invited, rename_person }
 import ./sign_off_reports { status }
 import ./sign_offs
 import ./steps { correct, run_test, sign_off }
-import ./team_lab { Team, p1, parked, reach, team_lab }
+import ./team_lab { Team, parked, team_lab }
 
 pub fn since(tab: BrowserTab) -> List<Text> { tab.texts(css(".since li")) }
 

@@ -1,8 +1,9 @@
 import test_tabs { css }
 import server/scenarios
+import ./ids { ada, bea, brake, grip, tendon }
 import ./main { play }
 import ./runs
-import ./sample_lab { ada, bea, brake, build_robots, busy_lab, grip, list_robots, tendon }
+import ./sample_lab { build_robots, busy_lab, list_robots }
 import ./steps { fit, run_test, swap, take_out }
 
 test "the log says what each swap moved and cost, and what's left to repeat"

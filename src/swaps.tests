@@ -1,7 +1,8 @@
 import server/scenarios { TestClient, kill, start }
+import ./ids { ada, bea, brake, elbow, shoulder, tendon }
 import ./main { play }
 import ./people { invited }
-import ./sample_lab { ada, bea, brake, build_robots, elbow, tendon, wrist }
+import ./sample_lab { build_robots }
 import ./steps { Lag, fit, run_test, send_together, swap, swap_call, take_out }
 
 fn changes_of(client: TestClient, steps: List<Step>) -> List<Text> {
@@ -38,7 +39,7 @@ test "a plan that can't be carried out says why" with scenarios {
     cases: List<(List<Step>, Text)> = [
       ([], "Choose at least one part to fit or take out."),
       ([fit(ada, tendon, "M-3")], "M-3 is a motor, but “Tendon” takes a cable."),
-      ([fit(ada, elbow, "M-9"), fit(bea, wrist, "m-9")], "M-9 can't be fitted in two places."),
+      ([fit(ada, elbow, "M-9"), fit(bea, shoulder, "m-9")], "M-9 can't be fitted in two places."),
       (
         [fit(ada, elbow, "M-9"), take_out(ada, elbow)],
         "A swap can change each position only once.",
@@ -65,7 +66,7 @@ test "of three engineers who reach for the same motor at once, one gets it" (lag
   play(() => {
     _ = build_robots()
     engineers = ["ann", "bo", "cy"].map(name => invited(name).0)
-    steps = [fit(ada, elbow, "M-4"), fit(ada, wrist, "M-4"), fit(bea, elbow, "M-4")]
+    steps = [fit(ada, elbow, "M-4"), fit(ada, shoulder, "M-4"), fit(bea, elbow, "M-4")]
     racers = List.filled_by(3, i => engineers[i].new_call(swap_call(engineers[0], [steps[i]])))
     simulate(only: [], () => {
       replies = send_together(racers, lags)

@@ -2,22 +2,13 @@
 import server/scenarios { TestClient }
 import ./account { signed_in }
 import ./bench_tests { TestDetails }
+import ./ids { brake, elbow, p1, p2, reach, shoulder, tendon }
 import ./people { invited }
 import ./positions { PositionDetails }
-import ./records { NewWaiver, PositionId, RobotId, RunId, TestId }
+import ./records { NewWaiver, RobotId, RunId }
 import ./robots { RobotDetails }
 import ./runs
 import ./steps { fit, run_test, sign_off, swap }
-
-pub const p1 = RobotId(1)
-pub const p2 = RobotId(2)
-
-pub const elbow = PositionId(1)
-pub const shoulder = PositionId(2)
-pub const tendon = PositionId(3)
-
-pub const brake = TestId(1)
-pub const reach = TestId(2)
 
 // Kim is a second lead, and Ann and Bo are engineers.
 pub data Team { lead: TestClient, kim: TestClient, ann: TestClient, bo: TestClient }

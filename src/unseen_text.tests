@@ -1,9 +1,10 @@
 // A purpose, a waiver or a reason is there to be read, so one with nothing to see is refused.
 import test_tabs { BrowserTab, css }
 import server/scenarios { stored_rows }
+import ./ids { elbow, p1, reach }
 import ./main { play }
 import ./steps { run_test, sign_off, swap }
-import ./team_lab { Team, elbow, p1, parked, reach, team_lab }
+import ./team_lab { Team, parked, team_lab }
 
 const unseen: List<Text> = [
   " ",

@@ -1,12 +1,13 @@
 // What the page says of the sign-offs that a swap or an edit ends.
 import test_tabs { css }
 import server/scenarios { wait }
+import ./ids { brake, p1 }
 import ./lapses { end_of }
 import ./main { play }
 import ./sign_off_reports { status }
 import ./sign_offs
 import ./steps { must_be_repeated, retire_test, reword, sign_off, still_count }
-import ./team_lab { Team, brake, p1, with_a_sign_off }
+import ./team_lab { Team, with_a_sign_off }
 
 test "a swap that costs no pass warns of the sign-offs that it would end, and lists them"
     with scenarios, test_tabs {

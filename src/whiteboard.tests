@@ -3,11 +3,11 @@
 //
 // An action returns some words from its refusal, or none if it was done.
 import ./bench_tests { EarlierPasses }
+import ./ids { ada, bea, brake, elbow, grip, reach, shoulder, tendon }
 import ./parts { Location, Lookalike }
 import ./plans { Step }
 import ./records { Ending, PositionId, RobotId, RunId, SignOffId, SwapId, TestId, Verdict }
 import ./run_reports { RunStatus }
-import ./sample_lab { ada, bea, brake, elbow, grip, reach, tendon, wrist }
 import ./standing { Standing }
 
 pub type Person = lead | ann | bo
@@ -87,14 +87,14 @@ pub data Whiteboard {
 pub fn Whiteboard.new() -> Whiteboard {
   var board = Whiteboard { fitted: Map(), needs: Map() }
   for (robot, serials) in [(ada, ["M-1", "M-2", "C-1"]), (bea, ["M-3", "M-4", "C-2"])] {
-    for i, position in [elbow, wrist, tendon] { board.fitted[(robot, position)] = serials[i] }
+    for i, position in [elbow, shoulder, tendon] { board.fitted[(robot, position)] = serials[i] }
   }
 
   board.parts = Set.of(board.fitted.values())
   board.procedures[brake] = "Hang 5 kg."
   board.needs[brake] = [elbow]
-  board.needs[grip] = [wrist, tendon]
-  board.needs[reach] = [elbow, wrist]
+  board.needs[grip] = [shoulder, tendon]
+  board.needs[reach] = [elbow, shoulder]
   board
 }
 
@@ -310,7 +310,7 @@ fn Whiteboard.lookalikes(self, typed: Str) -> List<Lookalike> {
     if as_spoken(serial) != as_spoken(typed) { continue }
     location = @fitted.keys().first_where(spot => @part_in(spot) == serial).map(spot => Location {
       robot: ["Ada", "Bea"][Int(spot.0) - 1],
-      position: ["Elbow", "Wrist", "Tendon"][Int(spot.1) - 1],
+      position: ["Elbow", "Shoulder", "Tendon"][Int(spot.1) - 1],
     })
 
     found.push(Lookalike { typed, serial, location, is_retired: @is_retired(:part(serial)) })
@@ -436,7 +436,7 @@ pub data Square {
 }
 
 pub fn Whiteboard.squares(self) -> List<Square> {
-  all = [ada, bea].flat_map(robot => [brake, grip, reach].map(test => @square(robot, test)))
+  all = [ada, bea].flat_map(robot => [brake, reach, grip].map(test => @square(robot, test)))
   all.filter(square => @is_in_use(square.robot, square.test))
 }
 
@@ -481,7 +481,7 @@ pub data Pledge {
 }
 
 pub fn Whiteboard.sheet(self, robot: RobotId) -> Sheet {
-  positions = [elbow, wrist, tendon].filter(it => not @is_retired(:position(it)))
+  positions = [elbow, shoulder, tendon].filter(it => not @is_retired(:position(it)))
   squares = @tests_in_use().map(test => @square(robot, test))
   results = squares.filter_map(it => it.latest).map(id => copy @card(id))
   Sheet {
@@ -493,7 +493,7 @@ pub fn Whiteboard.sheet(self, robot: RobotId) -> Sheet {
 }
 
 pub fn Whiteboard.tests_in_use(self) -> List<TestId> {
-  [brake, grip, reach].filter(it => not @is_retired(:test(it)))
+  [brake, reach, grip].filter(it => not @is_retired(:test(it)))
 }
 
 // The signer waives just what the sheet that they saw needs.
@@ -546,7 +546,7 @@ pub data Report {
 pub fn Whiteboard.reports(self) -> List<Report> {
   @pledges.map(pledge => {
     Sheet { robot, parts, tests, .. } = pledge.sheet
-    touched = [elbow, wrist, tendon].filter(it => pledge.touched.has(it))
+    touched = [elbow, shoulder, tendon].filter(it => pledge.touched.has(it))
     corrected = tests.filter_map(it => it.2).filter(id => pledge.corrected.has(id))
     Report {
       sheet: pledge.sheet,

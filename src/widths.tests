@@ -2,7 +2,8 @@
 import test_tabs { BoundingBox, BrowserTab, css }
 import server/scenarios { TestClient, becomes_true }
 import ./bench_tests { TestDetails }
-import ./full_lab { brake, elbow, first_part, full_lab, grip, shoulder, tip, watchdog }
+import ./full_lab { first_part, full_lab }
+import ./ids { brake, elbow, grip, reach, shoulder, tendon, watchdog }
 import ./main { play }
 import ./people { invited, rename_person }
 import ./records { RobotId }
@@ -149,8 +150,8 @@ test "nothing is cut off in the planner's prototypes, or on the other screens wi
   set_time_limit(5m)
   play(() => {
     lead = varied_lab(8, each(0, 60))
-    planner = lead.open_tab("/plan?steps=1:1:&steps=8:3:")
-    others = ["/robots/8", "/tests/{tip}"].map(address => lead.open_tab(address))
+    planner = lead.open_tab("/plan?steps=1:{shoulder}:&steps=8:{tendon}:")
+    others = ["/robots/8", "/tests/{reach}"].map(address => lead.open_tab(address))
     for width in widths {
       planner.resize(width, 800)
       expect_whole_tabs(planner)
