@@ -76,8 +76,8 @@ The server checks these on every change, and saves nothing if one fails: a part 
 
 The rest is only tested. That includes signing in and invitations, who may change an account, hiding email addresses, what retiring something forbids, refusing a correction that changes nothing, naming the parts that a new serial number looks like, and leaving what's retired out of the tests to repeat.
 
-- src/board.tests plays generated days of work by three people against the plain model in src/whiteboard.tests. They swap and trade parts, mistype serial numbers, send stale previews, run tests, abandon runs, withdraw results, correct notes, edit tests with fresh and stale previews, retire things, sign fresh and stale drafts, and revoke sign-offs.
-- src/races.tests has three people act at once, and expects what the model gives for some order of their deeds. It, a race with a lead who is signing and five smaller ones each try 200 or more orders and timings in a thorough run, which is a sample and not all of them.
+- src/model/generated_days.tests plays generated days of work by three people against the plain model in src/model/whiteboard.tests. They swap and trade parts, mistype serial numbers, send stale previews, run tests, abandon runs, withdraw results, correct notes, edit tests with fresh and stale previews, retire things, sign fresh and stale drafts, and revoke sign-offs.
+- src/model/races.tests has three people act at once, and expects what the model gives for some order of their deeds. It, a race with a lead who is signing and five smaller ones each try 200 or more orders and timings in a thorough run, which is a sample and not all of them.
 - src/access.tests tries every route as a visitor, as someone who has left and as each role, and looks for any reply that depends on someone's email address.
 - src/invitations.tests checks every link against a model, as leads send invitations, leave and come back. It also races a lead's removal with their links.
 - src/state.tests breaks each of the store's rules on purpose.

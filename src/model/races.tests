@@ -2,14 +2,15 @@
 // what the whiteboard gives for some order of their deeds.
 import calls { Edit }
 import server/scenarios { Call }
-import ./board { Day, is_answer, signing }
-import ./ids { ada, brake, elbow, reach, shoulder, tendon }
-import ./main { play }
-import ./plans { Step }
-import ./records { RunId, Verdict }
-import ./runs
-import ./sign_offs
-import ./steps { Lag, correct, fit, send_together, swap, swap_call }
+import ../ids { ada, brake, elbow, reach, shoulder, tendon }
+import ../main { play }
+import ../plans { Step }
+import ../records { RunId, Verdict }
+import ../runs
+import ../sign_offs
+import ../steps { Lag, fit, send_together, swap_call }
+import ./day { Day, is_answer, signing }
+import ./screens { corrections_of, run_lines, sign_off_screens, swap_costs }
 import ./whiteboard { Person, Rewrite, Whiteboard }
 
 // Ann has opened run 7, of Reach on Ada. Her pass of it before that is run 3, on which sign-off 1
@@ -88,8 +89,9 @@ const orders = [[0, 1, 2], [0, 2, 1], [1, 0, 2], [1, 2, 0], [2, 0, 1], [2, 1, 0]
 fn race(edit day: Day, deeds: [Deed], lags: [Lag]) {
   racers = List.filled_by(3, i => deeds[i].call(day, Person.all[i]))
   replies = simulate(only: [], () => send_together(racers, lags))
-  (listed, logged, reports) = (day.runs(), day.log(), day.reports())
-  corrections = day.corrections(earlier_pass)
+  reader = day.client(:bo)
+  (listed, logged, reports) = (run_lines(reader), swap_costs(reader), sign_off_screens(reader))
+  corrections = corrections_of(reader, earlier_pass)
   expect orders.any(order => {
     var model = copy day.model
     for i in order {
