@@ -2,7 +2,7 @@
 import test_tabs { BrowserTab, css, open_tab }
 import server/scenarios { Checkpoint, TestClient, anonymous, as_user, becomes_true, last_as_reply }
 import ./main { play }
-import ./people { invited, rename_by_form, rename_person }
+import ./people { invited, rename_by_form }
 
 // Returns the code in the newest mail to them, which starts with a link that ends in it.
 pub fn mailed_code(name: Str, since: Checkpoint) -> Text {
@@ -47,25 +47,5 @@ test "the first lead gives their name, and signs out" with scenarios, test_tabs 
     tab.click("Your account")
     tab.click("Sign out")
     expect tab.is_visible("Sign in")
-  })
-}
-
-test "nobody can take a colleague's name" with scenarios {
-  play(() => {
-    (lead, _, _) = (signed_in("lead"), invited("ann"), invited("bo"))
-    refusal = "That name is already in use."
-    expect rename_person(lead, "ann", "Bo ") fails e and e.message == refusal
-    inviting = Server.people.invite("Ann", "other@example.com", :engineer)
-    expect lead.send(inviting) fails e and e.message == refusal
-  })
-}
-
-test "nobody can sign with a name that only looks like a colleague's, or like nothing"
-    with scenarios {
-  play(() => {
-    (lead, _, _) = (signed_in("lead"), invited("ann", full_name: "Ann Lee"), invited("bo"))
-    name: UserName =
-      each("Ann  Lee", "Ann\u{a0}Lee", "Ann Lee\u{200b}", "\u{202e}eeL nnA", "\u{3164}")
-    expect rename_person(lead, "bo", name) fails e and e.field == "name"
   })
 }

@@ -1,9 +1,7 @@
 import test_tabs { css }
 import server/scenarios
-import ./ids { elbow, grip, shoulder, tendon }
 import ./main { play }
 import ./sample_lab { busy_lab }
-import ./steps { set_positions }
 
 test "a prototype shows its own parts, and what has been touched under each test"
     with scenarios, test_tabs {
@@ -20,24 +18,5 @@ test "a prototype shows its own parts, and what has been touched under each test
     expect tab.texts(css(".standing")) == ["Out of date", "Not run", "Withdrawn"]
     tab.visit("/robots/3")
     expect tab.is_visible("There's no such prototype.")
-  })
-}
-
-test "adding a touched position to a test puts its pass out of date for good"
-    with scenarios, test_tabs {
-  play(() => {
-    lead = busy_lab()
-    set_positions(lead, grip, [shoulder])
-    set_positions(lead, grip, [shoulder, tendon])
-    tab = lead.open_tab("/tests/{grip}")
-    expect tab.texts(css(".standing")) == ["Pass stands", "Withdrawn"]
-
-    set_positions(lead, grip, [shoulder, tendon, elbow])
-    set_positions(lead, grip, [shoulder, tendon])
-    tab.reload()
-    expect tab.texts(css(".standing")) == ["Out of date", "Withdrawn"]
-    expect tab.is_visible("Elbow, added in revision 4")
-    tab.click("Its results")
-    expect tab.texts(css("tbody .badge")) == ["Withdrawn", "Superseded", "Out of date"]
   })
 }

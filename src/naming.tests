@@ -1,9 +1,10 @@
 // People tell prototypes, positions, tests and each other apart by their names on a screen.
 import server/scenarios { TestClient }
+import ./account { UserName, signed_in }
 import ./bench_tests { TestDetails }
 import ./ids { ada, brake, elbow }
 import ./main { play }
-import ./people { rename_person }
+import ./people { invited, rename_person }
 import ./positions { PositionDetails }
 import ./robots { RobotDetails }
 import ./sample_lab { list_tests }
@@ -117,5 +118,25 @@ test "names that read differently are all accepted, in any script" with scenario
     for name in ["Li Na", "Lina", "Zoe", "Zoé", "Mk 2", "Mk-2", "李娜", "علی\u{200c}رضا", "נועה"] {
       expect add(lead, named, name) succeeds
     }
+  })
+}
+
+test "nobody can take a colleague's name" with scenarios {
+  play(() => {
+    (lead, _, _) = (signed_in("lead"), invited("ann"), invited("bo"))
+    refusal = "That name is already in use."
+    expect rename_person(lead, "ann", "Bo ") fails e and e.message == refusal
+    inviting = Server.people.invite("Ann", "other@example.com", :engineer)
+    expect lead.send(inviting) fails e and e.message == refusal
+  })
+}
+
+test "nobody can sign with a name that only looks like a colleague's, or like nothing"
+    with scenarios {
+  play(() => {
+    (lead, _, _) = (signed_in("lead"), invited("ann", full_name: "Ann Lee"), invited("bo"))
+    name: UserName =
+      each("Ann  Lee", "Ann\u{a0}Lee", "Ann Lee\u{200b}", "\u{202e}eeL nnA", "\u{3164}")
+    expect rename_person(lead, "bo", name) fails e and e.field == "name"
   })
 }

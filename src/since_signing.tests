@@ -9,7 +9,7 @@ import ./sign_offs
 import ./steps { correct, run_test, sign_off }
 import ./team_lab { Team, parked, team_lab }
 
-pub fn since(tab: BrowserTab) -> List<Text> { tab.texts(css(".since li")) }
+fn since(tab: BrowserTab) -> List<Text> { tab.texts(css(".since li")) }
 
 fn signed_notes(tab: BrowserTab) -> List<Text> { tab.texts(css(".signed :is(.notes, .corrected)")) }
 

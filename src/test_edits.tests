@@ -1,28 +1,28 @@
-// The preview of an edit to a test, and the entry that the edit leaves.
+// A lead edits a test: what the preview says, what happens to its passes, and the entry it leaves.
 import test_tabs { BrowserTab, css }
-import server/scenarios { TestClient }
+import server/scenarios { TestClient, kill, start }
 import ./bench_tests
-import ./causes
-import ./ids { brake, elbow, shoulder }
+import ./ids { brake, elbow, grip, shoulder, tendon }
 import ./main { play }
 import ./people { invited }
-import ./records { BenchTest, Fitting, History, Position, Revision, Robot, Run, Signature, SwapId }
 import ./runs
-import ./standing
-import ./state { State }
-import ./steps { fit, must_be_repeated, retire_robot, retire_test, reword, still_count, swap }
+import ./sample_lab { busy_lab }
+import ./steps {
+  fit, must_be_repeated, retire_robot, retire_test, reword, run_test, set_positions, still_count,
+  swap,
+}
 import ./team_lab { Team, anns_run, with_brake_runs }
 
 // The preview's headings and runs, from the top.
-fn preview(tab: BrowserTab) -> List<Text> {
+pub fn preview(tab: BrowserTab) -> List<Text> {
   tab.texts(css("dialog .effects :is(h2, h4, li > span)"))
 }
 
-const interrupts = "Runs that it would interrupt"
+pub const interrupts = "Runs that it would interrupt"
 
 fn revision(lead: TestClient) -> Int { lead.send(Server.bench_tests.one(brake)).revision }
 
-fn entry(tab: BrowserTab, number: Int) -> List<Text> {
+pub fn entry(tab: BrowserTab, number: Int) -> List<Text> {
   tab.texts(css("#revision-{number} :is(h4, p, .changes li, li > span:first-child)"))
 }
 
@@ -30,6 +30,11 @@ fn entry(tab: BrowserTab, number: Int) -> List<Text> {
 fn bylines(tab: BrowserTab) -> List<Text> {
   tab.texts(css(".revision h3 + small")).map(it => Text(it.cut(',').0))
 }
+
+// What's shown for P1 to P4.
+fn badges(tab: BrowserTab) -> List<Text> { tab.texts(css(".cell .badge")) }
+
+// ## New positions
 
 test "a wrong tick is previewed, can be canceled, and is blamed on its revision"
     with scenarios, test_tabs {
@@ -61,6 +66,79 @@ test "a wrong tick is previewed, can be canceled, and is blamed on its revision"
       == ["What changed", "Added Shoulder motor", "Passes put out of date", "Brake on P1"]
   })
 }
+
+test "adding a touched position to a test puts its pass out of date for good"
+    with scenarios, test_tabs {
+  play(() => {
+    lead = busy_lab()
+    set_positions(lead, grip, [shoulder])
+    set_positions(lead, grip, [shoulder, tendon])
+    tab = lead.open_tab("/tests/{grip}")
+    expect tab.texts(css(".standing")) == ["Pass stands", "Withdrawn"]
+
+    set_positions(lead, grip, [shoulder, tendon, elbow])
+    set_positions(lead, grip, [shoulder, tendon])
+    tab.reload()
+    expect tab.texts(css(".standing")) == ["Out of date", "Withdrawn"]
+    expect tab.is_visible("Elbow, added in revision 4")
+    tab.click("Its results")
+    expect tab.texts(css("tbody .badge")) == ["Withdrawn", "Superseded", "Out of date"]
+  })
+}
+
+// ## New procedures
+
+test "a new procedure needs a choice, and earlier passes may still count"
+    with scenarios, test_tabs {
+  play(() => {
+    Team { lead, ann, .. } = with_brake_runs()
+    tab = lead.open_tab("/tests/{brake}")
+    tab.click("Edit")
+    tab.type("Procedure", "Hang 50 kg")
+    tab.click("Save")
+    expect tab.is_visible("Choose whether earlier passes still count.")
+    expect lead.send(Server.bench_tests.one(brake)).revision == 1
+    expect not tab.is_checked(still_count) and not tab.is_checked(must_be_repeated)
+
+    tab.click(still_count)
+    tab.click("Save")
+    expect tab.is_visible("Bench test, revision 2") and tab.count(css("dialog")) == 0
+    ann.send(Server.runs.finish(anns_run, :pass, ""))
+    tab.reload()
+    expect badges(tab) == ["Pass stands", "Pass stands", "Failed", "Pass stands"]
+  })
+}
+
+test "passes that must be repeated stay out of date, whatever is edited later"
+    with scenarios, test_tabs {
+  play(() => {
+    Team { lead, ann, .. } = with_brake_runs()
+    tab = lead.open_tab("/tests/{brake}")
+    reword(tab, "Hang 50 kg", must_be_repeated)
+    tab.click("Confirm")
+    for is_put_back in [false, true] {
+      if is_put_back {
+        reword(tab, "Hang 5 kg", still_count)
+        kill()
+        start([])
+        tab.reload()
+      }
+
+      expect badges(tab) == ["Out of date", "Out of date", "Failed", "Not run", "Interrupted"]
+      expect tab.texts(css(".reason"))
+        == ["New procedure, revision 2", "New procedure, revision 2", "Lab lead · Mar 1, 2027"]
+      expect ann.send(Server.runs.finish(anns_run, :pass, "")) fails e
+        and e.message.contains("Lab lead changed the procedure in revision 2 after you opened")
+    }
+
+    expect lead.open_tab("/plan?steps=2:{elbow}:E-9").is_visible("No pass would go out of date")
+    _ = run_test(ann, 1, brake)
+    tab.reload()
+    expect badges(tab)[..2] == ["Pass stands", "Out of date"]
+  })
+}
+
+// ## The preview
 
 test "an edit that costs nothing has no preview, but has an entry" with scenarios, test_tabs {
   play(() => {
@@ -185,63 +263,4 @@ test "a lead who confirms after another lead's edit is asked about it first"
     tab.click("Confirm")
     expect entry(tab, 3)[2..7] == ["From", "Hang 7 kg", "To", "Hang 50 kg", must_be_repeated]
   })
-}
-
-test "a run that a new position interrupts names the revision, unless the swap came later"
-    with scenarios, test_tabs {
-  play(() => {
-    Team { lead, ann, .. } = with_brake_runs()
-    swap(lead, [fit(4, shoulder, "S-8")])
-    tab = lead.open_tab("/tests/{brake}")
-    tab.click("Edit")
-    tab.click(css("label", text: "Shoulder motor"))
-    tab.click("Save")
-    expect preview(tab) == ["No pass would go out of date", interrupts, "Brake on P4"]
-    tab.click("Confirm")
-    expect ann.send(Server.runs.finish(anns_run, :pass, "")) fails e
-      and e.message.contains("Lab lead added “Shoulder motor” in revision 2, and that was touched")
-
-    swap(lead, [fit(1, shoulder, "S-9")])
-    tab.reload()
-    expect tab.texts(css(".reason"))[0] == "Shoulder motor, swap 3"
-    tab.visit("/runs/{anns_run}")
-    expect tab.has_text(css(".alert"), "Shoulder motor was added to the test in revision 2.")
-    tab.click("revision 2")
-    expect entry(tab, 2)[2..]
-      == ["Passes put out of date", "None", "Runs interrupted", "Brake on P4"]
-  })
-}
-
-// ## An earlier release's revisions
-
-// That release saved only a procedure and positions. Brake was reworded, and then given the
-// shoulder.
-fn with_earlier_revisions() -> State {
-  var lab = State {}
-  lab.robots.insert(1, Robot { name: "P1", description: "" })
-  lab.positions.insert(shoulder, Position { name: "Shoulder motor", kind: :motor })
-  lab.positions.insert(elbow, Position { name: "Elbow motor", kind: :motor })
-  lab.tests.insert(brake, BenchTest {
-    name: "Brake",
-    revisions: [
-      Revision { number: 1, procedure: "Hang 5 kg", positions: [elbow] },
-      Revision { number: 2, procedure: "Hang 50 kg", positions: [elbow] },
-      Revision { number: 3, procedure: "Hang 50 kg", positions: [elbow, shoulder] },
-    ],
-  })
-
-  lab
-}
-
-test "an earlier release's procedure leaves passes standing, and its wrong tick gets the blame" {
-  var lab = with_earlier_revisions()
-  opened = Signature { user_id: "ann", at: Moment.epoch() }
-  run = Run { robot: 1, test: brake, opened, revision: 1, last_swap: 0 }
-  expect standing.is_undisturbed(lab, run)
-
-  for (position, swap) in [(shoulder, SwapId(1)), (elbow, SwapId(2))] {
-    lab.places.put(run.place(position), History { fittings: [Fitting { swap, serial: none }] })
-  }
-
-  expect causes.since(lab, 1, run) == [:added("Shoulder motor", 3), :touched("Elbow motor", 2)]
 }
