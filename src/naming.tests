@@ -1,4 +1,5 @@
 // People tell prototypes, positions, tests and each other apart by their names on a screen.
+import test_tabs { css }
 import server/scenarios { TestClient }
 import ./account { UserName, signed_in }
 import ./bench_tests { TestDetails }
@@ -138,5 +139,30 @@ test "nobody can sign with a name that only looks like a colleague's, or like no
     name: UserName =
       each("Ann  Lee", "Ann\u{a0}Lee", "Ann Lee\u{200b}", "\u{202e}eeL nnA", "\u{3164}")
     expect rename_person(lead, "bo", name) fails e and e.field == "name"
+  })
+}
+
+table Limited | address: Str | opener: Str  | label: Str    | size: Int | refusal: Str {
+  prototype   | "/setup"     | "Edit Ada"   | "Name"        | 60        | "Enter a name of up to 60 characters."
+  position    | "/setup"     | "Edit Elbow" | "Name"        | 60        | "Enter a name of up to 60 characters."
+  bench_test  | "/tests/1"   | "Edit"       | "Name"        | 60        | "Enter a name of up to 60 characters."
+  person      | "/people"    | "Rename"     | "Name"        | 100       | "Enter a name of up to 100 characters."
+  description | "/setup"     | "Edit Ada"   | "Description" | 200       | "Keep this to 200 characters."
+}
+
+test "a name or a description is limited by its characters, and not its bytes"
+    with scenarios, test_tabs {
+  limited = Limited.all[each(0..Limited.all.size)]
+  play(() => {
+    tab = list_tests().open_tab(limited.address)
+    if limited is :person { tab.click("Change lead@example.com") }
+    tab.click(limited.opener)
+    (field, longest) = (test_tabs.role(:field, limited.label), "é".repeat(limited.size))
+    tab.type(field, longest + "é")
+    tab.click("Save")
+    expect tab.texts(css(".field-error")) == [limited.refusal]
+    tab.type(field, longest)
+    tab.click("Save")
+    expect tab.count(css("dialog form")) == 0 and tab.has_text(css("main"), longest)
   })
 }

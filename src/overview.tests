@@ -1,9 +1,10 @@
 import test_tabs { css }
 import server/scenarios { becomes_true }
 import ./account { signed_in }
-import ./ids { ada, bea, elbow, grip, shoulder, tendon }
+import ./ids { ada, bea, brake, elbow, grip, reach, shoulder, tendon }
 import ./main { play }
 import ./people { invited }
+import ./runs
 import ./sample_lab { build_robots, busy_lab }
 import ./steps { fit, retire_robot, retire_test, run_test, swap, take_out }
 
@@ -76,5 +77,23 @@ test "a pass that several swaps have touched is put down to the first" with scen
     tab = lead.open_tab("/")
     expect tab.texts(css(".matrix .reason")) == ["Tendon, swap 2, and 1 more"]
     expect tab.texts(css(".matrix .missing")) == ["No part in Shoulder", "2 parts missing"]
+  })
+}
+
+test "with no test or no prototype in use, open runs are listed only under Results"
+    with scenarios, test_tabs {
+  play(() => {
+    lead = build_robots()
+    _ = lead.send(Server.runs.open(ada, brake))
+    if each(true, false) {
+      for test in [brake, reach, grip] { retire_test(lead, test) }
+    } else {
+      for robot in [ada, bea] { retire_robot(lead, robot) }
+    }
+
+    tab = lead.open_tab("/")
+    expect not tab.is_visible("On the bench")
+    tab.click("Results")
+    expect tab.texts(css("tbody .badge")) == ["Under way"]
   })
 }

@@ -8,6 +8,7 @@ import ./runs
 import ./sample_lab { build_robots }
 import ./steps { retire_part, retire_robot, run_test }
 import ./swap_log
+import ./team_lab { team_lab }
 
 fn swap_count(client: TestClient) -> Int {
   client.send(Server.swap_log.list(none, none)).swaps.size
@@ -121,6 +122,28 @@ test "the planner suggests parts of the right kind, spares first" with scenarios
     expect tab.texts(css("[role=option] .serial")) == ["C-3", "C-1", "C-2"]
     expect tab.texts(css("[role=option] small"))
       == ["On the shelf", "Take it out and refit it", "Tendon on Bea"]
+  })
+}
+
+test "the planner suggests the first 30 parts that match" with scenarios, test_tabs {
+  play(() => {
+    bo = team_lab().bo
+    spares = List.filled_by(35, i => "X-{i + 11}")
+    for serial in spares { bo.send(Server.parts.add(serial, :motor, "")) }
+    tab = bo.open_tab("/plan")
+    tab.type("Serial number for Elbow motor", "x-")
+    expect tab.texts(css("[role=option] .serial")) == spares[..30]
+    tab.type("Serial number for Elbow motor", "x-4")
+    expect tab.texts(css("[role=option] .serial")) == spares[29..]
+  })
+}
+
+test "the planner leaves out the steps of an address that it can't read" with scenarios, test_tabs {
+  play(() => {
+    tab = team_lab().bo.open_tab("/plan?robot=1&steps=junk&steps=1:1:E-9&steps=x:2:S-9")
+    expect tab.texts(css(".move")) == ["E-1 → E-9"]
+    tab.visit("/plan?steps=junk")
+    expect tab.is_visible("Nothing is planned yet")
   })
 }
 

@@ -5,7 +5,8 @@ import ./main { play }
 import ./people { invited }
 import ./runs
 import ./sample_lab { build_robots }
-import ./steps { fit, run_test, set_positions, set_procedure, swap }
+import ./steps { correct, fit, run_test, set_positions, set_procedure, swap }
+import ./team_lab { Team, team_lab }
 
 fn status() -> Text { css("h1 .badge") }
 
@@ -147,4 +148,38 @@ test "each entry on a run is shown with its own signer and date" with scenarios,
 
 fn signatures(tab: BrowserTab) -> List<Text> {
   tab.texts(css(".events small")).map(it => Text(it.cut(',').0))
+}
+
+test "each kind of entry in a run's record has its own words" with scenarios, test_tabs {
+  play(() => {
+    Team { kim, ann, .. } = team_lab()
+    correct(ann, 2, "Reach 612 mm", reason: "Left out")
+    correct(ann, 2, "", reason: "Wrong run")
+    kim.send(Server.runs.withdraw(2, "Wrong rig"))
+    expect ann.open_tab("/runs/2").texts(css(".events li")) == [
+      "Opened Ann · Mar 1, 2027, 9:00 AM",
+      "Passed Ann · Mar 1, 2027, 9:00 AM",
+      "Corrected Ann · Mar 1, 2027, 9:00 AM Reach 612 mm Reason: Left out",
+      "Corrected Ann · Mar 1, 2027, 9:00 AM No notes Reason: Wrong run",
+      "Withdrawn Kim · Mar 1, 2027, 9:00 AM Wrong rig",
+    ]
+  })
+}
+
+test "an engineer is asked before a run is abandoned, and it then leaves the bench"
+    with scenarios, test_tabs {
+  play(() => {
+    tab = team_lab().ann.open_tab("/")
+    tab.click("Run Brake on P2")
+    for (answer, outcome) in [("Cancel", "Under way"), ("Abandon it", "Abandoned")] {
+      tab.click("Abandon")
+      expect tab.is_visible("Abandon this run?")
+      tab.click(answer)
+      expect tab.texts(status()) == [outcome]
+    }
+
+    expect tab.texts(css(".events strong")) == ["Opened", "Abandoned"]
+    tab.click("Overview")
+    expect not tab.is_visible("On the bench") and tab.is_visible("Run Brake on P2")
+  })
 }

@@ -1,11 +1,12 @@
 // A slip in a serial number makes a borrowed part look new, and its lender look untouched.
+import calls { Edit }
 import test_tabs { BrowserTab, css }
 import server/scenarios
 import ./builds
-import ./ids { p1, p2 }
+import ./ids { elbow, p1, p2 }
 import ./main { play }
-import ./parts
-import ./steps { retire_part, sign_off }
+import ./parts { PartDetails }
+import ./steps { fit, retire_part, sign_off, swap_call }
 import ./team_lab { Team, parked, ready_to_sign }
 
 // P2 has passed Brake, and is signed off.
@@ -74,5 +75,16 @@ test "the swap can be recorded as typed, and each part is then named wherever it
     retire_part(bo, "E-1")
     expect warnings_for(tab, "Shoulder motor", "E1")[1..]
       == ["E1 looks like E-1, which is retired."]
+  })
+}
+
+test "a preview stays good when a part that it names is only given a description" with scenarios {
+  play(() => {
+    bo = lab_with_a_lender().bo
+    planned = swap_call(bo, [fit(p1, elbow, "E2")])
+    saved = PartDetails { kind: :motor }
+    noisy = PartDetails { ..saved, description: "Noisy" }
+    _ = bo.send(Server.parts.update("E-2", Edit.of(saved, noisy)))
+    expect bo.send(planned) == 2
   })
 }

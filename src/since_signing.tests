@@ -1,12 +1,13 @@
 // What a sign-off tells its reader of the changes that don't end it.
 import test_tabs { BrowserTab, css }
 import server/scenarios { kill, start, wait }
-import ./ids { p1, reach }
+import ./ids { brake, p1, reach }
 import ./main { play }
 import ./people { invited, rename_person }
+import ./records { Verdict }
 import ./sign_off_reports { status }
 import ./sign_offs
-import ./steps { correct, run_test, sign_off }
+import ./steps { correct, rename_test, run_test, set_procedure, sign_off }
 import ./team_lab { Team, parked, team_lab }
 
 fn since(tab: BrowserTab) -> List<Text> { tab.texts(css(".since li")) }
@@ -122,5 +123,42 @@ test "a sign-off gives its signer's name today, where that isn't the one that th
       tab.visit("/sign-offs/{id}")
       expect status(tab) == ["Current"] and since(tab) == ["The signer is now called Kim Sato"]
     }
+  })
+}
+
+// ## Other changes
+
+test "a correction is listed under today's names, and what was signed keeps its own"
+    with scenarios, test_tabs {
+  play(() => {
+    Team { kim, ann, .. } = team_lab()
+    sign_off(kim, p1, "Cadaver lab")
+    correct(ann, 1, "Drift 20 mm", reason: "Misread")
+    rename_test(kim, brake, "Hold")
+    rename_person(kim, "ann", "Ann Roe")
+    tab = kim.open_tab("/sign-offs/1")
+    expect status(tab) == ["Current"]
+    expect since(tab) == [
+      "Hold, notes corrected in run 1 Drift 20 mm Reason: Misread Ann Roe · Mar 1, 2027, 9:00 AM",
+    ]
+    expect tab.texts(css(".stated-tests li"))[0]
+      == "Brake Pass stands Run 1 · Revision 1 · Ann · Mar 1, 2027, 9:00 AM Drift 2 mm"
+  })
+}
+
+test "a sign-off doesn't mention a superseded fail, or an edit that lets its pass stand"
+    with scenarios, test_tabs {
+  play(() => {
+    Team { kim, ann, .. } = team_lab()
+    for verdict in [Verdict.fail, :pass] { _ = run_test(ann, p1, reach, verdict) }
+    sign_off(kim, p1, "Cadaver lab")
+    set_procedure(kim, brake, "Hang 50 kg", :still_count)
+    tab = kim.open_tab("/sign-offs/1")
+    expect status(tab) == ["Current"] and tab.texts(css("dd"))[2] == "2 passed"
+    expect tab.texts(css(".stated-tests small")) == [
+      "Run 1 · Revision 1 · Ann · Mar 1, 2027, 9:00 AM",
+      "Run 4 · Revision 1 · Ann · Mar 1, 2027, 9:00 AM",
+    ]
+    expect not tab.is_visible("Since it was signed")
   })
 }

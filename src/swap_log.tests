@@ -1,10 +1,11 @@
 import test_tabs { css }
 import server/scenarios
-import ./ids { ada, bea, brake, grip, tendon }
+import ./ids { ada, bea, brake, elbow, grip, p1, p2, reach, shoulder, tendon }
 import ./main { play }
 import ./runs
 import ./sample_lab { build_robots, busy_lab, list_robots }
-import ./steps { fit, run_test, swap, take_out }
+import ./steps { fit, retire_robot, run_test, swap, take_out }
+import ./team_lab { Team, with_a_sign_off }
 
 test "the log says what each swap moved and cost, and what's left to repeat"
     with scenarios, test_tabs {
@@ -50,5 +51,39 @@ test "a prototype's log has the swaps that only took parts from it" with scenari
     swap(lead, [fit(ada, tendon, "C-2")])
     swap(lead, [take_out(ada, tendon)])
     expect lead.open_tab("/swaps?robot=2").texts(css(".swap h3 a")) == ["Swap 2", "Swap 1"]
+  })
+}
+
+test "a swap's preview and its entry list the same passes, run and sign-off"
+    with scenarios, test_tabs {
+  play(() => {
+    Team { kim, ann, bo, .. } = with_a_sign_off()
+    _ = bo.send(Server.runs.open(p2, reach))
+    retire_robot(kim, p2)
+    tab = bo.open_tab("/plan?robot={p1}&steps={p1}:{elbow}:E-2&steps={p1}:{shoulder}:S-2")
+    expect tab.texts(css(".effects :is(h2, h4, ul:not(.changes) li)")) == [
+      "2 tests would have to be repeated",
+      "Brake on P1 Ann",
+      "Reach on P1 Ann",
+      "Retired, but would still go out of date",
+      "Brake on P2 Retired Ann",
+      "Runs that it would interrupt",
+      "Reach on P2 Retired Bo",
+      "Sign-offs that it would end",
+      "Sign-off 1 of P1 Cadaver lab",
+      "Parts",
+    ]
+
+    tab.type("Reason", "Worn")
+    tab.click("Record the swap")
+    _ = run_test(ann, p1, brake, :fail)
+    tab.reload()
+    expect tab.texts(css(".effects :is(h4, ul:not(.changes) li)")) == [
+      "Parts",
+      "Passes put out of date", "Brake on P1 Run again since", "Reach on P1 To repeat",
+      "Brake on P2 Retired",
+      "Runs interrupted", "Reach on P2 Retired Bo",
+      "Sign-offs ended", "Sign-off 1 of P1 Cadaver lab",
+    ]
   })
 }

@@ -2,16 +2,16 @@
 import test_tabs { BrowserTab, css }
 import server/scenarios { TestClient, kill, start }
 import ./bench_tests
-import ./ids { brake, elbow, grip, shoulder, tendon }
+import ./ids { brake, elbow, grip, p1, p2, shoulder, tendon }
 import ./main { play }
 import ./people { invited }
 import ./runs
 import ./sample_lab { busy_lab }
 import ./steps {
-  fit, must_be_repeated, retire_robot, retire_test, reword, run_test, set_positions, still_count,
-  swap,
+  fit, must_be_repeated, retire_robot, retire_test, reword, run_test, set_positions, sign_off,
+  still_count, swap,
 }
-import ./team_lab { Team, anns_run, with_brake_runs }
+import ./team_lab { Team, anns_run, team_lab, with_brake_runs }
 
 // The preview's headings and runs, from the top.
 pub fn preview(tab: BrowserTab) -> List<Text> {
@@ -262,5 +262,34 @@ test "a lead who confirms after another lead's edit is asked about it first"
     tab.click("Keep mine")
     tab.click("Confirm")
     expect entry(tab, 3)[2..7] == ["From", "Hang 7 kg", "To", "Hang 50 kg", must_be_repeated]
+  })
+}
+
+test "an edit that retires its test marks what it costs as retired, until the test is restored"
+    with scenarios, test_tabs {
+  play(() => {
+    Team { kim, bo, .. } = team_lab()
+    sign_off(kim, p1, "Cadaver lab")
+    _ = bo.send(Server.runs.open(p2, brake))
+    tab = kim.open_tab("/tests/{brake}")
+    tab.click("Edit")
+    tab.click(css("label", text: "Retired"))
+    tab.type("Procedure", "Hang 50 kg")
+    tab.click(must_be_repeated)
+    tab.click("Save")
+    (interrupted, lapsed) = ("Brake on P2 Retired Bo", "Sign-off 1 of P1 Cadaver lab")
+    expect tab.texts(css("dialog .effects li")) == ["Brake on P1 Retired Ann", interrupted, lapsed]
+
+    tab.click("Confirm")
+    listed = css("#revision-2 :is(.outdated, .interrupted, .lapsed) li")
+    expect tab.texts(listed) == ["Brake on P1 Retired", interrupted, lapsed]
+
+    retire_test(kim, brake, is_retired: false)
+    tab.reload()
+    expect revision(kim) == 2
+    expect tab.texts(listed) == ["Brake on P1 To repeat", "Brake on P2 Bo", lapsed]
+    tab.click("Sign-off 1 of P1")
+    expect tab.texts(css(".ending"))
+      == ["It lapsed when revision 2 of Brake put its pass out of date."]
   })
 }
