@@ -2,16 +2,18 @@
 import calls { Edit }
 import server/backend { Staff, Tx, User }
 import ./access
-import ./impact { Proposal }
+import ./costs { Cost }
+import ./impact
 import ./invariants
 import ./lapses
 import ./lookup
 import ./naming
-import ./records { BenchTest, Lapse, Name, PositionId, Prose, Revision, RunId, SignOffId, TestId }
+import ./records {
+  BenchTest, Lapse, Losses, Name, PositionId, Prose, Revision, RunId, SignOffId, TestId,
+}
 import ./rules
 import ./standing
 import ./state { State }
-import ./swaps { AffectedRun, AffectedSignOff }
 
 pub data TestDetails {
   name: Name,
@@ -101,52 +103,9 @@ spec fn has_nothing_standing(db: State, test: TestId) -> Bool {
   }
 }
 
-// The passes that an edit would put out of date, the runs that it would interrupt, and the
-// sign-offs that it would end.
-pub data EditCost {
-  outdated: List<AffectedRun> = [],
-  interrupted: List<AffectedRun> = [],
-  lapsed: List<AffectedSignOff> = [],
-}
-
-spec fn EditCost.foretells(self, db: State, test: TestId, next: Revision?) -> Bool {
-  every id: RunId {
-    is_hit = next is some(revision) and impact.is_hit(db, :revision(test, revision), id)
-    swaps.lists(@outdated, id) == (standing.pass_stands(db, id) and is_hit)
-      and swaps.lists(@interrupted, id) == (standing.is_under_way(db, id) and is_hit)
-  }
-}
-
-spec fn EditCost.warns(self, db: State) -> Bool {
-  every id: SignOffId {
-    swaps.lists_sign_off(@lapsed, id)
-      == (lapses.is_current(db, id)
-        and db.sign_offs.row(id) is some(sign_off)
-        and any run in @outdated { lapses.rests_on(db, sign_off, run.id) })
-  }
-}
-
-// An edit may retire or restore its test, so `is_retired` says how it leaves it.
-fn EditCost.new(db: State, test: TestId, revision: Revision?, is_retired: Bool) -> EditCost {
-  claim if succeeds and invariants.is_valid(db) { result.foretells(db, test, revision) }
-  claim if succeeds {
-    result.warns(db) and (revision is not none or result.lapsed.is_empty())
-  }
-
-  proposal = Proposal.revision(test, revision else return EditCost {})
-  outdated = impact.outdated_passes(db, proposal)
-  EditCost {
-    outdated: outdated.map(id => affected(db, id, is_retired)),
-    interrupted: impact.interrupted_runs(db, proposal).map(id => affected(db, id, is_retired)),
-    lapsed: lapses.resting_on(db, outdated).map(id => AffectedSignOff(db, id)),
-  }
-}
-
-fn affected(db: State, id: RunId, is_test_retired: Bool) -> AffectedRun {
-  claim if succeeds { result.id == id }
-
-  robot = lookup.robot(db, lookup.run(db, id).robot)
-  AffectedRun { ..AffectedRun(db, id), is_retired: is_test_retired or robot.is_retired }
+// An edit that adds no revision ends nothing.
+fn losses_to(db: State, test: TestId, next: Revision?) -> Losses {
+  impact.losses(db, :revision(test, next else return Losses {}))
 }
 
 export query preview(
@@ -155,10 +114,22 @@ export query preview(
   id: TestId,
   details: TestDetails,
   earlier_passes: EarlierPasses?,
-) -> EditCost {
+) -> Cost {
+  claim if succeeds {
+    db.tests.row(id) is some(was)
+      and next_revision(was, details, earlier_passes) returns next
+      and if next is some(revision) {
+        result.foretells_lapses(db, :revision(id, revision))
+          and if invariants.is_valid(db) { result.foretells_runs(db, :revision(id, revision)) }
+      } else {
+        result == Cost {}
+      }
+  }
+
   saved = lookup.bench_test(db, id)
   check_details(db, id, details)
-  EditCost(db, id, next_revision(saved, details, earlier_passes), details.is_retired)
+  losses = losses_to(db, id, next_revision(saved, details, earlier_passes))
+  Cost(db, losses, is_test_retired: details.is_retired)
 }
 
 // `confirmed` is the preview that the lead went by. An edit that costs nothing needs none.
@@ -169,7 +140,7 @@ export mutation update(
   id: TestId,
   change: Edit<TestDetails>,
   earlier_passes: EarlierPasses? = none,
-  confirmed: EditCost = EditCost {},
+  confirmed: Cost = Cost {},
 ) -> TestDetails {
   claim if succeeds {
     lists(db, id, result.positions) and procedure_of(db, id) == result.procedure
@@ -183,42 +154,27 @@ export mutation update(
   }
 
   // It ends exactly the passes, the runs and the sign-offs that the lead has been shown.
-  claim if succeeds and invariants.is_valid(old db) {
-    every run: RunId {
-      swaps.lists(confirmed.outdated, run)
-        == (standing.pass_stands(old db, run) and not standing.pass_stands(db, run))
-    }
-  }
-
-  claim if succeeds and invariants.is_valid(old db) {
-    every run: RunId {
-      swaps.lists(confirmed.interrupted, run)
-        == (standing.is_under_way(old db, run) and not standing.is_under_way(db, run))
-    }
-  }
-
-  claim if succeeds {
-    every sign_off: SignOffId {
-      swaps.lists_sign_off(confirmed.lapsed, sign_off)
-        == (lapses.is_current(old db, sign_off) and not lapses.is_current(db, sign_off))
-    }
-  }
+  claim if succeeds and invariants.is_valid(old db) { confirmed.has_passes_lost(old db, db) }
+  claim if succeeds and invariants.is_valid(old db) { confirmed.has_runs_lost(old db, db) }
+  claim if succeeds { confirmed.has_sign_offs_lost(old db, db) }
 
   // Its revision keeps the lead's choice, and that list.
   claim if succeeds and rules.added_revision(old db, db, id) is some(revision) {
     revision.ends_earlier_passes
         == (earlier_passes == :must_be_repeated and procedure_of(old db, id) != result.procedure)
-      and revision.outdated == confirmed.outdated.map(run => run.id)
-      and revision.interrupted == confirmed.interrupted.map(run => run.id)
-      and revision.lapsed == confirmed.lapsed.map(sign_off => sign_off.id)
+      and confirmed.shows(revision.losses())
   }
+
+  // `State.invariants` asks this of every change, and needs it said of this one.
+  claim if succeeds and invariants.is_valid(old db) { invariants.is_valid(db) }
 
   saved = lookup.bench_test(db, id)
   details = change.over(TestDetails(saved))
   check_details(db, id, details)
 
   next = next_revision(saved, details, earlier_passes)
-  if confirmed != EditCost(db, id, next, details.is_retired) {
+  losses = losses_to(db, id, next)
+  if confirmed != Cost(db, losses, is_test_retired: details.is_retired) {
     fail calls.invalid(
       "The lab has changed since that preview, so nothing was saved. Check the new list, and confirm again."
     ).with_code("unconfirmed-cost")
@@ -227,15 +183,8 @@ export mutation update(
   var revisions = saved.revisions
   if next is some(revision) {
     signature = access.sign(tx)
-    lapsed = confirmed.lapsed.map(sign_off => sign_off.id)
-    revisions.push(Revision {
-      ..revision,
-      signature,
-      outdated: confirmed.outdated.map(run => run.id),
-      interrupted: confirmed.interrupted.map(run => run.id),
-      lapsed,
-    })
-
+    Losses { outdated, interrupted, lapsed } = losses
+    revisions.push(Revision { ..revision, signature, outdated, interrupted, lapsed })
     lapses.record(edit db, lapsed, Lapse { ending: :revision(id, revision.number), signature })
   }
 
@@ -247,6 +196,19 @@ export mutation update(
       if db.runs.row(run_id) is some(run) {
         is_hit = next is some(revision) and impact.is_hit(old db, :revision(id, revision), run_id)
         standing.was_disturbed(db, run) == (standing.was_disturbed(old db, run) or is_hit)
+      }
+    }
+  }
+
+  // So each pass that a current sign-off rests on still stands.
+  prove if invariants.is_valid(old db) {
+    every sign_off: SignOffId {
+      every run: RunId {
+        if lapses.is_current(db, sign_off) and db.sign_offs.row(sign_off) is some(it) {
+          if lapses.rests_on(old db, it, run) and standing.pass_stands(old db, run) {
+            standing.pass_stands(db, run)
+          }
+        }
       }
     }
   }

@@ -23,7 +23,7 @@ test "a pass is put down to whichever came first of a swap and a new procedure"
     tab.reload()
     expect tab.texts(css(".reason"))[..2]
       == ["Elbow motor, swap 2, and 1 more", "New procedure, revision 2, and 1 more"]
-    expect lead.send(Server.swap_log.one(3)).outdated.is_empty()
+    expect lead.send(Server.swap_log.one(3)).lost.cost.outdated.is_empty()
   })
 }
 

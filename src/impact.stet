@@ -1,6 +1,7 @@
 // What a planned swap, or an edit of a test, would cost in testing.
 import ./invariants
-import ./records { Change, Revision, RobotId, Run, RunId, TestId }
+import ./lapses
+import ./records { Change, Losses, Revision, RobotId, Run, RunId, SignOffId, TestId }
 import ./standing
 import ./state { State }
 
@@ -24,12 +25,49 @@ pub spec fn is_hit(db: State, proposal: Proposal, id: RunId) -> Bool {
   db.runs.row(id) is some(run) and proposal.hits(db, run)
 }
 
+// A swap ends a sign-off by touching its prototype, and a revision by way of a pass that it ends.
+pub spec fn is_sign_off_hit(
+  db: State,
+  proposal: Proposal,
+  outdated: [RunId],
+  id: SignOffId,
+) -> Bool {
+  match proposal {
+    :swap(changes) => any change in changes { lapses.is_of(db, id, change.place.robot) }
+    :revision(_, _) => db.sign_offs.row(id) is some(sign_off)
+      and any pass in outdated { lapses.rests_on(db, sign_off, pass) }
+  }
+}
+
 spec fn is_among(db: State, id: RunId, pairings: [(RobotId, TestId)]) -> Bool {
   db.runs.row(id) is some(run) and pairings.has((run.robot, run.test))
 }
 
+pub fn losses(db: State, proposal: Proposal) -> Losses {
+  claim if invariants.is_valid(db) {
+    every id: RunId {
+      result.outdated.has(id) == (standing.pass_stands(db, id) and is_hit(db, proposal, id))
+        and result.interrupted.has(id)
+          == (standing.is_under_way(db, id) and is_hit(db, proposal, id))
+    }
+  }
+
+  claim every id: SignOffId {
+    result.lapsed.has(id)
+      == (lapses.is_current(db, id) and is_sign_off_hit(db, proposal, result.outdated, id))
+  }
+
+  outdated = outdated_passes(db, proposal)
+  lapsed = match proposal {
+    :swap(changes) => lapses.current_on(db, changes.map(change => change.place.robot))
+    :revision(_, _) => lapses.resting_on(db, outdated)
+  }
+
+  Losses { outdated, interrupted: interrupted_runs(db, proposal), lapsed }
+}
+
 // The passes that stand now, and wouldn't if the proposal were carried out.
-pub fn outdated_passes(db: State, proposal: Proposal) -> List<RunId> {
+fn outdated_passes(db: State, proposal: Proposal) -> List<RunId> {
   claim if invariants.is_valid(db) {
     every id: RunId {
       result.has(id) == (standing.pass_stands(db, id) and is_hit(db, proposal, id))
@@ -54,7 +92,7 @@ pub fn outdated_passes(db: State, proposal: Proposal) -> List<RunId> {
 }
 
 // The runs that could get a result now, and couldn't if the proposal were carried out.
-pub fn interrupted_runs(db: State, proposal: Proposal) -> List<RunId> {
+fn interrupted_runs(db: State, proposal: Proposal) -> List<RunId> {
   claim if invariants.is_valid(db) {
     every id: RunId {
       result.has(id) == (standing.is_under_way(db, id) and is_hit(db, proposal, id))

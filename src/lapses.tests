@@ -93,11 +93,11 @@ test "a swap ends the sign-offs of each prototype that it touches, as its previe
     sign_off(kim, p2, "Demo", waivers: parked)
     (step, ended) =
       each((fit(p1, tendon, "C-1"), 1), (take_out(p1, tendon), 1), (fit(p2, tendon, "C-1"), 2))
-    listed = ann.send(Server.swaps.preview([step])).lapsed
+    listed = ann.send(Server.swaps.preview([step])).cost.lapsed
     both: List<Text> = ["1 P1 Cadaver lab", "2 P2 Demo"]
     expect listed.map(it => "{it.id} {it.robot} {it.purpose}") == both[..ended]
     swap(ann, [step])
-    expect ann.send(Server.swap_log.one(2)).lapsed == listed
+    expect ann.send(Server.swap_log.one(2)).lost.cost.lapsed == listed
     expect end_of(ann, 1) == (:swap(2), "Ann") and (end_of(ann, 2) is none) == (ended == 1)
   })
 }
@@ -128,7 +128,7 @@ test "listing a touched position ends a sign-off, unless the test has been passe
 
     (cost, confirming) = revise_call(lead, brake, positions: [elbow, tendon])
     _ = lead.send(confirming)
-    expect lead.send(Server.revision_log.list(brake))[0].lapsed == cost.lapsed
+    expect lead.send(Server.revision_log.list(brake))[0].lost.cost.lapsed == cost.lapsed
     if is_passed_since {
       expect cost.lapsed.is_empty() and end_of(ann, 2) is none
     } else {

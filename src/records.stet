@@ -29,6 +29,14 @@ pub type NewReason = Text
 // events comes from their numbers.
 pub data Signature { user_id: Text, at: Moment }
 
+// What a swap or a revision ends: the passes that it puts out of date, the runs that it interrupts
+// and the sign-offs that lapse. Each saves these as three fields of its own.
+pub data Losses {
+  outdated: List<RunId> = [],
+  interrupted: List<RunId> = [],
+  lapsed: List<SignOffId> = [],
+}
+
 // ## The robots
 
 // A prototype.
@@ -85,6 +93,10 @@ pub data Swap {
   lapsed: List<SignOffId> = [],
 }
 
+pub fn Swap.losses(self) -> Losses {
+  Losses { outdated: @outdated, interrupted: @interrupted, lapsed: @lapsed }
+}
+
 // ## Bench tests
 
 pub data Revision {
@@ -98,6 +110,10 @@ pub data Revision {
   outdated: List<RunId> = [],
   interrupted: List<RunId> = [],
   lapsed: List<SignOffId> = [],
+}
+
+pub fn Revision.losses(self) -> Losses {
+  Losses { outdated: @outdated, interrupted: @interrupted, lapsed: @lapsed }
 }
 
 // Editing a test adds a revision, so each run keeps the procedure that it followed.

@@ -2,11 +2,10 @@
 import server/backend { User }
 import ./account { Signed }
 import ./bench_tests { EarlierPasses }
+import ./costs { LoggedCost }
 import ./lookup
 import ./records { PositionId, Revision, TestId }
 import ./state { State }
-import ./swap_log { LostPass }
-import ./swaps { AffectedRun, AffectedSignOff }
 
 pub data NewProcedure { was: Text, earlier_passes: EarlierPasses }
 
@@ -17,16 +16,11 @@ pub data LoggedRevision {
   dropped: List<Text>,
   procedure: Text,
   new_procedure: NewProcedure?,
-  outdated: List<LostPass>,
-  interrupted: List<AffectedRun>,
-  lapsed: List<AffectedSignOff>,
+  lost: LoggedCost,
 }
 
 spec fn LoggedRevision.is_right(self, db: State, saved: Revision) -> Bool {
-  @number == saved.number
-    and swap_log.are_lost_passes(@outdated, db, saved.outdated)
-    and swap_log.are_runs(@interrupted, saved.interrupted)
-    and swap_log.are_sign_offs(@lapsed, saved.lapsed)
+  @number == saved.number and @lost.is_right(db, saved.losses())
 }
 
 fn LoggedRevision.new(db: State, revision: Revision, previous: Revision?) -> LoggedRevision {
@@ -40,9 +34,7 @@ fn LoggedRevision.new(db: State, revision: Revision, previous: Revision?) -> Log
     dropped: names_only_in(db, listed_before, revision.positions),
     procedure: revision.procedure,
     new_procedure: new_procedure(revision, previous),
-    outdated: revision.outdated.map(run => LostPass(db, run)),
-    interrupted: revision.interrupted.map(run => AffectedRun(db, run)),
-    lapsed: revision.lapsed.map(sign_off => AffectedSignOff(db, sign_off)),
+    lost: LoggedCost(db, revision.losses()),
   }
 }
 

@@ -1,3 +1,4 @@
+import ./costs { Cost }
 import ./records { Position }
 
 test "an earlier release's revision shows what changed, and that earlier passes still count" {
@@ -13,8 +14,6 @@ test "an earlier release's revision shows what changed, and that earlier passes 
     dropped: ["Elbow"],
     procedure: "Hang 50 kg",
     new_procedure: NewProcedure { was: "Hang 5 kg", earlier_passes: :still_count },
-    outdated: [],
-    interrupted: [],
-    lapsed: [],
+    lost: LoggedCost { cost: Cost {}, repeated: Set() },
   }
 }

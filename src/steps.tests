@@ -5,6 +5,7 @@ import test_tabs { BrowserTab }
 import server/scenarios { Call, Reply, TestClient }
 import ./bench_tests { EarlierPasses, TestDetails }
 import ./builds
+import ./costs { Cost }
 import ./parts { PartDetails }
 import ./plans { Step }
 import ./positions { PositionDetails }
@@ -60,7 +61,7 @@ pub fn revise_call(
   positions: List<PositionId>? = none,
   procedure: Prose? = none,
   choice: EarlierPasses? = none,
-) -> (bench_tests.EditCost, ExportCall<TestDetails>) {
+) -> (Cost, ExportCall<TestDetails>) {
   saved = lead.send(Server.bench_tests.one(id)).details
   details = TestDetails {
     ..saved,

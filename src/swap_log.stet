@@ -1,58 +1,26 @@
 // The swaps that have been recorded, with what each one cost.
 import server/backend { User }
 import ./account { Signed }
+import ./costs { LoggedCost }
 import ./lookup
-import ./records { RobotId, RunId, SignOffId, Swap, SwapId }
+import ./records { RobotId, SwapId }
 import ./serials
-import ./standing
 import ./state { State }
-import ./swaps { AffectedRun, AffectedSignOff, ShownChange }
+import ./swaps { ShownChange }
 
 const page_size = 20
-
-pub data LostPass { run: AffectedRun, is_repeated: Bool }
-
-spec fn LostPass.is_right(self, db: State, id: RunId) -> Bool {
-  @run.id == id
-    and db.runs.row(id) is some(lost)
-    and @is_repeated == standing.has_a_repeat(db, id, lost)
-}
-
-pub fn LostPass.new(db: State, id: RunId) -> LostPass {
-  claim if succeeds { result.is_right(db, id) }
-
-  is_repeated = standing.is_repeated(db, id, lookup.run(db, id))
-  LostPass { run: AffectedRun(db, id), is_repeated }
-}
-
-pub spec fn are_lost_passes(shown: [LostPass], db: State, ids: [RunId]) -> Bool {
-  shown.size == ids.size and every i in 0..ids.size { shown[i].is_right(db, ids[i]) }
-}
-
-pub spec fn are_runs(shown: [AffectedRun], ids: [RunId]) -> Bool {
-  shown.size == ids.size and every i in 0..ids.size { shown[i].id == ids[i] }
-}
-
-pub spec fn are_sign_offs(shown: [AffectedSignOff], ids: [SignOffId]) -> Bool {
-  shown.size == ids.size and every i in 0..ids.size { shown[i].id == ids[i] }
-}
 
 pub data LoggedSwap {
   key id: SwapId,
   by: Signed,
   reason: Text,
   changes: List<ShownChange>,
-  outdated: List<LostPass>,
-  interrupted: List<AffectedRun>,
-  lapsed: List<AffectedSignOff>,
+  lost: LoggedCost,
 }
 
 // Whether the entry lists just the passes, the runs and the sign-offs that its swap was saved with.
 spec fn LoggedSwap.is_right(self, db: State) -> Bool {
-  db.swaps.row(@id) is some(swap)
-    and are_lost_passes(@outdated, db, swap.outdated)
-    and are_runs(@interrupted, swap.interrupted)
-    and are_sign_offs(@lapsed, swap.lapsed)
+  db.swaps.row(@id) is some(swap) and @lost.is_right(db, swap.losses())
 }
 
 fn LoggedSwap.new(db: State, id: SwapId) -> LoggedSwap {
@@ -64,9 +32,7 @@ fn LoggedSwap.new(db: State, id: SwapId) -> LoggedSwap {
     by: Signed(db, swap.signature),
     reason: swap.reason,
     changes: swap.changes.map(change => ShownChange(db, change)),
-    outdated: swap.outdated.map(run => LostPass(db, run)),
-    interrupted: swap.interrupted.map(run => AffectedRun(db, run)),
-    lapsed: swap.lapsed.map(sign_off => AffectedSignOff(db, sign_off)),
+    lost: LoggedCost(db, swap.losses()),
   }
 }
 

@@ -6,7 +6,7 @@ import router
 import ../../src/parts { Lookalike }
 import ../../src/plans { Step }
 import ../../src/swaps { Preview }
-import ./costs { Cost }
+import ./cost_lists { CostPreview }
 import ./forms { Field }
 import ./labels { Serial }
 import ./plan { Plan }
@@ -35,7 +35,7 @@ view LivePreview(edit steps: List<Text>, may_record: Bool) {
     <p class="alert danger" role="alert">{refusal.message}</p>
   } else if @shown.value is some(preview) {
     <div class="stack effects" aria-busy={@shown.is_stale}>
-      <Cost outdated={preview.outdated} interrupted={preview.interrupted} lapsed={preview.lapsed}/>
+      <CostPreview cost={preview.cost}/>
       <div>
         <h4>"Parts"</h4><ChangeList changes={preview.changes} new_serials={preview.new_serials}/>
       </div>

@@ -1,6 +1,6 @@
 // One revision on its test's screen.
 import ../../src/revision_log { LoggedRevision }
-import ./costs { Losses }
+import ./cost_lists { CostEntry }
 import ./labels { Byline, Chips, Procedure }
 
 pub view RevisionEntry(revision: LoggedRevision) {
@@ -24,11 +24,7 @@ pub view RevisionEntry(revision: LoggedRevision) {
         if revision.by is none and not revision.added.is_empty() {
           <div><h4>"Passes and runs that it cost"</h4><p class="muted">"Not recorded"</p></div>
         } else {
-          <Losses
-            outdated={revision.outdated}
-            interrupted={revision.interrupted}
-            lapsed={revision.lapsed}
-          />
+          <CostEntry lost={revision.lost}/>
         }
       }
     </div>

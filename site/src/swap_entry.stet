@@ -1,7 +1,7 @@
 // One swap in the log, and the list of changes that a preview shares with it.
 import ../../src/swap_log { LoggedSwap }
 import ../../src/swaps { ShownChange }
-import ./costs { Losses }
+import ./cost_lists { CostEntry }
 import ./labels { Byline, Serial }
 
 pub view SwapEntry(swap: LoggedSwap) {
@@ -17,7 +17,7 @@ pub view SwapEntry(swap: LoggedSwap) {
 pub view SwapEffects(swap: LoggedSwap) {
   <div class="columns effects">
     <div><h4>"Parts"</h4><ChangeList changes={swap.changes}/></div>
-    <Losses outdated={swap.outdated} interrupted={swap.interrupted} lapsed={swap.lapsed}/>
+    <CostEntry lost={swap.lost}/>
   </div>
 }
 

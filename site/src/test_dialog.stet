@@ -2,26 +2,22 @@
 import calls { Edit }
 import editing { Draft }
 import form_state
-import ../../src/bench_tests { EarlierPasses, EditCost, ListedTest, TestDetails }
+import ../../src/bench_tests { EarlierPasses, ListedTest, TestDetails }
+import ../../src/costs { Cost }
 import ../../src/positions
 import ../../src/records { PositionId, TestId }
-import ./costs { Cost }
+import ./cost_lists { CostPreview }
 import ./forms { Field, FormButtons, FormDialog, RetiredField }
 
 pub view TestDialog(saved: ListedTest?, on.close) {
   var draft = Draft.of(copy saved?.details)
 
   // This doesn't follow the lab, so that the lead confirms just the list that they've read.
-  var previewed: EditCost? = none
+  var previewed: Cost? = none
 
   fn update(id: TestId, change: Edit<TestDetails>, earlier_passes: EarlierPasses?) {
     confirmed = copy @previewed
-    await Server.bench_tests.update(
-      id,
-      change,
-      earlier_passes,
-      confirmed else EditCost {},
-    ) catch e {
+    await Server.bench_tests.update(id, change, earlier_passes, confirmed else Cost {}) catch e {
       if e.code != "unconfirmed-cost" { fail e }
       @previewed = await Server.bench_tests.preview(id, form_state.typed(change), earlier_passes)
       if confirmed is none { return }
@@ -60,9 +56,9 @@ pub view TestDialog(saved: ListedTest?, on.close) {
 }
 
 // The focus goes to "Go back", so that a second Enter can't confirm what hasn't been read.
-view EditPreview(cost: EditCost, on.back) {
+view EditPreview(cost: Cost, on.back) {
   <div class="stack effects">
-    <Cost outdated={cost.outdated} interrupted={cost.interrupted} lapsed={cost.lapsed}/>
+    <CostPreview cost={cost}/>
     <small class="muted">
       "This can't be undone. Editing the test back doesn't revive a pass."
     </small>

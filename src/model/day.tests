@@ -2,8 +2,9 @@
 // each preview and draft, and on whether the action is refused.
 import calls { Edit, ExportCall, Seen }
 import server/scenarios { Reply, TestClient }
-import ../bench_tests { EditCost, TestDetails }
+import ../bench_tests { TestDetails }
 import ../builds
+import ../costs { Cost }
 import ../ids { ada, bea, brake, grip, reach }
 import ../parts { PartDetails }
 import ../people { invited }
@@ -27,7 +28,7 @@ pub data Day {
   model: Whiteboard,
   clients: List<TestClient>,
   planned: Planned? = none,
-  drafted: (Rewrite, EditCost)? = none,  // an edit that's been previewed, and not yet confirmed
+  drafted: (Rewrite, Cost)? = none,  // an edit that's been previewed, and not yet confirmed
   unsigned: SignOffDraft? = none,
 }
 
@@ -120,11 +121,11 @@ fn Day.details_for(self, rewrite: Rewrite) -> (TestDetails, TestDetails) {
   (copy saved, TestDetails { ..saved, positions: rewrite.positions, procedure })
 }
 
-pub fn Day.preview_edit(self, rewrite: Rewrite) -> EditCost {
+pub fn Day.preview_edit(self, rewrite: Rewrite) -> Cost {
   call = Server.bench_tests.preview(rewrite.test, @details_for(rewrite).1, rewrite.earlier_passes)
   if @model.objection_to_rewrite(rewrite) is some(words) {
     @send(:lead, call, words)
-    return EditCost {}
+    return Cost {}
   }
 
   shown = @client(:lead).send(call)
@@ -132,7 +133,7 @@ pub fn Day.preview_edit(self, rewrite: Rewrite) -> EditCost {
   shown
 }
 
-pub fn Day.edit_call(self, rewrite: Rewrite, confirmed: EditCost) -> ExportCall<TestDetails> {
+pub fn Day.edit_call(self, rewrite: Rewrite, confirmed: Cost) -> ExportCall<TestDetails> {
   (saved, details) = @details_for(rewrite)
   Server.bench_tests.update(
     rewrite.test,
@@ -142,7 +143,7 @@ pub fn Day.edit_call(self, rewrite: Rewrite, confirmed: EditCost) -> ExportCall<
   )
 }
 
-pub fn Day.confirm_edit(edit self, rewrite: Rewrite, confirmed: EditCost) {
+pub fn Day.confirm_edit(edit self, rewrite: Rewrite, confirmed: Cost) {
   refusal = @model.revise(rewrite, warning_in(confirmed))
   @send(:lead, @edit_call(rewrite, confirmed), refusal)
 }

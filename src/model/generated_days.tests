@@ -1,6 +1,7 @@
 // Plays generated days of work. After each move, the server has to agree with the model.
 import server/scenarios
-import ../bench_tests { EarlierPasses, EditCost }
+import ../bench_tests { EarlierPasses }
+import ../costs { Cost }
 import ../ids { ada, bea, brake, elbow, grip, reach, shoulder, tendon }
 import ../main { play }
 import ../plans { Step }
@@ -131,7 +132,7 @@ pub fn make(edit day: Day, move: Move) {
       day.correct(person, id, day.model.card(id).notes(), wordings[wording])
     }
     :revise(it) => day.rewrite(it.rewrite())
-    :revise_unseen(it) => day.confirm_edit(it.rewrite(), EditCost {})
+    :revise_unseen(it) => day.confirm_edit(it.rewrite(), Cost {})
     :preview_an_edit(it) => day.drafted = (it.rewrite(), day.preview_edit(it.rewrite()))
     :confirm_the_edit => if day.drafted.take() is some((rewrite, shown)) {
       day.confirm_edit(rewrite, shown)

@@ -1,11 +1,11 @@
 // Reads what the server sends to each screen, in the terms of the model in whiteboard.tests.
 import extra/data_table { Query }
 import server/scenarios { TestClient }
-import ../bench_tests { EditCost }
 import ../board
 import ../builds
 import ../causes { Cause }
 import ../corrections { Notes }
+import ../costs { Cost }
 import ../ids { ada, bea, brake, grip, reach }
 import ../records { RunId, StatedResult, Statement, SwapId, TestId }
 import ../revision_log
@@ -13,10 +13,8 @@ import ../run_log
 import ../run_reports
 import ../sign_off_reports
 import ../swap_log { LoggedSwap }
-import ../swaps { AffectedRun, AffectedSignOff, Preview, ShownChange }
-import ./whiteboard {
-  Amendment, Cost, Forecast, Report, RunLine, Sheet, Square, Warning, Whiteboard,
-}
+import ../swaps { Preview, ShownChange }
+import ./whiteboard { Amendment, Forecast, Report, RunLine, Sheet, Square, Warning, Whiteboard }
 
 pub fn sheet_in(statement: Statement, notes: Map<StatedResult, Notes>) -> Sheet {
   results = statement.tests.filter_map(it => it.latest)
@@ -52,13 +50,9 @@ pub fn sign_off_screens(reader: TestClient) -> List<Report> {
   })
 }
 
-fn cost(
-  changes: [ShownChange],
-  outdated: [AffectedRun],
-  interrupted: [AffectedRun],
-  lapsed: [AffectedSignOff],
-) -> Cost {
-  Cost {
+fn cost_in(changes: [ShownChange], cost: Cost) -> whiteboard.Cost {
+  Cost { outdated, interrupted, lapsed } = cost
+  whiteboard.Cost {
     moves: changes.map(it => ((it.robot_id, it.position_id), it.removed, it.fitted)),
     outdated: outdated.map(run => run.id),
     interrupted: interrupted.map(run => run.id),
@@ -66,24 +60,28 @@ fn cost(
   }
 }
 
+fn retired_runs_in(cost: Cost) -> List<RunId> {
+  (cost.outdated + cost.interrupted).filter(run => run.is_retired).map(run => run.id)
+}
+
 pub fn forecast_in(preview: Preview) -> Forecast {
-  Preview { changes, new_serials, lookalikes, outdated, interrupted, lapsed } = preview
+  Preview { changes, new_serials, lookalikes, cost } = preview
   Forecast {
-    cost: cost(changes, outdated, interrupted, lapsed),
+    cost: cost_in(changes, cost),
     new_serials,
     lookalikes,
     retired_robots: changes.filter(it => it.is_robot_retired).map(it => it.robot_id),
-    retired_runs: (outdated + interrupted).filter(run => run.is_retired).map(run => run.id),
+    retired_runs: retired_runs_in(cost),
   }
 }
 
-pub fn warning_in(shown: EditCost) -> Warning {
-  EditCost { outdated, interrupted, lapsed } = shown
+pub fn warning_in(cost: Cost) -> Warning {
+  Cost { outdated, interrupted, lapsed } = cost
   Warning {
     outdated: outdated.map(run => run.id),
     interrupted: interrupted.map(run => run.id),
     lapsed: lapsed.map(it => it.id),
-    retired_runs: (outdated + interrupted).filter(run => run.is_retired).map(run => run.id),
+    retired_runs: retired_runs_in(cost),
   }
 }
 
@@ -110,13 +108,8 @@ fn swap_entries(reader: TestClient) -> List<LoggedSwap> {
   newest_first.reversed()[1..]
 }
 
-pub fn swap_costs(reader: TestClient) -> List<(Text, Cost)> {
-  swap_entries(reader).map(
-    it => (
-      it.by.name,
-      cost(it.changes, it.outdated.map(lost => lost.run), it.interrupted, it.lapsed),
-    )
-  )
+pub fn swap_costs(reader: TestClient) -> List<(Text, whiteboard.Cost)> {
+  swap_entries(reader).map(it => (it.by.name, cost_in(it.changes, it.lost.cost)))
 }
 
 // This leaves out the revision that listed the test.
@@ -126,9 +119,9 @@ fn amendments(reader: TestClient, test: TestId) -> List<Amendment> {
     added: it.added.size,
     dropped: it.dropped.size,
     choice: it.new_procedure?.earlier_passes,
-    outdated: it.outdated.map(lost => lost.run.id),
-    interrupted: it.interrupted.map(run => run.id),
-    lapsed: it.lapsed.map(sign_off => sign_off.id),
+    outdated: it.lost.cost.outdated.map(run => run.id),
+    interrupted: it.lost.cost.interrupted.map(run => run.id),
+    lapsed: it.lost.cost.lapsed.map(sign_off => sign_off.id),
   })
 }
 
@@ -181,8 +174,10 @@ pub fn compare(reader: TestClient, model: Whiteboard) {
   expect [brake, reach, grip].flat_map(it => amendments(reader, it))
     == model.edits.sorted_by(it => it.test)
   expect swap_costs(reader) == model.log
-  for lost in swap_entries(reader).flat_map(entry => entry.outdated) {
-    expect lost.is_repeated == model.is_repeated(lost.run.id)
-    expect lost.run.is_retired != model.can_be_repeated(lost.run.id)
+  for lost in swap_entries(reader).map(entry => entry.lost) {
+    for run in lost.cost.outdated {
+      expect lost.repeated.has(run.id) == model.is_repeated(run.id)
+      expect run.is_retired != model.can_be_repeated(run.id)
+    }
   }
 }

@@ -1,15 +1,14 @@
 // The passes, the runs and the sign-offs that a swap or an edit of a test ends.
-import ../../src/swap_log { LostPass }
-import ../../src/swaps { AffectedRun, AffectedSignOff }
+import ../../src/costs { AffectedRun, AffectedSignOff, Cost, LoggedCost }
 import ./labels { RetiredBadge }
 
 // What a swap or an edit of a test would cost.
-pub view Cost(outdated: [AffectedRun], interrupted: [AffectedRun], lapsed: [AffectedSignOff]) {
-  live to_repeat = outdated.filter(run => not run.is_retired)
-  live retired = outdated.filter(run => run.is_retired)
+pub view CostPreview(cost: Cost) {
+  live to_repeat = cost.outdated.filter(run => not run.is_retired)
+  live retired = cost.outdated.filter(run => run.is_retired)
 
   <h2 aria-live="polite" class.warning={not @to_repeat.is_empty()}>
-    if outdated.is_empty() {
+    if cost.outdated.is_empty() {
       "No pass would go out of date"
     } else if @to_repeat.is_empty() {
       "No test would have to be repeated"
@@ -24,44 +23,46 @@ pub view Cost(outdated: [AffectedRun], interrupted: [AffectedRun], lapsed: [Affe
       <RunList runs={@retired} class="outdated"/>
     </div>
   }
-  if not interrupted.is_empty() {
+  if not cost.interrupted.is_empty() {
     <div>
       <h4>"Runs that it would interrupt"</h4>
-      <RunList runs={interrupted} class="interrupted"/>
+      <RunList runs={cost.interrupted} class="interrupted"/>
     </div>
   }
-  if not lapsed.is_empty() {
+  if not cost.lapsed.is_empty() {
     <div class="lapse-warning">
       <h4>"Sign-offs that it would end"</h4>
-      <SignOffList sign_offs={lapsed}/>
+      <SignOffList sign_offs={cost.lapsed}/>
     </div>
   }
 }
 
 // What one did cost, in its entry.
-pub view Losses(outdated: [LostPass], interrupted: [AffectedRun], lapsed: [AffectedSignOff]) {
+pub view CostEntry(lost: LoggedCost) {
+  live cost = lost.cost
+
   <div>
     <h4>"Passes put out of date"</h4>
-    if outdated.is_empty() { <p class="muted">"None"</p> }
+    if @cost.outdated.is_empty() { <p class="muted">"None"</p> }
     <ul class="lines outdated">
-      for lost in outdated key lost.run.id {
+      for run in @cost.outdated {
         <li>
-          <RunName run={lost.run}/>
-          if lost.is_repeated {
+          <RunName run={run}/>
+          if lost.repeated.has(run.id) {
             <span class="status">"Run again since"</span>
-          } else if not lost.run.is_retired {
+          } else if not run.is_retired {
             <span class="status warning">"To repeat"</span>
           }
         </li>
       }
     </ul>
-    if not interrupted.is_empty() {
+    if not @cost.interrupted.is_empty() {
       <h4>"Runs interrupted"</h4>
-      <RunList runs={interrupted} class="interrupted"/>
+      <RunList runs={@cost.interrupted} class="interrupted"/>
     }
-    if not lapsed.is_empty() {
+    if not @cost.lapsed.is_empty() {
       <h4>"Sign-offs ended"</h4>
-      <SignOffList sign_offs={lapsed}/>
+      <SignOffList sign_offs={@cost.lapsed}/>
     }
   </div>
 }
