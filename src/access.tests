@@ -84,7 +84,8 @@ fn ann_works_as(mailbox: Str, lead: TestClient) -> Reply {
 
 // Each list names what's allowed after `except`, so a route that's added later is refused too.
 const only_for_leads = """
-  /_calls/people/* /_calls/robots/* /_calls/positions/* /_calls/bench_tests/* /_calls/sign_offs/*
+  /_calls/people/* /_calls/robots/* /_calls/positions/* /_calls/bench_tests/* /_calls/test_edits/*
+  /_calls/sign_offs/*
   except /_calls/robots/list /_calls/positions/list /_calls/bench_tests/list /_calls/bench_tests/one
   """
 

@@ -1,9 +1,11 @@
+import calls { Edit }
 import test_tabs { css }
 import server/scenarios
 import ./ids { brake, elbow }
 import ./main { play }
 import ./people { invited }
 import ./sample_lab { list_robots, list_tests }
+import ./test_edits
 
 test "a lead lists a test with its positions, and revises it" with scenarios, test_tabs {
   play(() => {
@@ -37,7 +39,7 @@ test "a test needs a lead, a name of its own and real positions" with scenarios 
     drift = TestDetails { name: "Drift", positions: [elbow] }
     expect ann.send(Server.bench_tests.add(drift)) fails e and e.kind is :forbidden
     saved = lead.send(Server.bench_tests.one(brake)).details
-    expect ann.send(Server.bench_tests.update(brake, Edit.of(saved, drift))) fails e
+    expect ann.send(Server.test_edits.save(brake, Edit.of(saved, drift))) fails e
       and e.kind is :forbidden
 
     for (details, refusal) in [

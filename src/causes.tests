@@ -9,7 +9,7 @@ import ./standing
 import ./steps { fit, must_be_repeated, reword, swap }
 import ./swap_log
 import ./team_lab { Team, anns_run, with_brake_runs }
-import ./test_edits { entry, interrupts, preview }
+import ./test_edits { entry, interrupts, previewed }
 
 test "a pass is put down to whichever came first of a swap and a new procedure"
     with scenarios, test_tabs {
@@ -54,7 +54,7 @@ test "a run that a new position interrupts names the revision, unless the swap c
     tab.click("Edit")
     tab.click(css("label", text: "Shoulder motor"))
     tab.click("Save")
-    expect preview(tab) == ["No pass would go out of date", interrupts, "Brake on P4"]
+    expect previewed(tab) == ["No pass would go out of date", interrupts, "Brake on P4"]
     tab.click("Confirm")
     expect ann.send(Server.runs.finish(anns_run, :pass, "")) fails e
       and e.message.contains("Lab lead added “Shoulder motor” in revision 2, and that was touched")

@@ -1,11 +1,11 @@
 // A test's revisions, with what each one changed and cost.
 import server/backend { User }
 import ./account { Signed }
-import ./bench_tests { EarlierPasses }
 import ./costs { LoggedCost }
 import ./lookup
 import ./records { PositionId, Revision, TestId }
 import ./state { State }
+import ./test_edits { EarlierPasses }
 
 pub data NewProcedure { was: Text, earlier_passes: EarlierPasses }
 

@@ -20,6 +20,7 @@ import ./sign_offs
 import ./state { database }
 import ./swap_log
 import ./swaps
+import ./test_edits
 
 // To keep one user from filling the server, add `calls_per_tenant` (`stet doc OVERLOAD`).
 pub fn config() -> http.Config {
@@ -47,6 +48,7 @@ pub fn add(edit router: backend.Router) {
   sign_offs.add_routes(edit router)
   swap_log.add_routes(edit router)
   swaps.add_routes(edit router)
+  test_edits.add_routes(edit router)
   backend.add_sign_out(edit router, database)
   router.background(() => account_mail.send_links(database))
 }

@@ -3,7 +3,7 @@ import calls { Edit, ExportCall, Seen }
 import tasks
 import test_tabs { BrowserTab }
 import server/scenarios { Call, Reply, TestClient }
-import ./bench_tests { EarlierPasses, TestDetails }
+import ./bench_tests { TestDetails }
 import ./builds
 import ./costs { Cost }
 import ./parts { PartDetails }
@@ -18,6 +18,7 @@ import ./run_reports
 import ./runs
 import ./sign_offs
 import ./swaps
+import ./test_edits { EarlierPasses }
 
 // ## Prototypes, positions and parts
 
@@ -46,12 +47,12 @@ pub fn retire_part(client: TestClient, serial: Text) {
 
 pub fn rename_test(lead: TestClient, id: TestId, name: Text) {
   saved = lead.send(Server.bench_tests.one(id)).details
-  _ = lead.send(Server.bench_tests.update(id, Edit.of(saved, TestDetails { ..saved, name })))
+  _ = lead.send(Server.test_edits.save(id, Edit.of(saved, TestDetails { ..saved, name })))
 }
 
 pub fn retire_test(lead: TestClient, id: TestId, is_retired: Bool = true) {
   saved = lead.send(Server.bench_tests.one(id)).details
-  _ = lead.send(Server.bench_tests.update(id, Edit.of(saved, TestDetails { ..saved, is_retired })))
+  _ = lead.send(Server.test_edits.save(id, Edit.of(saved, TestDetails { ..saved, is_retired })))
 }
 
 // Previews the edit now, and returns that preview with the call that would confirm it.
@@ -69,8 +70,8 @@ pub fn revise_call(
     procedure: procedure else saved.procedure,
   }
 
-  cost = lead.send(Server.bench_tests.preview(id, details, choice))
-  (copy cost, Server.bench_tests.update(id, Edit.of(saved, details), choice, cost))
+  cost = lead.send(Server.test_edits.preview(id, details, choice))
+  (copy cost, Server.test_edits.save(id, Edit.of(saved, details), choice, cost))
 }
 
 pub fn set_positions(lead: TestClient, id: TestId, positions: List<PositionId>) {

@@ -14,7 +14,7 @@ import ./steps {
 import ./team_lab { Team, anns_run, team_lab, with_brake_runs }
 
 // The preview's headings and runs, from the top.
-pub fn preview(tab: BrowserTab) -> List<Text> {
+pub fn previewed(tab: BrowserTab) -> List<Text> {
   tab.texts(css("dialog .effects :is(h2, h4, li > span)"))
 }
 
@@ -49,7 +49,7 @@ test "a wrong tick is previewed, can be canceled, and is blamed on its revision"
       expect not tab.is_visible(still_count)
       tab.click("Save")
       expect revision(lead) == 1
-      expect preview(tab) == ["1 test would have to be repeated", "Brake on P1"]
+      expect previewed(tab) == ["1 test would have to be repeated", "Brake on P1"]
       if is_confirmed { break }
       tab.click("Go back")
       tab.click("Cancel")
@@ -159,7 +159,7 @@ test "nothing is saved if the list has changed since the preview" with scenarios
     Team { lead, ann, .. } = with_brake_runs()
     tab = lead.open_tab("/tests/{brake}")
     reword(tab, "Hang 50 kg", must_be_repeated)
-    expect preview(tab) == [
+    expect previewed(tab) == [
       "2 tests would have to be repeated",
       "Brake on P1",
       "Brake on P2",
@@ -171,7 +171,7 @@ test "nothing is saved if the list has changed since the preview" with scenarios
     scenarios.wait(each(0s, 5s))
     tab.click("Confirm")
     expect revision(lead) == 1 and tab.has_text(css("dialog"), "so nothing was saved")
-    expect preview(tab)
+    expect previewed(tab)
       == ["3 tests would have to be repeated", "Brake on P1", "Brake on P2", "Brake on P4"]
 
     tab.click("Confirm")
@@ -186,7 +186,7 @@ test "a retired prototype's pass is set apart, and is still lost" with scenarios
     retire_robot(lead, 2)
     tab = lead.open_tab("/tests/{brake}")
     reword(tab, "Hang 50 kg", must_be_repeated)
-    expect preview(tab) == [
+    expect previewed(tab) == [
       "1 test would have to be repeated",
       "Brake on P1",
       "Retired, but would still go out of date",
@@ -215,7 +215,7 @@ test "a preview goes by whether the edit leaves the test retired" with scenarios
     tab.type("Procedure", "Hang 50 kg")
     tab.click(must_be_repeated)
     tab.click("Save")
-    expect preview(tab)[0]
+    expect previewed(tab)[0]
       == if is_retiring {
         "No test would have to be repeated"
       } else {
@@ -237,7 +237,7 @@ test "going back keeps what was entered, and the next preview is for the new edi
     tab.click(still_count)
     tab.click(css("label", text: "Shoulder motor"))
     tab.click("Save")
-    expect preview(tab) == ["1 test would have to be repeated", "Brake on P1"]
+    expect previewed(tab) == ["1 test would have to be repeated", "Brake on P1"]
 
     tab.set_network(:lost_reply(1))
     tab.click("Confirm")

@@ -138,8 +138,8 @@ async function add(list, args) {
 
 async function editTest(id, changes, earlier_passes) {
   const was = (await call("bench_tests/one", { id })).details, now = { ...was, ...changes }
-  const confirmed = await call("bench_tests/preview", { id, details: now, earlier_passes })
-  await call("bench_tests/update", { id, change: { was, now }, earlier_passes, confirmed })
+  const confirmed = await call("test_edits/preview", { id, details: now, earlier_passes })
+  await call("test_edits/save", { id, change: { was, now }, earlier_passes, confirmed })
 }
 
 // Everything has a name of that spelling, in every kind of entry, reason and warning.

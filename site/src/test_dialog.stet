@@ -2,10 +2,11 @@
 import calls { Edit }
 import editing { Draft }
 import form_state
-import ../../src/bench_tests { EarlierPasses, ListedTest, TestDetails }
+import ../../src/bench_tests { ListedTest, TestDetails }
 import ../../src/costs { Cost }
 import ../../src/positions
 import ../../src/records { PositionId, TestId }
+import ../../src/test_edits { EarlierPasses }
 import ./cost_lists { CostPreview }
 import ./forms { Field, FormButtons, FormDialog, RetiredField }
 
@@ -17,9 +18,9 @@ pub view TestDialog(saved: ListedTest?, on.close) {
 
   fn update(id: TestId, change: Edit<TestDetails>, earlier_passes: EarlierPasses?) {
     confirmed = copy @previewed
-    await Server.bench_tests.update(id, change, earlier_passes, confirmed else Cost {}) catch e {
+    await Server.test_edits.save(id, change, earlier_passes, confirmed else Cost {}) catch e {
       if e.code != "unconfirmed-cost" { fail e }
-      @previewed = await Server.bench_tests.preview(id, form_state.typed(change), earlier_passes)
+      @previewed = await Server.test_edits.preview(id, form_state.typed(change), earlier_passes)
       if confirmed is none { return }
       fail e
     }

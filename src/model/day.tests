@@ -18,6 +18,7 @@ import ../runs
 import ../sample_lab { build_robots }
 import ../sign_offs { SignOffDraft }
 import ../swaps { Preview }
+import ../test_edits
 import ./screens { forecast_in, sheet_in, warning_in }
 import ./whiteboard { Person, Rewrite, Thing, Whiteboard }
 
@@ -122,7 +123,7 @@ fn Day.details_for(self, rewrite: Rewrite) -> (TestDetails, TestDetails) {
 }
 
 pub fn Day.preview_edit(self, rewrite: Rewrite) -> Cost {
-  call = Server.bench_tests.preview(rewrite.test, @details_for(rewrite).1, rewrite.earlier_passes)
+  call = Server.test_edits.preview(rewrite.test, @details_for(rewrite).1, rewrite.earlier_passes)
   if @model.objection_to_rewrite(rewrite) is some(words) {
     @send(:lead, call, words)
     return Cost {}
@@ -135,12 +136,7 @@ pub fn Day.preview_edit(self, rewrite: Rewrite) -> Cost {
 
 pub fn Day.edit_call(self, rewrite: Rewrite, confirmed: Cost) -> ExportCall<TestDetails> {
   (saved, details) = @details_for(rewrite)
-  Server.bench_tests.update(
-    rewrite.test,
-    Edit.of(saved, details),
-    rewrite.earlier_passes,
-    confirmed,
-  )
+  Server.test_edits.save(rewrite.test, Edit.of(saved, details), rewrite.earlier_passes, confirmed)
 }
 
 pub fn Day.confirm_edit(edit self, rewrite: Rewrite, confirmed: Cost) {
@@ -171,7 +167,7 @@ pub fn Day.retire_or_restore(edit self, thing: Thing) {
       saved = lead.send(Server.bench_tests.one(id)).details
       @send(
         :lead,
-        Server.bench_tests.update(id, Edit.of(saved, TestDetails { ..saved, is_retired })),
+        Server.test_edits.save(id, Edit.of(saved, TestDetails { ..saved, is_retired })),
         refusal,
       )
     }

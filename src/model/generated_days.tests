@@ -1,12 +1,12 @@
 // Plays generated days of work. After each move, the server has to agree with the model.
 import server/scenarios
-import ../bench_tests { EarlierPasses }
 import ../costs { Cost }
 import ../ids { ada, bea, brake, elbow, grip, reach, shoulder, tendon }
 import ../main { play }
 import ../plans { Step }
 import ../records { PositionId, Prose, RobotId, RunId, SignOffId, TestId, Verdict }
 import ../steps { fit }
+import ../test_edits { EarlierPasses }
 import ./day { Day }
 import ./whiteboard { Fate, Person, Rewrite, Thing, Whiteboard }
 

@@ -2,13 +2,13 @@
 // compares two numbers. Each run has a card, which is marked as things happen to it.
 //
 // An action returns some words from its refusal, or none if it was done.
-import ../bench_tests { EarlierPasses }
 import ../ids { ada, bea, brake, elbow, grip, reach, shoulder, tendon }
 import ../parts { Location, Lookalike }
 import ../plans { Step }
 import ../records { Ending, PositionId, RobotId, RunId, SignOffId, SwapId, TestId, Verdict }
 import ../run_reports { RunStatus }
 import ../standing { Standing }
+import ../test_edits { EarlierPasses }
 
 pub type Person = lead | ann | bo
 
