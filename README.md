@@ -107,7 +107,7 @@ The app only knows what it's told. It can't see a swap that nobody records, or a
 
 ## Reading the code
 
-In src/, start with records.stet for the data, standing.stet for when a pass stands, and state.stet and rules.stet for what every change must keep. invariants.stet says what's true of the rows as a whole. access.stet says who may do what. No table is private, since everyone with an account may read them all. corrections.stet gives each wording of a result's notes. plans.stet works out a swap, impact.stet what a swap or an edit would cost, and causes.stet why a run no longer counts. statements.stet writes a sign-off's draft, lapses.stet finds the sign-offs that an event ends, and sign_off_rules.stet has what every change must keep about them. share/legibility.stet says which text can be seen, for both the server and the page. The screens are in site/src/.
+In src/, start with records.stet for the data, standing.stet for when a pass stands, and state.stet and rules/ for what every change must keep. invariants.stet says what's true of the rows as a whole. access.stet says who may do what. No table is private, since everyone with an account may read them all. corrections.stet gives each wording of a result's notes. plans.stet works out a swap, impact.stet what a swap or an edit would cost, and causes.stet why a run no longer counts. statements.stet writes a sign-off's draft, lapses.stet finds the sign-offs that an event ends, and rules/sign_off_rules.stet has what every change must keep about them. share/legibility.stet says which text can be seen, for both the server and the page. The screens are in site/src/.
 
 The page uses Stet's look, data tables, icons, dialogs, toasts, tabs, menus and combobox. It leaves these parts:
 

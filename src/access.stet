@@ -31,6 +31,10 @@ pub fn sign(tx: Tx) -> Signature {
   Signature { user_id: tx.user_id, at: tx.now }
 }
 
+pub fn is_callers(signature: Signature, tx: Tx) -> Bool {
+  signature.user_id == tx.user_id and signature.at == tx.now
+}
+
 // ## Runs
 
 pub fn may_finish(user_id: Str, rank: Int, run: Run) -> Bool {

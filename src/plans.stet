@@ -3,7 +3,7 @@ import calls
 import ./impact
 import ./lookup
 import ./records { Change, Fitting, Part, Place, Position, PositionId, RobotId, Run, Swap, SwapId }
-import ./rules
+import ./rules/swap_rules
 import ./serials
 import ./standing
 import ./state { State }
@@ -142,7 +142,7 @@ pub fn carry_out(edit db: State, swap: Swap) -> SwapId {
   proved require are_possible(db, swap.changes)
   claim result == (old db).last_swap() + 1 and result == db.last_swap()
   claim db.swaps.row(result) == swap and db.swaps.differs_only_at(old db.swaps, result)
-  claim every change in swap.changes { rules.is_made(old db, db, result, change) }
+  claim every change in swap.changes { swap_rules.is_made(old db, db, result, change) }
   claim every place: Place {
     if swap.changes.all(change => change.place != place) {
       identical(db.places.row(place), (old db).places.row(place))
@@ -159,7 +159,7 @@ pub fn carry_out(edit db: State, swap: Swap) -> SwapId {
 
   id = db.last_swap() + 1
   for done, change in swap.changes {
-    invariant every i in 0..done { rules.is_made(old db, db, id, swap.changes[i]) }
+    invariant every i in 0..done { swap_rules.is_made(old db, db, id, swap.changes[i]) }
     invariant every place: Place {
       if swap.changes[..done].all(it => it.place != place) {
         identical(db.places.row(place), (old db).places.row(place))

@@ -3,16 +3,20 @@
 import server/members
 import server/saved_state
 import server/store
-import ./access
 import ./invariants
 import ./records {
   BenchTest, Correction, History, Lapse, Part, Place, Position, PositionId, Robot, RobotId, Run,
   RunId, SignOff, SignOffId, Swap, SwapId, TestId,
 }
 import ./roles { Role }
-import ./rules
+import ./rules/correction_rules
+import ./rules/revision_rules
+import ./rules/role_rules
+import ./rules/run_rules
+import ./rules/sign_off_rules
+import ./rules/swap_rules
+import ./rules/text_rules
 import ./serials
-import ./sign_off_rules
 import ./standing
 
 // A form shows the message that follows each `where`.
@@ -109,13 +113,23 @@ pub State is saved_state.Stored {
   keeps_jobs = true
   staff_role = Role.lead.rank()  // The lowest rank for an export that takes `Staff`.
 
-  // This runs after every change, whichever mutation, job or sign-up made it. If a rule is broken,
-  // nothing is saved.
+  // This runs after every change, whichever mutation, job or sign-up made it. Each subject has a
+  // file in rules/, whose `enforce` gives each of its rules in one of these forms:
+  //
+  // - `tx.keeps_rule`, with a `proved require` of its answer. The rule is checked on every change,
+  //   which saves nothing if it's broken, and it's proved that no change does break it. Try this
+  //   first for a new rule.
+  // - `tx.guard_rule`. The rule is checked in the same way, but isn't proved. Use this if the
+  //   prover can't show it, and add as much as it can show in the next form.
+  // - `proved require`, under `if not tx.skips_proof`. The rule is proved, and never runs. Use this
+  //   if it needs a spec function, or rests on `invariants.is_valid`. The `if` is only there to
+  //   leave out state.tests, which breaks rules on purpose. package.stet lets nothing else skip a
+  //   proof.
   fn rules(before: State, after: State, edit tx: saved_state.Tx) {
     // A new table won't compile until it's listed here, as a reminder to give it rules.
     State {
       names: _,
-      inviters,
+      inviters: _,
       robots: _,
       positions: _,
       parts: _,
@@ -128,120 +142,29 @@ pub State is saved_state.Stored {
       lapses: _,
     } = after
 
-    is_lead = access.is_lead(tx.role)
+    role_rules.enforce(before, after, edit tx)
+    swap_rules.enforce(before, after, edit tx)
+    revision_rules.enforce(before, after, edit tx)
+    run_rules.enforce(before, after, edit tx)
+    correction_rules.enforce(before, after, edit tx)
+    sign_off_rules.enforce(before, after, edit tx)
+    text_rules.enforce(before, after, edit tx)
 
-    are_from_leads = inviters.all().values().all(sender => access.is_acting_lead(tx, sender))
-    tx.guard_rule("an invitation lasts only while its sender is a lead", are_from_leads)
-
-    may_name = is_lead or rules.only_drops_unused_names(before, after, tx)
-    tx.guard_rule("only a lead gives or changes a name", may_name)
-
-    // The prover doesn't know that a start adds its lead as a lead, so this leaves out new names.
-    if not tx.skips_proof {
-      proved require is_lead or rules.changes_no_name(before, after)
-    }
-
-    tx.guard_rule("no name is given twice", rules.gives_no_name_twice(before, after))
-
-    may_set_up = is_lead or rules.leaves_setup_alone(before, after)
-    kept_setup = tx.keeps_rule("only a lead sets up the lab", may_set_up)
-    proved require kept_setup
-
-    may_record = access.may_record(tx.role) or rules.leaves_record_alone(before, after)
-    kept_record = tx.keeps_rule("an observer changes nothing in the record", may_record)
-    proved require kept_record
-
-    is_log_honest = rules.only_adds_signed_swaps(before, after, tx)
-    kept_log = tx.keeps_rule("a swap is signed by its recorder, and never changes", is_log_honest)
-    proved require kept_log
-
-    is_history_kept = rules.only_extends_histories(before, after)
-    kept_history = tx.keeps_rule("a touch is never forgotten", is_history_kept)
-    proved require kept_history
-
-    are_revisions_kept = rules.only_adds_revisions(before, after)
-    kept_revisions = tx.keeps_rule("a test keeps its earlier revisions", are_revisions_kept)
-    proved require kept_revisions
-
-    are_signed = rules.signs_new_revisions(before, after, tx)
-    kept_signed = tx.keeps_rule("a revision is signed by its author", are_signed)
-    proved require kept_signed
-
-    // This is the two rules about keeping the past, in the form that `nothing_revives_a_pass`
-    // needs.
+    // This is the two rules that keep touches and revisions, in the form that
+    // `nothing_revives_a_pass` needs. Leave it here, since a function passes on the
+    // `proved require` lines of those that it calls only if it has one of its own.
     if not tx.skips_proof {
       proved require standing.remembers(after, before)
     }
-
-    are_touches_logged = rules.logs_each_touch(before, after)
-    kept_touches = tx.keeps_rule("no part moves without a new swap", are_touches_logged)
-    proved require kept_touches
-
-    are_changes_made = rules.makes_each_logged_change(before, after)
-    kept_changes = tx.keeps_rule("a swap touches each place that it lists", are_changes_made)
-    proved require kept_changes
-
-    are_runs_honest = rules.moves_runs_properly(before, after, tx)
-    kept_runs = tx.keeps_rule("a run only moves forward, by the right person", are_runs_honest)
-    proved require kept_runs
-
-    are_results_fresh = rules.only_finishes_undisturbed_runs(before, after)
-    kept_results = tx.keeps_rule("no result is entered for an interrupted run", are_results_fresh)
-    proved require kept_results
-
-    opens_one = rules.opens_one_run_at_a_time(before, after)
-    kept_one_run = tx.keeps_rule("a prototype has one run of a test under way at a time", opens_one)
-    proved require kept_one_run
-
-    are_corrections_kept = rules.only_adds_own_corrections(before, after, tx)
-    kept_corrections = tx.keeps_rule(
-      "a correction is by its result's engineer, and is for good",
-      are_corrections_kept,
-    )
-    proved require kept_corrections
-
-    are_sign_offs_kept = sign_off_rules.only_adds_signed_sign_offs(before, after, tx)
-    kept_sign_offs =
-      tx.keeps_rule("a sign-off is signed by a lead, and never changes", are_sign_offs_kept)
-    proved require kept_sign_offs
-
-    are_sign_offs_fair = sign_off_rules.only_adds_fair_sign_offs(before, after)
-    tx.guard_rule("a sign-off is true, and waives what hasn't passed", are_sign_offs_fair)
-
-    are_lapses_kept = sign_off_rules.only_adds_signed_lapses(before, after, tx)
-    kept_lapses =
-      tx.keeps_rule("a lapse is signed by whoever caused it, and is for good", are_lapses_kept)
-    proved require kept_lapses
-
-    are_lapses_caused = sign_off_rules.gives_each_lapse_its_cause(before, after, tx)
-    tx.guard_rule("a sign-off lapses only for an event that ends it", are_lapses_caused)
-
-    are_words_seen = rules.gives_words_that_can_be_seen(before, after)
-    kept_words = tx.keeps_rule("a new purpose, waiver or reason can be seen", are_words_seen)
-    proved require kept_words
-
-    are_results_in_order = rules.enters_results_in_order(before, after)
-    tx.guard_rule("a new result is the latest", are_results_in_order)
-    if not tx.skips_proof {
-      proved require if invariants.is_valid(before) { are_results_in_order }
-
-      // These say what the rules above are for, without going by any swap's number.
-      proved require if invariants.is_valid(before) { rules.no_run_misses_a_touch(before, after) }
-      proved require if invariants.is_valid(before) { rules.records_each_loss(before, after) }
-      proved require rules.revives_no_pass(before, after)
-      proved require if invariants.is_valid(before) { rules.new_runs_are_under_way(before, after) }
-
-      proved require rules.corrects_nothing_but_notes(before, after)
-      proved require rules.keeps_each_wording(before, after)
-
-      proved require sign_off_rules.new_sign_offs_are_true(before, after)
-      proved require sign_off_rules.misses_no_lapse(before, after)
-      proved require if invariants.is_valid(before) { are_lapses_caused }
-    }
   }
 
+  // These are about how the rows agree with each other. They run after every change too, and also
+  // on all the rows that a new release starts with.
   fn invariants(before: State, after: State, edit checks: saved_state.Checks) {
-    checks.guard_rule("a position holds its own kind", rules.keeps_kinds_matched(before, after))
+    checks.guard_rule(
+      "a position holds its own kind",
+      swap_rules.keeps_kinds_matched(before, after),
+    )
 
     // These read every row, so they're skipped once the lab has a prototype, except at a start,
     // when `before` is empty. In their place, the last line proves that each change keeps them.

@@ -9,7 +9,7 @@ import ./invariants
 import ./lapses
 import ./lookup
 import ./records { BenchTest, Lapse, Losses, Prose, Revision, RunId, SignOffId, TestId }
-import ./rules
+import ./rules/revision_rules
 import ./standing
 import ./state { State }
 
@@ -103,7 +103,7 @@ export mutation save(
   claim if succeeds { confirmed.has_sign_offs_lost(old db, db) }
 
   // Its revision keeps the lead's choice, and that list.
-  claim if succeeds and rules.added_revision(old db, db, id) is some(revision) {
+  claim if succeeds and revision_rules.added_revision(old db, db, id) is some(revision) {
     revision.ends_earlier_passes
         == (earlier_passes == :must_be_repeated and procedure_of(old db, id) != result.procedure)
       and confirmed.shows(revision.losses())
