@@ -13,8 +13,15 @@ import ./steps {
 }
 import ./team_lab { Team, team_lab }
 
+// All that was done to the run after it was opened.
 fn record(reader: TestClient, id: RunId) -> List<Text> {
-  reader.send(Server.run_reports.one(id)).events[1..].map(it => "{it.deed}: {it.words}")
+  reader.send(Server.run_reports.one(id)).events[1..].map(it => match it.deed {
+    :finished(:pass, notes) => "Passed: {notes}"
+    :finished(:fail, notes) => "Failed: {notes}"
+    :corrected(notes, _) => "Corrected: {notes}"
+    :withdrawn(reason) => "Withdrawn: {reason}"
+    :opened | :abandoned => panic("the run has a result")
+  })
 }
 
 fn status(reader: TestClient, id: RunId) -> RunStatus {

@@ -58,20 +58,29 @@ fn tested_parts(db: State, run: Run) -> List<TestedPart> {
   })
 }
 
-// Something that a person did to a run, and what they wrote about it. A correction has both its
-// new `words` and a `reason`.
-pub data Event { deed: Text, by: Signed, words: Text = "", reason: Text? = none }
+// Something that a person did to a run, with what they wrote about it.
+pub type Deed =
+  | opened
+  | finished(verdict: Verdict, notes: Text)
+  | corrected(notes: Text, reason: Text)
+  | abandoned
+  | withdrawn(reason: Text)
+
+pub data Event { deed: Deed, by: Signed }
 
 spec fn has_each_wording(db: State, id: RunId, record: [Event]) -> Bool {
   (if db.runs.row(id)?.entry() is some(entry) {
     any event in record {
-      event.words == entry.notes and event.by.at == entry.signature.at
+      event.deed is :finished(_, notes)
+        and notes == entry.notes
+        and event.by.at == entry.signature.at
     }
   })
     and every number: Int {
       if db.corrections.row((id, number)) is some(it) {
         any event in record {
-          event.words == it.notes and event.reason == it.reason and event.by.at == it.signature.at
+          event.deed is :corrected(notes, reason)
+            and (notes, reason, event.by.at) == (it.notes, it.reason, it.signature.at)
         }
       }
     }
@@ -80,20 +89,19 @@ spec fn has_each_wording(db: State, id: RunId, record: [Event]) -> Bool {
 fn events(db: State, id: RunId, run: Run) -> List<Event> {
   claim if db.runs.row(id) == run { has_each_wording(db, id, result) }
 
-  var found: List<Event> = [Event { deed: "Opened", by: Signed(db, run.opened) }]
-  if run.entry() is some(entry) {
-    deed = if entry.verdict is :pass { "Passed" } else { "Failed" }
-    found.push(Event { deed, by: Signed(db, entry.signature), words: entry.notes })
+  var found: List<Event> = [Event { deed: :opened, by: Signed(db, run.opened) }]
+  if run.entry() is some(it) {
+    found.push(Event { deed: :finished(it.verdict, it.notes), by: Signed(db, it.signature) })
   }
 
   found.extend(corrections.of_run(db, id).map(it => {
-    Event { deed: "Corrected", by: Signed(db, it.signature), words: it.notes, reason: it.reason }
+    Event { deed: :corrected(it.notes, it.reason), by: Signed(db, it.signature) }
   }))
 
   match run.stage {
-    :abandoned(signature) => found.push(Event { deed: "Abandoned", by: Signed(db, signature) })
+    :abandoned(signature) => found.push(Event { deed: :abandoned, by: Signed(db, signature) })
     :withdrawn(_, it) =>
-      found.push(Event { deed: "Withdrawn", by: Signed(db, it.signature), words: it.reason })
+      found.push(Event { deed: :withdrawn(it.reason), by: Signed(db, it.signature) })
     :open | :finished(_) => {}
   }
 

@@ -67,6 +67,7 @@ test "a swap overtakes a result, which is refused, and the engineer starts again
     tab.click("Fail")
     tab.click("Enter the result")
     expect tab.texts(status()) == ["Failed"] and tab.texts(css(".tested-parts small")) == ["M-9"]
+    expect tab.texts(css(".events strong")) == ["Opened", "Failed"]
     expect ann.send(Server.run_reports.one(1)).run.status is :abandoned
   })
 }

@@ -20,7 +20,9 @@ const [{ cells, is_signed_off }] = (await call("board/overview")).columns
 assert.deepEqual(cells.map(it => [it.standing, it.latest.id]), [["stands", 1], ["failed", 3]])
 assert(is_signed_off)
 assert.equal((await call("swap_log/one", { id: 1 })).reason, mark)
-assert.equal((await call("run_reports/one", { id: 2 })).events.at(-1).words, mark)
+
+await visit("/runs/2", ".events")
+assert.deepEqual(await texts(".events li:last-child :is(strong, p)"), ["Withdrawn", mark])
 
 await visit("/sign-offs/2", ".ending")
 assert.deepEqual(await texts(".ending"), [`It lapsed when it was revoked: ${mark}`])

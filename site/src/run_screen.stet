@@ -4,7 +4,7 @@ import locale
 import ../../src/account
 import ../../src/causes { Cause }
 import ../../src/records { RunId, TestId }
-import ../../src/run_reports { Event, RunReport, TestedPart }
+import ../../src/run_reports { Deed, Event, RunReport, TestedPart }
 import ./labels {
   Byline, CorrectedMark, CorrectedNotes, Procedure, RevisionLink, Serial, StatusBadge, SwapLink,
   set_apart,
@@ -129,14 +129,26 @@ view PartRow(part: TestedPart) {
 view EventRow(entry: Event) {
   <li>
     <div>
-      <strong>{entry.deed}</strong>
+      <strong>{heading(entry.deed)}</strong>
       <Byline by={entry.by}/>
-      if entry.reason is some(reason) {
-        <CorrectedNotes words={entry.words}/>
-        <small class="reason">"Reason: {reason}"</small>
-      } else if not entry.words.is_blank() {
-        <p class="written">{entry.words}</p>
+      match entry.deed {
+        :opened | :abandoned => {}
+        :finished(_, notes) => if not notes.is_blank() { <p class="written">{notes}</p> }
+        :corrected(notes, reason) => {
+          <CorrectedNotes words={notes}/>
+          <small class="reason">"Reason: {reason}"</small>
+        }
+        :withdrawn(reason) => <p class="written">{reason}</p>
       }
     </div>
   </li>
+}
+
+table heading(deed: Deed) -> Str {
+  :opened             => "Opened"
+  :finished(:pass, _) => "Passed"
+  :finished(:fail, _) => "Failed"
+  :corrected(_, _)    => "Corrected"
+  :abandoned          => "Abandoned"
+  :withdrawn(_)       => "Withdrawn"
 }

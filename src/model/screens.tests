@@ -29,7 +29,12 @@ pub fn sheet_in(statement: Statement, notes: Map<StatedResult, Notes>) -> Sheet 
 // The words of each correction in a run's record. The last have to be its notes.
 pub fn corrections_of(reader: TestClient, id: RunId) -> List<Text> {
   report = reader.send(Server.run_reports.one(id))
-  found = report.events.filter(it => it.deed == "Corrected").map(it => it.words)
+  found = report.events.filter_map(it => if it.deed is :corrected(notes, _) {
+    some(copy notes)
+  } else {
+    none
+  })
+
   expect (report.notes?.words else "") == (found.last() else "")
   expect (report.notes?.corrected_at is none) == found.is_empty()
   found
