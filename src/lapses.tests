@@ -19,7 +19,7 @@ import ./team_lab { Team, parked, with_a_sign_off }
 // What ended the sign-off and who did that, or none while it's current.
 fn end_of(reader: TestClient, id: SignOffId) -> (Ending, Text)? {
   lapse = try reader.send(Server.sign_off_reports.one(id)).lapse
-  (lapse.ending, lapse.by.name)
+  (lapse.ending.as_saved(), lapse.by.name)
 }
 
 test "a sign-off lasts until the pass that stands is withdrawn, and nothing brings it back"

@@ -7,8 +7,8 @@ import ./lapses
 import ./lookup
 import ./positions
 import ./records {
-  Correction, Ending, Lapse, Place, RobotId, RunId, SignOff, SignOffId, StatedResult, Statement,
-  SwapId, TestId, Waiver,
+  Correction, Ending, Lapse, Place, Reason, RobotId, RunId, SignOff, SignOffId, StatedResult,
+  Statement, SwapId, TestId, Waiver,
 }
 import ./state { State }
 import ./statements
@@ -57,21 +57,48 @@ spec fn names_the_signer(db: State, id: SignOffId, signed: Str, renamed: Text?) 
     }
 }
 
-// `test` names the test that the event was about, if it was about one.
-pub data ShownLapse { ending: Ending, test: Text, by: Signed }
+// An `Ending`, with the name of its test if it has one.
+pub type ShownEnding =
+  | swap(SwapId)
+  | revision(test: TestId, number: Int, name: Text)
+  | failure(run: RunId, name: Text)
+  | withdrawal(run: RunId, name: Text)
+  | retirement
+  | revocation(Reason)
+
+// This is only for the claims and the tests, and isn't a spec function since a test can't call one.
+pub fn ShownEnding.as_saved(self) -> Ending {
+  match self {
+    :swap(id) => :swap(id)
+    :revision(test, number, _) => :revision(test, number)
+    :failure(run, _) => :failure(run)
+    :withdrawal(run, _) => :withdrawal(run)
+    :retirement => :retirement
+    :revocation(reason) => :revocation(reason)
+  }
+}
+
+pub data ShownLapse { ending: ShownEnding, by: Signed }
 
 fn ShownLapse.new(db: State, lapse: Lapse) -> ShownLapse {
   claim if succeeds {
-    result.ending == lapse.ending and result.by.at == lapse.signature.at
+    result.ending.as_saved() == lapse.ending and result.by.at == lapse.signature.at
   }
 
-  test: Text = match lapse.ending {
-    :revision(id, _) => lookup.bench_test(db, id).name
-    :failure(id) | :withdrawal(id) => lookup.bench_test(db, lookup.run(db, id).test).name
-    :swap(_) | :retirement | :revocation(_) => ""
+  ending: ShownEnding = match lapse.ending {
+    :swap(id) => :swap(id)
+    :revision(test, number) => :revision(test, number, lookup.bench_test(db, test).name)
+    :failure(run) => :failure(run, name_of_test_in(db, run))
+    :withdrawal(run) => :withdrawal(run, name_of_test_in(db, run))
+    :retirement => :retirement
+    :revocation(reason) => :revocation(reason)
   }
 
-  ShownLapse { ending: lapse.ending, test, by: Signed(db, lapse.signature) }
+  ShownLapse { ending, by: Signed(db, lapse.signature) }
+}
+
+fn name_of_test_in(db: State, run: RunId) -> Text {
+  lookup.bench_test(db, lookup.run(db, run).test).name
 }
 
 pub data TouchedPart { key position: Text, then: Text?, now: Text?, first_swap: SwapId }
@@ -152,7 +179,7 @@ export query one(_: User, db: State, now: Now, id: SignOffId) -> SignOffReport {
   claim if succeeds {
     db.sign_offs.row(id) is some(saved)
       and result.signed.is_of(db, saved)
-      and result.lapse?.ending == db.lapses.row(id)?.ending
+      and result.lapse?.ending.as_saved() == db.lapses.row(id)?.ending
   }
 
   claim if succeeds {

@@ -3,7 +3,7 @@ import icons { Icon }
 import locale
 import ../../src/account
 import ../../src/records { SignOffId, StatedTest }
-import ../../src/sign_off_reports { CorrectedResult, ShownLapse, SignOffReport, SignedCopy }
+import ../../src/sign_off_reports { CorrectedResult, ShownEnding, SignOffReport, SignedCopy }
 import ../../src/sign_offs
 import ./forms { Field, FormButtons, FormDialog }
 import ./labels {
@@ -29,27 +29,27 @@ view SignOffScreen(id: SignOffId) at "/sign-offs/{id}" in Shell {
       " Status as of {locale.date_time(@report.as_of, time_style: :long)}"
     </p>
     if @report.lapse is some(lapse) {
-      <div><p class="ending"><Ending lapse={lapse}/></p><Byline by={lapse.by}/></div>
+      <div><p class="ending"><Ending ending={lapse.ending}/></p><Byline by={lapse.by}/></div>
     }
   </div>
   <ChangesSince report={@report}/>
   <WhatWasSigned signed={@report.signed}/>
 }
 
-view Ending(lapse: ShownLapse) {
-  match lapse.ending {
+view Ending(ending: ShownEnding) {
+  match ending {
     :swap(id) => {
       "It lapsed when " <SwapLink id={id}/> " touched this prototype."
     }
-    :revision(test, number) => {
+    :revision(test, number, name) => {
       "It lapsed when " <RevisionLink test={test} number={number}/>
-      " of {lapse.test} put its pass out of date."
+      " of {name} put its pass out of date."
     }
-    :failure(id) => {
-      "It lapsed when {lapse.test} failed in " <a href="/runs/{id}">"run {id}"</a> "."
+    :failure(id, name) => {
+      "It lapsed when {name} failed in " <a href="/runs/{id}">"run {id}"</a> "."
     }
-    :withdrawal(id) => {
-      "It lapsed when the pass of {lapse.test} in " <a href="/runs/{id}">"run {id}"</a>
+    :withdrawal(id, name) => {
+      "It lapsed when the pass of {name} in " <a href="/runs/{id}">"run {id}"</a>
       " was withdrawn."
     }
     :retirement => "It lapsed when this prototype was retired."

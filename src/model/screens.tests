@@ -47,7 +47,7 @@ pub fn sign_off_screens(reader: TestClient) -> List<Report> {
     expect line.is_current == (report.lapse is none)
     Report {
       sheet: sheet_in(report.signed.statement, report.signed.notes),
-      ended: report.lapse.map(it => (it.ending, it.by.name)),
+      ended: report.lapse.map(it => (it.ending.as_saved(), it.by.name)),
       corrected: report.corrected.map(it => (it.run, it.notes, it.by.name)),
       touches: report.touched.map(it => (it.then, it.now)),
       not_covered: report.not_covered.map(it => it.id),
