@@ -1,20 +1,16 @@
 // How each test stands on each prototype.
 import server/backend { User }
-import ./account
+import ./account { Signed }
 import ./bench_tests { ListedTest }
 import ./causes { Cause }
 import ./lapses
 import ./lookup
-import ./records { Place, RobotId, RunId, SignOffId, Signature, TestId }
+import ./records { Place, RobotId, RunId, SignOffId, TestId }
 import ./robots { ListedRobot, RobotDetails }
 import ./standing { Standing }
 import ./state { State }
 
-pub data RunLink { id: RunId, engineer: Text, at: Moment }
-
-fn RunLink.new(db: State, id: RunId, signature: Signature) -> RunLink {
-  RunLink { id, engineer: account.name_of(db, signature.user_id), at: signature.at }
-}
+pub data RunLink { id: RunId, by: Signed }
 
 // One test on one prototype.
 pub data Cell {
@@ -57,7 +53,7 @@ fn Cell.new(db: State, robot: ListedRobot, test: ListedTest) -> Cell {
     test_id: test.id,
     test: test.details.name,
     positions: test.position_names,
-    under_way: under_way.map(((id, run)) => RunLink(db, id, run.opened)),
+    under_way: under_way.map(((id, run)) => RunLink { id, by: Signed(db, run.opened) }),
     interrupted: interrupted_run(db, robot.id, test.id),
     empty_positions: empty.map(position => Text(lookup.position(db, position).name)),
   }
@@ -66,7 +62,7 @@ fn Cell.new(db: State, robot: ListedRobot, test: ListedTest) -> Cell {
   Cell {
     ..cell,
     standing: standing.judge(db, latest),
-    latest: latest.entry().map(entry => RunLink(db, id, entry.signature)),
+    latest: latest.entry().map(entry => RunLink { id, by: Signed(db, entry.signature) }),
     causes: causes.since(db, id, latest),
   }
 }

@@ -3,7 +3,7 @@ import calls { Edit }
 import server/backend { Tx, User }
 import ./access
 import ./lookup
-import ./records { Kind, Part, Place, Remark }
+import ./records { Kind, Part, Remark }
 import ./serials
 import ./state { State }
 
@@ -15,29 +15,29 @@ fn PartDetails.new(part: Part) -> PartDetails {
 
 pub data Location { robot: Text, position: Text }
 
-fn Location.new(db: State, place: Place) -> Location {
+// This is none for a part that isn't fitted.
+fn location_of(db: State, serial: Str) -> Location? {
+  place = try db.place_of(serial)
   Location {
     robot: lookup.robot(db, place.robot).name,
     position: lookup.position(db, place.position).name,
   }
 }
 
-// `location` is none for a part that isn't fitted.
 pub data ListedPart { key serial: Text, details: PartDetails, location: Location? }
 
 fn ListedPart.new(db: State, serial: Str, part: Part) -> ListedPart {
-  location = db.place_of(serial).map(place => Location(db, place))
-  ListedPart { serial, details: PartDetails(part), location }
+  ListedPart { serial, details: PartDetails(part), location: location_of(db, serial) }
 }
 
-// A known part that may have been meant by `typed`, which is new to the lab.
+// A known part that may have been meant by `typed`, which is new to the lab. It has only what a
+// preview shows, since a change to any of it makes that preview stale.
 pub data Lookalike { typed: Text, serial: Text, location: Location?, is_retired: Bool }
 
 pub fn lookalikes(db: State, typed: Str) -> List<Lookalike> {
   found = db.parts.all_with_key(it => it.without_punctuation, serials.without_punctuation(typed))
   found.to_list().map(((serial, part)) => {
-    location = db.place_of(serial).map(place => Location(db, place))
-    Lookalike { typed, serial, location, is_retired: part.is_retired }
+    Lookalike { typed, serial, location: location_of(db, serial), is_retired: part.is_retired }
   })
 }
 
@@ -71,8 +71,8 @@ export mutation update(
   saved = lookup.part(db, key)
   details = change.over(PartDetails(saved))
   PartDetails { kind, description, is_retired } = details
-  if (is_retired or kind != saved.kind) and db.place_of(key) is some(place) {
-    fail calls.invalid("{key} is fitted to {Location(db, place).robot}. Take it out first.")
+  if (is_retired or kind != saved.kind) and location_of(db, key) is some(location) {
+    fail calls.invalid("{key} is fitted to {location.robot}. Take it out first.")
   }
 
   db.parts.put(key, Part { kind, description, is_retired })

@@ -3,11 +3,12 @@ import fields
 import server/backend { User }
 import ./access
 import ./account { Signed }
+import ./builds { ThenAndNow }
 import ./causes { Cause }
 import ./corrections { Notes }
 import ./lookup
 import ./positions
-import ./records { RobotId, Run, RunId, SwapId, TestId, Verdict }
+import ./records { RobotId, Run, RunId, TestId, Verdict }
 import ./standing
 import ./state { State }
 
@@ -42,20 +43,9 @@ fn status_of(db: State, id: RunId, run: Run) -> RunStatus {
   }
 }
 
-// A position that a run depends on, with what it held then and what it holds now.
-pub data TestedPart { key position: Text, then: Text?, now: Text?, touched_in: SwapId? }
-
-fn tested_parts(db: State, run: Run) -> List<TestedPart> {
+fn tested_parts(db: State, run: Run) -> List<ThenAndNow> {
   relevant = positions.listed(db).filter(it => standing.depends_on(db, run, it.id))
-  relevant.map(listed => {
-    history = db.history(run.place(listed.id))
-    TestedPart {
-      position: listed.position.name,
-      then: history.serial_as_of(run.last_swap),
-      now: history.serial(),
-      touched_in: history.first_after(run.last_swap),
-    }
-  })
+  relevant.map(it => ThenAndNow(db, run.robot, it, run.last_swap))
 }
 
 // Something that a person did to a run, with what they wrote about it.
@@ -142,7 +132,7 @@ pub data RunReport {
   run: ListedRun,
   revision: Int,
   procedure: Text,
-  parts: List<TestedPart>,
+  parts: List<ThenAndNow>,
   causes: List<Cause>,
   notes: Notes?,  // as they now read, if it has a result
   events: List<Event>,

@@ -2,13 +2,14 @@
 import server/backend { Now, User }
 import ./account { Signed }
 import ./bench_tests
+import ./builds { ThenAndNow }
 import ./corrections { Notes }
 import ./lapses
 import ./lookup
 import ./positions
 import ./records {
-  Correction, Ending, Lapse, Place, Reason, RobotId, RunId, SignOff, SignOffId, StatedResult,
-  Statement, SwapId, TestId, Waiver,
+  Correction, Ending, Lapse, Reason, RobotId, RunId, SignOff, SignOffId, StatedResult, Statement,
+  SwapId, TestId, Waiver,
 }
 import ./state { State }
 import ./statements
@@ -101,19 +102,11 @@ fn name_of_test_in(db: State, run: RunId) -> Text {
   lookup.bench_test(db, lookup.run(db, run).test).name
 }
 
-pub data TouchedPart { key position: Text, then: Text?, now: Text?, first_swap: SwapId }
-
 // This includes positions that have been added or retired since.
-fn touched_since(db: State, sign_off: SignOff) -> List<TouchedPart> {
-  positions.listed(db).filter_map(listed => {
-    history = db.history(Place { robot: sign_off.robot(), position: listed.id })
-    TouchedPart {
-      first_swap: try history.first_after(sign_off.last_swap),
-      position: listed.position.name,
-      then: history.serial_as_of(sign_off.last_swap),
-      now: history.serial(),
-    }
-  })
+fn touched_since(db: State, sign_off: SignOff) -> List<ThenAndNow> {
+  every_position =
+    positions.listed(db).map(it => ThenAndNow(db, sign_off.robot(), it, sign_off.last_swap))
+  every_position.filter(it => it.touched_in is not none)
 }
 
 pub data UncoveredTest { key id: TestId, name: Text }
@@ -171,7 +164,7 @@ pub data SignOffReport {
   lapse: ShownLapse?,
   renamed_signer: Text?,
   corrected: List<CorrectedResult>,
-  touched: List<TouchedPart>,
+  touched: List<ThenAndNow>,
   not_covered: List<UncoveredTest>,
 }
 

@@ -57,7 +57,7 @@ view CellReason(cell: Cell) {
     } else if cell.standing is :failed and not touched_positions(cell).is_empty() {
       "Parts swapped since"
     } else {
-      <Name text={run.engineer}/> " · {locale.moment_date(run.at)}"
+      <Name text={run.by.name}/> " · {locale.moment_date(run.by.at)}"
     }
   </small>
 }

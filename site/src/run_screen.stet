@@ -2,9 +2,10 @@
 import icons { Icon }
 import locale
 import ../../src/account
+import ../../src/builds { ThenAndNow }
 import ../../src/causes { Cause }
 import ../../src/records { RunId, TestId }
-import ../../src/run_reports { Deed, Event, RunReport, TestedPart }
+import ../../src/run_reports { Deed, Event, RunReport }
 import ./labels {
   Byline, CorrectedMark, CorrectedNotes, Procedure, RevisionLink, Serial, StatusBadge, SwapLink,
   set_apart,
@@ -105,7 +106,7 @@ view RevisionCause(cause: Cause, test: TestId) {
   }
 }
 
-view PartRow(part: TestedPart) {
+view PartRow(part: ThenAndNow) {
   <li>
     <div>
       {part.position}

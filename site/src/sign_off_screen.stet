@@ -70,8 +70,9 @@ view ChangesSince(report: SignOffReport) {
       if report.renamed_signer is some(name) { <li><RenamedSigner name={name}/></li> }
       for corrected in report.corrected { <CorrectionRow corrected={corrected}/> }
       for part in report.touched {
+        swap = part.touched_in else continue
         <li class="touched">
-          <span>"{part.position}, touched in " <SwapLink id={part.first_swap}/></span>
+          <span>"{part.position}, touched in " <SwapLink id={swap}/></span>
           <span><Serial serial={part.then}/> " then, " <Serial serial={part.now}/> " now"</span>
         </li>
       }
