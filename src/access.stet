@@ -25,8 +25,8 @@ pub fn check_may_record(tx: Tx) {
   }
 }
 
-// Returns the caller's signature for a new entry in the record, if they may make one.
-pub fn sign(tx: Tx) -> Signature {
+// For a new entry in the record. It fails if the caller may not make one.
+pub fn callers_signature(tx: Tx) -> Signature {
   check_may_record(tx)
   Signature { user_id: tx.user_id, at: tx.now }
 }

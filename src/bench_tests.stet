@@ -78,7 +78,7 @@ export mutation add(_: Staff, edit db: State, edit tx: Tx, details: TestDetails)
   id = TestId(db.tests.size() + 1)
   check_details(db, id, details)
   TestDetails { name, positions, procedure, is_retired } = details
-  first = Revision { number: 1, procedure, positions, signature: access.sign(tx) }
+  first = Revision { number: 1, procedure, positions, signature: access.callers_signature(tx) }
   db.tests.insert(id, BenchTest { name, revisions: [first], is_retired })
 }
 

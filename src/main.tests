@@ -2,7 +2,7 @@
 import server/scenarios
 import ./account { signed_in }  // so that stet eval has it
 
-// Put any settings that the server needs here, as in "LIMIT=5".
+// These add the first lead, and send mail to where a scene can read it.
 pub fn lab_settings() -> List<Text> {
   [
     "ADMIN_EMAIL=lead@example.com",

@@ -48,7 +48,7 @@ export mutation update(
   check_name(db, id, robot.name)
   db.robots.put(id, robot.to_row())
   if robot.is_retired {
-    lapse = Lapse { ending: :retirement, signature: access.sign(tx) }
+    lapse = Lapse { ending: :retirement, signature: access.callers_signature(tx) }
     lapses.record(edit db, lapses.current_on(db, [id]), lapse)
   }
 

@@ -22,7 +22,7 @@ export mutation open(edit db: State, edit tx: Tx, robot: RobotId, test: TestId) 
       and db.runs.row(result)?.opened.user_id == tx.user_id
   }
 
-  opened = access.sign(tx)
+  opened = access.callers_signature(tx)
   if standing.run_under_way(db, robot, test) is some((id, run)) {
     if run.opened.user_id == tx.user_id { return id }
     fail calls.invalid(
@@ -69,7 +69,7 @@ export mutation finish(edit db: State, edit tx: Tx, id: RunId, verdict: Verdict,
       and standing.pass_stands(db, id) == (verdict is :pass)
   }
 
-  signature = access.sign(tx)
+  signature = access.callers_signature(tx)
   run = access.run_to_finish(db, tx, id)
   check_takes_a_result(db, id, run)
   db.runs.put(id, Run { ..run, stage: :finished(Entry { signature, verdict, notes }) })
@@ -116,7 +116,7 @@ fn check_is_open(run: Run) {
 }
 
 export mutation abandon(edit db: State, edit tx: Tx, id: RunId) {
-  signature = access.sign(tx)
+  signature = access.callers_signature(tx)
   run = access.run_to_undo(db, tx, id)
   check_is_open(run)
   db.runs.put(id, Run { ..run, stage: :abandoned(signature) })
@@ -125,7 +125,7 @@ export mutation abandon(edit db: State, edit tx: Tx, id: RunId) {
 export mutation withdraw(edit db: State, edit tx: Tx, id: RunId, reason: NewReason) {
   claim if succeeds { db.runs.row(id)?.stage is some(:withdrawn(_, _)) }
 
-  signature = access.sign(tx)
+  signature = access.callers_signature(tx)
   run = access.run_to_undo(db, tx, id)
   :finished(entry) = run.stage else fail calls.invalid("This run has no result left to withdraw.")
   db.runs.put(id, Run { ..run, stage: :withdrawn(entry, Withdrawal { signature, reason }) })
@@ -148,7 +148,7 @@ export mutation correct(
     corrections.are_current(db, id, Notes { words: result, corrected_at: some(tx.now) })
   }
 
-  signature = access.sign(tx)
+  signature = access.callers_signature(tx)
   run = access.run_to_correct(db, tx, id)
   if run.stage is :withdrawn(_, _) { fail calls.invalid("A withdrawn result can't be corrected.") }
 

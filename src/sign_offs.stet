@@ -55,7 +55,7 @@ export mutation sign(
 
   claim if succeeds and invariants.is_valid(old db) { lapses.is_current(db, result) }
 
-  signature = access.sign(tx)
+  signature = access.callers_signature(tx)
   statement = statements.of_robot(db, seen.value.robot)
   if statements.obstacle(db, statement) is some(why) { fail calls.invalid(why) }
   seen.check_unchanged(
@@ -92,7 +92,7 @@ export mutation revoke(_: Staff, edit db: State, edit tx: Tx, id: SignOffId, rea
       }
   }
 
-  signature = access.sign(tx)
+  signature = access.callers_signature(tx)
   _ = lookup.sign_off(db, id)
   if db.lapses.has(id) { fail calls.invalid("This sign-off has already lapsed.") }
   lapses.record(edit db, [id], Lapse { ending: :revocation(reason), signature })

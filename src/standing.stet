@@ -1,5 +1,6 @@
-// Whether a result still counts. That's never saved, but is worked out from each place's history
-// and each test's revisions, so no mutation can forget to update it.
+// Whether a result still counts. That's always worked out afresh, from each place's history and
+// each test's revisions, so no mutation can forget to update it. A sign-off saves how each test
+// stood when it was signed, but nothing here reads that.
 import ./records { Place, PositionId, RobotId, Run, RunId, TestId }
 import ./state { State }
 

@@ -91,7 +91,7 @@ export mutation record(
   // `State.invariants` asks this of every change, and needs it said of this one.
   claim if succeeds and invariants.is_valid(old db) { invariants.is_valid(db) }
 
-  signature = access.sign(tx)
+  signature = access.callers_signature(tx)
   changes = plans.changes_for(db, steps)
   losses = impact.losses(db, :swap(changes))
   seen.check_unchanged(

@@ -126,7 +126,7 @@ export mutation save(
 
   var revisions = saved.revisions
   if next is some(revision) {
-    signature = access.sign(tx)
+    signature = access.callers_signature(tx)
     Losses { outdated, interrupted, lapsed } = losses
     revisions.push(Revision { ..revision, signature, outdated, interrupted, lapsed })
     lapses.record(edit db, lapsed, Lapse { ending: :revision(id, revision.number), signature })

@@ -20,7 +20,7 @@ import ./sign_off_screen
 import ./swaps_screen
 import ./tests_screen
 
-// The page's settings, which an ordinary app leaves as they are.
+// The page has Stet's default settings.
 const config = site.Config {}
 
 // This takes a screen's place if there's no such address, or if a query that the screen awaits is

@@ -5,7 +5,8 @@ import router
 import ../../src/board { Cell }
 import ../../src/runs
 import ../../src/standing { Standing }
-import ./labels { Name, RevisionLink, StatusBadge, SwapLink }
+import ./labels { RevisionLink, StatusBadge, SwapLink }
+import ./text_direction { Isolated }
 
 pub view CellSummary(cell: Cell, may_record: Bool) {
   <div class="cell">
@@ -57,7 +58,7 @@ view CellReason(cell: Cell) {
     } else if cell.standing is :failed and not touched_positions(cell).is_empty() {
       "Parts swapped since"
     } else {
-      <Name text={run.by.name}/> " · {locale.moment_date(run.by.at)}"
+      <Isolated name={run.by.name}/> " · {locale.moment_date(run.by.at)}"
     }
   </small>
 }

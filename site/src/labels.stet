@@ -5,15 +5,8 @@ import ../../src/account { Signed }
 import ../../src/parts { ListedPart }
 import ../../src/records { Kind, RobotId, SwapId, TestId }
 import ../../src/run_reports { RunStatus }
-
-// A name that's written from right to left would carry off a figure or another name that follows
-// it, unless an English word comes between. So draw it with this there.
-pub view Name(text: Str) { <bdi dir="ltr">{text}</bdi> }
-
-// The same, for where there can't be markup.
-pub fn set_apart(name: Str) -> Text {
-  if name.bytes.all(c => c < 128) { name } else { "\u{200e}{name}\u{200e}" }
-}
+import ./part_addresses { part_href }
+import ./text_direction { Isolated }
 
 pub view KindIcon(kind: Kind) {
   match kind {
@@ -44,14 +37,6 @@ pub view Procedure(text: Str) {
   }
 }
 
-// A part's address has "~" for each "/", since a link can't hold a piece such as "/../".
-pub fn part_href(serial: Str, before: SwapId? = none) -> Href {
-  segment = serial.replace("/", "~")
-  if before is some(id) { "/parts/{segment}?before={id}" } else { "/parts/{segment}" }
-}
-
-pub fn serial_in(segment: Str) -> Text { segment.replace("~", "/") }
-
 pub view Serial(serial: Text?) {
   if serial is some(text) {
     <a class="serial" href={part_href(text)}>{text}</a>
@@ -72,7 +57,7 @@ pub view RevisionLink(test: TestId, number: Int) {
 }
 
 pub view Byline(by: Signed) {
-  <small class="muted"><Name text={by.name}/> " · {locale.date_time(by.at)}"</small>
+  <small class="muted"><Isolated name={by.name}/> " · {locale.date_time(by.at)}"</small>
 }
 
 pub view CorrectedNotes(words: Str) {

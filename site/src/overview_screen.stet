@@ -8,8 +8,9 @@ import ../../src/account
 import ../../src/board { Board, Column }
 import ../../src/run_reports { ListedRun }
 import ./cells { CellSummary, Tally }
-import ./labels { Name, PlanLink, SignedOffMark, StatusBadge }
+import ./labels { PlanLink, SignedOffMark, StatusBadge }
 import ./layout { Shell }
+import ./text_direction { Isolated }
 
 view OverviewScreen() at "/" in Shell {
   live me = await Server.account.me()
@@ -89,7 +90,8 @@ view OpenRuns(runs: [ListedRun]) {
           <div>
             <a href="/runs/{run.id}">"{run.test} on {run.robot}"</a>
             <small>
-              <Name text={run.opened.name}/> ", " <RelativeTime at={run.opened.at} is_past={true}/>
+              <Isolated name={run.opened.name}/> ", "
+              <RelativeTime at={run.opened.at} is_past={true}/>
             </small>
           </div>
           <StatusBadge status={run.status}/>

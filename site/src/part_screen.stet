@@ -6,8 +6,9 @@ import ../../src/parts { ListedPart }
 import ../../src/records { SwapId }
 import ../../src/swap_log
 import ./forms { Field, FormButtons, FormDialog, KindField, RetiredField }
-import ./labels { part_href, serial_in, whereabouts }
+import ./labels { whereabouts }
 import ./layout { Shell }
+import ./part_addresses { part_href, serial_in }
 import ./swap_entry { SwapEntry }
 
 view PartScreen(segment: Text, before: SwapId? = none) at "/parts/{segment}" in Shell {

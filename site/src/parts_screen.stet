@@ -6,8 +6,9 @@ import ../../src/account
 import ../../src/parts { ListedPart }
 import ../../src/records { Kind }
 import ./forms { Field, FormButtons, FormDialog }
-import ./labels { part_href, whereabouts }
+import ./labels { whereabouts }
 import ./layout { Shell }
+import ./part_addresses { part_href }
 
 data PartRow { serial: Text, kind: Text, description: Text, holder: Text, position: Text }
 

@@ -8,17 +8,17 @@ import ../../src/records { RunId, TestId }
 import ../../src/run_reports { Deed, Event, RunReport }
 import ./labels {
   Byline, CorrectedMark, CorrectedNotes, Procedure, RevisionLink, Serial, StatusBadge, SwapLink,
-  set_apart,
 }
 import ./layout { Shell }
 import ./run_forms { AbandonButton, CorrectButton, RerunButton, ResultForm, WithdrawButton }
+import ./text_direction { isolated }
 
 view RunScreen(id: RunId) at "/runs/{id}" in Shell {
   live me = await Server.account.me()
   live report = await Server.run_reports.one(id)
   live run = @report.run
 
-  <title>"{set_apart(@run.test)} on {@run.robot}"</title>
+  <title>"{isolated(@run.test)} on {@run.robot}"</title>
   <header>
     <hgroup>
       <h1>"{@run.test} on {@run.robot} " <StatusBadge status={@run.status}/></h1>
@@ -70,7 +70,7 @@ view RunScreen(id: RunId) at "/runs/{id}" in Shell {
 
 view CauseAlert(report: RunReport) {
   live touched = report.parts.filter(part => part.touched_in is not none)
-  live names = locale.list(@touched.map(part => set_apart(part.position)))
+  live names = locale.list(@touched.map(part => isolated(part.position)))
 
   <div class="alert warning" role="alert">
     <Icon name={icons.triangle_alert}/>

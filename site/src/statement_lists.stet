@@ -3,7 +3,8 @@ import locale
 import ../../src/corrections { Notes }
 import ../../src/records { StatedResult, StatedTest, Statement }
 import ./cells { StandingBadge }
-import ./labels { CorrectedMark, Name, Serial }
+import ./labels { CorrectedMark, Serial }
+import ./text_direction { Isolated }
 
 // `waiver` is drawn under each test, so that a draft's can keep its text while it isn't needed.
 pub view StatementLists(
@@ -28,7 +29,7 @@ pub view StatementLists(
           if stated.latest is some(latest) {
             <small class="muted">
               <a href="/runs/{latest.run}">"Run {latest.run}"</a>
-              " · Revision {latest.revision} · " <Name text={latest.engineer}/>
+              " · Revision {latest.revision} · " <Isolated name={latest.engineer}/>
               " · {locale.date_time(latest.at)}"
             </small>
             if notes.get(latest) is some(found) {
