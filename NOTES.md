@@ -17,7 +17,7 @@ Who may do what:
 Passes and runs:
 
 6. A pass stands only while every position that its test has listed since its run was opened is untouched, and no later procedure has said that it must be repeated. Once it's out of date it stays so, whatever is refitted or edited.
-7. Whatever would put a pass out of date interrupts a run that's under way, and an interrupted run never gets a result.
+7. A run with no result is interrupted by whatever would have put its pass out of date, and then never gets one.
 8. A prototype has one run of a test under way at a time, so that test's results there come in the order of their runs' numbers.
 9. A swap or an edit of a test ends exactly the passes, the runs and the sign-offs that its preview listed, retired or not, on every prototype. Its entry lists the same. If the preview has changed by the time that it's confirmed, nothing is saved.
 10. The app never tells anyone to repeat a test that's retired or on a retired prototype, and a withdrawn result never counts as a repeat.
